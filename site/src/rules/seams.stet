@@ -1,0 +1,69 @@
+// Where a panel that's too large for a sheet is split.
+import ./length { Span }
+import ./spacing { spread, steps_across }
+import ./stock { Direction, Stock, allows, fits }
+
+// The edges of a panel's pieces, from its left and from its top. All but the first and the last of
+// each list are seams.
+pub data Division { xs: List<Int>, ys: List<Int> }
+
+pub fn Division.piece_count(self) -> Int { (@xs.size - 1) * (@ys.size - 1) }
+
+// The pieces make up the whole panel with no gap or overlap, and each can be cut from a sheet.
+pub spec fn divides(division: Division, width: Int, height: Int, stock: Stock) -> Bool {
+  (xs, ys) = (division.xs, division.ys)
+  steps_across(xs, 0, width, width)
+    and steps_across(ys, 0, height, height)
+    and every column in 1..xs.size {
+      every row in 1..ys.size {
+        fits(xs[column] - xs[column - 1], ys[row] - ys[row - 1], stock)
+      }
+    }
+}
+
+// `post` is how far from the panel's left edge there's already a post that could carry a seam.
+pub fn divide(width: Span, height: Span, post: Int?, stock: Stock) -> Division {
+  require if post is some(x) { 0 < x < width }
+  claim divides(result, width, height, stock)
+
+  // A panel is split when, and only when, it fits no sheet in an allowed direction.
+  claim (result.xs.size == 2 and result.ys.size == 2) == fits(width, height, stock)
+
+  upright = divide_along(:upright, width, height, post, stock)
+  level = divide_along(:level, width, height, post, stock)
+  match stock.grain {
+    :upright => upright
+    :level => level
+    :either => if effort(level, width, height, post) < effort(upright, width, height, post) {
+      level
+    } else {
+      upright
+    }
+  }
+}
+
+// The pieces are equal, and not a full sheet and the rest, which could leave a sliver too narrow
+// to fasten.
+fn divide_along(grain: Direction, width: Span, height: Span, post: Int?, stock: Stock) -> Division {
+  (widest, tallest) = stock.largest_piece(grain)
+  Division { xs: column_edges(width, post, widest), ys: spread(0, height, tallest) }
+}
+
+fn column_edges(width: Span, post: Int?, widest: Span) -> List<Int> {
+  claim steps_across(result, 0, width, widest)
+  claim (result.size == 2) == (width <= widest)
+
+  if post is some(x) and width > widest {
+    var edges = spread(0, x, widest)
+    edges.extend(spread(x, width, widest)[1..])
+    return edges
+  }
+
+  spread(0, width, widest)
+}
+
+// Fewer pieces are best, and then less timber to put behind the seams.
+fn effort(division: Division, width: Span, height: Span, post: Int?) -> (Int, Int) {
+  upright_timbers = division.xs.count(x => 0 < x < width and post != x)
+  (division.piece_count(), upright_timbers * height + (division.ys.size - 2) * width)
+}

@@ -1,0 +1,43 @@
+// Even spacing along a line, which places both fasteners and seams.
+import ./length { Span }
+
+// The positions run from one end to the other, and no step is longer than `limit`.
+pub spec fn steps_across(positions: [Int], from: Int, to: Int, limit: Int) -> Bool {
+  positions.size >= 2
+    and positions[0] == from
+    and positions[positions.size - 1] == to
+    and every i in 1..positions.size { 0 < positions[i] - positions[i - 1] <= limit }
+}
+
+// The fewest evenly spaced positions that include both ends and are never over `limit` apart.
+pub fn spread(from: Int, to: Int, limit: Span) -> List<Int> {
+  require from < to
+  claim steps_across(result, from, to, limit)
+
+  // With one fewer, some step would have to be too long.
+  claim (result.size - 2) * limit < to - from
+
+  // The steps are as equal as whole marks allow.
+  claim every i in 1..result.size {
+    0 <= result[i] - result[i - 1] - (to - from) / (result.size - 1) <= 1
+  }
+
+  distance = to - from
+  steps = distance.ceil_div(limit)
+  prove every i in 1..=steps {
+    0 <= distance * i / steps - distance * (i - 1) / steps - distance / steps <= 1
+  } by {
+    step_is_even(distance, steps, i)
+  }
+
+  List.filled_by(steps + 1, i => from + distance * i / steps)
+}
+
+proof fn step_is_even(distance: Int, steps: Int, i: Int) {
+  require distance > 0 and steps > 0 and i > 0
+  claim 0 <= distance * i / steps - distance * (i - 1) / steps - distance / steps <= 1
+}
+
+expect spread(0, 12, 12) == [0, 12]
+expect spread(0, 13, 12) == [0, 6, 13]
+expect spread(1, 43, 12) == [1, 11, 22, 32, 43]
