@@ -1,0 +1,86 @@
+// All that the homeowner enters. This is what's saved, and a plan is worked out from it.
+import json { Json }
+import ./length { Length, Rounding, Span, Units, centimeter, foot, inch, millimeter }
+import ./plywood { Thickness, Wood }
+import ./stock { Grain, Stock }
+
+// The kinds of length that are entered. The limits are there to catch a slip, such as feet typed
+// for inches. A length between two marks of the tape is rounded in whichever way is safe.
+pub table Measure | least: Length   | most: Length | rounding: Rounding {
+  opening         | 10 * centimeter | 30 * foot    | :up
+  overlap         | 25 * millimeter | foot         | :up
+  inset           | 9 * millimeter  | 4 * inch     | :up
+  spacing         | 5 * centimeter  | 4 * foot     | :down
+  sheet           | 60 * centimeter | 16 * foot    | :down
+  kerf            | millimeter      | inch / 2     | :up
+}
+
+pub fn Measure.accepts(self, length: Length) -> Bool { @least <= length <= @most }
+
+pub fn Measure.marks(self, length: Length, units: Units) -> Int { units.marks(length, @rounding) }
+
+pub type OpeningSide = Length where Measure.opening.accepts(it)
+pub type Overlap = Length where Measure.overlap.accepts(it)
+pub type Inset = Length where Measure.inset.accepts(it)
+pub type Spacing = Length where Measure.spacing.accepts(it)
+pub type SheetSide = Length where Measure.sheet.accepts(it)
+pub type Kerf = Length where Measure.kerf.accepts(it)
+pub type Quantity = Int where 1 <= it <= 99, "Enter a number from 1 to 99."
+
+// A door has no wall below it, so its panel stops at the floor.
+pub table Kind | label: Str {
+  window       | "Window"
+  door         | "Door"
+}
+
+pub data Opening {
+  // This gives the opening its letter, which stays the same when others are removed.
+  key id: Size,
+  name: Text = "",
+  kind: Kind = :window,
+  width: OpeningSide,
+  height: OpeningSide,
+  quantity: Quantity = 1,
+  // From the left side to the middle of a post that's strong enough to carry a seam.
+  post: OpeningSide? = none,
+}
+
+pub fn Opening.title(self) -> Text {
+  if @name.is_blank() { @kind.label } else { @name.trim() }
+}
+
+pub data Job {
+  units: Units = :inches,
+  openings: List<Opening> = [],
+  overlap: Overlap = 4 * inch,
+  spacing: Spacing = 12 * inch,
+  // From the edge of a panel to its line of fasteners.
+  inset: Inset = inch,
+  sheet_width: SheetSide = 4 * foot,
+  sheet_length: SheetSide = 8 * foot,
+  kerf: Kerf = inch / 8,
+  grain: Grain = :either,
+  thickness: Thickness = :five_eighths,
+  wood: Wood = :pine,
+}
+
+pub Job is Json
+
+// The grain runs along a sheet's longer side, whichever field that was typed in.
+pub fn Job.stock(self) -> Stock {
+  claim result.length * @units.mark <= max(@sheet_width, @sheet_length)
+  claim result.width * @units.mark <= min(@sheet_width, @sheet_length)
+  claim result.kerf * @units.mark >= @kerf and result.grain == @grain
+
+  Stock {
+    length: Measure.sheet.marks(max(@sheet_width, @sheet_length), @units),
+    width: Measure.sheet.marks(min(@sheet_width, @sheet_length), @units),
+    kerf: Measure.kerf.marks(@kerf, @units),
+    grain: @grain,
+  }
+}
+
+test "in other units, a sheet is never taken to be larger than it is, or a blade thinner" {
+  job = Job { units: :metric, sheet_width: 8 * foot, sheet_length: 4 * foot }
+  expect job.stock() == Stock { length: 2438, width: 1219, kerf: 4, grain: :either }
+}
