@@ -10,3 +10,7 @@ pub fn Rect.right(self) -> Int { @x + @width }
 pub fn Rect.bottom(self) -> Int { @y + @height }
 
 pub fn Rect.area(self) -> Int { @width * @height }
+
+pub fn Rect.holds(self, point: Point) -> Bool {
+  @x <= point.x <= @right() and @y <= point.y <= @bottom()
+}

@@ -1,6 +1,6 @@
 // All that the homeowner enters. This is what's saved, and a plan is worked out from it.
 import json { Json }
-import ./length { Length, Rounding, Span, Units, centimeter, foot, inch, millimeter }
+import ./length { Length, Rounding, Units, centimeter, foot, inch, millimeter }
 import ./plywood { Thickness, Wood }
 import ./stock { Grain, Stock }
 
@@ -47,6 +47,12 @@ pub data Opening {
 
 pub fn Opening.title(self) -> Text {
   if @name.is_blank() { @kind.label } else { @name.trim() }
+}
+
+// A post that was entered can end up outside the opening, if that's later made narrower.
+pub fn Opening.usable_post(self) -> OpeningSide? {
+  post = try @post
+  if post <= @width - Measure.opening.least { post } else { none }
 }
 
 pub data Job {

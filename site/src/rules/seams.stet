@@ -1,4 +1,5 @@
 // Where a panel that's too large for a sheet is split.
+import ./geometry { Rect }
 import ./length { Span }
 import ./spacing { spread, steps_across }
 import ./stock { Direction, Stock, allows, fits }
@@ -8,6 +9,24 @@ import ./stock { Direction, Stock, allows, fits }
 pub data Division { xs: List<Int>, ys: List<Int> }
 
 pub fn Division.piece_count(self) -> Int { (@xs.size - 1) * (@ys.size - 1) }
+
+// The rectangles between the seams, in reading order.
+pub fn Division.cells(self) -> List<Rect> {
+  require @xs.size >= 2 and @ys.size >= 2
+  claim result.size == @piece_count()
+  claim every cell in result { is_step(cell.width, @xs) and is_step(cell.height, @ys) }
+
+  columns = @xs.size - 1
+  List.filled_by(@piece_count(), i => {
+    (column, row) = (i % columns, i / columns)
+    (x, y) = (@xs[column], @ys[row])
+    Rect { x, y, width: @xs[column + 1] - x, height: @ys[row + 1] - y }
+  })
+}
+
+pub spec fn is_step(size: Int, edges: [Int]) -> Bool {
+  any i in 1..edges.size { size == edges[i] - edges[i - 1] }
+}
 
 // The pieces make up the whole panel with no gap or overlap, and each can be cut from a sheet.
 pub spec fn divides(division: Division, width: Int, height: Int, stock: Stock) -> Bool {

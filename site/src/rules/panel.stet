@@ -1,0 +1,117 @@
+// The panel that covers an opening, with its parts, their fasteners and the timber behind them.
+// Positions are in marks from the top left corner of the whole panel, as it's seen from outside.
+import ./fasteners { follows, is_close_ring, ring }
+import ./geometry { Point, Rect }
+import ./job { Job, Measure, Opening }
+import ./length { Span, inch }
+import ./seams { Division, divide }
+import ./stock { fits }
+import ./supports { Support }
+
+// A 2×4 is really 3 1/2 in wide, and two parts share that. So screws keep this close to a seam,
+// whatever distance was entered for the edges on the wall.
+const timber_face = inch * 7 / 2
+pub const screw_inset = inch * 3 / 4
+
+// The fasteners run clockwise around `outline`.
+pub data Part { rect: Rect, outline: Rect, fasteners: List<Point> }
+
+pub data Panel {
+  opening: Opening,
+  width: Span,
+  height: Span,
+  hole: Rect,
+  division: Division,
+  parts: List<Part>,
+  supports: List<Support>,
+}
+
+// An anchor goes into the wall, and a screw into timber.
+pub type Fastener = anchor | screw
+
+pub fn Panel.fastener_at(self, point: Point) -> Fastener {
+  if @hole.holds(point) { :screw } else { :anchor }
+}
+
+pub fn Panel.count_on(self, part: Part, fastener: Fastener) -> Int {
+  part.fasteners.count(point => @fastener_at(point) == fastener)
+}
+
+pub fn Panel.count(self, fastener: Fastener) -> Int {
+  @parts.sum(part => @count_on(part, fastener))
+}
+
+// The panel is at least as large as the opening and its overlap, as they were entered, and is only
+// larger by what's rounded up.
+pub spec fn covers(panel: Panel, job: Job) -> Bool {
+  (opening, mark) = (panel.opening, job.units.mark)
+  below = if opening.kind == :door { 0 } else { job.overlap }
+  0 <= panel.width * mark - (opening.width + 2 * job.overlap) < 3 * mark
+    and 0 <= panel.height * mark - (opening.height + job.overlap + below) < 3 * mark
+}
+
+// All the way around the part, no fastener is farther from the next than the spacing as entered.
+pub spec fn is_fastened(part: Part, job: Job) -> Bool {
+  follows(part.fasteners, part.outline)
+    and is_close_ring(part.fasteners, job.spacing / job.units.mark)
+}
+
+// The panel is in one part just when it fits a sheet, and each part can be cut and is fastened.
+pub spec fn is_sound(panel: Panel, job: Job) -> Bool {
+  covers(panel, job)
+    and (panel.parts.size == 1) == fits(panel.width, panel.height, job.stock())
+    and (every part in panel.parts { fits(part.rect.width, part.rect.height, job.stock()) })
+    and every part in panel.parts { is_fastened(part, job) }
+}
+
+// The line of fasteners is so far in from the edge that it's over the opening.
+pub data MissesWall {}
+
+pub fn design(opening: Opening, job: Job) -> Panel {
+  claim fails == (job.units.marks(job.inset, :up) >= job.units.marks(job.overlap, :up))
+  claim if succeeds { result.opening == opening and is_sound(result, job) }
+
+  overlap = Measure.overlap.marks(job.overlap, job.units)
+  if Measure.inset.marks(job.inset, job.units) >= overlap { fail MissesWall {} }
+
+  hole = Rect {
+    x: overlap,
+    y: overlap,
+    width: Measure.opening.marks(opening.width, job.units),
+    height: Measure.opening.marks(opening.height, job.units),
+  }
+
+  width = hole.right() + overlap
+  height = if opening.kind == :door { hole.bottom() } else { hole.bottom() + overlap }
+  post = opening.usable_post().map(length => overlap + Measure.opening.marks(length, job.units))
+  division = divide(width, height, post, job.stock())
+  parts = division.cells().map(rect => fasten(rect, width, height, opening, job))
+
+  face = job.units.marks(timber_face, :down)
+  var behind =
+    supports.uprights(hole, division, post, face) + supports.rails(hole, division, post, face)
+  if opening.kind == :door { behind.push(supports.sill(hole, face)) }
+
+  Panel { opening, width, height, hole, division, parts, supports: behind }
+}
+
+fn fasten(rect: Rect, panel_width: Span, panel_height: Span, opening: Opening, job: Job) -> Part {
+  claim result.rect == rect and is_fastened(result, job)
+
+  on_wall = Measure.inset.marks(job.inset, job.units)
+  on_timber = job.units.marks(screw_inset, :up)
+  left = if rect.x == 0 { on_wall } else { on_timber }
+  top = if rect.y == 0 { on_wall } else { on_timber }
+  right = if rect.right() == panel_width { on_wall } else { on_timber }
+  has_wall_below = rect.bottom() == panel_height and opening.kind == :window
+  bottom = if has_wall_below { on_wall } else { on_timber }
+
+  outline = Rect {
+    x: rect.x + left,
+    y: rect.y + top,
+    width: rect.width - left - right,
+    height: rect.height - top - bottom,
+  }
+
+  Part { rect, outline, fasteners: ring(outline, Measure.spacing.marks(job.spacing, job.units)) }
+}

@@ -1,0 +1,64 @@
+import ./job { Kind }
+
+fn opening_of(width: Int, height: Int, kind: Kind = :window) -> Opening {
+  Opening { id: 0, kind, width: width * inch, height: height * inch }
+}
+
+fn part_sizes(panel: Panel) -> List<Text> {
+  panel.parts.map(part => Job {}.units.dimensions(part.rect.width, part.rect.height))
+}
+
+fn timbers(panel: Panel) -> List<Text> {
+  panel.supports.map(support => "{support.role.name} {Job {}.units.figure(support.length)}")
+}
+
+test "a window's panel overlaps the wall on all four sides" {
+  panel = design(opening_of(36, 48), Job {})
+  expect part_sizes(panel) == ["44 × 56 in"] and timbers(panel) == []
+
+  // The outline is 42 by 54, which takes four steps one way and five the other.
+  expect (panel.count(:anchor), panel.count(:screw)) == (18, 0)
+}
+
+test "a wide door stops at the floor, and has timber behind its seam and its foot" {
+  panel = design(opening_of(72, 80, kind: :door), Job {})
+  expect part_sizes(panel) == ["80 × 42 in", "80 × 42 in"]
+  expect timbers(panel) == ["seam 72", "sill 72"]
+
+  // Each part has 22 fasteners, with 5 anchors down each side. The upper one has 6 more on top.
+  expect (panel.count(:anchor), panel.count(:screw)) == (26, 18)
+}
+
+test "a post carries the seam, unless it's outside the opening" {
+  on_post = design(Opening { ..opening_of(72, 60), post: 30 * inch }, Job {})
+  expect part_sizes(on_post) == ["34 × 68 in", "46 × 68 in"] and timbers(on_post) == ["post 60"]
+  expect timbers(design(Opening { ..opening_of(72, 60), post: 71 * inch }, Job {})) == ["seam 60"]
+}
+
+test "where seams cross, the level timber is in two lengths" {
+  panel = design(opening_of(80, 100), Job { grain: :upright })
+  expect panel.parts.size == 4
+  expect timbers(panel) == ["seam 100", "seam 40", "seam 40"]
+}
+
+test "fasteners on the very edge of the opening are refused" {
+  job = Job { overlap: inch * 3 / 2, inset: inch * 146 / 100 }
+  expect design(opening_of(36, 48), job) fails MissesWall {}
+}
+
+test "the parts make up the panel, and each fastener has wall or timber behind it" (
+  opening: Opening,
+  job: Job,
+) {
+  panel = design(opening, job) catch MissesWall(_) {
+    expect job.inset > job.overlap - job.units.mark
+    return
+  }
+
+  expect panel.parts.sum(part => part.rect.area()) == panel.width * panel.height
+  for part in panel.parts {
+    expect part.fasteners.all(point => part.rect.holds(point))
+    screws = part.fasteners.filter(point => panel.hole.holds(point))
+    expect screws.all(point => panel.supports.any(support => support.rect.holds(point)))
+  }
+}

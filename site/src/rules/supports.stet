@@ -1,0 +1,53 @@
+// What stands behind a panel's edges where there's no wall to fasten them to.
+import ./geometry { Rect }
+import ./length { Span }
+import ./seams { Division }
+
+// A post is already there. The others are 2×4s, which are fixed inside the opening with their wide
+// face flush with the wall.
+pub type Role = post | seam | sill
+
+// `length` runs to the middle of any support that this one meets, which leaves some to trim.
+pub data Support { role: Role, rect: Rect, length: Span }
+
+pub fn seams_of(edges: [Int]) -> [Int] { edges[1..edges.size - 1] }
+
+// One support for each upright seam, and one for a post even if no seam falls on it.
+pub fn uprights(hole: Rect, division: Division, post: Int?, face: Span) -> List<Support> {
+  upright_middles(division, post).map(x => Support {
+    role: if post == x { :post } else { :seam },
+    rect: Rect { ..hole, x: x - face / 2, width: face },
+    length: hole.height,
+  })
+}
+
+// Two timbers can't cross, so a level seam has one in each bay between the uprights.
+pub fn rails(hole: Rect, division: Division, post: Int?, face: Span) -> List<Support> {
+  inside = upright_middles(division, post).filter(x => hole.x < x < hole.right())
+  stops = [hole.x] + inside + [hole.right()]
+  var supports = List<Support>()
+  for y in seams_of(division.ys) {
+    for i in 1..stops.size {
+      length = stops[i] - stops[i - 1]
+      rect = Rect { x: stops[i - 1], y: y - face / 2, width: length, height: face }
+      supports.push(Support { role: :seam, rect, length })
+    }
+  }
+
+  supports
+}
+
+pub fn sill(hole: Rect, face: Span) -> Support {
+  Support {
+    role: :sill,
+    rect: Rect { ..hole, y: hole.bottom() - face, height: face },
+    length: hole.width,
+  }
+}
+
+fn upright_middles(division: Division, post: Int?) -> List<Int> {
+  var middles: List<Int> = seams_of(division.xs)
+  if post is some(x) and not middles.has(x) { middles.push(x) }
+
+  middles.sorted()
+}
