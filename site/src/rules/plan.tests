@@ -1,0 +1,31 @@
+import ./example { example_job }
+import ./job { Opening }
+import ./length { inch }
+
+test "the example's nine pieces fit on five sheets" {
+  plan = make_plan(example_job)
+  labels: List<Text> = ["A1", "A2", "B1", "B2", "B3", "C1", "C2", "D1a", "D1b"]
+  expect plan.pieces.map(piece => piece.label) == labels
+  expect plan.sheets.flat_map(sheet => sheet.placed.map(p => p.piece.label)).sorted() == labels
+
+  // Their area is 18,556 square inches, which is more than four sheets have.
+  expect plan.sheets.size == 5
+}
+
+test "each copy of a split panel has all of its parts" {
+  opening = Opening { id: 2, width: 72 * inch, height: 60 * inch, quantity: 2, post: 30 * inch }
+  pieces = make_plan(Job { openings: [opening] }).pieces
+  expect pieces.map(p => "{p.label} {p.width / 16}") == ["C1a 34", "C1b 46", "C2a 34", "C2b 46"]
+}
+
+test "a plan is made for 500 pieces, but not for one more" {
+  var openings =
+    List.filled_by(10, id => Opening { id, width: 40 * inch, height: 88 * inch, quantity: 50 })
+  expect make_plan(Job { openings }).sheets.size == 500
+  openings[0].quantity = 51
+  expect make_plan(Job { openings }) fails Problem.too_many_pieces(501)
+}
+
+test "there's no plan whose fasteners would miss the wall" {
+  expect make_plan(Job { ..example_job, inset: 4 * inch }) fails Problem.misses_wall
+}
