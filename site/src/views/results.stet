@@ -1,0 +1,65 @@
+// All that's worked out from the job, or else why there's no plan.
+import ../rules/plan { Plan, Problem, most_pieces }
+import ../rules/plywood { weight_text }
+import ../rules/shopping { fastener_count }
+import ../state { Outcome }
+import ./house { House }
+
+pub view Results(outcome: Outcome) {
+  match outcome {
+    :stuck(problem) => <p class="overview alert warning" role="alert">{explain(problem)}</p>
+    :planned(plan) => {
+      <section class="overview stack" aria-label="Overview">
+        <House panels={plan.panels} units={plan.job.units}/>
+        if plan.panels.is_empty() {
+          <p class="empty">"Add a window or a door, and its shutter will appear on this wall."</p>
+        } else {
+          <Totals plan={plan}/>
+        }
+      </section>
+    }
+  }
+}
+
+fn explain(problem: Problem) -> Text {
+  match problem {
+    :misses_wall =>
+      "The fasteners would miss the wall. Make the overlap larger than the edge distance."
+    :too_many_pieces(count) => "That makes {count.with_commas()} pieces, and one plan can have {most_pieces}. Plan part of the building at a time."
+  }
+}
+
+view Totals(plan: Plan) {
+  (units, stock) = (plan.job.units, plan.job.stock())
+  heaviest = plan.pieces.max_by(piece => plan.piece_grams(piece)) else return
+  load = plan.grams(stock.length * stock.width) * plan.sheets.size
+  openings = plan.job.openings.sum(opening => Int(opening.quantity))
+  (anchors, screws) = (fastener_count(plan, :anchor), fastener_count(plan, :screw))
+
+  <dl class="stats">
+    <Total
+      label="Sheets to buy"
+      figure="{plan.sheets.size}"
+      note="{weight_text(load, units)} to haul home"
+    />
+    <Total
+      label="Pieces to cut"
+      figure="{plan.pieces.size}"
+      note="for {openings.with_noun("opening", "openings")}"
+    />
+    <Total
+      label="Fasteners"
+      figure={(anchors + screws).with_commas()}
+      note="{anchors.with_commas()} into the wall"
+    />
+    <Total
+      label="Heaviest piece"
+      figure={weight_text(plan.piece_grams(heaviest), units)}
+      note="{heaviest.label}, {units.dimensions(heaviest.width, heaviest.height)}"
+    />
+  </dl>
+}
+
+view Total(label: Str, figure: Str, note: Str) {
+  <div><dt>{label}</dt><dd>{figure}</dd><dd>{note}</dd></div>
+}
