@@ -4,11 +4,10 @@
 
 :root {
   --font-heading: Rockwell, "Roboto Slab", Georgia, serif;
-  --paper: light-dark(#faf6ee, #171615);
 }
 
 @media screen {
-  html, body { background: var(--paper) }
+  html, body { background: light-dark(#faf6ee, #171615) }
 }
 
 /* The frame */
@@ -47,6 +46,8 @@
 }
 
 .overview { grid-area: overview }
+.entries { grid-area: entries }
+.entries .card { --gap: 0.85rem; padding: 1rem }
 
 @media screen and (min-width: 62rem) {
   .workbench {

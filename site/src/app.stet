@@ -1,6 +1,7 @@
 import icons { Icon }
 import site
 import ./state
+import ./views/openings { Openings }
 import ./views/results { Results }
 
 const config = site.Config { base: "./" }
@@ -14,6 +15,9 @@ view Page() {
     </hgroup>
   </header>
   <main class="workbench">
+    <div class="entries stack">
+      <Openings/>
+    </div>
     <Results outcome={state.outcome}/>
   </main>
 }

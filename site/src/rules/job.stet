@@ -68,9 +68,40 @@ pub data Job {
   grain: Grain = :either,
   thickness: Thickness = :five_eighths,
   wood: Wood = :pine,
-}
+} where ids_ascend(openings)
 
 pub Job is Json
+
+// This keeps two openings from sharing a letter.
+fn ids_ascend(openings: [Opening]) -> Bool {
+  for i in 1..openings.size {
+    if openings[i - 1].id >= openings[i].id { return false }
+  }
+
+  true
+}
+
+// Adds a window of a common size, with the letter after the last, and returns its id.
+pub fn Job.add_opening(edit self) -> Int {
+  id = if @openings.last() is some(last) { last.id + 1 } else { 0 }
+  (width, height) = match @units {
+    :inches => (36 * inch, 48 * inch)
+    :metric => (90 * centimeter, 120 * centimeter)
+  }
+
+  @openings.push(Opening { id, width, height })
+  id
+}
+
+pub fn Job.replace_opening(edit self, opening: Opening) {
+  index = @openings.find_where(other => other.id == opening.id) else return
+  @openings[index] = opening
+}
+
+pub fn Job.remove_opening(edit self, id: Int) {
+  index = @openings.find_where(opening => opening.id == id) else return
+  _ = @openings.remove(index)
+}
 
 // The grain runs along a sheet's longer side, whichever field that was typed in.
 pub fn Job.stock(self) -> Stock {

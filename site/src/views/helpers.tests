@@ -1,0 +1,19 @@
+import test_tabs { BrowserTab, css }
+
+pub fn enter(tab: BrowserTab, field: Str, text: Str) {
+  tab.type(field, text)
+  tab.press("enter")
+}
+
+// The sheets, the pieces, the fasteners and the heaviest piece.
+pub fn totals(tab: BrowserTab) -> List<Text> { tab.texts(css(".stats dt + dd")) }
+
+pub fn shutters(tab: BrowserTab) -> Text { tab.texts(css(".wall text")).join(" ") }
+
+// Leaves the page with just one opening, which is A.
+pub fn start_with(tab: BrowserTab, width: Str, height: Str) {
+  tab.click("Clear it and start your own")
+  tab.click("Add a window or door")
+  enter(tab, "Width of A", width)
+  enter(tab, "Height of A", height)
+}

@@ -1,0 +1,119 @@
+// The windows and doors to cover.
+import icons { Icon }
+import ../rules/job { Kind, Opening }
+import ../rules/labels { letters }
+import ../state
+import ./drawing { Letter }
+import ./length_field { LengthField }
+
+fn add_opening() {
+  var id = 0
+  state.change(job => id = job.add_opening())
+  Window.focus("name-{id}")
+}
+
+pub view Openings() {
+  <section class="card stack" tabindex="-1">
+    <h2>"Windows and doors"</h2>
+    if state.is_example {
+      <p class="example">
+        "This is an example house. "
+        <button class="link" on.click={state.change(job => job.openings = [])}>
+          "Clear it and start your own"
+        </button>
+      </p>
+    } else {
+      <p class="muted">
+        "Measure the hole in the wall, from outside. The overlap is added for you."
+      </p>
+    }
+    for opening in state.current.openings {
+      <OpeningFields opening={opening}/>
+    }
+    <button on.click={add_opening()}><Icon name={icons.plus}/>"Add a window or door"</button>
+  </section>
+}
+
+view OpeningFields(opening: Opening) {
+  live letter = letters(opening.id)
+  live is_split = state.is_split(opening.id)
+  id = opening.id
+
+  <div class="opening" role="group" aria-label="Opening {@letter}">
+    <div class="naming">
+      <Letter opening_id={id}/>
+      <input
+        id="name-{id}"
+        aria-label="Name of {@letter}"
+        placeholder="Which room?"
+        maxlength="60"
+        value={opening.name}
+        on.change={state.change_opening(id, it => it.name = value)}
+      />
+      <select
+        aria-label="Kind of {@letter}"
+        value={opening.kind}
+        on.change={state.change_opening(id, it => it.kind = value)}
+      >
+        for kind in Kind.all { <option value={kind.name}>{kind.label}</option> }
+      </select>
+      <button
+        class="ghost icon"
+        aria-label="Remove {@letter}"
+        on.click={state.change(job => job.remove_opening(id))}
+      >
+        <Icon name={icons.x}/>
+      </button>
+    </div>
+    <div class="sizes">
+      <LengthField
+        label="Width"
+        of={@letter}
+        measure={:opening}
+        length={opening.width}
+        on.enter={state.change_opening(id, it => it.width = value)}
+      />
+      <LengthField
+        label="Height"
+        of={@letter}
+        measure={:opening}
+        length={opening.height}
+        on.enter={state.change_opening(id, it => it.height = value)}
+      />
+      <label>
+        "How many"
+        <input
+          type="number"
+          min="1"
+          max="99"
+          aria-label="How many of {@letter}"
+          value={opening.quantity}
+          on.change={state.change_opening(id, it => it.quantity = value)}
+        />
+      </label>
+    </div>
+    if @is_split or opening.post is not none { <PostField opening={opening} is_split={@is_split}/> }
+  </div>
+}
+
+view PostField(opening: Opening, is_split: Bool) {
+  <div class="post">
+    if is_split {
+      <p>"Too large for one sheet. If it has a structural post, the seam can go on that."</p>
+    }
+    <LengthField
+      label="Left side to middle of post"
+      of={letters(opening.id)}
+      measure={:opening}
+      length={opening.post}
+      is_optional={true}
+      on.enter={state.change_opening(opening.id, it => it.post = value)}
+      on.clear={state.change_opening(opening.id, it => it.post = none)}
+    />
+    if opening.post != opening.usable_post() {
+      <p class="danger" role="alert">
+        "That's too near the right side, or beyond it, so the post isn't used."
+      </p>
+    }
+  </div>
+}
