@@ -3,6 +3,8 @@ import site
 import ./state
 import ./views/openings { Openings }
 import ./views/results { Results }
+import ./views/settings { Fastening, Plywood }
+import ./views/toolbar { Toolbar }
 
 const config = site.Config { base: "./" }
 
@@ -13,10 +15,13 @@ view Page() {
       <h1>"Plywood for Storm Shutters"</h1>
       <p>"Measure once, and make one trip to the lumber yard."</p>
     </hgroup>
+    <Toolbar/>
   </header>
   <main class="workbench">
     <div class="entries stack">
       <Openings/>
+      <Fastening/>
+      <Plywood/>
     </div>
     <Results outcome={state.outcome}/>
   </main>

@@ -1,28 +1,43 @@
 // The job that's being worked on, and the plan that follows from it.
 import storage
+import extra/undo
 import ./rules/example { example_job }
 import ./rules/job { Job, Opening }
 import ./rules/plan { Plan, Problem, make_plan }
 
 pub type Outcome = planned(Plan) | stuck(Problem)
 
-live saved = storage.slot("shutter-job", example_job)
+var history = undo.History<Job>.new()
+
+// Undo mustn't erase what was done in another tab.
+live saved = storage.slot("shutter-job", example_job, on.outside_change: @history.clear())
 
 pub live current: Job = @saved.value
 pub live outcome = outcome_of(@current)
+pub live is_example = @current.openings == example_job.openings
+pub live can_undo = @history.can_undo()
+pub live can_redo = @history.can_redo()
 
 fn outcome_of(job: Job) -> Outcome {
   :planned(make_plan(job) catch problem { return :stuck(problem) })
 }
 
-pub live is_example = @current.openings == example_job.openings
-
 pub fn change(make_change: fn(edit Job)) {
   // Another tab may have saved something that this one hasn't heard of yet.
   @saved.read_again()
   var changed = copy @current
-  make_change(edit changed)
+  @history.change(edit changed, make_change)
   @saved.set(changed)
+}
+
+pub fn go_back() {
+  var restored = copy @current
+  if @history.undo(edit restored) { @saved.set(restored) }
+}
+
+pub fn go_forward() {
+  var restored = copy @current
+  if @history.redo(edit restored) { @saved.set(restored) }
 }
 
 pub fn change_opening(id: Int, make_change: fn(edit Opening)) {

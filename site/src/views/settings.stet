@@ -1,0 +1,88 @@
+// The builder's numbers, and the plywood that's on sale.
+import ../rules/plywood { Thickness, Wood }
+import ../rules/stock { Grain }
+import ../state
+import ./length_field { LengthField }
+
+pub view Fastening() {
+  job = state.current
+
+  <section class="card stack">
+    <h2>"From your builder"</h2>
+    <p class="muted">
+      "The right numbers depend on your wall and your winds, so ask. The ones that you start with here are only examples."
+    </p>
+    <div class="pairs">
+      <LengthField
+        label="Overlap"
+        hint="Onto the wall, on each side"
+        measure={:overlap}
+        length={job.overlap}
+        on.enter={state.change(it => it.overlap = value)}
+      />
+      <LengthField
+        label="Fastener spacing"
+        hint="Never farther apart than this"
+        measure={:spacing}
+        length={job.spacing}
+        on.enter={state.change(it => it.spacing = value)}
+      />
+      <LengthField
+        label="Edge distance"
+        hint="From panel edge to anchors"
+        measure={:inset}
+        length={job.inset}
+        on.enter={state.change(it => it.inset = value)}
+      />
+      <label>
+        "Grain may run"
+        <select value={job.grain} on.change={state.change(it => it.grain = value)}>
+          for grain in Grain.all { <option value={grain.name}>{grain.label}</option> }
+        </select>
+      </label>
+    </div>
+  </section>
+}
+
+pub view Plywood() {
+  job = state.current
+
+  <section class="card stack">
+    <h2>"Plywood and saw"</h2>
+    <div class="pairs">
+      <LengthField
+        label="Sheet width"
+        measure={:sheet}
+        length={job.sheet_width}
+        on.enter={state.change(it => it.sheet_width = value)}
+      />
+      <LengthField
+        label="Sheet length"
+        measure={:sheet}
+        length={job.sheet_length}
+        on.enter={state.change(it => it.sheet_length = value)}
+      />
+      <label>
+        "Thickness"
+        <select value={job.thickness} on.change={state.change(it => it.thickness = value)}>
+          for thickness in Thickness.all {
+            <option value={thickness.name}>{thickness.label}</option>
+          }
+        </select>
+      </label>
+      <label>
+        "Wood"
+        <select value={job.wood} on.change={state.change(it => it.wood = value)}>
+          for wood in Wood.all { <option value={wood.name}>{wood.label}</option> }
+        </select>
+      </label>
+      <LengthField
+        label="Blade width"
+        hint="What each cut turns to dust"
+        measure={:kerf}
+        length={job.kerf}
+        on.enter={state.change(it => it.kerf = value)}
+      />
+    </div>
+  </section>
+}

@@ -1,0 +1,57 @@
+import test_tabs { css, open_tab }
+import ./helpers { enter, shutters, start_with, totals }
+
+with test_tabs
+
+test "the overlap, the spacing and the edge distance each change the plan" {
+  tab = open_tab("/")
+  start_with(tab, "36", "48")
+  enter(tab, "Overlap", "6")
+  enter(tab, "Fastener spacing", "6")
+
+  // The fasteners' outline is 46 by 58, and then 42 by 54.
+  expect tab.is_visible("A1, 48 × 60 in") and totals(tab)[2] == "36"
+  enter(tab, "Edge distance", "3")
+  expect totals(tab)[2] == "32"
+}
+
+test "fasteners that would miss the wall stop the plan until that's mended" {
+  tab = open_tab("/")
+  enter(tab, "Overlap", "1")
+  expect tab.has_text(css(".alert"), "The fasteners would miss the wall.") and totals(tab) == []
+  enter(tab, "Edge distance", "1/2")
+  expect totals(tab)[1] == "9"
+}
+
+test "a panel is split only while it fits no sheet in an allowed direction" {
+  tab = open_tab("/")
+  start_with(tab, "52", "30")
+  expect shutters(tab) == "A1"
+  tab.type("Grain may run", "Up and down only")
+  expect shutters(tab) == "A1a A1b"
+  enter(tab, "Sheet width", "5 ft")
+  expect shutters(tab) == "A1"
+  enter(tab, "Width of A", "52 1/16")
+  expect shutters(tab) == "A1a A1b"
+}
+
+test "the blade's width can cost a sheet" {
+  tab = open_tab("/")
+  start_with(tab, "40", "39 15/16")
+  enter(tab, "How many of A", "2")
+  expect totals(tab)[0] == "1"
+  enter(tab, "Blade width", "3/16")
+  expect totals(tab)[0] == "2"
+  enter(tab, "Sheet length", "10'")
+  expect totals(tab)[0] == "1"
+}
+
+test "thicker or denser plywood weighs more" {
+  tab = open_tab("/")
+  tab.type("Thickness", "3/4 in (19 mm)")
+
+  // D1a is 2.1677 m², so it's 23.95 kg at 580 kg/m³ and 28.91 kg at 700.
+  expect totals(tab)[3] == "53 lb"
+  tab.type("Wood", "Marine hardwood")
+  expect totals(tab)[3] == "64 lb"
+}

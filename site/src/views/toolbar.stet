@@ -1,0 +1,39 @@
+// The controls that apply to the whole page.
+import icons { Icon }
+import widgets/tooltips
+import ../rules/length { Units }
+import ../state
+
+pub view Toolbar() {
+  <div class="toolbar row">
+    <div class="segmented" role="group" aria-label="Units">
+      for units in Units.all {
+        <button
+          aria-pressed={state.current.units == units}
+          on.click={state.change(job => job.units = units)}
+        >
+          {units.label}
+        </button>
+      }
+    </div>
+    <button
+      class="ghost icon"
+      aria-label="Undo"
+      data-tip="Undo"
+      disabled={not state.can_undo}
+      on.click={state.go_back()}
+    >
+      <Icon name={icons.undo_2}/>
+    </button>
+    <button
+      class="ghost icon"
+      aria-label="Redo"
+      data-tip="Redo"
+      disabled={not state.can_redo}
+      on.click={state.go_forward()}
+    >
+      <Icon name={icons.redo_2}/>
+    </button>
+    <tooltips.Tooltips/>
+  </div>
+}

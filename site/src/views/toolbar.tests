@@ -1,0 +1,44 @@
+import test_tabs { css, open_tab }
+import ./helpers { enter, shutters, totals }
+
+with test_tabs
+
+test "switching units rounds the safe way, and switching back loses nothing" {
+  tab = open_tab("/")
+  fields = ["Width of A", "Overlap", "Fastener spacing", "Sheet width", "Blade width"]
+  tab.click("Metric")
+  expect fields.map(field => tab.value(field)) == ["91.5", "10.2", "30.4", "121.9", "0.4"]
+  expect totals(tab)[3] == "20 kg"
+  tab.click("Inches")
+  expect fields.map(field => tab.value(field)) == ["36", "4", "12", "48", "1/8"]
+}
+
+test "a half-finished entry is taken in the units that it was typed in" {
+  tab = open_tab("/")
+  enter(tab, "Height of A", "tall")
+  tab.type("Width of A", "40")
+  tab.click("Metric")
+  expect tab.value("Width of A") == "101.6"
+  expect tab.value("Height of A") == "122" and tab.count(css("small.danger")) == 0
+}
+
+test "a removal and an entry can be undone and redone" {
+  tab = open_tab("/")
+  expect tab.is_disabled("Undo")
+  enter(tab, "Width of A", "20")
+  tab.click("Remove A")
+  tab.click("Undo")
+  expect tab.value("Width of A") == "20"
+  tab.click("Undo")
+  expect tab.value("Width of A") == "36" and tab.is_disabled("Undo")
+  tab.click("Redo")
+  tab.click("Redo")
+  expect shutters(tab) == "B1 B2 B3 C1 C2 D1a D1b" and tab.is_disabled("Redo")
+}
+
+test "Undo can't erase what another tab did" {
+  tab = open_tab("/")
+  tab.click("Remove A")
+  open_tab("/").click("Remove B")
+  expect shutters(tab) == "C1 C2 D1a D1b" and tab.is_disabled("Undo")
+}
