@@ -47,7 +47,8 @@
 
 .overview { grid-area: overview }
 .entries { grid-area: entries }
-.entries .card { --gap: 0.85rem; padding: 1rem }
+.details { grid-area: details }
+.card { --gap: 0.85rem; padding: 1rem }
 
 @media screen and (min-width: 62rem) {
   .workbench {
@@ -83,3 +84,4 @@
 .drawing text { text-anchor: middle; dominant-baseline: central }
 .drawing .plywood { fill: #f1d5a2; stroke: #8a6535 }
 .drawing .painted { fill: var(--paint); font-weight: 800 }
+.drawing .size { fill: #4a3820 }

@@ -13,7 +13,7 @@ pub view Area(of: Rect, ...rect) {<rect x={of.x} y={of.y} width={of.width} heigh
 
 // The largest font, up to `largest`, in which a line of text fits well inside a rectangle.
 pub fn fitting_font(text: Str, rect: Rect, largest: Int) -> Int {
-  min(largest, min(rect.width * 13 / (10 * text.char_count() + 5), rect.height * 2 / 5))
+  min(largest, min(rect.width * 2 / (text.char_count() + 3), rect.height * 2 / 5))
 }
 
 // Text in the middle of a rectangle, or `drop` below that.
@@ -26,4 +26,8 @@ pub view Caption(words: Str, within: Rect, size: Int, drop: Int = 0, ...text) {
   >
     {words}
   </text>
+}
+
+pub view Tag(label: Str, opening_id: Int) {
+  <span class="letter tag {paint(opening_id)}">{label}</span>
 }

@@ -3,6 +3,7 @@ import ../rules/plan { Plan, Problem, most_pieces }
 import ../rules/plywood { weight_text }
 import ../rules/shopping { fastener_count }
 import ../state { Outcome }
+import ./cutting { Cutting }
 import ./house { House }
 
 pub view Results(outcome: Outcome) {
@@ -17,6 +18,9 @@ pub view Results(outcome: Outcome) {
           <Totals plan={plan}/>
         }
       </section>
+      if not plan.panels.is_empty() {
+        <section class="details stack"><Cutting plan={plan}/></section>
+      }
     }
   }
 }
