@@ -8,6 +8,7 @@
 
 @media screen {
   html, body { background: light-dark(#faf6ee, #171615) }
+  .print-only { display: none }
 }
 
 /* The frame */
@@ -49,6 +50,9 @@
 .entries { grid-area: entries }
 .details { grid-area: details }
 .card { --gap: 0.85rem; padding: 1rem }
+
+.details [role="tab"] { font-size: 1rem }
+.chapter { padding-top: 0.25rem }
 
 @media screen and (min-width: 62rem) {
   .workbench {

@@ -1,5 +1,6 @@
 import icons { Icon }
 import site
+import widgets/toasts
 import ./state
 import ./views/openings { Openings }
 import ./views/results { Results }
@@ -25,4 +26,5 @@ view Page() {
     </div>
     <Results outcome={state.outcome}/>
   </main>
+  <toasts.ToastList/>
 }

@@ -1,4 +1,5 @@
 // What to buy for a plan.
+import fields
 import ./panel { Fastener }
 import ./plan { Plan }
 
@@ -6,6 +7,7 @@ import ./plan { Plan }
 pub const spare_percent = 10
 
 pub data Purchase { item: Text, note: Text, needed: Int, to_buy: Int }
+pub Purchase is fields.Fields
 
 pub fn fastener_count(plan: Plan, fastener: Fastener) -> Int {
   plan.panels.sum(panel => panel.opening.quantity * panel.count(fastener))

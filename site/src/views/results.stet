@@ -3,7 +3,7 @@ import ../rules/plan { Plan, Problem, most_pieces }
 import ../rules/plywood { weight_text }
 import ../rules/shopping { fastener_count }
 import ../state { Outcome }
-import ./cutting { Cutting }
+import ./details { Details }
 import ./house { House }
 
 pub view Results(outcome: Outcome) {
@@ -19,7 +19,7 @@ pub view Results(outcome: Outcome) {
         }
       </section>
       if not plan.panels.is_empty() {
-        <section class="details stack"><Cutting plan={plan}/></section>
+        <Details plan={plan}/>
       }
     }
   }
