@@ -16,6 +16,16 @@ pub const screw_inset = inch * 3 / 4
 // The fasteners run clockwise around `outline`.
 pub data Part { rect: Rect, outline: Rect, fasteners: List<Point> }
 
+// Where the top row's holes are, from the part's own left edge. The bottom row's are the same.
+pub fn Part.holes_across(self) -> List<Int> {
+  @fasteners.filter(point => point.y == @outline.y).map(point => point.x - @rect.x).sorted()
+}
+
+// Where the holes are on each side, from the part's own top edge.
+pub fn Part.holes_down(self) -> List<Int> {
+  @fasteners.filter(point => point.x == @outline.x).map(point => point.y - @rect.y).sorted()
+}
+
 pub data Panel {
   opening: Opening,
   width: Span,

@@ -23,7 +23,7 @@ test "a window's panel overlaps the wall on all four sides" {
 test "a wide door stops at the floor, and has timber behind its seam and its foot" {
   panel = design(opening_of(72, 80, kind: :door), Job {})
   expect part_sizes(panel) == ["80 × 42 in", "80 × 42 in"]
-  expect timbers(panel) == ["seam 72", "sill 72"]
+  expect timbers(panel) == ["rail 72", "sill 72"]
 
   // Each part has 22 fasteners, with 5 anchors down each side. The upper one has 6 more on top.
   expect (panel.count(:anchor), panel.count(:screw)) == (26, 18)
@@ -32,13 +32,14 @@ test "a wide door stops at the floor, and has timber behind its seam and its foo
 test "a post carries the seam, unless it's outside the opening" {
   on_post = design(Opening { ..opening_of(72, 60), post: 30 * inch }, Job {})
   expect part_sizes(on_post) == ["34 × 68 in", "46 × 68 in"] and timbers(on_post) == ["post 60"]
-  expect timbers(design(Opening { ..opening_of(72, 60), post: 71 * inch }, Job {})) == ["seam 60"]
+  expect timbers(design(Opening { ..opening_of(72, 60), post: 71 * inch }, Job {}))
+    == ["upright 60"]
 }
 
 test "where seams cross, the level timber is in two lengths" {
   panel = design(opening_of(80, 100), Job { grain: :upright })
   expect panel.parts.size == 4
-  expect timbers(panel) == ["seam 100", "seam 40", "seam 40"]
+  expect timbers(panel) == ["upright 100", "rail 40", "rail 40"]
 }
 
 test "fasteners on the very edge of the opening are refused" {

@@ -5,7 +5,7 @@ import ./seams { Division }
 
 // A post is already there. The others are 2×4s, which are fixed inside the opening with their wide
 // face flush with the wall.
-pub type Role = post | seam | sill
+pub type Role = post | upright | rail | sill
 
 // `length` runs to the middle of any support that this one meets, which leaves some to trim.
 pub data Support { role: Role, rect: Rect, length: Span }
@@ -15,7 +15,7 @@ pub fn seams_of(edges: [Int]) -> [Int] { edges[1..edges.size - 1] }
 // One support for each upright seam, and one for a post even if no seam falls on it.
 pub fn uprights(hole: Rect, division: Division, post: Int?, face: Span) -> List<Support> {
   upright_middles(division, post).map(x => Support {
-    role: if post == x { :post } else { :seam },
+    role: if post == x { :post } else { :upright },
     rect: Rect { ..hole, x: x - face / 2, width: face },
     length: hole.height,
   })
@@ -30,7 +30,7 @@ pub fn rails(hole: Rect, division: Division, post: Int?, face: Span) -> List<Sup
     for i in 1..stops.size {
       length = stops[i] - stops[i - 1]
       rect = Rect { x: stops[i - 1], y: y - face / 2, width: length, height: face }
-      supports.push(Support { role: :seam, rect, length })
+      supports.push(Support { role: :rail, rect, length })
     }
   }
 

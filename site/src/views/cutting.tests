@@ -1,12 +1,7 @@
 import test_tabs { BrowserTab, css, open_tab }
-import ./helpers { enter, start_with }
+import ./helpers { drawn, enter, start_with }
 
 with test_tabs
-
-// The attributes of a shape, which are in sixteenths of an inch.
-fn drawn(tab: BrowserTab, selector: Str, names: [Str]) -> Text {
-  names.map(name => tab.attribute(css(selector), name) else "?").join(" ")
-}
 
 fn two_on_a_sheet() -> BrowserTab {
   tab = open_tab("/")

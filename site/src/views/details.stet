@@ -4,9 +4,11 @@ import ../rules/plan { Plan }
 import ./buying { Buying }
 import ./carrying { Carrying }
 import ./cutting { Cutting }
+import ./drilling { Drilling }
 
 table Chapter | tab: Str   | title: Str {
   cutting     | "Cutting"  | "Cutting diagrams"
+  drilling    | "Drilling" | "Fasteners and seams"
   buying      | "Shopping" | "Shopping list"
   carrying    | "Weights"  | "Pieces and their weights"
 }
@@ -32,6 +34,7 @@ pub view Details(plan: Plan) {
           <h2 class="print-only">{chapter.title}</h2>
           match chapter {
             :cutting => <Cutting plan={plan}/>
+            :drilling => <Drilling plan={plan}/>
             :buying => <Buying plan={plan}/>
             :carrying => <Carrying plan={plan}/>
           }

@@ -17,3 +17,8 @@ pub fn start_with(tab: BrowserTab, width: Str, height: Str) {
   enter(tab, "Width of A", width)
   enter(tab, "Height of A", height)
 }
+
+// The attributes of a shape, which are in sixteenths of an inch.
+pub fn drawn(tab: BrowserTab, selector: Str, names: [Str]) -> Text {
+  names.map(name => tab.attribute(css(selector), name) else "?").join(" ")
+}

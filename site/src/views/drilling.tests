@@ -1,0 +1,41 @@
+import test_tabs { css, open_tab }
+import ./helpers { drawn, enter, start_with }
+
+with test_tabs
+
+test "a window's holes are listed, and drawn in the same places" {
+  tab = open_tab("/")
+  tab.click("Drilling")
+  expect tab.texts(css("#panel-0 h4")) == ["44 × 56 in, 18 anchors"]
+  expect tab.texts(css("#panel-0 .end")) == ["Make 2"]
+  expect tab.texts(css("#panel-0 .dimension")) == ["44 in", "56 in"]
+  figures = tab.texts(css("#panel-0 dd"))
+  expect figures[..5] == ["1", "11 1/2", "22", "32 1/2", "43"]
+  expect figures[5..] == ["1", "11 3/4", "22 9/16", "33 3/8", "44 3/16", "55"]
+  expect tab.count(css("#panel-0 circle.anchor")) == 18
+  expect drawn(tab, "#panel-0 circle:nth-of-type(6)", ["cx", "cy"]) == "688 188"
+}
+
+test "a split panel's holes are measured from each part's own edges" {
+  tab = open_tab("/")
+  tab.click("Drilling")
+  expect tab.texts(css("#panel-3 h4"))[1] == "Part b: 80 × 42 in, 10 anchors and 12 screws"
+  expect tab.texts(css("#panel-3 dd"))[21..] == ["3/4", "10 7/8", "21", "31 1/8", "41 1/4"]
+  expect tab.count(css("#panel-3 circle.screw")) == 18
+  expect tab.texts(css("#panel-3 li")) == [
+    "A level 2×4, 72 in long, centered 38 in from the top.",
+    "A 2×4 along the floor, 72 in long.",
+  ]
+}
+
+test "an upright seam has new timber behind it, unless there's a post" {
+  tab = open_tab("/")
+  start_with(tab, "72", "60")
+  tab.click("Drilling")
+  expect tab.texts(css("#drilling li"))
+    == ["An upright 2×4, 60 in long, centered 36 in from the left side."]
+  expect drawn(tab, "rect.support", ["x", "y", "width", "height"]) == "612 64 56 960"
+  enter(tab, "Left side to middle of post of A", "30")
+  expect tab.texts(css("#drilling li")) == ["Your post, centered 30 in from the left side."]
+  expect tab.texts(css("#drilling dd"))[11..16] == ["3/4", "11 13/16", "22 7/8", "33 15/16", "45"]
+}
