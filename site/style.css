@@ -52,12 +52,40 @@
 .card { --gap: 0.85rem; padding: 1rem }
 
 .details [role="tab"] { font-size: 1rem }
-.chapter { padding-top: 0.25rem }
+.chapter { padding-top: 1rem }
+.chapter tr { --row-background: var(--card) }
+.small-print { margin-top: 1.5rem; font-size: 0.8125rem }
+.small-print p { margin: 0 0 0.25rem }
+
+@media (min-width: 36rem) {
+  .stats { grid-template-columns: repeat(4, 1fr); column-gap: 1.25rem }
+}
 
 @media screen and (min-width: 62rem) {
   .workbench {
     grid-template: "entries overview" auto "entries details" 1fr / 25rem minmax(0, 1fr);
   }
+
+  /* The fields scroll by themselves, so that the plan stays in sight while any of them is changed. */
+  .entries {
+    position: sticky;
+    top: 1rem;
+    max-height: calc(100dvh - 2rem);
+    overflow-y: auto;
+    scrollbar-width: thin;
+  }
+
+  .jump { display: none }
+}
+
+@media print {
+  :root { color-scheme: light }
+  .screen-only { display: none }
+  .masthead, .workbench { padding-inline: 2px }
+  .workbench, .chapter { display: block }
+  .chapter > * { margin-bottom: 0.75rem }
+  .chapter > :is(h2, p, .legend) { break-after: avoid }
+  article, #buying { break-inside: avoid }
 }
 
 /* Drawings, which are the color of plywood in dark mode too */

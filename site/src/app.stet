@@ -19,7 +19,7 @@ view Page() {
     <Toolbar/>
   </header>
   <main class="workbench">
-    <div class="entries stack">
+    <div class="entries stack screen-only">
       <Openings/>
       <Fastening/>
       <Plywood/>

@@ -1,4 +1,5 @@
 import test_tabs { css, open_tab }
+import ./views/helpers { enter }
 
 with test_tabs
 
@@ -17,4 +18,30 @@ test "the first screen has the example house and its totals" {
     "45 lb",
     "D1a, 80 × 42 in",
   ]
+}
+
+test "the plan says what it was made from, and can only be printed while there is one" {
+  tab = open_tab("/")
+  expect tab.is_visible("Planned with 4 in of overlap, and fasteners at most 12 in apart.")
+  expect not tab.is_disabled("Print the plan")
+  tab.click("Clear it and start your own")
+  expect tab.is_disabled("Print the plan")
+}
+
+test "every chapter fits a small phone, even with a long name" {
+  tab = open_tab("/")
+  tab.resize(340, 700)
+  enter(tab, "Name of A", "W".repeat(60))
+  for chapter in ["Drilling", "Shopping", "Weights", "Cutting"] {
+    tab.click(chapter)
+    expect not tab.overflows_horizontally(css("html"))
+  }
+}
+
+test "a printout has every chapter, and no fields" {
+  tab = open_tab("/")
+  expect tab.texts(css("h2")) == ["Windows and doors", "From your builder", "Plywood and saw"]
+  tab.set_printing(true)
+  expect tab.texts(css("h2"))
+    == ["Cutting diagrams", "Fasteners and seams", "Shopping list", "Pieces and their weights"]
 }

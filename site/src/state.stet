@@ -14,6 +14,7 @@ live saved = storage.slot("shutter-job", example_job, on.outside_change: @histor
 
 pub live current: Job = @saved.value
 pub live outcome = outcome_of(@current)
+pub live has_plan = @outcome is :planned(plan) and not plan.panels.is_empty()
 pub live is_example = @current.openings == example_job.openings
 pub live can_undo = @history.can_undo()
 pub live can_redo = @history.can_redo()

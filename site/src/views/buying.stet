@@ -25,17 +25,19 @@ pub view Buying(plan: Plan) {
   live one_page = Query { page_size: @purchases.size }
   live table = data_table.table(@purchases, purchase => purchase.item, @columns, @one_page)
 
-  <data_table.Table table={@table} label="Shopping list" cards={false}>
-    view cell(purchase, field) {
-      match field {
-        "item" => <div class="item">
-          <strong>{purchase.item}</strong><small>{purchase.note}</small>
-        </div>
-        "needed" => <span class="needed muted">{purchase.needed.with_commas()}</span>
-        else => <span class="to-buy">{purchase.to_buy.with_commas()}</span>
+  <div class="card">
+    <data_table.Table table={@table} label="Shopping list" cards={false}>
+      view cell(purchase, field) {
+        match field {
+          "item" => <div class="item">
+            <strong>{purchase.item}</strong><small>{purchase.note}</small>
+          </div>
+          "needed" => <span class="needed muted">{purchase.needed.with_commas()}</span>
+          else => <span class="to-buy">{purchase.to_buy.with_commas()}</span>
+        }
       }
-    }
-  </data_table.Table>
+    </data_table.Table>
+  </div>
   <div class="row">
     <span class="muted">"Anchors, screws and washers include {spare_percent}% spare."</span>
     <button class="end screen-only" on.click={copy_list(as_message(@purchases))}>

@@ -23,16 +23,18 @@ pub view Carrying(plan: Plan) {
     "These are typical weights for dry plywood, rounded up. Get help with anything over "
     "{weight_text(most_grams_for_one, units)}, and with any large piece once the wind is up."
   </p>
-  <data_table.Table table={@table} label="Pieces">
-    view cell(row, field) {
-      match field {
-        "label" => <Tag label={row.label} opening_id={row.opening_id}/>
-        "grams" => {
-          if row.grams > most_grams_for_one { <span class="badge warning">"Two people"</span>" " }
-          <strong>{weight_text(row.grams, units)}</strong>
+  <div class="card">
+    <data_table.Table table={@table} label="Pieces">
+      view cell(row, field) {
+        match field {
+          "label" => <Tag label={row.label} opening_id={row.opening_id}/>
+          "grams" => {
+            if row.grams > most_grams_for_one { <span class="badge warning">"Two people"</span>" " }
+            <strong>{weight_text(row.grams, units)}</strong>
+          }
+          else => "{@table.cell_text(row, field)}"
         }
-        else => "{@table.cell_text(row, field)}"
       }
-    }
-  </data_table.Table>
+    </data_table.Table>
+  </div>
 }

@@ -49,3 +49,8 @@ li button[aria-pressed="true"] { background: var(--selected) }
   font-weight: 700;
   print-color-adjust: exact;
 }
+
+@media print {
+  .sheets { grid-template-columns: 1fr 1fr }
+  .chosen-board { display: none }
+}

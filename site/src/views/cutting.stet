@@ -13,7 +13,7 @@ pub view Cutting(plan: Plan) {
   <p class="muted">
     "The grain runs from left to right. Cut in the numbered order, measure afresh each time, and "
     "keep the blade on the far side of your line, where {units.measure(plan.job.stock().kerf)} is left for it. "
-    "Choose a step to see which board it cuts."
+    <span class="screen-only">"Choose a step to see which board it cuts."</span>
   </p>
   <div class="sheets">
     for index, sheet in plan.sheets key index {

@@ -1,5 +1,6 @@
 // The plan's chapters. The screen shows one at a time, and a printout has them all.
 import widgets/tabs
+import ../rules/job { Job, Measure }
 import ../rules/plan { Plan }
 import ./buying { Buying }
 import ./carrying { Carrying }
@@ -17,7 +18,7 @@ table Chapter | tab: Str   | title: Str {
 var selected = Chapter.cutting
 
 pub view Details(plan: Plan) {
-  <div class="details">
+  <div class="details" id="plan">
     <tabs.Tabs
       id="chapters"
       class="screen-only"
@@ -41,5 +42,21 @@ pub view Details(plan: Plan) {
         </section>
       }
     </tabs.Panel>
+    <SmallPrint job={plan.job}/>
   </div>
+}
+
+// A printout has no fields, so this says what it was worked out from.
+view SmallPrint(job: Job) {
+  units = job.units
+  overlap = units.measure(Measure.overlap.marks(job.overlap, units))
+  spacing = units.measure(Measure.spacing.marks(job.spacing, units))
+
+  <footer class="small-print muted">
+    <p>"Planned with {overlap} of overlap, and fasteners at most {spacing} apart."</p>
+    <p>
+      "This counts materials. It doesn't tell you what wind they'll stand, so show it to your "
+      "builder, above all where there's a seam. Always leave yourself a way out of the house."
+    </p>
+  </footer>
 }

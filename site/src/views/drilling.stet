@@ -29,7 +29,10 @@ view PanelCard(panel: Panel, units: Units) {
     <header class="row">
       <Letter opening_id={opening.id}/>
       <h3>{opening.title()}</h3>
-      <span class="end muted">"Make {opening.quantity}"</span>
+      <span class="muted measured">
+        "{units.dimensions(panel.hole.width, panel.hole.height)} {opening.kind.name}"
+      </span>
+      <span class="end badge primary">"Make {opening.quantity}"</span>
     </header>
     <Elevation panel={panel} units={units}/>
     <div class="stack">

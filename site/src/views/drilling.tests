@@ -8,6 +8,7 @@ test "a window's holes are listed, and drawn in the same places" {
   tab.click("Drilling")
   expect tab.texts(css("#panel-0 h4")) == ["44 × 56 in, 18 anchors"]
   expect tab.texts(css("#panel-0 .end")) == ["Make 2"]
+  expect tab.texts(css("#panel-0 .measured")) == ["36 × 48 in window"]
   expect tab.texts(css("#panel-0 .dimension")) == ["44 in", "56 in"]
   figures = tab.texts(css("#panel-0 dd"))
   expect figures[..5] == ["1", "11 1/2", "22", "32 1/2", "43"]

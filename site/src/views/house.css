@@ -25,8 +25,8 @@
   flex-wrap: wrap;
   align-items: start;
   justify-content: space-evenly;
-  gap: 1rem 2%;
-  min-height: 5.5rem;
+  gap: 1rem 1.5%;
+  min-height: min(5.5rem, 16vw);
   padding: 1.6rem 1% 0;
   border-inline: 5px solid var(--trim);
   background:

@@ -15,7 +15,7 @@ section { outline: none }
 
 .naming, .sizes { display: grid; gap: 0.5rem }
 .naming { grid-template-columns: auto minmax(0, 1fr) auto auto; align-items: center }
-.naming input { font-weight: 600 }
+.naming input:not(:placeholder-shown) { font-weight: 600 }
 .sizes { grid-template-columns: minmax(0, 1fr) minmax(0, 1fr) 5rem; align-items: start }
 
 .post {
@@ -26,3 +26,5 @@ section { outline: none }
   background: var(--muted);
   font-size: 0.8125rem;
 }
+
+.post p { margin: 0 }

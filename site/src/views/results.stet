@@ -16,6 +16,9 @@ pub view Results(outcome: Outcome) {
           <p class="empty">"Add a window or a door, and its shutter will appear on this wall."</p>
         } else {
           <Totals plan={plan}/>
+          <button class="jump screen-only" on.click={Window.scroll_to("plan")}>
+            "Jump to the diagrams and shopping list"
+          </button>
         }
       </section>
       if not plan.panels.is_empty() {

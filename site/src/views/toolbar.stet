@@ -5,7 +5,7 @@ import ../rules/length { Units }
 import ../state
 
 pub view Toolbar() {
-  <div class="toolbar row">
+  <div class="row screen-only">
     <div class="segmented" role="group" aria-label="Units">
       for units in Units.all {
         <button
@@ -33,6 +33,9 @@ pub view Toolbar() {
       on.click={state.go_forward()}
     >
       <Icon name={icons.redo_2}/>
+    </button>
+    <button class="primary" disabled={not state.has_plan} on.click={Window.print()}>
+      <Icon name={icons.printer}/>"Print the plan"
     </button>
     <tooltips.Tooltips/>
   </div>
