@@ -45,3 +45,8 @@ test "a printout has every chapter, and no fields" {
   expect tab.texts(css("h2"))
     == ["Cutting diagrams", "Fasteners and seams", "Shopping list", "Pieces and their weights"]
 }
+
+test "clicking and typing at random breaks nothing" {
+  set_time_limit(120s)
+  open_tab("/").run_random_steps(80)
+}

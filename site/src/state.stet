@@ -16,6 +16,7 @@ pub live current: Job = @saved.value
 pub live outcome = outcome_of(@current)
 pub live has_plan = @outcome is :planned(plan) and not plan.panels.is_empty()
 pub live is_example = @current.openings == example_job.openings
+pub live is_save_unreadable = @saved.is_unreadable
 pub live can_undo = @history.can_undo()
 pub live can_redo = @history.can_redo()
 

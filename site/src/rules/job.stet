@@ -103,6 +103,14 @@ pub fn Job.remove_opening(edit self, id: Int) {
   _ = @openings.remove(index)
 }
 
+// Whether the line of fasteners is so far in from a panel's edge that it's over the opening.
+pub fn Job.misses_wall(self) -> Bool {
+  claim if @inset >= @overlap { result }
+  claim if @inset + @units.mark <= @overlap { not result }
+
+  Measure.inset.marks(@inset, @units) >= Measure.overlap.marks(@overlap, @units)
+}
+
 // The grain runs along a sheet's longer side, whichever field that was typed in.
 pub fn Job.stock(self) -> Stock {
   claim result.length * @units.mark <= max(@sheet_width, @sheet_length)

@@ -4,14 +4,14 @@ import ./fasteners { follows, is_close_ring, ring }
 import ./geometry { Point, Rect }
 import ./job { Job, Measure, Opening }
 import ./length { Span, inch }
-import ./seams { Division, divide }
+import ./seams { divide }
 import ./stock { fits }
 import ./supports { Support }
 
 // A 2×4 is really 3 1/2 in wide, and two parts share that. So screws keep this close to a seam,
 // whatever distance was entered for the edges on the wall.
 const timber_face = inch * 7 / 2
-pub const screw_inset = inch * 3 / 4
+const screw_inset = inch * 3 / 4
 
 // The fasteners run clockwise around `outline`.
 pub data Part { rect: Rect, outline: Rect, fasteners: List<Point> }
@@ -31,7 +31,6 @@ pub data Panel {
   width: Span,
   height: Span,
   hole: Rect,
-  division: Division,
   parts: List<Part>,
   supports: List<Support>,
 }
@@ -74,16 +73,15 @@ pub spec fn is_sound(panel: Panel, job: Job) -> Bool {
     and every part in panel.parts { is_fastened(part, job) }
 }
 
-// The line of fasteners is so far in from the edge that it's over the opening.
 pub data MissesWall {}
 
 pub fn design(opening: Opening, job: Job) -> Panel {
-  claim fails == (job.units.marks(job.inset, :up) >= job.units.marks(job.overlap, :up))
+  claim fails == job.misses_wall()
   claim if succeeds { result.opening == opening and is_sound(result, job) }
 
-  overlap = Measure.overlap.marks(job.overlap, job.units)
-  if Measure.inset.marks(job.inset, job.units) >= overlap { fail MissesWall {} }
+  if job.misses_wall() { fail MissesWall {} }
 
+  overlap = Measure.overlap.marks(job.overlap, job.units)
   hole = Rect {
     x: overlap,
     y: overlap,
@@ -102,7 +100,7 @@ pub fn design(opening: Opening, job: Job) -> Panel {
     supports.uprights(hole, division, post, face) + supports.rails(hole, division, post, face)
   if opening.kind == :door { behind.push(supports.sill(hole, face)) }
 
-  Panel { opening, width, height, hole, division, parts, supports: behind }
+  Panel { opening, width, height, hole, parts, supports: behind }
 }
 
 fn fasten(rect: Rect, panel_width: Span, panel_height: Span, opening: Opening, job: Job) -> Part {

@@ -1,10 +1,9 @@
 // A diagram of each sheet, with its cuts in the order to make them.
-import ../rules/geometry { Point, Rect }
+import ../rules/geometry { Point }
 import ../rules/instructions { instructions_for }
 import ../rules/length { Units }
 import ../rules/plan { Plan }
 import ../rules/sheet { Cut, Placed, Sheet }
-import ../rules/stock { Stock }
 import ./drawing { Area, Caption, Tag, fitting_font, paint }
 
 pub view Cutting(plan: Plan) {
@@ -64,6 +63,11 @@ view Diagram(sheet: Sheet, units: Units, chosen: Int?) {
   stock = sheet.stock
   labels = sheet.placed.map(placed => placed.piece.label).join(", ")
 
+  // Among small pieces, the cuts' numbers shrink so as not to hide the labels.
+  smallest =
+    sheet.placed.map(placed => max(placed.rect.width, placed.rect.height)).min() else return
+  radius = min(stock.length / 46, smallest / 7)
+
   <svg
     class="drawing"
     viewBox="0 0 {stock.length} {stock.width}"
@@ -76,7 +80,9 @@ view Diagram(sheet: Sheet, units: Units, chosen: Int?) {
     if chosen is some(index) and sheet.cuts.get(index) is some(cut) {
       <Area class="chosen-board" of={cut.board}/>
     }
-    for index, cut in sheet.cuts key index { <CutLine cut={cut} number={index + 1} stock={stock}/> }
+    for index, cut in sheet.cuts key index {
+      <CutLine cut={cut} number={index + 1} kerf={stock.kerf} radius={radius}/>
+    }
   </svg>
 }
 
@@ -93,16 +99,15 @@ view PlacedPiece(placed: Placed, units: Units, largest_font: Int) {
       class="size"
       words={size}
       within={rect}
-      size={fitting_font(size, rect, font / 2)}
-      drop={font * 2 / 3}
+      size={fitting_font(size, rect, font * 3 / 5)}
+      drop={font * 3 / 4}
     />
   </g>
 }
 
-view CutLine(cut: Cut, number: Int, stock: Stock) {
+view CutLine(cut: Cut, number: Int, kerf: Int, radius: Int) {
   kept = cut.kept()
-  radius = stock.length / 46
-  (x, y) = (kept.right() + stock.kerf / 2, kept.bottom() + stock.kerf / 2)
+  (x, y) = (kept.right() + kerf / 2, kept.bottom() + kerf / 2)
   (start, end, badge) = match cut.stroke {
     :rip =>
       (Point { x: kept.x, y }, Point { x: kept.right(), y }, Point { x: kept.x + 2 * radius, y })

@@ -12,15 +12,20 @@ fn add_opening() {
   Window.focus("name-{id}")
 }
 
+fn remove_all() { state.change(job => job.openings = []) }
+
 pub view Openings() {
   <section class="card stack" tabindex="-1">
     <h2>"Windows and doors"</h2>
+    if state.is_save_unreadable {
+      <p class="alert warning" role="alert">
+        "The house that was saved in this browser couldn't be read."
+      </p>
+    }
     if state.is_example {
       <p class="example">
         "This is an example house. "
-        <button class="link" on.click={state.change(job => job.openings = [])}>
-          "Clear it and start your own"
-        </button>
+        <button class="link" on.click={remove_all()}>"Clear it and start your own"</button>
       </p>
     } else {
       <p class="muted">
@@ -30,7 +35,12 @@ pub view Openings() {
     for opening in state.current.openings {
       <OpeningFields opening={opening}/>
     }
-    <button on.click={add_opening()}><Icon name={icons.plus}/>"Add a window or door"</button>
+    <div class="row">
+      <button on.click={add_opening()}><Icon name={icons.plus}/>"Add a window or door"</button>
+      if state.current.openings.size > 1 {
+        <button class="ghost end" on.click={remove_all()}>"Remove all"</button>
+      }
+    </div>
   </section>
 }
 

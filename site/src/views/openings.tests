@@ -78,6 +78,24 @@ test "a save that's been damaged gives way to the example" {
   for damaged in [`{"spacing":0}`, "\{\"openings\":[{twin},{twin}]}"] {
     tab.store(:local, "shutter-job", damaged)
     tab.reload()
+    expect tab.is_visible("The house that was saved in this browser couldn't be read.")
     expect totals(tab) == ["5", "9", "142", "45 lb"]
   }
+}
+
+test "removing every opening keeps the builder's numbers, and can be undone" {
+  tab = open_tab("/")
+  enter(tab, "Overlap", "5")
+  tab.click("Remove all")
+  expect shutters(tab) == "" and tab.value("Overlap") == "5"
+  tab.click("Undo")
+  expect totals(tab)[1] == "9"
+}
+
+test "too many pieces get an explanation in place of a plan" {
+  tab = open_tab("/")
+  start_with(tab, "20'", "80")
+  enter(tab, "How many of A", "99")
+  expect tab.has_text(css(".alert"), "That makes 594 pieces, and one plan can have 500.")
+  expect totals(tab) == [] and tab.is_disabled("Print the plan")
 }

@@ -41,6 +41,9 @@ pub view Fastening() {
         </select>
       </label>
     </div>
+    if job.misses_wall() {
+      <p class="danger">"The overlap has to be larger than the edge distance."</p>
+    }
   </section>
 }
 

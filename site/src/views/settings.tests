@@ -19,6 +19,7 @@ test "fasteners that would miss the wall stop the plan until that's mended" {
   tab = open_tab("/")
   enter(tab, "Overlap", "1")
   expect tab.has_text(css(".alert"), "The fasteners would miss the wall.") and totals(tab) == []
+  expect tab.is_visible("The overlap has to be larger than the edge distance.")
   enter(tab, "Edge distance", "1/2")
   expect totals(tab)[1] == "9"
 }
