@@ -59,9 +59,19 @@ pub spec fn covers(panel: Panel, job: Job) -> Bool {
     and 0 <= panel.height * mark - (opening.height + job.overlap + below) < 3 * mark
 }
 
+// The line of fasteners is on the plywood, and within `reach` of each of its edges.
+pub spec fn hugs_edges(part: Part, reach: Int) -> Bool {
+  (rect, outline) = (part.rect, part.outline)
+  0 < outline.x - rect.x <= reach
+    and 0 < outline.y - rect.y <= reach
+    and 0 < rect.x + rect.width - (outline.x + outline.width) <= reach
+    and 0 < rect.y + rect.height - (outline.y + outline.height) <= reach
+}
+
 // All the way around the part, no fastener is farther from the next than the spacing as entered.
 pub spec fn is_fastened(part: Part, job: Job) -> Bool {
-  follows(part.fasteners, part.outline)
+  hugs_edges(part, max(job.inset, screw_inset) / job.units.mark + 1)
+    and follows(part.fasteners, part.outline)
     and is_close_ring(part.fasteners, job.spacing / job.units.mark)
 }
 

@@ -23,11 +23,10 @@ pub fn make_plan(job: Job) -> Plan {
     every panel in result.panels { is_sound(panel, job) }
   }
 
-  claim if succeeds {
-    result.pieces.size == result.panels.sum(panel => panel.opening.quantity * panel.parts.size)
-  }
+  claim if succeeds { result.pieces == result.panels.flat_map(pieces_of) }
 
   claim if succeeds { lays_out(result.sheets, result.pieces, job.stock()) }
+  claim if job.misses_wall() and job.openings.size > 0 { fails }
 
   panels = job.openings.map(opening => design(opening, job)) catch MissesWall(_) {
     fail Problem.misses_wall
