@@ -29,6 +29,7 @@ test "pieces are drawn a blade apart, with the cuts between them" {
   expect drawn(tab, "[data-number='3'] line", ends) == "1475 0 1475 608"
   expect tab.texts(css(".sheets .size")) == ["46 × 38 in", "46 × 38 in"]
   expect tab.is_visible("75% used")
+  expect tab.has_text(css("#cutting"), "where 1/8 in is left for it")
 }
 
 test "each step is measured on the board that the steps before it left" {

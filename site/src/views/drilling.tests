@@ -15,6 +15,7 @@ test "a window's holes are listed, and drawn in the same places" {
   expect figures[5..] == ["1", "11 3/4", "22 9/16", "33 3/8", "44 3/16", "55"]
   expect tab.count(css("#panel-0 circle.anchor")) == 18
   expect drawn(tab, "#panel-0 circle:nth-of-type(6)", ["cx", "cy"]) == "688 188"
+  expect drawn(tab, "#panel-0 rect.hole", ["x", "y", "width", "height"]) == "64 64 576 768"
 }
 
 test "a split panel's holes are measured from each part's own edges" {

@@ -12,7 +12,7 @@ test "the overlap, the spacing and the edge distance each change the plan" {
   // The fasteners' outline is 46 by 58, and then 42 by 54.
   expect tab.is_visible("A1, 48 × 60 in") and totals(tab)[2] == "36"
   enter(tab, "Edge distance", "3")
-  expect totals(tab)[2] == "32"
+  expect totals(tab)[2] == "32" and tab.value("Edge distance") == "3"
 }
 
 test "fasteners that would miss the wall stop the plan until that's mended" {
@@ -44,6 +44,7 @@ test "the blade's width can cost a sheet" {
   enter(tab, "Blade width", "3/16")
   expect totals(tab)[0] == "2"
   enter(tab, "Sheet length", "10'")
+  expect tab.value("Sheet length") == "120" and tab.value("Sheet width") == "48"
   expect totals(tab)[0] == "1"
 }
 
