@@ -26,16 +26,9 @@ pub fn spread(from: Int, to: Int, limit: Span) -> List<Int> {
   steps = distance.ceil_div(limit)
   prove every i in 1..=steps {
     0 <= distance * i / steps - distance * (i - 1) / steps - distance / steps <= 1
-  } by {
-    step_is_even(distance, steps, i)
   }
 
   List.filled_by(steps + 1, i => from + distance * i / steps)
-}
-
-proof fn step_is_even(distance: Int, steps: Int, i: Int) {
-  require distance > 0 and steps > 0 and i > 0
-  claim 0 <= distance * i / steps - distance * (i - 1) / steps - distance / steps <= 1
 }
 
 expect spread(0, 12, 12) == [0, 12]
