@@ -113,9 +113,12 @@ pub fn Job.misses_wall(self) -> Bool {
 
 // The grain runs along a sheet's longer side, whichever field that was typed in.
 pub fn Job.stock(self) -> Stock {
-  claim result.length * @units.mark <= max(@sheet_width, @sheet_length)
-  claim result.width * @units.mark <= min(@sheet_width, @sheet_length)
-  claim result.kerf * @units.mark >= @kerf and result.grain == @grain
+  // The sheet is never taken to be larger than it is, or the blade thinner. Neither is out by as
+  // much as a mark, which could split a panel or cost a sheet for nothing.
+  claim 0 <= max(@sheet_width, @sheet_length) - result.length * @units.mark < @units.mark
+  claim 0 <= min(@sheet_width, @sheet_length) - result.width * @units.mark < @units.mark
+  claim 0 <= result.kerf * @units.mark - @kerf < @units.mark
+  claim result.grain == @grain
 
   Stock {
     length: Measure.sheet.marks(max(@sheet_width, @sheet_length), @units),
