@@ -1,11 +1,11 @@
 // The panel that covers an opening, with its parts, their fasteners and the timber behind them.
 // Positions are in marks from the top left corner of the whole panel, as it's seen from outside.
-import ./fasteners { follows, is_close_ring, ring }
+import ./fasteners { ring }
 import ./geometry { Point, Rect }
 import ./job { Job, Measure, Opening }
 import ./length { Span, inch }
 import ./seams { divide }
-import ./stock { fits }
+import ./soundness { is_fastened, is_sound, keeps_its_distance }
 import ./supports { Support }
 
 // A 2×4 is really 3 1/2 in wide, and two parts share that. So screws keep this close to a seam,
@@ -50,39 +50,6 @@ pub fn Panel.count(self, fastener: Fastener) -> Int {
   @parts.sum(part => @count_on(part, fastener))
 }
 
-// The panel is at least as large as the opening and its overlap, as they were entered, and is only
-// larger by what's rounded up.
-pub spec fn covers(panel: Panel, job: Job) -> Bool {
-  (opening, mark) = (panel.opening, job.units.mark)
-  below = if opening.kind == :door { 0 } else { job.overlap }
-  0 <= panel.width * mark - (opening.width + 2 * job.overlap) < 3 * mark
-    and 0 <= panel.height * mark - (opening.height + job.overlap + below) < 3 * mark
-}
-
-// The line of fasteners is on the plywood, and within `reach` of each of its edges.
-pub spec fn hugs_edges(part: Part, reach: Int) -> Bool {
-  (rect, outline) = (part.rect, part.outline)
-  0 < outline.x - rect.x <= reach
-    and 0 < outline.y - rect.y <= reach
-    and 0 < rect.x + rect.width - (outline.x + outline.width) <= reach
-    and 0 < rect.y + rect.height - (outline.y + outline.height) <= reach
-}
-
-// All the way around the part, no fastener is farther from the next than the spacing as entered.
-pub spec fn is_fastened(part: Part, job: Job) -> Bool {
-  hugs_edges(part, max(job.inset, screw_inset) / job.units.mark + 1)
-    and follows(part.fasteners, part.outline)
-    and is_close_ring(part.fasteners, job.spacing / job.units.mark)
-}
-
-// The panel is in one part just when it fits a sheet, and each part can be cut and is fastened.
-pub spec fn is_sound(panel: Panel, job: Job) -> Bool {
-  covers(panel, job)
-    and (panel.parts.size == 1) == fits(panel.width, panel.height, job.stock())
-    and (every part in panel.parts { fits(part.rect.width, part.rect.height, job.stock()) })
-    and every part in panel.parts { is_fastened(part, job) }
-}
-
 pub data MissesWall {}
 
 pub fn design(opening: Opening, job: Job) -> Panel {
@@ -115,6 +82,7 @@ pub fn design(opening: Opening, job: Job) -> Panel {
 
 fn fasten(rect: Rect, panel_width: Span, panel_height: Span, opening: Opening, job: Job) -> Part {
   claim result.rect == rect and is_fastened(result, job)
+  claim keeps_its_distance(result, panel_width, panel_height, opening, job)
 
   on_wall = Measure.inset.marks(job.inset, job.units)
   on_timber = job.units.marks(screw_inset, :up)

@@ -2,9 +2,10 @@
 import ./job { Job }
 import ./labels { piece_label }
 import ./packing { lays_out, pack }
-import ./panel { MissesWall, Panel, design, is_sound }
+import ./panel { MissesWall, Panel, design }
 import ./plywood
 import ./sheet { Piece, Sheet }
+import ./soundness { is_sound }
 
 // Far more than a house needs. Beyond this, the page would stall after each change.
 pub const most_pieces = 500
