@@ -46,7 +46,7 @@ The number of sheets is the best of 27 rules of thumb. It's always enough, but m
 
 ## What it decides, where the brief is silent
 
-- **Rounding.** A plan is in sixteenths of an inch, or in millimeters. Between two marks, the sheet and the spacing round down, and all else rounds up. What you typed is kept, so switching units and back loses nothing. The rounding can change the plan, though: a panel that's exactly 48 in wide no longer fits a 48 in sheet in metric.
+- **Rounding.** A plan is in sixteenths of an inch, or in millimeters. Between two marks, the sheet and the spacing round down, and all else rounds up. What you typed is kept, so switching units and back loses nothing. Whether a panel is split goes by what you typed. If rounding up would take it past the sheet's edge, it stops there.
 - **Direction** is that of the face grain, which runs along a sheet's longer side. It may run either way on the wall, unless you say otherwise.
 - **Seams.** An oversized panel is split into the fewest equal pieces, and then for the least timber. If you enter a structural post, a panel that's split across its width has a seam on it. Any other seam gets a 2×4 inside the opening, with a bracket at each end. Screws are 3/4 in from a seam, so that both rows land on the timber.
 - **A door's** panel stops at the floor, where it's screwed to a 2×4.

@@ -2,7 +2,7 @@
 import json { Json }
 import ./length { Length, Rounding, Units, centimeter, foot, inch, millimeter }
 import ./plywood { Thickness, Wood }
-import ./stock { Grain, Stock }
+import ./stock { Direction, Grain, Stock }
 
 // The kinds of length that are entered. The limits are there to catch a slip, such as feet typed
 // for inches. A length between two marks of the tape is rounded in whichever way is safe.
@@ -126,6 +126,18 @@ pub fn Job.stock(self) -> Stock {
     kerf: Measure.kerf.marks(@kerf, @units),
     grain: @grain,
   }
+}
+
+// The way that the grain runs if a panel is cut whole, or none if it can't be. This goes by the
+// lengths as they were entered, so it's the same in either units.
+pub fn Job.grain_if_whole(self, width: Int, height: Int) -> Direction? {
+  is_upright = @grain == :upright or (@grain == :either and width <= height)
+  (across, along) = if is_upright { (width, height) } else { (height, width) }
+  if across > min(@sheet_width, @sheet_length) or along > max(@sheet_width, @sheet_length) {
+    return none
+  }
+
+  if is_upright { :upright } else { :level }
 }
 
 test "in other units, a sheet is never taken to be larger than it is, or a blade thinner" {

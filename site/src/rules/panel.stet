@@ -5,7 +5,10 @@ import ./geometry { Point, Rect }
 import ./job { Job, Measure, Opening }
 import ./length { Span, inch }
 import ./seams { divide }
-import ./soundness { is_fastened, is_sound, keeps_its_distance }
+import ./soundness {
+  covers, fits_as_entered, frames_opening, is_fastened, is_sound, keeps_its_distance,
+}
+import ./stock { fits }
 import ./supports { Support }
 
 // A 2×4 is really 3 1/2 in wide, and two parts share that. So screws keep this close to a seam,
@@ -58,38 +61,59 @@ pub fn design(opening: Opening, job: Job) -> Panel {
 
   if job.misses_wall() { fail MissesWall {} }
 
-  overlap = Measure.overlap.marks(job.overlap, job.units)
-  hole = Rect {
-    x: overlap,
-    y: overlap,
-    width: Measure.opening.marks(opening.width, job.units),
-    height: Measure.opening.marks(opening.height, job.units),
-  }
-
-  width = hole.right() + overlap
-  height = if opening.kind == :door { hole.bottom() } else { hole.bottom() + overlap }
-  post = opening.usable_post().map(length => overlap + Measure.opening.marks(length, job.units))
+  (width, height) = panel_size(opening, job)
+  hole = hole_in(width, height, opening, job)
+  prove frames_opening(width, height, hole, opening, job)
+  post = opening.usable_post().map(length => hole.x + Measure.opening.marks(length, job.units))
   division = divide(width, height, post, job.stock())
-  parts = division.cells().map(rect => fasten(rect, width, height, opening, job))
 
   face = job.units.marks(timber_face, :down)
   var behind =
     supports.uprights(hole, division, post, face) + supports.rails(hole, division, post, face)
   if opening.kind == :door { behind.push(supports.sill(hole, face)) }
 
-  Panel { opening, width, height, hole, parts, supports: behind }
+  bare = Panel { opening, width, height, hole, parts: [], supports: behind }
+  Panel { ..bare, parts: division.cells().map(rect => fasten(rect, bare, job)) }
 }
 
-fn fasten(rect: Rect, panel_width: Span, panel_height: Span, opening: Opening, job: Job) -> Part {
-  claim result.rect == rect and is_fastened(result, job)
-  claim keeps_its_distance(result, panel_width, panel_height, opening, job)
+// The opening and the overlap round up, and the sheet rounds down. That alone mustn't split a
+// panel, so one that fits as it was entered stops at the sheet's edge.
+fn panel_size(opening: Opening, job: Job) -> (Span, Span) {
+  claim covers(result.0, result.1, opening, job)
+  claim fits(result.0, result.1, job.stock()) == fits_as_entered(opening, job)
 
-  on_wall = Measure.inset.marks(job.inset, job.units)
+  (stock, overlap) = (job.stock(), Measure.overlap.marks(job.overlap, job.units))
+  walls = if opening.kind == :door { 1 } else { 2 }
+  width = Measure.opening.marks(opening.width, job.units) + 2 * overlap
+  height = Measure.opening.marks(opening.height, job.units) + walls * overlap
+  if stock.has_room_for(width, height) { return (width, height) }
+
+  grain = job.grain_if_whole(opening.width + 2 * job.overlap, opening.height + walls * job.overlap)
+    else return (width, height)
+  (widest, tallest) = stock.largest_piece(grain)
+  (min(width, widest), min(height, tallest))
+}
+
+// A window is in the middle of its panel, and a door is at the foot.
+fn hole_in(panel_width: Span, panel_height: Span, opening: Opening, job: Job) -> Rect {
+  width = Measure.opening.marks(opening.width, job.units)
+  height = Measure.opening.marks(opening.height, job.units)
+  y = if opening.kind == :door { panel_height - height } else { (panel_height - height) / 2 }
+  Rect { x: (panel_width - width) / 2, y, width, height }
+}
+
+fn fasten(rect: Rect, panel: Panel, job: Job) -> Part {
+  claim result.rect == rect and is_fastened(result, job)
+  claim keeps_its_distance(result, panel, job)
+
+  // A panel that stops at the sheet's edge has a little less overlap for its anchors to land on.
+  least_overlap = min(panel.hole.x, panel.hole.y)
+  on_wall = min(Measure.inset.marks(job.inset, job.units), least_overlap - 1)
   on_timber = job.units.marks(screw_inset, :up)
   left = if rect.x == 0 { on_wall } else { on_timber }
   top = if rect.y == 0 { on_wall } else { on_timber }
-  right = if rect.right() == panel_width { on_wall } else { on_timber }
-  has_wall_below = rect.bottom() == panel_height and opening.kind == :window
+  right = if rect.right() == panel.width { on_wall } else { on_timber }
+  has_wall_below = rect.bottom() == panel.height and panel.opening.kind == :window
   bottom = if has_wall_below { on_wall } else { on_timber }
 
   outline = Rect {

@@ -1,4 +1,5 @@
 import ./job { Kind }
+import ./length { Units, millimeter }
 
 fn opening_of(width: Int, height: Int, kind: Kind = :window) -> Opening {
   Opening { id: 0, kind, width: width * inch, height: height * inch }
@@ -45,6 +46,37 @@ test "where seams cross, the level timber is in two lengths" {
 test "fasteners on the very edge of the opening are refused" {
   job = Job { overlap: inch * 3 / 2, inset: inch * 146 / 100 }
   expect design(opening_of(36, 48), job) fails MissesWall {}
+}
+
+test "a panel that fills a sheet gives back its rounding from the overlap, and not the opening" {
+  panel = design(opening_of(40, 88), Job { units: :metric })
+  expect (panel.width, panel.height) == (1219, 2438)
+  expect panel.hole == Rect { x: 101, y: 101, width: 1016, height: 2236 }
+  expect panel.parts.map(part => part.outline) == [Rect { x: 26, y: 26, width: 1167, height: 2386 }]
+}
+
+test "the anchors of a panel that fills a sheet stay off the opening" {
+  panel = design(opening_of(40, 88), Job { units: :metric, inset: 101 * millimeter })
+  expect panel.parts[0].outline.x == 100 and panel.count(:screw) == 0
+}
+
+test "a panel is split if it's a hair too large, and not if it's just right" {
+  // None of these is on a mark of either tape.
+  job = Job {
+    units: each(Units.inches, Units.metric),
+    overlap: 101_110_000,
+    sheet_width: 1_220_330_000,
+    sheet_length: 2_440_440_000,
+  }
+
+  exact = each(
+    Opening { id: 0, width: 1_018_110_000, height: 2_238_220_000 },
+    Opening { id: 0, width: 2_238_220_000, height: 1_018_110_000 },
+    Opening { id: 0, width: 1_018_110_000, height: 2_339_330_000, kind: :door },
+  )
+  expect design(exact, job).parts.size == 1
+  expect design(Opening { ..exact, width: exact.width + 1 }, job).parts.size > 1
+  expect design(Opening { ..exact, height: exact.height + 1 }, job).parts.size > 1
 }
 
 test "the parts make up the panel, and each fastener has wall or timber behind it" (

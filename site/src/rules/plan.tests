@@ -1,6 +1,6 @@
 import ./example { example_job }
 import ./job { Opening }
-import ./length { inch }
+import ./length { Units, inch }
 
 test "the example's nine pieces fit on five sheets" {
   plan = make_plan(example_job)
@@ -28,4 +28,12 @@ test "a plan is made for 500 pieces, but not for one more" {
 
 test "there's no plan whose fasteners would miss the wall" {
   expect make_plan(Job { ..example_job, inset: 4 * inch }) fails Problem.misses_wall
+}
+
+test "a panel that exactly fits a sheet stays whole in either units" {
+  (width, height) = each((40, 88), (88, 40))
+  opening = Opening { id: 0, width: width * inch, height: height * inch }
+  plan = make_plan(Job { units: each(Units.inches, Units.metric), openings: [opening] })
+  expect plan.pieces.map(piece => piece.label) == ["A1"]
+  expect plan.sheets.size == 1 and plan.sheets[0].cuts.is_empty()
 }

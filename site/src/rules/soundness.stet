@@ -3,20 +3,20 @@
 // None of this runs, and it shares no arithmetic with the code that it judges. Keep it that way, so
 // that one slip can't change both.
 import ./fasteners { follows, is_close_ring }
+import ./geometry { Rect }
 import ./job { Job, Opening }
 import ./length { inch }
 import ./panel { Panel, Part }
 import ./stock { fits }
 
 pub spec fn is_sound(panel: Panel, job: Job) -> Bool {
-  covers(panel, job)
-    and frames_opening(panel, job)
+  covers(panel.width, panel.height, panel.opening, job)
+    and frames_opening(panel.width, panel.height, panel.hole, panel.opening, job)
+    and (panel.parts.size == 1) == fits_as_entered(panel.opening, job)
     and (panel.parts.size == 1) == fits(panel.width, panel.height, job.stock())
     and (every part in panel.parts { fits(part.rect.width, part.rect.height, job.stock()) })
     and (every part in panel.parts { is_fastened(part, job) })
-    and every part in panel.parts {
-      keeps_its_distance(part, panel.width, panel.height, panel.opening, job)
-    }
+    and every part in panel.parts { keeps_its_distance(part, panel, job) }
 }
 
 // `marks` is the length, or else the next mark of the tape above it.
@@ -24,28 +24,68 @@ spec fn rounds_up(marks: Int, length: Int, job: Job) -> Bool {
   0 <= marks * job.units.mark - length < job.units.mark
 }
 
+spec fn overlap_below(opening: Opening, job: Job) -> Int {
+  if opening.kind == :door { 0 } else { job.overlap }
+}
+
+// The opening and its overlap, with nothing rounded.
+spec fn size_needed(opening: Opening, job: Job) -> (Int, Int) {
+  (opening.width + 2 * job.overlap, opening.height + job.overlap + overlap_below(opening, job))
+}
+
+// The panel fits a sheet in an allowed direction. No tape comes into it, and so no units do.
+pub spec fn fits_as_entered(opening: Opening, job: Job) -> Bool {
+  (width, height) = size_needed(opening, job)
+  (short, long) = (min(job.sheet_width, job.sheet_length), max(job.sheet_width, job.sheet_length))
+  (job.grain != :level and width <= short and height <= long)
+    or (job.grain != :upright and width <= long and height <= short)
+}
+
+// Whether the panel's width, and its height, run from one factory edge to the other, whichever
+// allowed way it's laid on a sheet. No cut shortens such a side.
+spec fn fills_sheet(width: Int, height: Int, job: Job) -> (Bool, Bool) {
+  stock = job.stock()
+  is_whole = fits(width, height, stock)
+  (is_whole and not fits(width + 1, height, stock), is_whole and not fits(width, height + 1, stock))
+}
+
 // The panel is at least as large as the opening and its overlap, and is only larger by what's
 // rounded up.
-spec fn covers(panel: Panel, job: Job) -> Bool {
-  (opening, mark) = (panel.opening, job.units.mark)
-  below = if opening.kind == :door { 0 } else { job.overlap }
-  0 <= panel.width * mark - (opening.width + 2 * job.overlap) < 3 * mark
-    and 0 <= panel.height * mark - (opening.height + job.overlap + below) < 3 * mark
+pub spec fn covers(width: Int, height: Int, opening: Opening, job: Job) -> Bool {
+  (needed, fills) = (size_needed(opening, job), fills_sheet(width, height, job))
+  reaches(width, needed.0, fills.0, job) and reaches(height, needed.1, fills.1, job)
+}
+
+// A side that fills the sheet is written as the sheet's is, rounded down, but has all of its wood.
+spec fn reaches(marks: Int, needed: Int, fills: Bool, job: Job) -> Bool {
+  mark = job.units.mark
+  0 <= marks * mark - needed < 3 * mark
+    or (fills and marks == job.sheet_width / mark and marks * mark < needed <= job.sheet_width)
+    or (fills and marks == job.sheet_length / mark and marks * mark < needed <= job.sheet_length)
 }
 
 // The hole is the opening, and has the overlap on each side where there's wall.
-spec fn frames_opening(panel: Panel, job: Job) -> Bool {
-  (opening, hole) = (panel.opening, panel.hole)
+pub spec fn frames_opening(
+  width: Int,
+  height: Int,
+  hole: Rect,
+  opening: Opening,
+  job: Job,
+) -> Bool {
+  fills = fills_sheet(width, height, job)
+  (right, below) = (width - hole.x - hole.width, height - hole.y - hole.height)
   rounds_up(hole.width, opening.width, job)
     and rounds_up(hole.height, opening.height, job)
-    and rounds_up(hole.x, job.overlap, job)
-    and rounds_up(hole.y, job.overlap, job)
-    and rounds_up(panel.width - hole.x - hole.width, job.overlap, job)
-    and rounds_up(
-      panel.height - hole.y - hole.height,
-      if opening.kind == :door { 0 } else { job.overlap },
-      job,
-    )
+    and is_overlap(hole.x, fills.0, job)
+    and is_overlap(right, fills.0, job)
+    and is_overlap(hole.y, fills.1, job)
+    and if opening.kind == :door { below == 0 } else { is_overlap(below, fills.1, job) }
+}
+
+// On a side that fills the sheet, the overlap gives back what was rounded up.
+spec fn is_overlap(marks: Int, fills: Bool, job: Job) -> Bool {
+  rounds_up(marks, job.overlap, job)
+    or (fills and 0 < job.overlap - marks * job.units.mark <= 2 * job.units.mark)
 }
 
 // All the way around the part, no fastener is farther from the next than the spacing.
@@ -56,22 +96,20 @@ pub spec fn is_fastened(part: Part, job: Job) -> Bool {
 
 // The line of fasteners is the edge distance from each edge that's on the wall, and 3/4 in from a
 // seam or the floor.
-pub spec fn keeps_its_distance(
-  part: Part,
-  width: Int,
-  height: Int,
-  opening: Opening,
-  job: Job,
-) -> Bool {
+pub spec fn keeps_its_distance(part: Part, panel: Panel, job: Job) -> Bool {
   (rect, outline) = (part.rect, part.outline)
   (right, bottom) = (rect.x + rect.width, rect.y + rect.height)
-  has_wall_below = bottom == height and opening.kind == :window
-  is_set_in(outline.x - rect.x, rect.x == 0, job)
-    and is_set_in(outline.y - rect.y, rect.y == 0, job)
-    and is_set_in(right - outline.x - outline.width, right == width, job)
-    and is_set_in(bottom - outline.y - outline.height, has_wall_below, job)
+  has_wall_below = bottom == panel.height and panel.opening.kind == :window
+  is_set_in(outline.x - rect.x, rect.x == 0, panel, job)
+    and is_set_in(outline.y - rect.y, rect.y == 0, panel, job)
+    and is_set_in(right - outline.x - outline.width, right == panel.width, panel, job)
+    and is_set_in(bottom - outline.y - outline.height, has_wall_below, panel, job)
 }
 
-spec fn is_set_in(distance: Int, is_on_wall: Bool, job: Job) -> Bool {
-  rounds_up(distance, if is_on_wall { job.inset } else { inch * 3 / 4 }, job)
+// Anchors only move out from the edge distance to stay off the opening. That can only be needed if
+// the overlap has given back its rounding, and is then by no more than two marks.
+spec fn is_set_in(distance: Int, is_on_wall: Bool, panel: Panel, job: Job) -> Bool {
+  if not is_on_wall { return rounds_up(distance, inch * 3 / 4, job) }
+
+  distance == min(job.inset.ceil_div(job.units.mark), min(panel.hole.x, panel.hole.y) - 1)
 }

@@ -1,5 +1,5 @@
 import test_tabs { css, open_tab }
-import ./helpers { enter, shutters, totals }
+import ./helpers { enter, shutters, start_with, totals }
 
 with test_tabs
 
@@ -11,6 +11,14 @@ test "switching units rounds the safe way, and switching back loses nothing" {
   expect totals(tab)[3] == "20 kg"
   tab.click("Inches")
   expect fields.map(field => tab.value(field)) == ["36", "4", "12", "48", "1/8"]
+}
+
+test "switching units doesn't split a panel that exactly fits a sheet" {
+  tab = open_tab("/")
+  start_with(tab, "40", "88")
+  tab.click("Metric")
+  expect shutters(tab) == "A1" and totals(tab)[..2] == ["1", "1"]
+  expect tab.is_visible("A1, 121.9 × 243.8 cm") and tab.is_visible("Use this sheet whole.")
 }
 
 test "a half-finished entry is taken in the units that it was typed in" {
