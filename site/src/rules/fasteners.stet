@@ -1,7 +1,18 @@
 // Where the fasteners go around the edge of a piece.
 import ./geometry { Point, Rect }
 import ./length { Span }
-import ./spacing { spread }
+import ./spacing { is_spread, spread }
+
+// One piece of a panel. Its fasteners run clockwise around `outline`, from the top left corner.
+pub data Part {
+  rect: Rect,
+  outline: Rect,
+  // Where the top row's holes are, from the part's own left edge. The bottom row's are the same.
+  holes_across: List<Int>,
+  // Where the holes are on each side, from the part's own top edge.
+  holes_down: List<Int>,
+  fasteners: List<Point>,
+}
 
 // Two different points on one row or column, which are no more than `spacing` apart.
 spec fn are_neighbors(a: Point, b: Point, spacing: Int) -> Bool {
@@ -10,14 +21,14 @@ spec fn are_neighbors(a: Point, b: Point, spacing: Int) -> Bool {
 }
 
 // Each point is near the one before it, all the way around and back to the first.
-pub spec fn is_close_ring(points: [Point], spacing: Int) -> Bool {
+spec fn is_close_ring(points: [Point], spacing: Int) -> Bool {
   points.size >= 4
     and are_neighbors(points[points.size - 1], points[0], spacing)
     and every i in 1..points.size { are_neighbors(points[i - 1], points[i], spacing) }
 }
 
 // Every point is on the outline, and there's one at each of its corners.
-pub spec fn follows(points: [Point], outline: Rect) -> Bool {
+spec fn follows(points: [Point], outline: Rect) -> Bool {
   (left, top) = (outline.x, outline.y)
   (right, bottom) = (left + outline.width, top + outline.height)
   (every p in points { left <= p.x <= right and top <= p.y <= bottom })
@@ -28,19 +39,84 @@ pub spec fn follows(points: [Point], outline: Rect) -> Bool {
     and (any p in points { p.x == left and p.y == bottom })
 }
 
-// Evenly spaced points around an outline, clockwise from its top left corner.
-pub fn ring(outline: Rect, spacing: Span) -> List<Point> {
-  claim is_close_ring(result, spacing)
-  claim follows(result, outline)
+// The written marks run evenly from corner to corner, and are never over the spacing apart.
+spec fn is_marked_out(part: Part, spacing: Int) -> Bool {
+  outline = part.outline
+  (left, top) = (outline.x - part.rect.x, outline.y - part.rect.y)
+  is_spread(part.holes_across, left, left + outline.width, spacing)
+    and is_spread(part.holes_down, top, top + outline.height, spacing)
+}
 
-  xs = spread(outline.x, outline.right(), spacing)
-  ys = spread(outline.y, outline.bottom(), spacing)
-  (columns, rows) = (xs.size - 1, ys.size - 1)
+// Someone who drills at the written marks makes a hole for each fastener that's drawn and counted,
+// and no other.
+spec fn matches_marks(part: Part) -> Bool {
+  (rect, across, down, points) = (part.rect, part.holes_across, part.holes_down, part.fasteners)
+  (left, top) = (part.outline.x, part.outline.y)
+  (right, bottom) = (left + part.outline.width, top + part.outline.height)
+  points.size == 2 * across.size + 2 * down.size - 4
+    and (every x in across { has_point(points, rect.x + x, top) })
+    and (every x in across { has_point(points, rect.x + x, bottom) })
+    and (every y in down { has_point(points, left, rect.y + y) })
+    and (every y in down { has_point(points, right, rect.y + y) })
+    and every p in points {
+      ((p.y == top or p.y == bottom) and any x in across { p.x == rect.x + x })
+        or ((p.x == left or p.x == right) and any y in down { p.y == rect.y + y })
+    }
+}
+
+spec fn has_point(points: [Point], x: Int, y: Int) -> Bool {
+  any p in points { p.x == x and p.y == y }
+}
+
+// All the way around the part, no fastener is farther from the next than the spacing, whether you
+// go by the drawing or by the written marks.
+pub spec fn is_fastened(part: Part, spacing: Int) -> Bool {
+  opaque
+
+  follows(part.fasteners, part.outline)
+    and is_close_ring(part.fasteners, spacing)
+    and is_marked_out(part, spacing)
+    and matches_marks(part)
+}
+
+pub fn drill(rect: Rect, outline: Rect, spacing: Span) -> Part {
+  claim result.rect == rect and result.outline == outline
+  claim is_fastened(result, spacing)
+
+  across = spread(outline.x - rect.x, outline.right() - rect.x, spacing)
+  down = spread(outline.y - rect.y, outline.bottom() - rect.y, spacing)
+  (columns, rows) = (across.size - 1, down.size - 1)
 
   // Each side stops short of its last corner, which is the next side's first.
-  top = List.filled_by(columns, i => Point { x: xs[i], y: ys[0] })
-  right = List.filled_by(rows, i => Point { x: xs[columns], y: ys[i] })
-  bottom = List.filled_by(columns, i => Point { x: xs[columns - i], y: ys[rows] })
-  left = List.filled_by(rows, i => Point { x: xs[0], y: ys[rows - i] })
-  top + right + bottom + left
+  top = List.filled_by(columns, i => Point { x: rect.x + across[i], y: outline.y })
+  right = List.filled_by(rows, i => Point { x: outline.right(), y: rect.y + down[i] })
+  bottom =
+    List.filled_by(columns, i => Point { x: rect.x + across[columns - i], y: outline.bottom() })
+  left = List.filled_by(rows, i => Point { x: outline.x, y: rect.y + down[rows - i] })
+  fasteners = top + right + bottom + left
+  prove every i in 0..=columns {
+    fasteners[i].x == rect.x + across[i] and fasteners[i].y == outline.y
+  }
+
+  prove every i in 0..=rows {
+    fasteners[columns + i].x == outline.x + outline.width
+      and fasteners[columns + i].y == rect.y + down[i]
+  }
+
+  prove every i in 0..=columns {
+    fasteners[2 * columns + rows - i].x == rect.x + across[i]
+      and fasteners[2 * columns + rows - i].y == outline.y + outline.height
+  }
+
+  prove every i in 1..=rows {
+    fasteners[2 * columns + 2 * rows - i].x == outline.x
+      and fasteners[2 * columns + 2 * rows - i].y == rect.y + down[i]
+  }
+
+  prove follows(fasteners, outline)
+  prove is_close_ring(fasteners, spacing)
+  part = Part { rect, outline, holes_across: across, holes_down: down, fasteners }
+  prove is_marked_out(part, spacing)
+  prove matches_marks(part)
+  part
 }

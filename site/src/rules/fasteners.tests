@@ -1,5 +1,7 @@
 fn ring_of(width: Span, height: Span, spacing: Span) -> List<(Int, Int)> {
-  ring(Rect { x: 1, y: 2, width, height }, spacing).map(point => (point.x, point.y))
+  rect = Rect { x: 0, y: 0, width: width + 2, height: height + 4 }
+  drill(rect, Rect { x: 1, y: 2, width, height }, spacing).fasteners
+    .map(point => (point.x, point.y))
 }
 
 test "a small piece has a fastener at each corner" {
@@ -8,6 +10,13 @@ test "a small piece has a fastener at each corner" {
 
 test "a side that's just over the spacing gets another in its middle" {
   expect ring_of(12, 14, 12) == [(1, 2), (13, 2), (13, 9), (13, 16), (1, 16), (1, 9)]
+}
+
+test "the written marks are measured from the part's own edges" {
+  rect = Rect { x: 100, y: 50, width: 30, height: 20 }
+  part = drill(rect, Rect { x: 101, y: 52, width: 26, height: 14 }, 12)
+  expect part.holes_across == [1, 9, 18, 27] and part.holes_down == [2, 9, 16]
+  expect part.fasteners[..2] == [Point { x: 101, y: 52 }, Point { x: 109, y: 52 }]
 }
 
 type Small = Int where 1 <= it <= 200

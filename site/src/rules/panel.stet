@@ -1,13 +1,11 @@
 // The panel that covers an opening, with its parts, their fasteners and the timber behind them.
 // Positions are in marks from the top left corner of the whole panel, as it's seen from outside.
-import ./fasteners { ring }
+import ./fasteners { Part, drill, is_fastened }
 import ./geometry { Point, Rect }
 import ./job { Job, Measure, Opening }
 import ./length { Span, inch }
 import ./seams { divide }
-import ./soundness {
-  covers, fits_as_entered, frames_opening, is_fastened, is_sound, keeps_its_distance,
-}
+import ./soundness { covers, fits_as_entered, frames_opening, is_sound, keeps_its_distance }
 import ./stock { fits }
 import ./supports { Support }
 
@@ -15,19 +13,6 @@ import ./supports { Support }
 // whatever distance was entered for the edges on the wall.
 const timber_face = inch * 7 / 2
 const screw_inset = inch * 3 / 4
-
-// The fasteners run clockwise around `outline`.
-pub data Part { rect: Rect, outline: Rect, fasteners: List<Point> }
-
-// Where the top row's holes are, from the part's own left edge. The bottom row's are the same.
-pub fn Part.holes_across(self) -> List<Int> {
-  @fasteners.filter(point => point.y == @outline.y).map(point => point.x - @rect.x).sorted()
-}
-
-// Where the holes are on each side, from the part's own top edge.
-pub fn Part.holes_down(self) -> List<Int> {
-  @fasteners.filter(point => point.x == @outline.x).map(point => point.y - @rect.y).sorted()
-}
 
 pub data Panel {
   opening: Opening,
@@ -103,7 +88,7 @@ fn hole_in(panel_width: Span, panel_height: Span, opening: Opening, job: Job) ->
 }
 
 fn fasten(rect: Rect, panel: Panel, job: Job) -> Part {
-  claim result.rect == rect and is_fastened(result, job)
+  claim result.rect == rect and is_fastened(result, job.spacing / job.units.mark)
   claim keeps_its_distance(result, panel, job)
 
   // A panel that stops at the sheet's edge has a little less overlap for its anchors to land on.
@@ -123,5 +108,5 @@ fn fasten(rect: Rect, panel: Panel, job: Job) -> Part {
     height: rect.height - top - bottom,
   }
 
-  Part { rect, outline, fasteners: ring(outline, Measure.spacing.marks(job.spacing, job.units)) }
+  drill(rect, outline, Measure.spacing.marks(job.spacing, job.units))
 }

@@ -2,11 +2,11 @@
 //
 // None of this runs, and it shares no arithmetic with the code that it judges. Keep it that way, so
 // that one slip can't change both.
-import ./fasteners { follows, is_close_ring }
+import ./fasteners { Part, is_fastened }
 import ./geometry { Rect }
 import ./job { Job, Opening }
 import ./length { inch }
-import ./panel { Panel, Part }
+import ./panel { Panel }
 import ./stock { fits }
 
 pub spec fn is_sound(panel: Panel, job: Job) -> Bool {
@@ -15,7 +15,7 @@ pub spec fn is_sound(panel: Panel, job: Job) -> Bool {
     and (panel.parts.size == 1) == fits_as_entered(panel.opening, job)
     and (panel.parts.size == 1) == fits(panel.width, panel.height, job.stock())
     and (every part in panel.parts { fits(part.rect.width, part.rect.height, job.stock()) })
-    and (every part in panel.parts { is_fastened(part, job) })
+    and (every part in panel.parts { is_fastened(part, job.spacing / job.units.mark) })
     and every part in panel.parts { keeps_its_distance(part, panel, job) }
 }
 
@@ -86,12 +86,6 @@ pub spec fn frames_opening(
 spec fn is_overlap(marks: Int, fills: Bool, job: Job) -> Bool {
   rounds_up(marks, job.overlap, job)
     or (fills and 0 < job.overlap - marks * job.units.mark <= 2 * job.units.mark)
-}
-
-// All the way around the part, no fastener is farther from the next than the spacing.
-pub spec fn is_fastened(part: Part, job: Job) -> Bool {
-  follows(part.fasteners, part.outline)
-    and is_close_ring(part.fasteners, job.spacing / job.units.mark)
 }
 
 // The line of fasteners is the edge distance from each edge that's on the wall, and 3/4 in from a

@@ -9,18 +9,19 @@ pub spec fn steps_across(positions: [Int], from: Int, to: Int, limit: Int) -> Bo
     and every i in 1..positions.size { 0 < positions[i] - positions[i - 1] <= limit }
 }
 
-// The fewest evenly spaced positions that include both ends and are never over `limit` apart.
+// The positions step across in as few steps as they can, which are as equal as whole marks allow.
+pub spec fn is_spread(positions: [Int], from: Int, to: Int, limit: Int) -> Bool {
+  steps = positions.size - 1
+  steps_across(positions, from, to, limit)
+    and (steps - 1) * limit < to - from
+    and every i in 1..=steps {
+      0 <= positions[i] - positions[i - 1] - (to - from) / steps <= 1
+    }
+}
+
 pub fn spread(from: Int, to: Int, limit: Span) -> List<Int> {
   require from < to
-  claim steps_across(result, from, to, limit)
-
-  // With one fewer, some step would have to be too long.
-  claim (result.size - 2) * limit < to - from
-
-  // The steps are as equal as whole marks allow.
-  claim every i in 1..result.size {
-    0 <= result[i] - result[i - 1] - (to - from) / (result.size - 1) <= 1
-  }
+  claim is_spread(result, from, to, limit)
 
   distance = to - from
   steps = distance.ceil_div(limit)

@@ -1,8 +1,9 @@
 // Each panel as it hangs on the wall, with where to drill it and what stands behind it.
+import ../rules/fasteners { Part }
 import ../rules/geometry { Rect }
 import ../rules/labels { letters, part_letter }
 import ../rules/length { Units }
-import ../rules/panel { Panel, Part }
+import ../rules/panel { Panel }
 import ../rules/plan { Plan }
 import ../rules/supports { Support }
 import ./drawing { Area, Caption, Letter, fitting_font, paint }
@@ -70,9 +71,9 @@ view Holes(panel: Panel, part: Part, letter: Str, units: Units) {
     </h4>
     <dl>
       <dt>"Top and bottom rows, from the left edge"</dt>
-      for marks in part.holes_across() { <dd>{units.figure(marks)}</dd> }
+      for marks in part.holes_across { <dd>{units.figure(marks)}</dd> }
       <dt>"Both sides, from the top edge"</dt>
-      for marks in part.holes_down() { <dd>{units.figure(marks)}</dd> }
+      for marks in part.holes_down { <dd>{units.figure(marks)}</dd> }
     </dl>
   </div>
 }

@@ -1,7 +1,8 @@
 // The house with its shutters up. They're all to one scale, so a mistyped size stands out.
+import ../rules/fasteners { Part }
 import ../rules/labels { piece_label }
 import ../rules/length { Units, inch }
-import ../rules/panel { Panel, Part }
+import ../rules/panel { Panel }
 import ./drawing { Area, Caption, fitting_font, paint }
 
 const most_copies_drawn = 6
