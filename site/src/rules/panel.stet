@@ -4,7 +4,7 @@ import ./fasteners { Part, drill, is_fastened }
 import ./geometry { Point, Rect }
 import ./job { Job, Measure, Opening }
 import ./length { Span, inch }
-import ./seams { divide }
+import ./seams { cells_tile, divide }
 import ./soundness { covers, fits_as_entered, frames_opening, is_sound, keeps_its_distance }
 import ./stock { fits }
 import ./supports { Support }
@@ -58,7 +58,13 @@ pub fn design(opening: Opening, job: Job) -> Panel {
   if opening.kind == :door { behind.push(supports.sill(hole, face)) }
 
   bare = Panel { opening, width, height, hole, parts: [], supports: behind }
-  Panel { ..bare, parts: division.cells().map(rect => fasten(rect, bare, job)) }
+  cells = division.cells()
+  proof cells_tile(cells, division.xs, division.ys, width, height)
+  parts = cells.map(rect => fasten(rect, bare, job))
+  prove parts.map(part => part.rect) == cells
+  prove every part in parts { fits(part.rect.width, part.rect.height, job.stock()) }
+  prove (parts.size == 1) == fits(width, height, job.stock())
+  Panel { ..bare, parts }
 }
 
 // The opening and the overlap round up, and the sheet rounds down. That alone mustn't split a

@@ -1,7 +1,7 @@
 // Where a panel that's too large for a sheet is split.
-import ./geometry { Rect }
+import ./geometry { Rect, is_covered, overlap, tile }
 import ./length { Span }
-import ./spacing { spread, steps_across }
+import ./spacing { spread, step_at, steps_across, steps_ascend }
 import ./stock { Direction, Stock, allows, fits }
 
 // The edges of a panel's pieces, from its left and from its top. All but the first and the last of
@@ -13,8 +13,7 @@ pub fn Division.piece_count(self) -> Int { (@xs.size - 1) * (@ys.size - 1) }
 // The rectangles between the seams, in reading order.
 pub fn Division.cells(self) -> List<Rect> {
   require @xs.size >= 2 and @ys.size >= 2
-  claim result.size == @piece_count()
-  claim every cell in result { is_step(cell.width, @xs) and is_step(cell.height, @ys) }
+  claim are_cells(result, @xs, @ys)
 
   columns = @xs.size - 1
   List.filled_by(@piece_count(), i => {
@@ -24,8 +23,44 @@ pub fn Division.cells(self) -> List<Rect> {
   })
 }
 
-pub spec fn is_step(size: Int, edges: [Int]) -> Bool {
-  any i in 1..edges.size { size == edges[i] - edges[i - 1] }
+pub spec fn are_cells(cells: [Rect], xs: [Int], ys: [Int]) -> Bool {
+  columns = xs.size - 1
+  columns >= 1
+    and cells.size == columns * (ys.size - 1)
+    and every i, cell in cells { is_cell(cell, i % columns, i / columns, xs, ys) }
+}
+
+pub spec fn is_cell(cell: Rect, column: Int, row: Int, xs: [Int], ys: [Int]) -> Bool {
+  0 <= column < xs.size - 1
+    and 0 <= row < ys.size - 1
+    and (cell.x, cell.x + cell.width) == (xs[column], xs[column + 1])
+    and (cell.y, cell.y + cell.height) == (ys[row], ys[row + 1])
+}
+
+pub proof fn cells_tile(cells: [Rect], xs: [Int], ys: [Int], width: Int, height: Int) {
+  require are_cells(cells, xs, ys)
+  require steps_across(xs, 0, width, width) and steps_across(ys, 0, height, height)
+  claim tile(cells, width, height)
+
+  columns = xs.size - 1
+  steps_ascend(xs, 0, width, width)
+  steps_ascend(ys, 0, height, height)
+  prove every r in cells {
+    0 <= r.x <= width - r.width and 0 <= r.y <= height - r.height
+  }
+
+  prove every i in 0..cells.size {
+    every j in 0..i { not overlap(cells[i], cells[j]) }
+  }
+
+  prove every x in 0..width {
+    every y in 0..height { is_covered(x, y, cells) }
+  } by {
+    spec (column, row) = (step_at(xs, x), step_at(ys, y))
+    spec i = row * columns + column
+    prove 0 <= i < cells.size and i % columns == column and i / columns == row
+    prove is_cell(cells[i], column, row, xs, ys)
+  }
 }
 
 // The pieces make up the whole panel with no gap or overlap, and each can be cut from a sheet.

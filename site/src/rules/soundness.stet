@@ -3,7 +3,7 @@
 // None of this runs, and it shares no arithmetic with the code that it judges. Keep it that way, so
 // that one slip can't change both.
 import ./fasteners { Part, is_fastened }
-import ./geometry { Rect }
+import ./geometry { Rect, tile }
 import ./job { Job, Opening }
 import ./length { inch }
 import ./panel { Panel }
@@ -12,6 +12,7 @@ import ./stock { fits }
 pub spec fn is_sound(panel: Panel, job: Job) -> Bool {
   covers(panel.width, panel.height, panel.opening, job)
     and frames_opening(panel.width, panel.height, panel.hole, panel.opening, job)
+    and tile(panel.parts.map(part => part.rect), panel.width, panel.height)
     and (panel.parts.size == 1) == fits_as_entered(panel.opening, job)
     and (panel.parts.size == 1) == fits(panel.width, panel.height, job.stock())
     and (every part in panel.parts { fits(part.rect.width, part.rect.height, job.stock()) })
@@ -52,6 +53,8 @@ spec fn fills_sheet(width: Int, height: Int, job: Job) -> (Bool, Bool) {
 // The panel is at least as large as the opening and its overlap, and is only larger by what's
 // rounded up.
 pub spec fn covers(width: Int, height: Int, opening: Opening, job: Job) -> Bool {
+  opaque
+
   (needed, fills) = (size_needed(opening, job), fills_sheet(width, height, job))
   reaches(width, needed.0, fills.0, job) and reaches(height, needed.1, fills.1, job)
 }
@@ -72,6 +75,8 @@ pub spec fn frames_opening(
   opening: Opening,
   job: Job,
 ) -> Bool {
+  opaque
+
   fills = fills_sheet(width, height, job)
   (right, below) = (width - hole.x - hole.width, height - hole.y - hole.height)
   rounds_up(hole.width, opening.width, job)

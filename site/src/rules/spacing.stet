@@ -9,6 +9,22 @@ pub spec fn steps_across(positions: [Int], from: Int, to: Int, limit: Int) -> Bo
     and every i in 1..positions.size { 0 < positions[i] - positions[i - 1] <= limit }
 }
 
+pub proof fn steps_ascend(positions: [Int], from: Int, to: Int, limit: Int) {
+  require steps_across(positions, from, to, limit)
+  claim every j in 0..positions.size {
+    every i in 0..j { positions[i] < positions[j] }
+  }
+}
+
+// The step that passes over `at`.
+pub spec fn step_at(positions: [Int], at: Int) -> Int {
+  require positions.size >= 2 and positions[0] <= at < positions[positions.size - 1]
+  claim 0 <= result < positions.size - 1 and positions[result] <= at < positions[result + 1]
+
+  last = positions.size - 2
+  if positions[last] <= at { last } else { step_at(positions[..last + 1], at) }
+}
+
 // The positions step across in as few steps as they can, which are as equal as whole marks allow.
 pub spec fn is_spread(positions: [Int], from: Int, to: Int, limit: Int) -> Bool {
   steps = positions.size - 1
