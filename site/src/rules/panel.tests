@@ -43,6 +43,25 @@ test "where seams cross, the level timber is in two lengths" {
   expect timbers(panel) == ["upright 100", "rail 40", "rail 40"]
 }
 
+test "where a seam falls on the wall, its timber stays inside the opening" {
+  job = Job { units: :metric, overlap: 12 * inch, sheet_width: 600 * millimeter }
+  window = Opening {
+    id: 0,
+    width: 800 * millimeter,
+    height: 500 * millimeter,
+    post: 296 * millimeter,
+  }
+
+  beside = design(window, Job { ..job, grain: :upright })
+  expect beside.parts[1].rect.x == 300 and beside.hole.x == 305
+  expect beside.supports[0].rect == Rect { x: 305, y: 305, width: 88, height: 500 }
+
+  door = Opening { id: 0, kind: :door, width: 500 * millimeter, height: 296 * millimeter }
+  above = design(door, Job { ..job, grain: :level })
+  expect above.parts[1].rect.y == 300 and above.hole.y == 305
+  expect above.supports[0].rect == Rect { x: 305, y: 305, width: 500, height: 88 }
+}
+
 test "fasteners on the very edge of the opening are refused" {
   job = Job { overlap: inch * 3 / 2, inset: inch * 146 / 100 }
   expect design(opening_of(36, 48), job) fails MissesWall {}

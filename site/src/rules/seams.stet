@@ -82,6 +82,7 @@ pub fn divide(width: Span, height: Span, post: Int?, stock: Stock) -> Division {
 
   // A panel is split when, and only when, it fits no sheet in an allowed direction.
   claim (result.xs.size == 2 and result.ys.size == 2) == fits(width, height, stock)
+  claim if post is some(x) and result.xs.size > 2 { result.xs.has(x) }
 
   upright = divide_along(:upright, width, height, post, stock)
   level = divide_along(:level, width, height, post, stock)
@@ -106,6 +107,7 @@ fn divide_along(grain: Direction, width: Span, height: Span, post: Int?, stock: 
 fn column_edges(width: Span, post: Int?, widest: Span) -> List<Int> {
   claim steps_across(result, 0, width, widest)
   claim (result.size == 2) == (width <= widest)
+  claim if post is some(x) and result.size > 2 { result.has(x) }
 
   if post is some(x) and width > widest {
     var edges = spread(0, x, widest)

@@ -14,7 +14,7 @@ pub fn seams_of(edges: [Int]) -> [Int] { edges[1..edges.size - 1] }
 
 // One support for each upright seam, and one for a post even if no seam falls on it.
 pub fn uprights(hole: Rect, division: Division, post: Int?, face: Span) -> List<Support> {
-  upright_middles(division, post).map(x => Support {
+  upright_middles(hole, division, post, face).map(x => Support {
     role: if post == x { :post } else { :upright },
     rect: Rect { ..hole, x: x - face / 2, width: face },
     length: hole.height,
@@ -23,10 +23,10 @@ pub fn uprights(hole: Rect, division: Division, post: Int?, face: Span) -> List<
 
 // Two timbers can't cross, so a level seam has one in each bay between the uprights.
 pub fn rails(hole: Rect, division: Division, post: Int?, face: Span) -> List<Support> {
-  inside = upright_middles(division, post).filter(x => hole.x < x < hole.right())
-  stops = [hole.x] + inside + [hole.right()]
+  stops = [hole.x] + upright_middles(hole, division, post, face) + [hole.right()]
   var supports = List<Support>()
-  for y in seams_of(division.ys) {
+  for seam in seams_of(division.ys) {
+    y = middle_for(seam, hole.y, hole.bottom(), face)
     for i in 1..stops.size {
       length = stops[i] - stops[i - 1]
       rect = Rect { x: stops[i - 1], y: y - face / 2, width: length, height: face }
@@ -45,9 +45,15 @@ pub fn sill(hole: Rect, face: Span) -> Support {
   }
 }
 
-fn upright_middles(division: Division, post: Int?) -> List<Int> {
-  var middles: List<Int> = seams_of(division.xs)
-  if post is some(x) and not middles.has(x) { middles.push(x) }
+// If there are upright seams, any post already has one of them.
+fn upright_middles(hole: Rect, division: Division, post: Int?, face: Span) -> List<Int> {
+  if post is some(x) and division.xs.size == 2 { return [x] }
 
-  middles.sorted()
+  seams_of(division.xs).map(seam => middle_for(seam, hole.x, hole.right(), face))
+}
+
+// With a wide overlap and a narrow sheet, a seam can fall on the wall or just off it. Its timber
+// then goes against that side of the opening.
+fn middle_for(seam: Int, from: Int, to: Int, face: Span) -> Int {
+  seam.clamp(from + face / 2, to - face + face / 2)
 }
