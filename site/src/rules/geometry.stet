@@ -38,3 +38,8 @@ pub spec fn overlap(a: Rect, b: Rect) -> Bool {
 pub spec fn is_covered(x: Int, y: Int, rects: [Rect]) -> Bool {
   any r in rects { r.x <= x < r.x + r.width and r.y <= y < r.y + r.height }
 }
+
+// The point is in the rectangle, or on its edge.
+pub spec fn is_on(x: Int, y: Int, rect: Rect) -> Bool {
+  rect.x <= x <= rect.x + rect.width and rect.y <= y <= rect.y + rect.height
+}

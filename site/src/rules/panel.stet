@@ -1,13 +1,16 @@
 // The panel that covers an opening, with its parts, their fasteners and the timber behind them.
 // Positions are in marks from the top left corner of the whole panel, as it's seen from outside.
 import ./fasteners { Part, drill, is_fastened }
-import ./geometry { Point, Rect }
+import ./geometry { Point, Rect, is_on }
 import ./job { Job, Measure, Opening }
 import ./length { Span, inch }
-import ./seams { cells_tile, divide }
-import ./soundness { covers, fits_as_entered, frames_opening, is_sound, keeps_its_distance }
+import ./seams { Division, cells_tile, divide, is_cell }
+import ./soundness {
+  covers, fits_as_entered, frames_opening, is_sound, is_supported, keeps_its_distance,
+}
+import ./spacing { steps_across }
 import ./stock { fits }
-import ./supports { Support }
+import ./supports { Support, back_seams, is_backed, is_near_seam, supports_for }
 
 // A 2×4 is really 3 1/2 in wide, and two parts share that. So screws keep this close to a seam,
 // whatever distance was entered for the edges on the wall.
@@ -53,9 +56,7 @@ pub fn design(opening: Opening, job: Job) -> Panel {
   division = divide(width, height, post, job.stock())
 
   face = job.units.marks(timber_face, :down)
-  var behind =
-    supports.uprights(hole, division, post, face) + supports.rails(hole, division, post, face)
-  if opening.kind == :door { behind.push(supports.sill(hole, face)) }
+  behind = supports_for(hole, division, post, face, opening.kind == :door)
 
   bare = Panel { opening, width, height, hole, parts: [], supports: behind }
   cells = division.cells()
@@ -64,7 +65,63 @@ pub fn design(opening: Opening, job: Job) -> Panel {
   prove parts.map(part => part.rect) == cells
   prove every part in parts { fits(part.rect.width, part.rect.height, job.stock()) }
   prove (parts.size == 1) == fits(width, height, job.stock())
+  prove every i in 0..parts.size { is_supported(parts[i], hole, bare.supports) } by {
+    spec columns = division.xs.size - 1
+    cell_is_supported(parts[i], i % columns, i / columns, bare, division, face, job)
+  }
+
   Panel { ..bare, parts }
+}
+
+// Each edge of a part is either on a seam or the floor, where there's timber, or else on the wall.
+proof fn cell_is_supported(
+  part: Part,
+  column: Int,
+  row: Int,
+  panel: Panel,
+  division: Division,
+  face: Int,
+  job: Job,
+) {
+  require is_cell(part.rect, column, row, division.xs, division.ys)
+  require steps_across(division.xs, 0, panel.width, panel.width)
+  require steps_across(division.ys, 0, panel.height, panel.height)
+  require frames_opening(panel.width, panel.height, panel.hole, panel.opening, job)
+  require is_fastened(part, job.spacing / job.units.mark) and keeps_its_distance(part, panel, job)
+  require face == timber_face / job.units.mark
+  require back_seams(panel.supports, panel.hole, division, face, panel.opening.kind == :door)
+  claim is_supported(part, panel.hole, panel.supports)
+
+  (rect, outline, hole, supports) = (part.rect, part.outline, panel.hole, panel.supports)
+  (right, bottom) = (outline.x + outline.width, outline.y + outline.height)
+  prove hole.x <= panel.width - hole.x - hole.width
+  prove panel.opening.kind == :door or hole.y <= panel.height - hole.y - hole.height
+  prove panel.opening.kind == :window or hole.y + hole.height == panel.height
+  prove every x in rect.x..=outline.x { x < hole.x or is_near_seam(x, division.xs, face / 2) }
+  prove every x in right..=rect.x + rect.width {
+    x > hole.x + hole.width or is_near_seam(x, division.xs, face / 2)
+  }
+
+  prove every y in rect.y..=outline.y { y < hole.y or is_near_seam(y, division.ys, face / 2) }
+  prove every y in bottom..=rect.y + rect.height {
+    y > hole.y + hole.height
+      or is_near_seam(y, division.ys, face / 2)
+      or (panel.opening.kind == :door and y >= hole.y + hole.height - face)
+  }
+
+  prove every x in rect.x..=rect.x + rect.width {
+    every y in rect.y..=rect.y + rect.height {
+      (outline.x < x < right and outline.y < y < bottom) or is_backed(x, y, hole, supports)
+    }
+  }
+
+  prove rect.x <= outline.x
+    and rect.y <= outline.y
+    and right <= rect.x + rect.width
+    and bottom <= rect.y + rect.height
+  prove every p in part.fasteners {
+    is_on(p.x, p.y, rect) and not (outline.x < p.x < right and outline.y < p.y < bottom)
+  }
 }
 
 // The opening and the overlap round up, and the sheet rounds down. That alone mustn't split a

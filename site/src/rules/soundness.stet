@@ -5,9 +5,10 @@
 import ./fasteners { Part, is_fastened }
 import ./geometry { Rect, tile }
 import ./job { Job, Opening }
-import ./length { inch }
+import ./length { centimeter, inch }
 import ./panel { Panel }
 import ./stock { fits }
+import ./supports { Support, is_backed, is_fitted }
 
 pub spec fn is_sound(panel: Panel, job: Job) -> Bool {
   covers(panel.width, panel.height, panel.opening, job)
@@ -17,7 +18,16 @@ pub spec fn is_sound(panel: Panel, job: Job) -> Bool {
     and (panel.parts.size == 1) == fits(panel.width, panel.height, job.stock())
     and (every part in panel.parts { fits(part.rect.width, part.rect.height, job.stock()) })
     and (every part in panel.parts { is_fastened(part, job.spacing / job.units.mark) })
-    and every part in panel.parts { keeps_its_distance(part, panel, job) }
+    and (every part in panel.parts { keeps_its_distance(part, panel, job) })
+    and (every part in panel.parts { is_supported(part, panel.hole, panel.supports) })
+    and every support in panel.supports {
+      is_fitted(
+        support,
+        panel.hole,
+        post_under(panel.hole, panel.opening, job),
+        inch * 7 / 2 / job.units.mark,
+      )
+    }
 }
 
 // `marks` is the length, or else the next mark of the tape above it.
@@ -84,7 +94,12 @@ pub spec fn frames_opening(
     and is_overlap(hole.x, fills.0, job)
     and is_overlap(right, fills.0, job)
     and is_overlap(hole.y, fills.1, job)
-    and if opening.kind == :door { below == 0 } else { is_overlap(below, fills.1, job) }
+    and hole.x <= right
+    and if opening.kind == :door {
+      below == 0
+    } else {
+      is_overlap(below, fills.1, job) and hole.y <= below
+    }
 }
 
 // On a side that fills the sheet, the overlap gives back what was rounded up.
@@ -111,4 +126,27 @@ spec fn is_set_in(distance: Int, is_on_wall: Bool, panel: Panel, job: Job) -> Bo
   if not is_on_wall { return rounds_up(distance, inch * 3 / 4, job) }
 
   distance == min(job.inset.ceil_div(job.units.mark), min(panel.hole.x, panel.hole.y) - 1)
+}
+
+// Every fastener has wall or timber behind it, and so does every point from there out to the part's
+// edge. So each seam is supported on both of its sides, along its whole length.
+pub spec fn is_supported(part: Part, hole: Rect, supports: [Support]) -> Bool {
+  opaque
+
+  (rect, outline) = (part.rect, part.outline)
+  (every point in part.fasteners { is_backed(point.x, point.y, hole, supports) })
+    and every x in rect.x..=rect.x + rect.width {
+      every y in rect.y..=rect.y + rect.height {
+        (outline.x < x < outline.x + outline.width and outline.y < y < outline.y + outline.height)
+          or is_backed(x, y, hole, supports)
+      }
+    }
+}
+
+// Where the post is, unless that's outside the opening or within 10 cm of its right side.
+pub spec fn post_under(hole: Rect, opening: Opening, job: Job) -> Int? {
+  post = try opening.post
+  if post + 10 * centimeter > opening.width { return none }
+
+  hole.x + post.ceil_div(job.units.mark)
 }

@@ -1,7 +1,8 @@
 // What stands behind a panel's edges where there's no wall to fasten them to.
-import ./geometry { Rect }
+import ./geometry { Rect, is_on }
 import ./length { Span }
 import ./seams { Division }
+import ./spacing { step_at }
 
 // A post is already there. The others are 2×4s, which are fixed inside the opening with their wide
 // face flush with the wall.
@@ -10,34 +11,136 @@ pub type Role = post | upright | rail | sill
 // `length` runs to the middle of any support that this one meets, which leaves some to trim.
 pub data Support { role: Role, rect: Rect, length: Span }
 
-pub fn seams_of(edges: [Int]) -> [Int] { edges[1..edges.size - 1] }
-
-// One support for each upright seam, and one for a post even if no seam falls on it.
-pub fn uprights(hole: Rect, division: Division, post: Int?, face: Span) -> List<Support> {
-  upright_middles(hole, division, post, face).map(x => Support {
-    role: if post == x { :post } else { :upright },
-    rect: Rect { ..hole, x: x - face / 2, width: face },
-    length: hole.height,
-  })
+// There's wall or timber behind this point.
+pub spec fn is_backed(x: Int, y: Int, hole: Rect, supports: [Support]) -> Bool {
+  not is_on(x, y, hole) or any support in supports { is_on(x, y, support.rect) }
 }
 
-// Two timbers can't cross, so a level seam has one in each bay between the uprights.
-pub fn rails(hole: Rect, division: Division, post: Int?, face: Span) -> List<Support> {
-  stops = [hole.x] + upright_middles(hole, division, post, face) + [hole.right()]
-  var supports = List<Support>()
-  for seam in seams_of(division.ys) {
-    y = middle_for(seam, hole.y, hole.bottom(), face)
-    for i in 1..stops.size {
-      length = stops[i] - stops[i - 1]
-      rect = Rect { x: stops[i - 1], y: y - face / 2, width: length, height: face }
-      supports.push(Support { role: :rail, rect, length })
+// The support is inside the opening, is no wider than `face` and is bought at its full length. It's
+// only called a post, which isn't bought, if it's where the post is.
+pub spec fn is_fitted(support: Support, hole: Rect, post: Int?, face: Int) -> Bool {
+  rect = support.rect
+  is_on(rect.x, rect.y, hole)
+    and is_on(rect.x + rect.width, rect.y + rect.height, hole)
+    and (support.role != :post or post == rect.x + rect.width / 2)
+    and match support.role {
+      :post | :upright => rect.width == face and support.length == rect.height == hole.height
+      :rail | :sill => rect.height == face and support.length == rect.width
+    }
+}
+
+// The point is within `reach` of a seam.
+pub spec fn is_near_seam(at: Int, edges: [Int], reach: Int) -> Bool {
+  any i in 1..edges.size - 1 { edges[i] - reach <= at <= edges[i] + reach }
+}
+
+// Each seam is backed for half of `face` to each side, and the floor for all of it.
+pub spec fn back_seams(
+  supports: [Support],
+  hole: Rect,
+  division: Division,
+  face: Int,
+  has_sill: Bool,
+) -> Bool {
+  every x: Int {
+    every y: Int {
+      if is_near_seam(x, division.xs, face / 2)
+          or is_near_seam(y, division.ys, face / 2)
+          or (has_sill and y >= hole.y + hole.height - face) {
+        is_backed(x, y, hole, supports)
+      }
     }
   }
+}
+
+pub fn supports_for(
+  hole: Rect,
+  division: Division,
+  post: Int?,
+  face: Span,
+  has_sill: Bool,
+) -> List<Support> {
+  proved require face <= hole.width and face <= hole.height
+  proved require if post is some(x) { hole.x + face <= x <= hole.x + hole.width - face }
+  claim every support in result { is_fitted(support, hole, post, face) }
+  claim back_seams(result, hole, division, face, has_sill)
+
+  middles = upright_middles(hole, division, post, face)
+  var supports = middles.map(x => upright(x, hole, post, face))
+  prove every x: Int {
+    every y: Int {
+      if is_near_seam(x, division.xs, face / 2) { is_backed(x, y, hole, supports) }
+    }
+  }
+
+  // Two timbers can't cross, so a level seam has one in each bay between the uprights.
+  stops = [hole.x] + middles + [hole.right()]
+  for i in 1..division.ys.size - 1 {
+    invariant every support in supports { is_fitted(support, hole, post, face) }
+    invariant every x: Int {
+      every y: Int {
+        if is_near_seam(x, division.xs, face / 2) { is_backed(x, y, hole, supports) }
+      }
+    }
+
+    invariant every x: Int {
+      every y: Int {
+        every k in 1..i {
+          if division.ys[k] - face / 2 <= y <= division.ys[k] + face / 2 {
+            is_backed(x, y, hole, supports)
+          }
+        }
+      }
+    }
+
+    supports += rails(middle_for(division.ys[i], hole.y, hole.bottom(), face), stops, face)
+  }
+
+  if has_sill { supports.push(sill(hole, face)) }
 
   supports
 }
 
-pub fn sill(hole: Rect, face: Span) -> Support {
+fn upright(middle: Int, hole: Rect, post: Int?, face: Span) -> Support {
+  Support {
+    role: if post == middle { :post } else { :upright },
+    rect: Rect { ..hole, x: middle - face / 2, width: face },
+    length: hole.height,
+  }
+}
+
+fn rails(middle: Int, stops: [Int], face: Span) -> List<Support> {
+  require stops.size >= 2
+  claim result.size == stops.size - 1
+  claim every i, rail in result {
+    rail.role == :rail
+      and rail.rect.x == stops[i]
+      and rail.rect.y == middle - face / 2
+      and rail.rect.height == face
+      and rail.length == rail.rect.width == stops[i + 1] - stops[i]
+  }
+
+  claim every x in stops[0]..=stops[stops.size - 1] {
+    any rail in result { rail.rect.x <= x <= rail.rect.x + rail.rect.width }
+  }
+
+  found = List.filled_by(stops.size - 1, i => {
+    length = stops[i + 1] - stops[i]
+    rect = Rect { x: stops[i], y: middle - face / 2, width: length, height: face }
+    Support { role: :rail, rect, length }
+  })
+
+  prove every x in stops[0]..=stops[stops.size - 1] {
+    any rail in found { rail.rect.x <= x <= rail.rect.x + rail.rect.width }
+  } by {
+    spec i = if x == stops[stops.size - 1] { stops.size - 2 } else { step_at(stops, x) }
+    prove found[i].rect.x <= x <= found[i].rect.x + found[i].rect.width
+  }
+
+  found
+}
+
+fn sill(hole: Rect, face: Span) -> Support {
   Support {
     role: :sill,
     rect: Rect { ..hole, y: hole.bottom() - face, height: face },
@@ -45,11 +148,11 @@ pub fn sill(hole: Rect, face: Span) -> Support {
   }
 }
 
-// If there are upright seams, any post already has one of them.
+// One for each upright seam. A post has one of those, or else there are none.
 fn upright_middles(hole: Rect, division: Division, post: Int?, face: Span) -> List<Int> {
   if post is some(x) and division.xs.size == 2 { return [x] }
 
-  seams_of(division.xs).map(seam => middle_for(seam, hole.x, hole.right(), face))
+  division.xs[1..division.xs.size - 1].map(seam => middle_for(seam, hole.x, hole.right(), face))
 }
 
 // With a wide overlap and a narrow sheet, a seam can fall on the wall or just off it. Its timber
