@@ -5,7 +5,7 @@ import ./strategy { Strategy, all_strategies }
 
 data Spot { sheet: Int, offcut: Int, grain: Direction }
 
-spec fn times_drawn(piece: Piece, sheets: [Sheet]) -> Int {
+pub spec fn times_drawn(piece: Piece, sheets: [Sheet]) -> Int {
   sheets.sum(sheet => sheet.placed.map(p => p.piece).count_of(piece))
 }
 

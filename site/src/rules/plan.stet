@@ -1,11 +1,12 @@
 // The whole plan for a job. The claims on `make_plan` are the rules that the page promises.
 import ./job { Job }
-import ./labels { piece_label }
-import ./packing { lays_out, pack }
+import ./labels { piece_label, read_label }
+import ./packing { lays_out, pack, times_drawn }
 import ./panel { MissesWall, Panel, design }
 import ./plywood
 import ./sheet { Piece, Sheet }
 import ./soundness { is_sound }
+import ./stock { Stock }
 
 // Far more than a house needs. Beyond this, the page would stall after each change.
 pub const most_pieces = 500
@@ -27,6 +28,13 @@ pub fn make_plan(job: Job) -> Plan {
   claim if succeeds { result.pieces == result.panels.flat_map(pieces_of) }
 
   claim if succeeds { lays_out(result.sheets, result.pieces, job.stock()) }
+
+  // Going by the labels alone, as the homeowner does, each piece is in the diagrams exactly once.
+  claim if succeeds { labels_differ(result.pieces) }
+  claim if succeeds {
+    every piece in result.pieces { times_labeled(piece.label, result.sheets) == 1 }
+  }
+
   claim if job.misses_wall() and job.openings.size > 0 { fails }
 
   panels = job.openings.map(opening => design(opening, job)) catch MissesWall(_) {
@@ -37,17 +45,75 @@ pub fn make_plan(job: Job) -> Plan {
   if count > most_pieces { fail Problem.too_many_pieces(count) }
 
   var pieces = List<Piece>()
-  for panel in panels { pieces += pieces_of(panel) }
+  for done, panel in panels {
+    invariant labels_differ(pieces)
+    invariant done == panels.size
+      or every piece in pieces { read_label(piece.label.bytes).0 < panels[done].opening.id }
 
-  Plan { job, panels, pieces, sheets: pack(pieces, job.stock()) }
+    pieces += pieces_of(panel)
+  }
+
+  sheets = pack(pieces, job.stock())
+  prove every i in 0..pieces.size { times_labeled(pieces[i].label, sheets) == 1 } by {
+    labeled_once(i, pieces, sheets, job.stock())
+  }
+
+  Plan { job, panels, pieces, sheets }
 }
 
+// Two pieces with one label would pass for the same one, and the other might never be cut.
+spec fn labels_differ(pieces: [Piece]) -> Bool {
+  every i in 0..pieces.size {
+    every j in 0..i { pieces[i].label != pieces[j].label }
+  }
+}
+
+spec fn times_labeled(label: Str, sheets: [Sheet]) -> Int {
+  sheets.sum(sheet => sheet.placed.count(placed => placed.piece.label == label))
+}
+
+proof fn labeled_once(at: Int, pieces: [Piece], sheets: [Sheet], stock: Stock) {
+  require 0 <= at < pieces.size and labels_differ(pieces) and lays_out(sheets, pieces, stock)
+  claim times_labeled(pieces[at].label, sheets) == 1
+
+  piece = pieces[at]
+  prove pieces.count_of(piece) == 1
+  prove every sheet in sheets {
+    every placed in sheet.placed { times_drawn(placed.piece, sheets) > 0 }
+  }
+
+  prove every sheet in sheets {
+    every placed in sheet.placed { pieces.has(placed.piece) }
+  }
+
+  prove every sheet in sheets {
+    every placed in sheet.placed {
+      (placed.piece.label == piece.label) == (placed.piece == piece)
+    }
+  }
+
+  prove every sheet in sheets {
+    sheet.placed.count(placed => placed.piece.label == piece.label)
+      == sheet.placed.map(p => p.piece).count_of(piece)
+  }
+
+  prove times_labeled(piece.label, sheets) == times_drawn(piece, sheets)
+}
+
+// The pieces are the parts of the panel's first copy, then of its second, and so on. Each has the
+// size of its part, and a label that says which it is.
 fn pieces_of(panel: Panel) -> List<Piece> {
   claim result.size == panel.opening.quantity * panel.parts.size
-  claim every i in 0..result.size {
-    rect = panel.parts[i % panel.parts.size].rect
-    result[i].width == rect.width and result[i].height == rect.height
+  claim every i, piece in result {
+    (copies_before, part) = (i / panel.parts.size, i % panel.parts.size)
+    rect = panel.parts[part].rect
+    (piece.width, piece.height, piece.opening_id) == (rect.width, rect.height, panel.opening.id)
+      and read_label(piece.label.bytes)
+        == (panel.opening.id, copies_before + 1, if panel.parts.size == 1 { 0 } else { part + 1 })
   }
+
+  claim every piece in result { read_label(piece.label.bytes).0 == panel.opening.id }
+  claim labels_differ(result)
 
   (opening, part_count) = (panel.opening, panel.parts.size)
   List.filled_by(opening.quantity * part_count, i => {

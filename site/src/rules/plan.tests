@@ -18,6 +18,13 @@ test "each copy of a split panel has all of its parts" {
   expect pieces.map(p => "{p.label} {p.width / 16}") == ["C1a 34", "C1b 46", "C2a 34", "C2b 46"]
 }
 
+test "labels go on past the ninth copy, and past Z" {
+  opening = Opening { id: 26, width: 30 * 12 * inch, height: 30 * 12 * inch, quantity: 12 }
+  labels = make_plan(Job { openings: [opening] }).pieces.map(piece => piece.label)
+  expect labels.size == 12 * 32 and Set.of(labels).size == labels.size
+  expect [0, 25, 26, 3 * 32, 383].map(i => labels[i]) == ["AA1a", "AA1z", "AA1aa", "AA4a", "AA12af"]
+}
+
 test "a plan is made for 500 pieces, but not for one more" {
   var openings =
     List.filled_by(10, id => Opening { id, width: 40 * inch, height: 88 * inch, quantity: 50 })
