@@ -64,6 +64,38 @@ pub type Sheet {
   claim every cut in @cuts {
     every offcut in @offcuts { misses(cut, offcut, @stock.kerf) }
   }
+  // Each cut goes right through a board that the cuts before it have left loose.
+  claim every i in 0..@cuts.size {
+    is_on_board(@cuts[i]) and times_loose(@cuts[i].board, @cuts[..i], @stock) > 0
+  }
+  // Once they've all been made, the loose boards are just the pieces and the offcuts.
+  claim every board: Rect {
+    times_loose(board, @cuts, @stock)
+      == @placed.count(p => p.rect == board) + @offcuts.count_of(board)
+  }
+
+spec fn is_on_board(cut: Cut) -> Bool {
+  cut.keep < if cut.stroke == :rip { cut.board.height } else { cut.board.width }
+}
+
+// This is 1 if the board is lying loose after these cuts, and otherwise 0.
+spec fn times_loose(board: Rect, cuts: [Cut], stock: Stock) -> Int {
+  is_sheet = (board.x, board.y, board.width, board.height) == (0, 0, stock.length, stock.width)
+  cuts.sum(cut => times_gained(board, cut, stock.kerf)) + if is_sheet { 1 } else { 0 }
+}
+
+// A cut uses up its board, and leaves what's on each side of the blade.
+spec fn times_gained(board: Rect, cut: Cut, kerf: Int) -> Int {
+  (x, y, width, height) = (cut.board.x, cut.board.y, cut.board.width, cut.board.height)
+  (keep, used) = (cut.keep, cut.keep + kerf)
+  this = (board.x, board.y, board.width, board.height)
+  is_side = match cut.stroke {
+    :rip => this == (x, y, width, keep) or this == (x, y + used, width, height - used)
+    :crosscut => this == (x, y, keep, height) or this == (x + used, y, width - used, height)
+  }
+
+  if board == cut.board { -1 } else if is_side { 1 } else { 0 }
+}
 
 spec fn is_on_sheet(rect: Rect, stock: Stock) -> Bool {
   0 <= rect.x <= stock.length - rect.width and 0 <= rect.y <= stock.width - rect.height
