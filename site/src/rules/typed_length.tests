@@ -38,4 +38,11 @@ test "whatever the page writes reads back the same" (marks: u16, units: Units) {
   expect read_length(units.measure(marks), each(Units.inches, Units.metric)) == marks * units.mark
 }
 
+test "each mark of the tape reads back, up to the largest panel" {
+  units = each(Units.inches, Units.metric)
+  for marks in 0..=33 * foot / units.mark {
+    expect read_length(units.figure(marks), units) == marks * units.mark
+  }
+}
+
 test "no text makes it panic" (typed: Text, units: Units) { _ = read_length(typed, units) }

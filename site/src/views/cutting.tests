@@ -1,4 +1,7 @@
 import test_tabs { BrowserTab, css, open_tab }
+import ../rules/sawyer { Sawyer }
+import ../rules/job { Job }
+import ../rules/length { millimeter }
 import ./helpers { drawn, enter, start_with }
 
 with test_tabs
@@ -41,6 +44,38 @@ test "each step is measured on the board that the steps before it left" {
   ]
   expect [1, 2, 3].map(n => tab.texts(css(".sheets li:nth-child({n}) .tag")).join(" "))
     == ["", "A1", "A2"]
+}
+
+test "sawing by the steps on the page makes each piece that it lists" {
+  tab = open_tab("/")
+  tab.click("Metric")
+  enter(tab, "Sheet width", "125")
+  enter(tab, "Sheet length", "305")
+  enter(tab, "Blade width", "0.5")
+  tab.type("Grain may run", "Up and down only")
+  job = Job {
+    units: :metric,
+    sheet_width: 1250 * millimeter,
+    sheet_length: 3050 * millimeter,
+    kerf: 5 * millimeter,
+    grain: :upright,
+  }
+
+  tab.click("Weights")
+  var to_cut = Map.of(tab.texts(css("#carrying td")).chunks(5).list(), row => (row[0], row[2]))
+  expect to_cut.size == 9
+  tab.click("Cutting")
+  for sheet in 1..=tab.count(css(".sheets article")) {
+    var sawyer = Sawyer(job)
+    for index, step in tab.texts(css("#sheet-{sheet} .step")) {
+      sawyer.follow(step)
+      for label in tab.texts(css("#sheet-{sheet} li:nth-child({index + 1}) .tag")) {
+        sawyer.put_aside(to_cut.swap_remove(label) else panic("that piece isn't left to cut"))
+      }
+    }
+  }
+
+  expect to_cut.is_empty()
 }
 
 test "a chosen step shows its board, until the cuts change" {

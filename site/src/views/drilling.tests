@@ -18,6 +18,21 @@ test "a window's holes are listed, and drawn in the same places" {
   expect drawn(tab, "#panel-0 rect.hole", ["x", "y", "width", "height"]) == "64 64 576 768"
 }
 
+test "in metric, the written marks keep to the edge distance and the spacing" {
+  tab = open_tab("/")
+  tab.click("Metric")
+  start_with(tab, "70", "100")
+  enter(tab, "Overlap", "10")
+  enter(tab, "Edge distance", "3.5")
+  enter(tab, "Fastener spacing", "41.5")
+  tab.click("Drilling")
+  expect tab.texts(css("#drilling dd")) == ["3.5", "45", "86.5", "3.5", "41.1", "78.8", "116.5"]
+
+  // Two steps of 41.5 cm are now a hair too long.
+  enter(tab, "Fastener spacing", "41.49")
+  expect tab.texts(css("#drilling dd"))[..4] == ["3.5", "31.1", "58.8", "86.5"]
+}
+
 test "a split panel's holes are measured from each part's own edges" {
   tab = open_tab("/")
   tab.click("Drilling")
