@@ -6,7 +6,8 @@ import ./job { Job, Measure, Opening }
 import ./length { Span, inch }
 import ./seams { Division, cells_tile, divide, is_cell }
 import ./soundness {
-  covers, fits_as_entered, frames_opening, is_sound, is_supported, keeps_its_distance,
+  covers, fits_as_entered, frames_opening, is_sound, is_supported, keeps_its_distance, parts_needed,
+  post_under, size_in_marks,
 }
 import ./spacing { steps_across }
 import ./stock { fits }
@@ -53,7 +54,10 @@ pub fn design(opening: Opening, job: Job) -> Panel {
   hole = hole_in(width, height, opening, job)
   prove frames_opening(width, height, hole, opening, job)
   post = opening.usable_post().map(length => hole.x + Measure.opening.marks(length, job.units))
+  prove post == post_under(hole.x, opening, job)
   division = divide(width, height, post, job.stock())
+  prove if not fits_as_entered(opening, job) { hole.x == job.overlap.ceil_div(job.units.mark) }
+  prove (division.xs.size - 1) * (division.ys.size - 1) == parts_needed(opening, job)
 
   face = job.units.marks(timber_face, :down)
   behind = supports_for(hole, division, post, face, opening.kind == :door)
@@ -129,6 +133,7 @@ proof fn cell_is_supported(
 fn panel_size(opening: Opening, job: Job) -> (Span, Span) {
   claim covers(result.0, result.1, opening, job)
   claim fits(result.0, result.1, job.stock()) == fits_as_entered(opening, job)
+  claim if not fits_as_entered(opening, job) { result == size_in_marks(opening, job) }
 
   (stock, overlap) = (job.stock(), Measure.overlap.marks(job.overlap, job.units))
   walls = if opening.kind == :door { 1 } else { 2 }

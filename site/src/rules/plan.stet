@@ -5,7 +5,7 @@ import ./packing { lays_out, pack, times_drawn }
 import ./panel { MissesWall, Panel, design }
 import ./plywood
 import ./sheet { Piece, Sheet }
-import ./soundness { is_sound }
+import ./soundness { is_sound, parts_needed }
 import ./stock { Stock }
 
 // Far more than a house needs. Beyond this, the page would stall after each change.
@@ -35,13 +35,23 @@ pub fn make_plan(job: Job) -> Plan {
     every piece in result.pieces { times_labeled(piece.label, result.sheets) == 1 }
   }
 
-  claim if job.misses_wall() and job.openings.size > 0 { fails }
+  // There are just two reasons for there to be no plan.
+  spec misses_wall = job.misses_wall() and job.openings.size > 0
+  claim fails == (misses_wall or pieces_needed(job) > most_pieces)
+  claim if fails Problem.misses_wall { misses_wall }
+  claim if fails Problem.too_many_pieces(count) { not misses_wall and count == pieces_needed(job) }
 
-  panels = job.openings.map(opening => design(opening, job)) catch MissesWall(_) {
-    fail Problem.misses_wall
+  panels = panels_for(job) catch MissesWall(_) { fail Problem.misses_wall }
+  count = panels.sum(panel => panel.opening.quantity * panel.parts.size)
+  prove count == pieces_needed(job) by {
+    prove panels.map(panel => panel.opening) == job.openings
+    sum_same(
+      panels,
+      panel => panel.opening.quantity * panel.parts.size,
+      panel => panel.opening.quantity * parts_needed(panel.opening, job),
+    )
   }
 
-  count = panels.sum(panel => panel.opening.quantity * panel.parts.size)
   if count > most_pieces { fail Problem.too_many_pieces(count) }
 
   var pieces = List<Piece>()
@@ -59,6 +69,22 @@ pub fn make_plan(job: Job) -> Plan {
   }
 
   Plan { job, panels, pieces, sheets }
+}
+
+fn panels_for(job: Job) -> List<Panel> {
+  claim fails == (job.misses_wall() and job.openings.size > 0)
+  claim if succeeds {
+    result.size == job.openings.size
+      and every i, panel in result { panel.opening == job.openings[i] and is_sound(panel, job) }
+  }
+
+  var panels = List<Panel>()
+  for opening in job.openings { panels.push(design(opening, job)) }
+  panels
+}
+
+spec fn pieces_needed(job: Job) -> Int {
+  job.openings.sum(opening => opening.quantity * parts_needed(opening, job))
 }
 
 // Two pieces with one label would pass for the same one, and the other might never be cut.

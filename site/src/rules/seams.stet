@@ -75,6 +75,26 @@ pub spec fn divides(division: Division, width: Int, height: Int, stock: Stock) -
     }
 }
 
+// The fewest pieces in rows and columns, with the grain running one way in all of them, and a seam
+// on any post if there's more than one column.
+pub spec fn fewest_pieces(width: Int, height: Int, post: Int?, stock: Stock) -> Int {
+  opaque
+
+  upright = fewest_columns(width, post, stock.width) * height.ceil_div(stock.length)
+  level = fewest_columns(width, post, stock.length) * height.ceil_div(stock.width)
+  match stock.grain {
+    :upright => upright
+    :level => level
+    :either => min(upright, level)
+  }
+}
+
+spec fn fewest_columns(width: Int, post: Int?, widest: Span) -> Int {
+  if post is some(x) and width > widest { return x.ceil_div(widest) + (width - x).ceil_div(widest) }
+
+  width.ceil_div(widest)
+}
+
 // `post` is how far from the panel's left edge there's already a post that could carry a seam.
 pub fn divide(width: Span, height: Span, post: Int?, stock: Stock) -> Division {
   require if post is some(x) { 0 < x < width }
@@ -83,6 +103,7 @@ pub fn divide(width: Span, height: Span, post: Int?, stock: Stock) -> Division {
   // A panel is split when, and only when, it fits no sheet in an allowed direction.
   claim (result.xs.size == 2 and result.ys.size == 2) == fits(width, height, stock)
   claim if post is some(x) and result.xs.size > 2 { result.xs.has(x) }
+  claim (result.xs.size - 1) * (result.ys.size - 1) == fewest_pieces(width, height, post, stock)
 
   upright = divide_along(:upright, width, height, post, stock)
   level = divide_along(:level, width, height, post, stock)
@@ -108,6 +129,7 @@ fn column_edges(width: Span, post: Int?, widest: Span) -> List<Int> {
   claim steps_across(result, 0, width, widest)
   claim (result.size == 2) == (width <= widest)
   claim if post is some(x) and result.size > 2 { result.has(x) }
+  claim result.size - 1 == fewest_columns(width, post, widest)
 
   if post is some(x) and width > widest {
     var edges = spread(0, x, widest)

@@ -7,6 +7,7 @@ import ./geometry { Rect, tile }
 import ./job { Job, Opening }
 import ./length { centimeter, inch }
 import ./panel { Panel }
+import ./seams { fewest_pieces }
 import ./stock { fits }
 import ./supports { Support, is_backed, is_fitted }
 
@@ -15,6 +16,7 @@ pub spec fn is_sound(panel: Panel, job: Job) -> Bool {
     and frames_opening(panel.width, panel.height, panel.hole, panel.opening, job)
     and tile(panel.parts.map(part => part.rect), panel.width, panel.height)
     and (panel.parts.size == 1) == fits_as_entered(panel.opening, job)
+    and panel.parts.size == parts_needed(panel.opening, job)
     and (panel.parts.size == 1) == fits(panel.width, panel.height, job.stock())
     and (every part in panel.parts { fits(part.rect.width, part.rect.height, job.stock()) })
     and (every part in panel.parts { is_fastened(part, job.spacing / job.units.mark) })
@@ -24,7 +26,7 @@ pub spec fn is_sound(panel: Panel, job: Job) -> Bool {
       is_fitted(
         support,
         panel.hole,
-        post_under(panel.hole, panel.opening, job),
+        post_under(panel.hole.x, panel.opening, job),
         inch * 7 / 2 / job.units.mark,
       )
     }
@@ -50,6 +52,23 @@ pub spec fn fits_as_entered(opening: Opening, job: Job) -> Bool {
   (short, long) = (min(job.sheet_width, job.sheet_length), max(job.sheet_width, job.sheet_length))
   (job.grain != :level and width <= short and height <= long)
     or (job.grain != :upright and width <= long and height <= short)
+}
+
+// A panel that has to be split is measured in whole marks.
+pub spec fn parts_needed(opening: Opening, job: Job) -> Int {
+  opaque
+
+  if fits_as_entered(opening, job) { return 1 }
+
+  (width, height) = size_in_marks(opening, job)
+  post = post_under(job.overlap.ceil_div(job.units.mark), opening, job)
+  fewest_pieces(width, height, post, job.stock())
+}
+
+pub spec fn size_in_marks(opening: Opening, job: Job) -> (Int, Int) {
+  mark = job.units.mark
+  (overlap, below) = (job.overlap.ceil_div(mark), overlap_below(opening, job).ceil_div(mark))
+  (opening.width.ceil_div(mark) + 2 * overlap, opening.height.ceil_div(mark) + overlap + below)
 }
 
 // Whether the panel's width, and its height, run from one factory edge to the other, whichever
@@ -144,9 +163,9 @@ pub spec fn is_supported(part: Part, hole: Rect, supports: [Support]) -> Bool {
 }
 
 // Where the post is, unless that's outside the opening or within 10 cm of its right side.
-pub spec fn post_under(hole: Rect, opening: Opening, job: Job) -> Int? {
+pub spec fn post_under(left_side: Int, opening: Opening, job: Job) -> Int? {
   post = try opening.post
   if post + 10 * centimeter > opening.width { return none }
 
-  hole.x + post.ceil_div(job.units.mark)
+  left_side + post.ceil_div(job.units.mark)
 }

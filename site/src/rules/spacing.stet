@@ -38,6 +38,7 @@ pub spec fn is_spread(positions: [Int], from: Int, to: Int, limit: Int) -> Bool 
 pub fn spread(from: Int, to: Int, limit: Span) -> List<Int> {
   require from < to
   claim is_spread(result, from, to, limit)
+  claim result.size - 1 == (to - from).ceil_div(limit)
 
   distance = to - from
   steps = distance.ceil_div(limit)
