@@ -1,6 +1,6 @@
 // Where the fasteners go around the edge of a piece.
 import ./geometry { Point, Rect }
-import ./length { Span }
+import ./length { Span, most_marks }
 import ./spacing { is_spread, spread }
 
 // One piece of a panel. Its fasteners run clockwise around `outline`, from the top left corner.
@@ -80,6 +80,9 @@ pub spec fn is_fastened(part: Part, spacing: Int) -> Bool {
 }
 
 pub fn drill(rect: Rect, outline: Rect, spacing: Span) -> Part {
+  require rect.x <= outline.x and outline.right() <= most_marks
+  require rect.y <= outline.y and outline.bottom() <= most_marks
+  claim never panics
   claim result.rect == rect and result.outline == outline
   claim is_fastened(result, spacing)
 

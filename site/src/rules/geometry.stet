@@ -1,9 +1,9 @@
 // Points and rectangles, in marks of the tape. x runs to the right, and y runs down.
-import ./length { Span }
+import ./length { Position, Span }
 
 pub data Point { x: Int, y: Int }
 
-pub data Rect { x: Int, y: Int, width: Span, height: Span }
+pub data Rect { x: Position, y: Position, width: Span, height: Span }
 
 pub fn Rect.right(self) -> Int { @x + @width }
 

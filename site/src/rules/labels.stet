@@ -36,6 +36,7 @@ pub fn letters(index: Size) -> Text {
 // B2 is the panel for the second of the openings called B. If it's split, its parts are B2a, B2b
 // and so on.
 pub fn piece_label(opening_id: Size, number: Size, part: Size, part_count: Int) -> Text {
+  claim never panics except ["deep recursion"]
   claim read_label(result.bytes) == (opening_id, number, if part_count == 1 { 0 } else { part + 1 })
 
   (capitals, small) = (letters(opening_id), part_letter(part, part_count))

@@ -21,8 +21,14 @@ pub table Units | label: Str | symbol: Str | mark: Int  | whole: Int {
 
 pub Units is Json
 
+// The longest Length, on the finer tape. Nothing that can be entered comes near it.
+pub const most_marks = 1_000_000
+
 // A number of marks, for something that can't be empty.
-pub type Span = Int where it >= 1
+pub type Span = Int where 1 <= it <= most_marks
+
+// A number of marks from the left or the top of a panel or a sheet.
+pub type Position = Int where 0 <= it <= most_marks
 
 pub type Rounding = up | down
 

@@ -19,6 +19,7 @@ pub spec fn lays_out(sheets: [Sheet], pieces: [Piece], stock: Stock) -> Bool {
 pub fn pack(pieces: [Piece], stock: Stock) -> List<Sheet> {
   proved require every piece in pieces { fits(piece.width, piece.height, stock) }
   claim lays_out(result, pieces, stock)
+  claim never panics except [prelude.Slice.sum]
 
   strategies = all_strategies()
   var best = pack_by(strategies[0], pieces, stock)
@@ -68,6 +69,8 @@ fn place(edit sheets: List<Sheet>, piece: Piece, strategy: Strategy, stock: Stoc
 }
 
 fn start_sheet(piece: Piece, strategy: Strategy, stock: Stock) -> Sheet {
+  proved require fits(piece.width, piece.height, stock)
+
   var sheet = Sheet(stock)
   spot = best_spot([sheet], piece, strategy, stock) else panic("every piece fits a new sheet")
   cut_at(edit sheet, spot, piece, strategy)
@@ -75,19 +78,55 @@ fn start_sheet(piece: Piece, strategy: Strategy, stock: Stock) -> Sheet {
 }
 
 fn cut_at(edit sheet: Sheet, spot: Spot, piece: Piece, strategy: Strategy) {
+  proved require has_room(sheet, spot, piece, sheet.stock)
+
   first = strategy.first_stroke(piece, sheet.offcuts[spot.offcut], spot.grain)
   sheet.cut_out(piece, spot.offcut, spot.grain, first)
 }
 
+spec fn has_room(sheet: Sheet, spot: Spot, piece: Piece, stock: Stock) -> Bool {
+  0 <= spot.offcut < sheet.offcuts.size
+    and allows(stock.grain, spot.grain)
+    and piece.fits_on(sheet.offcuts[spot.offcut], spot.grain)
+}
+
+spec fn is_free(spot: Spot, sheets: [Sheet], piece: Piece, stock: Stock) -> Bool {
+  0 <= spot.sheet < sheets.size and has_room(sheets[spot.sheet], spot, piece, stock)
+}
+
 fn best_spot(sheets: [Sheet], piece: Piece, strategy: Strategy, stock: Stock) -> Spot? {
+  claim if result is some(spot) { is_free(spot, sheets, piece, stock) }
+  claim if result is none {
+    every grain in stock.directions() { is_full(sheets, piece, grain) }
+  }
+
   var spots = List<Spot>()
-  for grain in stock.directions() {
+  directions = stock.directions()
+  for tried, grain in directions {
+    invariant every spot in spots { is_free(spot, sheets, piece, stock) }
+    invariant spots.size > 0 or every k in 0..tried { is_full(sheets, piece, directions[k]) }
+
+    spec before = spots.size
     for i, sheet in sheets {
+      invariant every spot in spots { is_free(spot, sheets, piece, stock) }
+      invariant spots.size >= before and (spots.size > 0 or is_full(sheets[..i], piece, grain))
+
+      spec earlier = spots.size
       for j, offcut in sheet.offcuts {
+        invariant every spot in spots { is_free(spot, sheets, piece, stock) }
+        invariant spots.size >= earlier
+        invariant spots.size > 0 or every k in 0..j { not piece.fits_on(sheet.offcuts[k], grain) }
+
         if piece.fits_on(offcut, grain) { spots.push(Spot { sheet: i, offcut: j, grain }) }
       }
     }
   }
 
   spots.min_by(spot => strategy.cost(piece, sheets[spot.sheet].offcuts[spot.offcut], spot.grain))
+}
+
+spec fn is_full(sheets: [Sheet], piece: Piece, grain: Direction) -> Bool {
+  every sheet in sheets {
+    every offcut in sheet.offcuts { not piece.fits_on(offcut, grain) }
+  }
 }

@@ -41,6 +41,10 @@ pub fn make_plan(job: Job) -> Plan {
   claim if fails Problem.misses_wall { misses_wall }
   claim if fails Problem.too_many_pieces(count) { not misses_wall and count == pieces_needed(job) }
 
+  // It always finishes, unless a count passes 64 bits or there's no stack to spell a label in.
+  claim terminates
+  claim never panics except [prelude.Slice.sum, "deep recursion"]
+
   panels = panels_for(job) catch MissesWall(_) { fail Problem.misses_wall }
   count = panels.sum(panel => panel.opening.quantity * panel.parts.size)
   prove count == pieces_needed(job) by {
@@ -129,6 +133,7 @@ proof fn labeled_once(at: Int, pieces: [Piece], sheets: [Sheet], stock: Stock) {
 // The pieces are the parts of the panel's first copy, then of its second, and so on. Each has the
 // size of its part, and a label that says which it is.
 fn pieces_of(panel: Panel) -> List<Piece> {
+  proved require panel.opening.quantity * panel.parts.size <= most_pieces
   claim result.size == panel.opening.quantity * panel.parts.size
   claim every i, piece in result {
     (copies_before, part) = (i / panel.parts.size, i % panel.parts.size)

@@ -1,6 +1,6 @@
 import ./example { example_job }
 import ./job { Opening }
-import ./length { Units, inch }
+import ./length { Units, inch, millimeter }
 
 test "the example's nine pieces fit on five sheets" {
   plan = make_plan(example_job)
@@ -43,4 +43,30 @@ test "a panel that exactly fits a sheet stays whole in either units" {
   plan = make_plan(Job { units: each(Units.inches, Units.metric), openings: [opening] })
   expect plan.pieces.map(piece => piece.label) == ["A1"]
   expect plan.sheets.size == 1 and plan.sheets[0].cuts.is_empty()
+}
+
+test "the largest door and the smallest window get a plan, with the settings at their limits" {
+  door = Opening {
+    id: 0,
+    kind: :door,
+    width: 360 * inch,
+    height: 360 * inch,
+    post: 100 * millimeter,
+  }
+
+  window = Opening { id: 1, width: 100 * millimeter, height: 100 * millimeter }
+  (overlap, inset) = each((25 * millimeter, 23 * millimeter), (12 * inch, 4 * inch))
+  sheet = each(600 * millimeter, 192 * inch)
+  job = Job {
+    units: each(Units.inches, Units.metric),
+    openings: [door, window],
+    overlap,
+    inset,
+    spacing: each(50 * millimeter, 48 * inch),
+    sheet_width: sheet,
+    sheet_length: sheet,
+    kerf: inch / 2,
+  }
+
+  expect make_plan(job).pieces.any(piece => piece.opening_id == 1)
 }

@@ -1,6 +1,6 @@
 // Where a panel that's too large for a sheet is split.
 import ./geometry { Rect, is_covered, overlap, tile }
-import ./length { Span }
+import ./length { Span, most_marks }
 import ./spacing { spread, step_at, steps_across, steps_ascend }
 import ./stock { Direction, Stock, allows, fits }
 
@@ -12,7 +12,8 @@ pub fn Division.piece_count(self) -> Int { (@xs.size - 1) * (@ys.size - 1) }
 
 // The rectangles between the seams, in reading order.
 pub fn Division.cells(self) -> List<Rect> {
-  require @xs.size >= 2 and @ys.size >= 2
+  proved require are_edges(@xs) and are_edges(@ys)
+  claim never panics
   claim are_cells(result, @xs, @ys)
 
   columns = @xs.size - 1
@@ -21,6 +22,19 @@ pub fn Division.cells(self) -> List<Rect> {
     (x, y) = (@xs[column], @ys[row])
     Rect { x, y, width: @xs[column + 1] - x, height: @ys[row + 1] - y }
   })
+}
+
+pub spec fn are_edges(edges: [Int]) -> Bool {
+  2 <= edges.size <= most_marks + 1
+    and every i in 1..edges.size { 0 <= edges[i - 1] < edges[i] <= most_marks }
+}
+
+pub proof fn steps_are_edges(edges: [Int], length: Span) {
+  require steps_across(edges, 0, length, length)
+  claim are_edges(edges)
+
+  steps_ascend(edges, 0, length, length)
+  prove every i in 0..edges.size { i <= edges[i] }
 }
 
 pub spec fn are_cells(cells: [Rect], xs: [Int], ys: [Int]) -> Bool {
@@ -75,6 +89,15 @@ pub spec fn divides(division: Division, width: Int, height: Int, stock: Stock) -
     }
 }
 
+// No piece is under half of a sheet's shorter side, unless it's all that there is between the
+// panel's edges, or beside the post.
+pub spec fn has_no_sliver(edges: [Int], post: Int?, stock: Stock) -> Bool {
+  every i in 1..edges.size {
+    edges[i] - edges[i - 1] >= min(stock.width, stock.length) / 2
+      or ((i == 1 or post == edges[i - 1]) and (i == edges.size - 1 or post == edges[i]))
+  }
+}
+
 // The fewest pieces in rows and columns, with the grain running one way in all of them, and a seam
 // on any post if there's more than one column.
 pub spec fn fewest_pieces(width: Int, height: Int, post: Int?, stock: Stock) -> Int {
@@ -98,11 +121,13 @@ spec fn fewest_columns(width: Int, post: Int?, widest: Span) -> Int {
 // `post` is how far from the panel's left edge there's already a post that could carry a seam.
 pub fn divide(width: Span, height: Span, post: Int?, stock: Stock) -> Division {
   require if post is some(x) { 0 < x < width }
+  claim never panics
   claim divides(result, width, height, stock)
 
   // A panel is split when, and only when, it fits no sheet in an allowed direction.
   claim (result.xs.size == 2 and result.ys.size == 2) == fits(width, height, stock)
   claim if post is some(x) and result.xs.size > 2 { result.xs.has(x) }
+  claim has_no_sliver(result.xs, post, stock) and has_no_sliver(result.ys, none, stock)
   claim (result.xs.size - 1) * (result.ys.size - 1) == fewest_pieces(width, height, post, stock)
 
   upright = divide_along(:upright, width, height, post, stock)
@@ -129,6 +154,11 @@ fn column_edges(width: Span, post: Int?, widest: Span) -> List<Int> {
   claim steps_across(result, 0, width, widest)
   claim (result.size == 2) == (width <= widest)
   claim if post is some(x) and result.size > 2 { result.has(x) }
+  claim every i in 1..result.size {
+    result[i] - result[i - 1] >= widest / 2
+      or ((i == 1 or post == result[i - 1]) and (i == result.size - 1 or post == result[i]))
+  }
+
   claim result.size - 1 == fewest_columns(width, post, widest)
 
   if post is some(x) and width > widest {

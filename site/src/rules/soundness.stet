@@ -1,7 +1,7 @@
 // What has to be true of every panel, judged by the lengths as they were entered.
 //
-// None of this runs, and it shares no arithmetic with the code that it judges. Keep it that way, so
-// that one slip can't change both.
+// None of this runs. The only code that it calls is `Job.stock`, whose own claims pin it down. Keep
+// it that way, so that one slip can't change both the code and what it's judged by.
 import ./fasteners { Part, is_fastened }
 import ./geometry { Rect, tile }
 import ./job { Job, Opening }

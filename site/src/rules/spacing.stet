@@ -1,5 +1,5 @@
 // Even spacing along a line, which places both fasteners and seams.
-import ./length { Span }
+import ./length { Span, most_marks }
 
 // The positions run from one end to the other, and no step is longer than `limit`.
 pub spec fn steps_across(positions: [Int], from: Int, to: Int, limit: Int) -> Bool {
@@ -36,9 +36,11 @@ pub spec fn is_spread(positions: [Int], from: Int, to: Int, limit: Int) -> Bool 
 }
 
 pub fn spread(from: Int, to: Int, limit: Span) -> List<Int> {
-  require from < to
+  require 0 <= from < to <= most_marks
+  claim never panics
   claim is_spread(result, from, to, limit)
   claim result.size - 1 == (to - from).ceil_div(limit)
+  claim result.size == 2 or every i in 1..result.size { result[i] - result[i - 1] >= limit / 2 }
 
   distance = to - from
   steps = distance.ceil_div(limit)

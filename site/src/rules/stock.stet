@@ -25,6 +25,8 @@ pub table allows(grain: Grain, direction: Direction) -> Bool {
 pub data Stock { length: Span, width: Span, kerf: Span, grain: Grain }
 
 pub fn Stock.directions(self) -> List<Direction> {
+  claim every direction: Direction { result.has(direction) == allows(@grain, direction) }
+
   Direction.all.filter(direction => allows(@grain, direction))
 }
 

@@ -1,6 +1,6 @@
 // What stands behind a panel's edges where there's no wall to fasten them to.
 import ./geometry { Rect, is_on }
-import ./length { Span }
+import ./length { Span, most_marks }
 import ./seams { Division }
 import ./spacing { step_at }
 
@@ -53,6 +53,13 @@ pub spec fn back_seams(
   }
 }
 
+// No two seams are so near one side of the opening that their timbers would be in one place.
+pub spec fn leave_bays(xs: [Int], hole: Rect, face: Int) -> Bool {
+  xs.size >= 2 and every i in 2..xs.size - 1 {
+    max(xs[i - 1], hole.x + face) < xs[i] and xs[i - 1] + face < hole.x + hole.width
+  }
+}
+
 pub fn supports_for(
   hole: Rect,
   division: Division,
@@ -60,10 +67,13 @@ pub fn supports_for(
   face: Span,
   has_sill: Bool,
 ) -> List<Support> {
-  proved require face <= hole.width and face <= hole.height
+  proved require 2 <= face < min(hole.width, hole.height)
+  proved require hole.x + hole.width <= most_marks and hole.y + hole.height <= most_marks
+  proved require leave_bays(division.xs, hole, face)
   proved require if post is some(x) { hole.x + face <= x <= hole.x + hole.width - face }
   claim every support in result { is_fitted(support, hole, post, face) }
   claim back_seams(result, hole, division, face, has_sill)
+  claim never panics
 
   middles = upright_middles(hole, division, post, face)
   var supports = middles.map(x => upright(x, hole, post, face))
@@ -101,7 +111,7 @@ pub fn supports_for(
   supports
 }
 
-fn upright(middle: Int, hole: Rect, post: Int?, face: Span) -> Support {
+inline fn upright(middle: Int, hole: Rect, post: Int?, face: Span) -> Support {
   Support {
     role: if post == middle { :post } else { :upright },
     rect: Rect { ..hole, x: middle - face / 2, width: face },
@@ -111,6 +121,8 @@ fn upright(middle: Int, hole: Rect, post: Int?, face: Span) -> Support {
 
 fn rails(middle: Int, stops: [Int], face: Span) -> List<Support> {
   require stops.size >= 2
+  proved require 0 <= middle - face / 2 <= most_marks
+  proved require every i in 1..stops.size { 0 <= stops[i - 1] < stops[i] <= most_marks }
   claim result.size == stops.size - 1
   claim every i, rail in result {
     rail.role == :rail
@@ -140,7 +152,7 @@ fn rails(middle: Int, stops: [Int], face: Span) -> List<Support> {
   found
 }
 
-fn sill(hole: Rect, face: Span) -> Support {
+inline fn sill(hole: Rect, face: Span) -> Support {
   Support {
     role: :sill,
     rect: Rect { ..hole, y: hole.bottom() - face, height: face },
@@ -149,7 +161,7 @@ fn sill(hole: Rect, face: Span) -> Support {
 }
 
 // One for each upright seam. A post has one of those, or else there are none.
-fn upright_middles(hole: Rect, division: Division, post: Int?, face: Span) -> List<Int> {
+inline fn upright_middles(hole: Rect, division: Division, post: Int?, face: Span) -> List<Int> {
   if post is some(x) and division.xs.size == 2 { return [x] }
 
   division.xs[1..division.xs.size - 1].map(seam => middle_for(seam, hole.x, hole.right(), face))
@@ -157,6 +169,6 @@ fn upright_middles(hole: Rect, division: Division, post: Int?, face: Span) -> Li
 
 // With a wide overlap and a narrow sheet, a seam can fall on the wall or just off it. Its timber
 // then goes against that side of the opening.
-fn middle_for(seam: Int, from: Int, to: Int, face: Span) -> Int {
+inline fn middle_for(seam: Int, from: Int, to: Int, face: Span) -> Int {
   seam.clamp(from + face / 2, to - face + face / 2)
 }

@@ -1,0 +1,132 @@
+// The longer steps in the proof of `design`. Nothing here runs, or has to be trusted.
+import ./fasteners { Part, is_fastened }
+import ./geometry { Rect, is_on }
+import ./job { Job, Opening }
+import ./panel { Panel, has_room_inside, timber_face }
+import ./seams { Division, are_cells, has_no_sliver, is_cell }
+import ./soundness { frames_opening, is_supported, keeps_its_distance, post_under }
+import ./spacing { steps_across, steps_ascend }
+import ./supports { back_seams, is_backed, is_near_seam, leave_bays }
+
+spec fn is_divided(panel: Panel, division: Division, job: Job) -> Bool {
+  frames_opening(panel.width, panel.height, panel.hole, panel.opening, job)
+    and steps_across(division.xs, 0, panel.width, panel.width)
+    and steps_across(division.ys, 0, panel.height, panel.height)
+    and has_no_sliver(division.xs, post_under(panel.hole.x, panel.opening, job), job.stock())
+    and has_no_sliver(division.ys, none, job.stock())
+}
+
+// Two seams are at least half a sheet apart, which is far more than a timber is wide.
+pub proof fn seams_leave_bays(
+  xs: [Int],
+  width: Int,
+  height: Int,
+  hole: Rect,
+  opening: Opening,
+  job: Job,
+) {
+  require frames_opening(width, height, hole, opening, job) and steps_across(xs, 0, width, width)
+  require has_no_sliver(xs, post_under(hole.x, opening, job), job.stock())
+  claim leave_bays(xs, hole, timber_face / job.units.mark)
+
+  steps_ascend(xs, 0, width, width)
+}
+
+pub proof fn cells_have_room(cells: [Rect], panel: Panel, division: Division, job: Job) {
+  require are_cells(cells, division.xs, division.ys) and is_divided(panel, division, job)
+  claim every cell in cells { has_room_inside(cell, panel, job) }
+
+  columns = division.xs.size - 1
+  prove every i in 0..cells.size { has_room_inside(cells[i], panel, job) } by {
+    cell_has_room(cells[i], i % columns, i / columns, panel, division, job)
+  }
+}
+
+// A part is at least half a sheet across, or else has the overlap and 10 cm of the opening.
+proof fn cell_has_room(
+  rect: Rect,
+  column: Int,
+  row: Int,
+  panel: Panel,
+  division: Division,
+  job: Job,
+) {
+  require is_cell(rect, column, row, division.xs, division.ys) and is_divided(panel, division, job)
+  claim has_room_inside(rect, panel, job)
+
+  steps_ascend(division.xs, 0, panel.width, panel.width)
+  steps_ascend(division.ys, 0, panel.height, panel.height)
+}
+
+spec fn has_timber(panel: Panel, division: Division, job: Job) -> Bool {
+  face = timber_face / job.units.mark
+  back_seams(panel.supports, panel.hole, division, face, panel.opening.kind == :door)
+}
+
+spec fn is_drilled(part: Part, panel: Panel, job: Job) -> Bool {
+  is_fastened(part, job.spacing / job.units.mark) and keeps_its_distance(part, panel, job)
+}
+
+pub proof fn parts_are_supported(
+  parts: [Part],
+  cells: [Rect],
+  panel: Panel,
+  division: Division,
+  job: Job,
+) {
+  require parts.map(part => part.rect) == cells and are_cells(cells, division.xs, division.ys)
+  require is_divided(panel, division, job) and has_timber(panel, division, job)
+  require every part in parts { is_drilled(part, panel, job) }
+  claim every part in parts { is_supported(part, panel.hole, panel.supports) }
+
+  columns = division.xs.size - 1
+  prove every i in 0..parts.size { is_supported(parts[i], panel.hole, panel.supports) } by {
+    part_is_supported(parts[i], i % columns, i / columns, panel, division, job)
+  }
+}
+
+// Each edge of a part is either on a seam or the floor, where there's timber, or else on the wall.
+proof fn part_is_supported(
+  part: Part,
+  column: Int,
+  row: Int,
+  panel: Panel,
+  division: Division,
+  job: Job,
+) {
+  require is_cell(part.rect, column, row, division.xs, division.ys) and is_drilled(part, panel, job)
+  require is_divided(panel, division, job) and has_timber(panel, division, job)
+  claim is_supported(part, panel.hole, panel.supports)
+
+  face = timber_face / job.units.mark
+  (rect, outline, hole, supports) = (part.rect, part.outline, panel.hole, panel.supports)
+  (right, bottom) = (outline.x + outline.width, outline.y + outline.height)
+  prove hole.x <= panel.width - hole.x - hole.width
+  prove panel.opening.kind == :door or hole.y <= panel.height - hole.y - hole.height
+  prove panel.opening.kind == :window or hole.y + hole.height == panel.height
+  prove every x in rect.x..=outline.x { x < hole.x or is_near_seam(x, division.xs, face / 2) }
+  prove every x in right..=rect.x + rect.width {
+    x > hole.x + hole.width or is_near_seam(x, division.xs, face / 2)
+  }
+
+  prove every y in rect.y..=outline.y { y < hole.y or is_near_seam(y, division.ys, face / 2) }
+  prove every y in bottom..=rect.y + rect.height {
+    y > hole.y + hole.height
+      or is_near_seam(y, division.ys, face / 2)
+      or (panel.opening.kind == :door and y >= hole.y + hole.height - face)
+  }
+
+  prove every x in rect.x..=rect.x + rect.width {
+    every y in rect.y..=rect.y + rect.height {
+      (outline.x < x < right and outline.y < y < bottom) or is_backed(x, y, hole, supports)
+    }
+  }
+
+  prove rect.x <= outline.x
+    and rect.y <= outline.y
+    and right <= rect.x + rect.width
+    and bottom <= rect.y + rect.height
+  prove every p in part.fasteners {
+    is_on(p.x, p.y, rect) and not (outline.x < p.x < right and outline.y < p.y < bottom)
+  }
+}
