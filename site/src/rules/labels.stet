@@ -41,7 +41,6 @@ pub fn piece_label(opening_id: Size, number: Size, part: Size, part_count: Int) 
 
   (capitals, small) = (letters(opening_id), part_letter(part, part_count))
   label = "{capitals}{number}{small}"
-  proof decimal_back(number)
   proof read_back(capitals.bytes, decimal(number), small.bytes)
   label
 }

@@ -5,7 +5,7 @@ import ./strategy { Strategy, all_strategies }
 
 data Spot { sheet: Int, offcut: Int, grain: Direction }
 
-pub spec fn times_drawn(piece: Piece, sheets: [Sheet]) -> Int {
+spec fn times_drawn(piece: Piece, sheets: [Sheet]) -> Int {
   sheets.sum(sheet => sheet.placed.map(p => p.piece).count_of(piece))
 }
 
@@ -108,13 +108,9 @@ fn best_spot(sheets: [Sheet], piece: Piece, strategy: Strategy, stock: Stock) ->
 
     spec before = spots.size
     for i, sheet in sheets {
-      invariant every spot in spots { is_free(spot, sheets, piece, stock) }
       invariant spots.size >= before and (spots.size > 0 or is_full(sheets[..i], piece, grain))
 
-      spec earlier = spots.size
       for j, offcut in sheet.offcuts {
-        invariant every spot in spots { is_free(spot, sheets, piece, stock) }
-        invariant spots.size >= earlier
         invariant spots.size > 0 or every k in 0..j { not piece.fits_on(sheet.offcuts[k], grain) }
 
         if piece.fits_on(offcut, grain) { spots.push(Spot { sheet: i, offcut: j, grain }) }

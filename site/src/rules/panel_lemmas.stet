@@ -1,6 +1,6 @@
 // The longer steps in the proof of `design`. Nothing here runs, or has to be trusted.
 import ./fasteners { Part, is_fastened }
-import ./geometry { Rect, is_on }
+import ./geometry { Rect }
 import ./job { Job, Opening }
 import ./panel { Panel, has_room_inside, timber_face }
 import ./seams { Division, are_cells, has_no_sliver, is_cell }
@@ -120,13 +120,5 @@ proof fn part_is_supported(
     every y in rect.y..=rect.y + rect.height {
       (outline.x < x < right and outline.y < y < bottom) or is_backed(x, y, hole, supports)
     }
-  }
-
-  prove rect.x <= outline.x
-    and rect.y <= outline.y
-    and right <= rect.x + rect.width
-    and bottom <= rect.y + rect.height
-  prove every p in part.fasteners {
-    is_on(p.x, p.y, rect) and not (outline.x < p.x < right and outline.y < p.y < bottom)
   }
 }

@@ -1,7 +1,7 @@
 // The whole plan for a job. The claims on `make_plan` are the rules that the page promises.
 import ./job { Job }
 import ./labels { piece_label, read_label }
-import ./packing { lays_out, pack, times_drawn }
+import ./packing { lays_out, pack }
 import ./panel { MissesWall, Panel, design }
 import ./plywood
 import ./sheet { Piece, Sheet }
@@ -107,14 +107,6 @@ proof fn labeled_once(at: Int, pieces: [Piece], sheets: [Sheet], stock: Stock) {
   claim times_labeled(pieces[at].label, sheets) == 1
 
   piece = pieces[at]
-  prove pieces.count_of(piece) == 1
-  prove every sheet in sheets {
-    every placed in sheet.placed { times_drawn(placed.piece, sheets) > 0 }
-  }
-
-  prove every sheet in sheets {
-    every placed in sheet.placed { pieces.has(placed.piece) }
-  }
 
   prove every sheet in sheets {
     every placed in sheet.placed {
@@ -126,8 +118,6 @@ proof fn labeled_once(at: Int, pieces: [Piece], sheets: [Sheet], stock: Stock) {
     sheet.placed.count(placed => placed.piece.label == piece.label)
       == sheet.placed.map(p => p.piece).count_of(piece)
   }
-
-  prove times_labeled(piece.label, sheets) == times_drawn(piece, sheets)
 }
 
 // The pieces are the parts of the panel's first copy, then of its second, and so on. Each has the

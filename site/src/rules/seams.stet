@@ -1,5 +1,5 @@
 // Where a panel that's too large for a sheet is split.
-import ./geometry { Rect, is_covered, overlap, tile }
+import ./geometry { Rect, is_covered, tile }
 import ./length { Span, most_marks }
 import ./spacing { spread, step_at, steps_across, steps_ascend }
 import ./stock { Direction, Stock, allows, fits }
@@ -32,9 +32,6 @@ pub spec fn are_edges(edges: [Int]) -> Bool {
 pub proof fn steps_are_edges(edges: [Int], length: Span) {
   require steps_across(edges, 0, length, length)
   claim are_edges(edges)
-
-  steps_ascend(edges, 0, length, length)
-  prove every i in 0..edges.size { i <= edges[i] }
 }
 
 pub spec fn are_cells(cells: [Rect], xs: [Int], ys: [Int]) -> Bool {
@@ -59,13 +56,6 @@ pub proof fn cells_tile(cells: [Rect], xs: [Int], ys: [Int], width: Int, height:
   columns = xs.size - 1
   steps_ascend(xs, 0, width, width)
   steps_ascend(ys, 0, height, height)
-  prove every r in cells {
-    0 <= r.x <= width - r.width and 0 <= r.y <= height - r.height
-  }
-
-  prove every i in 0..cells.size {
-    every j in 0..i { not overlap(cells[i], cells[j]) }
-  }
 
   prove every x in 0..width {
     every y in 0..height { is_covered(x, y, cells) }
@@ -73,7 +63,6 @@ pub proof fn cells_tile(cells: [Rect], xs: [Int], ys: [Int], width: Int, height:
     spec (column, row) = (step_at(xs, x), step_at(ys, y))
     spec i = row * columns + column
     prove 0 <= i < cells.size and i % columns == column and i / columns == row
-    prove is_cell(cells[i], column, row, xs, ys)
   }
 }
 

@@ -88,7 +88,8 @@ pub spec fn covers(width: Int, height: Int, opening: Opening, job: Job) -> Bool 
   reaches(width, needed.0, fills.0, job) and reaches(height, needed.1, fills.1, job)
 }
 
-// A side that fills the sheet is written as the sheet's is, rounded down, but has all of its wood.
+// A side that fills the sheet may have the sheet's own figure, which is rounded down, so long as
+// the real sheet is long enough.
 spec fn reaches(marks: Int, needed: Int, fills: Bool, job: Job) -> Bool {
   mark = job.units.mark
   0 <= marks * mark - needed < 3 * mark

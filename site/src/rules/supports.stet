@@ -2,7 +2,6 @@
 import ./geometry { Rect, is_on }
 import ./length { Span, most_marks }
 import ./seams { Division }
-import ./spacing { step_at }
 
 // A post is already there. The others are 2×4s, which are fixed inside the opening with their wide
 // face flush with the wall.
@@ -136,20 +135,11 @@ fn rails(middle: Int, stops: [Int], face: Span) -> List<Support> {
     any rail in result { rail.rect.x <= x <= rail.rect.x + rail.rect.width }
   }
 
-  found = List.filled_by(stops.size - 1, i => {
+  List.filled_by(stops.size - 1, i => {
     length = stops[i + 1] - stops[i]
     rect = Rect { x: stops[i], y: middle - face / 2, width: length, height: face }
     Support { role: :rail, rect, length }
   })
-
-  prove every x in stops[0]..=stops[stops.size - 1] {
-    any rail in found { rail.rect.x <= x <= rail.rect.x + rail.rect.width }
-  } by {
-    spec i = if x == stops[stops.size - 1] { stops.size - 2 } else { step_at(stops, x) }
-    prove found[i].rect.x <= x <= found[i].rect.x + found[i].rect.width
-  }
-
-  found
 }
 
 inline fn sill(hole: Rect, face: Span) -> Support {
