@@ -1,5 +1,5 @@
-import ./job { Job, Opening }
-import ./length { inch }
+import ./job { Job, Kind, Opening }
+import ./length { inch, millimeter }
 import ./plan { make_plan }
 
 fn list_for(openings: List<Opening>) -> List<Text> {
@@ -26,4 +26,54 @@ test "a seam on a post needs screws, but no timber" {
   // Each half is 40 by 68, with 20 fasteners, of which 5 are on the post.
   expect list_for([window])[1..]
     == ["30 33 Wall anchors", "10 11 Wood screws", "40 44 Large washers"]
+}
+
+// Even on the smallest sheet, these come to fewer pieces than a plan can have.
+type Millimeters = Int where 100 <= it <= 1700
+type Copies = Int where 1 <= it <= 3
+type House = List<(Millimeters, Millimeters, Millimeters?, Kind, Copies)> where it.size <= 5
+
+// Puts up each shutter in turn, by its written marks, and tallies what that takes.
+test "the list has all that it takes to put the shutters up" (house: House, settings: Job) {
+  set_time_limit(120s)
+  openings = List.filled_by(house.size, id => {
+    (width, height, from_left, kind, quantity) = house[id]
+    post = from_left.map(length => length * millimeter)
+    Opening { id, kind, quantity, post, width: width * millimeter, height: height * millimeter }
+  })
+
+  job = Job { ..settings, openings, inset: min(settings.inset, settings.overlap - 2 * millimeter) }
+  plan = make_plan(job)
+  var used = Map<Text, Int>()
+  for panel in plan.panels {
+    hole = panel.hole
+    for _ in 0..panel.opening.quantity {
+      for part in panel.parts {
+        (across, down) = (part.holes_across, part.holes_down)
+        rows = across.flat_map(x => [(x, down[0]), (x, down[down.size - 1])])
+        sides = down.flat_map(y => [(across[0], y), (across[across.size - 1], y)])
+        for (x, y) in Set.of(rows + sides) {
+          is_over_opening = 0 <= part.rect.x + x - hole.x <= hole.width
+            and 0 <= part.rect.y + y - hole.y <= hole.height
+          used.get_or_insert(if is_over_opening { "Wood screws" } else { "Wall anchors" }, 0) += 1
+          used.get_or_insert("Large washers", 0) += 1
+        }
+      }
+
+      for timber in panel.supports.filter(support => support.role != :post) {
+        used.get_or_insert("2×4 timber, {job.units.measure(timber.length)} long", 0) += 1
+        used.get_or_insert("Angle brackets", 0) += 2
+      }
+    }
+  }
+
+  list = shopping_list(plan)
+  if not house.is_empty() {
+    expect list[0].item.contains("plywood")
+    used[list[0].item] = plan.sheets.size
+  }
+
+  expect list.map(it => (it.item, it.needed)).sorted()
+    == used.map((item, count) => (item, count)).sorted()
+  expect list.all(purchase => purchase.to_buy >= purchase.needed)
 }
