@@ -22,33 +22,48 @@ It's written in Stet, whose pages are experimental, and has only been tried in C
 - Fasteners are never farther apart than the entered spacing.
 - A panel is split only when it fits no sheet in an allowed direction, and each seam is supported.
 
-### Proved, for every plan that's made
+### Proved, for every job that can be entered
 
-The claims on `make_plan`, in site/src/rules/plan.stet, are the place to start.
+The claims on `make_plan`, in site/src/rules/plan.stet, are the place to start. soundness.stet says what they ask of a panel, and sheet.stet what they ask of a sheet.
 
-- Each opening has a panel the size of the opening and its overlap, rounded up to the tape.
-- A panel is in one piece when, and only when, it fits a sheet with its grain in an allowed direction. Each piece of a split panel fits too.
-- The sheets hold each piece of each copy of each panel exactly once, and nothing else. No sheet is empty.
-- Each piece lies within its sheet, at its true size and with its grain in an allowed direction. Any two are at least a blade apart, and no cut takes wood from a piece.
-- Fasteners run all the way around each piece, near its edges and with one at each corner. None is farther from the next than the entered spacing.
-- `spread`, which places the fasteners along each side, uses as few as it can, and its gaps differ by at most one mark of the tape.
-- No panel is planned if the edge distance is as large as the overlap, which would put the anchors over the opening.
+- **There's a plan,** unless the anchors would miss the wall or it would take over 500 pieces. Anchors miss if the edge distance is as large as the overlap, and don't if it's a mark of the tape less.
+- **Size.** Each opening has a panel the size of the opening and its overlap, rounded up to the tape. The one exception is under Rounding, below. The sheet and the blade are within a mark of what was entered, on the safe side.
+- **Splitting.** A panel is in one piece when, and only when, it fits a sheet with its grain in an allowed direction. That goes by the lengths as they were entered, in either units. A split panel's parts cover it with no gap or overlap, and each fits a sheet. They're as few as rows and columns allow, with one direction of grain and a seam on any post.
+- **Support.** Every fastener has wall or timber behind it, and so does the plywood from there out to the edge. So each seam is supported on both sides, along its whole length. Each timber is inside the opening, and its stated length is its real one.
+- **Exactly once.** The sheets hold each part of each copy of each panel exactly once, and nothing else. No two pieces share a label, and each label reads back as its opening, copy and part. No sheet is empty.
+- **Room for the blade.** Each piece lies within its sheet, at its true size and with its grain in an allowed direction. Any two are at least a blade apart, and no cut takes wood from a piece.
+- **Edge to edge.** Each cut goes right through a board that the cuts before it left loose, and after the last one every piece is free.
+- **Spacing.** Fasteners run all the way around each piece, with one at each corner, and none is farther from the next than the entered spacing. The written drilling marks give just those holes. Each side has as few as it can, and its gaps differ by at most a mark.
+- **Edge distance.** Anchors are the entered distance from the panel's edge, rounded up, with the same exception. The fasteners along a seam or the floor are 3/4 in from it, rounded up.
+
+### Where the proofs stop
+
+- They start from the lengths that the page has read, and end at a plan in marks of the tape. They don't reach any drawing, or any text but the labels.
+- Making a plan is proved to end without a panic, apart from a count that passes 64 bits or a stack that runs out while spelling a label. Running out of memory isn't covered.
+- How many parts a split panel has is judged on its rounded size.
+- Timber is judged by where it lies. Nothing says that it's strong enough, and only examples check that its ends meet the wall or another timber.
 
 ### Only tested
 
-- That a plan is made at all, without a panic, for entries that are valid.
-- That making the cuts in order, each right through a loose board, frees every piece. A model of a saw replays them for generated lists of pieces.
-- That a split panel's pieces add up to the panel, and that every fastener has wall or timber behind it. These use generated openings and settings.
-- Reading and writing lengths, the labels, the weights, the shopping list and the wording of the steps.
+- The written steps, and which pieces each one frees. A model of someone with a saw follows their words, for generated jobs on any size of sheet, and once on the page's own text.
+- The shopping list, and which fasteners are anchors and which are screws. A model puts up each shutter of a generated job, and tallies what that takes. Spares are tested by examples.
+- Reading and writing lengths. Every figure up to the largest panel is read back, in both units.
+- The weights, that a split panel's parts are equal, and the choice of the split with the least timber. These have examples.
 - All that the page draws, and its fields, saving and Undo. Page tests read back the figures and the drawings' coordinates. How a printout breaks into pages isn't tested.
+
+### Checked as it runs
+
+A length that's typed or loaded is checked against its limits, and a saved job against two openings sharing a letter. The proofs rely on both.
 
 The number of sheets is the best of 27 rules of thumb. It's always enough, but may not be the fewest possible.
 
 ## What it decides, where the brief is silent
 
-- **Rounding.** A plan is in sixteenths of an inch, or in millimeters. Between two marks, the sheet and the spacing round down, and all else rounds up. What you typed is kept, so switching units and back loses nothing. Whether a panel is split goes by what you typed. If rounding up would take it past the sheet's edge, it stops there.
+- **Rounding.** A plan is in marks of the tape, which are sixteenths of an inch or millimeters. Between two marks, the sheet and the spacing round down, and all else rounds up. What you typed is kept, so switching units and back loses nothing.
+  - Rounding never splits a panel that fits. If it would take one past the sheet's edge, that side stops there and isn't cut, so 48 × 96 in becomes 121.9 × 243.8 cm. Its overlap can then read up to two marks short. If that would put the anchors on the opening, they move out by up to two marks.
+  - Rounding can still cost a sheet, or give a panel that's split anyway more parts. An 80 × 96 in panel has two in inches, and three in metric.
 - **Direction** is that of the face grain, which runs along a sheet's longer side. It may run either way on the wall, unless you say otherwise.
-- **Seams.** An oversized panel is split into the fewest equal pieces, and then for the least timber. If you enter a structural post, a panel that's split across its width has a seam on it. Any other seam gets a 2×4 inside the opening, with a bracket at each end. Screws are 3/4 in from a seam, so that both rows land on the timber.
+- **Seams.** An oversized panel is split into the fewest equal pieces, and then for the least timber. If you enter a structural post, a panel that's split across its width has a seam on it. Any other seam gets a 2×4 inside the opening, with a bracket at each end. If the seam is too near the side for that, or is on the wall, the timber goes against the side. Screws are 3/4 in from a seam, so that both rows land on the timber.
 - **A door's** panel stops at the floor, where it's screwed to a 2×4.
 - **Factory edges** are used as they come, so a panel as wide as a sheet needs no room for the blade.
 - **Spares.** Anchors, screws and washers get 10% extra. Sheets and timber get none.
