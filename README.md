@@ -28,7 +28,7 @@ The claims on `make_plan`, in site/src/rules/plan.stet, are the place to start. 
 
 - **There's a plan,** unless the anchors would miss the wall or it would take over 500 pieces. Anchors miss if the edge distance is as large as the overlap, and don't if it's a mark of the tape less.
 - **Size.** Each opening has a panel the size of the opening and its overlap, rounded up to the tape. The one exception is under Rounding, below. The sheet and the blade are within a mark of what was entered, on the safe side.
-- **Splitting.** A panel is in one piece when, and only when, it fits a sheet with its grain in an allowed direction. That goes by the lengths as they were entered, in either units. A split panel's parts cover it with no gap or overlap, and each fits a sheet. They're as few as rows and columns allow, with one direction of grain and a seam on any post.
+- **Splitting.** A panel is in one piece when, and only when, it fits a sheet with its grain in an allowed direction. That goes by the lengths as they were entered, in either units. A split panel's parts cover it with no gap or overlap, and each fits a sheet. They're as few as rows and columns allow, with the grain running one way and, if there's more than one column, a seam on any post.
 - **Support.** Every fastener has wall or timber behind it, and so does the plywood from there out to the edge. So each seam is supported on both sides, along its whole length. Each timber is inside the opening, and its stated length is its real one.
 - **Exactly once.** The sheets hold each part of each copy of each panel exactly once, and nothing else. No two pieces share a label, and each label reads back as its opening, copy and part. No sheet is empty.
 - **Room for the blade.** Each piece lies within its sheet, at its true size and with its grain in an allowed direction. Any two are at least a blade apart, and no cut takes wood from a piece.
