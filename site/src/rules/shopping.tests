@@ -28,6 +28,13 @@ test "a seam on a post needs screws, but no timber" {
     == ["30 33 Wall anchors", "10 11 Wood screws", "40 44 Large washers"]
 }
 
+test "a door with a post takes a timber on each side of it, and brackets for both" {
+  door = Opening { id: 0, kind: :door, width: 72 * inch, height: 80 * inch, post: 36 * inch }
+
+  // The post takes 1 3/4 in from each half of the floor.
+  expect list_for([door])[1..3] == ["2 2 2×4 timber, 34 1/4 in long", "4 4 Angle brackets"]
+}
+
 // Even on the smallest sheet, these come to fewer pieces than a plan can have.
 type Millimeters = Int where 100 <= it <= 1700
 type Copies = Int where 1 <= it <= 3
