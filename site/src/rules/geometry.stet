@@ -30,7 +30,7 @@ pub spec fn tile(rects: [Rect], width: Int, height: Int) -> Bool {
     }
 }
 
-spec fn overlap(a: Rect, b: Rect) -> Bool {
+pub spec fn overlap(a: Rect, b: Rect) -> Bool {
   a.x < b.x + b.width and b.x < a.x + a.width and a.y < b.y + b.height and b.y < a.y + a.height
 }
 

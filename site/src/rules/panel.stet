@@ -4,7 +4,7 @@ import ./fasteners { Part, drill, is_fastened }
 import ./geometry { Point, Rect }
 import ./job { Job, Measure, Opening }
 import ./length { Span, inch }
-import ./panel_lemmas { cells_have_room, parts_are_supported, seams_leave_bays }
+import ./panel_lemmas { cells_have_room, parts_are_supported, seams_leave_room }
 import ./seams { cells_tile, divide, steps_are_edges }
 import ./soundness {
   covers, fits_as_entered, frames_opening, is_sound, keeps_its_distance, parts_needed, post_under,
@@ -61,7 +61,7 @@ pub fn design(opening: Opening, job: Job) -> Panel {
   prove (division.xs.size - 1) * (division.ys.size - 1) == parts_needed(opening, job)
 
   face = job.units.marks(timber_face, :down)
-  proof seams_leave_bays(division.xs, width, height, hole, opening, job)
+  proof seams_leave_room(division, width, height, hole, opening, job)
   behind = supports_for(hole, division, post, face, opening.kind == :door)
 
   bare = Panel { opening, width, height, hole, parts: [], supports: behind }

@@ -6,7 +6,7 @@ import ./panel { Panel, has_room_inside, timber_face }
 import ./seams { Division, are_cells, has_no_sliver, is_cell }
 import ./soundness { frames_opening, is_supported, keeps_its_distance, post_under }
 import ./spacing { steps_across, steps_ascend }
-import ./supports { back_seams, is_backed, is_near_seam, leave_bays }
+import ./supports { back_seams, is_backed, is_near_seam, leave_room }
 
 spec fn is_divided(panel: Panel, division: Division, job: Job) -> Bool {
   frames_opening(panel.width, panel.height, panel.hole, panel.opening, job)
@@ -17,19 +17,23 @@ spec fn is_divided(panel: Panel, division: Division, job: Job) -> Bool {
 }
 
 // Two seams are at least half a sheet apart, which is far more than a timber is wide.
-pub proof fn seams_leave_bays(
-  xs: [Int],
+pub proof fn seams_leave_room(
+  division: Division,
   width: Int,
   height: Int,
   hole: Rect,
   opening: Opening,
   job: Job,
 ) {
-  require frames_opening(width, height, hole, opening, job) and steps_across(xs, 0, width, width)
-  require has_no_sliver(xs, post_under(hole.x, opening, job), job.stock())
-  claim leave_bays(xs, hole, timber_face / job.units.mark)
+  require frames_opening(width, height, hole, opening, job)
+  require steps_across(division.xs, 0, width, width)
+    and steps_across(division.ys, 0, height, height)
+  require has_no_sliver(division.xs, post_under(hole.x, opening, job), job.stock())
+  require has_no_sliver(division.ys, none, job.stock())
+  claim leave_room(division, hole, timber_face / job.units.mark, opening.kind == :door)
 
-  steps_ascend(xs, 0, width, width)
+  steps_ascend(division.xs, 0, width, width)
+  steps_ascend(division.ys, 0, height, height)
 }
 
 pub proof fn cells_have_room(cells: [Rect], panel: Panel, division: Division, job: Job) {

@@ -9,7 +9,7 @@ import ./length { centimeter, inch }
 import ./panel { Panel }
 import ./seams { fewest_pieces }
 import ./stock { fits }
-import ./supports { Support, is_backed, is_fitted }
+import ./supports { Support, fit_together, is_backed, is_fitted }
 
 pub spec fn is_sound(panel: Panel, job: Job) -> Bool {
   covers(panel.width, panel.height, panel.opening, job)
@@ -22,6 +22,7 @@ pub spec fn is_sound(panel: Panel, job: Job) -> Bool {
     and (every part in panel.parts { is_fastened(part, job.spacing / job.units.mark) })
     and (every part in panel.parts { keeps_its_distance(part, panel, job) })
     and (every part in panel.parts { is_supported(part, panel.hole, panel.supports) })
+    and fit_together(panel.supports, panel.hole, post_under(panel.hole.x, panel.opening, job))
     and every support in panel.supports {
       is_fitted(
         support,

@@ -1,5 +1,5 @@
 // What stands behind a panel's edges where there's no wall to fasten them to.
-import ./geometry { Rect, is_on }
+import ./geometry { Rect, is_on, overlap }
 import ./length { Span, most_marks }
 import ./seams { Division }
 
@@ -28,6 +28,31 @@ pub spec fn is_fitted(support: Support, hole: Rect, post: Int?, face: Int) -> Bo
     }
 }
 
+// The supports can all go in as they're listed. No two are in the same place, and that includes any
+// post. Each level one reaches the wall or an upright at both ends, to take its brackets.
+pub spec fn fit_together(supports: [Support], hole: Rect, post: Int?) -> Bool {
+  keep_clear(supports)
+    and (post is none or any support in supports { support.role == :post })
+    and every support in supports {
+      is_standing(support) or spans_bay(support.rect, hole, supports)
+    }
+}
+
+spec fn keep_clear(supports: [Support]) -> Bool {
+  every i in 0..supports.size {
+    every j in 0..i { not overlap(supports[i].rect, supports[j].rect) }
+  }
+}
+
+spec fn is_standing(support: Support) -> Bool { support.role == :post or support.role == :upright }
+
+spec fn spans_bay(rect: Rect, hole: Rect, supports: [Support]) -> Bool {
+  (left, right) = (rect.x, rect.x + rect.width)
+  (left == hole.x or any it in supports { is_standing(it) and it.rect.x + it.rect.width == left })
+    and (right == hole.x + hole.width
+      or any it in supports { is_standing(it) and it.rect.x == right })
+}
+
 // The point is within `reach` of a seam.
 pub spec fn is_near_seam(at: Int, edges: [Int], reach: Int) -> Bool {
   any i in 1..edges.size - 1 { edges[i] - reach <= at <= edges[i] + reach }
@@ -52,11 +77,19 @@ pub spec fn back_seams(
   }
 }
 
-// No two seams are so near one side of the opening that their timbers would be in one place.
-pub spec fn leave_bays(xs: [Int], hole: Rect, face: Int) -> Bool {
-  xs.size >= 2 and every i in 2..xs.size - 1 {
-    max(xs[i - 1], hole.x + face) < xs[i] and xs[i - 1] + face < hole.x + hole.width
+// No two seams are so near each other, or one side of the opening, that their timbers would touch.
+spec fn leave_bays(edges: [Int], from: Int, to: Int, face: Int) -> Bool {
+  edges.size >= 2 and every i in 2..edges.size - 1 {
+    max(edges[i - 1], from + face) + face < edges[i] and edges[i - 1] + 2 * face < to
   }
+}
+
+// Each seam has room for its own timber, and the floor has room for one below them all.
+pub spec fn leave_room(division: Division, hole: Rect, face: Int, has_sill: Bool) -> Bool {
+  (ys, floor) = (division.ys, hole.y + hole.height)
+  leave_bays(division.xs, hole.x, hole.x + hole.width, face)
+    and leave_bays(ys, hole.y, floor, face)
+    and (not has_sill or every i in 1..ys.size - 1 { max(ys[i], hole.y) + 2 * face <= floor })
 }
 
 pub fn supports_for(
@@ -68,9 +101,14 @@ pub fn supports_for(
 ) -> List<Support> {
   proved require 2 <= face < min(hole.width, hole.height)
   proved require hole.x + hole.width <= most_marks and hole.y + hole.height <= most_marks
-  proved require leave_bays(division.xs, hole, face)
+  proved require leave_room(division, hole, face, has_sill)
+  proved require if post is some(x) {
+    division.xs.size == 2 or division.xs[1..division.xs.size - 1].has(x)
+  }
+
   proved require if post is some(x) { hole.x + face <= x <= hole.x + hole.width - face }
   claim every support in result { is_fitted(support, hole, post, face) }
+  claim fit_together(result, hole, post)
   claim back_seams(result, hole, division, face, has_sill)
   claim never panics
 
