@@ -29,7 +29,7 @@ The claims on `make_plan`, in site/src/rules/plan.stet, are the place to start. 
 - **There's a plan,** unless the anchors would miss the wall or it would take over 500 pieces. Anchors miss if the edge distance is as large as the overlap, and don't if it's a mark of the tape less.
 - **Size.** Each opening has a panel the size of the opening and its overlap, rounded up to the tape. The one exception is under Rounding, below. The sheet and the blade are within a mark of what was entered, on the safe side.
 - **Splitting.** A panel is in one piece when, and only when, it fits a sheet with its grain in an allowed direction. That goes by the lengths as they were entered, in either units. A split panel's parts cover it with no gap or overlap, and each fits a sheet. They're as few as rows and columns allow, with the grain running one way and, if there's more than one column, a seam on any post.
-- **Support.** Every fastener has wall or timber behind it, and so does the plywood from there out to the edge. So each seam is supported on both sides, along its whole length. Each timber is inside the opening, and its stated length is its real one.
+- **Support.** Every fastener has wall or timber behind it, and so does the plywood from there out to the edge. So each seam is supported on both sides, along its whole length. Each timber is inside the opening, reaches the wall or an upright at both ends, and doesn't run through another timber or the post.
 - **Exactly once.** The sheets hold each part of each copy of each panel exactly once, and nothing else. No two pieces share a label, and each label reads back as its opening, copy and part. No sheet is empty.
 - **Room for the blade.** Each piece lies within its sheet, at its true size and with its grain in an allowed direction. Any two are at least a blade apart, and no cut takes wood from a piece.
 - **Edge to edge.** Each cut goes right through a board that the cuts before it left loose, and after the last one every piece is free.
@@ -41,7 +41,7 @@ The claims on `make_plan`, in site/src/rules/plan.stet, are the place to start. 
 - They start from the lengths that the page has read, and end at a plan in marks of the tape. They don't reach any drawing, or any text but the labels.
 - Making a plan is proved to end without a panic, apart from a count that passes 64 bits or a stack that runs out while spelling a label. Running out of memory isn't covered.
 - How many parts a split panel has is judged on its rounded size.
-- Timber is judged by where it lies. Nothing says that it's strong enough, and only examples check that its ends meet the wall or another timber.
+- Timber is judged by where it lies. Nothing says that it's strong enough.
 
 ### Only tested
 
@@ -63,8 +63,8 @@ The number of sheets is the best of 27 rules of thumb. It's always enough, but m
   - Rounding never splits a panel that fits. If it would take one past the sheet's edge, that side stops there and isn't cut, so 48 × 96 in becomes 121.9 × 243.8 cm. Its overlap can then read up to two marks short. If that would put the anchors on the opening, they move out by up to two marks.
   - Rounding can still cost a sheet, or give a panel that's split anyway more parts. An 80 × 96 in panel has two in inches, and three in metric.
 - **Direction** is that of the face grain, which runs along a sheet's longer side. It may run either way on the wall, unless you say otherwise.
-- **Seams.** An oversized panel is split into the fewest equal pieces, and then for the least timber. If you enter a structural post, a panel that's split across its width has a seam on it. Any other seam gets a 2×4 inside the opening, with a bracket at each end. If the seam is too near the side for that, or is on the wall, the timber goes against the side. Screws are 3/4 in from a seam, so that both rows land on the timber.
-- **A door's** panel stops at the floor, where it's screwed to a 2×4.
+- **Seams.** An oversized panel is split into the fewest equal pieces, and then for the least timber. If you enter a structural post, a panel that's split across its width has a seam on it. Any other seam gets a 2×4 inside the opening, with a bracket at each end. If the seam is too near the side for that, or is on the wall, the timber goes against the side. Uprights run the opening's full height, and a level timber is cut to fit each bay between them. Screws are 3/4 in from a seam, so that both rows land on the timber.
+- **A door's** panel stops at the floor, where it's screwed to a 2×4 in each bay.
 - **Factory edges** are used as they come, so a panel as wide as a sheet needs no room for the blade.
 - **Spares.** Anchors, screws and washers get 10% extra. Sheets and timber get none.
 - **Weights** use typical densities for dry plywood, and are rounded up. A piece over 50 lb is marked for two people.

@@ -40,7 +40,7 @@ test "a post carries the seam, unless it's outside the opening" {
 test "where seams cross, the level timber is in two lengths" {
   panel = design(opening_of(80, 100), Job { grain: :upright })
   expect panel.parts.size == 4
-  expect timbers(panel) == ["upright 100", "rail 40", "rail 40"]
+  expect timbers(panel) == ["upright 100", "rail 38 1/4", "rail 38 1/4"]
 }
 
 test "where a seam falls on the wall, its timber stays inside the opening" {
@@ -60,6 +60,20 @@ test "where a seam falls on the wall, its timber stays inside the opening" {
   above = design(door, Job { ..job, grain: :level })
   expect above.parts[1].rect.y == 300 and above.hole.y == 305
   expect above.supports[0].rect == Rect { x: 305, y: 305, width: 500, height: 88 }
+}
+
+test "there's no level timber between the side and an upright that's against it" {
+  job = Job { units: :metric, overlap: 12 * inch, sheet_width: 600 * millimeter, grain: :upright }
+  door = Opening {
+    id: 0,
+    kind: :door,
+    width: 800 * millimeter,
+    height: 500 * millimeter,
+    post: 296 * millimeter,
+  }
+
+  sills = design(door, job).supports.filter(support => support.role == :sill)
+  expect sills.map(sill => "{sill.rect.x} {sill.length}") == ["393 164", "645 316", "1049 56"]
 }
 
 test "fasteners on the very edge of the opening are refused" {

@@ -7,7 +7,6 @@ import ./seams { Division }
 // face flush with the wall.
 pub type Role = post | upright | rail | sill
 
-// `length` runs to the middle of any support that this one meets, which leaves some to trim.
 pub data Support { role: Role, rect: Rect, length: Span }
 
 // There's wall or timber behind this point.
@@ -80,7 +79,7 @@ pub spec fn back_seams(
 // No two seams are so near each other, or one side of the opening, that their timbers would touch.
 spec fn leave_bays(edges: [Int], from: Int, to: Int, face: Int) -> Bool {
   edges.size >= 2 and every i in 2..edges.size - 1 {
-    max(edges[i - 1], from + face) + face < edges[i] and edges[i - 1] + 2 * face < to
+    max(edges[i - 1], from + face) + face < edges[i] and max(edges[i - 1], from) + 2 * face < to
   }
 }
 
@@ -112,23 +111,20 @@ pub fn supports_for(
   claim back_seams(result, hole, division, face, has_sill)
   claim never panics
 
-  middles = upright_middles(hole, division, post, face)
-  var supports = middles.map(x => upright(x, hole, post, face))
-  prove every x: Int {
-    every y: Int {
-      if is_near_seam(x, division.xs, face / 2) { is_backed(x, y, hole, supports) }
-    }
-  }
-
-  // Two timbers can't cross, so a level seam has one in each bay between the uprights.
-  stops = [hole.x] + middles + [hole.right()]
+  // Two timbers can't cross, so a level seam or the floor has one in each bay between the uprights.
+  uprights = upright_middles(hole, division, post, face).map(x => upright(x, hole, post, face))
+  bays = bays_between(uprights, hole)
+  var supports = copy uprights
   for i in 1..division.ys.size - 1 {
+    invariant supports.size >= uprights.size and supports[..uprights.size] == uprights
     invariant every support in supports { is_fitted(support, hole, post, face) }
-    invariant every x: Int {
-      every y: Int {
-        if is_near_seam(x, division.xs, face / 2) { is_backed(x, y, hole, supports) }
-      }
-    }
+    invariant keep_clear(supports)
+    invariant every it in supports { is_standing(it) or spans_bay(it.rect, hole, uprights) }
+    invariant are_free_below(
+      if i == 1 { hole.y } else { max(division.ys[i - 1] - face / 2, hole.y) + face },
+      bays,
+      supports,
+    )
 
     invariant every x: Int {
       every y: Int {
@@ -140,12 +136,50 @@ pub fn supports_for(
       }
     }
 
-    supports += rails(middle_for(division.ys[i], hole.y, hole.bottom(), face), stops, face)
+    top = middle_for(division.ys[i], hole.y, hole.bottom(), face) - face / 2
+    add_row(edit supports, :rail, bays, top, face)
   }
 
-  if has_sill { supports.push(sill(hole, face)) }
+  if has_sill {
+    add_row(edit supports, :sill, bays, hole.bottom() - face, face)
+  }
 
   supports
+}
+
+// Puts a level timber across each bay.
+inline fn add_row(edit supports: List<Support>, role: Role, bays: [Rect], top: Int, face: Span) {
+  proved require keep_clear(supports)
+    and are_free_below(top, bays, supports)
+    and run_rightward(bays)
+
+  row = bays.map(bay => Support {
+    role,
+    rect: Rect { ..bay, y: top, height: face },
+    length: bay.width,
+  })
+
+  proof row_keeps_clear(row, supports, bays, top)
+  supports += row
+}
+
+// No support is in any of the bays, from `top` down.
+spec fn are_free_below(top: Int, bays: [Rect], supports: [Support]) -> Bool {
+  every it in supports {
+    every bay in bays {
+      it.rect.y + it.rect.height <= top or is_left_of(bay, it.rect) or is_left_of(it.rect, bay)
+    }
+  }
+}
+
+proof fn row_keeps_clear(row: [Support], supports: [Support], bays: [Rect], top: Int) {
+  require keep_clear(supports) and are_free_below(top, bays, supports) and run_rightward(bays)
+  require row.size == bays.size
+  require every i, it in row {
+    (it.rect.x, it.rect.y, it.rect.width) == (bays[i].x, top, bays[i].width)
+  }
+
+  claim keep_clear(supports + row)
 }
 
 inline fn upright(middle: Int, hole: Rect, post: Int?, face: Span) -> Support {
@@ -156,36 +190,57 @@ inline fn upright(middle: Int, hole: Rect, post: Int?, face: Span) -> Support {
   }
 }
 
-fn rails(middle: Int, stops: [Int], face: Span) -> List<Support> {
-  require stops.size >= 2
-  proved require 0 <= middle - face / 2 <= most_marks
-  proved require every i in 1..stops.size { 0 <= stops[i - 1] < stops[i] <= most_marks }
-  claim result.size == stops.size - 1
-  claim every i, rail in result {
-    rail.role == :rail
-      and rail.rect.x == stops[i]
-      and rail.rect.y == middle - face / 2
-      and rail.rect.height == face
-      and rail.length == rail.rect.width == stops[i + 1] - stops[i]
+// What the uprights leave of the opening. There's no bay beside one that's against the side.
+fn bays_between(uprights: [Support], hole: Rect) -> List<Rect> {
+  proved require hole.x + hole.width <= most_marks
+  proved require every it in uprights {
+    is_standing(it) and hole.x <= it.rect.x <= hole.x + hole.width - it.rect.width
   }
 
-  claim every x in stops[0]..=stops[stops.size - 1] {
-    any rail in result { rail.rect.x <= x <= rail.rect.x + rail.rect.width }
+  proved require every i in 0..uprights.size {
+    every j in 0..i { is_left_of(uprights[j].rect, uprights[i].rect) }
   }
 
-  List.filled_by(stops.size - 1, i => {
-    length = stops[i + 1] - stops[i]
-    rect = Rect { x: stops[i], y: middle - face / 2, width: length, height: face }
-    Support { role: :rail, rect, length }
-  })
+  claim every bay in result { is_bay(bay, hole, uprights) }
+  claim run_rightward(result)
+  claim every x in hole.x..=hole.x + hole.width { is_in_bay_or_upright(x, result, uprights) }
+
+  var bays = List<Rect>(), left: Int = hole.x
+  for done, it in uprights {
+    invariant left
+      == if done == 0 { hole.x } else { uprights[done - 1].rect.x + uprights[done - 1].rect.width }
+    invariant every bay in bays { is_bay(bay, hole, uprights) and bay.x + bay.width <= left }
+    invariant run_rightward(bays)
+    invariant done == 0 or every x in hole.x..=left { is_in_bay_or_upright(x, bays, uprights) }
+
+    if left < it.rect.x { bays.push(Rect { ..hole, x: left, width: it.rect.x - left }) }
+    left = it.rect.right()
+  }
+
+  if left < hole.right() {
+    bays.push(Rect { ..hole, x: left, width: hole.right() - left })
+  }
+
+  bays
 }
 
-inline fn sill(hole: Rect, face: Span) -> Support {
-  Support {
-    role: :sill,
-    rect: Rect { ..hole, y: hole.bottom() - face, height: face },
-    length: hole.width,
+spec fn is_left_of(a: Rect, b: Rect) -> Bool { a.x + a.width <= b.x }
+
+spec fn run_rightward(rects: [Rect]) -> Bool {
+  every i in 0..rects.size {
+    every j in 0..i { is_left_of(rects[j], rects[i]) }
   }
+}
+
+spec fn is_bay(bay: Rect, hole: Rect, uprights: [Support]) -> Bool {
+  hole.x <= bay.x <= hole.x + hole.width - bay.width
+    and spans_bay(bay, hole, uprights)
+    and every it in uprights { is_left_of(bay, it.rect) or is_left_of(it.rect, bay) }
+}
+
+spec fn is_in_bay_or_upright(x: Int, bays: [Rect], uprights: [Support]) -> Bool {
+  (any bay in bays { bay.x <= x <= bay.x + bay.width })
+    or any it in uprights { it.rect.x <= x <= it.rect.x + it.rect.width }
 }
 
 // One for each upright seam. A post has one of those, or else there are none.
