@@ -56,3 +56,11 @@ test "an upright seam has new timber behind it, unless there's a post" {
   expect tab.texts(css("#drilling li")) == ["Your post, centered 30 in from the left side."]
   expect tab.texts(css("#drilling dd"))[11..16] == ["3/4", "11 13/16", "22 7/8", "33 15/16", "45"]
 }
+
+test "the page says how wide a post has to be, when it asks for one and when it uses one" {
+  tab = open_tab("/")
+  expect tab.has_text(css(".post"), "at least 3 1/2 in wide")
+  enter(tab, "Left side to middle of post of D", "36")
+  tab.click("Drilling")
+  expect tab.has_text(css("#panel-3 ul"), "at least 3 1/2 in wide")
+}
