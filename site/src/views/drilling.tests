@@ -1,4 +1,8 @@
 import test_tabs { css, open_tab }
+import ../rules/job { Job, Opening }
+import ../rules/length { inch }
+import ../rules/panel { design }
+import ../rules/typed_length { read_length }
 import ./helpers { drawn, enter, start_with }
 
 with test_tabs
@@ -63,4 +67,43 @@ test "the page says how wide a post has to be, when it asks for one and when it 
   enter(tab, "Left side to middle of post of D", "36")
   tab.click("Drilling")
   expect tab.has_text(css("#panel-3 ul"), "at least 3 1/2 in wide")
+}
+
+// The length that's written between two phrases, in marks.
+fn read_between(before: Str, after: Str, words: Str, units: Units) -> Int? {
+  (_, some(rest)) = words.cut_text(before) else return none
+  (figure, some(_)) = rest.cut_text(after) else return none
+  (try read_length(figure, units)) / units.mark
+}
+
+// The proofs are about the plan's rectangles, and the homeowner has only these words.
+test "the words give each support the size and the line that it has in the plan" (
+  opening: Opening,
+  settings: Job,
+) {
+  set_time_limit(120s)
+
+  // The edge distance has no bearing on the timber, and this one never misses the wall.
+  job = Job { ..settings, inset: inch / 2 }
+  (panel, units) = (design(opening, job), job.units)
+  for support in panel.supports {
+    words = describe(support, panel.hole, units)
+    face = if words.contains("2×4") {
+      inch * 7 / 2 / units.mark
+    } else {
+      read_between("at least ", " wide", words, units) else panic("it doesn't say how wide")
+    }
+
+    length = read_between(", ", " long", words, units)
+    (hole, rect) = (panel.hole, support.rect)
+    if read_between("centered ", " from the left side", words, units) is some(middle) {
+      expect rect == Rect { ..hole, x: hole.x + middle - face / 2, width: face }
+      expect words.starts_with("Your post") or length == rect.height
+    } else if read_between("centered ", " from the top", words, units) is some(middle) {
+      expect (rect.y, rect.height) == (hole.y + middle - face / 2, face) and length == rect.width
+    } else {
+      expect words.contains("along the floor")
+      expect (rect.bottom(), rect.height) == (hole.bottom(), face) and length == rect.width
+    }
+  }
 }
