@@ -63,7 +63,7 @@ The number of sheets is the best of 27 rules of thumb. It's always enough, but m
   - Rounding never splits a panel that fits. If it would take one past the sheet's edge, that side stops there and isn't cut, so 48 × 96 in becomes 121.9 × 243.8 cm. Its overlap can then read up to two marks short. If that would put the anchors on the opening, they move out by up to two marks.
   - Rounding can still cost a sheet, or give a panel that's split anyway more parts. An 80 × 96 in panel has two in inches, and three in metric.
 - **Direction** is that of the face grain, which runs along a sheet's longer side. It may run either way on the wall, unless you say otherwise.
-- **Seams.** An oversized panel is split into the fewest equal pieces, and then for the least timber. If you enter a structural post, a panel that's split across its width has a seam on it. Any other seam gets a 2×4 inside the opening, with a bracket at each end. If the seam is too near the side for that, or is on the wall, the timber goes against the side. Uprights run the opening's full height, and a level timber is cut to fit each bay between them. Screws are 3/4 in from a seam, so that both rows land on the timber.
+- **Seams.** An oversized panel is split into the fewest equal pieces, and then for the least timber. If you enter a structural post, a panel that's split across its width has a seam on it. The post has to be flush with the wall and at least 3 1/2 in wide, and a wider one leaves the level timbers beside it to be trimmed. Any other seam gets a 2×4 inside the opening, with a bracket at each end. If the seam is too near the side for that, or is on the wall, the timber goes against the side. Uprights run the opening's full height, and a level timber is cut to fit each bay between them. Screws are 3/4 in from a seam, so that both rows land on the timber.
 - **A door's** panel stops at the floor, where it's screwed to a 2×4 in each bay.
 - **Factory edges** are used as they come, so a panel as wide as a sheet needs no room for the blade.
 - **Spares.** Anchors, screws and washers get 10% extra. Sheets and timber get none.

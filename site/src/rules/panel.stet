@@ -3,7 +3,7 @@
 import ./fasteners { Part, drill, is_fastened }
 import ./geometry { Point, Rect }
 import ./job { Job, Measure, Opening }
-import ./length { Span, inch }
+import ./length { Span, Units, inch }
 import ./panel_lemmas { cells_have_room, parts_are_supported, seams_leave_room }
 import ./seams { cells_tile, divide, steps_are_edges }
 import ./soundness {
@@ -17,6 +17,9 @@ import ./supports { Support, supports_for }
 // whatever distance was entered for the edges on the wall.
 pub const timber_face = inch * 7 / 2
 const screw_inset = inch * 3 / 4
+
+// A post is taken to be as wide as a 2×4, so the page has to ask for one that is.
+pub fn timber_width(units: Units) -> Int { units.marks(timber_face, :down) }
 
 pub data Panel {
   opening: Opening,
@@ -60,7 +63,7 @@ pub fn design(opening: Opening, job: Job) -> Panel {
   prove if not fits_as_entered(opening, job) { hole.x == job.overlap.ceil_div(job.units.mark) }
   prove (division.xs.size - 1) * (division.ys.size - 1) == parts_needed(opening, job)
 
-  face = job.units.marks(timber_face, :down)
+  face = timber_width(job.units)
   proof seams_leave_room(division, width, height, hole, opening, job)
   behind = supports_for(hole, division, post, face, opening.kind == :door)
 

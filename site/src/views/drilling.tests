@@ -57,7 +57,8 @@ test "an upright seam has new timber behind it, unless there's a post" {
     == ["An upright 2×4, 60 in long, centered 36 in from the left side."]
   expect drawn(tab, "rect.support", ["x", "y", "width", "height"]) == "612 64 56 960"
   enter(tab, "Left side to middle of post of A", "30")
-  expect tab.texts(css("#drilling li")) == ["Your post, centered 30 in from the left side."]
+  expect tab.texts(css("#drilling li"))
+    == ["Your post, at least 3 1/2 in wide, centered 30 in from the left side."]
   expect tab.texts(css("#drilling dd"))[11..16] == ["3/4", "11 13/16", "22 7/8", "33 15/16", "45"]
 }
 

@@ -2,6 +2,7 @@
 import icons { Icon }
 import ../rules/job { Kind, Opening }
 import ../rules/labels { letters }
+import ../rules/panel { timber_width }
 import ../state
 import ./drawing { Letter }
 import ./length_field { LengthField }
@@ -107,12 +108,15 @@ view OpeningFields(opening: Opening) {
 }
 
 view PostField(opening: Opening, is_split: Bool) {
+  units = state.current.units
+
   <div class="post">
     if is_split {
       <p>"Too large for one sheet. If it has a structural post, the seam can go on that."</p>
     }
     <LengthField
       label="Left side to middle of post"
+      hint="It has to be flush with the wall, and at least {units.measure(timber_width(units))} wide."
       of={letters(opening.id)}
       measure={:opening}
       length={opening.post}
