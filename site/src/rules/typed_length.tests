@@ -8,6 +8,10 @@ test "feet can be followed by inches, whatever the units" {
   expect read_length(typed, each(Units.inches, Units.metric)) == 42 * inch
 }
 
+test "a period or a comma after the feet isn't taken for a decimal point" {
+  expect read_length(each("6ft.8in", "6 ft.8 in", `6',8"`, "6'.8"), :inches) is none
+}
+
 test "a bare metric number is in centimeters" {
   typed = each("91.5", "91,5", "915mm", "91.5 CM", ".915 m")
   expect read_length(typed, :metric) == 915 * millimeter
