@@ -12,6 +12,28 @@ test "a period or a comma after the feet isn't taken for a decimal point" {
   expect read_length(each("6ft.8in", "6 ft.8 in", `6',8"`, "6'.8"), :inches) is none
 }
 
+type Feet = Int where 0 <= it <= 30
+type Inches = Int where 0 <= it <= 11
+
+test "feet and inches are read as they were meant, or else refused" (feet: Feet, inches: Inches) {
+  marks = ["", " ", "-", ".", ",", ":", ";", "/", "+", "&"]
+  for (foot_mark, inch_mark) in [("'", ""), ("’", "”"), ("ft", "in"), (" feet", " inches")] {
+    for between in marks.flat_map(first => marks.map(second => "{first}{second}")) {
+      for (fraction, extra) in [
+        ("", 0),
+        (".5", inch / 2),
+        (" 1/4", inch / 4),
+        ("¾", inch * 3 / 4),
+      ] {
+        typed = "{feet}{foot_mark}{between}{inches}{fraction}{inch_mark}"
+        length = read_length(typed, :inches)
+        is_plain = between is "" | " " | "-" | " -" | "- "
+        expect length == feet * foot + inches * inch + extra or (length is none and not is_plain)
+      }
+    }
+  }
+}
+
 test "a bare metric number is in centimeters" {
   typed = each("91.5", "91,5", "915mm", "91.5 CM", ".915 m")
   expect read_length(typed, :metric) == 915 * millimeter
