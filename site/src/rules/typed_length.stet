@@ -39,7 +39,10 @@ fn read_feet(feet: Str, rest: Str) -> Int? {
   whole_feet = try read_amount(feet, foot)
   if rest.is_empty() { return whole_feet }
 
-  inches = rest.strip_prefix("-") else rest
+  // In "6 ft.8 in", what looks like a decimal point only ends the feet.
+  inches = (rest.strip_prefix("-") else rest).trim()
+  if inches.starts_with(".") or inches.starts_with(",") { return none }
+
   whole_feet + try read_amount(inches.strip_suffix("in") else inches, inch)
 }
 
