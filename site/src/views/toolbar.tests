@@ -50,3 +50,15 @@ test "Undo can't erase what another tab did" {
   open_tab("/").click("Remove B")
   expect shutters(tab) == "C1 C2 D1a D1b" and tab.is_disabled("Undo")
 }
+
+test "Undo and Redo can't erase a save that this tab hasn't heard of yet" {
+  tab = open_tab("/")
+  tab.click("Remove A")
+  tab.click("Remove B")
+  tab.click("Undo")
+  theirs = `{"openings":[{"id":7,"width":500000000,"height":500000000}]}`
+  tab.store(:local, "shutter-job", theirs, is_heard: false)
+  tab.click(each("Undo", "Redo"))
+  expect tab.stored(:local, "shutter-job") == theirs and shutters(tab) == "H1"
+  expect tab.is_disabled("Undo") and tab.is_disabled("Redo")
+}
