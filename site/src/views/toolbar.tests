@@ -1,4 +1,6 @@
-import test_tabs { css, open_tab }
+import json
+import test_tabs { BrowserTab, css, open_tab }
+import ../rules/job { Job, Opening }
 import ./helpers { enter, shutters, start_with, totals }
 
 with test_tabs
@@ -61,4 +63,38 @@ test "Undo and Redo can't erase a save that this tab hasn't heard of yet" {
   tab.click(each("Undo", "Redo"))
   expect tab.stored(:local, "shutter-job") == theirs and shutters(tab) == "H1"
   expect tab.is_disabled("Undo") and tab.is_disabled("Redo")
+}
+
+fn saved_job(tab: BrowserTab) -> Job {
+  json.decode<Job>(tab.stored(:local, "shutter-job") else panic("nothing is saved"))
+}
+
+type Step = undo | redo | add | switch_units | set_overlap | other_tab_adds(is_heard: Bool)
+type Steps = List<Step> where it.size <= 8
+
+test "whatever this tab does, it keeps the openings that another has added" (steps: Steps) {
+  set_time_limit(120s)
+  tab = open_tab("/")
+
+  // This leaves something to undo, and something to redo.
+  for control in ["Remove A", "Remove B", "Undo"] { tab.click(control) }
+  var theirs = List<Opening>()
+  for index, step in steps {
+    match step {
+      :undo => if tab.is_enabled("Undo") { tab.click("Undo") }
+      :redo => if tab.is_enabled("Redo") { tab.click("Redo") }
+      :add => tab.click("Add a window or door")
+      :switch_units => tab.click(if index % 2 == 0 { "Metric" } else { "Inches" })
+      :set_overlap => enter(tab, "Overlap", "{3 + index} in")
+      :other_tab_adds(is_heard) => {
+        var job = saved_job(tab)
+        _ = job.add_opening()
+        theirs.push(job.openings[job.openings.size - 1])
+        tab.store(:local, "shutter-job", json.encode(job), is_heard: is_heard)
+      }
+    }
+
+    kept = saved_job(tab).openings
+    expect theirs.all(opening => kept.has(opening))
+  }
 }
