@@ -24,21 +24,26 @@ fn outcome_of(job: Job) -> Outcome {
   :planned(make_plan(job) catch problem { return :stuck(problem) })
 }
 
-pub fn change(make_change: fn(edit Job)) {
-  // Another tab may have saved something that this one hasn't heard of yet.
+// Whatever is saved starts from this, since another tab may have saved something that this one
+// hasn't heard of yet.
+fn newest_job() -> Job {
   @saved.read_again()
-  var changed = copy @current
+  @current
+}
+
+pub fn change(make_change: fn(edit Job)) {
+  var changed = newest_job()
   @history.change(edit changed, make_change)
   @saved.set(changed)
 }
 
 pub fn go_back() {
-  var restored = copy @current
+  var restored = newest_job()
   if @history.undo(edit restored) { @saved.set(restored) }
 }
 
 pub fn go_forward() {
-  var restored = copy @current
+  var restored = newest_job()
   if @history.redo(edit restored) { @saved.set(restored) }
 }
 

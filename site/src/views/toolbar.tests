@@ -1,6 +1,7 @@
 import json
 import test_tabs { BrowserTab, css, open_tab }
 import ../rules/job { Job, Opening }
+import ../rules/length { inch }
 import ./helpers { enter, shutters, start_with, totals }
 
 with test_tabs
@@ -65,36 +66,49 @@ test "Undo and Redo can't erase a save that this tab hasn't heard of yet" {
   expect tab.is_disabled("Undo") and tab.is_disabled("Redo")
 }
 
+test "Undo and Redo still work when nothing can be saved" {
+  tab = open_tab("/")
+  tab.click("Remove A")
+  tab.set_storage_full(true)
+  for control in ["Remove B", "Remove C", "Undo", "Undo", "Redo"] { tab.click(control) }
+  expect shutters(tab) == "C1 C2 D1a D1b"
+}
+
 fn saved_job(tab: BrowserTab) -> Job {
   json.decode<Job>(tab.stored(:local, "shutter-job") else panic("nothing is saved"))
 }
 
-type Step = undo | redo | add | switch_units | set_overlap | other_tab_adds(is_heard: Bool)
-type Steps = List<Step> where it.size <= 8
+type Step = undo | redo | add | switch_units | set_overlap | heard_save | unheard_save
 
-test "whatever this tab does, it keeps the openings that another has added" (steps: Steps) {
+// Opening a tab is slow, so one session has each step follow each other one.
+test "whatever this tab does, it keeps the openings that another has added" {
   set_time_limit(120s)
   tab = open_tab("/")
-
-  // This leaves something to undo, and something to redo.
-  for control in ["Remove A", "Remove B", "Undo"] { tab.click(control) }
+  tab.click("Remove all")
   var theirs = List<Opening>()
-  for index, step in steps {
-    match step {
-      :undo => if tab.is_enabled("Undo") { tab.click("Undo") }
-      :redo => if tab.is_enabled("Redo") { tab.click("Redo") }
-      :add => tab.click("Add a window or door")
-      :switch_units => tab.click(if index % 2 == 0 { "Metric" } else { "Inches" })
-      :set_overlap => enter(tab, "Overlap", "{3 + index} in")
-      :other_tab_adds(is_heard) => {
-        var job = saved_job(tab)
-        _ = job.add_opening()
-        theirs.push(job.openings[job.openings.size - 1])
-        tab.store(:local, "shutter-job", json.encode(job), is_heard: is_heard)
+  for first in Step.all {
+    for second in Step.all {
+      // The first three leave something to undo, and something to redo.
+      for step in [Step.switch_units, :switch_units, :undo, first, second] {
+        job = saved_job(tab)
+        match step {
+          :undo => if tab.is_enabled("Undo") { tab.click("Undo") }
+          :redo => if tab.is_enabled("Redo") { tab.click("Redo") }
+          :add => tab.click("Add a window or door")
+          :switch_units => tab.click(if job.units == :inches { "Metric" } else { "Inches" })
+          :set_overlap =>
+            enter(tab, "Overlap", if job.overlap == 4 * inch { "5 in" } else { "4 in" })
+          :heard_save | :unheard_save => {
+            var added = job
+            _ = added.add_opening()
+            theirs.push(added.openings[added.openings.size - 1])
+            tab.store(:local, "shutter-job", json.encode(added), is_heard: step == :heard_save)
+          }
+        }
+
+        kept = saved_job(tab).openings
+        expect theirs.all(opening => kept.has(opening))
       }
     }
-
-    kept = saved_job(tab).openings
-    expect theirs.all(opening => kept.has(opening))
   }
 }
