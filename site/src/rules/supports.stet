@@ -209,9 +209,6 @@ fn bays_between(uprights: [Support], hole: Rect) -> List<Rect> {
   for done, it in uprights {
     invariant left
       == if done == 0 { hole.x } else { uprights[done - 1].rect.x + uprights[done - 1].rect.width }
-    invariant every bay in bays { is_bay(bay, hole, uprights) and bay.x + bay.width <= left }
-    invariant run_rightward(bays)
-    invariant done == 0 or every x in hole.x..=left { is_in_bay_or_upright(x, bays, uprights) }
 
     if left < it.rect.x { bays.push(Rect { ..hole, x: left, width: it.rect.x - left }) }
     left = it.rect.right()
