@@ -159,7 +159,7 @@ fn column_edges(width: Span, post: Int?, widest: Span) -> List<Int> {
   spread(0, width, widest)
 }
 
-// Fewer pieces are best, and then less timber to put behind the seams.
+// Fewer pieces are best, and then shorter seams to put timber behind.
 fn effort(division: Division, width: Span, height: Span, post: Int?) -> (Int, Int) {
   upright_timbers = division.xs.count(x => 0 < x < width and post != x)
   (division.piece_count(), upright_timbers * height + (division.ys.size - 2) * width)
