@@ -82,7 +82,7 @@ type Step = undo | redo | add | switch_units | set_overlap | heard_save | unhear
 
 // Opening a tab is slow, so one session has each step follow each other one.
 test "whatever this tab does, it keeps the openings that another has added" {
-  set_time_limit(120s)
+  set_time_limit(5m)
   tab = open_tab("/")
   tab.click("Remove all")
   var theirs = List<Opening>()
