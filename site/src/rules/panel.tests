@@ -81,6 +81,38 @@ test "fasteners on the very edge of the opening are refused" {
   expect design(opening_of(36, 48), job) fails MissesWall {}
 }
 
+test "an overlap has to leave 1 in of wall between the anchors and the opening" {
+  expect design(opening_of(36, 48), Job { overlap: each(17, 31) * inch / 16 }) fails MissesWall {}
+  job = Job { overlap: 2 * inch, units: each(Units.inches, Units.metric) }
+  expect design(opening_of(36, 48), job).count(:anchor) == 18
+}
+
+// Whether any mark is strictly between two figures in inches.
+fn has_between(marks: [Int], from: F64, to: F64) -> Bool {
+  marks.any(mark => from < F64(mark) / 16.0 < to)
+}
+
+test "a door's bottom row keeps off the joints between the wall and the timber" {
+  job = Job { overlap: 6 * inch, inset: 2 * inch, spacing: 4 * inch }
+  panel = design(opening_of(36, 80, kind: :door), job)
+  across = panel.parts[0].holes_across
+  expect not has_between(across, 5.0, 6.75) and not has_between(across, 41.25, 43.0)
+  expect (across.size, across[0], across[12]) == (13, 2 * 16, 46 * 16)
+  expect panel.parts[0].holes_down.size == 22
+  expect (panel.count(:anchor), panel.count(:screw)) == (57, 9)
+}
+
+test "a row that crosses a post keeps off its edges" {
+  door = Opening { ..opening_of(72, 80, kind: :door), post: 32 * inch }
+  panel = design(door, Job { grain: :level })
+  expect panel.parts.size == 2
+  for part in panel.parts {
+    across = part.holes_across
+    expect not has_between(across, 33.5, 35.0) and not has_between(across, 37.0, 38.5)
+    expect (across.size, across[0], across[7]) == (8, 16, 79 * 16)
+  }
+}
+
 test "a panel that fills a sheet gives back its rounding from the overlap, and not the opening" {
   panel = design(opening_of(40, 88), Job { units: :metric })
   expect (panel.width, panel.height) == (1219, 2438)

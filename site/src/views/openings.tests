@@ -99,3 +99,16 @@ test "too many pieces get an explanation in place of a plan" {
   expect tab.has_text(css(".alert"), "That makes 594 pieces, and one plan can have 500.")
   expect totals(tab) == [] and tab.is_disabled("Print the plan")
 }
+
+test "a seam that's too near the side to be fastened gets an explanation in place of a plan" {
+  tab = open_tab("/")
+  start_with(tab, "40", "48")
+  enter(tab, "Overlap", "12")
+  enter(tab, "Sheet width", "24")
+  tab.type("Grain may run", "Up and down only")
+  enter(tab, "Left side to middle of post of A", "13")
+  expect totals(tab) == [] and tab.is_disabled("Print the plan")
+  expect tab.has_text(css(".alert"), "Opening A (Window) can't be fastened.")
+  enter(tab, "Left side to middle of post of A", "20")
+  expect shutters(tab) == "A1a A1b A1c A1d"
+}
