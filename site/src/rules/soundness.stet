@@ -22,6 +22,9 @@ pub spec fn is_sound(panel: Panel, job: Job) -> Bool {
     and (every part in panel.parts { is_fastened(part, job.spacing / job.units.mark) })
     and (every part in panel.parts { keeps_its_distance(part, panel, job) })
     and (every part in panel.parts { is_supported(part, panel.hole, panel.supports) })
+    and (every part in panel.parts {
+      every point in part.fasteners { will_hold(point.x, point.y, panel, job) }
+    })
     and fit_together(panel.supports, panel.hole, post_under(panel.hole.x, panel.opening, job))
     and every support in panel.supports {
       is_fitted(
@@ -161,6 +164,20 @@ pub spec fn is_supported(part: Part, hole: Rect, supports: [Support]) -> Bool {
         (outline.x < x < outline.x + outline.width and outline.y < y < outline.y + outline.height)
           or is_backed(x, y, hole, supports)
       }
+    }
+}
+
+// An anchor here is at least 1 in (25 mm) from the opening, in a straight line. Or else a screw
+// here is at least 3/4 in (19 mm) from every edge and end of one timber or post.
+pub spec fn will_hold(x: Int, y: Int, panel: Panel, job: Job) -> Bool {
+  (of_wall, of_wood) = if job.units == :inches { (16, 12) } else { (25, 19) }
+  hole = panel.hole
+  beside = max(0, max(hole.x - x, x - hole.x - hole.width))
+  above_or_below = max(0, max(hole.y - y, y - hole.y - hole.height))
+  beside * beside + above_or_below * above_or_below >= of_wall * of_wall
+    or any it in panel.supports {
+      of_wood <= x - it.rect.x <= it.rect.width - of_wood
+        and of_wood <= y - it.rect.y <= it.rect.height - of_wood
     }
 }
 
