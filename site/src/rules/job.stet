@@ -1,5 +1,6 @@
 // All that the homeowner enters. This is what's saved, and a plan is worked out from it.
 import json { Json }
+import ./clearance { anchor_clearance }
 import ./length { Length, Rounding, Units, centimeter, foot, inch, millimeter }
 import ./plywood { Thickness, Wood }
 import ./stock { Direction, Grain, Stock }
@@ -103,12 +104,17 @@ pub fn Job.remove_opening(edit self, id: Int) {
   _ = @openings.remove(index)
 }
 
-// Whether the line of fasteners is so far in from a panel's edge that it's over the opening.
-pub fn Job.misses_wall(self) -> Bool {
-  claim if @inset >= @overlap { result }
-  claim if @inset + @units.mark <= @overlap { not result }
+// The overlap, in marks, that leaves just enough wall between the anchors and the opening.
+pub fn Job.least_overlap(self) -> Int {
+  claim result == @inset.ceil_div(@units.mark) + if @units == :inches { 16 } else { 25 }
 
-  Measure.inset.marks(@inset, @units) >= Measure.overlap.marks(@overlap, @units)
+  Measure.inset.marks(@inset, @units) + anchor_clearance(@units)
+}
+
+pub fn Job.lacks_overlap(self) -> Bool {
+  claim result == (@overlap.ceil_div(@units.mark) < @least_overlap())
+
+  Measure.overlap.marks(@overlap, @units) < @least_overlap()
 }
 
 // The grain runs along a sheet's longer side, whichever field that was typed in.

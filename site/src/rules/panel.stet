@@ -1,5 +1,6 @@
 // The panel that covers an opening, with its parts, their fasteners and the timber behind them.
 // Positions are in marks from the top left corner of the whole panel, as it's seen from outside.
+import ./clearance { anchor_clearance }
 import ./fasteners { Part, drill, is_fastened }
 import ./geometry { Point, Rect }
 import ./job { Job, Measure, Opening }
@@ -45,14 +46,14 @@ pub fn Panel.count(self, fastener: Fastener) -> Int {
   @parts.sum(part => @count_on(part, fastener))
 }
 
-pub data MissesWall {}
+pub data LacksOverlap {}
 
 pub fn design(opening: Opening, job: Job) -> Panel {
-  claim fails == job.misses_wall()
+  claim fails == job.lacks_overlap()
   claim if succeeds { result.opening == opening and is_sound(result, job) }
   claim never panics
 
-  if job.misses_wall() { fail MissesWall {} }
+  if job.lacks_overlap() { fail LacksOverlap {} }
 
   (width, height) = panel_size(opening, job)
   hole = hole_in(width, height, opening, job)
@@ -128,20 +129,24 @@ fn fasten(rect: Rect, panel: Panel, job: Job) -> Part {
 
 // From each of a part's edges to its fasteners, clockwise from the left.
 fn margins(rect: Rect, panel: Panel, job: Job) -> (Int, Int, Int, Int) {
-  // A panel that stops at the sheet's edge has a little less overlap for its anchors to land on.
-  least_overlap = min(panel.hole.x, panel.hole.y)
-  on_wall = min(Measure.inset.marks(job.inset, job.units), least_overlap - 1)
-  on_timber = job.units.marks(screw_inset, :up)
-  left = if rect.x == 0 { on_wall } else { on_timber }
-  top = if rect.y == 0 { on_wall } else { on_timber }
-  right = if rect.right() == panel.width { on_wall } else { on_timber }
+  (hole, on_timber) = (panel.hole, job.units.marks(screw_inset, :up))
   has_wall_below = rect.bottom() == panel.height and panel.opening.kind == :window
-  (left, top, right, if has_wall_below { on_wall } else { on_timber })
+  (
+    if rect.x == 0 { on_wall(hole.x, job) } else { on_timber },
+    if rect.y == 0 { on_wall(hole.y, job) } else { on_timber },
+    if rect.right() == panel.width { on_wall(panel.width - hole.right(), job) } else { on_timber },
+    if has_wall_below { on_wall(panel.height - hole.bottom(), job) } else { on_timber },
+  )
+}
+
+// A side that stops at the sheet's edge has a little less overlap for its anchors to land on.
+fn on_wall(overlap: Int, job: Job) -> Int {
+  min(Measure.inset.marks(job.inset, job.units), overlap - anchor_clearance(job.units))
 }
 
 pub spec fn has_room_inside(rect: Rect, panel: Panel, job: Job) -> Bool {
   (left, top, right, bottom) = margins(rect, panel, job)
-  min(panel.hole.x, panel.hole.y) > 1
+  min(min(left, right), min(top, bottom)) > 0
     and rect.x + rect.width <= panel.width
     and rect.y + rect.height <= panel.height
     and left + right < rect.width

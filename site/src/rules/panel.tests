@@ -78,11 +78,11 @@ test "there's no level timber between the side and an upright that's against it"
 
 test "fasteners on the very edge of the opening are refused" {
   job = Job { overlap: inch * 3 / 2, inset: inch * 146 / 100 }
-  expect design(opening_of(36, 48), job) fails MissesWall {}
+  expect design(opening_of(36, 48), job) fails LacksOverlap {}
 }
 
 test "an overlap has to leave 1 in of wall between the anchors and the opening" {
-  expect design(opening_of(36, 48), Job { overlap: each(17, 31) * inch / 16 }) fails MissesWall {}
+  expect design(opening_of(36, 48), Job { overlap: each(17, 31) * inch / 16 }) fails LacksOverlap {}
   job = Job { overlap: 2 * inch, units: each(Units.inches, Units.metric) }
   expect design(opening_of(36, 48), job).count(:anchor) == 18
 }
@@ -120,9 +120,10 @@ test "a panel that fills a sheet gives back its rounding from the overlap, and n
   expect panel.parts.map(part => part.outline) == [Rect { x: 26, y: 26, width: 1167, height: 2386 }]
 }
 
-test "the anchors of a panel that fills a sheet stay off the opening" {
-  panel = design(opening_of(40, 88), Job { units: :metric, inset: 101 * millimeter })
-  expect panel.parts[0].outline.x == 100 and panel.count(:screw) == 0
+test "anchors move out to stay 25 mm from the opening, on just the sides that gave back overlap" {
+  panel = design(opening_of(40, 60), Job { units: :metric, inset: 77 * millimeter })
+  expect panel.hole == Rect { x: 101, y: 102, width: 1016, height: 1524 }
+  expect panel.parts[0].outline == Rect { x: 76, y: 77, width: 1066, height: 1574 }
 }
 
 test "a panel is split if it's a hair too large, and not if it's just right" {
@@ -148,8 +149,8 @@ test "the parts make up the panel, and each fastener has wall or timber behind i
   opening: Opening,
   job: Job,
 ) {
-  panel = design(opening, job) catch MissesWall(_) {
-    expect job.inset > job.overlap - job.units.mark
+  panel = design(opening, job) catch LacksOverlap(_) {
+    expect job.inset + inch > job.overlap - job.units.mark
     return
   }
 

@@ -2,7 +2,7 @@
 import ./job { Job }
 import ./labels { piece_label, read_label }
 import ./packing { lays_out, pack }
-import ./panel { MissesWall, Panel, design }
+import ./panel { LacksOverlap, Panel, design }
 import ./plywood
 import ./sheet { Piece, Sheet }
 import ./soundness { is_sound, parts_needed }
@@ -14,7 +14,7 @@ pub const most_pieces = 500
 // There's one panel for each opening, and its pieces are repeated for the opening's quantity.
 pub data Plan { job: Job, panels: List<Panel>, pieces: List<Piece>, sheets: List<Sheet> }
 
-pub type Problem = misses_wall | too_many_pieces(count: Int)
+pub type Problem = lacks_overlap | too_many_pieces(count: Int)
 
 pub fn make_plan(job: Job) -> Plan {
   claim if succeeds {
@@ -36,16 +36,18 @@ pub fn make_plan(job: Job) -> Plan {
   }
 
   // There are just two reasons for there to be no plan.
-  spec misses_wall = job.misses_wall() and job.openings.size > 0
-  claim fails == (misses_wall or pieces_needed(job) > most_pieces)
-  claim if fails Problem.misses_wall { misses_wall }
-  claim if fails Problem.too_many_pieces(count) { not misses_wall and count == pieces_needed(job) }
+  spec lacks_overlap = job.lacks_overlap() and job.openings.size > 0
+  claim fails == (lacks_overlap or pieces_needed(job) > most_pieces)
+  claim if fails Problem.lacks_overlap { lacks_overlap }
+  claim if fails Problem.too_many_pieces(count) {
+    not lacks_overlap and count == pieces_needed(job)
+  }
 
   // It always finishes, unless a count passes 64 bits or there's no stack to spell a label in.
   claim terminates
   claim never panics except [prelude.Slice.sum, "deep recursion"]
 
-  panels = panels_for(job) catch MissesWall(_) { fail Problem.misses_wall }
+  panels = panels_for(job) catch LacksOverlap(_) { fail Problem.lacks_overlap }
   count = panels.sum(panel => panel.opening.quantity * panel.parts.size)
   prove count == pieces_needed(job) by {
     prove panels.map(panel => panel.opening) == job.openings
@@ -76,7 +78,7 @@ pub fn make_plan(job: Job) -> Plan {
 }
 
 fn panels_for(job: Job) -> List<Panel> {
-  claim fails == (job.misses_wall() and job.openings.size > 0)
+  claim fails == (job.lacks_overlap() and job.openings.size > 0)
   claim if succeeds {
     result.size == job.openings.size
       and every i, panel in result { panel.opening == job.openings[i] and is_sound(panel, job) }

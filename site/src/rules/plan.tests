@@ -33,8 +33,8 @@ test "a plan is made for 500 pieces, but not for one more" {
   expect make_plan(Job { openings }) fails Problem.too_many_pieces(501)
 }
 
-test "there's no plan whose fasteners would miss the wall" {
-  expect make_plan(Job { ..example_job, inset: 4 * inch }) fails Problem.misses_wall
+test "there's no plan whose fasteners would be too near the opening" {
+  expect make_plan(Job { ..example_job, inset: 4 * inch }) fails Problem.lacks_overlap
 }
 
 test "a panel that exactly fits a sheet stays whole in either units" {
@@ -55,7 +55,7 @@ test "the largest door and the smallest window get a plan, with the settings at 
   }
 
   window = Opening { id: 1, width: 100 * millimeter, height: 100 * millimeter }
-  (overlap, inset) = each((25 * millimeter, 23 * millimeter), (12 * inch, 4 * inch))
+  (overlap, inset) = each((34 * millimeter, 9 * millimeter), (12 * inch, 4 * inch))
   sheet = each(600 * millimeter, 192 * inch)
   job = Job {
     units: each(Units.inches, Units.metric),

@@ -49,7 +49,8 @@ test "the list has all that it takes to put the shutters up" (house: House, sett
     Opening { id, kind, quantity, post, width: width * millimeter, height: height * millimeter }
   })
 
-  job = Job { ..settings, openings, inset: min(settings.inset, settings.overlap - 2 * millimeter) }
+  overlap = max(settings.overlap, settings.inset + inch)
+  job = Job { ..settings, openings, overlap }
   plan = make_plan(job)
   var used = Map<Text, Int>()
   for panel in plan.panels {

@@ -135,22 +135,26 @@ spec fn is_overlap(marks: Int, fills: Bool, job: Job) -> Bool {
 // The line of fasteners is the edge distance from each edge that's on the wall, and 3/4 in from a
 // seam or the floor.
 pub spec fn keeps_its_distance(part: Part, panel: Panel, job: Job) -> Bool {
-  (rect, outline) = (part.rect, part.outline)
+  (rect, outline, hole) = (part.rect, part.outline, panel.hole)
   (right, bottom) = (rect.x + rect.width, rect.y + rect.height)
+  (beside, below) = (right - hole.x - hole.width, bottom - hole.y - hole.height)
   has_wall_below = bottom == panel.height and panel.opening.kind == :window
-  is_set_in(outline.x - rect.x, rect.x == 0, panel, job)
-    and is_set_in(outline.y - rect.y, rect.y == 0, panel, job)
-    and is_set_in(right - outline.x - outline.width, right == panel.width, panel, job)
-    and is_set_in(bottom - outline.y - outline.height, has_wall_below, panel, job)
+  is_set_in(outline.x - rect.x, rect.x == 0, hole.x, job)
+    and is_set_in(outline.y - rect.y, rect.y == 0, hole.y, job)
+    and is_set_in(right - outline.x - outline.width, right == panel.width, beside, job)
+    and is_set_in(bottom - outline.y - outline.height, has_wall_below, below, job)
 }
 
-// Anchors only move out from the edge distance to stay off the opening. That can only be needed if
-// the overlap has given back its rounding, and is then by no more than two marks.
-spec fn is_set_in(distance: Int, is_on_wall: Bool, panel: Panel, job: Job) -> Bool {
+// Anchors only move out from the edge distance to stay 1 in from the opening, and then by no more
+// than two marks.
+spec fn is_set_in(distance: Int, is_on_wall: Bool, overlap: Int, job: Job) -> Bool {
   if not is_on_wall { return rounds_up(distance, inch * 3 / 4, job) }
 
-  distance == min(job.inset.ceil_div(job.units.mark), min(panel.hole.x, panel.hole.y) - 1)
+  entered = job.inset.ceil_div(job.units.mark)
+  distance == min(entered, overlap - least_wall(job)) and distance >= entered - 2
 }
+
+spec fn least_wall(job: Job) -> Int { if job.units == :inches { 16 } else { 25 } }
 
 // Every fastener has wall or timber behind it, and so does every point from there out to the part's
 // edge. So each seam is supported on both of its sides, along its whole length.
@@ -170,7 +174,7 @@ pub spec fn is_supported(part: Part, hole: Rect, supports: [Support]) -> Bool {
 // An anchor here is at least 1 in (25 mm) from the opening, in a straight line. Or else a screw
 // here is at least 3/4 in (19 mm) from every edge and end of one timber or post.
 pub spec fn will_hold(x: Int, y: Int, panel: Panel, job: Job) -> Bool {
-  (of_wall, of_wood) = if job.units == :inches { (16, 12) } else { (25, 19) }
+  (of_wall, of_wood) = (least_wall(job), if job.units == :inches { 12 } else { 19 })
   hole = panel.hole
   beside = max(0, max(hole.x - x, x - hole.x - hole.width))
   above_or_below = max(0, max(hole.y - y, y - hole.y - hole.height))

@@ -1,6 +1,6 @@
 import test_tabs { css, open_tab }
 import ../rules/job { Job, Opening }
-import ../rules/length { inch }
+import ../rules/length { inch, millimeter }
 import ../rules/panel { design }
 import ../rules/typed_length { read_length }
 import ./helpers { drawn, enter, start_with }
@@ -84,8 +84,8 @@ test "the words give each support the size and the line that it has in the plan"
 ) {
   set_time_limit(120s)
 
-  // The edge distance has no bearing on the timber, and this one never misses the wall.
-  job = Job { ..settings, inset: inch / 2 }
+  // The edge distance has no bearing on the timber, and the least one allows the most overlaps.
+  job = Job { ..settings, inset: 9 * millimeter, overlap: max(settings.overlap, 34 * millimeter) }
   (panel, units) = (design(opening, job), job.units)
   for support in panel.supports {
     words = describe(support, panel.hole, units)

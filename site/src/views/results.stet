@@ -1,14 +1,16 @@
 // All that's worked out from the job, or else why there's no plan.
+import ../rules/job { Job }
 import ../rules/plan { Plan, Problem, most_pieces }
 import ../rules/plywood { weight_text }
 import ../rules/shopping { fastener_count }
 import ../state { Outcome }
 import ./details { Details }
 import ./house { House }
+import ./settings { overlap_advice }
 
 pub view Results(outcome: Outcome) {
   match outcome {
-    :stuck(problem) => <p class="overview alert warning" role="alert">{explain(problem)}</p>
+    :stuck(problem) => <p class="overview alert warning" role="alert">{explain(problem, state.current)}</p>
     :planned(plan) => {
       <section class="overview stack" aria-label="Overview">
         <House panels={plan.panels} units={plan.job.units}/>
@@ -28,10 +30,9 @@ pub view Results(outcome: Outcome) {
   }
 }
 
-fn explain(problem: Problem) -> Text {
+fn explain(problem: Problem, job: Job) -> Text {
   match problem {
-    :misses_wall =>
-      "The fasteners would miss the wall. Make the overlap larger than the edge distance."
+    :lacks_overlap => "The anchors would be too near the opening to hold. {overlap_advice(job)}"
     :too_many_pieces(count) => "That makes {count.with_commas()} pieces, and one plan can have {most_pieces}. Plan part of the building at a time."
   }
 }

@@ -1,4 +1,6 @@
 // The builder's numbers, and the plywood that's on sale.
+import ../rules/clearance { anchor_clearance }
+import ../rules/job { Job }
 import ../rules/plywood { Thickness, Wood }
 import ../rules/stock { Grain }
 import ../state
@@ -41,10 +43,14 @@ pub view Fastening() {
         </select>
       </label>
     </div>
-    if job.misses_wall() {
-      <p class="danger">"The overlap has to be larger than the edge distance."</p>
-    }
+    if job.lacks_overlap() { <p class="danger">{overlap_advice(job)}</p> }
   </section>
+}
+
+pub fn overlap_advice(job: Job) -> Text {
+  (more, least) =
+    (job.units.measure(anchor_clearance(job.units)), job.units.measure(job.least_overlap()))
+  "The overlap has to be at least {more} more than the edge distance, so {least} or more."
 }
 
 pub view Plywood() {
