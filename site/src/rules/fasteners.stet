@@ -1,17 +1,19 @@
 // Where the fasteners go around the edge of a piece.
 import ./geometry { Point, Rect }
 import ./length { Span, most_marks }
-import ./spacing { is_spread, spread }
+import ./placing { has_no_placing, is_best_placing, place_holes }
+import ./spacing { steps_across }
 
 // One piece of a panel. Its fasteners run clockwise around `outline`, from the top left corner.
+// Its lists are empty until it's drilled.
 pub data Part {
   rect: Rect,
   outline: Rect,
   // Where the top row's holes are, from the part's own left edge. The bottom row's are the same.
-  holes_across: List<Int>,
+  holes_across: List<Int> = [],
   // Where the holes are on each side, from the part's own top edge.
-  holes_down: List<Int>,
-  fasteners: List<Point>,
+  holes_down: List<Int> = [],
+  fasteners: List<Point> = [],
 }
 
 // Two different points on one row or column, which are no more than `spacing` apart.
@@ -39,12 +41,12 @@ spec fn follows(points: [Point], outline: Rect) -> Bool {
     and (any p in points { p.x == left and p.y == bottom })
 }
 
-// The written marks run evenly from corner to corner, and are never over the spacing apart.
+// The written marks run from corner to corner, and are never over the spacing apart.
 spec fn is_marked_out(part: Part, spacing: Int) -> Bool {
   outline = part.outline
   (left, top) = (outline.x - part.rect.x, outline.y - part.rect.y)
-  is_spread(part.holes_across, left, left + outline.width, spacing)
-    and is_spread(part.holes_down, top, top + outline.height, spacing)
+  steps_across(part.holes_across, left, left + outline.width, spacing)
+    and steps_across(part.holes_down, top, top + outline.height, spacing)
 }
 
 // Someone who drills at the written marks makes a hole for each fastener that's drawn and counted,
@@ -79,15 +81,68 @@ pub spec fn is_fastened(part: Part, spacing: Int) -> Bool {
     and matches_marks(part)
 }
 
-pub fn drill(rect: Rect, outline: Rect, spacing: Span) -> Part {
-  require rect.x <= outline.x and outline.right() <= most_marks
-  require rect.y <= outline.y and outline.bottom() <= most_marks
-  claim never panics
-  claim result.rect == rect and result.outline == outline
-  claim is_fastened(result, spacing)
+// Opposite rows share their marks, so a mark has to hold on both.
+spec fn holds_across(x: Int, part: Part, holds: fn(Int, Int) -> Bool) -> Bool {
+  holds(part.rect.x + x, part.outline.y)
+    and holds(part.rect.x + x, part.outline.y + part.outline.height)
+}
 
-  across = spread(outline.x - rect.x, outline.right() - rect.x, spacing)
-  down = spread(outline.y - rect.y, outline.bottom() - rect.y, spacing)
+spec fn holds_down(y: Int, part: Part, holds: fn(Int, Int) -> Bool) -> Bool {
+  holds(part.outline.x, part.rect.y + y)
+    and holds(part.outline.x + part.outline.width, part.rect.y + y)
+}
+
+// Each row has as few holes as will do, and is even unless a hole would then not hold.
+pub spec fn is_well_placed(part: Part, spacing: Int, holds: fn(Int, Int) -> Bool) -> Bool {
+  outline = part.outline
+  (left, top) = (outline.x - part.rect.x, outline.y - part.rect.y)
+  is_best_placing(
+    part.holes_across,
+    left,
+    left + outline.width,
+    spacing,
+    x => holds_across(x, part, holds),
+  )
+    and is_best_placing(
+      part.holes_down,
+      top,
+      top + outline.height,
+      spacing,
+      y => holds_down(y, part, holds),
+    )
+}
+
+// However the marks between its corners were chosen, a hole wouldn't hold or a gap would be too
+// long.
+pub spec fn cannot_be_drilled(part: Part, spacing: Int, holds: fn(Int, Int) -> Bool) -> Bool {
+  outline = part.outline
+  (left, top) = (outline.x - part.rect.x, outline.y - part.rect.y)
+  has_no_placing(left, left + outline.width, spacing, x => holds_across(x, part, holds))
+    or has_no_placing(top, top + outline.height, spacing, y => holds_down(y, part, holds))
+}
+
+// `holds` says whether a fastener will hold at a point of the panel.
+pub fn drill(blank: Part, spacing: Span, holds: fn(Int, Int) -> Bool) -> Part? {
+  require blank.rect.x <= blank.outline.x and blank.outline.right() <= most_marks
+  require blank.rect.y <= blank.outline.y and blank.outline.bottom() <= most_marks
+  claim if result is some(part) {
+    (part.rect, part.outline) == (blank.rect, blank.outline)
+      and is_fastened(part, spacing)
+      and is_well_placed(part, spacing, holds)
+      and every point in part.fasteners { holds(point.x, point.y) }
+  }
+
+  claim if result is none { cannot_be_drilled(blank, spacing, holds) }
+
+  (rect, outline) = (blank.rect, blank.outline)
+  across = try place_holes(outline.x - rect.x, outline.right() - rect.x, spacing, x => {
+    holds(rect.x + x, outline.y) and holds(rect.x + x, outline.bottom())
+  })
+
+  down = try place_holes(outline.y - rect.y, outline.bottom() - rect.y, spacing, y => {
+    holds(outline.x, rect.y + y) and holds(outline.right(), rect.y + y)
+  })
+
   (columns, rows) = (across.size - 1, down.size - 1)
 
   // Each side stops short of its last corner, which is the next side's first.

@@ -1,6 +1,10 @@
+fn drilled(rect: Rect, outline: Rect, spacing: Span) -> Part {
+  drill(Part { rect, outline }, spacing, (_, _) => true) else panic("every hole holds")
+}
+
 fn ring_of(width: Span, height: Span, spacing: Span) -> List<(Int, Int)> {
   rect = Rect { x: 0, y: 0, width: width + 2, height: height + 4 }
-  drill(rect, Rect { x: 1, y: 2, width, height }, spacing).fasteners
+  drilled(rect, Rect { x: 1, y: 2, width, height }, spacing).fasteners
     .map(point => (point.x, point.y))
 }
 
@@ -14,9 +18,20 @@ test "a side that's just over the spacing gets another in its middle" {
 
 test "the written marks are measured from the part's own edges" {
   rect = Rect { x: 100, y: 50, width: 30, height: 20 }
-  part = drill(rect, Rect { x: 101, y: 52, width: 26, height: 14 }, 12)
+  part = drilled(rect, Rect { x: 101, y: 52, width: 26, height: 14 }, 12)
   expect part.holes_across == [1, 9, 18, 27] and part.holes_down == [2, 9, 16]
   expect part.fasteners[..2] == [Point { x: 101, y: 52 }, Point { x: 109, y: 52 }]
+}
+
+test "a hole that won't hold in one row moves in the opposite row too" {
+  blank = Part {
+    rect: Rect { x: 100, y: 50, width: 30, height: 20 },
+    outline: Rect { x: 101, y: 52, width: 26, height: 14 },
+  }
+
+  (bad_across, bad_down) = each(((109, 52), (101, 59)), ((109, 66), (127, 59)))
+  part = drill(blank, 12, (x, y) => (x, y) != bad_across and (x, y) != bad_down)
+  expect part?.holes_across == [1, 10, 18, 27] and part?.holes_down == [2, 10, 16]
 }
 
 type Small = Int where 1 <= it <= 200

@@ -1,5 +1,6 @@
 import ./example { example_job }
 import ./sawyer { Sawyer }
+import ./helpers { workable_job }
 import ./job { Job, Kind, Opening }
 import ./length { foot, inch, millimeter }
 import ./plan { make_plan }
@@ -63,6 +64,6 @@ test "the written steps finish each piece once, on any sheet" (house: House, set
     Opening { id, kind, quantity, width: width * millimeter, height: height * millimeter }
   })
 
-  // The edge distance has no bearing on the cuts, and this one never misses the wall.
-  expect_steps_to_work(Job { ..settings, openings, inset: inch / 2 })
+  // The edge distance has no bearing on the cuts, and the least one allows the most overlaps.
+  expect_steps_to_work(workable_job(Job { ..settings, inset: 9 * millimeter }, openings))
 }

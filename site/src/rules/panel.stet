@@ -1,15 +1,15 @@
 // The panel that covers an opening, with its parts, their fasteners and the timber behind them.
 // Positions are in marks from the top left corner of the whole panel, as it's seen from outside.
-import ./clearance { anchor_clearance }
-import ./fasteners { Part, drill, is_fastened }
+import ./clearance { anchor_clearance, has_clearance }
+import ./fasteners { Part, drill }
 import ./geometry { Point, Rect }
 import ./job { Job, Measure, Opening }
 import ./length { Span, Units, inch }
 import ./panel_lemmas { cells_have_room, parts_are_supported, seams_leave_room }
 import ./seams { cells_tile, divide, steps_are_edges }
 import ./soundness {
-  covers, fits_as_entered, frames_opening, is_sound, keeps_its_distance, parts_needed, post_under,
-  size_in_marks,
+  cannot_be_fastened, covers, fits_as_entered, frames_opening, is_laid_out, is_sound,
+  keeps_its_distance, parts_needed, post_under, size_in_marks,
 }
 import ./stock { fits }
 import ./supports { Support, supports_for }
@@ -48,12 +48,40 @@ pub fn Panel.count(self, fastener: Fastener) -> Int {
 
 pub data LacksOverlap {}
 
+// This has the panel as it was laid out, with no holes.
+pub data NoPlacing { panel: Panel }
+
 pub fn design(opening: Opening, job: Job) -> Panel {
-  claim fails == job.lacks_overlap()
+  claim (fails LacksOverlap(_)) == job.lacks_overlap()
+  claim if fails NoPlacing(it) {
+    it.panel.opening == opening and cannot_be_fastened(it.panel, job)
+  }
+
   claim if succeeds { result.opening == opening and is_sound(result, job) }
   claim never panics
 
   if job.lacks_overlap() { fail LacksOverlap {} }
+
+  panel = lay_out(opening, job)
+  spacing = Measure.spacing.marks(job.spacing, job.units)
+  var parts = List<Part>()
+  for blank in panel.parts {
+    part = drill(
+      blank,
+      spacing,
+      (x, y) => has_clearance(x, y, panel.hole, panel.supports, job.units),
+    ) else fail NoPlacing { panel }
+    parts.push(part)
+  }
+
+  Panel { ..panel, parts }
+}
+
+// The panel with its parts and its timber, before any holes are placed.
+pub fn lay_out(opening: Opening, job: Job) -> Panel {
+  proved require not job.lacks_overlap()
+  claim result.opening == opening and is_laid_out(result, job)
+  claim never panics
 
   (width, height) = panel_size(opening, job)
   hole = hole_in(width, height, opening, job)
@@ -75,7 +103,7 @@ pub fn design(opening: Opening, job: Job) -> Panel {
   proof cells_tile(cells, division.xs, division.ys, width, height)
   proof cells_have_room(cells, bare, division, job)
 
-  parts = cells.map(rect => fasten(rect, bare, job))
+  parts = cells.map(rect => outlined(rect, bare, job))
   prove parts.map(part => part.rect) == cells
   prove every part in parts { fits(part.rect.width, part.rect.height, job.stock()) }
   prove (parts.size == 1) == fits(width, height, job.stock())
@@ -110,10 +138,9 @@ inline fn hole_in(panel_width: Span, panel_height: Span, opening: Opening, job: 
   Rect { x: (panel_width - width) / 2, y, width, height }
 }
 
-fn fasten(rect: Rect, panel: Panel, job: Job) -> Part {
+fn outlined(rect: Rect, panel: Panel, job: Job) -> Part {
   proved require has_room_inside(rect, panel, job)
-  claim result.rect == rect and is_fastened(result, job.spacing / job.units.mark)
-  claim keeps_its_distance(result, panel, job)
+  claim result.rect == rect and keeps_its_distance(result, panel, job)
   claim never panics
 
   (left, top, right, bottom) = margins(rect, panel, job)
@@ -124,7 +151,7 @@ fn fasten(rect: Rect, panel: Panel, job: Job) -> Part {
     height: rect.height - top - bottom,
   }
 
-  drill(rect, outline, Measure.spacing.marks(job.spacing, job.units))
+  Part { rect, outline }
 }
 
 // From each of a part's edges to its fasteners, clockwise from the left.

@@ -52,12 +52,12 @@ test "where a seam falls on the wall, its timber stays inside the opening" {
     post: 296 * millimeter,
   }
 
-  beside = design(window, Job { ..job, grain: :upright })
+  beside = lay_out(window, Job { ..job, grain: :upright })
   expect beside.parts[1].rect.x == 300 and beside.hole.x == 305
   expect beside.supports[0].rect == Rect { x: 305, y: 305, width: 88, height: 500 }
 
   door = Opening { id: 0, kind: :door, width: 500 * millimeter, height: 296 * millimeter }
-  above = design(door, Job { ..job, grain: :level })
+  above = lay_out(door, Job { ..job, grain: :level })
   expect above.parts[1].rect.y == 300 and above.hole.y == 305
   expect above.supports[0].rect == Rect { x: 305, y: 305, width: 500, height: 88 }
 }
@@ -72,7 +72,7 @@ test "there's no level timber between the side and an upright that's against it"
     post: 296 * millimeter,
   }
 
-  sills = design(door, job).supports.filter(support => support.role == :sill)
+  sills = lay_out(door, job).supports.filter(support => support.role == :sill)
   expect sills.map(sill => "{sill.rect.x} {sill.length}") == ["393 164", "645 316", "1049 56"]
 }
 
@@ -113,6 +113,24 @@ test "a row that crosses a post keeps off its edges" {
   }
 }
 
+test "a hole off the opening's corner is judged by its distance from that corner" {
+  panel = lay_out(opening_of(36, 48), Job {})
+  expect has_clearance(64 - 12, 64 - 11, panel.hole, [], :inches)
+  expect not has_clearance(64 - 11, 64 - 11, panel.hole, [], :inches)
+}
+
+test "a seam beside the opening's side is refused only while its row can't be placed" {
+  // The first seam is 1/2 in inside the opening, and then 1 1/2 in.
+  window = Opening { ..opening_of(40, 48), post: 13 * inch }
+  job = Job { overlap: 12 * inch, sheet_width: 24 * inch, grain: :upright }
+  expect design(window, job) fails NoPlacing { .. }
+  expect design(Opening { ..window, post: 15 * inch }, job).parts[0].outline.right() == 204
+
+  // Over a short window, that row can step from the wall above to the wall below.
+  short = design(Opening { ..window, height: 10 * inch }, job)
+  expect short.parts[0].holes_down == [16, 176, 368, 528]
+}
+
 test "a panel that fills a sheet gives back its rounding from the overlap, and not the opening" {
   panel = design(opening_of(40, 88), Job { units: :metric })
   expect (panel.width, panel.height) == (1219, 2438)
@@ -149,8 +167,13 @@ test "the parts make up the panel, and each fastener has wall or timber behind i
   opening: Opening,
   job: Job,
 ) {
-  panel = design(opening, job) catch LacksOverlap(_) {
-    expect job.inset + inch > job.overlap - job.units.mark
+  panel = design(opening, job) catch failure {
+    match failure {
+      LacksOverlap(_) => expect job.inset + inch > job.overlap - job.units.mark
+      // The page's message blames a seam.
+      NoPlacing(it) => expect it.panel.parts.size > 1
+    }
+
     return
   }
 

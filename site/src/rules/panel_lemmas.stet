@@ -1,5 +1,5 @@
 // The longer steps in the proof of `design`. Nothing here runs, or has to be trusted.
-import ./fasteners { Part, is_fastened }
+import ./fasteners { Part }
 import ./geometry { Rect }
 import ./job { Job, Opening }
 import ./panel { Panel, has_room_inside, timber_face }
@@ -67,10 +67,6 @@ spec fn has_timber(panel: Panel, division: Division, job: Job) -> Bool {
   back_seams(panel.supports, panel.hole, division, face, panel.opening.kind == :door)
 }
 
-spec fn is_drilled(part: Part, panel: Panel, job: Job) -> Bool {
-  is_fastened(part, job.spacing / job.units.mark) and keeps_its_distance(part, panel, job)
-}
-
 pub proof fn parts_are_supported(
   parts: [Part],
   cells: [Rect],
@@ -80,7 +76,7 @@ pub proof fn parts_are_supported(
 ) {
   require parts.map(part => part.rect) == cells and are_cells(cells, division.xs, division.ys)
   require is_divided(panel, division, job) and has_timber(panel, division, job)
-  require every part in parts { is_drilled(part, panel, job) }
+  require every part in parts { keeps_its_distance(part, panel, job) }
   claim every part in parts { is_supported(part, panel.hole, panel.supports) }
 
   columns = division.xs.size - 1
@@ -98,7 +94,8 @@ proof fn part_is_supported(
   division: Division,
   job: Job,
 ) {
-  require is_cell(part.rect, column, row, division.xs, division.ys) and is_drilled(part, panel, job)
+  require is_cell(part.rect, column, row, division.xs, division.ys)
+  require keeps_its_distance(part, panel, job)
   require is_divided(panel, division, job) and has_timber(panel, division, job)
   claim is_supported(part, panel.hole, panel.supports)
 

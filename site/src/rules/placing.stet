@@ -1,28 +1,39 @@
 // Places the holes along a row, where only some positions will hold a fastener.
 import ./length { Span, most_marks }
-import ./spacing { spread, steps_across }
+import ./spacing { even_steps, is_spread, spread, steps_across }
 
 // The holes run from corner to corner, each will hold, and none is over `limit` from the next.
-pub spec fn is_placing(
+spec fn is_placing(holes: [Int], from: Int, to: Int, limit: Int, holds: fn(Int) -> Bool) -> Bool {
+  steps_across(holes, from, to, limit) and every at in holes { holds(at) }
+}
+
+// No placing has fewer holes. And if the evenly spread holes would all hold, it's those.
+pub spec fn is_best_placing(
   holes: [Int],
   from: Int,
   to: Int,
   limit: Int,
   holds: fn(Int) -> Bool,
 ) -> Bool {
-  steps_across(holes, from, to, limit) and every at in holes { holds(at) }
+  is_placing(holes, from, to, limit, holds)
+    and (every other: List<Int> {
+      if is_placing(other, from, to, limit, holds) { holes.size <= other.size }
+    })
+    and if limit > 0 and every at in even_steps(from, to, limit) { holds(at) } {
+      holes == even_steps(from, to, limit) and is_spread(holes, from, to, limit)
+    }
+}
+
+pub spec fn has_no_placing(from: Int, to: Int, limit: Int, holds: fn(Int) -> Bool) -> Bool {
+  every holes: List<Int> { not is_placing(holes, from, to, limit, holds) }
 }
 
 // The row is evenly spread if all of those holes will hold. Otherwise it's about even, with as few
 // holes as will do. It's none only if no placing works.
 pub fn place_holes(from: Int, to: Int, limit: Span, holds: fn(Int) -> Bool) -> List<Int>? {
   require 0 <= from < to <= most_marks
-  claim if result is some(holes) { is_placing(holes, from, to, limit, holds) }
-  claim every other: List<Int> {
-    if is_placing(other, from, to, limit, holds) {
-      result is some(holes) and holes.size <= other.size
-    }
-  }
+  claim if result is some(holes) { is_best_placing(holes, from, to, limit, holds) }
+  claim if result is none { has_no_placing(from, to, limit, holds) }
 
   even = spread(from, to, limit)
   if even.all(holds) { return even }

@@ -2,10 +2,10 @@
 import ./job { Job }
 import ./labels { piece_label, read_label }
 import ./packing { lays_out, pack }
-import ./panel { LacksOverlap, Panel, design }
+import ./panel { LacksOverlap, NoPlacing, Panel, design }
 import ./plywood
 import ./sheet { Piece, Sheet }
-import ./soundness { is_sound, parts_needed }
+import ./soundness { cannot_be_fastened, is_sound, parts_needed }
 import ./stock { Stock }
 
 // Far more than a house needs. Beyond this, the page would stall after each change.
@@ -14,7 +14,7 @@ pub const most_pieces = 500
 // There's one panel for each opening, and its pieces are repeated for the opening's quantity.
 pub data Plan { job: Job, panels: List<Panel>, pieces: List<Piece>, sheets: List<Sheet> }
 
-pub type Problem = lacks_overlap | too_many_pieces(count: Int)
+pub type Problem = lacks_overlap | no_placing(panel: Panel) | too_many_pieces(count: Int)
 
 pub fn make_plan(job: Job) -> Plan {
   claim if succeeds {
@@ -35,19 +35,27 @@ pub fn make_plan(job: Job) -> Plan {
     every piece in result.pieces { times_labeled(piece.label, result.sheets) == 1 }
   }
 
-  // There are just two reasons for there to be no plan.
+  // There are just three reasons for there to be no plan.
   spec lacks_overlap = job.lacks_overlap() and job.openings.size > 0
-  claim fails == (lacks_overlap or pieces_needed(job) > most_pieces)
-  claim if fails Problem.lacks_overlap { lacks_overlap }
-  claim if fails Problem.too_many_pieces(count) {
-    not lacks_overlap and count == pieces_needed(job)
+  claim if succeeds { not lacks_overlap and pieces_needed(job) <= most_pieces }
+  claim (fails Problem.lacks_overlap) == lacks_overlap
+  claim if fails Problem.no_placing(panel) {
+    job.openings.has(panel.opening) and cannot_be_fastened(panel, job)
   }
+
+  claim if fails Problem.too_many_pieces(count) { count == pieces_needed(job) > most_pieces }
 
   // It always finishes, unless a count passes 64 bits or there's no stack to spell a label in.
   claim terminates
   claim never panics except [prelude.Slice.sum, "deep recursion"]
 
-  panels = panels_for(job) catch LacksOverlap(_) { fail Problem.lacks_overlap }
+  panels = panels_for(job) catch failure {
+    match failure {
+      LacksOverlap(_) => fail Problem.lacks_overlap
+      NoPlacing(it) => fail Problem.no_placing(it.panel)
+    }
+  }
+
   count = panels.sum(panel => panel.opening.quantity * panel.parts.size)
   prove count == pieces_needed(job) by {
     prove panels.map(panel => panel.opening) == job.openings
@@ -78,7 +86,11 @@ pub fn make_plan(job: Job) -> Plan {
 }
 
 fn panels_for(job: Job) -> List<Panel> {
-  claim fails == (job.lacks_overlap() and job.openings.size > 0)
+  claim (fails LacksOverlap(_)) == (job.lacks_overlap() and job.openings.size > 0)
+  claim if fails NoPlacing(it) {
+    job.openings.has(it.panel.opening) and cannot_be_fastened(it.panel, job)
+  }
+
   claim if succeeds {
     result.size == job.openings.size
       and every i, panel in result { panel.opening == job.openings[i] and is_sound(panel, job) }

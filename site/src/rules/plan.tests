@@ -68,5 +68,16 @@ test "the largest door and the smallest window get a plan, with the settings at 
     kerf: inch / 2,
   }
 
+  // Split in four, the window has a gap of 2 in between its upright's screws and the wall's
+  // anchors.
+  if overlap == 12 * inch
+      and sheet == 600 * millimeter
+      and job.spacing < 2 * inch
+      and job.units == :inches {
+    expect make_plan(job) fails Problem.no_placing(Panel { opening: Opening { id: 1, .. }, .. })
+    expect make_plan(Job { ..job, spacing: 2 * inch }).pieces.any(piece => piece.opening_id == 1)
+    return
+  }
+
   expect make_plan(job).pieces.any(piece => piece.opening_id == 1)
 }

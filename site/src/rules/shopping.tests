@@ -1,3 +1,4 @@
+import ./helpers { workable_job }
 import ./job { Job, Kind, Opening }
 import ./length { inch, millimeter }
 import ./plan { make_plan }
@@ -49,8 +50,7 @@ test "the list has all that it takes to put the shutters up" (house: House, sett
     Opening { id, kind, quantity, post, width: width * millimeter, height: height * millimeter }
   })
 
-  overlap = max(settings.overlap, settings.inset + inch)
-  job = Job { ..settings, openings, overlap }
+  job = workable_job(settings, openings)
   plan = make_plan(job)
   var used = Map<Text, Int>()
   for panel in plan.panels {
@@ -76,7 +76,7 @@ test "the list has all that it takes to put the shutters up" (house: House, sett
   }
 
   list = shopping_list(plan)
-  if not house.is_empty() {
+  if not job.openings.is_empty() {
     expect list[0].item.contains("plywood")
     used[list[0].item] = plan.sheets.size
   }

@@ -2,7 +2,7 @@
 //
 // None of this runs. The only code that it calls is `Job.stock`, whose own claims pin it down. Keep
 // it that way, so that one slip can't change both the code and what it's judged by.
-import ./fasteners { Part, is_fastened }
+import ./fasteners { Part, cannot_be_drilled, is_fastened, is_well_placed }
 import ./geometry { Rect, tile }
 import ./job { Job, Opening }
 import ./length { centimeter, inch }
@@ -12,6 +12,23 @@ import ./stock { fits }
 import ./supports { Support, fit_together, is_backed, is_fitted }
 
 pub spec fn is_sound(panel: Panel, job: Job) -> Bool {
+  spacing = job.spacing / job.units.mark
+  is_laid_out(panel, job) and every part in panel.parts {
+    is_fastened(part, spacing)
+      and (every point in part.fasteners { will_hold(point.x, point.y, panel, job) })
+      and is_well_placed(part, spacing, (x, y) => will_hold(x, y, panel, job))
+  }
+}
+
+// The panel is as it should be, but there's no way to place the holes on one of its parts.
+pub spec fn cannot_be_fastened(panel: Panel, job: Job) -> Bool {
+  is_laid_out(panel, job) and any part in panel.parts {
+    cannot_be_drilled(part, job.spacing / job.units.mark, (x, y) => will_hold(x, y, panel, job))
+  }
+}
+
+// All that's asked of a panel, apart from its holes.
+pub spec fn is_laid_out(panel: Panel, job: Job) -> Bool {
   covers(panel.width, panel.height, panel.opening, job)
     and frames_opening(panel.width, panel.height, panel.hole, panel.opening, job)
     and tile(panel.parts.map(part => part.rect), panel.width, panel.height)
@@ -19,12 +36,8 @@ pub spec fn is_sound(panel: Panel, job: Job) -> Bool {
     and panel.parts.size == parts_needed(panel.opening, job)
     and (panel.parts.size == 1) == fits(panel.width, panel.height, job.stock())
     and (every part in panel.parts { fits(part.rect.width, part.rect.height, job.stock()) })
-    and (every part in panel.parts { is_fastened(part, job.spacing / job.units.mark) })
     and (every part in panel.parts { keeps_its_distance(part, panel, job) })
     and (every part in panel.parts { is_supported(part, panel.hole, panel.supports) })
-    and (every part in panel.parts {
-      every point in part.fasteners { will_hold(point.x, point.y, panel, job) }
-    })
     and fit_together(panel.supports, panel.hole, post_under(panel.hole.x, panel.opening, job))
     and every support in panel.supports {
       is_fitted(
@@ -154,21 +167,22 @@ spec fn is_set_in(distance: Int, is_on_wall: Bool, overlap: Int, job: Job) -> Bo
   distance == min(entered, overlap - least_wall(job)) and distance >= entered - 2
 }
 
-spec fn least_wall(job: Job) -> Int { if job.units == :inches { 16 } else { 25 } }
+spec fn least_wall(job: Job) -> Int {
+  if job.units == :inches { 16 } else { 25 }
+}
 
-// Every fastener has wall or timber behind it, and so does every point from there out to the part's
-// edge. So each seam is supported on both of its sides, along its whole length.
+// There's wall or timber behind the line of fasteners, and behind every point from there out to the
+// part's edge. So each seam is supported on both of its sides, along its whole length.
 pub spec fn is_supported(part: Part, hole: Rect, supports: [Support]) -> Bool {
   opaque
 
   (rect, outline) = (part.rect, part.outline)
-  (every point in part.fasteners { is_backed(point.x, point.y, hole, supports) })
-    and every x in rect.x..=rect.x + rect.width {
-      every y in rect.y..=rect.y + rect.height {
-        (outline.x < x < outline.x + outline.width and outline.y < y < outline.y + outline.height)
-          or is_backed(x, y, hole, supports)
-      }
+  every x in rect.x..=rect.x + rect.width {
+    every y in rect.y..=rect.y + rect.height {
+      (outline.x < x < outline.x + outline.width and outline.y < y < outline.y + outline.height)
+        or is_backed(x, y, hole, supports)
     }
+  }
 }
 
 // An anchor here is at least 1 in (25 mm) from the opening, in a straight line. Or else a screw

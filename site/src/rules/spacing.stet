@@ -35,10 +35,17 @@ pub spec fn is_spread(positions: [Int], from: Int, to: Int, limit: Int) -> Bool 
     }
 }
 
+pub spec fn even_steps(from: Int, to: Int, limit: Int) -> [Int] {
+  require limit > 0
+
+  steps = max(1, (to - from).ceil_div(limit))
+  range_list(0, steps + 1).map(i => from + (to - from) * i / steps)
+}
+
 pub fn spread(from: Int, to: Int, limit: Span) -> List<Int> {
   require 0 <= from < to <= most_marks
   claim never panics
-  claim is_spread(result, from, to, limit)
+  claim is_spread(result, from, to, limit) and result == even_steps(from, to, limit)
   claim result.size - 1 == (to - from).ceil_div(limit)
   claim result.size == 2 or every i in 1..result.size { result[i] - result[i - 1] >= limit / 2 }
 

@@ -1,4 +1,5 @@
 // Each panel as it hangs on the wall, with where to drill it and what stands behind it.
+import ../rules/clearance { anchor_clearance, screw_clearance }
 import ../rules/fasteners { Part }
 import ../rules/geometry { Rect }
 import ../rules/labels { letters, part_letter }
@@ -12,6 +13,9 @@ pub view Drilling(plan: Plan) {
   <p class="muted">
     "Panels are drawn from outside. Hook your tape on an edge and mark every figure in one pass."
   </p>
+  <p class="clearances">
+    "Measured to their centers, the marks keep {clearance_rule(plan.job.units)}. Your builder may want more."
+  </p>
   <div class="legend row">
     <span class="anchor">"Wall anchor"</span>
     <span class="screw">"Screw into timber"</span>
@@ -21,6 +25,11 @@ pub view Drilling(plan: Plan) {
   for panel in plan.panels key panel.opening.id {
     <PanelCard panel={panel} units={plan.job.units}/>
   }
+}
+
+pub fn clearance_rule(units: Units) -> Text {
+  "each anchor at least {units.measure(anchor_clearance(units))} from the opening, and "
+    + "each screw at least {units.measure(screw_clearance(units))} from the edges and ends of its timber"
 }
 
 view PanelCard(panel: Panel, units: Units) {

@@ -1,7 +1,7 @@
 import test_tabs { css, open_tab }
 import ../rules/job { Job, Opening }
 import ../rules/length { inch, millimeter }
-import ../rules/panel { design }
+import ../rules/panel { lay_out }
 import ../rules/typed_length { read_length }
 import ./helpers { drawn, enter, start_with }
 
@@ -35,6 +35,18 @@ test "in metric, the written marks keep to the edge distance and the spacing" {
   // Two steps of 41.5 cm are now a hair too long.
   enter(tab, "Fastener spacing", "41.49")
   expect tab.texts(css("#drilling dd"))[..4] == ["3.5", "31.1", "58.8", "86.5"]
+}
+
+test "the page gives the least distances for anchors and screws, in either units" {
+  tab = open_tab("/")
+  tab.click("Drilling")
+  for (units, anchor, screw) in [("Inches", "1 in", "3/4 in"), ("Metric", "2.5 cm", "1.9 cm")] {
+    tab.click(units)
+    words = tab.texts(css(".clearances"))[0]
+    expect words.contains("each anchor at least {anchor} from the opening")
+    expect words.contains("each screw at least {screw} from the edges and ends of its timber")
+    expect words.ends_with("Your builder may want more.")
+  }
 }
 
 test "a split panel's holes are measured from each part's own edges" {
@@ -86,7 +98,7 @@ test "the words give each support the size and the line that it has in the plan"
 
   // The edge distance has no bearing on the timber, and the least one allows the most overlaps.
   job = Job { ..settings, inset: 9 * millimeter, overlap: max(settings.overlap, 34 * millimeter) }
-  (panel, units) = (design(opening, job), job.units)
+  (panel, units) = (lay_out(opening, job), job.units)
   for support in panel.supports {
     words = describe(support, panel.hole, units)
     face = if words.contains("2×4") {

@@ -1,16 +1,20 @@
 // All that's worked out from the job, or else why there's no plan.
-import ../rules/job { Job }
+import ../rules/job { Job, Measure }
+import ../rules/labels { letters }
 import ../rules/plan { Plan, Problem, most_pieces }
 import ../rules/plywood { weight_text }
 import ../rules/shopping { fastener_count }
 import ../state { Outcome }
 import ./details { Details }
+import ./drilling { clearance_rule }
 import ./house { House }
 import ./settings { overlap_advice }
 
 pub view Results(outcome: Outcome) {
   match outcome {
-    :stuck(problem) => <p class="overview alert warning" role="alert">{explain(problem, state.current)}</p>
+    :stuck(problem) => <p class="overview alert warning" role="alert">
+      {explain(problem, state.current)}
+    </p>
     :planned(plan) => {
       <section class="overview stack" aria-label="Overview">
         <House panels={plan.panels} units={plan.job.units}/>
@@ -33,6 +37,12 @@ pub view Results(outcome: Outcome) {
 fn explain(problem: Problem, job: Job) -> Text {
   match problem {
     :lacks_overlap => "The anchors would be too near the opening to hold. {overlap_advice(job)}"
+    :no_placing(panel) => {
+      spacing = job.units.measure(Measure.spacing.marks(job.spacing, job.units))
+      "Opening {letters(panel.opening.id)} ({panel.opening.title()}) can't be fastened. "
+        + "A seam runs too near its edge for a row of holes, at most {spacing} apart, to keep "
+        + "{clearance_rule(job.units)}. Another overlap, sheet size or grain can move the seam."
+    }
     :too_many_pieces(count) => "That makes {count.with_commas()} pieces, and one plan can have {most_pieces}. Plan part of the building at a time."
   }
 }
