@@ -45,6 +45,30 @@ test "a panel that exactly fits a sheet stays whole in either units" {
   expect plan.sheets.size == 1 and plan.sheets[0].cuts.is_empty()
 }
 
+fn plan_windows(width: Int, height: Int, quantity: Int, units: Units) -> Plan {
+  make_plan(Job { units, openings: [Opening { id: 0, width, height, quantity }] })
+}
+
+fn sizes_of(plan: Plan) -> List<(Int, Int)> {
+  plan.pieces.map(piece => (Int(piece.width), Int(piece.height)))
+}
+
+test "in metric, panels that are as high as a sheet is wide can still be turned to share one" {
+  plan = plan_windows(36 * inch, 40 * inch, 2, :metric)
+  expect plan.sheets.size == 1 and sizes_of(plan) == [(1119, 1219), (1119, 1219)]
+  expect 2 * plan.panels[0].count(:anchor) == 32
+
+  units = each(Units.inches, Units.metric)
+  expect plan_windows(36 * inch, 40 * inch + inch / 16, 2, units).sheets.size == 2
+}
+
+test "in metric, parts that fill a sheet stop at its edge" {
+  square = plan_windows(88 * inch, 88 * inch, 1, :metric)
+  expect square.sheets.size == 2 and sizes_of(square) == [(1219, 2438), (1219, 2438)]
+  tall = plan_windows(72 * inch, 88 * inch, 1, :metric)
+  expect tall.sheets.size == 2 and sizes_of(tall) == [(2033, 1219), (2033, 1219)]
+}
+
 test "the largest door and the smallest window get a plan, with the settings at their limits" {
   door = Opening {
     id: 0,
