@@ -1,4 +1,5 @@
 import ./job { Kind }
+import ./stock { Grain }
 import ./length { Units, millimeter }
 
 fn opening_of(width: Int, height: Int, kind: Kind = :window) -> Opening {
@@ -161,6 +162,53 @@ test "a panel is split if it's a hair too large, and not if it's just right" {
   expect design(exact, job).parts.size == 1
   expect design(Opening { ..exact, width: exact.width + 1 }, job).parts.size > 1
   expect design(Opening { ..exact, height: exact.height + 1 }, job).parts.size > 1
+}
+
+// Which allowed ways round each part fits a sheet.
+fn ways_round(panel: Panel, job: Job) -> List<(Bool, Bool)> {
+  stock = job.stock()
+  panel.parts.map(part => {
+    (width, height) = (part.rect.width, part.rect.height)
+    (
+      stock.grain != :level and width <= stock.width and height <= stock.length,
+      stock.grain != :upright and width <= stock.length and height <= stock.width,
+    )
+  })
+}
+
+// Whole feet of panel are the sizes that just fill a sheet. Up to 20 ft, two marks are enough.
+type Feet = Int where 2 <= it <= 20
+type Sixteenths = Int where -1 <= it <= 1
+type Nearly = (Feet, Sixteenths)
+
+fn length_near(size: Nearly) -> Int { size.0 * 12 * inch + size.1 * inch / 16 }
+
+// In inches nothing here is rounded, so that plan shows what the lengths as entered come to.
+test "pressing Metric leaves a panel its parts, and each part its ways round" (
+  across: Nearly,
+  down: Nearly,
+  post_at: Nearly?,
+  kind: Kind,
+  grain: Grain,
+) {
+  overlap = each(3, 4) * inch
+  job = Job { grain, overlap, sheet_length: each(60, 96, 120) * inch }
+  opening = Opening {
+    id: 0,
+    kind,
+    width: length_near(across) - 2 * overlap,
+    height: length_near(down) - if kind == :door { overlap } else { 2 * overlap },
+    post: post_at.map(at => length_near(at) - overlap),
+  }
+
+  metric = Job { ..job, units: :metric }
+  (before, after) = (lay_out(opening, job), lay_out(opening, metric))
+  expect after.parts.size == before.parts.size
+  expect after.supports.map(it => it.role) == before.supports.map(it => it.role)
+  ways = ways_round(after, metric)
+  for i, (upright, level) in ways_round(before, job) {
+    expect (ways[i].0 or not upright) and (ways[i].1 or not level)
+  }
 }
 
 test "the parts make up the panel, and each fastener has wall or timber behind it" (
