@@ -3,7 +3,7 @@ import json { Json }
 import ./clearance { anchor_clearance }
 import ./length { Length, Rounding, Units, centimeter, foot, inch, millimeter }
 import ./plywood { Thickness, Wood }
-import ./stock { Direction, Grain, Stock }
+import ./stock { Grain, Stock }
 
 // The kinds of length that are entered. The limits are there to catch a slip, such as feet typed
 // for inches. A length between two marks of the tape is rounded in whichever way is safe.
@@ -29,9 +29,9 @@ pub type Kerf = Length where Measure.kerf.accepts(it)
 pub type Quantity = Int where 1 <= it <= 99, "Enter a number from 1 to 99."
 
 // A door has no wall below it, so its panel stops at the floor.
-pub table Kind | label: Str {
-  window       | "Window"
-  door         | "Door"
+pub table Kind | label: Str | overlaps_down: Int {
+  window       | "Window"   | 2
+  door         | "Door"     | 1
 }
 
 pub data Opening {
@@ -132,18 +132,6 @@ pub fn Job.stock(self) -> Stock {
     kerf: Measure.kerf.marks(@kerf, @units),
     grain: @grain,
   }
-}
-
-// The way that the grain runs if a panel is cut whole, or none if it can't be. This goes by the
-// lengths as they were entered, so it's the same in either units.
-pub fn Job.grain_if_whole(self, width: Int, height: Int) -> Direction? {
-  is_upright = @grain == :upright or (@grain == :either and width <= height)
-  (across, along) = if is_upright { (width, height) } else { (height, width) }
-  if across > min(@sheet_width, @sheet_length) or along > max(@sheet_width, @sheet_length) {
-    return none
-  }
-
-  if is_upright { :upright } else { :level }
 }
 
 test "in other units, a sheet is never taken to be larger than it is, or a blade thinner" {

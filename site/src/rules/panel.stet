@@ -8,9 +8,10 @@ import ./length { Span, Units, inch }
 import ./panel_lemmas { cells_have_room, parts_are_supported, seams_leave_room }
 import ./seams { cells_tile, divide, steps_are_edges }
 import ./soundness {
-  cannot_be_fastened, covers, fits_as_entered, frames_opening, is_laid_out, is_sound,
-  keeps_its_distance, parts_needed, post_under, size_in_marks,
+  cannot_be_fastened, frames_opening, is_laid_out, is_sound, keeps_its_distance, parts_needed,
+  post_under,
 }
+import ./splitting { Sizes, choose_split }
 import ./stock { fits }
 import ./supports { Support, supports_for }
 
@@ -83,13 +84,14 @@ pub fn lay_out(opening: Opening, job: Job) -> Panel {
   claim result.opening == opening and is_laid_out(result, job)
   claim never panics
 
-  (width, height) = panel_size(opening, job)
-  hole = hole_in(width, height, opening, job)
+  overlaps_down = opening.kind.overlaps_down
+  split = choose_split(as_entered(opening, job), on_tape(opening, job), job.grain, overlaps_down)
+  (width, height) = (split.width(), split.down.length)
+  hole = hole_in(split.trims(overlaps_down), opening, job)
   prove frames_opening(width, height, hole, opening, job)
   post = opening.usable_post().map(length => hole.x + Measure.opening.marks(length, job.units))
   prove post == post_under(hole.x, opening, job)
-  division = divide(width, height, post, job.stock())
-  prove if not fits_as_entered(opening, job) { hole.x == job.overlap.ceil_div(job.units.mark) }
+  division = divide(split)
   prove (division.xs.size - 1) * (division.ys.size - 1) == parts_needed(opening, job)
 
   face = timber_width(job.units)
@@ -106,36 +108,43 @@ pub fn lay_out(opening: Opening, job: Job) -> Panel {
   parts = cells.map(rect => outlined(rect, bare, job))
   prove parts.map(part => part.rect) == cells
   prove every part in parts { fits(part.rect.width, part.rect.height, job.stock()) }
-  prove (parts.size == 1) == fits(width, height, job.stock())
   proof parts_are_supported(parts, cells, bare, division, job)
   Panel { ..bare, parts }
 }
 
-// The opening and the overlap round up, and the sheet rounds down. That alone mustn't split a
-// panel, so one that fits as it was entered stops at the sheet's edge.
-fn panel_size(opening: Opening, job: Job) -> (Span, Span) {
-  claim covers(result.0, result.1, opening, job)
-  claim fits(result.0, result.1, job.stock()) == fits_as_entered(opening, job)
-  claim if not fits_as_entered(opening, job) { result == size_in_marks(opening, job) }
-
-  (stock, overlap) = (job.stock(), Measure.overlap.marks(job.overlap, job.units))
-  walls = if opening.kind == :door { 1 } else { 2 }
-  width = Measure.opening.marks(opening.width, job.units) + 2 * overlap
-  height = Measure.opening.marks(opening.height, job.units) + walls * overlap
-  if stock.has_room_for(width, height) { return (width, height) }
-
-  grain = job.grain_if_whole(opening.width + 2 * job.overlap, opening.height + walls * job.overlap)
-    else return (width, height)
-  (widest, tallest) = stock.largest_piece(grain)
-  (min(width, widest), min(height, tallest))
+fn as_entered(opening: Opening, job: Job) -> Sizes {
+  Sizes {
+    width: opening.width + 2 * job.overlap,
+    height: opening.height + opening.kind.overlaps_down * job.overlap,
+    post: opening.usable_post().map(post => job.overlap + post),
+    short: min(job.sheet_width, job.sheet_length),
+    long: max(job.sheet_width, job.sheet_length),
+    per_mark: job.units.mark,
+  }
 }
 
-// A window is in the middle of its panel, and a door is at the foot.
-inline fn hole_in(panel_width: Span, panel_height: Span, opening: Opening, job: Job) -> Rect {
-  width = Measure.opening.marks(opening.width, job.units)
-  height = Measure.opening.marks(opening.height, job.units)
-  y = if opening.kind == :door { panel_height - height } else { (panel_height - height) / 2 }
-  Rect { x: (panel_width - width) / 2, y, width, height }
+fn on_tape(opening: Opening, job: Job) -> Sizes {
+  (units, stock) = (job.units, job.stock())
+  overlap = Measure.overlap.marks(job.overlap, units)
+  Sizes {
+    width: Measure.opening.marks(opening.width, units) + 2 * overlap,
+    height: Measure.opening.marks(opening.height, units) + opening.kind.overlaps_down * overlap,
+    post: opening.usable_post().map(post => overlap + Measure.opening.marks(post, units)),
+    short: stock.width,
+    long: stock.length,
+    per_mark: 1,
+  }
+}
+
+// It's the overlap that gives back any rounding, and never the opening.
+inline fn hole_in(trims: (Int, Int), opening: Opening, job: Job) -> Rect {
+  overlap = Measure.overlap.marks(job.overlap, job.units)
+  Rect {
+    x: overlap - trims.0,
+    y: overlap - trims.1,
+    width: Measure.opening.marks(opening.width, job.units),
+    height: Measure.opening.marks(opening.height, job.units),
+  }
 }
 
 fn outlined(rect: Rect, panel: Panel, job: Job) -> Part {

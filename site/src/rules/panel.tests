@@ -164,6 +164,42 @@ test "a panel is split if it's a hair too large, and not if it's just right" {
   expect design(Opening { ..exact, height: exact.height + 1 }, job).parts.size > 1
 }
 
+fn overlaps(panel: Panel) -> List<Int> {
+  hole = panel.hole
+  [hole.x, hole.y, panel.width - hole.right(), panel.height - hole.bottom()]
+}
+
+test "with a seam on a post, each side gives back only its own rounding" {
+  window = Opening { ..opening_of(74, 60), post: each(44, 30) * inch }
+  panel = design(window, Job { units: :metric })
+  expect panel.parts.size == 2 and panel.parts.any(part => part.rect.width == 1219)
+  expect overlaps(panel)
+    == if window.post == 44 * inch { [101, 102, 102, 102] } else { [102, 102, 101, 102] }
+  post = panel.supports[0].rect
+  expect panel.parts[1].rect.x == post.x + post.width / 2
+}
+
+test "if two marks aren't enough, a panel is rounded up and split on that size" {
+  // Each row of a 24 in sheet loses 0.6 mm, and a door has just one overlap to take that from.
+  job = Job { units: :metric, sheet_width: 24 * inch, grain: :level }
+  enough = design(opening_of(40, 44, kind: :door), job)
+  expect enough.parts.size == 2 and overlaps(enough) == [102, 100, 102, 0]
+  too_few = design(opening_of(40, 68, kind: :door), job)
+  expect too_few.parts.size == 4 and overlaps(too_few) == [102, 102, 102, 0]
+}
+
+test "of two splits with as few parts, one that two marks are enough for beats shorter seams" {
+  // As entered, four rows have the shorter seams. In inches, they'd take three marks.
+  job = Job { sheet_width: 1220 * millimeter, sheet_length: 2440 * millimeter }
+  door = Opening { id: 0, kind: :door, width: 70 * inch, height: 4880 * millimeter - 4 * inch }
+  expect design(door, Job { ..job, units: :metric }).parts.map(part => part.rect.x) == [0, 0, 0, 0]
+  expect design(door, job).parts.map(part => part.rect.x) == [0, 624, 0, 624]
+}
+
+test "a side isn't shortened to fit a way round that the grain forbids" {
+  expect design(opening_of(36, 40), Job { units: :metric, grain: :upright }).height == 1220
+}
+
 // Which allowed ways round each part fits a sheet.
 fn ways_round(panel: Panel, job: Job) -> List<(Bool, Bool)> {
   stock = job.stock()
@@ -178,10 +214,11 @@ fn ways_round(panel: Panel, job: Job) -> List<(Bool, Bool)> {
 
 // Whole feet of panel are the sizes that just fill a sheet. Up to 20 ft, two marks are enough.
 type Feet = Int where 2 <= it <= 20
-type Sixteenths = Int where -1 <= it <= 1
-type Nearly = (Feet, Sixteenths)
+type Nudge = Int where -1 <= it <= 1
+type Nearly = (Feet, Nudge)
 
-fn length_near(size: Nearly) -> Int { size.0 * 12 * inch + size.1 * inch / 16 }
+// A nudge is a sixteenth for each of up to five parts, so that none of them is left just fitting.
+fn length_near(size: Nearly) -> Int { size.0 * 12 * inch + size.1 * 5 * inch / 16 }
 
 // In inches nothing here is rounded, so that plan shows what the lengths as entered come to.
 test "pressing Metric leaves a panel its parts, and each part its ways round" (

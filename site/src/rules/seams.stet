@@ -1,8 +1,9 @@
 // Where a panel that's too large for a sheet is split.
 import ./geometry { Rect, is_covered, tile }
 import ./length { Span, most_marks }
-import ./spacing { spread, step_at, steps_across, steps_ascend }
-import ./stock { Direction, Stock, allows, fits }
+import ./spacing { equal_steps, step_at, steps_across, steps_ascend }
+import ./splitting { Split }
+import ./stock { Stock, fits }
 
 // The edges of a panel's pieces, from its left and from its top. All but the first and the last of
 // each list are seams.
@@ -107,60 +108,13 @@ spec fn fewest_columns(width: Int, post: Int?, widest: Span) -> Int {
   width.ceil_div(widest)
 }
 
-// `post` is how far from the panel's left edge there's already a post that could carry a seam.
-pub fn divide(width: Span, height: Span, post: Int?, stock: Stock) -> Division {
-  require if post is some(x) { 0 < x < width }
-  claim never panics
-  claim divides(result, width, height, stock)
-
-  // A panel is split when, and only when, it fits no sheet in an allowed direction.
-  claim (result.xs.size == 2 and result.ys.size == 2) == fits(width, height, stock)
-  claim if post is some(x) and result.xs.size > 2 { result.xs.has(x) }
-  claim has_no_sliver(result.xs, post, stock) and has_no_sliver(result.ys, none, stock)
-  claim (result.xs.size - 1) * (result.ys.size - 1) == fewest_pieces(width, height, post, stock)
-
-  upright = divide_along(:upright, width, height, post, stock)
-  level = divide_along(:level, width, height, post, stock)
-  match stock.grain {
-    :upright => upright
-    :level => level
-    :either => if effort(level, width, height, post) < effort(upright, width, height, post) {
-      level
-    } else {
-      upright
-    }
-  }
-}
-
 // The pieces are equal, and not a full sheet and the rest, which could leave a sliver too narrow
 // to fasten.
-fn divide_along(grain: Direction, width: Span, height: Span, post: Int?, stock: Stock) -> Division {
-  (widest, tallest) = stock.largest_piece(grain)
-  Division { xs: column_edges(width, post, widest), ys: spread(0, height, tallest) }
-}
-
-fn column_edges(width: Span, post: Int?, widest: Span) -> List<Int> {
-  claim steps_across(result, 0, width, widest)
-  claim (result.size == 2) == (width <= widest)
-  claim if post is some(x) and result.size > 2 { result.has(x) }
-  claim every i in 1..result.size {
-    result[i] - result[i - 1] >= widest / 2
-      or ((i == 1 or post == result[i - 1]) and (i == result.size - 1 or post == result[i]))
+pub fn divide(split: Split) -> Division {
+  var xs = equal_steps(0, split.across.length, split.across.parts)
+  if split.past_post is some(rest) {
+    xs.extend(equal_steps(split.across.length, split.width(), rest.parts)[1..])
   }
 
-  claim result.size - 1 == fewest_columns(width, post, widest)
-
-  if post is some(x) and width > widest {
-    var edges = spread(0, x, widest)
-    edges.extend(spread(x, width, widest)[1..])
-    return edges
-  }
-
-  spread(0, width, widest)
-}
-
-// Fewer pieces are best, and then shorter seams to put timber behind.
-fn effort(division: Division, width: Span, height: Span, post: Int?) -> (Int, Int) {
-  upright_timbers = division.xs.count(x => 0 < x < width and post != x)
-  (division.piece_count(), upright_timbers * height + (division.ys.size - 2) * width)
+  Division { xs, ys: equal_steps(0, split.down.length, split.down.parts) }
 }

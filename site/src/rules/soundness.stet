@@ -29,13 +29,11 @@ pub spec fn cannot_be_fastened(panel: Panel, job: Job) -> Bool {
 
 // All that's asked of a panel, apart from its holes.
 pub spec fn is_laid_out(panel: Panel, job: Job) -> Bool {
-  covers(panel.width, panel.height, panel.opening, job)
-    and frames_opening(panel.width, panel.height, panel.hole, panel.opening, job)
+  frames_opening(panel.width, panel.height, panel.hole, panel.opening, job)
     and tile(panel.parts.map(part => part.rect), panel.width, panel.height)
     and (panel.parts.size == 1) == fits_as_entered(panel.opening, job)
     and panel.parts.size == parts_needed(panel.opening, job)
     and rounding_costs_nothing(panel, job)
-    and (panel.parts.size == 1) == fits(panel.width, panel.height, job.stock())
     and (every part in panel.parts { fits(part.rect.width, part.rect.height, job.stock()) })
     and (every part in panel.parts { keeps_its_distance(part, panel, job) })
     and (every part in panel.parts { is_supported(part, panel.hole, panel.supports) })
@@ -174,32 +172,6 @@ pub spec fn size_in_marks(opening: Opening, job: Job) -> (Int, Int) {
   (opening.width.ceil_div(mark) + 2 * overlap, opening.height.ceil_div(mark) + overlap + below)
 }
 
-// Whether the panel's width, and its height, run from one factory edge to the other, whichever
-// allowed way it's laid on a sheet. No cut shortens such a side.
-spec fn fills_sheet(width: Int, height: Int, job: Job) -> (Bool, Bool) {
-  stock = job.stock()
-  is_whole = fits(width, height, stock)
-  (is_whole and not fits(width + 1, height, stock), is_whole and not fits(width, height + 1, stock))
-}
-
-// The panel is at least as large as the opening and its overlap, and is only larger by what's
-// rounded up.
-pub spec fn covers(width: Int, height: Int, opening: Opening, job: Job) -> Bool {
-  opaque
-
-  (needed, fills) = (size_needed(opening, job), fills_sheet(width, height, job))
-  reaches(width, needed.0, fills.0, job) and reaches(height, needed.1, fills.1, job)
-}
-
-// A side that fills the sheet may have the sheet's own figure, which is rounded down, so long as
-// the real sheet is long enough.
-spec fn reaches(marks: Int, needed: Int, fills: Bool, job: Job) -> Bool {
-  mark = job.units.mark
-  0 <= marks * mark - needed < 3 * mark
-    or (fills and marks == job.sheet_width / mark and marks * mark < needed <= job.sheet_width)
-    or (fills and marks == job.sheet_length / mark and marks * mark < needed <= job.sheet_length)
-}
-
 // The hole is the opening, and has the overlap on each side where there's wall.
 pub spec fn frames_opening(
   width: Int,
@@ -210,25 +182,18 @@ pub spec fn frames_opening(
 ) -> Bool {
   opaque
 
-  fills = fills_sheet(width, height, job)
   (right, below) = (width - hole.x - hole.width, height - hole.y - hole.height)
   rounds_up(hole.width, opening.width, job)
     and rounds_up(hole.height, opening.height, job)
-    and is_overlap(hole.x, fills.0, job)
-    and is_overlap(right, fills.0, job)
-    and is_overlap(hole.y, fills.1, job)
-    and hole.x <= right
-    and if opening.kind == :door {
-      below == 0
-    } else {
-      is_overlap(below, fills.1, job) and hole.y <= below
-    }
+    and is_overlap(hole.x, job)
+    and is_overlap(right, job)
+    and is_overlap(hole.y, job)
+    and if opening.kind == :door { below == 0 } else { is_overlap(below, job) }
 }
 
-// On a side that fills the sheet, the overlap gives back what was rounded up.
-spec fn is_overlap(marks: Int, fills: Bool, job: Job) -> Bool {
-  rounds_up(marks, job.overlap, job)
-    or (fills and 0 < job.overlap - marks * job.units.mark <= 2 * job.units.mark)
+// No overlap is more than rounded up, or reads more than two marks short.
+spec fn is_overlap(marks: Int, job: Job) -> Bool {
+  -job.units.mark < job.overlap - marks * job.units.mark <= 2 * job.units.mark
 }
 
 // The line of fasteners is the edge distance from each edge that's on the wall, and 3/4 in from a

@@ -46,11 +46,20 @@ pub fn spread(from: Int, to: Int, limit: Span) -> List<Int> {
   require 0 <= from < to <= most_marks
   claim never panics
   claim is_spread(result, from, to, limit) and result == even_steps(from, to, limit)
-  claim result.size - 1 == (to - from).ceil_div(limit)
-  claim result.size == 2 or every i in 1..result.size { result[i] - result[i - 1] >= limit / 2 }
+
+  equal_steps(from, to, (to - from).ceil_div(limit))
+}
+
+pub fn equal_steps(from: Int, to: Int, steps: Int) -> List<Int> {
+  proved require 0 <= from < to <= most_marks and 1 <= steps <= to - from
+  claim never panics
+  claim result.size == steps + 1 and result[0] == from and result[steps] == to
+  claim every i in 0..=steps { result[i] == from + (to - from) * i / steps }
+  claim every i in 1..=steps {
+    (to - from) / steps <= result[i] - result[i - 1] <= (to - from).ceil_div(steps)
+  }
 
   distance = to - from
-  steps = distance.ceil_div(limit)
   prove every i in 1..=steps {
     0 <= distance * i / steps - distance * (i - 1) / steps - distance / steps <= 1
   }
