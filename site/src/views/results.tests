@@ -32,3 +32,36 @@ test "the plan, the printout and the copied list begin with each entry that's re
   enter(tab, "Overlap", "4")
   expect_warning(tab, [])
 }
+
+// Finds the fields on the page itself, so that one that's added later is tried too. A name can be
+// anything, and so is never refused.
+fn fields_that_can_refuse(tab: BrowserTab) -> List<Text> {
+  var names = List<Text>()
+  selector = "input:not([id^=name])"
+  tab.focus("Name of A")
+  while names.size < tab.count(css(selector)) {
+    tab.press("tab")
+    if tab.count(css("{selector}:focus")) == 1 { names.push(tab.name_of(css(":focus"))) }
+  }
+
+  names
+}
+
+test "whichever fields refuse an entry, the warning has each of them, with what it still uses" {
+  set_time_limit(120s)
+  tab = open_tab("/")
+  start_with(tab, "72", "60")
+  enter(tab, "Left side to middle of post of A", "30")
+  (units, symbol) = each(("Inches", "in"), ("Metric", "cm"))
+  tab.click(units)
+  fields = fields_that_can_refuse(tab).map(name => (name, tab.value(name)))
+  lines = fields.map(((name, kept)) => {
+    in_use = if name.starts_with("How many") { kept } else { "{kept} {symbol}" }
+    "{name}: “0” was refused. Still using {in_use}."
+  })
+
+  for (name, _) in fields { enter(tab, name, "0") }
+  expect_warning(tab, lines)
+  for (name, kept) in fields[1..] { enter(tab, name, kept) }
+  expect_warning(tab, lines[..1])
+}
