@@ -4,6 +4,7 @@ import extra/data_table { Query, column }
 import widgets/toasts
 import ../rules/plan { Plan }
 import ../rules/shopping { as_message, shopping_list, spare_percent }
+import ./refusals { warning_text }
 
 action copy_list(message: Text) {
   skip if running
@@ -40,7 +41,7 @@ pub view Buying(plan: Plan) {
   </div>
   <div class="row">
     <span class="muted">"Anchors, screws and washers include {spare_percent}% spare."</span>
-    <button class="end screen-only" on.click={copy_list(as_message(@purchases))}>
+    <button class="end screen-only" on.click={copy_list(warning_text() + as_message(@purchases))}>
       <Icon name={icons.clipboard_copy}/>"Copy the list"
     </button>
   </div>

@@ -3,8 +3,10 @@ import ../rules/job { Measure }
 import ../rules/length { Length, Units }
 import ../rules/typed_length { read_length }
 import ../state
+import ./refusals { Refusal, Reported }
 
 // `of` tells this field from others that have the same label, for someone who can't see the page.
+// `is_used` is false for a length that's kept, but that the plan has to leave out.
 pub view LengthField(
   label: Str,
   measure: Measure,
@@ -12,6 +14,7 @@ pub view LengthField(
   on.enter: Length,
   on.clear,
   is_optional: Bool = false,
+  is_used: Bool = true,
   of: Str = "",
   hint: Str = "",
 ) {
@@ -20,6 +23,8 @@ pub view LengthField(
   live units = state.current.units
   live marks = length.map(it => measure.marks(it, @units))
   live figure = @marks.map(it => @units.figure(it)) else ""
+  live in_use = if is_used { @marks.map(it => @units.measure(it)) } else { none }
+  live field = if of.is_empty() { label } else { "{label} of {of}" }
 
   task forget_refusal {
     restart on length, @units
@@ -42,7 +47,7 @@ pub view LengthField(
     {label}
     <span class="input">
       <input
-        aria-label={if of.is_empty() { label } else { "{label} of {of}" }}
+        aria-label={@field}
         aria-invalid={@refused is not none}
         autocomplete="off"
         placeholder={if is_optional { "None" } else { "" }}
@@ -54,12 +59,15 @@ pub view LengthField(
     if @refused is some(typed) {
       <small class="danger" role="alert">
         {advice(typed, measure, @units)}
-        if @marks is some(kept) { " Still using {@units.measure(kept)}." }
+        if @in_use is some(kept) { " Still using {kept}." }
       </small>
     } else if not hint.is_empty() {
       <small>{hint}</small>
     }
   </label>
+  if @refused is not none or not is_used {
+    <Reported refusal={Refusal { field: @field, typed: @refused else @figure, in_use: @in_use }}/>
+  }
 }
 
 fn advice(typed: Str, measure: Measure, units: Units) -> Text {

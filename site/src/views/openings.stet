@@ -1,11 +1,12 @@
 // The windows and doors to cover.
 import icons { Icon }
-import ../rules/job { Kind, Opening }
+import ../rules/job { Kind, Opening, Quantity }
 import ../rules/labels { letters }
 import ../rules/panel { timber_width }
 import ../state
 import ./drawing { Letter }
 import ./length_field { LengthField }
+import ./refusals { Refusal, Reported }
 
 fn add_opening() {
   var id = 0
@@ -91,20 +92,48 @@ view OpeningFields(opening: Opening) {
         length={opening.height}
         on.enter={state.change_opening(id, it => it.height = value)}
       />
-      <label>
-        "How many"
-        <input
-          type="number"
-          min="1"
-          max="99"
-          aria-label="How many of {@letter}"
-          value={opening.quantity}
-          on.change={state.change_opening(id, it => it.quantity = value)}
-        />
-      </label>
+      <QuantityField opening={opening}/>
     </div>
     if @is_split or opening.post is not none { <PostField opening={opening} is_split={@is_split}/> }
   </div>
+}
+
+view QuantityField(opening: Opening) {
+  // As with a length, text that can't be used stays in the field.
+  var refused: Text? = none
+  live field = "How many of {letters(opening.id)}"
+
+  task forget_refusal {
+    restart on opening.quantity
+
+    @refused = none
+  }
+
+  fn enter(typed: Str) {
+    @refused = none
+    if typed.to_int() is some(number) and Quantity.of(number) is some(quantity) {
+      state.change_opening(opening.id, it => it.quantity = quantity)
+    } else {
+      @refused = typed
+    }
+  }
+
+  <label>
+    "How many"
+    <input
+      type="number"
+      min="1"
+      max="99"
+      aria-label={@field}
+      aria-invalid={@refused is not none}
+      value={@refused else "{opening.quantity}"}
+      on.change={enter(value)}
+    />
+    if @refused is some(typed) {
+      <small class="danger" role="alert">"Enter 1 to 99. Still using {opening.quantity}."</small>
+      <Reported refusal={Refusal { field: @field, typed, in_use: "{opening.quantity}" }}/>
+    }
+  </label>
 }
 
 view PostField(opening: Opening, is_split: Bool) {
@@ -121,6 +150,7 @@ view PostField(opening: Opening, is_split: Bool) {
       measure={:opening}
       length={opening.post}
       is_optional={true}
+      is_used={opening.post == opening.usable_post()}
       on.enter={state.change_opening(opening.id, it => it.post = value)}
       on.clear={state.change_opening(opening.id, it => it.post = none)}
     />

@@ -8,15 +8,15 @@ import ../state { Outcome }
 import ./details { Details }
 import ./drilling { clearance_rule }
 import ./house { House }
+import ./refusals { Warning }
 import ./settings { overlap_advice }
 
 pub view Results(outcome: Outcome) {
-  match outcome {
-    :stuck(problem) => <p class="overview alert warning" role="alert">
-      {explain(problem, state.current)}
-    </p>
-    :planned(plan) => {
-      <section class="overview stack" aria-label="Overview">
+  <section class="overview stack" aria-label="Overview">
+    <Warning/>
+    match outcome {
+      :stuck(problem) => <p class="alert warning" role="alert">{explain(problem, state.current)}</p>
+      :planned(plan) => {
         <House panels={plan.panels} units={plan.job.units}/>
         if plan.panels.is_empty() {
           <p class="empty">"Add a window or a door, and its shutter will appear on this wall."</p>
@@ -26,11 +26,11 @@ pub view Results(outcome: Outcome) {
             "Jump to the diagrams and shopping list"
           </button>
         }
-      </section>
-      if not plan.panels.is_empty() {
-        <Details plan={plan}/>
       }
     }
+  </section>
+  if outcome is :planned(plan) and not plan.panels.is_empty() {
+    <Details plan={plan}/>
   }
 }
 

@@ -33,6 +33,41 @@ test "the plan, the printout and the copied list begin with each entry that's re
   expect_warning(tab, [])
 }
 
+test "a refusal goes with its opening, or when its field is given another value" {
+  tab = open_tab("/")
+  enter(tab, "Width of A", "40")
+  enter(tab, "Width of A", "")
+  enter(tab, "How many of D", "1.5")
+  count = "How many of D: “1.5” was refused. Still using 1."
+  expect_warning(tab, ["Width of A: A blank was refused. Still using 40 in.", count])
+  tab.click("Undo")
+  expect_warning(tab, [count])
+  tab.click("Remove D")
+  tab.click("Add a window or door")
+  expect_warning(tab, [])
+}
+
+test "an entry that's refused as the focus leaves for a button is in the warning" {
+  tab = open_tab("/")
+  tab.click("Shopping")
+  enter(tab, "Overlap", "abc")
+  tab.type("Overlap", "wide")
+  tab.click("Copy the list")
+  expect tab.copied() is some(message) and message.lines()[1].starts_with("Overlap: “wide”")
+}
+
+test "a post that isn't used is in the warning" {
+  tab = open_tab("/")
+  post = "Left side to middle of post of D"
+  for typed in ["80", "middle"] {
+    enter(tab, post, typed)
+    expect_warning(tab, ["{post}: “{typed}” was refused. Still using none."])
+  }
+
+  enter(tab, post, "")
+  expect_warning(tab, [])
+}
+
 // Finds the fields on the page itself, so that one that's added later is tried too. A name can be
 // anything, and so is never refused.
 fn fields_that_can_refuse(tab: BrowserTab) -> List<Text> {

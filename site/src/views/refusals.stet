@@ -1,0 +1,48 @@
+// The entries that the plan doesn't use. A printout and a copied list have no fields to say so.
+import runs
+
+// `in_use` is none for an optional field that has no value in use.
+pub data Refusal { key field: Text, typed: Text, in_use: Text? }
+
+const heading = "Warning: this plan doesn't use all that was entered."
+
+var refusals: List<Refusal> = []
+
+// A field draws this for as long as it refuses an entry, so a refusal goes when its field does.
+pub view Reported(refusal: Refusal) {
+  task report {
+    restart on refusal
+
+    field = refusal.field
+    on_exit(() => @refusals.retain(other => other.field != field))
+    @refusals.push(refusal)
+
+    // Nothing opens this gate, so the task lasts until it's stopped.
+    await runs.Gate().wait()
+  }
+}
+
+fn describe(refusal: Refusal) -> Text {
+  typed = if refusal.typed.is_blank() { "A blank" } else { "“{refusal.typed}”" }
+  "{refusal.field}: {typed} was refused. Still using {refusal.in_use else "none"}."
+}
+
+pub view Warning() {
+  if not @refusals.is_empty() {
+    <div class="alert warning">
+      <div>
+        <strong>{heading}</strong>
+        <ul>
+          for refusal in @refusals { <li>{describe(refusal)}</li> }
+        </ul>
+      </div>
+    </div>
+  }
+}
+
+// The same warning, to go before a message. It's empty if nothing is refused.
+pub fn warning_text() -> Text {
+  if @refusals.is_empty() { return "" }
+
+  "{heading}\n{@refusals.map(describe).join("\n")}\n\n"
+}
