@@ -29,9 +29,9 @@ pub type Kerf = Length where Measure.kerf.accepts(it)
 pub type Quantity = Int where 1 <= it <= 99, "Enter a number from 1 to 99."
 
 // A door has no wall below it, so its panel stops at the floor.
-pub table Kind | label: Str | overlaps_down: Int {
-  window       | "Window"   | 2
-  door         | "Door"     | 1
+pub table Kind | label: Str {
+  window       | "Window"
+  door         | "Door"
 }
 
 pub data Opening {

@@ -84,10 +84,10 @@ pub fn lay_out(opening: Opening, job: Job) -> Panel {
   claim result.opening == opening and is_laid_out(result, job)
   claim never panics
 
-  overlaps_down = opening.kind.overlaps_down
-  split = choose_split(as_entered(opening, job), on_tape(opening, job), job.grain, overlaps_down)
+  walls = overlaps_down(opening)
+  split = choose_split(as_entered(opening, job), on_tape(opening, job), job.grain, walls)
   (width, height) = (split.width(), split.down.length)
-  hole = hole_in(split.trims(overlaps_down), opening, job)
+  hole = hole_in(split.trims(walls), opening, job)
   prove frames_opening(width, height, hole, opening, job)
   post = opening.usable_post().map(length => hole.x + Measure.opening.marks(length, job.units))
   prove post == post_under(hole.x, opening, job)
@@ -112,10 +112,14 @@ pub fn lay_out(opening: Opening, job: Job) -> Panel {
   Panel { ..bare, parts }
 }
 
+fn overlaps_down(opening: Opening) -> Int {
+  if opening.kind == :door { 1 } else { 2 }
+}
+
 fn as_entered(opening: Opening, job: Job) -> Sizes {
   Sizes {
     width: opening.width + 2 * job.overlap,
-    height: opening.height + opening.kind.overlaps_down * job.overlap,
+    height: opening.height + overlaps_down(opening) * job.overlap,
     post: opening.usable_post().map(post => job.overlap + post),
     short: min(job.sheet_width, job.sheet_length),
     long: max(job.sheet_width, job.sheet_length),
@@ -128,7 +132,7 @@ fn on_tape(opening: Opening, job: Job) -> Sizes {
   overlap = Measure.overlap.marks(job.overlap, units)
   Sizes {
     width: Measure.opening.marks(opening.width, units) + 2 * overlap,
-    height: Measure.opening.marks(opening.height, units) + opening.kind.overlaps_down * overlap,
+    height: Measure.opening.marks(opening.height, units) + overlaps_down(opening) * overlap,
     post: opening.usable_post().map(post => overlap + Measure.opening.marks(post, units)),
     short: stock.width,
     long: stock.length,
