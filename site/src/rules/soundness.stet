@@ -75,7 +75,13 @@ pub spec fn fits_as_entered(opening: Opening, job: Job) -> Bool {
 // shortest side of the sheet that one of those parts may lie along. `rounded` is in marks too.
 spec data Stretch { parts: Int, figure: Int, rounded: Int }
 
-spec fn stretch(needed: Int, rounded: Int, is_across: Bool, may_be_across: Bool, job: Job) -> Stretch {
+spec fn stretch(
+  needed: Int,
+  rounded: Int,
+  is_across: Bool,
+  may_be_across: Bool,
+  job: Job,
+) -> Stretch {
   (short, long) = (min(job.sheet_width, job.sheet_length), max(job.sheet_width, job.sheet_length))
   parts = needed.ceil_div(if is_across { short } else { long })
   side = if may_be_across and needed <= parts * short { short } else { long }
@@ -88,7 +94,9 @@ spec fn stretches(way: Direction, opening: Opening, job: Job) -> (Stretch, Stret
   (is_upright, may_be_upright) = (way == :upright, job.grain != :level)
   width = stretch(needed.0, rounded.0, is_upright, may_be_upright, job)
   height = stretch(needed.1, rounded.1, not is_upright, job.grain != :upright, job)
-  if width.parts > 1 and opening.post is some(post) and post_under(job.overlap.ceil_div(job.units.mark), opening, job) is some(at) {
+  if width.parts > 1
+      and opening.post is some(post)
+      and post_under(job.overlap.ceil_div(job.units.mark), opening, job) is some(at) {
     left = stretch(job.overlap + post, at, is_upright, may_be_upright, job)
     right = stretch(needed.0 - job.overlap - post, rounded.0 - at, is_upright, may_be_upright, job)
     return (left, right, height)
@@ -116,13 +124,18 @@ spec fn is_in_reach(it: Stretch, overlaps: Int) -> Bool {
   it.rounded - 2 * overlaps <= it.parts * it.figure
 }
 
-// This way gives the fewest parts as entered, and two marks of each overlap are enough to keep them.
+// This way gives the fewest parts as entered, and two marks of each overlap are enough to keep
+// them.
 spec fn can_keep_parts(way: Direction, opening: Opening, job: Job) -> Bool {
   (left, right, height) = stretches(way, opening, job)
   allows(job.grain, way)
     and parts_along(way, opening, job) == fewest_as_entered(opening, job)
     and is_in_reach(height, if opening.kind == :door { 1 } else { 2 })
-    and if right is some(it) { is_in_reach(left, 1) and is_in_reach(it, 1) } else { is_in_reach(left, 2) }
+    and if right is some(it) {
+      is_in_reach(left, 1) and is_in_reach(it, 1)
+    } else {
+      is_in_reach(left, 2)
+    }
 }
 
 spec fn can_be_as_entered(opening: Opening, job: Job) -> Bool {
@@ -132,8 +145,8 @@ spec fn can_be_as_entered(opening: Opening, job: Job) -> Bool {
 // A stretch is rounded up, unless that would take its parts past the sheet's figure.
 spec fn length_of(it: Stretch) -> Int { min(it.rounded, it.parts * it.figure) }
 
-// Each part fits a sheet every allowed way round that it did as entered, and the panel is no shorter
-// than that takes.
+// Each part fits a sheet every allowed way round that it did as entered, and the panel is no
+// shorter than that takes.
 spec fn keeps_parts(way: Direction, panel: Panel, job: Job) -> Bool {
   (left, right, height) = stretches(way, panel.opening, job)
   can_keep_parts(way, panel.opening, job)

@@ -11,7 +11,8 @@ const most_trim = 2
 // a mark in the same unit. `post` is how far from the left edge a post could carry a seam.
 pub data Sizes { width: Int, height: Int, post: Int?, short: Int, long: Int, per_mark: Int }
 
-// A length that's cut into equal parts. It's in marks, and is `trim` less than it was rounded up to.
+// A length that's cut into equal parts. It's in marks, and is `trim` less than it was rounded up
+// to.
 pub data Run { parts: Int, length: Int, trim: Int }
 
 // With a seam on a post, `across` stops there, and `past_post` is the rest of the width.
@@ -60,7 +61,12 @@ fn Split.seam_length(self, sizes: Sizes) -> Int {
 }
 
 fn split_along(way: Direction, sizes: Sizes, tape: Sizes, grain: Grain) -> Split {
-  (widest, tallest) = if way == :upright { (sizes.short, sizes.long) } else { (sizes.long, sizes.short) }
+  (widest, tallest) = if way == :upright {
+    (sizes.short, sizes.long)
+  } else {
+    (sizes.long, sizes.short)
+  }
+
   (may_stand, may_lie) = (allows(grain, :upright), allows(grain, :level))
   down = run_of(sizes.height, tape.height, tallest, may_lie, sizes)
   if sizes.width > widest and sizes.post is some(post) and tape.post is some(x) {
@@ -72,8 +78,8 @@ fn split_along(way: Direction, sizes: Sizes, tape: Sizes, grain: Grain) -> Split
   Split { across: run_of(sizes.width, tape.width, widest, may_stand, sizes), past_post: none, down }
 }
 
-// `marks` is `length` on the tape, and `longest` is the side of the sheet that it lies along. If its
-// parts may go across the sheet, and fit that way, they have to on the tape too.
+// `marks` is `length` on the tape, and `longest` is the side of the sheet that it lies along. If
+// its parts may go across the sheet, and fit that way, they have to on the tape too.
 fn run_of(length: Int, marks: Int, longest: Int, may_cross: Bool, sizes: Sizes) -> Run {
   parts = length.ceil_div(longest)
   side = if may_cross and length <= parts * sizes.short { sizes.short } else { longest }

@@ -4,6 +4,14 @@ import widgets/tooltips
 import ../rules/length { Units }
 import ../state
 
+// Leaving a field for the button can refuse its entry, and that warning has to be on the paper.
+action print_plan() {
+  skip if running
+
+  await next_draw()
+  Window.print()
+}
+
 pub view Toolbar() {
   <div class="row screen-only">
     <div class="segmented" role="group" aria-label="Units">
@@ -34,7 +42,7 @@ pub view Toolbar() {
     >
       <Icon name={icons.redo_2}/>
     </button>
-    <button class="primary" disabled={not state.has_plan} on.click={Window.print()}>
+    <button class="primary" disabled={not state.has_plan} on.click={print_plan()}>
       <Icon name={icons.printer}/>"Print the plan"
     </button>
     <tooltips.Tooltips/>
