@@ -1,8 +1,9 @@
 // Where the fasteners go around the edge of a piece.
+import ./clearance { Backing, will_hold }
 import ./geometry { Point, Rect }
 import ./length { Span, most_marks }
 import ./placing { has_no_placing, is_best_placing, place_holes }
-import ./spacing { steps_across }
+import ./spacing { steps_across, steps_ascend }
 
 // One piece of a panel. Its fasteners run clockwise around `outline`, from the top left corner.
 // Its lists are empty until it's drilled.
@@ -72,7 +73,7 @@ spec fn has_point(points: [Point], x: Int, y: Int) -> Bool {
 
 // All the way around the part, no fastener is farther from the next than the spacing, whether you
 // go by the drawing or by the written marks.
-pub spec fn is_fastened(part: Part, spacing: Int) -> Bool {
+spec fn is_fastened(part: Part, spacing: Int) -> Bool {
   opaque
 
   follows(part.fasteners, part.outline)
@@ -82,18 +83,18 @@ pub spec fn is_fastened(part: Part, spacing: Int) -> Bool {
 }
 
 // Opposite rows share their marks, so a mark has to hold on both.
-spec fn holds_across(x: Int, part: Part, holds: fn(Int, Int) -> Bool) -> Bool {
-  holds(part.rect.x + x, part.outline.y)
-    and holds(part.rect.x + x, part.outline.y + part.outline.height)
+spec fn holds_across(x: Int, part: Part, behind: Backing) -> Bool {
+  (top, bottom) = (part.outline.y, part.outline.y + part.outline.height)
+  will_hold(part.rect.x + x, top, behind) and will_hold(part.rect.x + x, bottom, behind)
 }
 
-spec fn holds_down(y: Int, part: Part, holds: fn(Int, Int) -> Bool) -> Bool {
-  holds(part.outline.x, part.rect.y + y)
-    and holds(part.outline.x + part.outline.width, part.rect.y + y)
+spec fn holds_down(y: Int, part: Part, behind: Backing) -> Bool {
+  (left, right) = (part.outline.x, part.outline.x + part.outline.width)
+  will_hold(left, part.rect.y + y, behind) and will_hold(right, part.rect.y + y, behind)
 }
 
 // Each row has as few holes as will do, and is even unless a hole would then not hold.
-pub spec fn is_well_placed(part: Part, spacing: Int, holds: fn(Int, Int) -> Bool) -> Bool {
+spec fn is_well_placed(part: Part, spacing: Int, behind: Backing) -> Bool {
   outline = part.outline
   (left, top) = (outline.x - part.rect.x, outline.y - part.rect.y)
   is_best_placing(
@@ -101,48 +102,106 @@ pub spec fn is_well_placed(part: Part, spacing: Int, holds: fn(Int, Int) -> Bool
     left,
     left + outline.width,
     spacing,
-    x => holds_across(x, part, holds),
+    x => holds_across(x, part, behind),
   )
     and is_best_placing(
       part.holes_down,
       top,
       top + outline.height,
       spacing,
-      y => holds_down(y, part, holds),
+      y => holds_down(y, part, behind),
     )
+}
+
+pub spec fn is_drilled(part: Part, spacing: Int, behind: Backing) -> Bool {
+  opaque
+
+  is_fastened(part, spacing)
+    and (every point in part.fasteners { will_hold(point.x, point.y, behind) })
+    and is_well_placed(part, spacing, behind)
 }
 
 // However the marks between its corners were chosen, a hole wouldn't hold or a gap would be too
 // long.
-pub spec fn cannot_be_drilled(part: Part, spacing: Int, holds: fn(Int, Int) -> Bool) -> Bool {
+pub spec fn cannot_be_drilled(part: Part, spacing: Int, behind: Backing) -> Bool {
+  opaque
+
   outline = part.outline
   (left, top) = (outline.x - part.rect.x, outline.y - part.rect.y)
-  has_no_placing(left, left + outline.width, spacing, x => holds_across(x, part, holds))
-    or has_no_placing(top, top + outline.height, spacing, y => holds_down(y, part, holds))
+  has_no_placing(left, left + outline.width, spacing, x => holds_across(x, part, behind))
+    or has_no_placing(top, top + outline.height, spacing, y => holds_down(y, part, behind))
 }
 
-// `holds` says whether a fastener will hold at a point of the panel.
-pub fn drill(blank: Part, spacing: Span, holds: fn(Int, Int) -> Bool) -> Part? {
+pub fn drill(blank: Part, spacing: Span, behind: Backing) -> Part? {
   require blank.rect.x <= blank.outline.x and blank.outline.right() <= most_marks
   require blank.rect.y <= blank.outline.y and blank.outline.bottom() <= most_marks
   claim if result is some(part) {
-    (part.rect, part.outline) == (blank.rect, blank.outline)
-      and is_fastened(part, spacing)
-      and is_well_placed(part, spacing, holds)
-      and every point in part.fasteners { holds(point.x, point.y) }
+    (part.rect, part.outline) == (blank.rect, blank.outline) and is_drilled(part, spacing, behind)
   }
 
-  claim if result is none { cannot_be_drilled(blank, spacing, holds) }
+  claim if result is none { cannot_be_drilled(blank, spacing, behind) }
 
   (rect, outline) = (blank.rect, blank.outline)
+  prove every x in 0..=most_marks {
+    holds_across(x, blank, behind)
+      == (behind.holds(rect.x + x, outline.y) and behind.holds(rect.x + x, outline.bottom()))
+  }
+
+  prove every y in 0..=most_marks {
+    holds_down(y, blank, behind)
+      == (behind.holds(outline.x, rect.y + y) and behind.holds(outline.right(), rect.y + y))
+  }
+
   across = try place_holes(outline.x - rect.x, outline.right() - rect.x, spacing, x => {
-    holds(rect.x + x, outline.y) and holds(rect.x + x, outline.bottom())
+    behind.holds(rect.x + x, outline.y) and behind.holds(rect.x + x, outline.bottom())
   })
 
   down = try place_holes(outline.y - rect.y, outline.bottom() - rect.y, spacing, y => {
-    holds(outline.x, rect.y + y) and holds(outline.right(), rect.y + y)
+    behind.holds(outline.x, rect.y + y) and behind.holds(outline.right(), rect.y + y)
   })
 
+  part = with_holes(rect, outline, across, down, spacing)
+  prove every x in across { holds_across(x, part, behind) }
+  prove every y in down { holds_down(y, part, behind) }
+  prove is_best_placing(
+    across,
+    outline.x - rect.x,
+    outline.x - rect.x + outline.width,
+    spacing,
+    x => holds_across(x, part, behind),
+  )
+  prove is_best_placing(
+    down,
+    outline.y - rect.y,
+    outline.y - rect.y + outline.height,
+    spacing,
+    y => holds_down(y, part, behind),
+  )
+  part
+}
+
+// Puts a fastener at each mark, on both of the rows that share it.
+fn with_holes(rect: Rect, outline: Rect, across: [Int], down: [Int], spacing: Span) -> Part {
+  proved require steps_across(
+    across,
+    outline.x - rect.x,
+    outline.x - rect.x + outline.width,
+    spacing,
+  )
+  proved require steps_across(
+    down,
+    outline.y - rect.y,
+    outline.y - rect.y + outline.height,
+    spacing,
+  )
+  proved require across.size <= most_marks + 1 and down.size <= most_marks + 1
+  claim never panics
+  claim result.rect == rect and result.outline == outline
+  claim result.holes_across == across and result.holes_down == down
+  claim is_fastened(result, spacing) and matches_marks(result)
+
+  proof steps_ascend(across, across[0], across[across.size - 1], spacing)
+  proof steps_ascend(down, down[0], down[down.size - 1], spacing)
   (columns, rows) = (across.size - 1, down.size - 1)
 
   // Each side stops short of its last corner, which is the next side's first.

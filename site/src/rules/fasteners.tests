@@ -1,5 +1,10 @@
+// A wall whose opening is one mark across, and by default is well away from these parts.
+fn wall(x: Int = 1000, y: Int = 1000) -> Backing {
+  Backing { hole: Rect { x, y, width: 1, height: 1 }, supports: [], units: :inches }
+}
+
 fn drilled(rect: Rect, outline: Rect, spacing: Span) -> Part {
-  drill(Part { rect, outline }, spacing, (_, _) => true) else panic("every hole holds")
+  drill(Part { rect, outline }, spacing, wall()) else panic("every hole holds")
 }
 
 fn ring_of(width: Span, height: Span, spacing: Span) -> List<(Int, Int)> {
@@ -25,13 +30,15 @@ test "the written marks are measured from the part's own edges" {
 
 test "a hole that won't hold in one row moves in the opposite row too" {
   blank = Part {
-    rect: Rect { x: 100, y: 50, width: 30, height: 20 },
-    outline: Rect { x: 101, y: 52, width: 26, height: 14 },
+    rect: Rect { x: 100, y: 50, width: 220, height: 220 },
+    outline: Rect { x: 110, y: 60, width: 200, height: 200 },
   }
 
-  (bad_across, bad_down) = each(((109, 52), (101, 59)), ((109, 66), (127, 59)))
-  part = drill(blank, 12, (x, y) => (x, y) != bad_across and (x, y) != bad_down)
-  expect part?.holes_across == [1, 10, 18, 27] and part?.holes_down == [2, 10, 16]
+  // The opening is on the top or the bottom row, just short of its middle, and then on a side.
+  along_row = drill(blank, 150, wall(x: 205, y: each(60, 260)))
+  expect along_row?.holes_across == [10, 122, 210] and along_row?.holes_down == [10, 110, 210]
+  along_side = drill(blank, 150, wall(x: each(110, 310), y: 155))
+  expect along_side?.holes_across == [10, 110, 210] and along_side?.holes_down == [10, 122, 210]
 }
 
 type Small = Int where 1 <= it <= 200

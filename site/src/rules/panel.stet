@@ -1,17 +1,20 @@
 // The panel that covers an opening, with its parts, their fasteners and the timber behind them.
 // Positions are in marks from the top left corner of the whole panel, as it's seen from outside.
-import ./clearance { anchor_clearance, has_clearance }
-import ./fasteners { Part, drill }
+import ./clearance { Backing, anchor_clearance }
+import ./fasteners { Part, drill, is_drilled }
 import ./geometry { Point, Rect }
 import ./job { Job, Measure, Opening }
 import ./length { Span, Units, inch }
-import ./panel_lemmas { cells_have_room, parts_are_supported, seams_leave_room }
+import ./panel_lemmas {
+  cells_have_room, drilling_keeps_layout, division_is_sound, parts_keep_their_ways,
+  parts_are_supported, seams_leave_room,
+}
 import ./seams { cells_tile, divide, steps_are_edges }
 import ./soundness {
   cannot_be_fastened, frames_opening, is_laid_out, is_sound, keeps_its_distance, parts_needed,
   post_under,
 }
-import ./splitting { Sizes, choose_split }
+import ./splitting { choose_split }
 import ./stock { fits }
 import ./supports { Support, supports_for }
 
@@ -65,16 +68,20 @@ pub fn design(opening: Opening, job: Job) -> Panel {
 
   panel = lay_out(opening, job)
   spacing = Measure.spacing.marks(job.spacing, job.units)
+  behind = Backing { hole: panel.hole, supports: panel.supports, units: job.units }
   var parts = List<Part>()
-  for blank in panel.parts {
-    part = drill(
-      blank,
-      spacing,
-      (x, y) => has_clearance(x, y, panel.hole, panel.supports, job.units),
-    ) else fail NoPlacing { panel }
-    parts.push(part)
+  for done, blank in panel.parts {
+    invariant parts.size == done
+    invariant every i, it in parts {
+      (it.rect, it.outline) == (panel.parts[i].rect, panel.parts[i].outline)
+    }
+
+    invariant every it in parts { is_drilled(it, spacing, behind) }
+
+    parts.push(drill(blank, spacing, behind) else fail NoPlacing { panel })
   }
 
+  proof drilling_keeps_layout(Panel { ..panel, parts }, panel, job)
   Panel { ..panel, parts }
 }
 
@@ -84,15 +91,15 @@ pub fn lay_out(opening: Opening, job: Job) -> Panel {
   claim result.opening == opening and is_laid_out(result, job)
   claim never panics
 
-  walls = overlaps_down(opening)
-  split = choose_split(as_entered(opening, job), on_tape(opening, job), job.grain, walls)
+  split = choose_split(opening, job)
   (width, height) = (split.width(), split.down.length)
-  hole = hole_in(split.trims(walls), opening, job)
+  hole = hole_in(split.trims(opening.kind), opening, job)
   prove frames_opening(width, height, hole, opening, job)
   post = opening.usable_post().map(length => hole.x + Measure.opening.marks(length, job.units))
   prove post == post_under(hole.x, opening, job)
   division = divide(split)
   prove (division.xs.size - 1) * (division.ys.size - 1) == parts_needed(opening, job)
+  proof division_is_sound(division, split, opening, job)
 
   face = timber_width(job.units)
   proof seams_leave_room(division, width, height, hole, opening, job)
@@ -109,35 +116,9 @@ pub fn lay_out(opening: Opening, job: Job) -> Panel {
   prove parts.map(part => part.rect) == cells
   prove every part in parts { fits(part.rect.width, part.rect.height, job.stock()) }
   proof parts_are_supported(parts, cells, bare, division, job)
-  Panel { ..bare, parts }
-}
-
-fn overlaps_down(opening: Opening) -> Int {
-  if opening.kind == :door { 1 } else { 2 }
-}
-
-fn as_entered(opening: Opening, job: Job) -> Sizes {
-  Sizes {
-    width: opening.width + 2 * job.overlap,
-    height: opening.height + overlaps_down(opening) * job.overlap,
-    post: opening.usable_post().map(post => job.overlap + post),
-    short: min(job.sheet_width, job.sheet_length),
-    long: max(job.sheet_width, job.sheet_length),
-    per_mark: job.units.mark,
-  }
-}
-
-fn on_tape(opening: Opening, job: Job) -> Sizes {
-  (units, stock) = (job.units, job.stock())
-  overlap = Measure.overlap.marks(job.overlap, units)
-  Sizes {
-    width: Measure.opening.marks(opening.width, units) + 2 * overlap,
-    height: Measure.opening.marks(opening.height, units) + overlaps_down(opening) * overlap,
-    post: opening.usable_post().map(post => overlap + Measure.opening.marks(post, units)),
-    short: stock.width,
-    long: stock.length,
-    per_mark: 1,
-  }
+  panel = Panel { ..bare, parts }
+  proof parts_keep_their_ways(panel, cells, division, split, job)
+  panel
 }
 
 // It's the overlap that gives back any rounding, and never the opening.
@@ -186,7 +167,10 @@ fn on_wall(overlap: Int, job: Job) -> Int {
 
 pub spec fn has_room_inside(rect: Rect, panel: Panel, job: Job) -> Bool {
   (left, top, right, bottom) = margins(rect, panel, job)
-  min(min(left, right), min(top, bottom)) > 0
+  hole = panel.hole
+  least = job.least_overlap() - 2
+  min(min(hole.x, hole.y), panel.width - hole.x - hole.width) >= least
+    and (panel.opening.kind == :door or panel.height - hole.y - hole.height >= least)
     and rect.x + rect.width <= panel.width
     and rect.y + rect.height <= panel.height
     and left + right < rect.width

@@ -116,8 +116,8 @@ test "a row that crosses a post keeps off its edges" {
 
 test "a hole off the opening's corner is judged by its distance from that corner" {
   panel = lay_out(opening_of(36, 48), Job {})
-  expect has_clearance(64 - 12, 64 - 11, panel.hole, [], :inches)
-  expect not has_clearance(64 - 11, 64 - 11, panel.hole, [], :inches)
+  wall = Backing { hole: panel.hole, supports: [], units: :inches }
+  expect wall.holds(64 - 12, 64 - 11) and not wall.holds(64 - 11, 64 - 11)
 }
 
 test "a seam beside the opening's side is refused only while its row can't be placed" {

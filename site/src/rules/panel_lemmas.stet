@@ -3,17 +3,71 @@ import ./fasteners { Part }
 import ./geometry { Rect }
 import ./job { Job, Opening }
 import ./panel { Panel, has_room_inside, timber_face }
-import ./seams { Division, are_cells, has_no_sliver, is_cell }
-import ./soundness { frames_opening, is_supported, keeps_its_distance, post_under }
+import ./seams { Division, are_cells, divides, follows_split, has_no_sliver, is_cell }
+import ./soundness {
+  frames_opening, is_laid_out, is_supported, keeps_its_distance, keeps_parts, can_keep_parts,
+  post_under, rounding_costs_nothing,
+}
 import ./spacing { steps_across, steps_ascend }
+import ./splitting { Split, goes_as_entered, is_split_for }
+import ./stock { Direction }
 import ./supports { back_seams, is_backed, is_near_seam, leave_room }
 
 spec fn is_divided(panel: Panel, division: Division, job: Job) -> Bool {
   frames_opening(panel.width, panel.height, panel.hole, panel.opening, job)
+    and not job.lacks_overlap()
     and steps_across(division.xs, 0, panel.width, panel.width)
     and steps_across(division.ys, 0, panel.height, panel.height)
     and has_no_sliver(division.xs, post_under(panel.hole.x, panel.opening, job), job.stock())
     and has_no_sliver(division.ys, none, job.stock())
+}
+
+pub proof fn division_is_sound(division: Division, split: Split, opening: Opening, job: Job) {
+  require is_split_for(split, opening, job) and follows_split(division, split)
+
+  spec post =
+    post_under(job.overlap.ceil_div(job.units.mark) - split.trims(opening.kind).0, opening, job)
+  claim divides(division, split.width(), split.down.length, job.stock())
+  claim has_no_sliver(division.xs, post, job.stock())
+    and has_no_sliver(division.ys, none, job.stock())
+  claim if post is some(x) {
+    division.xs.size == 2 or division.xs[1..division.xs.size - 1].has(x)
+  }
+
+  prove if split.past_post is not none {
+    post == division.xs[1..division.xs.size - 1][split.across.parts - 1]
+  }
+}
+
+pub proof fn parts_keep_their_ways(
+  panel: Panel,
+  cells: [Rect],
+  division: Division,
+  split: Split,
+  job: Job,
+) {
+  require is_split_for(split, panel.opening, job) and follows_split(division, split)
+  require panel.parts.map(part => part.rect) == cells and are_cells(cells, division.xs, division.ys)
+  require (panel.width, panel.height) == (split.width(), split.down.length)
+  claim rounding_costs_nothing(panel, job)
+
+  steps_ascend(division.xs, 0, panel.width, panel.width)
+  columns = division.xs.size - 1
+  prove every i in 0..cells.size { is_within_runs(panel.parts[i].rect, split) } by {
+    prove is_cell(panel.parts[i].rect, i % columns, i / columns, division.xs, division.ys)
+  }
+
+  prove every way: Direction {
+    if can_keep_parts(way, panel.opening, job) and goes_as_entered(split, way, panel.opening, job) {
+      keeps_parts(way, panel, job)
+    }
+  }
+}
+
+spec fn is_within_runs(rect: Rect, split: Split) -> Bool {
+  run = if rect.x >= split.across.length { split.past_post else split.across } else { split.across }
+  rect.width <= run.length.ceil_div(run.parts)
+    and rect.height <= split.down.length.ceil_div(split.down.parts)
 }
 
 // Two seams are at least half a sheet apart, which is far more than a timber is wide.
@@ -102,8 +156,6 @@ proof fn part_is_supported(
   face = timber_face / job.units.mark
   (rect, outline, hole, supports) = (part.rect, part.outline, panel.hole, panel.supports)
   (right, bottom) = (outline.x + outline.width, outline.y + outline.height)
-  prove hole.x <= panel.width - hole.x - hole.width
-  prove panel.opening.kind == :door or hole.y <= panel.height - hole.y - hole.height
   prove panel.opening.kind == :window or hole.y + hole.height == panel.height
   prove every x in rect.x..=outline.x { x < hole.x or is_near_seam(x, division.xs, face / 2) }
   prove every x in right..=rect.x + rect.width {
@@ -121,5 +173,26 @@ proof fn part_is_supported(
     every y in rect.y..=rect.y + rect.height {
       (outline.x < x < right and outline.y < y < bottom) or is_backed(x, y, hole, supports)
     }
+  }
+}
+
+pub proof fn drilling_keeps_layout(drilled: Panel, blank: Panel, job: Job) {
+  require drilled == Panel { ..blank, parts: drilled.parts } and is_laid_out(blank, job)
+  require drilled.parts.size == blank.parts.size
+  require every i, it in drilled.parts {
+    (it.rect, it.outline) == (blank.parts[i].rect, blank.parts[i].outline)
+  }
+
+  claim is_laid_out(drilled, job)
+
+  prove drilled.parts.map(part => part.rect) == blank.parts.map(part => part.rect)
+  prove every way: Direction {
+    keeps_parts(way, drilled, job) == keeps_parts(way, blank, job)
+  }
+
+  prove rounding_costs_nothing(drilled, job)
+  prove every i in 0..blank.parts.size { keeps_its_distance(drilled.parts[i], drilled, job) }
+  prove every i in 0..blank.parts.size {
+    is_supported(drilled.parts[i], drilled.hole, drilled.supports)
   }
 }

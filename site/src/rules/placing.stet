@@ -1,10 +1,10 @@
 // Places the holes along a row, where only some positions will hold a fastener.
 import ./length { Span, most_marks }
-import ./spacing { even_steps, is_spread, spread, steps_across }
+import ./spacing { is_even, spread, step_at, steps_across, steps_are_enough, steps_ascend }
 
 // The holes run from corner to corner, each will hold, and none is over `limit` from the next.
 spec fn is_placing(holes: [Int], from: Int, to: Int, limit: Int, holds: fn(Int) -> Bool) -> Bool {
-  steps_across(holes, from, to, limit) and every at in holes { holds(at) }
+  steps_across(holes, from, to, limit) and every at in holes { from <= at <= to and holds(at) }
 }
 
 // No placing has fewer holes. And if the evenly spread holes would all hold, it's those.
@@ -19,8 +19,10 @@ pub spec fn is_best_placing(
     and (every other: List<Int> {
       if is_placing(other, from, to, limit, holds) { holes.size <= other.size }
     })
-    and if limit > 0 and every at in even_steps(from, to, limit) { holds(at) } {
-      holes == even_steps(from, to, limit) and is_spread(holes, from, to, limit)
+    and every even: List<Int> {
+      if is_even(even, from, to, limit) and is_placing(even, from, to, limit, holds) {
+        holes == even
+      }
     }
 }
 
@@ -36,21 +38,84 @@ pub fn place_holes(from: Int, to: Int, limit: Span, holds: fn(Int) -> Bool) -> L
   claim if result is none { has_no_placing(from, to, limit, holds) }
 
   even = spread(from, to, limit)
-  if even.all(holds) { return even }
+  proof steps_ascend(even, from, to, limit)
+  prove every other: List<Int> {
+    if is_even(other, from, to, limit) { other == even }
+  } by {
+    steps_are_enough(other, from, to, limit)
+    steps_are_enough(even, from, to, limit)
+    prove other.size == even.size
+  }
+
+  if even.all(holds) {
+    prove every other: List<Int> {
+      if is_placing(other, from, to, limit, holds) { even.size <= other.size }
+    } by {
+      steps_are_enough(other, from, to, limit)
+    }
+
+    return even
+  }
 
   var holes = try longest_steps(from, to, limit, holds)
-  even_out(edit holes, limit, holds)
+  even_out(edit holes, from, to, limit, holds)
   holes
 }
 
 // Each hole is as far along as it can be, so that no placing has fewer.
 fn longest_steps(from: Int, to: Int, limit: Span, holds: fn(Int) -> Bool) -> List<Int>? {
+  proved require 0 <= from < to <= most_marks
+  claim if result is some(holes) { is_placing(holes, from, to, limit, holds) }
+  claim every other: List<Int> {
+    if is_placing(other, from, to, limit, holds) {
+      result is some(holes) and holes.size <= other.size
+    }
+  }
+
+  prove every other: List<Int> {
+    if is_placing(other, from, to, limit, holds) { holds(other[0]) }
+  }
+
   if not holds(from) { return none }
 
   var holes: List<Int> = [from], last = from
   while last < to {
+    invariant holes.size >= 1
+      and holes[0] == from
+      and holes[holes.size - 1] == last
+      and from <= last <= to
+    invariant holes.size - 1 <= last - from
+    invariant every i in 1..holes.size { 0 < holes[i] - holes[i - 1] <= limit }
+    invariant every at in holes { from <= at <= last and holds(at) }
+
+    // No other placing has got farther in as many steps.
+    invariant every other: List<Int> {
+      if is_placing(other, from, to, limit, holds) {
+        holes.size <= other.size and other[holes.size - 1] <= last
+      }
+    }
+
+    prove every other: List<Int> {
+      if is_placing(other, from, to, limit, holds) {
+        holes.size < other.size
+          and other[holes.size] <= min(last + limit, to)
+          and holds(other[holes.size])
+      }
+    } by {
+      steps_ascend(other, from, to, limit)
+    }
+
     reach = min(last + limit, to)
-    last = try nearest_hold(reach, last + 1, reach, holds)
+    last = nearest_hold(reach, last + 1, reach, holds) else {
+      prove every other: List<Int> { not is_placing(other, from, to, limit, holds) } by {
+        if is_placing(other, from, to, limit, holds) {
+          prove 0 <= step_at(other, last) and holds(other[step_at(other, last) + 1])
+        }
+      }
+
+      return none
+    }
+
     holes.push(last)
   }
 
@@ -59,11 +124,21 @@ fn longest_steps(from: Int, to: Int, limit: Span, holds: fn(Int) -> Bool) -> Lis
 
 // Draws each hole back, from the last to the first. To see where it belongs, this paces evenly from
 // the corner to the hole after it, stepping aside wherever a hole couldn't go.
-fn even_out(edit holes: List<Int>, limit: Span, holds: fn(Int) -> Bool) {
+fn even_out(edit holes: List<Int>, from: Int, to: Int, limit: Span, holds: fn(Int) -> Bool) {
+  proved require 0 <= from < to <= most_marks and is_placing(holes, from, to, limit, holds)
+  claim holes.size == (old holes).size and is_placing(holes, from, to, limit, holds)
+
+  proof steps_ascend(holes, from, to, limit)
   for moving in reverse 1..holes.size - 1 {
+    invariant holes.size == (old holes).size and is_placing(holes, from, to, limit, holds)
+
     goal = holes[moving + 1]
-    var at = holes[0]
-    for i in 1..=moving {
+    var at = from
+    for i in 1..moving + 1 {
+      invariant 0 <= at <= most_marks
+      invariant i <= moving
+        or (holds(at) and max(holes[moving - 1] + 1, goal - limit) <= at <= holes[moving])
+
       steps_left = moving + 1 - i
       earliest = max(holes[i - 1] + 1, goal - steps_left * limit)
       at = nearest_hold(at + (goal - at) / (steps_left + 1), earliest, holes[i], holds)
@@ -77,7 +152,16 @@ fn even_out(edit holes: List<Int>, limit: Span, holds: fn(Int) -> Bool) {
 // The position from `low` to `high` that will hold, and is nearest to `aim`. Of two, it's the
 // later, since an aim has been rounded down.
 fn nearest_hold(aim: Int, low: Int, high: Int, holds: fn(Int) -> Bool) -> Int? {
-  for distance in 0..=max(aim - low, high - aim) {
+  claim if result is some(at) { low <= at <= high and holds(at) }
+  claim every other in low..=high {
+    if holds(other) {
+      result is some(at) and (at - aim).abs() <= (other - aim).abs()
+    }
+  }
+
+  for distance in 0..max(aim - low, high - aim) + 1 {
+    invariant every other in low..=high { (other - aim).abs() >= distance or not holds(other) }
+
     for at in [aim + distance, aim - distance] {
       if low <= at <= high and holds(at) { return at }
     }

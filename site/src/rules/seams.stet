@@ -2,7 +2,7 @@
 import ./geometry { Rect, is_covered, tile }
 import ./length { Span, most_marks }
 import ./spacing { equal_steps, step_at, steps_across, steps_ascend }
-import ./splitting { Split }
+import ./splitting { Run, Split }
 import ./stock { Stock, fits }
 
 // The edges of a panel's pieces, from its left and from its top. All but the first and the last of
@@ -102,15 +102,39 @@ pub spec fn fewest_pieces(width: Int, height: Int, post: Int?, stock: Stock) -> 
   }
 }
 
-spec fn fewest_columns(width: Int, post: Int?, widest: Span) -> Int {
+pub spec fn fewest_columns(width: Int, post: Int?, widest: Span) -> Int {
   if post is some(x) and width > widest { return x.ceil_div(widest) + (width - x).ceil_div(widest) }
 
   width.ceil_div(widest)
 }
 
+spec fn is_part_of(size: Int, run: Run) -> Bool {
+  0 < run.length / run.parts <= size <= run.length.ceil_div(run.parts)
+}
+
+pub spec fn follows_split(division: Division, split: Split) -> Bool {
+  (xs, ys, across, down) = (division.xs, division.ys, split.across, split.down)
+  steps_across(xs, 0, split.width(), split.width())
+    and steps_across(ys, 0, down.length, down.length)
+    and xs.size == across.parts + (split.past_post?.parts else 0) + 1
+    and ys.size == down.parts + 1
+    and xs[across.parts] == across.length
+    and (every i in 1..xs.size {
+      is_part_of(
+        xs[i] - xs[i - 1],
+        if i <= across.parts { across } else { split.past_post else across },
+      )
+    })
+    and every i in 1..ys.size { is_part_of(ys[i] - ys[i - 1], down) }
+}
+
 // The pieces are equal, and not a full sheet and the rest, which could leave a sliver too narrow
 // to fasten.
 pub fn divide(split: Split) -> Division {
+  proved require split.width() <= most_marks
+  claim never panics
+  claim follows_split(result, split)
+
   var xs = equal_steps(0, split.across.length, split.across.parts)
   if split.past_post is some(rest) {
     xs.extend(equal_steps(split.across.length, split.width(), rest.parts)[1..])

@@ -2,7 +2,8 @@
 //
 // None of this runs. The only code that it calls is `Job.stock`, whose own claims pin it down. Keep
 // it that way, so that one slip can't change both the code and what it's judged by.
-import ./fasteners { Part, cannot_be_drilled, is_fastened, is_well_placed }
+import ./clearance { Backing }
+import ./fasteners { Part, cannot_be_drilled, is_drilled }
 import ./geometry { Rect, tile }
 import ./job { Job, Opening }
 import ./length { centimeter, inch }
@@ -12,18 +13,16 @@ import ./stock { Direction, allows, fits }
 import ./supports { Support, fit_together, is_backed, is_fitted }
 
 pub spec fn is_sound(panel: Panel, job: Job) -> Bool {
-  spacing = job.spacing / job.units.mark
-  is_laid_out(panel, job) and every part in panel.parts {
-    is_fastened(part, spacing)
-      and (every point in part.fasteners { will_hold(point.x, point.y, panel, job) })
-      and is_well_placed(part, spacing, (x, y) => will_hold(x, y, panel, job))
-  }
+  behind = Backing { hole: panel.hole, supports: panel.supports, units: job.units }
+  is_laid_out(panel, job)
+    and every part in panel.parts { is_drilled(part, job.spacing / job.units.mark, behind) }
 }
 
 // The panel is as it should be, but there's no way to place the holes on one of its parts.
 pub spec fn cannot_be_fastened(panel: Panel, job: Job) -> Bool {
+  behind = Backing { hole: panel.hole, supports: panel.supports, units: job.units }
   is_laid_out(panel, job) and any part in panel.parts {
-    cannot_be_drilled(part, job.spacing / job.units.mark, (x, y) => will_hold(x, y, panel, job))
+    cannot_be_drilled(part, job.spacing / job.units.mark, behind)
   }
 }
 
@@ -58,7 +57,7 @@ spec fn overlap_below(opening: Opening, job: Job) -> Int {
 }
 
 // The opening and its overlap, with nothing rounded.
-spec fn size_needed(opening: Opening, job: Job) -> (Int, Int) {
+pub spec fn size_needed(opening: Opening, job: Job) -> (Int, Int) {
   (opening.width + 2 * job.overlap, opening.height + job.overlap + overlap_below(opening, job))
 }
 
@@ -73,7 +72,7 @@ pub spec fn fits_as_entered(opening: Opening, job: Job) -> Bool {
 // A length of the panel that's cut into equal parts: its height, its width, or one side of a post.
 // `parts` goes by the lengths as entered. So does `figure`, which is the tape's figure for the
 // shortest side of the sheet that one of those parts may lie along. `rounded` is in marks too.
-spec data Stretch { parts: Int, figure: Int, rounded: Int }
+pub spec data Stretch { parts: Int, figure: Int, rounded: Int }
 
 spec fn stretch(
   needed: Int,
@@ -89,7 +88,7 @@ spec fn stretch(
 }
 
 // With the grain running this way: the width, or else each side of the post, and then the height.
-spec fn stretches(way: Direction, opening: Opening, job: Job) -> (Stretch, Stretch?, Stretch) {
+pub spec fn stretches(way: Direction, opening: Opening, job: Job) -> (Stretch, Stretch?, Stretch) {
   (needed, rounded) = (size_needed(opening, job), size_in_marks(opening, job))
   (is_upright, may_be_upright) = (way == :upright, job.grain != :level)
   width = stretch(needed.0, rounded.0, is_upright, may_be_upright, job)
@@ -105,12 +104,14 @@ spec fn stretches(way: Direction, opening: Opening, job: Job) -> (Stretch, Stret
   (width, none, height)
 }
 
-spec fn parts_along(way: Direction, opening: Opening, job: Job) -> Int {
+pub spec fn parts_along(way: Direction, opening: Opening, job: Job) -> Int {
+  opaque
+
   (left, right, height) = stretches(way, opening, job)
   (left.parts + (right?.parts else 0)) * height.parts
 }
 
-spec fn fewest_as_entered(opening: Opening, job: Job) -> Int {
+pub spec fn fewest_as_entered(opening: Opening, job: Job) -> Int {
   (upright, level) = (parts_along(:upright, opening, job), parts_along(:level, opening, job))
   match job.grain {
     :upright => upright
@@ -126,11 +127,17 @@ spec fn is_in_reach(it: Stretch, overlaps: Int) -> Bool {
 
 // This way gives the fewest parts as entered, and two marks of each overlap are enough to keep
 // them.
-spec fn can_keep_parts(way: Direction, opening: Opening, job: Job) -> Bool {
-  (left, right, height) = stretches(way, opening, job)
+pub spec fn can_keep_parts(way: Direction, opening: Opening, job: Job) -> Bool {
   allows(job.grain, way)
     and parts_along(way, opening, job) == fewest_as_entered(opening, job)
-    and is_in_reach(height, if opening.kind == :door { 1 } else { 2 })
+    and are_in_reach(way, opening, job)
+}
+
+pub spec fn are_in_reach(way: Direction, opening: Opening, job: Job) -> Bool {
+  opaque
+
+  (left, right, height) = stretches(way, opening, job)
+  is_in_reach(height, if opening.kind == :door { 1 } else { 2 })
     and if right is some(it) {
       is_in_reach(left, 1) and is_in_reach(it, 1)
     } else {
@@ -138,16 +145,16 @@ spec fn can_keep_parts(way: Direction, opening: Opening, job: Job) -> Bool {
     }
 }
 
-spec fn can_be_as_entered(opening: Opening, job: Job) -> Bool {
+pub spec fn can_be_as_entered(opening: Opening, job: Job) -> Bool {
   can_keep_parts(:upright, opening, job) or can_keep_parts(:level, opening, job)
 }
 
 // A stretch is rounded up, unless that would take its parts past the sheet's figure.
-spec fn length_of(it: Stretch) -> Int { min(it.rounded, it.parts * it.figure) }
+pub spec fn length_of(it: Stretch) -> Int { min(it.rounded, it.parts * it.figure) }
 
 // Each part fits a sheet every allowed way round that it did as entered, and the panel is no
 // shorter than that takes.
-spec fn keeps_parts(way: Direction, panel: Panel, job: Job) -> Bool {
+pub spec fn keeps_parts(way: Direction, panel: Panel, job: Job) -> Bool {
   (left, right, height) = stretches(way, panel.opening, job)
   can_keep_parts(way, panel.opening, job)
     and panel.width == length_of(left) + (if right is some(it) { length_of(it) } else { 0 })
@@ -228,11 +235,8 @@ spec fn is_set_in(distance: Int, is_on_wall: Bool, overlap: Int, job: Job) -> Bo
   if not is_on_wall { return rounds_up(distance, inch * 3 / 4, job) }
 
   entered = job.inset.ceil_div(job.units.mark)
-  distance == min(entered, overlap - least_wall(job)) and distance >= entered - 2
-}
-
-spec fn least_wall(job: Job) -> Int {
-  if job.units == :inches { 16 } else { 25 }
+  least_wall = if job.units == :inches { 16 } else { 25 }
+  distance == min(entered, overlap - least_wall) and distance >= entered - 2
 }
 
 // There's wall or timber behind the line of fasteners, and behind every point from there out to the
@@ -247,20 +251,6 @@ pub spec fn is_supported(part: Part, hole: Rect, supports: [Support]) -> Bool {
         or is_backed(x, y, hole, supports)
     }
   }
-}
-
-// An anchor here is at least 1 in (25 mm) from the opening, in a straight line. Or else a screw
-// here is at least 3/4 in (19 mm) from every edge and end of one timber or post.
-pub spec fn will_hold(x: Int, y: Int, panel: Panel, job: Job) -> Bool {
-  (of_wall, of_wood) = (least_wall(job), if job.units == :inches { 12 } else { 19 })
-  hole = panel.hole
-  beside = max(0, max(hole.x - x, x - hole.x - hole.width))
-  above_or_below = max(0, max(hole.y - y, y - hole.y - hole.height))
-  beside * beside + above_or_below * above_or_below >= of_wall * of_wall
-    or any it in panel.supports {
-      of_wood <= x - it.rect.x <= it.rect.width - of_wood
-        and of_wood <= y - it.rect.y <= it.rect.height - of_wood
-    }
 }
 
 // Where the post is, unless that's outside the opening or within 10 cm of its right side.

@@ -16,6 +16,13 @@ pub proof fn steps_ascend(positions: [Int], from: Int, to: Int, limit: Int) {
   }
 }
 
+pub proof fn steps_are_enough(positions: [Int], from: Int, to: Int, limit: Int) {
+  require steps_across(positions, from, to, limit)
+  claim to - from <= (positions.size - 1) * limit
+
+  prove every i in 0..positions.size { positions[i] - from <= i * limit }
+}
+
 // The step that passes over `at`.
 pub spec fn step_at(positions: [Int], at: Int) -> Int {
   require positions.size >= 2 and positions[0] <= at < positions[positions.size - 1]
@@ -35,19 +42,20 @@ pub spec fn is_spread(positions: [Int], from: Int, to: Int, limit: Int) -> Bool 
     }
 }
 
-pub spec fn even_steps(from: Int, to: Int, limit: Int) -> [Int] {
-  require limit > 0
-
-  steps = max(1, (to - from).ceil_div(limit))
-  range_list(0, steps + 1).map(i => from + (to - from) * i / steps)
+// This pins a spread down to the mark.
+pub spec fn is_even(positions: [Int], from: Int, to: Int, limit: Int) -> Bool {
+  is_spread(positions, from, to, limit)
+    and every i, at in positions { at == from + (to - from) * i / (positions.size - 1) }
 }
 
 pub fn spread(from: Int, to: Int, limit: Span) -> List<Int> {
   require 0 <= from < to <= most_marks
   claim never panics
-  claim is_spread(result, from, to, limit) and result == even_steps(from, to, limit)
+  claim is_even(result, from, to, limit)
 
-  equal_steps(from, to, (to - from).ceil_div(limit))
+  steps = (to - from).ceil_div(limit)
+  prove (to - from).ceil_div(steps) <= limit and (to - from) / steps >= 1
+  equal_steps(from, to, steps)
 }
 
 pub fn equal_steps(from: Int, to: Int, steps: Int) -> List<Int> {

@@ -2,18 +2,29 @@
 //
 // The opening and the overlap round up, and the sheet rounds down. That alone mustn't cost plywood,
 // so the parts are counted from the lengths as entered, and stop at the sheet's edge.
+import ./job { Job, Kind, Measure, Opening }
+import ./length { Length, Position, Span, most_marks }
 import ./stock { Direction, Grain, allows }
+
+part splitting_lemmas
 
 // The most marks that one overlap gives back.
 const most_trim = 2
 
 // A panel and its sheet, as entered or else as they're read off the tape. `per_mark` is the size of
 // a mark in the same unit. `post` is how far from the left edge a post could carry a seam.
-pub data Sizes { width: Int, height: Int, post: Int?, short: Int, long: Int, per_mark: Int }
+data Sizes {
+  width: Length,
+  height: Length,
+  post: Length?,
+  short: Length,
+  long: Length,
+  per_mark: Length,
+}
 
 // A length that's cut into equal parts. It's in marks, and is `trim` less than it was rounded up
 // to.
-pub data Run { parts: Int, length: Int, trim: Int }
+pub data Run { parts: Span, length: Span, trim: Position } where parts <= length
 
 // With a seam on a post, `across` stops there, and `past_post` is the rest of the width.
 pub data Split { across: Run, past_post: Run?, down: Run }
@@ -25,32 +36,103 @@ fn Split.columns(self) -> Int { @across.parts + (@past_post?.parts else 0) }
 pub fn Split.part_count(self) -> Int { @columns() * @down.parts }
 
 // What the left and the top overlaps give back. Two that share a run give about the same.
-pub fn Split.trims(self, overlaps_down: Int) -> (Int, Int) {
+pub fn Split.trims(self, kind: Kind) -> (Int, Int) {
   (
     if @past_post is none { @across.trim.ceil_div(2) } else { @across.trim },
-    @down.trim.ceil_div(overlaps_down),
+    @down.trim.ceil_div(overlaps_down(kind)),
   )
 }
 
-pub fn choose_split(entered: Sizes, tape: Sizes, grain: Grain, overlaps_down: Int) -> Split {
-  best_split(entered, tape, grain, overlaps_down)
-    else best_split(tape, tape, grain, overlaps_down)
+pub fn choose_split(opening: Opening, job: Job) -> Split {
+  claim is_split_for(result, opening, job)
+  claim never panics
+
+  (entered, tape) = (as_entered(opening, job), on_tape(opening, job))
+  proof splits_as_entered(:upright, opening, job)
+  proof splits_as_entered(:level, opening, job)
+  prove is_choice(:upright, entered, tape, job.grain, opening.kind)
+    == can_keep_parts(:upright, opening, job)
+  prove is_choice(:level, entered, tape, job.grain, opening.kind)
+    == can_keep_parts(:level, opening, job)
+  prove (fewest_as_entered(opening, job) == 1) == fits_as_entered(opening, job)
+  if best_split(entered, tape, job.grain, opening.kind) is some(split) {
+    prove can_be_as_entered(opening, job) and split.part_count() == fewest_as_entered(opening, job)
+    return split
+  }
+
+  prove not can_be_as_entered(opening, job) and not fits_as_entered(opening, job)
+
+  proof splits_on_tape(:upright, opening, job)
+  proof splits_on_tape(:level, opening, job)
+  prove (tape.width, tape.height) == size_in_marks(opening, job)
+  prove tape.post == post_under(job.overlap.ceil_div(job.units.mark), opening, job)
+  prove parts_needed(opening, job) == fewest_pieces(tape.width, tape.height, tape.post, job.stock())
+  prove every way: Direction {
+    if is_choice(way, tape, tape, job.grain, opening.kind) {
+      split_along(way, tape, tape, job.grain).part_count()
+        == fewest_pieces(tape.width, tape.height, tape.post, job.stock())
+    }
+  }
+
+  best_split(tape, tape, job.grain, opening.kind)
     else panic("going by the tape, nothing is trimmed")
+}
+
+fn overlaps_down(kind: Kind) -> Int {
+  if kind == :door { 1 } else { 2 }
+}
+
+fn as_entered(opening: Opening, job: Job) -> Sizes {
+  Sizes {
+    width: opening.width + 2 * job.overlap,
+    height: opening.height + overlaps_down(opening.kind) * job.overlap,
+    post: opening.usable_post().map(post => job.overlap + post),
+    short: min(job.sheet_width, job.sheet_length),
+    long: max(job.sheet_width, job.sheet_length),
+    per_mark: job.units.mark,
+  }
+}
+
+fn on_tape(opening: Opening, job: Job) -> Sizes {
+  (units, stock) = (job.units, job.stock())
+  overlap = Measure.overlap.marks(job.overlap, units)
+  Sizes {
+    width: Measure.opening.marks(opening.width, units) + 2 * overlap,
+    height: Measure.opening.marks(opening.height, units) + overlaps_down(opening.kind) * overlap,
+    post: opening.usable_post().map(post => overlap + Measure.opening.marks(post, units)),
+    short: stock.width,
+    long: stock.length,
+    per_mark: 1,
+  }
 }
 
 // Fewer parts are best, and then shorter seams to put timber behind. This is none if the fewest
 // parts would take too much from an overlap.
-fn best_split(sizes: Sizes, tape: Sizes, grain: Grain, overlaps_down: Int) -> Split? {
+fn best_split(sizes: Sizes, tape: Sizes, grain: Grain, kind: Kind) -> Split? {
+  proved require are_in_step(sizes, tape)
+  claim if result is some(it) {
+    any way: Direction {
+      is_choice(way, sizes, tape, grain, kind) and it == split_along(way, sizes, tape, grain)
+    }
+  }
+
+  claim if result is none {
+    not is_choice(:upright, sizes, tape, grain, kind)
+      and not is_choice(:level, sizes, tape, grain, kind)
+  }
+
+  claim never panics
+
   ways = Direction.all.filter(way => allows(grain, way))
   splits = ways.map(way => split_along(way, sizes, tape, grain))
   fewest = try splits.map(it => it.part_count()).min()
   splits
-    .filter(it => it.part_count() == fewest and it.keeps_enough_overlap(overlaps_down))
+    .filter(it => it.part_count() == fewest and it.keeps_enough_overlap(kind))
     .min_by(it => it.seam_length(sizes))
 }
 
-fn Split.keeps_enough_overlap(self, overlaps_down: Int) -> Bool {
-  (left, top) = @trims(overlaps_down)
+fn Split.keeps_enough_overlap(self, kind: Kind) -> Bool {
+  (left, top) = @trims(kind)
   max(left, top) <= most_trim and (@past_post?.trim else 0) <= most_trim
 }
 
@@ -61,6 +143,9 @@ fn Split.seam_length(self, sizes: Sizes) -> Int {
 }
 
 fn split_along(way: Direction, sizes: Sizes, tape: Sizes, grain: Grain) -> Split {
+  proved require are_in_step(sizes, tape)
+  claim never panics
+
   (widest, tallest) = if way == :upright {
     (sizes.short, sizes.long)
   } else {
@@ -80,9 +165,22 @@ fn split_along(way: Direction, sizes: Sizes, tape: Sizes, grain: Grain) -> Split
 
 // `marks` is `length` on the tape, and `longest` is the side of the sheet that it lies along. If
 // its parts may go across the sheet, and fit that way, they have to on the tape too.
-fn run_of(length: Int, marks: Int, longest: Int, may_cross: Bool, sizes: Sizes) -> Run {
+fn run_of(length: Length, marks: Int, longest: Length, may_cross: Bool, sizes: Sizes) -> Run {
+  proved require 1 <= sizes.per_mark and 2 * sizes.per_mark <= sizes.short <= longest <= sizes.long
+  proved require 1 <= marks <= most_marks and 1 <= length < (marks + 1) * sizes.per_mark
+  claim never panics
+  claim result.parts == length.ceil_div(longest) and result.length + result.trim == marks
+  claim (result.parts == 1) == (length <= longest)
+  claim result.length.ceil_div(result.parts) <= longest / sizes.per_mark
+  spec is_crossing = may_cross and length <= length.ceil_div(longest) * sizes.short
+  spec figure = (if is_crossing { sizes.short } else { longest }) / sizes.per_mark
+  claim result.length == min(marks, result.parts * figure)
+  claim result.length.ceil_div(result.parts) <= figure
+  claim result.parts == 1 or result.length / result.parts >= sizes.short / sizes.per_mark / 2
+
   parts = length.ceil_div(longest)
   side = if may_cross and length <= parts * sizes.short { sizes.short } else { longest }
+  prove marks >= (parts - 1) * (sizes.short / sizes.per_mark)
   kept = min(marks, parts * (side / sizes.per_mark))
   Run { parts, length: kept, trim: marks - kept }
 }

@@ -1,9 +1,8 @@
-import ./splitting { Sizes, choose_split }
-import ./stock { Grain }
+import ./seams { Division, divide }
 
 fn seams_of(width: Int, height: Int, post: Int?, grain: Grain) -> Division {
   sizes = Sizes { width, height, post, short: 48, long: 96, per_mark: 1 }
-  divide(choose_split(sizes, sizes, grain, 2))
+  divide(best_split(sizes, sizes, grain, :window) else panic("nothing is trimmed"))
 }
 
 test "a panel the size of a sheet is left whole, since it needs no cut" {
