@@ -35,11 +35,8 @@ pub fn Backing.holds(self, x: Int, y: Int) -> Bool {
 
   // Off a corner of the opening, the nearest edge is that corner.
   (beside, over) = (x - x.clamp(@hole.x, @hole.right()), y - y.clamp(@hole.y, @hole.bottom()))
-  prove beside.abs() == max(0, max(@hole.x - x, x - @hole.x - @hole.width))
-  prove over.abs() == max(0, max(@hole.y - y, y - @hole.y - @hole.height))
   prove beside * beside + over * over == beside.abs() * beside.abs() + over.abs() * over.abs()
   (of_wall, of_wood) = (anchor_clearance(@units), screw_clearance(@units))
-  prove (of_wall, of_wood) == if @units == :inches { (16, 12) } else { (25, 19) }
   beside * beside + over * over >= of_wall * of_wall or @supports.any(it => {
     it.rect.x + of_wood <= x <= it.rect.right() - of_wood
       and it.rect.y + of_wood <= y <= it.rect.bottom() - of_wood

@@ -6,8 +6,8 @@ import ./geometry { Point, Rect }
 import ./job { Job, Measure, Opening }
 import ./length { Span, Units, inch }
 import ./panel_lemmas {
-  cells_have_room, drilling_keeps_layout, division_is_sound, parts_keep_their_ways,
-  parts_are_supported, seams_leave_room,
+  cells_have_room, division_is_sound, drilling_keeps_layout, parts_are_supported,
+  parts_keep_their_ways, seams_leave_room,
 }
 import ./seams { cells_tile, divide, steps_are_edges }
 import ./soundness {
@@ -70,14 +70,7 @@ pub fn design(opening: Opening, job: Job) -> Panel {
   spacing = Measure.spacing.marks(job.spacing, job.units)
   behind = Backing { hole: panel.hole, supports: panel.supports, units: job.units }
   var parts = List<Part>()
-  for done, blank in panel.parts {
-    invariant parts.size == done
-    invariant every i, it in parts {
-      (it.rect, it.outline) == (panel.parts[i].rect, panel.parts[i].outline)
-    }
-
-    invariant every it in parts { is_drilled(it, spacing, behind) }
-
+  for blank in panel.parts {
     parts.push(drill(blank, spacing, behind) else fail NoPlacing { panel })
   }
 
@@ -107,13 +100,11 @@ pub fn lay_out(opening: Opening, job: Job) -> Panel {
 
   bare = Panel { opening, width, height, hole, parts: [], supports: behind }
   proof steps_are_edges(division.xs, width)
-  proof steps_are_edges(division.ys, height)
   cells = division.cells()
   proof cells_tile(cells, division.xs, division.ys, width, height)
   proof cells_have_room(cells, bare, division, job)
 
   parts = cells.map(rect => outlined(rect, bare, job))
-  prove parts.map(part => part.rect) == cells
   prove every part in parts { fits(part.rect.width, part.rect.height, job.stock()) }
   proof parts_are_supported(parts, cells, bare, division, job)
   panel = Panel { ..bare, parts }

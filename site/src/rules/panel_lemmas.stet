@@ -1,11 +1,12 @@
-// The longer steps in the proof of `design`. Nothing here runs, or has to be trusted.
+// The longer steps in the proofs of `lay_out` and `design`. Nothing here runs, or has to be
+// trusted.
 import ./fasteners { Part }
 import ./geometry { Rect }
 import ./job { Job, Opening }
 import ./panel { Panel, has_room_inside, timber_face }
 import ./seams { Division, are_cells, divides, follows_split, has_no_sliver, is_cell }
 import ./soundness {
-  frames_opening, is_laid_out, is_supported, keeps_its_distance, keeps_parts, can_keep_parts,
+  can_keep_parts, frames_opening, is_laid_out, is_supported, keeps_its_distance, keeps_parts,
   post_under, rounding_costs_nothing,
 }
 import ./spacing { steps_across, steps_ascend }
@@ -156,7 +157,6 @@ proof fn part_is_supported(
   face = timber_face / job.units.mark
   (rect, outline, hole, supports) = (part.rect, part.outline, panel.hole, panel.supports)
   (right, bottom) = (outline.x + outline.width, outline.y + outline.height)
-  prove panel.opening.kind == :window or hole.y + hole.height == panel.height
   prove every x in rect.x..=outline.x { x < hole.x or is_near_seam(x, division.xs, face / 2) }
   prove every x in right..=rect.x + rect.width {
     x > hole.x + hole.width or is_near_seam(x, division.xs, face / 2)
@@ -167,12 +167,6 @@ proof fn part_is_supported(
     y > hole.y + hole.height
       or is_near_seam(y, division.ys, face / 2)
       or (panel.opening.kind == :door and y >= hole.y + hole.height - face)
-  }
-
-  prove every x in rect.x..=rect.x + rect.width {
-    every y in rect.y..=rect.y + rect.height {
-      (outline.x < x < right and outline.y < y < bottom) or is_backed(x, y, hole, supports)
-    }
   }
 }
 
@@ -185,14 +179,9 @@ pub proof fn drilling_keeps_layout(drilled: Panel, blank: Panel, job: Job) {
 
   claim is_laid_out(drilled, job)
 
-  prove drilled.parts.map(part => part.rect) == blank.parts.map(part => part.rect)
   prove every way: Direction {
     keeps_parts(way, drilled, job) == keeps_parts(way, blank, job)
   }
 
   prove rounding_costs_nothing(drilled, job)
-  prove every i in 0..blank.parts.size { keeps_its_distance(drilled.parts[i], drilled, job) }
-  prove every i in 0..blank.parts.size {
-    is_supported(drilled.parts[i], drilled.hole, drilled.supports)
-  }
 }

@@ -44,14 +44,11 @@ pub fn place_holes(from: Int, to: Int, limit: Span, holds: fn(Int) -> Bool) -> L
   } by {
     steps_are_enough(other, from, to, limit)
     steps_are_enough(even, from, to, limit)
-    prove other.size == even.size
   }
 
   if even.all(holds) {
     prove every other: List<Int> {
       if is_placing(other, from, to, limit, holds) { even.size <= other.size }
-    } by {
-      steps_are_enough(other, from, to, limit)
     }
 
     return even
@@ -72,10 +69,6 @@ fn longest_steps(from: Int, to: Int, limit: Span, holds: fn(Int) -> Bool) -> Lis
     }
   }
 
-  prove every other: List<Int> {
-    if is_placing(other, from, to, limit, holds) { holds(other[0]) }
-  }
-
   if not holds(from) { return none }
 
   var holes: List<Int> = [from], last = from
@@ -84,25 +77,13 @@ fn longest_steps(from: Int, to: Int, limit: Span, holds: fn(Int) -> Bool) -> Lis
       and holes[0] == from
       and holes[holes.size - 1] == last
       and from <= last <= to
-    invariant holes.size - 1 <= last - from
     invariant every i in 1..holes.size { 0 < holes[i] - holes[i - 1] <= limit }
-    invariant every at in holes { from <= at <= last and holds(at) }
 
     // No other placing has got farther in as many steps.
     invariant every other: List<Int> {
       if is_placing(other, from, to, limit, holds) {
         holes.size <= other.size and other[holes.size - 1] <= last
       }
-    }
-
-    prove every other: List<Int> {
-      if is_placing(other, from, to, limit, holds) {
-        holes.size < other.size
-          and other[holes.size] <= min(last + limit, to)
-          and holds(other[holes.size])
-      }
-    } by {
-      steps_ascend(other, from, to, limit)
     }
 
     reach = min(last + limit, to)
@@ -152,6 +133,7 @@ fn even_out(edit holes: List<Int>, from: Int, to: Int, limit: Span, holds: fn(In
 // The position from `low` to `high` that will hold, and is nearest to `aim`. Of two, it's the
 // later, since an aim has been rounded down.
 fn nearest_hold(aim: Int, low: Int, high: Int, holds: fn(Int) -> Bool) -> Int? {
+  proved require 0 <= low and high <= most_marks and 0 <= aim <= most_marks
   claim if result is some(at) { low <= at <= high and holds(at) }
   claim every other in low..=high {
     if holds(other) {

@@ -22,8 +22,7 @@ data Sizes {
   per_mark: Length,
 }
 
-// A length that's cut into equal parts. It's in marks, and is `trim` less than it was rounded up
-// to.
+// A length in marks that's cut into equal parts. It's `trim` short of its rounded size.
 pub data Run { parts: Span, length: Span, trim: Position } where parts <= length
 
 // With a seam on a post, `across` stops there, and `past_post` is the rest of the width.
@@ -48,36 +47,16 @@ pub fn choose_split(opening: Opening, job: Job) -> Split {
   claim never panics
 
   (entered, tape) = (as_entered(opening, job), on_tape(opening, job))
-  proof splits_as_entered(:upright, opening, job)
-  proof splits_as_entered(:level, opening, job)
-  prove is_choice(:upright, entered, tape, job.grain, opening.kind)
-    == can_keep_parts(:upright, opening, job)
-  prove is_choice(:level, entered, tape, job.grain, opening.kind)
-    == can_keep_parts(:level, opening, job)
-  prove (fewest_as_entered(opening, job) == 1) == fits_as_entered(opening, job)
-  if best_split(entered, tape, job.grain, opening.kind) is some(split) {
-    prove can_be_as_entered(opening, job) and split.part_count() == fewest_as_entered(opening, job)
-    return split
-  }
+  proof choices_as_entered(opening, job)
+  if best_split(entered, tape, job.grain, opening.kind) is some(split) { return split }
 
-  prove not can_be_as_entered(opening, job) and not fits_as_entered(opening, job)
-
-  proof splits_on_tape(:upright, opening, job)
-  proof splits_on_tape(:level, opening, job)
-  prove (tape.width, tape.height) == size_in_marks(opening, job)
-  prove tape.post == post_under(job.overlap.ceil_div(job.units.mark), opening, job)
-  prove parts_needed(opening, job) == fewest_pieces(tape.width, tape.height, tape.post, job.stock())
-  prove every way: Direction {
-    if is_choice(way, tape, tape, job.grain, opening.kind) {
-      split_along(way, tape, tape, job.grain).part_count()
-        == fewest_pieces(tape.width, tape.height, tape.post, job.stock())
-    }
-  }
-
+  // Two marks aren't enough, so the panel is split on its rounded size.
+  proof choices_on_tape(opening, job)
   best_split(tape, tape, job.grain, opening.kind)
     else panic("going by the tape, nothing is trimmed")
 }
 
+// A door has no overlap below it.
 fn overlaps_down(kind: Kind) -> Int {
   if kind == :door { 1 } else { 2 }
 }

@@ -4,8 +4,8 @@ part of splitting
 
 import ./seams { fewest_columns, fewest_pieces }
 import ./soundness {
-  Stretch, fewest_as_entered, are_in_reach, size_needed, can_be_as_entered, can_keep_parts,
-  fits_as_entered, length_of, parts_along, parts_needed, post_under, size_in_marks, stretches,
+  Stretch, are_in_reach, can_be_as_entered, can_keep_parts, fewest_as_entered, fits_as_entered,
+  length_of, parts_along, parts_needed, post_under, size_in_marks, size_needed, stretches,
 }
 import ./stock { fits }
 
@@ -149,7 +149,59 @@ proof fn splits_on_tape(way: Direction, opening: Opening, job: Job) {
 
   prove (tape.short, tape.long) == (stock.width, stock.length)
   spec widest = if way == :upright { stock.width } else { stock.length }
-  spec tallest = if way == :upright { stock.length } else { stock.width }
   prove split.columns() == fewest_columns(tape.width, tape.post, widest)
-  prove split.down.parts == tape.height.ceil_div(tallest)
+}
+
+// Whichever way `best_split` picks is right, and it picks none only if two marks aren't enough.
+proof fn choices_as_entered(opening: Opening, job: Job) {
+  spec entered = as_entered(opening, job)
+  spec tape = on_tape(opening, job)
+  claim are_in_step(entered, tape)
+  claim every way: Direction {
+    if is_choice(way, entered, tape, job.grain, opening.kind) {
+      is_split_for(split_along(way, entered, tape, job.grain), opening, job)
+    }
+  }
+
+  claim can_be_as_entered(opening, job)
+    == (is_choice(:upright, entered, tape, job.grain, opening.kind)
+      or is_choice(:level, entered, tape, job.grain, opening.kind))
+  claim can_be_as_entered(opening, job) or not fits_as_entered(opening, job)
+
+  splits_as_entered(:upright, opening, job)
+  splits_as_entered(:level, opening, job)
+  prove is_choice(:upright, entered, tape, job.grain, opening.kind)
+    == can_keep_parts(:upright, opening, job)
+  prove is_choice(:level, entered, tape, job.grain, opening.kind)
+    == can_keep_parts(:level, opening, job)
+  prove (fewest_as_entered(opening, job) == 1) == fits_as_entered(opening, job)
+  prove if can_be_as_entered(opening, job) {
+    parts_needed(opening, job) == fewest_as_entered(opening, job)
+  }
+}
+
+proof fn choices_on_tape(opening: Opening, job: Job) {
+  require not can_be_as_entered(opening, job) and not fits_as_entered(opening, job)
+
+  spec tape = on_tape(opening, job)
+  claim are_in_step(tape, tape)
+  claim every way: Direction {
+    if is_choice(way, tape, tape, job.grain, opening.kind) {
+      is_split_for(split_along(way, tape, tape, job.grain), opening, job)
+    }
+  }
+
+  claim is_choice(:upright, tape, tape, job.grain, opening.kind)
+    or is_choice(:level, tape, tape, job.grain, opening.kind)
+
+  splits_on_tape(:upright, opening, job)
+  splits_on_tape(:level, opening, job)
+  prove (tape.width, tape.height) == size_in_marks(opening, job)
+  prove tape.post == post_under(job.overlap.ceil_div(job.units.mark), opening, job)
+  prove parts_needed(opening, job) == fewest_pieces(tape.width, tape.height, tape.post, job.stock())
+  prove every way: Direction {
+    if is_choice(way, tape, tape, job.grain, opening.kind) {
+      split_along(way, tape, tape, job.grain).part_count() == parts_needed(opening, job)
+    }
+  }
 }
