@@ -15,62 +15,69 @@ It's written in Stet, whose pages are experimental, and has only been tried in C
     stet test --thorough --scripts    # runs the tests, which need Chromium
     stet release                      # writes the site to site/dist
 
-## Open questions for the owner
-
-1. **How near the opening's edge may a fastener be?** The plan only keeps wall or timber behind its center. An overlap of 1 1/16 in, with a 1 in edge distance, puts every anchor 1/16 in from the edge of the masonry. Along a seam or the floor, one can land right on the joint between wall and timber, as on a 36 in door with 6 in of overlap, a 2 in edge distance and 4 in spacing. Where a seam meets the wall, two anchors are 1 1/2 in apart. A builder's least distance would settle these, but would refuse some jobs and make some gaps uneven.
-2. **May rounding cost plywood?** Sizes that were entered in inches can take more when they're planned in metric. Two 36 × 40 in windows take one sheet in inches and two in metric, and an 80 × 96 in panel has two parts in inches and three in metric. It never buys too little. The alternative is to let those parts come out up to two marks short, as a panel that fills a sheet does.
-3. **Should a refused entry stop the printout?** The field says which length is still in use, but the plan can be printed with that length, and the paper has no warning.
-4. **Should Undo outlast a reload?** It doesn't, so a house is gone for good after "Remove all" and a reload. The alternative is to ask first, or to save the history.
-5. **Is a 2×4 enough for any span?** It's listed at any length, up to the 30 ft of the largest opening. The page only says to show the plan to a builder.
-
 ## The rules that it keeps
 
 - Every panel appears exactly once in the cutting diagrams, with room left for the saw blade.
 - Every cut runs from edge to edge of the board that's being cut.
 - Fasteners are never farther apart than the entered spacing.
+- An anchor's center is at least 1 in (25 mm) from the opening. A screw's is at least 3/4 in (19 mm) from every edge and end of the one timber or post that it goes into.
 - A panel is split only when it fits no sheet in an allowed direction, and each seam is supported.
+- No piece is larger than the sheet that it's cut from, and no overlap reads more than two marks short.
+- While a field refuses an entry, the plan, the printout and the copied list begin with a warning.
 
 ### Proved, for every job that can be entered
 
 The claims on `make_plan`, in site/src/rules/plan.stet, are the place to start. soundness.stet says what they ask of a panel, and sheet.stet what they ask of a sheet.
 
-- **There's a plan,** unless the anchors would miss the wall or it would take over 500 pieces. Anchors miss if the edge distance is as large as the overlap, and don't if it's a mark of the tape less.
-- **Size.** Each opening has a panel the size of the opening and its overlap, rounded up to the tape. The one exception is under Rounding, below. The sheet and the blade are within a mark of what was entered, on the safe side.
+- **There's a plan,** with three exceptions: the overlap, on the tape, is under the edge distance plus 1 in (25 mm); there's no way at all to place the holes on some part of a panel as it was split; or it would take over 500 pieces.
+- **Size.** Each opening has a panel the size of the opening and its overlap, rounded up to the tape. It's only shorter than that where its parts stop at the sheet's figure, as under Rounding below, and then no overlap reads more than two marks short. The sheet and the blade are within a mark of what was entered, on the safe side.
 - **Splitting.** A panel is in one piece when, and only when, it fits a sheet with its grain in an allowed direction. That goes by the lengths as they were entered, in either units. A split panel's parts cover it with no gap or overlap, and each fits a sheet. There are as few as rows and columns allow, if all are to fit the sheet the same way round. If there's more than one column, that count allows for a seam on any post.
+- **Rounding.** That count goes by the lengths as entered too, and each piece fits a sheet every allowed way round that it does as entered. The exception is a panel for which two marks aren't enough, which has the fewest parts for its rounded size.
+- **Clearance.** Every fastener keeps the distance above from the opening, or from the edges of one timber or post.
 - **Support.** Every fastener has wall or timber behind it, and so does the plywood from there out to the edge. So each seam is supported on both sides, along its whole length. Each timber is inside the opening, reaches the wall or an upright at both ends, and doesn't run through another timber or the post.
 - **Exactly once.** The sheets hold each part of each copy of each panel exactly once, and nothing else. No two pieces share a label, and each label reads back as its opening, copy and part. No sheet is empty.
 - **Room for the blade.** Each piece lies within its sheet, at its true size and with its grain in an allowed direction. Any two are at least a blade apart, and no cut takes wood from a piece.
 - **Edge to edge.** Each cut goes right through a board that the cuts before it left loose, and after the last one every piece is free.
-- **Spacing.** Fasteners run all the way around each piece, with one at each corner, and none is farther from the next than the entered spacing. The written drilling marks give just those holes. Each side has as few as it can, and its gaps differ by at most a mark.
-- **Edge distance.** Anchors are the entered distance from the panel's edge, rounded up, with the same exception. The fasteners along a seam or the floor are 3/4 in from it, rounded up.
+- **Spacing.** Fasteners run all the way around each piece, with one at each corner, and none is farther from the next than the entered spacing. The written drilling marks give just those holes. Opposite rows share their marks, and have as few as any placing could. If evenly spread holes would keep their clearance, a row has those, and its gaps differ by at most a mark.
+- **Edge distance.** Anchors are the entered distance from the panel's edge, rounded up. On a side whose overlap reads short, they move out if they must to keep their clearance, by at most two marks. The fasteners along a seam or the floor are 3/4 in from it, rounded up.
 
 ### Where the proofs stop
 
 - They start from the lengths that the page has read, and end at a plan in marks of the tape. They don't reach any drawing, or any text but the labels.
 - Making a plan is proved to end without a panic, apart from a count that passes 64 bits or a stack that runs out while spelling a label. Running out of memory isn't covered.
-- How many parts a split panel has is judged on its rounded size.
 - Timber is judged by where it lies, and a fastener by its center. Nothing says that either is strong enough. A post is taken to be 3 1/2 in wide, and the page asks for one that is.
 
 ### Only tested
 
 - The written steps, and which pieces each one frees. A model of someone with a saw follows their words, for generated jobs on any size of sheet, and once on the page's own text.
 - The words for each timber and post, which are read back for generated openings.
+- That a row whose holes have moved is about even. Generated rows are compared with the most even one that a search can find.
+- That a panel which can't be fastened always has a seam, which the message blames.
 - The shopping list, and which fasteners are anchors and which are screws. A model puts up each shutter of a generated job, and tallies what that takes. Spares are tested by examples.
 - Reading and writing lengths. Every figure up to the largest panel is read back, in both units. Feet and inches are tried with many kinds of punctuation between them.
 - The weights, that a split panel's parts are equal, and the choice of the split with the shortest seams. These have examples.
-- All that the page draws, and its fields, saving and Undo. Page tests read back the figures and the drawings' coordinates. How a printout breaks into pages isn't tested.
+- All that the page draws, and its fields, warnings, saving and Undo. Page tests read back the figures and the drawings' coordinates. Every field that can refuse an entry is tried. How a printout breaks into pages isn't tested, and that the warning is drawn before Print takes the page was only checked by hand.
 
 ### Checked as it runs
 
 A length that's typed or loaded is checked against its limits, and a saved job against two openings sharing a letter. The proofs rely on both.
 
-The number of sheets is the best of 27 rules of thumb. It's always enough, but may not be the fewest possible.
+## Limits
+
+- **Two marks may not be enough.** Each part can lose a fraction of a mark to the sheet's rounding. If that adds up to more than the overlaps can give back, the panel is rounded up and split on that size, and can have more parts than in the other units.
+- **Pieces that only just share a sheet** may still need another in the other units, since they and the blade round up.
+- The number of sheets is the best of 27 rules of thumb. It's always enough, but may not be the fewest possible.
+- Undo doesn't outlast a reload.
+- A 2×4 is listed for any span, and its strength is for the builder to judge.
+- The anchors on the two sides of a seam are 1 1/2 in apart. Nothing sets a least distance between fasteners.
+- The marks keep clear of the edges of a post that's 3 1/2 in wide. A wider one has its edges elsewhere, so check the marks beside it.
 
 ## What it decides, where the brief is silent
 
 - **Rounding.** A plan is in marks of the tape, which are sixteenths of an inch or millimeters. Between two marks, the sheet and the spacing round down, and all else rounds up. What you typed is kept, so switching units and back loses nothing.
-  - Rounding never splits a panel that fits. If it would take one past the sheet's edge, that side stops there and isn't cut, so 48 × 96 in becomes 121.9 × 243.8 cm. Its overlap can then read up to two marks short. If that would put the anchors on the opening, they move out by up to two marks.
-  - Rounding can still cost a sheet, or give a panel that's split anyway more parts. See the second open question.
+  - How many parts a panel has, which split is chosen, and which ways round a piece fits go by the lengths as entered. Where rounding alone would take a side of a piece past the sheet's edge, it stops at the sheet's figure, so 48 × 96 in becomes 121.9 × 243.8 cm, and 44 × 48 in becomes 111.9 × 121.9 cm. The overlap then reads up to two marks short on each side. With a seam on a post, each side gives back only its own rounding.
+  - Of two splits with as few parts, one that two marks are enough for comes first.
+- **Holes.** Off a corner of the opening, an anchor's distance is measured straight to that corner. The corner holes of a piece never move along its rows. If a panel's holes can't be placed, no other split is tried, and the message names the first such opening.
 - **Direction** is that of the face grain, which runs along a sheet's longer side. It may run either way on the wall, unless you say otherwise.
 - **Seams.** An oversized panel is split into the fewest equal pieces, and then for the shortest seams, not counting one on a post. If you enter a structural post, a panel that's split across its width has a seam on it. The post has to be flush with the wall and at least 3 1/2 in wide, and a wider one leaves the level timbers beside it to be trimmed. Any other seam gets a 2×4 inside the opening, with a bracket at each end. If the seam is too near the side for that, or is on the wall, the timber goes against the side. Uprights run the opening's full height, and a level timber is cut to fit each bay between them. Screws are 3/4 in from a seam, so that both rows land on the timber.
 - **A door's** panel stops at the floor, where it's screwed to a 2×4 in each bay.
@@ -78,7 +85,7 @@ The number of sheets is the best of 27 rules of thumb. It's always enough, but m
 - **Spares.** Anchors, screws and washers get 10% extra. Sheets and timber get none.
 - **Weights** use typical densities for dry plywood, and are rounded up. A piece over 50 lb is marked for two people.
 - **Labels.** B2 is the second copy of opening B, and B2a is its first part. Removing an opening doesn't change the others' letters.
-- **Limits.** A length that's implausible is refused, as is one that could be read two ways, such as `6 ft.8 in`. Its field says what it takes and what's still in use. A plan has at most 500 pieces.
+- **Refusals.** A length that's implausible is refused, as is one that could be read two ways, such as `6 ft.8 in`, and a count that isn't from 1 to 99. Its field keeps what was typed, and says what it takes and what's still in use. The warning lists each such field, and any post that's too near the side to be used. Printing is still allowed. A plan has at most 500 pieces.
 
 ## The code
 
