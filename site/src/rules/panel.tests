@@ -248,20 +248,33 @@ test "pressing Metric leaves a panel its parts, and each part its ways round" (
   }
 }
 
+// The page's message for a panel that can't be fastened blames a seam.
+test "a panel in one piece can always be fastened, even at the least spacing" (
+  opening: Opening,
+  settings: Job,
+) {
+  job = Job {
+    ..settings,
+    overlap: max(settings.overlap, settings.inset + inch),
+    spacing: each(settings.spacing, 50 * millimeter),
+    sheet_width: 192 * inch,
+    sheet_length: 192 * inch,
+  }
+
+  if lay_out(opening, job).parts.size == 1 { expect design(opening, job) succeeds }
+}
+
 test "the parts make up the panel, and each fastener has wall or timber behind it" (
   opening: Opening,
   job: Job,
 ) {
-  panel = design(opening, job) catch failure {
-    match failure {
-      LacksOverlap(_) => expect job.inset + inch > job.overlap - job.units.mark
-      // The page's message blames a seam.
-      NoPlacing(it) => expect it.panel.parts.size > 1
-    }
-
+  if job.lacks_overlap() {
+    expect job.inset + inch > job.overlap - job.units.mark
     return
   }
 
+  // A panel that can't be fastened still has its parts.
+  panel = design(opening, job) catch NoPlacing(it) { it.panel }
   expect panel.parts.sum(part => part.rect.area()) == panel.width * panel.height
   for part in panel.parts {
     expect part.fasteners.all(point => part.rect.holds(point))
