@@ -85,7 +85,7 @@ A length that's typed or loaded is checked against its limits, and a saved job a
 - **Spares.** Anchors, screws and washers get 10% extra. Sheets and timber get none.
 - **Weights** use typical densities for dry plywood, and are rounded up. A piece over 50 lb is marked for two people.
 - **Labels.** B2 is the second copy of opening B, and B2a is its first part. Removing an opening doesn't change the others' letters.
-- **Refusals.** A length that's implausible is refused, as is one that could be read two ways, such as `6 ft.8 in`, and a count that isn't from 1 to 99. Its field keeps what was typed, and says what it takes and what's still in use. The warning lists each such field, and any post that's too near the side to be used. Printing is still allowed. A plan has at most 500 pieces.
+- **Refusals.** A length that's implausible is refused, as is one that could be read two ways, such as `6 ft.8 in`, and a count that isn't from 1 to 99. The field keeps what was typed, and the page says what it takes and what's still in use. The warning lists each such field, and any post that's too near the side to be used. Printing is still allowed. A plan has at most 500 pieces.
 
 ## The code
 

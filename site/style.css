@@ -57,6 +57,14 @@
 .small-print { margin-top: 1.5rem; font-size: 0.8125rem }
 .small-print p { margin: 0 0 0.25rem }
 
+/* A warning lies over the picture of the house. It comes up as a field is left, so if it took room of its
+   own, it would push a button out from under the click. */
+@media screen {
+  .overview:has(.scene) { display: grid; grid-template-columns: minmax(0, 1fr) }
+  .overview:has(.scene) > :is(.alert, .scene) { grid-area: 1 / 1 }
+  .overview:has(.scene) > .alert { z-index: 1; align-self: start }
+}
+
 @media (min-width: 36rem) {
   .stats { grid-template-columns: repeat(4, 1fr); column-gap: 1.25rem }
 }

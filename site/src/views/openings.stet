@@ -1,5 +1,6 @@
 // The windows and doors to cover.
 import icons { Icon }
+import widgets/toasts
 import ../rules/job { Kind, Opening, Quantity }
 import ../rules/labels { letters }
 import ../rules/panel { timber_width }
@@ -99,7 +100,8 @@ view OpeningFields(opening: Opening) {
 }
 
 view QuantityField(opening: Opening) {
-  // As with a length, text that can't be used stays in the field.
+  // As with a length, text that can't be used stays in the field. There's no room under it for
+  // advice, so that goes in a notice.
   var refused: Text? = none
   live field = "How many of {letters(opening.id)}"
 
@@ -115,6 +117,7 @@ view QuantityField(opening: Opening) {
       state.change_opening(opening.id, it => it.quantity = quantity)
     } else {
       @refused = typed
+      toasts.show("{@field}: Enter a number from 1 to 99.", kind: :error)
     }
   }
 
@@ -130,7 +133,6 @@ view QuantityField(opening: Opening) {
       on.change={enter(value)}
     />
     if @refused is some(typed) {
-      <small class="danger" role="alert">"Enter 1 to 99. Still using {opening.quantity}."</small>
       <Reported refusal={Refusal { field: @field, typed, in_use: "{opening.quantity}" }}/>
     }
   </label>

@@ -12,8 +12,9 @@ fn expect_warning(tab: BrowserTab, lines: [Text]) {
     expect tab.is_visible(heading) == not lines.is_empty()
   }
 
+  // This uses the keyboard, since notices from earlier steps can lie over the button.
   tab.click("Shopping")
-  tab.click("Copy the list")
+  tab.press_in("Copy the list", "enter")
   warning = if lines.is_empty() { "" } else { "{heading}\n{lines.join("\n")}\n\n" }
   expect tab.copied() is some(message) and message.starts_with("{warning}Storm shutters\n")
 }
@@ -54,6 +55,19 @@ test "an entry that's refused as the focus leaves for a button is in the warning
   tab.type("Overlap", "wide")
   tab.click("Copy the list")
   expect tab.copied() is some(message) and message.lines()[1].starts_with("Overlap: “wide”")
+}
+
+test "the warning, or a refused count, doesn't push a button out from under a click" {
+  tab = open_tab("/")
+  before = tab.bounding_box("Drilling")
+  tab.type("Overlap", "abc")
+  tab.click("Drilling")
+  expect tab.bounding_box("Drilling") == before and tab.is_visible(css("#drilling"))
+  expect tab.count(css(".overview li")) == 1
+  tab.type("How many of A", "0")
+  tab.click("Remove B")
+  expect tab.is_visible("How many of A: Enter a number from 1 to 99.")
+  expect tab.count(css(".opening")) == 3
 }
 
 test "a post that isn't used is in the warning" {
