@@ -15,6 +15,18 @@ It's written in Stet, whose pages are experimental, and has only been tried in C
     stet test --thorough --scripts    # runs the tests, which need Chromium
     stet release                      # writes the site to site/dist
 
+## Moving and entering seams
+
+**Seams** starts at Equal parts. **Save plywood** moves seams so that the whole house takes fewer sheets, and if no sheet is saved, nothing moves. Under either setting, the page says beside the sheets to buy how many that saves.
+
+- A panel keeps its size on the tape and its number of parts. Seams run right across it, and all copies of an opening are cut alike.
+- A seam on a post stays there. With no post, seams may turn between upright and level, where the grain allows.
+- A seam may move only where each part fits a sheet on the tape, those on both sides of it are at least the **Narrowest part** across, its 2×4 is centered on it and wholly inside the opening, and the holes can be placed. The narrowest part is a builder's number, from 15 cm to 24 in.
+
+Adding an opening can move the others' seams. So once a shutter is cut, **enter its seam**, which one press does. That takes an opening with no post, whose panel has two parts. An entered seam stays put under either setting, and has to meet the same conditions as a moved one. While it doesn't, the panel is planned without it, its field says why, and the warning lists it.
+
+The Drilling tab marks each panel whose seams were moved or entered.
+
 ## The rules that it keeps
 
 - Every panel appears exactly once in the cutting diagrams, with room left for the saw blade.
@@ -23,6 +35,8 @@ It's written in Stet, whose pages are experimental, and has only been tried in C
 - An anchor's center is at least 1 in (25 mm) from the opening. A screw's is at least 3/4 in (19 mm) from every edge and end of the one timber or post that it goes into.
 - A panel is split only when it fits no sheet in an allowed direction, and each seam is supported.
 - No piece is larger than the sheet that it's cut from, and no overlap reads more than two marks short.
+- Save plywood never takes more sheets than Equal parts, and has a plan whenever that does.
+- No moved or entered seam leaves a part beside it narrower than the narrowest part.
 - While a field refuses an entry, the plan, the printout and the copied list begin with a warning.
 
 ### Proved, for every job that can be entered
@@ -67,6 +81,8 @@ A length that's typed or loaded is checked against its limits, and a saved job a
 - **Two marks may not be enough.** Each part can lose a fraction of a mark to the sheet's rounding. If that adds up to more than the overlaps can give back, the panel is rounded up and split on that size, and can have more parts than in the other units.
 - **Pieces that only just share a sheet** may still need another in the other units, since they and the blade round up.
 - The number of sheets is the best of 27 rules of thumb. It's always enough, but may not be the fewest possible.
+- **Seams of panels with more than two parts can't be entered,** so under Save plywood they can move when the house changes.
+- **Moved and entered seams go by the tape,** so the other units may differ.
 - Undo doesn't outlast a reload.
 - A 2×4 is listed for any span, and its strength is for the builder to judge.
 - The anchors on the two sides of a seam are 1 1/2 in apart. Nothing sets a least distance between fasteners.
