@@ -58,7 +58,7 @@ pub view LengthField(
     </span>
     if @refused is some(typed) {
       <small class="danger" role="alert">
-        {advice(typed, measure, @units)}
+        <Advice typed={typed} measure={measure} units={@units}/>
         if @in_use is some(kept) { " Still using {kept}." }
       </small>
     } else if not hint.is_empty() {
@@ -70,14 +70,19 @@ pub view LengthField(
   }
 }
 
-fn advice(typed: Str, measure: Measure, units: Units) -> Text {
-  if read_length(typed, units) is not none {
+view Advice(typed: Str, measure: Measure, units: Units) {
+  if read_length(typed, units) is none {
+    (bare, with_unit) = match units {
+      :inches => ("36 1/2", `3' 6"`)
+      :metric => ("91.5", "915 mm")
+    }
+    "Write it like "
+    <span class="sample">{bare}</span>
+    " or "
+    <span class="sample">{with_unit}</span>
+    "."
+  } else {
     (least, most) = (units.marks(measure.least, :up), units.marks(measure.most, :down))
-    return "Enter {units.figure(least)} to {units.measure(most)}."
-  }
-
-  match units {
-    :inches => `Write it like 36 1/2 or 3' 6".`
-    :metric => "Write it like 91.5 or 915 mm."
+    "Enter {units.figure(least)} to {units.measure(most)}."
   }
 }

@@ -40,6 +40,16 @@ test "a size that can't be used stays to be corrected, and the plan keeps the la
   expect tab.value("Width of A") == "36" and tab.count(css("small.danger")) == 0
 }
 
+test "an example in a field's message stays on one line, however wide the field is" {
+  tab = open_tab("/")
+  enter(tab, "Width of A", "three feet")
+  for width in 320..=480 by 10 {
+    tab.resize(width, 900)
+    boxes = ["36 1/2", `3' 6"`].map(text => tab.bounding_box(css(".sample", text: text)))
+    expect boxes.all(box => box.height < 20.0)
+  }
+}
+
 test "many copies are all counted, though only six are drawn" {
   tab = open_tab("/")
   start_with(tab, "36", "48")

@@ -1,0 +1,2 @@
+/* Split over two lines, one length would read as two. */
+.sample { white-space: nowrap }
