@@ -2,8 +2,8 @@
 
 A web page that turns the sizes of your windows and doors into labeled plywood panels, cutting diagrams, drilling marks and one shopping list. It has no server, and keeps your house in your browser.
 
-1. Clear the example, and add each opening. Write sizes as you like: `36 1/2`, `3' 6"`, `91.5 cm`.
-2. Enter your builder's overlap and fastener spacing, and the size of the sheets on sale.
+1. Enter your builder's numbers, such as the overlap and the fastener spacing. Write sizes as you like: `36 1/2`, `3' 6"`, `91.5 cm`.
+2. Clear the example, add each opening, and give the size of the sheets on sale.
 3. Read the **Cutting**, **Drilling**, **Shopping** and **Weights** tabs, or print them all.
 
 It counts materials, and doesn't say what wind they'll stand. The numbers that it starts with are only examples.

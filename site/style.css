@@ -48,6 +48,7 @@
 
 .overview { grid-area: overview }
 .entries { grid-area: entries }
+.entries > nav { display: none }
 .details { grid-area: details }
 .card { --gap: 0.85rem; padding: 1rem }
 
@@ -78,9 +79,22 @@
   .entries {
     position: sticky;
     top: 1rem;
-    max-height: calc(100dvh - 2rem);
-    overflow-y: auto;
-    scrollbar-width: thin;
+    display: grid;
+    grid-template: minmax(0, 1fr) auto / minmax(0, 1fr);
+    max-height: calc(100dvh - 6rem);
+  }
+
+  .fields { overflow-y: auto }
+
+  /* Many browsers hide a scrollbar, so the fields pass under a bar that says what else is there. */
+  .entries > nav {
+    display: flex;
+    z-index: 1;
+    justify-content: space-between;
+    padding: 0.6rem 1rem;
+    border-radius: var(--radius);
+    background: var(--selected);
+    box-shadow: 0 -0.6rem 0.75rem -0.25rem #0004;
   }
 
   .jump { display: none }

@@ -19,10 +19,19 @@ view Page() {
     <Toolbar/>
   </header>
   <main class="workbench">
-    <div class="entries stack screen-only">
-      <Openings/>
-      <Fastening/>
-      <Plywood/>
+    <div class="entries screen-only">
+      <div class="fields stack">
+        <Fastening/>
+        <Openings/>
+        <Plywood/>
+      </div>
+      // Focusing a heading scrolls just the fields, and leaves the plan where it is.
+      <nav class="row" aria-label="Fields">
+        <span class="muted">"Scroll to"</span>
+        <button class="link" on.click={Window.focus("builder")}>"Builder's numbers"</button>
+        <button class="link" on.click={Window.focus("openings")}>"Openings"</button>
+        <button class="link" on.click={Window.focus("plywood")}>"Plywood"</button>
+      </nav>
     </div>
     <Results outcome={state.outcome}/>
   </main>

@@ -1,4 +1,4 @@
-import test_tabs { css, open_tab }
+import test_tabs { BrowserTab, css, open_tab }
 import ./views/helpers { enter }
 
 with test_tabs
@@ -38,9 +38,33 @@ test "every chapter fits a small phone, even with a long name" {
   }
 }
 
+// Whether all of a control is on a screen 900 high, and above the bar at the foot of the fields.
+fn is_in_sight(tab: BrowserTab, control: Str) -> Bool {
+  (box, bar) = (tab.bounding_box(control), tab.bounding_box(css(".entries nav")))
+  0.0 <= box.y and box.y + box.height <= bar.y and bar.y + bar.height <= 900.0
+}
+
+test "with seven openings, the builder's numbers are in sight, and the rest are a press away" {
+  tab = open_tab("/")
+  tab.resize(1280, 900)
+  for _ in 0..3 { tab.click("Add a window or door") }
+  tab.reload()
+  builders = ["Overlap", "Fastener spacing", "Edge distance", "Grain may run"]
+  expect tab.count(css(".opening")) == 7 and builders.all(field => is_in_sight(tab, field))
+  expect is_in_sight(tab, "Width of A") and not is_in_sight(tab, "Blade width")
+  for (button, field) in [
+    ("Plywood", "Blade width"),
+    ("Openings", "Width of A"),
+    ("Builder's numbers", "Overlap"),
+  ] {
+    tab.click(button)
+    expect is_in_sight(tab, field) and is_in_sight(tab, "Print the plan")
+  }
+}
+
 test "a printout has every chapter, and no fields" {
   tab = open_tab("/")
-  expect tab.texts(css("h2")) == ["Windows and doors", "From your builder", "Plywood and saw"]
+  expect tab.texts(css("h2")) == ["From your builder", "Windows and doors", "Plywood and saw"]
   tab.set_printing(true)
   expect tab.texts(css("h2"))
     == ["Cutting diagrams", "Fasteners and seams", "Shopping list", "Pieces and their weights"]

@@ -19,7 +19,7 @@ fn remove_all() { state.change(job => job.openings = []) }
 
 pub view Openings() {
   <section class="card stack" tabindex="-1">
-    <h2>"Windows and doors"</h2>
+    <h2 id="openings" tabindex="-1">"Windows and doors"</h2>
     if state.is_save_unreadable {
       <p class="alert warning" role="alert">
         "The house that was saved in this browser couldn't be read."

@@ -87,7 +87,7 @@ test "a post that isn't used is in the warning" {
 fn fields_that_can_refuse(tab: BrowserTab) -> List<Text> {
   var names = List<Text>()
   selector = "input:not([id^=name])"
-  tab.focus("Name of A")
+  tab.focus("Print the plan")
   while names.size < tab.count(css(selector)) {
     tab.press("tab")
     if tab.count(css("{selector}:focus")) == 1 { names.push(tab.name_of(css(":focus"))) }

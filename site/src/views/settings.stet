@@ -10,7 +10,7 @@ pub view Fastening() {
   job = state.current
 
   <section class="card stack">
-    <h2>"From your builder"</h2>
+    <h2 id="builder" tabindex="-1">"From your builder"</h2>
     <p class="muted">
       "The right numbers depend on your wall and your winds, so ask. The ones that you start with here are only examples."
     </p>
@@ -57,7 +57,7 @@ pub view Plywood() {
   job = state.current
 
   <section class="card stack">
-    <h2>"Plywood and saw"</h2>
+    <h2 id="plywood" tabindex="-1">"Plywood and saw"</h2>
     <div class="pairs">
       <LengthField
         label="Sheet width"
