@@ -14,6 +14,7 @@ pub table Measure | least: Length   | most: Length | rounding: Rounding {
   spacing         | 5 * centimeter  | 4 * foot     | :down
   sheet           | 60 * centimeter | 16 * foot    | :down
   kerf            | millimeter      | inch / 2     | :up
+  narrowest       | 15 * centimeter | 2 * foot     | :up
 }
 
 pub fn Measure.accepts(self, length: Length) -> Bool { @least <= length <= @most }
@@ -26,6 +27,7 @@ pub type Inset = Length where Measure.inset.accepts(it)
 pub type Spacing = Length where Measure.spacing.accepts(it)
 pub type SheetSide = Length where Measure.sheet.accepts(it)
 pub type Kerf = Length where Measure.kerf.accepts(it)
+pub type Narrowest = Length where Measure.narrowest.accepts(it)
 pub type Quantity = Int where 1 <= it <= 99, "Enter a number from 1 to 99."
 
 // A door has no wall below it, so its panel stops at the floor.
@@ -69,6 +71,8 @@ pub data Job {
   grain: Grain = :either,
   thickness: Thickness = :five_eighths,
   wood: Wood = :pine,
+  // The least that a moved or entered seam may leave on each side of it.
+  narrowest: Narrowest = 12 * inch,
 } where ids_ascend(openings)
 
 pub Job is Json

@@ -9,7 +9,7 @@ import ./panel_lemmas {
   cells_have_room, division_is_sound, drilling_keeps_layout, parts_are_supported,
   parts_keep_their_ways, seams_leave_room,
 }
-import ./seams { cells_tile, divide, steps_are_edges }
+import ./seams { Division, cells_tile, divide, steps_are_edges }
 import ./soundness {
   cannot_be_fastened, frames_opening, is_laid_out, is_sound, keeps_its_distance, parts_needed,
   post_under,
@@ -26,13 +26,23 @@ const screw_inset = inch * 3 / 4
 // A post is taken to be as wide as a 2×4, so the page has to ask for one that is.
 pub fn timber_width(units: Units) -> Int { units.marks(timber_face, :down) }
 
+// How a panel's seams came to be where they are.
+pub type Seaming = equal | moved | entered
+
 pub data Panel {
   opening: Opening,
   width: Span,
   height: Span,
   hole: Rect,
-  parts: List<Part>,
-  supports: List<Support>,
+  division: Division,
+  seaming: Seaming,
+  parts: List<Part> = [],
+  supports: List<Support> = [],
+}
+
+// How far the middle of the post is from the panel's left edge.
+pub fn Panel.post(self, units: Units) -> Int? {
+  @opening.usable_post().map(length => @hole.x + Measure.opening.marks(length, units))
 }
 
 // An anchor goes into the wall, and a screw into timber.
@@ -66,7 +76,18 @@ pub fn design(opening: Opening, job: Job) -> Panel {
 
   if job.lacks_overlap() { fail LacksOverlap {} }
 
-  panel = lay_out(opening, job)
+  fasten(lay_out(opening, job), job)
+}
+
+pub fn fasten(panel: Panel, job: Job) -> Panel {
+  proved require is_laid_out(panel, job)
+  claim if fails NoPlacing(it) { it.panel == panel and cannot_be_fastened(panel, job) }
+  claim if succeeds {
+    result == Panel { ..panel, parts: result.parts } and is_sound(result, job)
+  }
+
+  claim never panics
+
   spacing = Measure.spacing.marks(job.spacing, job.units)
   behind = Backing { hole: panel.hole, supports: panel.supports, units: job.units }
   var parts = List<Part>()
@@ -78,7 +99,7 @@ pub fn design(opening: Opening, job: Job) -> Panel {
   Panel { ..panel, parts }
 }
 
-// The panel with its parts and its timber, before any holes are placed.
+// The panel in equal parts, with its timber, before any holes are placed.
 pub fn lay_out(opening: Opening, job: Job) -> Panel {
   proved require not job.lacks_overlap()
   claim result.opening == opening and is_laid_out(result, job)
@@ -88,17 +109,26 @@ pub fn lay_out(opening: Opening, job: Job) -> Panel {
   (width, height) = (split.width(), split.down.length)
   hole = hole_in(split.trims(opening.kind), opening, job)
   prove frames_opening(width, height, hole, opening, job)
-  post = opening.usable_post().map(length => hole.x + Measure.opening.marks(length, job.units))
-  prove post == post_under(hole.x, opening, job)
   division = divide(split)
   prove (division.xs.size - 1) * (division.ys.size - 1) == parts_needed(opening, job)
   proof division_is_sound(division, split, opening, job)
-
-  face = timber_width(job.units)
   proof seams_leave_room(division, width, height, hole, opening, job)
-  behind = supports_for(hole, division, post, face, opening.kind == :door)
 
-  bare = Panel { opening, width, height, hole, parts: [], supports: behind }
+  panel = cut_up(Panel { opening, width, height, hole, division, seaming: :equal }, job)
+  proof parts_keep_their_ways(panel, panel.parts.map(part => part.rect), panel.division, split, job)
+  panel
+}
+
+// Gives a panel the parts and the timber that go with its seams.
+pub fn cut_up(whole: Panel, job: Job) -> Panel {
+  claim never panics
+
+  Panel { opening, width, height, hole, division, .. } = whole
+  post = whole.post(job.units)
+  prove post == post_under(hole.x, opening, job)
+  supports = supports_for(hole, division, post, timber_width(job.units), opening.kind == :door)
+
+  bare = Panel { ..whole, supports }
   proof steps_are_edges(division.xs, width)
   cells = division.cells()
   proof cells_tile(cells, division.xs, division.ys, width, height)
@@ -107,9 +137,7 @@ pub fn lay_out(opening: Opening, job: Job) -> Panel {
   parts = cells.map(rect => outlined(rect, bare, job))
   prove every part in parts { fits(part.rect.width, part.rect.height, job.stock()) }
   proof parts_are_supported(parts, cells, bare, division, job)
-  panel = Panel { ..bare, parts }
-  proof parts_keep_their_ways(panel, cells, division, split, job)
-  panel
+  Panel { ..bare, parts }
 }
 
 // It's the overlap that gives back any rounding, and never the opening.

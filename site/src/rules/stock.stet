@@ -30,6 +30,13 @@ pub fn Stock.directions(self) -> List<Direction> {
   Direction.all.filter(direction => allows(@grain, direction))
 }
 
+pub fn Stock.has_room_for(self, width: Int, height: Int) -> Bool {
+  claim result == fits(width, height, self)
+
+  (allows(@grain, :upright) and width <= @width and height <= @length)
+    or (allows(@grain, :level) and width <= @length and height <= @width)
+}
+
 // Whether a piece of this size can be cut from one sheet, in a direction that's allowed.
 pub spec fn fits(width: Int, height: Int, stock: Stock) -> Bool {
   (stock.grain != :level and width <= stock.width and height <= stock.length)
