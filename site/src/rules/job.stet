@@ -3,7 +3,7 @@ import json { Json }
 import ./clearance { anchor_clearance }
 import ./length { Length, Rounding, Units, centimeter, foot, inch, millimeter }
 import ./plywood { Thickness, Wood }
-import ./stock { Grain, Stock }
+import ./stock { Direction, Grain, Stock }
 
 // The kinds of length that are entered. The limits are there to catch a slip, such as feet typed
 // for inches. A length between two marks of the tape is rounded in whichever way is safe.
@@ -15,6 +15,7 @@ pub table Measure | least: Length   | most: Length | rounding: Rounding {
   sheet           | 60 * centimeter | 16 * foot    | :down
   kerf            | millimeter      | inch / 2     | :up
   narrowest       | 15 * centimeter | 2 * foot     | :up
+  seam            | 0               | 30 * foot    | :up
 }
 
 pub fn Measure.accepts(self, length: Length) -> Bool { @least <= length <= @most }
@@ -28,6 +29,7 @@ pub type Spacing = Length where Measure.spacing.accepts(it)
 pub type SheetSide = Length where Measure.sheet.accepts(it)
 pub type Kerf = Length where Measure.kerf.accepts(it)
 pub type Narrowest = Length where Measure.narrowest.accepts(it)
+pub type SeamDistance = Length where Measure.seam.accepts(it)
 pub type Quantity = Int where 1 <= it <= 99, "Enter a number from 1 to 99."
 
 // A door has no wall below it, so its panel stops at the floor.
@@ -35,6 +37,9 @@ pub table Kind | label: Str {
   window       | "Window"
   door         | "Door"
 }
+
+// An upright seam is measured from the opening's left side, and a level one from its top.
+pub data Seam { direction: Direction, distance: SeamDistance }
 
 pub data Opening {
   // This gives the opening its letter, which stays the same when others are removed.
@@ -46,6 +51,8 @@ pub data Opening {
   quantity: Quantity = 1,
   // From the left side to the middle of a post that's strong enough to carry a seam.
   post: OpeningSide? = none,
+  // This is kept even while it can't be used.
+  seam: Seam? = none,
 }
 
 pub fn Opening.title(self) -> Text {

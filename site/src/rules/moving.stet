@@ -1,10 +1,59 @@
 // Where a seam may go, other than between equal parts.
-import ./job { Job, Measure }
-import ./panel { Panel, Seaming, cut_up, fasten, timber_width }
+import ./job { Job, Measure, Opening, Seam, SeamDistance }
+import ./length { Units }
+import ./panel { Panel, Seaming, cut_up, fasten, lay_out, timber_width }
 import ./seams { Division }
+import ./stock { Direction }
 
 // Why a seam can't go somewhere.
-pub type Objection = timber_outside | too_narrow | fits_no_sheet | no_placing
+pub type Objection =
+  | has_post
+  | part_count(Int)
+  | timber_outside
+  | too_narrow
+  | fits_no_sheet
+  | no_placing
+
+pub type Entry = used(Panel) | unused(Objection)
+
+// `equal` is the panel in equal parts.
+pub fn enter_seam(seam: Seam, equal: Panel, job: Job) -> Entry {
+  if equal.post(job.units) is not none { return :unused(:has_post) }
+  if equal.parts.size != 2 { return :unused(:part_count(equal.parts.size)) }
+
+  distance = Measure.seam.marks(seam.distance, job.units)
+  (width, height, hole) = (equal.width, equal.height, equal.hole)
+  division = match seam.direction {
+    :upright => Division { xs: [0, hole.x + distance, width], ys: [0, height] }
+    :level => Division { xs: [0, width], ys: [0, hole.y + distance, height] }
+  }
+
+  if objection_to(division, :entered, equal, job) is some(it) { return :unused(it) }
+
+  :used(recut(equal, division, :entered, job) catch _ { return :unused(:no_placing) })
+}
+
+// Why the opening's entered seam isn't used. With too little overlap, there's no panel to judge by.
+pub fn objection_to_entry(opening: Opening, job: Job) -> Objection? {
+  seam = try opening.seam
+  if job.lacks_overlap() { return none }
+
+  if enter_seam(seam, lay_out(opening, job), job) is :unused(it) { it } else { none }
+}
+
+// The entry that would keep the panel's seam where it is. There's none for a seam on the wall.
+pub fn seam_to_enter(panel: Panel, units: Units) -> Seam? {
+  if panel.post(units) is not none or panel.parts.size != 2 { return none }
+
+  second = panel.parts[1].rect
+  (direction, marks) = if second.x > 0 {
+    (Direction.upright, second.x - panel.hole.x)
+  } else {
+    (Direction.level, second.y - panel.hole.y)
+  }
+
+  Seam { direction, distance: try SeamDistance.of(marks * units.mark) }
+}
 
 // The panel with these seams in place of its own, or none if they aren't allowed. Anything may be
 // proposed, since this checks it all.

@@ -5,6 +5,7 @@ import ./fasteners { Part, drill, is_drilled }
 import ./geometry { Point, Rect }
 import ./job { Job, Measure, Opening }
 import ./length { Span, Units, inch }
+import ./moving { enter_seam }
 import ./panel_lemmas {
   cells_have_room, division_is_sound, drilling_keeps_layout, parts_are_supported,
   parts_keep_their_ways, seams_leave_room,
@@ -76,7 +77,10 @@ pub fn design(opening: Opening, job: Job) -> Panel {
 
   if job.lacks_overlap() { fail LacksOverlap {} }
 
-  fasten(lay_out(opening, job), job)
+  equal = lay_out(opening, job)
+  if opening.seam is some(seam) and enter_seam(seam, equal, job) is :used(panel) { return panel }
+
+  fasten(equal, job)
 }
 
 pub fn fasten(panel: Panel, job: Job) -> Panel {

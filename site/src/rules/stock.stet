@@ -5,6 +5,8 @@ import ./length { Span }
 // The way that something runs once the panel is on the wall.
 pub type Direction = upright | level
 
+pub Direction is Json
+
 // The ways that the face grain may run. On a sheet, it runs along the length.
 pub table Grain | label: Str {
   either        | "Either way"
