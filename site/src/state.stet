@@ -2,7 +2,8 @@
 import storage
 import extra/undo
 import ./rules/example { example_job }
-import ./rules/job { Job, Opening }
+import ./rules/job { Job, Opening, Seam }
+import ./rules/moving { seam_to_enter }
 import ./rules/plan { Plan, Problem, make_plan }
 
 pub type Outcome = planned(Plan) | stuck(Problem)
@@ -58,4 +59,16 @@ pub fn change_opening(id: Int, make_change: fn(edit Opening)) {
 pub fn is_split(opening_id: Int) -> Bool {
   @outcome is :planned(plan)
     and plan.panels.any(panel => panel.opening.id == opening_id and panel.parts.size > 1)
+}
+
+// Where an opening's seam is in the plan, if it's one that can be entered.
+pub fn planned_seam(opening_id: Int) -> Seam? {
+  :planned(plan) = @outcome else return none
+  seam_to_enter(try plan.panels.first_where(it => it.opening.id == opening_id), plan.job.units)
+}
+
+pub fn keep_seam(opening_id: Int) {
+  @saved.read_again()
+  seam = planned_seam(opening_id) else return
+  change_opening(opening_id, it => it.seam = seam)
 }

@@ -1,6 +1,7 @@
 article { display: grid; align-items: start; gap: 0.5rem 1.75rem }
 header { grid-column: 1 / -1 }
 h3 { overflow-wrap: anywhere }
+.seam-note { margin: 0 }
 h4 { margin: 0; font-size: 1rem }
 ul { margin: 0.25rem 0 0 }
 svg { width: 100%; max-width: 20rem; justify-self: center }

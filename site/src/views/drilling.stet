@@ -46,6 +46,7 @@ view PanelCard(panel: Panel, units: Units) {
     </header>
     <Elevation panel={panel} units={units}/>
     <div class="stack">
+      if panel.seaming != :equal { <SeamNote panel={panel} units={units}/> }
       for index, part in panel.parts key index {
         <Holes
           panel={panel}
@@ -66,6 +67,20 @@ view PanelCard(panel: Panel, units: Units) {
       }
     </div>
   </article>
+}
+
+// Seams run right across a panel, so its largest part is its widest both ways.
+view SeamNote(panel: Panel, units: Units) {
+  count = panel.parts.size
+  largest = panel.parts.max_by(part => part.rect.area()) else return
+  letter = part_letter(panel.parts.find(largest) else return, count)
+  seams = if count == 2 { "Seam" } else { "Seams" }
+
+  <p class="seam-note">
+    <span class="badge warning">"{seams} {panel.seaming.name}"</span>
+    " Show your builder the {if count == 2 { "wider" } else { "widest" }} part, {letter}, "
+    "which is {units.dimensions(largest.rect.width, largest.rect.height)}."
+  </p>
 }
 
 view Holes(panel: Panel, part: Part, letter: Str, units: Units) {

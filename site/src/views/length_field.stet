@@ -6,7 +6,8 @@ import ../state
 import ./refusals { Refusal, Reported }
 
 // `of` tells this field from others that have the same label, for someone who can't see the page.
-// `is_used` is false for a length that's kept, but that the plan has to leave out.
+// `is_used` is false for a length that's kept, but that the plan has to leave out, and `objection`
+// can say why.
 pub view LengthField(
   label: Str,
   measure: Measure,
@@ -15,6 +16,7 @@ pub view LengthField(
   on.clear,
   is_optional: Bool = false,
   is_used: Bool = true,
+  objection: Text? = none,
   of: Str = "",
   hint: Str = "",
 ) {
@@ -48,7 +50,7 @@ pub view LengthField(
     <span class="input">
       <input
         aria-label={@field}
-        aria-invalid={@refused is not none}
+        aria-invalid={@refused is not none or objection is not none}
         autocomplete="off"
         placeholder={if is_optional { "None" } else { "" }}
         value={@refused else @figure}
@@ -61,12 +63,22 @@ pub view LengthField(
         <Advice typed={typed} measure={measure} units={@units}/>
         if @in_use is some(kept) { " Still using {kept}." }
       </small>
+    } else if objection is some(why) {
+      <small class="danger" role="alert">"This isn't used. {why}"</small>
     } else if not hint.is_empty() {
       <small>{hint}</small>
     }
   </label>
   if @refused is not none or not is_used {
-    <Reported refusal={Refusal { field: @field, typed: @refused else @figure, in_use: @in_use }}/>
+    why = if @refused is none { objection } else { none }
+    <Reported
+      refusal={Refusal {
+        field: @field,
+        typed: @refused else @figure,
+        in_use: @in_use,
+        objection: why,
+      }}
+    />
   }
 }
 

@@ -8,6 +8,7 @@ import ../state
 import ./drawing { Letter }
 import ./length_field { LengthField }
 import ./refusals { Refusal, Reported }
+import ./seam_fields { SeamFields }
 
 fn add_opening() {
   var id = 0
@@ -50,6 +51,7 @@ pub view Openings() {
 view OpeningFields(opening: Opening) {
   live letter = letters(opening.id)
   live is_split = state.is_split(opening.id)
+  live can_enter_seam = state.planned_seam(opening.id) is not none
   id = opening.id
 
   <div class="opening" role="group" aria-label="Opening {@letter}">
@@ -96,6 +98,9 @@ view OpeningFields(opening: Opening) {
       <QuantityField opening={opening}/>
     </div>
     if @is_split or opening.post is not none { <PostField opening={opening} is_split={@is_split}/> }
+    if @can_enter_seam or opening.seam is not none {
+      <SeamFields opening={opening} can_keep={@can_enter_seam}/>
+    }
   </div>
 }
 

@@ -1,8 +1,9 @@
 // The entries that the plan doesn't use. A printout and a copied list have no fields to say so.
 import runs
 
-// `in_use` is none for an optional field that has no value in use.
-pub data Refusal { key field: Text, typed: Text, in_use: Text? }
+// `in_use` is none for an optional field that has no value in use. `objection` says why a length
+// that's kept has to be left out.
+pub data Refusal { key field: Text, typed: Text, in_use: Text?, objection: Text? = none }
 
 const heading = "Warning: this plan doesn't use all that was entered."
 
@@ -24,6 +25,8 @@ pub view Reported(refusal: Refusal) {
 
 fn describe(refusal: Refusal) -> Text {
   typed = if refusal.typed.is_blank() { "A blank" } else { "“{refusal.typed}”" }
+  if refusal.objection is some(why) { return "{refusal.field}: {typed} isn't used. {why}" }
+
   "{refusal.field}: {typed} was refused. Still using {refusal.in_use else "none"}."
 }
 

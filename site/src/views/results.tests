@@ -1,23 +1,7 @@
 import test_tabs { BrowserTab, css, open_tab }
-import ./helpers { enter, start_with }
+import ./helpers { enter, expect_warning, start_with }
 
 with test_tabs
-
-// The plan on screen, the printout and the copied list each begin with just these refusals.
-fn expect_warning(tab: BrowserTab, lines: [Text]) {
-  heading = "Warning: this plan doesn't use all that was entered."
-  for is_printing in [true, false] {
-    tab.set_printing(is_printing)
-    expect tab.texts(css(".overview > :first-child li")) == lines
-    expect tab.is_visible(heading) == not lines.is_empty()
-  }
-
-  // This uses the keyboard, since notices from earlier steps can lie over the button.
-  tab.click("Shopping")
-  tab.press_in("Copy the list", "enter")
-  warning = if lines.is_empty() { "" } else { "{heading}\n{lines.join("\n")}\n\n" }
-  expect tab.copied() is some(message) and message.starts_with("{warning}Storm shutters\n")
-}
 
 test "the plan, the printout and the copied list begin with each entry that's refused" {
   tab = open_tab("/")

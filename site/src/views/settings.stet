@@ -42,6 +42,13 @@ pub view Fastening() {
           for grain in Grain.all { <option value={grain.name}>{grain.label}</option> }
         </select>
       </label>
+      <LengthField
+        label="Narrowest part"
+        hint="Beside a moved or entered seam"
+        measure={:narrowest}
+        length={job.narrowest}
+        on.enter={state.change(it => it.narrowest = value)}
+      />
     </div>
     if job.lacks_overlap() { <p class="danger">{overlap_advice(job)}</p> }
   </section>

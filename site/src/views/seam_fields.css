@@ -1,0 +1,13 @@
+.seam {
+  display: grid;
+  grid-template-columns: repeat(2, minmax(0, 1fr));
+  align-items: start;
+  gap: 0.5rem;
+  padding: 0.6rem 0.75rem;
+  border-radius: var(--radius);
+  background: var(--muted);
+  font-size: 0.8125rem;
+}
+
+p { margin: 0 }
+button { align-self: center; background: var(--card); border: 1px solid var(--border) }

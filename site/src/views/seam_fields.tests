@@ -1,0 +1,111 @@
+import test_tabs { BrowserTab, css, open_tab }
+import ./helpers { enter, expect_warning, start_with }
+
+with test_tabs
+
+const upright = "Left side to upright seam of A"
+const level = "Top to level seam of A"
+const keep = "Keep the current seam of A"
+
+// The size of each of A's parts, as the Drilling tab gives it.
+fn part_sizes(tab: BrowserTab) -> List<Text> {
+  tab.click("Drilling")
+  tab.texts(css("#panel-0 h4:has(+ dl)")).map(words => Text(words.cut(',').0))
+}
+
+const halves: List<Text> = ["Part a: 28 × 56 in", "Part b: 28 × 56 in"]
+
+test "an entered seam is used, is warned of while the panel is whole, and then comes back" {
+  tab = open_tab("/")
+  start_with(tab, "48", "48")
+  enter(tab, upright, "12")
+  tab.click("Drilling")
+  expect tab.texts(css("#panel-0 h4"))[..2] == [
+    "Part a: 16 × 56 in, 10 anchors and 4 screws",
+    "Part b: 40 × 56 in, 14 anchors and 4 screws",
+  ]
+  expect tab.texts(css("#panel-0 li"))
+    == ["An upright 2×4, 48 in long, centered 12 in from the left side."]
+  expect tab.texts(css(".seam-note"))
+    == ["Seam entered Show your builder the wider part, b, which is 40 × 56 in."]
+
+  enter(tab, "Width of A", "36")
+  expect part_sizes(tab) == ["44 × 56 in"] and tab.count(css(".seam-note")) == 0
+  expect tab.value(upright) == "12" and tab.is_disabled(keep)
+  expect tab.is_visible("This isn't used. The panel is in one piece.")
+  expect_warning(tab, ["{upright}: “12” isn't used. The panel is in one piece."])
+
+  enter(tab, "Width of A", "48")
+  expect part_sizes(tab) == ["Part a: 16 × 56 in", "Part b: 40 × 56 in"]
+  expect_warning(tab, [])
+}
+
+test "a seam that leaves too narrow a part, or one that fits no sheet, is left out" {
+  tab = open_tab("/")
+  start_with(tab, "48", "48")
+  enter(tab, upright, "7")
+  expect part_sizes(tab) == halves
+  expect_warning(tab, ["{upright}: “7” isn't used. It would leave a part under 12 in across."])
+
+  enter(tab, level, "12")
+  expect part_sizes(tab) == ["Part a: 56 × 16 in", "Part b: 56 × 40 in"]
+  expect tab.value(upright) == ""
+  expect_warning(tab, [])
+
+  tab.type("Grain may run", "Up and down only")
+  expect part_sizes(tab) == halves
+  reason = "It would leave a part that fits no sheet in an allowed direction."
+  expect_warning(tab, ["{level}: “12” isn't used. {reason}"])
+}
+
+test "a seam waits for a smaller narrowest part, and for a post to be cleared" {
+  tab = open_tab("/")
+  start_with(tab, "48", "48")
+  enter(tab, upright, "7")
+  enter(tab, "Narrowest part", "11")
+  expect part_sizes(tab)[0] == "Part a: 11 × 56 in"
+  enter(tab, "Left side to middle of post of A", "24")
+  tab.reload()
+  expect part_sizes(tab) == halves and tab.value("Narrowest part") == "11"
+  expect_warning(tab, ["{upright}: “7” isn't used. The opening has a post."])
+  enter(tab, "Left side to middle of post of A", "")
+  expect part_sizes(tab)[0] == "Part a: 11 × 56 in"
+}
+
+test "one press fills in the seam, in place of anything refused, and a blank clears it" {
+  tab = open_tab("/")
+  start_with(tab, "48", "48")
+  enter(tab, upright, "7")
+  enter(tab, level, "middle")
+  enter(tab, level, "")
+  expect tab.value(upright) == "7"
+  enter(tab, level, "middle")
+  tab.click(keep)
+  expect (tab.value(upright), tab.value(level)) == ("24", "")
+  expect_warning(tab, [])
+  expect part_sizes(tab) == halves and tab.count(css(".seam-note")) == 1
+
+  enter(tab, upright, "")
+  expect tab.count(css(".seam-note")) == 0
+  tab.click("Undo")
+  expect tab.value(upright) == "24"
+}
+
+test "text that isn't a length is refused, and the seam that was entered is still used" {
+  tab = open_tab("/")
+  start_with(tab, "48", "48")
+  enter(tab, upright, "12")
+  enter(tab, upright, "left")
+  expect_warning(tab, ["{upright}: “left” was refused. Still using 12 in."])
+  expect part_sizes(tab)[0] == "Part a: 16 × 56 in"
+}
+
+test "only a panel in two parts, with no post, is offered a seam" {
+  tab = open_tab("/")
+  start_with(tab, "48", "48")
+  expect tab.is_visible(keep)
+  (field, typed) =
+    each(("Width of A", "36"), ("Width of A", "96"), ("Left side to middle of post of A", "24"))
+  enter(tab, field, typed)
+  expect tab.count(css(".seam")) == 0
+}
