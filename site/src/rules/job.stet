@@ -65,6 +65,13 @@ pub fn Opening.usable_post(self) -> OpeningSide? {
   if post <= @width - Measure.opening.least { post } else { none }
 }
 
+pub table Seams | label: Str {
+  equal | "Equal parts"
+  saving | "Save plywood"
+}
+
+pub Seams is Json
+
 pub data Job {
   units: Units = :inches,
   openings: List<Opening> = [],
@@ -78,6 +85,7 @@ pub data Job {
   grain: Grain = :either,
   thickness: Thickness = :five_eighths,
   wood: Wood = :pine,
+  seams: Seams = :equal,
   // The least that a moved or entered seam may leave on each side of it.
   narrowest: Narrowest = 12 * inch,
 } where ids_ascend(openings)

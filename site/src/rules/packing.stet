@@ -37,7 +37,7 @@ fn expense(sheets: [Sheet]) -> (Int, Int, Int) {
   (sheets.size, sheets.sum(sheet => sheet.cuts.size), -(offcut_areas.max() else 0))
 }
 
-fn pack_by(strategy: Strategy, pieces: [Piece], stock: Stock) -> List<Sheet> {
+pub fn pack_by(strategy: Strategy, pieces: [Piece], stock: Stock) -> List<Sheet> {
   proved require every piece in pieces { fits(piece.width, piece.height, stock) }
   claim lays_out(result, pieces, stock)
 

@@ -1,9 +1,11 @@
 // The whole plan for a job. The claims on `make_plan` are the rules that the page promises.
 import ./job { Job }
 import ./labels { piece_label, read_label }
+import ./moving { move_seams }
 import ./packing { lays_out, pack }
 import ./panel { LacksOverlap, NoPlacing, Panel, design }
 import ./plywood
+import ./search { search_seams }
 import ./sheet { Piece, Sheet }
 import ./soundness { cannot_be_fastened, is_sound, parts_needed }
 import ./stock { Stock }
@@ -12,7 +14,14 @@ import ./stock { Stock }
 pub const most_pieces = 500
 
 // There's one panel for each opening, and its pieces are repeated for the opening's quantity.
-pub data Plan { job: Job, panels: List<Panel>, pieces: List<Piece>, sheets: List<Sheet> }
+pub data Plan {
+  job: Job,
+  panels: List<Panel>,
+  pieces: List<Piece>,
+  sheets: List<Sheet>,
+  // How many fewer Save plywood takes than Equal parts, whichever of them this is.
+  sheets_saved: Int = 0,
+}
 
 pub type Problem = lacks_overlap | no_placing(panel: Panel) | too_many_pieces(count: Int)
 
@@ -49,6 +58,18 @@ pub fn make_plan(job: Job) -> Plan {
   claim terminates
   claim never panics except [prelude.Slice.sum, "deep recursion"]
 
+  // The setting only chooses between two plans, so neither is allowed to depend on it.
+  equal = plan_in_equal_parts(Job { ..job, seams: :equal })
+  moved = with_seams_moved(equal) else return Plan { ..equal, job }
+  sheets_saved = equal.sheets.size - moved.sheets.size
+  match job.seams {
+    :equal => Plan { ..equal, job, sheets_saved }
+    :saving => Plan { ..moved, job, sheets_saved }
+  }
+}
+
+// No seam is moved, though any that's entered is used.
+fn plan_in_equal_parts(job: Job) -> Plan {
   panels = panels_for(job) catch failure {
     match failure {
       LacksOverlap(_) => fail Problem.lacks_overlap
@@ -68,6 +89,24 @@ pub fn make_plan(job: Job) -> Plan {
 
   if count > most_pieces { fail Problem.too_many_pieces(count) }
 
+  plan_for(panels, job)
+}
+
+// The same house with its seams moved, if that saves a sheet.
+fn with_seams_moved(equal: Plan) -> Plan? {
+  job = equal.job
+  divisions = search_seams(equal.panels, equal.pieces.size, job)
+  if divisions == equal.panels.map(panel => panel.division) { return none }
+
+  panels = List.filled_by(divisions.size, i => {
+    move_seams(equal.panels[i], divisions[i], job) else equal.panels[i]
+  })
+
+  moved = plan_for(panels, job)
+  if moved.sheets.size < equal.sheets.size { moved } else { none }
+}
+
+fn plan_for(panels: List<Panel>, job: Job) -> Plan {
   var pieces = List<Piece>()
   for done, panel in panels {
     invariant labels_differ(pieces)

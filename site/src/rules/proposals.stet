@@ -1,0 +1,78 @@
+// The places for a panel's seams that are worth a try, out of the thousands that are allowed.
+import ./job { Job, Measure }
+import ./length { Span }
+import ./moving { may_move_to }
+import ./panel { Panel, timber_width }
+import ./seams { Division }
+import ./spacing { equal_steps }
+import ./stock { Stock }
+
+// A part is tried at the width that lets two share a side of the sheet, and so on up to this many.
+const most_sharing = 4
+
+// Each makes one column or row as narrow as it can be, or just right to share a sheet, or else one
+// of the `gaps` that other pieces leave. No two have parts of the same sizes.
+pub fn proposals(panel: Panel, gaps: [Int], job: Job) -> List<Division> {
+  var found = List<Division>()
+  if panel.seaming != :equal or panel.parts.size == 1 { return found }
+
+  stock = job.stock()
+  narrowest = Measure.narrowest.marks(job.narrowest, job.units)
+  half_timber = timber_width(job.units) / 2
+  sizes = [narrowest, max(panel.hole.x, panel.hole.y) + half_timber].list() + shares(stock) + gaps
+  var seen = Set<(List<Int>, List<Int>)>()
+  for grain in stock.directions() {
+    (widest, tallest) = if grain == :upright { (stock.width, stock.length) } else { (stock.length, stock.width) }
+    across = ways_to_cut(panel.width, panel.post(job.units), widest, sizes)
+    down = ways_to_cut(panel.height, none, tallest, sizes)
+    for xs in across {
+      for ys in down {
+        division = Division { xs, ys }
+        key = (steps(xs), steps(ys))
+        if not seen.has(key) and may_move_to(division, panel, job) {
+          seen.add(key)
+          found.push(division)
+        }
+      }
+    }
+  }
+
+  found
+}
+
+fn shares(stock: Stock) -> List<Int> {
+  var sizes = List<Int>()
+  for side in [stock.width, stock.length] {
+    for sharing in 2..=most_sharing { sizes.push((side + stock.kerf) / sharing - stock.kerf) }
+  }
+
+  sizes
+}
+
+fn steps(edges: [Int]) -> List<Int> {
+  List.filled_by(edges.size - 1, i => edges[i + 1] - edges[i]).sorted()
+}
+
+// The edges of the fewest parts that are no longer than `limit`, for each size of the odd one out.
+fn ways_to_cut(length: Span, post: Int?, limit: Span, sizes: [Int]) -> List<List<Int>> {
+  stops: List<Int> = if post is some(x) and length > limit { [0, x, length] } else { [0, length] }
+  var ways = Set<List<Int>>()
+  for size in sizes {
+    for is_first in [true, false] {
+      var edges: List<Int> = [0]
+      for i in 1..stops.size { edges.extend(cut(stops[i - 1], stops[i], limit, size, is_first)[1..]) }
+      ways.add(edges)
+    }
+  }
+
+  ways.into_list()
+}
+
+// The first or the last part is as near to `size` as it can be, and the others are equal.
+fn cut(from: Int, to: Int, limit: Span, size: Int, is_first: Bool) -> List<Int> {
+  others = (to - from).ceil_div(limit) - 1
+  if others == 0 { return [from, to] }
+
+  odd = size.clamp(to - from - others * limit, limit)
+  if is_first { [from] + equal_steps(from + odd, to, others) } else { equal_steps(from, to - odd, others) + [to] }
+}

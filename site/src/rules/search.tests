@@ -1,0 +1,100 @@
+import ./job { Kind, Opening, Seam }
+import ./length { Units, inch }
+import ./plan { Plan, make_plan }
+
+fn openings_of(sizes: [(Int, Int, Int)], doors_from: Int = most_pieces) -> List<Opening> {
+  List.filled_by(sizes.size, id => {
+    (quantity, width, height) = sizes[id]
+    kind: Kind = if id < doors_from { :window } else { :door }
+    Opening { id, kind, quantity, width: width * inch, height: height * inch }
+  })
+}
+
+fn saving(job: Job) -> Plan { make_plan(Job { ..job, seams: :saving }) }
+
+// The sheets for Equal parts, and then for Save plywood.
+fn sheet_counts(job: Job) -> (Int, Int) { (make_plan(job).sheets.size, saving(job).sheets.size) }
+
+fn part_sizes(panel: Panel) -> List<Text> {
+  panel.parts.map(part => Units.inches.dimensions(part.rect.width, part.rect.height))
+}
+
+fn narrowest_side(panel: Panel) -> F64 {
+  F64(panel.parts.map(part => min(part.rect.width, part.rect.height)).min() else 0) / 16.0
+}
+
+test "four square windows save more sheets, the narrower a part may be" {
+  job = Job { openings: openings_of([(4, 48, 48)]) }
+  expect sheet_counts(job) == (8, 6) and saving(job).pieces.size == 8
+  expect make_plan(job).sheets_saved == 2 and saving(job).sheets_saved == 2
+  expect sheet_counts(Job { ..job, narrowest: 10 * inch }) == (8, 5)
+  wide = saving(Job { ..job, narrowest: 24 * inch })
+  expect wide.sheets.size == 8 and wide.sheets_saved == 0
+  expect part_sizes(wide.panels[0]) == ["28 × 56 in", "28 × 56 in"]
+}
+
+test "a narrow part shares a sheet with another opening's panel" {
+  job = Job { openings: openings_of([(1, 48, 48), (1, 24, 48)]) }
+  expect sheet_counts(job) == (3, 2) and sheet_counts(Job { ..job, units: :metric }) == (3, 2)
+  plan = saving(job)
+  expect 12.0 <= narrowest_side(plan.panels[0]) <= 15.875
+  expect plan.sheets.map(sheet => sheet.placed.map(it => it.piece.label).sorted()).sorted()
+    == [["A1a", "B1"], ["A1b"]]
+}
+
+test "seams turn to save a sheet, if the grain allows" {
+  job = Job { openings: openings_of([(2, 72, 48)]) }
+  expect sheet_counts(job) == (4, 3)
+  expect make_plan(job).panels[0].supports.map(it => it.role) == [:upright]
+  expect saving(job).panels[0].supports.map(it => (it.role, it.length / 16)) == [(:rail, 72)]
+  upright = saving(Job { ..job, grain: :upright })
+  expect upright.sheets.size == 4 and part_sizes(upright.panels[0]) == ["40 × 56 in", "40 × 56 in"]
+}
+
+test "the seams of three parts move, and one on a post doesn't" {
+  expect sheet_counts(Job { openings: openings_of([(2, 96, 48)]) }) == (6, 5)
+  on_post = Opening { ..openings_of([(2, 48, 48)])[0], post: 24 * inch }
+  expect sheet_counts(Job { openings: [on_post] }) == (4, 4)
+}
+
+test "the seam beside a post moves" {
+  opening = Opening { ..openings_of([(2, 96, 48)])[0], post: 44 * inch }
+  job = Job { openings: [opening], grain: :upright }
+  expect sheet_counts(job) == (6, 5) and saving(job).panels[0].parts[1].rect.x == 48 * 16
+}
+
+test "with a wide overlap, the narrow part still reaches over its 2×4" {
+  job = Job { openings: openings_of([(3, 32, 32)]), overlap: 12 * inch }
+  expect sheet_counts(job) == (6, 4)
+  expect 13.75 <= narrowest_side(saving(job).panels[0]) <= 15.875
+}
+
+test "a house of seven openings saves at least two sheets" {
+  windows = [(4, 36, 48), (3, 48, 48), (1, 72, 48), (2, 24, 24), (1, 36, 36)]
+  job = Job { openings: openings_of(windows.list() + [(2, 36, 80), (1, 72, 80)], doors_from: 5) }
+  expect make_plan(job).sheets.size == 17 and saving(job).sheets.size <= 15
+  expect make_plan(job).pieces.size == 19 and saving(job).pieces.size == 19
+}
+
+test "openings that save nothing alone move together, and one that needn't move stays" {
+  job = Job { openings: openings_of([(1, 62, 62), (1, 63, 63), (1, 80, 84)]) }
+  expect sheet_counts(job) == (6, 5)
+  expect saving(job).panels.map(panel => panel.seaming) == [:moved, :moved, :equal]
+}
+
+test "an entered seam stays put, though moving it would save a sheet" {
+  var job = Job { openings: openings_of([(4, 48, 48)]) }
+  job.openings[0].seam = Seam { direction: :upright, distance: 24 * inch }
+  expect sheet_counts(job) == (8, 8) and saving(job).panels[0].seaming == :entered
+
+  // One that can't be used holds nothing back.
+  job.openings[0].seam = Seam { direction: :upright, distance: 7 * inch }
+  expect sheet_counts(job) == (8, 6)
+}
+
+test "a house of 500 pieces still saves a third of its sheets" {
+  set_time_limit(120s)
+  sizes = List.filled_by(250, i => (1, 42 + i % 19, 42 + i % 13))
+  plan = saving(Job { openings: openings_of(sizes) })
+  expect plan.sheets.size + plan.sheets_saved == 500 and plan.sheets_saved >= 166
+}
