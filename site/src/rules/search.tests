@@ -1,6 +1,9 @@
+import ./helpers { workable_job }
 import ./job { Kind, Opening, Seam }
-import ./length { Units, inch }
+import ./length { Units, inch, millimeter }
+import ./panel { design }
 import ./plan { Plan, make_plan }
+import ./stock { Direction, Grain }
 
 fn openings_of(sizes: [(Int, Int, Int)], doors_from: Int = most_pieces) -> List<Opening> {
   List.filled_by(sizes.size, id => {
@@ -97,4 +100,81 @@ test "a house of 500 pieces still saves a third of its sheets" {
   sizes = List.filled_by(250, i => (1, 42 + i % 19, 42 + i % 13))
   plan = saving(Job { openings: openings_of(sizes) })
   expect plan.sheets.size + plan.sheets_saved == 500 and plan.sheets_saved >= 166
+}
+
+type Inches = Int where 20 <= it <= 84
+type Copies = Int where 1 <= it <= 4
+
+test "one opening takes as few sheets as it does with its seam entered at any whole inch" (
+  size: (Copies, Inches, Inches),
+  kind: Kind,
+  grain: Grain,
+) {
+  set_time_limit(120s)
+  opening = Opening { ..openings_of([size])[0], kind }
+  job = Job { openings: [opening], grain }
+  found = saving(job).sheets.size
+  for direction in Direction.all {
+    for inches in 0..84 {
+      entered = Opening { ..opening, seam: Seam { direction, distance: inches * inch } }
+      if design(entered, job).seaming == :entered {
+        expect found <= make_plan(Job { ..job, openings: [entered] }).sheets.size
+      }
+    }
+  }
+}
+
+// Even on the smallest sheet, these come to fewer pieces than a plan can have.
+type Millimeters = Int where 600 <= it <= 1700
+type House = List<(Millimeters, Millimeters, Millimeters?, Kind, Copies)> where it.size <= 3
+
+// A move is judged here by the parts and the timber alone.
+fn expect_fair_move(panel: Panel, before: Panel, job: Job) {
+  expect (panel.width, panel.height, panel.hole) == (before.width, before.height, before.hole)
+  expect panel.parts.size == before.parts.size
+  expect panel.supports.filter(it => it.role == :post)
+    == before.supports.filter(it => it.role == :post)
+  mark = job.units.mark
+  for part in panel.parts {
+    rect = part.rect
+    for x in [Int(rect.x), rect.right()] {
+      if x == panel.width or before.parts.any(it => it.rect.x == x) { continue }
+      expect rect.width * mark >= job.narrowest
+      expect panel.supports.any(it => it.role == :upright and it.rect.x + it.rect.right() == 2 * x)
+    }
+
+    for y in [Int(rect.y), rect.bottom()] {
+      if y == panel.height or before.parts.any(it => it.rect.y == y) { continue }
+      expect rect.height * mark >= job.narrowest
+      expect panel.supports.any(it => it.role == :rail and it.rect.y + it.rect.bottom() == 2 * y)
+    }
+  }
+}
+
+test "whatever the house, seams move only as they may, and only if that saves a sheet" (
+  house: House,
+  settings: Job,
+) {
+  set_time_limit(120s)
+  openings = List.filled_by(house.size, id => {
+    (width, height, from_left, kind, quantity) = house[id]
+    post = from_left.map(length => length * millimeter)
+    Opening { id, kind, quantity, post, width: width * millimeter, height: height * millimeter }
+  })
+
+  // On a generated sheet, few panels are split.
+  usual = Job { ..settings, sheet_width: 48 * inch, sheet_length: 96 * inch }
+  job = workable_job(Job { ..each(settings, usual), seams: :equal }, openings)
+  (before, after) = (make_plan(job), saving(job))
+  expect before.sheets_saved == after.sheets_saved == before.sheets.size - after.sheets.size
+  expect if before.sheets_saved > 0 {
+    after.panels != before.panels
+  } else {
+    after.panels == before.panels
+  }
+
+  for i, panel in after.panels {
+    expect (panel.seaming == :moved) == (panel.parts != before.panels[i].parts)
+    expect_fair_move(panel, before.panels[i], job)
+  }
 }
