@@ -49,7 +49,9 @@ test "with seven openings, the builder's numbers are in sight, and the rest are 
   tab.resize(1280, 900)
   for _ in 0..3 { tab.click("Add a window or door") }
   tab.reload()
-  builders = ["Overlap", "Fastener spacing", "Edge distance", "Grain may run"]
+  builders = [
+    "Overlap", "Fastener spacing", "Edge distance", "Grain may run", "Seams", "Narrowest part",
+  ]
   expect tab.count(css(".opening")) == 7 and builders.all(field => is_in_sight(tab, field))
   expect is_in_sight(tab, "Width of A") and not is_in_sight(tab, "Blade width")
   for (button, field) in [

@@ -66,8 +66,8 @@ pub fn Opening.usable_post(self) -> OpeningSide? {
 }
 
 pub table Seams | label: Str {
-  equal | "Equal parts"
-  saving | "Save plywood"
+  equal         | "Equal parts"
+  saving        | "Save plywood"
 }
 
 pub Seams is Json

@@ -22,7 +22,12 @@ pub fn proposals(panel: Panel, gaps: [Int], job: Job) -> List<Division> {
   sizes = [narrowest, max(panel.hole.x, panel.hole.y) + half_timber].list() + shares(stock) + gaps
   var seen = Set<(List<Int>, List<Int>)>()
   for grain in stock.directions() {
-    (widest, tallest) = if grain == :upright { (stock.width, stock.length) } else { (stock.length, stock.width) }
+    (widest, tallest) = if grain == :upright {
+      (stock.width, stock.length)
+    } else {
+      (stock.length, stock.width)
+    }
+
     across = ways_to_cut(panel.width, panel.post(job.units), widest, sizes)
     down = ways_to_cut(panel.height, none, tallest, sizes)
     for xs in across {
@@ -60,7 +65,10 @@ fn ways_to_cut(length: Span, post: Int?, limit: Span, sizes: [Int]) -> List<List
   for size in sizes {
     for is_first in [true, false] {
       var edges: List<Int> = [0]
-      for i in 1..stops.size { edges.extend(cut(stops[i - 1], stops[i], limit, size, is_first)[1..]) }
+      for i in 1..stops.size {
+        edges.extend(cut(stops[i - 1], stops[i], limit, size, is_first)[1..])
+      }
+
       ways.add(edges)
     }
   }
@@ -74,5 +82,9 @@ fn cut(from: Int, to: Int, limit: Span, size: Int, is_first: Bool) -> List<Int> 
   if others == 0 { return [from, to] }
 
   odd = size.clamp(to - from - others * limit, limit)
-  if is_first { [from] + equal_steps(from + odd, to, others) } else { equal_steps(from, to - odd, others) + [to] }
+  if is_first {
+    [from] + equal_steps(from + odd, to, others)
+  } else {
+    equal_steps(from, to - odd, others) + [to]
+  }
 }

@@ -1,5 +1,5 @@
 // All that's worked out from the job, or else why there's no plan.
-import ../rules/job { Job, Measure }
+import ../rules/job { Job, Measure, Seams }
 import ../rules/labels { letters }
 import ../rules/plan { Plan, Problem, most_pieces }
 import ../rules/plywood { weight_text }
@@ -59,6 +59,7 @@ view Totals(plan: Plan) {
       label="Sheets to buy"
       figure="{plan.sheets.size}"
       note="{weight_text(load, units)} to haul home"
+      aside={saving_of(plan)}
     />
     <Total
       label="Pieces to cut"
@@ -78,6 +79,18 @@ view Totals(plan: Plan) {
   </dl>
 }
 
-view Total(label: Str, figure: Str, note: Str) {
-  <div><dt>{label}</dt><dd>{figure}</dd><dd>{note}</dd></div>
+fn saving_of(plan: Plan) -> Text? {
+  if plan.sheets_saved == 0 { return none }
+
+  verb = if plan.job.seams == :saving { "saves" } else { "would save" }
+  "{Seams.saving.label} {verb} {plan.sheets_saved}"
+}
+
+view Total(label: Str, figure: Str, note: Str, aside: Text? = none) {
+  <div>
+    <dt>{label}</dt>
+    <dd>{figure}</dd>
+    <dd>{note}</dd>
+    if aside is some(words) { <dd class="saving success">{words}</dd> }
+  </div>
 }

@@ -54,6 +54,17 @@ test "the warning, or a refused count, doesn't push a button out from under a cl
   expect tab.count(css(".opening")) == 3
 }
 
+test "the saving doesn't push a button out from under a click either" {
+  tab = open_tab("/")
+  tab.resize(1280, 900)
+  start_with(tab, "48", "48")
+  enter(tab, "How many of A", "4")
+  enter(tab, "Narrowest part", "24")
+  before = tab.bounding_box(css(".stats")).height
+  enter(tab, "Narrowest part", "12")
+  expect tab.count(css(".saving")) == 1 and tab.bounding_box(css(".stats")).height == before
+}
+
 test "a post that isn't used is in the warning" {
   tab = open_tab("/")
   post = "Left side to middle of post of D"

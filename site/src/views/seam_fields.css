@@ -1,6 +1,6 @@
 .seam {
   display: grid;
-  grid-template-columns: repeat(2, minmax(0, 1fr));
+  grid-template-columns: repeat(auto-fit, minmax(max(9.75rem, 40%), 1fr));
   align-items: start;
   gap: 0.5rem;
   padding: 0.6rem 0.75rem;

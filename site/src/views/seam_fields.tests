@@ -1,5 +1,5 @@
 import test_tabs { BrowserTab, css, open_tab }
-import ./helpers { enter, expect_warning, start_with }
+import ./helpers { enter, expect_warning, start_with, totals }
 
 with test_tabs
 
@@ -18,6 +18,7 @@ const halves: List<Text> = ["Part a: 28 × 56 in", "Part b: 28 × 56 in"]
 test "an entered seam is used, is warned of while the panel is whole, and then comes back" {
   tab = open_tab("/")
   start_with(tab, "48", "48")
+  tab.type("Seams", each("Equal parts", "Save plywood"))
   enter(tab, upright, "12")
   tab.click("Drilling")
   expect tab.texts(css("#panel-0 h4"))[..2] == [
@@ -108,4 +109,27 @@ test "only a panel in two parts, with no post, is offered a seam" {
     each(("Width of A", "36"), ("Width of A", "96"), ("Left side to middle of post of A", "24"))
   enter(tab, field, typed)
   expect tab.count(css(".seam")) == 0
+}
+
+test "a moved seam that's kept stays when the opening that it made room for is removed" {
+  tab = open_tab("/")
+  start_with(tab, "48", "48")
+  tab.click("Add a window or door")
+  enter(tab, "Width of B", "24")
+  expect totals(tab)[0] == "3"
+  tab.type("Seams", "Save plywood")
+  moved = part_sizes(tab)
+  expect totals(tab)[0] == "2" and moved == ["Part a: 15 7/8 × 56 in", "Part b: 40 1/8 × 56 in"]
+  tab.click("Metric")
+  expect totals(tab)[0] == "2"
+  tab.click("Inches")
+  tab.click("Remove B")
+  expect totals(tab)[0] == "2" and part_sizes(tab) == halves
+
+  tab.click("Undo")
+  tab.click(keep)
+  tab.click("Remove B")
+  expect part_sizes(tab) == moved and tab.value(upright) == "11 7/8"
+  tab.reload()
+  expect part_sizes(tab) == moved
 }

@@ -1,6 +1,6 @@
 // The builder's numbers, and the plywood that's on sale.
 import ../rules/clearance { anchor_clearance }
-import ../rules/job { Job }
+import ../rules/job { Job, Seams }
 import ../rules/plywood { Thickness, Wood }
 import ../rules/stock { Grain }
 import ../state
@@ -42,9 +42,20 @@ pub view Fastening() {
           for grain in Grain.all { <option value={grain.name}>{grain.label}</option> }
         </select>
       </label>
+      <label>
+        "Seams"
+        <select
+          aria-label="Seams"
+          value={job.seams}
+          on.change={state.change(it => it.seams = value)}
+        >
+          for seams in Seams.all { <option value={seams.name}>{seams.label}</option> }
+        </select>
+        <small>"Moving them can save sheets"</small>
+      </label>
       <LengthField
         label="Narrowest part"
-        hint="Beside a moved or entered seam"
+        hint="If a seam is moved or entered"
         measure={:narrowest}
         length={job.narrowest}
         on.enter={state.change(it => it.narrowest = value)}

@@ -1,5 +1,5 @@
 import test_tabs { css, open_tab }
-import ./helpers { enter, shutters, start_with, totals }
+import ./helpers { drawn, enter, expect_warning, shutters, start_with, totals }
 
 with test_tabs
 
@@ -62,4 +62,62 @@ test "thicker or denser plywood weighs more" {
   expect totals(tab)[3] == "53 lb"
   tab.type("Wood", "Marine hardwood")
   expect totals(tab)[3] == "64 lb"
+}
+
+test "the page says what Save plywood would save, and then does, for each narrowest part" {
+  tab = open_tab("/")
+  start_with(tab, "48", "48")
+  enter(tab, "How many of A", "4")
+  expect totals(tab)[..2] == ["8", "8"]
+  expect tab.texts(css(".saving")) == ["Save plywood would save 2"]
+  tab.type("Seams", "Save plywood")
+  expect totals(tab)[..2] == ["6", "8"] and tab.texts(css(".saving")) == ["Save plywood saves 2"]
+  enter(tab, "Narrowest part", "10")
+  expect totals(tab)[0] == "5" and tab.texts(css(".saving")) == ["Save plywood saves 3"]
+  enter(tab, "Narrowest part", "24")
+  expect totals(tab)[0] == "8" and tab.count(css(".saving")) == 0
+  enter(tab, "Narrowest part", "5")
+  expect tab.is_visible("Enter 5 15/16 to 24 in. Still using 24 in.")
+  expect_warning(tab, ["Narrowest part: “5” was refused. Still using 24 in."])
+}
+
+test "the timber, the drawings, the weights and the list follow a seam that's moved" {
+  tab = open_tab("/")
+  start_with(tab, "72", "48")
+  enter(tab, "How many of A", "2")
+  tab.click("Drilling")
+  expect tab.count(css(".seam-note")) == 0
+  tab.type("Seams", "Save plywood")
+  expect tab.texts(css(".seam-note"))
+    == ["Seam moved Show your builder the wider part, b, which is 80 × 44 in."]
+  expect tab.texts(css("#panel-0 li")) == ["A level 2×4, 72 in long, centered 8 in from the top."]
+  expect drawn(tab, "rect.support", ["x", "y", "width", "height"]) == "64 164 1152 56"
+
+  // Part b is 2.271 m², and so 20.91 kg. It has 22 fasteners, and part a has 16.
+  expect totals(tab) == ["3", "4", "76", "47 lb"]
+  tab.click("Shopping")
+  expect tab.texts(css(".item strong"))[1] == "2×4 timber, 72 in long"
+  expect tab.texts(css(".to-buy"))[..2] == ["3", "2"]
+}
+
+test "a house that was saved before there were seam settings has equal parts" {
+  tab = open_tab("/")
+  earlier =
+    `{"openings":[{"id":0,"width":1219200000,"height":1219200000,"quantity":4,"post":null}]}`
+  tab.store(:local, "shutter-job", earlier)
+  tab.reload()
+  expect (tab.value("Seams"), tab.value("Narrowest part"), totals(tab)[0]) == ("equal", "12", "8")
+}
+
+test "the seam settings are saved and undone, and the narrowest part rounds up" {
+  tab = open_tab("/")
+  tab.type("Seams", "Save plywood")
+  enter(tab, "Narrowest part", "15 cm")
+  tab.click("Undo")
+  tab.click("Undo")
+  expect (tab.value("Seams"), tab.value("Narrowest part")) == ("equal", "12")
+  tab.click("Redo")
+  tab.click("Redo")
+  tab.reload()
+  expect (tab.value("Seams"), tab.value("Narrowest part")) == ("saving", "5 15/16")
 }
