@@ -3,8 +3,7 @@
 import ./job { Job }
 import ./moving { move_seams }
 import ./packing { pack_by }
-import ./panel { Panel }
-import ./plan { most_pieces }
+import ./panel { Panel, lay_out }
 import ./proposals { proposals }
 import ./seams { Division }
 import ./sheet { Piece, Sheet }
@@ -12,8 +11,8 @@ import ./stock { Stock }
 import ./strategy { Strategy, all_strategies }
 
 // The search stops after a fixed amount of work, and not by the clock, so that a house always gets
-// the same plan. This takes about 0.15 s, and twenty times as much saves under 2% more.
-const most_work = 8_000_000
+// the same plan. This takes 0.1 to 0.2 s, and thirty times as much saves under 2% more.
+const most_work = 6_000_000
 
 // A panel's parts are sized to fit this many of the largest offcuts.
 const most_offcuts_tried = 4
@@ -32,6 +31,20 @@ type Packer { stock: Stock, trials_left: Size }
 
 // Returns seams for each panel, which are its own if it needn't move.
 pub fn search_seams(panels: [Panel], piece_count: Int, job: Job) -> List<Division> {
+  // Entering a seam where it already is mustn't move the others, which may have been cut too. So
+  // the first search is the one that found it, which knows of no entries.
+  free = panels.map(it => if it.seaming == :entered { lay_out(it.opening, job) } else { it })
+  found = search(free, piece_count, job)
+  for index, panel in panels {
+    if panel.seaming == :entered and found[index] != panel.division {
+      return search(panels, piece_count, job)
+    }
+  }
+
+  found
+}
+
+fn search(panels: [Panel], piece_count: Int, job: Job) -> List<Division> {
   equal = panels.map(panel => choice_of(panel.division, panel))
   uneven = panels.map(panel => choice_of(most_uneven(panel, job), panel))
   if uneven == equal { return equal.map(choice => choice.division) }
@@ -50,7 +63,10 @@ pub fn search_seams(panels: [Panel], piece_count: Int, job: Job) -> List<Divisio
   }
 
   packer.trials_left = trials / 2
-  put_back(edit best, equal, edit packer)
+  for strategy in [best.strategy].list() + all_strategies() {
+    put_back(edit best, equal, strategy, edit packer)
+  }
+
   best.choices.map(choice => choice.division)
 }
 
@@ -109,13 +125,13 @@ fn gaps_without(index: Int, layout: Layout, edit packer: Packer) -> List<Int>? {
 }
 
 // Gives each panel its equal parts again, if that takes no more sheets.
-fn put_back(edit layout: Layout, equal: [Choice], edit packer: Packer) {
+fn put_back(edit layout: Layout, equal: [Choice], strategy: Strategy, edit packer: Packer) {
   for index, choice in equal {
     if layout.choices[index] == choice { continue }
 
     choices = with_choice(layout.choices, index, choice)
-    score = packer.score(choices, layout.strategy) else return
-    if score.0 <= layout.score.0 { (layout.choices, layout.score) = (choices, score) }
+    score = packer.score(choices, strategy) else return
+    if score.0 <= layout.score.0 { layout = Layout { choices, strategy, score } }
   }
 }
 

@@ -1,8 +1,9 @@
 import ./helpers { workable_job }
 import ./job { Kind, Opening, Seam }
 import ./length { Units, inch, millimeter }
+import ./moving { seam_to_enter }
 import ./panel { design }
-import ./plan { Plan, make_plan }
+import ./plan { Plan, make_plan, most_pieces }
 import ./stock { Direction, Grain }
 
 fn openings_of(sizes: [(Int, Int, Int)], doors_from: Int = most_pieces) -> List<Opening> {
@@ -121,6 +122,25 @@ test "one opening takes as few sheets as it does with its seam entered at any wh
         expect found <= make_plan(Job { ..job, openings: [entered] }).sheets.size
       }
     }
+  }
+}
+
+// The shutters have been cut by now, so the last press has to find its seam where it was.
+test "keeping each seam in turn doesn't move the others" (
+  first: (Copies, Inches, Inches),
+  second: (Copies, Inches, Inches),
+  third: (Copies, Inches, Inches),
+) {
+  set_time_limit(120s)
+  var job = Job { openings: openings_of([first, second, third]) }
+  cut = saving(job)
+  for index, panel in cut.panels {
+    job.openings[index].seam = seam_to_enter(panel, job.units)
+
+    // Once the entered seams save all that there was to save, nothing else may move.
+    equal = make_plan(job)
+    expect saving(job).pieces
+      == if equal.sheets.size > cut.sheets.size { cut.pieces } else { equal.pieces }
   }
 }
 
