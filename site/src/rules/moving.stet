@@ -1,8 +1,14 @@
 // Where a seam may go, other than between equal parts.
 import ./job { Job, Measure, Opening, Seam, SeamDistance }
-import ./length { Units }
-import ./panel { Panel, Seaming, cut_up, fasten, lay_out, timber_width }
-import ./seams { Division }
+import ./length { Units, Span, most_marks }
+import ./moving_lemmas { seams_are_workable, recut_is_laid_out }
+import ./panel { NoPlacing, Panel, Seaming, cut_up, fasten, lay_out, timber_width }
+import ./seams { Division, are_edges, divides, steps_are_edges }
+import ./soundness {
+  all_fit, are_allowed, cannot_be_fastened, cannot_enter, has_same_frame, has_workable_seams,
+  is_cut_at, is_fair_move, is_laid_out, is_sound, keeps_to, may_enter, post_under,
+}
+import ./spacing { steps_across }
 import ./stock { Direction }
 
 // Why a seam can't go somewhere.
@@ -18,6 +24,15 @@ pub type Entry = used(Panel) | unused(Objection)
 
 // `equal` is the panel in equal parts.
 pub fn enter_seam(seam: Seam, equal: Panel, job: Job) -> Entry {
+  proved require is_laid_out(equal, job) and not job.lacks_overlap()
+  claim if result is :used(panel) {
+    is_sound(panel, job) and has_same_frame(panel, equal) and panel.seaming == :entered
+  }
+
+  claim if result is :used(panel) { may_enter(seam, panel, job) and is_cut_at(seam, panel, job) }
+  claim if result is :unused(_) { cannot_enter(seam, equal, job) }
+  claim never panics
+
   if equal.post(job.units) is not none { return :unused(:has_post) }
   if equal.parts.size != 2 { return :unused(:part_count(equal.parts.size)) }
 
@@ -30,6 +45,7 @@ pub fn enter_seam(seam: Seam, equal: Panel, job: Job) -> Entry {
 
   if objection_to(division, :entered, equal, job) is some(it) { return :unused(it) }
 
+  proof seams_are_workable(division, equal, job)
   :used(recut(equal, division, :entered, job) catch _ { return :unused(:no_placing) })
 }
 
@@ -58,13 +74,33 @@ pub fn seam_to_enter(panel: Panel, units: Units) -> Seam? {
 // The panel with these seams in place of its own, or none if they aren't allowed. Anything may be
 // proposed, since this checks it all.
 pub fn move_seams(panel: Panel, division: Division, job: Job) -> Panel? {
+  proved require is_laid_out(panel, job) and not job.lacks_overlap()
+  claim if result is some(moved) { is_sound(moved, job) and keeps_to(moved, panel, job) }
+  claim never panics
+
   if not may_move_to(division, panel, job) { return none }
 
+  proof seams_are_workable(division, panel, job)
   recut(panel, division, :moved, job) catch _ { return none }
 }
 
 // This has all the conditions but the slow one, which is that the holes can be placed.
 pub fn may_move_to(division: Division, panel: Panel, job: Job) -> Bool {
+  proved require divides(panel.division, panel.width, panel.height, job.stock())
+  claim if result { is_fair_move(division, panel, job) }
+  claim if result { are_edges(division.xs) and are_edges(division.ys) }
+  claim if result { divides(division, panel.width, panel.height, job.stock()) }
+  claim if result {
+    (division.xs.size - 1) * (division.ys.size - 1)
+      == (panel.division.xs.size - 1) * (panel.division.ys.size - 1)
+  }
+
+  claim if result and post_under(panel.hole.x, panel.opening, job) is some(x) {
+    division.xs.size == 2 or division.xs[1..division.xs.size - 1].has(x)
+  }
+
+  claim never panics
+
   (xs, before) = (division.xs, panel.division)
   if panel.seaming != :equal or division == before { return false }
   if not runs_across(xs, panel.width) or not runs_across(division.ys, panel.height) { return false }
@@ -76,19 +112,29 @@ pub fn may_move_to(division: Division, panel: Panel, job: Job) -> Bool {
     }
   }
 
+  proof steps_are_edges(xs, panel.width)
+  proof steps_are_edges(division.ys, panel.height)
+  proof steps_are_edges(before.xs, panel.width)
+  proof steps_are_edges(before.ys, panel.height)
   division.piece_count() == before.piece_count()
     and objection_to(division, :moved, panel, job) is none
 }
 
-fn runs_across(edges: [Int], length: Int) -> Bool {
+fn runs_across(edges: [Int], length: Span) -> Bool {
+  claim if result { steps_across(edges, 0, length, length) }
+
   for i in 1..edges.size {
-    if edges[i - 1] >= edges[i] { return false }
+    if not (0 <= edges[i - 1] < edges[i] <= length) { return false }
   }
 
   edges.size >= 2 and edges[0] == 0 and edges[edges.size - 1] == length
 }
 
 fn objection_to(division: Division, seaming: Seaming, panel: Panel, job: Job) -> Objection? {
+  proved require are_positions(division.xs) and are_positions(division.ys)
+  claim (result is none) == meets_conditions(division, seaming, panel, job)
+  claim never panics
+
   (xs, ys, hole, stock) = (division.xs, division.ys, panel.hole, job.stock())
 
   // The upright seams can stay as they are while the level ones move, or the other way around.
@@ -112,8 +158,26 @@ fn objection_to(division: Division, seaming: Seaming, panel: Panel, job: Job) ->
   none
 }
 
+spec fn are_positions(edges: [Int]) -> Bool {
+  every edge in edges { 0 <= edge <= 2 * most_marks }
+}
+
+spec fn meets_conditions(division: Division, seaming: Seaming, panel: Panel, job: Job) -> Bool {
+  (xs, ys, hole) = (division.xs, division.ys, panel.hole)
+  post = post_under(hole.x, panel.opening, job)
+  ((seaming != :entered and xs == panel.division.xs)
+      or are_allowed(xs, hole.x, hole.x + hole.width, post, job))
+    and ((seaming != :entered and ys == panel.division.ys)
+      or are_allowed(ys, hole.y, hole.y + hole.height, none, job))
+    and all_fit(xs, ys, job.stock())
+}
+
 // Checks the seams that run one way, where the opening reaches `from` one mark `to` another.
 fn objection_along(edges: [Int], from: Int, to: Int, post: Int?, job: Job) -> Objection? {
+  proved require are_positions(edges) and 0 <= from <= to <= 2 * most_marks
+  claim (result is none) == are_allowed(edges, from, to, post, job)
+  claim never panics
+
   half_timber = timber_width(job.units) / 2
   narrowest = Measure.narrowest.marks(job.narrowest, job.units)
   for i in 1..edges.size - 1 {
@@ -127,5 +191,29 @@ fn objection_along(edges: [Int], from: Int, to: Int, post: Int?, job: Job) -> Ob
 }
 
 fn recut(panel: Panel, division: Division, seaming: Seaming, job: Job) -> Panel {
-  fasten(cut_up(Panel { ..panel, division, seaming }, job), job)
+  proved require is_laid_out(panel, job) and not job.lacks_overlap() and seaming != :equal
+  proved require has_workable_seams(Panel { ..panel, division }, job)
+  proved require (division.xs.size - 1) * (division.ys.size - 1) == panel.parts.size
+  claim if succeeds {
+    has_same_frame(result, panel) and result.parts.size == panel.parts.size
+  }
+
+  claim if succeeds {
+    result.division == division and result.seaming == seaming and is_sound(result, job)
+  }
+
+  claim if fails NoPlacing(it) {
+    has_same_frame(it.panel, panel)
+      and it.panel.division == division
+      and cannot_be_fastened(it.panel, job)
+  }
+
+  claim never panics
+
+  whole = Panel { ..panel, division, seaming }
+  prove has_workable_seams(whole, job)
+  blank = cut_up(whole, job)
+  prove has_workable_seams(blank, job)
+  proof recut_is_laid_out(blank, panel, job)
+  fasten(blank, job)
 }

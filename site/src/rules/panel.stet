@@ -12,8 +12,8 @@ import ./panel_lemmas {
 }
 import ./seams { Division, cells_tile, divide, steps_are_edges }
 import ./soundness {
-  cannot_be_fastened, frames_opening, is_laid_out, is_sound, keeps_its_distance, parts_needed,
-  post_under,
+  cannot_be_fastened, follows_entry, has_workable_seams, is_cut_up, frames_opening, is_laid_out,
+  is_sound, keeps_its_distance, parts_needed, post_under,
 }
 import ./splitting { choose_split }
 import ./stock { fits }
@@ -73,6 +73,7 @@ pub fn design(opening: Opening, job: Job) -> Panel {
   }
 
   claim if succeeds { result.opening == opening and is_sound(result, job) }
+  claim if succeeds { result.seaming != :moved and follows_entry(result, job) }
   claim never panics
 
   if job.lacks_overlap() { fail LacksOverlap {} }
@@ -106,7 +107,7 @@ pub fn fasten(panel: Panel, job: Job) -> Panel {
 // The panel in equal parts, with its timber, before any holes are placed.
 pub fn lay_out(opening: Opening, job: Job) -> Panel {
   proved require not job.lacks_overlap()
-  claim result.opening == opening and is_laid_out(result, job)
+  claim result.opening == opening and is_laid_out(result, job) and result.seaming == :equal
   claim never panics
 
   split = choose_split(opening, job)
@@ -118,13 +119,20 @@ pub fn lay_out(opening: Opening, job: Job) -> Panel {
   proof division_is_sound(division, split, opening, job)
   proof seams_leave_room(division, width, height, hole, opening, job)
 
-  panel = cut_up(Panel { opening, width, height, hole, division, seaming: :equal }, job)
+  whole = Panel { opening, width, height, hole, division, seaming: :equal }
+  prove has_workable_seams(whole, job)
+  panel = cut_up(whole, job)
+  prove has_workable_seams(panel, job)
   proof parts_keep_their_ways(panel, panel.parts.map(part => part.rect), panel.division, split, job)
   panel
 }
 
 // Gives a panel the parts and the timber that go with its seams.
 pub fn cut_up(whole: Panel, job: Job) -> Panel {
+  proved require frames_opening(whole.width, whole.height, whole.hole, whole.opening, job)
+  proved require not job.lacks_overlap() and has_workable_seams(whole, job)
+  claim result == Panel { ..whole, parts: result.parts, supports: result.supports }
+  claim is_cut_up(result, job)
   claim never panics
 
   Panel { opening, width, height, hole, division, .. } = whole

@@ -6,8 +6,8 @@ import ./job { Job, Opening }
 import ./panel { Panel, has_room_inside, timber_face }
 import ./seams { Division, are_cells, divides, follows_split, has_no_sliver, is_cell }
 import ./soundness {
-  can_keep_parts, frames_opening, is_laid_out, is_supported, keeps_its_distance, keeps_parts,
-  post_under, rounding_costs_nothing,
+  are_wide, can_keep_parts, has_workable_seams, frames_opening, is_laid_out, is_supported,
+  keeps_its_distance, keeps_parts, post_under, rounding_costs_nothing,
 }
 import ./spacing { steps_across, steps_ascend }
 import ./splitting { Split, goes_as_entered, is_split_for }
@@ -19,8 +19,8 @@ spec fn is_divided(panel: Panel, division: Division, job: Job) -> Bool {
     and not job.lacks_overlap()
     and steps_across(division.xs, 0, panel.width, panel.width)
     and steps_across(division.ys, 0, panel.height, panel.height)
-    and has_no_sliver(division.xs, post_under(panel.hole.x, panel.opening, job), job.stock())
-    and has_no_sliver(division.ys, none, job.stock())
+    and are_wide(division.xs, job)
+    and are_wide(division.ys, job)
 }
 
 pub proof fn division_is_sound(division: Division, split: Split, opening: Opening, job: Job) {
@@ -85,7 +85,11 @@ pub proof fn seams_leave_room(
     and steps_across(division.ys, 0, height, height)
   require has_no_sliver(division.xs, post_under(hole.x, opening, job), job.stock())
   require has_no_sliver(division.ys, none, job.stock())
+  require not job.lacks_overlap()
   claim leave_room(division, hole, timber_face / job.units.mark, opening.kind == :door)
+
+  // A part is at least half a sheet across, or else has the overlap and 10 cm of the opening.
+  claim are_wide(division.xs, job) and are_wide(division.ys, job)
 
   steps_ascend(division.xs, 0, width, width)
   steps_ascend(division.ys, 0, height, height)
@@ -101,7 +105,6 @@ pub proof fn cells_have_room(cells: [Rect], panel: Panel, division: Division, jo
   }
 }
 
-// A part is at least half a sheet across, or else has the overlap and 10 cm of the opening.
 proof fn cell_has_room(
   rect: Rect,
   column: Int,
@@ -184,4 +187,6 @@ pub proof fn drilling_keeps_layout(drilled: Panel, blank: Panel, job: Job) {
   }
 
   prove rounding_costs_nothing(drilled, job)
+  prove has_workable_seams(drilled, job)
+  prove drilled.parts.map(part => part.rect) == blank.parts.map(part => part.rect)
 }

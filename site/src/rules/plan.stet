@@ -2,12 +2,13 @@
 import ./job { Job }
 import ./labels { piece_label, read_label }
 import ./moving { move_seams }
+import ./moving_lemmas { moving_keeps_entry, setting_is_ignored }
 import ./packing { lays_out, pack }
 import ./panel { LacksOverlap, NoPlacing, Panel, design }
 import ./plywood
 import ./search { search_seams }
 import ./sheet { Piece, Sheet }
-import ./soundness { cannot_be_fastened, is_sound, parts_needed }
+import ./soundness { cannot_be_fastened, follows_entry, is_sound, keeps_to, parts_needed }
 import ./stock { Stock }
 
 // Far more than a house needs. Beyond this, the page would stall after each change.
@@ -31,7 +32,7 @@ pub fn make_plan(job: Job) -> Plan {
   }
 
   claim if succeeds {
-    every panel in result.panels { is_sound(panel, job) }
+    every panel in result.panels { is_sound(panel, job) and follows_entry(panel, job) }
   }
 
   claim if succeeds { result.pieces == result.panels.flat_map(pieces_of) }
@@ -54,11 +55,18 @@ pub fn make_plan(job: Job) -> Plan {
 
   claim if fails Problem.too_many_pieces(count) { count == pieces_needed(job) > most_pieces }
 
+  // Under either setting, it's measured against the same plan. `saving_does_no_harm` spells that
+  // out.
+  spec house = Job { ..job, seams: :equal }
+  claim if plan_in_equal_parts(house) returns equal { succeeds and is_based_on(result, equal) }
+  claim if plan_in_equal_parts(house) fails problem { fails problem }
+
   // It always finishes, unless a count passes 64 bits or there's no stack to spell a label in.
   claim terminates
   claim never panics except [prelude.Slice.sum, "deep recursion"]
 
   // The setting only chooses between two plans, so neither is allowed to depend on it.
+  proof setting_is_ignored(job)
   equal = plan_in_equal_parts(Job { ..job, seams: :equal })
   moved = with_seams_moved(equal) else return Plan { ..equal, job }
   sheets_saved = equal.sheets.size - moved.sheets.size
@@ -68,8 +76,52 @@ pub fn make_plan(job: Job) -> Plan {
   }
 }
 
+spec fn is_based_on(plan: Plan, equal: Plan) -> Bool {
+  plan.sheets_saved >= 0
+    and if plan.job.seams == :equal or plan.sheets_saved == 0 {
+      plan.panels == equal.panels and plan.sheets.size == equal.sheets.size
+    } else {
+      plan.sheets.size == equal.sheets.size - plan.sheets_saved
+        and are_moved_from(plan.panels, equal)
+    }
+}
+
+spec fn are_moved_from(panels: [Panel], equal: Plan) -> Bool {
+  panels.size == equal.panels.size
+    and every i, panel in panels { keeps_to(panel, equal.panels[i], equal.job) }
+}
+
+spec fn are_panels_for(panels: [Panel], job: Job) -> Bool {
+  panels.map(panel => panel.opening) == job.openings
+    and (every panel in panels { is_sound(panel, job) and follows_entry(panel, job) })
+    and pieces_needed(job) <= most_pieces
+}
+
+spec fn is_plan_for(plan: Plan, job: Job) -> Bool {
+  plan.job == job
+    and are_panels_for(plan.panels, job)
+    and plan.pieces == plan.panels.flat_map(pieces_of)
+    and lays_out(plan.sheets, plan.pieces, job.stock())
+    and labels_differ(plan.pieces)
+    and every piece in plan.pieces { times_labeled(piece.label, plan.sheets) == 1 }
+}
+
 // No seam is moved, though any that's entered is used.
 fn plan_in_equal_parts(job: Job) -> Plan {
+  claim if succeeds { is_plan_for(result, job) and result.sheets_saved == 0 }
+  claim if succeeds {
+    every panel in result.panels { panel.seaming != :moved }
+  }
+
+  claim (fails Problem.lacks_overlap) == (job.lacks_overlap() and job.openings.size > 0)
+  claim if fails Problem.no_placing(panel) {
+    job.openings.has(panel.opening) and cannot_be_fastened(panel, job)
+  }
+
+  claim if fails Problem.too_many_pieces(count) { count == pieces_needed(job) > most_pieces }
+  claim terminates
+  claim never panics except [prelude.Slice.sum, "deep recursion"]
+
   panels = panels_for(job) catch failure {
     match failure {
       LacksOverlap(_) => fail Problem.lacks_overlap
@@ -78,22 +130,34 @@ fn plan_in_equal_parts(job: Job) -> Plan {
   }
 
   count = panels.sum(panel => panel.opening.quantity * panel.parts.size)
-  prove count == pieces_needed(job) by {
-    prove panels.map(panel => panel.opening) == job.openings
-    sum_same(
-      panels,
-      panel => panel.opening.quantity * panel.parts.size,
-      panel => panel.opening.quantity * parts_needed(panel.opening, job),
-    )
-  }
-
+  proof pieces_add_up(panels, job)
   if count > most_pieces { fail Problem.too_many_pieces(count) }
 
   plan_for(panels, job)
 }
 
+proof fn pieces_add_up(panels: [Panel], job: Job) {
+  require panels.map(panel => panel.opening) == job.openings
+  require every panel in panels { is_sound(panel, job) }
+  claim panels.sum(panel => panel.opening.quantity * panel.parts.size) == pieces_needed(job)
+
+  sum_same(
+    panels,
+    panel => panel.opening.quantity * panel.parts.size,
+    panel => panel.opening.quantity * parts_needed(panel.opening, job),
+  )
+}
+
 // The same house with its seams moved, if that saves a sheet.
 fn with_seams_moved(equal: Plan) -> Plan? {
+  proved require is_plan_for(equal, equal.job)
+    and (equal.panels.is_empty() or not equal.job.lacks_overlap())
+  claim if result is some(plan) {
+    is_plan_for(plan, equal.job)
+      and are_moved_from(plan.panels, equal)
+      and plan.sheets.size < equal.sheets.size
+  }
+
   job = equal.job
   divisions = search_seams(equal.panels, equal.pieces.size, job)
   if divisions == equal.panels.map(panel => panel.division) { return none }
@@ -102,11 +166,20 @@ fn with_seams_moved(equal: Plan) -> Plan? {
     move_seams(equal.panels[i], divisions[i], job) else equal.panels[i]
   })
 
+  prove are_moved_from(panels, equal)
+  prove every i in 0..panels.size { follows_entry(panels[i], job) } by {
+    moving_keeps_entry(panels[i], equal.panels[i], job)
+  }
+
   moved = plan_for(panels, job)
   if moved.sheets.size < equal.sheets.size { moved } else { none }
 }
 
 fn plan_for(panels: List<Panel>, job: Job) -> Plan {
+  proved require are_panels_for(panels, job)
+  claim is_plan_for(result, job) and result.panels == panels and result.sheets_saved == 0
+
+  proof pieces_add_up(panels, job)
   var pieces = List<Piece>()
   for done, panel in panels {
     invariant labels_differ(pieces)
@@ -133,6 +206,10 @@ fn panels_for(job: Job) -> List<Panel> {
   claim if succeeds {
     result.size == job.openings.size
       and every i, panel in result { panel.opening == job.openings[i] and is_sound(panel, job) }
+  }
+
+  claim if succeeds {
+    every panel in result { panel.seaming != :moved and follows_entry(panel, job) }
   }
 
   var panels = List<Panel>()

@@ -1,9 +1,10 @@
 // The places for a panel's seams that are worth a try, out of the thousands that are allowed.
 import ./job { Job, Measure }
-import ./length { Span }
+import ./length { Span, most_marks }
 import ./moving { may_move_to }
 import ./panel { Panel, timber_width }
-import ./seams { Division }
+import ./seams { Division, are_edges, divides }
+import ./soundness { is_laid_out }
 import ./spacing { equal_steps }
 import ./stock { Stock }
 
@@ -13,6 +14,10 @@ const most_sharing = 4
 // Each makes one column or row as narrow as it can be, or just right to share a sheet, or else one
 // of the `gaps` that other pieces leave. No two have parts of the same sizes.
 pub fn proposals(panel: Panel, gaps: [Int], job: Job) -> List<Division> {
+  proved require is_laid_out(panel, job)
+  claim every it in result { divides(it, panel.width, panel.height, job.stock()) }
+  claim never panics
+
   var found = List<Division>()
   if panel.seaming != :equal or panel.parts.size == 1 { return found }
 
@@ -33,8 +38,10 @@ pub fn proposals(panel: Panel, gaps: [Int], job: Job) -> List<Division> {
     for xs in across {
       for ys in down {
         division = Division { xs, ys }
+        if not may_move_to(division, panel, job) { continue }
+
         key = (steps(xs), steps(ys))
-        if not seen.has(key) and may_move_to(division, panel, job) {
+        if not seen.has(key) {
           seen.add(key)
           found.push(division)
         }
@@ -55,11 +62,16 @@ fn shares(stock: Stock) -> List<Int> {
 }
 
 fn steps(edges: [Int]) -> List<Int> {
+  proved require are_edges(edges)
+
   List.filled_by(edges.size - 1, i => edges[i + 1] - edges[i]).sorted()
 }
 
 // The edges of the fewest parts that are no longer than `limit`, for each size of the odd one out.
 fn ways_to_cut(length: Span, post: Int?, limit: Span, sizes: [Int]) -> List<List<Int>> {
+  proved require if post is some(x) { 0 < x < length }
+  claim never panics
+
   stops: List<Int> = if post is some(x) and length > limit { [0, x, length] } else { [0, length] }
   var ways = Set<List<Int>>()
   for size in sizes {
@@ -78,6 +90,10 @@ fn ways_to_cut(length: Span, post: Int?, limit: Span, sizes: [Int]) -> List<List
 
 // The first or the last part is as near to `size` as it can be, and the others are equal.
 fn cut(from: Int, to: Int, limit: Span, size: Int, is_first: Bool) -> List<Int> {
+  proved require 0 <= from < to <= most_marks
+  claim result.size >= 1
+  claim never panics
+
   others = (to - from).ceil_div(limit) - 1
   if others == 0 { return [from, to] }
 

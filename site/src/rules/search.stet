@@ -1,13 +1,15 @@
 // Looks for seams that take fewer sheets, by trying one panel's at a time and packing the house.
 // It only proposes them, so like a strategy, it can cost plywood but can't spoil a shutter.
+import ./geometry { Rect }
 import ./job { Job }
 import ./moving { move_seams }
 import ./packing { pack_by }
 import ./panel { Panel, lay_out }
 import ./proposals { proposals }
-import ./seams { Division }
+import ./seams { Division, divides, steps_are_edges }
 import ./sheet { Piece, Sheet }
-import ./stock { Stock }
+import ./soundness { is_laid_out }
+import ./stock { fits }
 import ./strategy { Strategy, all_strategies }
 
 // The search stops after a fixed amount of work, and not by the clock, so that a house always gets
@@ -27,10 +29,25 @@ type Score = (Int, F64)
 // A choice for each panel, and how well they pack by one strategy.
 data Layout { choices: List<Choice>, strategy: Strategy, score: Score }
 
-type Packer { stock: Stock, trials_left: Size }
+spec fn are_laid_out(panels: [Panel], job: Job) -> Bool {
+  every panel in panels { is_laid_out(panel, job) and not job.lacks_overlap() }
+}
+
+spec fn can_be_cut(choice: Choice, job: Job) -> Bool {
+  every piece in choice.pieces { fits(piece.width, piece.height, job.stock()) }
+}
+
+spec fn can_be_packed(choices: [Choice], count: Int, job: Job) -> Bool {
+  choices.size == count and every choice in choices { can_be_cut(choice, job) }
+}
 
 // Returns seams for each panel, which are its own if it needn't move.
-pub fn search_seams(panels: [Panel], piece_count: Int, job: Job) -> List<Division> {
+pub fn search_seams(panels: [Panel], piece_count: Size, job: Job) -> List<Division> {
+  proved require are_laid_out(panels, job)
+  claim result.size == panels.size
+  claim terminates
+  claim never panics except [prelude.Slice.sum]
+
   // Entering a seam where it already is mustn't move the others, which may have been cut too. So
   // the first search is the one that found it, which knows of no entries.
   free = panels.map(it => if it.seaming == :entered { lay_out(it.opening, job) } else { it })
@@ -44,27 +61,41 @@ pub fn search_seams(panels: [Panel], piece_count: Int, job: Job) -> List<Divisio
   found
 }
 
-fn search(panels: [Panel], piece_count: Int, job: Job) -> List<Division> {
-  equal = panels.map(panel => choice_of(panel.division, panel))
-  uneven = panels.map(panel => choice_of(most_uneven(panel, job), panel))
+fn search(panels: [Panel], piece_count: Size, job: Job) -> List<Division> {
+  proved require are_laid_out(panels, job)
+  claim result.size == panels.size
+
+  equal = panels.map(panel => choice_of(panel.division, panel, job))
+  uneven = panels.map(panel => choice_of(most_uneven(panel, job), panel, job))
   if uneven == equal { return equal.map(choice => choice.division) }
 
-  // Each piece is tried in each offcut, and takes a little work besides.
-  trials = most_work / ((piece_count + 1) * (piece_count + 60))
-  var packer = Packer { stock: job.stock(), trials_left: trials / 4 }
-  starts = starting_points([uneven, equal], edit packer)
+  // A trial packs the house, which tries each piece in each offcut, and takes a little work
+  // besides.
+  trials = most_work / (piece_count + 1) / (piece_count + 60)
+  var trials_left: Size = trials / 4
+  starts = starting_points(uneven, equal, edit trials_left, job)
 
-  packer.trials_left = trials
+  trials_left = trials
   var best = copy starts.first() else return equal.map(choice => choice.division)
   for start in starts {
+    invariant can_be_packed(best.choices, panels.size, job)
+
     var layout = copy start
-    while improve(edit layout, panels, edit packer, job) {}
+    loop {
+      invariant can_be_packed(layout.choices, panels.size, job)
+      decreases trials_left
+
+      if not improve(edit layout, panels, edit trials_left, job) { break }
+    }
+
     if layout.score < best.score { best = layout }
   }
 
-  packer.trials_left = trials / 2
+  trials_left = trials / 2
   for strategy in [best.strategy].list() + all_strategies() {
-    put_back(edit best, equal, strategy, edit packer)
+    invariant can_be_packed(best.choices, panels.size, job)
+
+    put_back(edit best, equal, strategy, edit trials_left, job)
   }
 
   best.choices.map(choice => choice.division)
@@ -72,19 +103,35 @@ fn search(panels: [Panel], piece_count: Int, job: Job) -> List<Division> {
 
 // The seams that leave the smallest part, which is the likeliest to share a sheet.
 fn most_uneven(panel: Panel, job: Job) -> Division {
-  proposals(panel, [], job)
-      .sorted_by(it => it.cells().map(cell => cell.area()).min() else 0)
-      .first_where(it => move_seams(panel, it, job) is not none)
-    else panel.division
+  proved require is_laid_out(panel, job) and not job.lacks_overlap()
+  claim divides(result, panel.width, panel.height, job.stock())
+
+  var best = copy panel.division, least = Int.max_value()
+  for division in proposals(panel, [], job) {
+    smallest = cells_of(division, panel, job).map(cell => cell.area()).min() else continue
+    if smallest < least and move_seams(panel, division, job) is not none {
+      (best, least) = (division, smallest)
+    }
+  }
+
+  best
 }
 
-// Each set of choices with each strategy, as far as the trials go, with the best first.
-fn starting_points(sets: [List<Choice>], edit packer: Packer) -> List<Layout> {
+// Both sets of choices with each strategy, as far as the trials go, with the best first.
+fn starting_points(
+  uneven: [Choice],
+  equal: [Choice],
+  edit trials_left: Size,
+  job: Job,
+) -> List<Layout> {
+  proved require can_be_packed(uneven, equal.size, job) and can_be_packed(equal, equal.size, job)
+  claim every start in result { can_be_packed(start.choices, equal.size, job) }
+
   var starts = List<Layout>()
   for strategy in all_strategies() {
-    for choices in sets {
-      if packer.score(choices, strategy) is some(score) {
-        starts.push(Layout { choices: copy choices, strategy, score })
+    for choices in [uneven, equal] {
+      if layout_of(choices.list(), strategy, edit trials_left, job) is some(start) {
+        starts.push(start)
       }
     }
   }
@@ -94,44 +141,62 @@ fn starting_points(sets: [List<Choice>], edit packer: Packer) -> List<Layout> {
 }
 
 // Goes once through the panels, and returns whether another round might help.
-fn improve(edit layout: Layout, panels: [Panel], edit packer: Packer, job: Job) -> Bool {
-  before = layout.score
+fn improve(edit layout: Layout, panels: [Panel], edit trials_left: Size, job: Job) -> Bool {
+  proved require are_laid_out(panels, job) and can_be_packed(layout.choices, panels.size, job)
+  claim can_be_packed(layout.choices, panels.size, job)
+  claim if result { trials_left < old trials_left }
+
+  var is_better = false
   for index, panel in panels {
     if panel.parts.size == 1 or panel.seaming != :equal { continue }
 
-    gaps = gaps_without(index, layout, edit packer) else return false
+    gaps = gaps_without(index, layout, edit trials_left, job) else return false
     for division in [panel.division] + proposals(panel, gaps, job) {
       if division == layout.choices[index].division { continue }
 
-      choices = with_choice(layout.choices, index, choice_of(division, panel))
-      score = packer.score(choices, layout.strategy) else return false
-      if score < layout.score
+      choices = with_choice(layout.choices, index, choice_of(division, panel, job))
+      tried = layout_of(choices, layout.strategy, edit trials_left, job) else return false
+      if tried.score < layout.score
           and (division == panel.division or move_seams(panel, division, job) is not none) {
-        (layout.choices, layout.score) = (choices, score)
+        (layout, is_better) = (tried, true)
       }
     }
   }
 
-  layout.score < before
+  is_better
 }
 
 // The sides of the largest offcuts that the other panels leave.
-fn gaps_without(index: Int, layout: Layout, edit packer: Packer) -> List<Int>? {
+fn gaps_without(index: Int, layout: Layout, edit trials_left: Size, job: Job) -> List<Int>? {
+  proved require 0 <= index < layout.choices.size
+    and can_be_packed(layout.choices, layout.choices.size, job)
+  claim trials_left <= old trials_left
+
   others = layout.choices[..index] + layout.choices[index + 1..]
-  sheets = try packer.pack(others, layout.strategy)
+  sheets = try trial(others, layout.strategy, edit trials_left, job)
   offcuts = sheets.flat_map(sheet => sheet.offcuts).sorted_by(offcut => -offcut.area())
   largest = offcuts[..min(offcuts.size, most_offcuts_tried)]
   largest.flat_map(offcut => [Int(offcut.width), Int(offcut.height)])
 }
 
 // Gives each panel its equal parts again, if that takes no more sheets.
-fn put_back(edit layout: Layout, equal: [Choice], strategy: Strategy, edit packer: Packer) {
+fn put_back(
+  edit layout: Layout,
+  equal: [Choice],
+  strategy: Strategy,
+  edit trials_left: Size,
+  job: Job,
+) {
+  proved require can_be_packed(equal, equal.size, job)
+    and can_be_packed(layout.choices, equal.size, job)
+  claim can_be_packed(layout.choices, equal.size, job)
+
   for index, choice in equal {
     if layout.choices[index] == choice { continue }
 
     choices = with_choice(layout.choices, index, choice)
-    score = packer.score(choices, strategy) else return
-    if score.0 <= layout.score.0 { layout = Layout { choices, strategy, score } }
+    tried = layout_of(choices, strategy, edit trials_left, job) else return
+    if tried.score.0 <= layout.score.0 { layout = tried }
   }
 }
 
@@ -141,8 +206,11 @@ fn with_choice(take choices: List<Choice>, index: Int, take choice: Choice) -> L
 }
 
 // The pieces are in the plan's order, so the plan packs at least as well as any trial.
-fn choice_of(division: Division, panel: Panel) -> Choice {
-  cells = division.cells()
+fn choice_of(division: Division, panel: Panel, job: Job) -> Choice {
+  proved require divides(division, panel.width, panel.height, job.stock())
+  claim can_be_cut(result, job)
+
+  cells = cells_of(division, panel, job)
   pieces = List.filled_by(panel.opening.quantity * cells.size, i => {
     cell = cells[i % cells.size]
     Piece { label: "", opening_id: panel.opening.id, width: cell.width, height: cell.height }
@@ -151,16 +219,37 @@ fn choice_of(division: Division, panel: Panel) -> Choice {
   Choice { division, pieces }
 }
 
-// This is none once the trials have run out.
-fn Packer.pack(edit self, choices: [Choice], strategy: Strategy) -> List<Sheet>? {
-  if @trials_left == 0 { return none }
+fn cells_of(division: Division, panel: Panel, job: Job) -> List<Rect> {
+  proved require divides(division, panel.width, panel.height, job.stock())
+  claim every cell in result { fits(cell.width, cell.height, job.stock()) }
 
-  @trials_left -= 1
-  pack_by(strategy, choices.flat_map(choice => choice.pieces), @stock)
+  proof steps_are_edges(division.xs, panel.width)
+  proof steps_are_edges(division.ys, panel.height)
+  division.cells()
 }
 
-fn Packer.score(edit self, choices: [Choice], strategy: Strategy) -> Score? {
-  sheets = try @pack(choices, strategy)
+fn layout_of(
+  take choices: List<Choice>,
+  strategy: Strategy,
+  edit trials_left: Size,
+  job: Job,
+) -> Layout? {
+  proved require can_be_packed(choices, choices.size, job)
+  claim trials_left <= old trials_left
+  claim if result is some(layout) { layout.choices == choices and trials_left < old trials_left }
+
+  sheets = try trial(choices, strategy, edit trials_left, job)
   areas = sheets.map(sheet => F64(sheet.placed.sum(placed => placed.rect.area())))
-  (sheets.size, -areas.sum(area => area * area))
+  Layout { choices, strategy, score: (sheets.size, -areas.sum(area => area * area)) }
+}
+
+// This is none once the trials have run out.
+fn trial(choices: [Choice], strategy: Strategy, edit trials_left: Size, job: Job) -> List<Sheet>? {
+  proved require can_be_packed(choices, choices.size, job)
+  claim trials_left == old trials_left - if result is none { 0 } else { 1 }
+
+  if trials_left == 0 { return none }
+
+  trials_left -= 1
+  pack_by(strategy, choices.flat_map(choice => choice.pieces), job.stock())
 }

@@ -5,12 +5,12 @@
 import ./clearance { Backing }
 import ./fasteners { Part, cannot_be_drilled, is_drilled }
 import ./geometry { Rect, tile }
-import ./job { Job, Opening }
+import ./job { Job, Opening, Seam }
 import ./length { centimeter, inch }
 import ./panel { Panel }
-import ./seams { fewest_pieces }
-import ./stock { Direction, allows, fits }
-import ./supports { Support, fit_together, is_backed, is_fitted }
+import ./seams { Division, are_cells, divides, fewest_pieces }
+import ./stock { Direction, Stock, allows, fits }
+import ./supports { Support, back_seams, fit_together, is_backed, is_fitted, leave_room }
 
 pub spec fn is_sound(panel: Panel, job: Job) -> Bool {
   behind = Backing { hole: panel.hole, supports: panel.supports, units: job.units }
@@ -29,10 +29,49 @@ pub spec fn cannot_be_fastened(panel: Panel, job: Job) -> Bool {
 // All that's asked of a panel, apart from its holes.
 pub spec fn is_laid_out(panel: Panel, job: Job) -> Bool {
   frames_opening(panel.width, panel.height, panel.hole, panel.opening, job)
-    and tile(panel.parts.map(part => part.rect), panel.width, panel.height)
     and (panel.parts.size == 1) == fits_as_entered(panel.opening, job)
     and panel.parts.size == parts_needed(panel.opening, job)
     and rounding_costs_nothing(panel, job)
+    and has_workable_seams(panel, job)
+    and is_cut_up(panel, job)
+}
+
+// The seams run right across the panel, and far enough apart for their fasteners and timber. If any
+// is upright and there's a post, one is on that.
+pub spec fn has_workable_seams(panel: Panel, job: Job) -> Bool {
+  opaque
+
+  (xs, ys) = (panel.division.xs, panel.division.ys)
+  divides(panel.division, panel.width, panel.height, job.stock())
+    and are_wide(xs, job)
+    and are_wide(ys, job)
+    and leave_room(panel.division, panel.hole, timber_marks(job), panel.opening.kind == :door)
+    and if post_under(panel.hole.x, panel.opening, job) is some(x) {
+      xs.size == 2 or xs[1..xs.size - 1].has(x)
+    }
+}
+
+// Each step is more than the largest edge distance and the 3/4 in from a seam.
+pub spec fn are_wide(edges: [Int], job: Job) -> Bool {
+  every i in 1..edges.size {
+    edges[i] - edges[i - 1] >= if job.units == :inches { 79 } else { 125 }
+  }
+}
+
+pub spec fn timber_marks(job: Job) -> Int { inch * 7 / 2 / job.units.mark }
+
+// The parts and the timber go with the seams, wherever those are.
+pub spec fn is_cut_up(panel: Panel, job: Job) -> Bool {
+  (rects, division) = (panel.parts.map(part => part.rect), panel.division)
+  tile(rects, panel.width, panel.height)
+    and are_cells(rects, division.xs, division.ys)
+    and back_seams(
+      panel.supports,
+      panel.hole,
+      division,
+      timber_marks(job),
+      panel.opening.kind == :door,
+    )
     and (every part in panel.parts { fits(part.rect.width, part.rect.height, job.stock()) })
     and (every part in panel.parts { keeps_its_distance(part, panel, job) })
     and (every part in panel.parts { is_supported(part, panel.hole, panel.supports) })
@@ -42,7 +81,7 @@ pub spec fn is_laid_out(panel: Panel, job: Job) -> Bool {
         support,
         panel.hole,
         post_under(panel.hole.x, panel.opening, job),
-        inch * 7 / 2 / job.units.mark,
+        timber_marks(job),
       )
     }
 }
@@ -152,16 +191,18 @@ pub spec fn can_be_as_entered(opening: Opening, job: Job) -> Bool {
 // A stretch is rounded up, unless that would take its parts past the sheet's figure.
 pub spec fn length_of(it: Stretch) -> Int { min(it.rounded, it.parts * it.figure) }
 
-// Each part fits a sheet every allowed way round that it did as entered, and the panel is no
-// shorter than that takes.
+// Each equal part fits a sheet every allowed way round that it did as entered, and the panel is no
+// shorter than that takes. It keeps that size if its seams are moved or entered.
 pub spec fn keeps_parts(way: Direction, panel: Panel, job: Job) -> Bool {
   (left, right, height) = stretches(way, panel.opening, job)
   can_keep_parts(way, panel.opening, job)
     and panel.width == length_of(left) + (if right is some(it) { length_of(it) } else { 0 })
     and panel.height == length_of(height)
-    and every part in panel.parts {
-      across = if part.rect.x >= length_of(left) { right else left } else { left }
-      part.rect.width <= across.figure and part.rect.height <= height.figure
+    and if panel.seaming == :equal {
+      every part in panel.parts {
+        across = if part.rect.x >= length_of(left) { right else left } else { left }
+        part.rect.width <= across.figure and part.rect.height <= height.figure
+      }
     }
 }
 
@@ -259,4 +300,91 @@ pub spec fn post_under(left_side: Int, opening: Opening, job: Job) -> Int? {
   if post + 10 * centimeter > opening.width { return none }
 
   left_side + post.ceil_div(job.units.mark)
+}
+
+// Each of the seams that run one way is on the post. Or else its 2×4 is wholly inside the opening,
+// which reaches `from` one mark `to` another, and it has the narrowest part on both sides.
+pub spec fn are_allowed(edges: [Int], from: Int, to: Int, post: Int?, job: Job) -> Bool {
+  (half_timber, narrowest) = (timber_marks(job) / 2, job.narrowest.ceil_div(job.units.mark))
+  every i in 1..edges.size - 1 {
+    post == edges[i]
+      or (from + half_timber <= edges[i] <= to - half_timber
+        and edges[i] - edges[i - 1] >= narrowest
+        and edges[i + 1] - edges[i] >= narrowest)
+  }
+}
+
+pub spec fn has_same_frame(panel: Panel, other: Panel) -> Bool {
+  panel.opening == other.opening
+    and (panel.width, panel.height, panel.hole) == (other.width, other.height, other.hole)
+}
+
+// The panel is `before`, or else is marked as moved and has only had its seams moved as they may
+// be.
+pub spec fn keeps_to(panel: Panel, before: Panel, job: Job) -> Bool {
+  panel == before
+    or (panel.seaming == :moved
+      and has_same_frame(panel, before)
+      and panel.parts.size == before.parts.size
+      and is_fair_move(panel.division, before, job))
+}
+
+// No entered seam moves, and with a post, none turns.
+pub spec fn is_fair_move(division: Division, before: Panel, job: Job) -> Bool {
+  (xs, ys, hole) = (division.xs, division.ys, before.hole)
+  post = post_under(hole.x, before.opening, job)
+  before.seaming == :equal
+    and division != before.division
+    and (post is none or xs.size == before.division.xs.size)
+    and (xs == before.division.xs or are_allowed(xs, hole.x, hole.x + hole.width, post, job))
+    and (ys == before.division.ys or are_allowed(ys, hole.y, hole.y + hole.height, none, job))
+}
+
+// The edges that a panel would have with this seam.
+spec fn edges_for(seam: Seam, panel: Panel, job: Job) -> ([Int], [Int]) {
+  distance = seam.distance.ceil_div(job.units.mark)
+  match seam.direction {
+    :upright => ([0, panel.hole.x + distance, panel.width], [0, panel.height])
+    :level => ([0, panel.width], [0, panel.hole.y + distance, panel.height])
+  }
+}
+
+pub spec fn is_cut_at(seam: Seam, panel: Panel, job: Job) -> Bool {
+  (xs, ys) = edges_for(seam, panel, job)
+  panel.division.xs == xs and panel.division.ys == ys
+}
+
+// The seam meets every condition, apart from that the holes can be placed.
+pub spec fn may_enter(seam: Seam, panel: Panel, job: Job) -> Bool {
+  (xs, ys) = edges_for(seam, panel, job)
+  hole = panel.hole
+  post_under(hole.x, panel.opening, job) is none
+    and panel.parts.size == 2
+    and are_allowed(xs, hole.x, hole.x + hole.width, none, job)
+    and are_allowed(ys, hole.y, hole.y + hole.height, none, job)
+    and all_fit(xs, ys, job.stock())
+}
+
+pub spec fn all_fit(xs: [Int], ys: [Int], stock: Stock) -> Bool {
+  every column in 1..xs.size {
+    every row in 1..ys.size {
+      fits(xs[column] - xs[column - 1], ys[row] - ys[row - 1], stock)
+    }
+  }
+}
+
+pub spec fn cannot_enter(seam: Seam, panel: Panel, job: Job) -> Bool {
+  not may_enter(seam, panel, job) or any other: Panel {
+    has_same_frame(other, panel) and is_cut_at(seam, other, job) and cannot_be_fastened(other, job)
+  }
+}
+
+// An entered seam is used when, and only when, it can be. Just such a panel is marked as entered.
+pub spec fn follows_entry(panel: Panel, job: Job) -> Bool {
+  opaque
+
+  seam = panel.opening.seam else return panel.seaming != :entered
+  if panel.seaming != :entered { return cannot_enter(seam, panel, job) }
+
+  may_enter(seam, panel, job) and is_cut_at(seam, panel, job)
 }

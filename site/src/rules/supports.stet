@@ -88,7 +88,8 @@ pub spec fn leave_room(division: Division, hole: Rect, face: Int, has_sill: Bool
   (ys, floor) = (division.ys, hole.y + hole.height)
   leave_bays(division.xs, hole.x, hole.x + hole.width, face)
     and leave_bays(ys, hole.y, floor, face)
-    and (not has_sill or every i in 1..ys.size - 1 { max(ys[i], hole.y) + 2 * face <= floor })
+    and (not has_sill
+      or every i in 1..ys.size - 1 { max(ys[i] - face / 2, hole.y) + 2 * face <= floor })
 }
 
 pub fn supports_for(

@@ -1,0 +1,69 @@
+// The longer steps in the proofs about moved and entered seams. Nothing here runs, or has to be
+// trusted.
+import ./job { Job, Opening }
+import ./panel { Panel }
+import ./seams { Division, divides }
+import ./soundness {
+  cannot_be_fastened, follows_entry, is_sound, keeps_to, parts_needed, are_allowed, are_wide,
+  has_same_frame, has_workable_seams, is_cut_up, is_laid_out, keeps_parts, post_under,
+  rounding_costs_nothing, timber_marks,
+}
+import ./spacing { steps_ascend }
+import ./stock { Direction }
+import ./supports { leave_room }
+
+// The narrowest part is never under 15 cm, which is more than a timber and a half.
+pub proof fn seams_are_workable(division: Division, panel: Panel, job: Job) {
+  spec hole = panel.hole
+  spec post = post_under(hole.x, panel.opening, job)
+
+  require is_laid_out(panel, job) and not job.lacks_overlap()
+  require divides(division, panel.width, panel.height, job.stock())
+  require division.xs == panel.division.xs
+    or are_allowed(division.xs, hole.x, hole.x + hole.width, post, job)
+  require division.ys == panel.division.ys
+    or are_allowed(division.ys, hole.y, hole.y + hole.height, none, job)
+  require if post is some(x) {
+    division.xs.size == 2 or division.xs[1..division.xs.size - 1].has(x)
+  }
+
+  claim has_workable_seams(Panel { ..panel, division }, job)
+
+  steps_ascend(division.xs, 0, panel.width, panel.width)
+  steps_ascend(division.ys, 0, panel.height, panel.height)
+  prove are_wide(division.xs, job)
+  prove are_wide(division.ys, job)
+  prove leave_room(division, hole, timber_marks(job), panel.opening.kind == :door)
+}
+
+pub proof fn recut_is_laid_out(recut: Panel, before: Panel, job: Job) {
+  require is_laid_out(before, job) and has_same_frame(recut, before) and recut.seaming != :equal
+  require has_workable_seams(recut, job)
+    and is_cut_up(recut, job)
+    and recut.parts.size == before.parts.size
+  claim is_laid_out(recut, job)
+
+  prove every way: Direction {
+    if keeps_parts(way, before, job) { keeps_parts(way, recut, job) }
+  }
+
+  prove rounding_costs_nothing(recut, job)
+}
+
+pub proof fn moving_keeps_entry(panel: Panel, before: Panel, job: Job) {
+  require keeps_to(panel, before, job) and follows_entry(before, job)
+  claim follows_entry(panel, job)
+}
+
+// Nothing that's asked of a panel depends on the Seams setting.
+pub proof fn setting_is_ignored(job: Job) {
+  spec house = Job { ..job, seams: :equal }
+  claim every opening: Opening { parts_needed(opening, house) == parts_needed(opening, job) }
+  claim every panel: Panel { is_laid_out(panel, house) == is_laid_out(panel, job) }
+  claim every panel: Panel { is_sound(panel, house) == is_sound(panel, job) }
+  claim every panel: Panel {
+    cannot_be_fastened(panel, house) == cannot_be_fastened(panel, job)
+  }
+
+  claim every panel: Panel { follows_entry(panel, house) == follows_entry(panel, job) }
+}
