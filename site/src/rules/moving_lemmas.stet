@@ -2,11 +2,11 @@
 // trusted.
 import ./job { Job, Opening }
 import ./panel { Panel }
-import ./seams { Division, divides }
+import ./seams { Division, divides, is_cell }
 import ./soundness {
   cannot_be_fastened, follows_entry, is_sound, keeps_to, parts_needed, are_allowed, are_wide,
-  has_same_frame, has_workable_seams, is_cut_up, is_laid_out, keeps_parts, post_under,
-  rounding_costs_nothing, timber_marks,
+  has_no_narrow_part, has_same_frame, has_workable_seams, is_cut_up, is_laid_out, keeps_parts,
+  post_under, rounding_costs_nothing, timber_marks,
 }
 import ./spacing { steps_ascend }
 import ./stock { Direction }
@@ -53,6 +53,35 @@ pub proof fn recut_is_laid_out(recut: Panel, before: Panel, job: Job) {
 pub proof fn moving_keeps_entry(panel: Panel, before: Panel, job: Job) {
   require keeps_to(panel, before, job) and follows_entry(before, job)
   claim follows_entry(panel, job)
+}
+
+pub proof fn no_part_is_narrow(panel: Panel, before: Panel, job: Job) {
+  require is_sound(panel, job)
+    and is_sound(before, job)
+    and follows_entry(panel, job)
+    and keeps_to(panel, before, job)
+  claim has_no_narrow_part(panel, before, job)
+
+  (xs, ys) = (panel.division.xs, panel.division.ys)
+  columns = xs.size - 1
+  prove every i, part in panel.parts { is_cell(part.rect, i % columns, i / columns, xs, ys) }
+  prove xs[0] == 0 and xs[columns] == panel.width and ys[0] == 0 and ys[ys.size - 1] == panel.height
+  if panel.seaming == :entered {
+    prove are_wide_or_between(xs, [0, panel.width], job)
+    prove are_wide_or_between(ys, [0, panel.height], job)
+  } else {
+    prove before.division.xs.has(0) and before.division.xs.has(panel.width)
+    prove before.division.ys.has(0) and before.division.ys.has(panel.height)
+    prove are_wide_or_between(xs, before.division.xs, job)
+    prove are_wide_or_between(ys, before.division.ys, job)
+  }
+}
+
+spec fn are_wide_or_between(edges: [Int], fixed: [Int], job: Job) -> Bool {
+  every i in 1..edges.size {
+    (edges[i] - edges[i - 1]) * job.units.mark >= job.narrowest
+      or (fixed.has(edges[i - 1]) and fixed.has(edges[i]))
+  }
 }
 
 // Nothing that's asked of a panel depends on the Seams setting.

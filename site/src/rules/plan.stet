@@ -2,13 +2,15 @@
 import ./job { Job }
 import ./labels { piece_label, read_label }
 import ./moving { move_seams }
-import ./moving_lemmas { moving_keeps_entry, setting_is_ignored }
+import ./moving_lemmas { moving_keeps_entry, no_part_is_narrow, setting_is_ignored }
 import ./packing { lays_out, pack }
 import ./panel { LacksOverlap, NoPlacing, Panel, design }
 import ./plywood
 import ./search { search_seams }
 import ./sheet { Piece, Sheet }
-import ./soundness { cannot_be_fastened, follows_entry, is_sound, keeps_to, parts_needed }
+import ./soundness {
+  cannot_be_fastened, follows_entry, is_sound, has_no_narrow_part, keeps_to, parts_needed,
+}
 import ./stock { Stock }
 
 // Far more than a house needs. Beyond this, the page would stall after each change.
@@ -68,6 +70,12 @@ pub fn make_plan(job: Job) -> Plan {
   // The setting only chooses between two plans, so neither is allowed to depend on it.
   proof setting_is_ignored(job)
   equal = plan_in_equal_parts(Job { ..job, seams: :equal })
+  prove every i in 0..equal.panels.size {
+    has_no_narrow_part(equal.panels[i], equal.panels[i], equal.job)
+  } by {
+    no_part_is_narrow(equal.panels[i], equal.panels[i], equal.job)
+  }
+
   moved = with_seams_moved(equal) else return Plan { ..equal, job }
   sheets_saved = equal.sheets.size - moved.sheets.size
   match job.seams {
@@ -76,19 +84,41 @@ pub fn make_plan(job: Job) -> Plan {
   }
 }
 
+// Save plywood has a plan just when Equal parts does, and otherwise the same problem. It never
+// takes more sheets, both give the true saving, and if there's none, nothing moves.
+pub proof fn saving_does_no_harm(job: Job) {
+  spec equal_parts = Job { ..job, seams: :equal }
+  spec save_plywood = Job { ..job, seams: :saving }
+  claim if make_plan(equal_parts) fails problem { make_plan(save_plywood) fails problem }
+  claim if make_plan(equal_parts) returns before {
+    make_plan(save_plywood) returns after
+      and after.sheets.size <= before.sheets.size
+      and after.sheets_saved == before.sheets_saved == before.sheets.size - after.sheets.size
+      and (after.sheets.size < before.sheets.size or after.panels == before.panels)
+      and (every panel in before.panels { panel.seaming != :moved })
+      and after.panels.size == before.panels.size
+      and every i, panel in after.panels {
+        keeps_to(panel, before.panels[i], equal_parts)
+          and has_no_narrow_part(panel, before.panels[i], equal_parts)
+      }
+  }
+}
+
 spec fn is_based_on(plan: Plan, equal: Plan) -> Bool {
   plan.sheets_saved >= 0
+    and are_moved_from(plan.panels, equal)
     and if plan.job.seams == :equal or plan.sheets_saved == 0 {
       plan.panels == equal.panels and plan.sheets.size == equal.sheets.size
     } else {
       plan.sheets.size == equal.sheets.size - plan.sheets_saved
-        and are_moved_from(plan.panels, equal)
     }
 }
 
 spec fn are_moved_from(panels: [Panel], equal: Plan) -> Bool {
-  panels.size == equal.panels.size
-    and every i, panel in panels { keeps_to(panel, equal.panels[i], equal.job) }
+  panels.size == equal.panels.size and every i, panel in panels {
+    keeps_to(panel, equal.panels[i], equal.job)
+      and has_no_narrow_part(panel, equal.panels[i], equal.job)
+  }
 }
 
 spec fn are_panels_for(panels: [Panel], job: Job) -> Bool {
@@ -100,6 +130,7 @@ spec fn are_panels_for(panels: [Panel], job: Job) -> Bool {
 spec fn is_plan_for(plan: Plan, job: Job) -> Bool {
   plan.job == job
     and are_panels_for(plan.panels, job)
+    and (every panel in plan.panels { panel.opening.quantity * panel.parts.size <= most_pieces })
     and plan.pieces == plan.panels.flat_map(pieces_of)
     and lays_out(plan.sheets, plan.pieces, job.stock())
     and labels_differ(plan.pieces)
@@ -150,7 +181,7 @@ proof fn pieces_add_up(panels: [Panel], job: Job) {
 
 // The same house with its seams moved, if that saves a sheet.
 fn with_seams_moved(equal: Plan) -> Plan? {
-  proved require is_plan_for(equal, equal.job)
+  proved require are_panels_for(equal.panels, equal.job)
     and (equal.panels.is_empty() or not equal.job.lacks_overlap())
   claim if result is some(plan) {
     is_plan_for(plan, equal.job)
@@ -166,10 +197,15 @@ fn with_seams_moved(equal: Plan) -> Plan? {
     move_seams(equal.panels[i], divisions[i], job) else equal.panels[i]
   })
 
-  prove are_moved_from(panels, equal)
   prove every i in 0..panels.size { follows_entry(panels[i], job) } by {
     moving_keeps_entry(panels[i], equal.panels[i], job)
   }
+
+  prove every i in 0..panels.size { has_no_narrow_part(panels[i], equal.panels[i], job) } by {
+    no_part_is_narrow(panels[i], equal.panels[i], job)
+  }
+
+  prove are_moved_from(panels, equal)
 
   moved = plan_for(panels, job)
   if moved.sheets.size < equal.sheets.size { moved } else { none }

@@ -388,3 +388,21 @@ pub spec fn follows_entry(panel: Panel, job: Job) -> Bool {
 
   may_enter(seam, panel, job) and is_cut_at(seam, panel, job)
 }
+
+// The harm that a seam could do, judged by the parts. One may be under the narrowest only between
+// edges that nobody chose: the panel's own, or else seams that it has in equal parts, as `before`.
+pub spec fn has_no_narrow_part(panel: Panel, before: Panel, job: Job) -> Bool {
+  opaque
+
+  (xs, ys): ([Int], [Int]) = if panel.seaming == :entered {
+    ([0, panel.width], [0, panel.height])
+  } else {
+    (before.division.xs, before.division.ys)
+  }
+
+  every part in panel.parts {
+    (rect, mark) = (part.rect, job.units.mark)
+    (rect.width * mark >= job.narrowest or (xs.has(rect.x) and xs.has(rect.x + rect.width)))
+      and (rect.height * mark >= job.narrowest or (ys.has(rect.y) and ys.has(rect.y + rect.height)))
+  }
+}
