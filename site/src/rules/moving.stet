@@ -210,10 +210,7 @@ fn recut(panel: Panel, division: Division, seaming: Seaming, job: Job) -> Panel 
 
   claim never panics
 
-  whole = Panel { ..panel, division, seaming }
-  prove has_workable_seams(whole, job)
-  blank = cut_up(whole, job)
-  prove has_workable_seams(blank, job)
+  blank = cut_up(Panel { ..panel, division, seaming }, job)
   proof recut_is_laid_out(blank, panel, job)
   fasten(blank, job)
 }

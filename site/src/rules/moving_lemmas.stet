@@ -9,7 +9,6 @@ import ./soundness {
   post_under, rounding_costs_nothing, timber_marks,
 }
 import ./spacing { steps_ascend }
-import ./stock { Direction }
 import ./supports { leave_room }
 
 // The narrowest part is never under 15 cm, which is more than a timber and a half.
@@ -31,8 +30,7 @@ pub proof fn seams_are_workable(division: Division, panel: Panel, job: Job) {
 
   steps_ascend(division.xs, 0, panel.width, panel.width)
   steps_ascend(division.ys, 0, panel.height, panel.height)
-  prove are_wide(division.xs, job)
-  prove are_wide(division.ys, job)
+  prove are_wide(division.xs, job) and are_wide(division.ys, job)
   prove leave_room(division, hole, timber_marks(job), panel.opening.kind == :door)
 }
 
@@ -42,12 +40,6 @@ pub proof fn recut_is_laid_out(recut: Panel, before: Panel, job: Job) {
     and is_cut_up(recut, job)
     and recut.parts.size == before.parts.size
   claim is_laid_out(recut, job)
-
-  prove every way: Direction {
-    if keeps_parts(way, before, job) { keeps_parts(way, recut, job) }
-  }
-
-  prove rounding_costs_nothing(recut, job)
 }
 
 pub proof fn moving_keeps_entry(panel: Panel, before: Panel, job: Job) {

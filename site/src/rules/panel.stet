@@ -119,10 +119,7 @@ pub fn lay_out(opening: Opening, job: Job) -> Panel {
   proof division_is_sound(division, split, opening, job)
   proof seams_leave_room(division, width, height, hole, opening, job)
 
-  whole = Panel { opening, width, height, hole, division, seaming: :equal }
-  prove has_workable_seams(whole, job)
-  panel = cut_up(whole, job)
-  prove has_workable_seams(panel, job)
+  panel = cut_up(Panel { opening, width, height, hole, division, seaming: :equal }, job)
   proof parts_keep_their_ways(panel, panel.parts.map(part => part.rect), panel.division, split, job)
   panel
 }
@@ -147,7 +144,6 @@ pub fn cut_up(whole: Panel, job: Job) -> Panel {
   proof cells_have_room(cells, bare, division, job)
 
   parts = cells.map(rect => outlined(rect, bare, job))
-  prove every part in parts { fits(part.rect.width, part.rect.height, job.stock()) }
   proof parts_are_supported(parts, cells, bare, division, job)
   Panel { ..bare, parts }
 }
