@@ -92,6 +92,17 @@ test "one press fills in the seam, in place of anything refused, and a blank cle
   expect tab.value(upright) == "24"
 }
 
+test "a press that fills in a seam that can't be used leaves it in the warning" {
+  tab = open_tab("/")
+  start_with(tab, "36", "48")
+  enter(tab, "Sheet width", "36")
+  tab.type("Grain may run", "Up and down only")
+  enter(tab, "Narrowest part", "24")
+  enter(tab, upright, "7")
+  for _ in 0..2 { tab.click(keep) }
+  expect_warning(tab, ["{upright}: “18” isn't used. It would leave a part under 24 in across."])
+}
+
 test "text that isn't a length is refused, and the seam that was entered is still used" {
   tab = open_tab("/")
   start_with(tab, "48", "48")
