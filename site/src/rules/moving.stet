@@ -1,7 +1,7 @@
 // Where a seam may go, other than between equal parts.
 import ./job { Job, Measure, Opening, Seam, SeamDistance }
-import ./length { Units, Span, most_marks }
-import ./moving_lemmas { seams_are_workable, recut_is_laid_out }
+import ./length { Span, Units, most_marks }
+import ./moving_lemmas { recut_is_laid_out, seams_are_workable }
 import ./panel { NoPlacing, Panel, Seaming, cut_up, fasten, lay_out, timber_width }
 import ./seams { Division, are_edges, divides, steps_are_edges }
 import ./soundness {

@@ -4,9 +4,9 @@ import ./job { Job, Opening }
 import ./panel { Panel }
 import ./seams { Division, divides, is_cell }
 import ./soundness {
-  cannot_be_fastened, follows_entry, is_sound, keeps_to, parts_needed, are_allowed, are_wide,
-  has_no_narrow_part, has_same_frame, has_workable_seams, is_cut_up, is_laid_out, keeps_parts,
-  post_under, rounding_costs_nothing, timber_marks,
+  are_allowed, are_wide, cannot_be_fastened, follows_entry, has_no_narrow_part, has_same_frame,
+  has_workable_seams, is_cut_up, is_laid_out, is_sound, keeps_to, parts_needed, post_under,
+  timber_marks,
 }
 import ./spacing { steps_ascend }
 import ./supports { leave_room }

@@ -12,8 +12,8 @@ import ./panel_lemmas {
 }
 import ./seams { Division, cells_tile, divide, steps_are_edges }
 import ./soundness {
-  cannot_be_fastened, follows_entry, has_workable_seams, is_cut_up, frames_opening, is_laid_out,
-  is_sound, keeps_its_distance, parts_needed, post_under,
+  cannot_be_fastened, follows_entry, frames_opening, has_workable_seams, is_cut_up, is_laid_out,
+  is_last_resort, is_sound, keeps_its_distance, parts_needed, post_under,
 }
 import ./splitting { choose_split }
 import ./stock { fits }
@@ -69,7 +69,9 @@ pub data NoPlacing { panel: Panel }
 pub fn design(opening: Opening, job: Job) -> Panel {
   claim (fails LacksOverlap(_)) == job.lacks_overlap()
   claim if fails NoPlacing(it) {
-    it.panel.opening == opening and cannot_be_fastened(it.panel, job)
+    it.panel.opening == opening
+      and cannot_be_fastened(it.panel, job)
+      and is_last_resort(it.panel, job)
   }
 
   claim if succeeds { result.opening == opening and is_sound(result, job) }

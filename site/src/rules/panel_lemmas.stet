@@ -6,7 +6,7 @@ import ./job { Job, Opening }
 import ./panel { Panel, has_room_inside, timber_face }
 import ./seams { Division, are_cells, divides, follows_split, has_no_sliver, is_cell }
 import ./soundness {
-  are_wide, can_keep_parts, has_workable_seams, frames_opening, is_laid_out, is_supported,
+  are_wide, can_keep_parts, frames_opening, has_workable_seams, is_laid_out, is_supported,
   keeps_its_distance, keeps_parts, post_under, rounding_costs_nothing,
 }
 import ./spacing { steps_across, steps_ascend }

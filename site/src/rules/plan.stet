@@ -9,7 +9,8 @@ import ./plywood
 import ./search { search_seams }
 import ./sheet { Piece, Sheet }
 import ./soundness {
-  cannot_be_fastened, follows_entry, is_sound, has_no_narrow_part, keeps_to, parts_needed,
+  cannot_be_fastened, follows_entry, has_no_narrow_part, is_last_resort, is_sound, keeps_to,
+  parts_needed,
 }
 import ./stock { Stock }
 
@@ -52,7 +53,9 @@ pub fn make_plan(job: Job) -> Plan {
   claim if succeeds { not lacks_overlap and pieces_needed(job) <= most_pieces }
   claim (fails Problem.lacks_overlap) == lacks_overlap
   claim if fails Problem.no_placing(panel) {
-    job.openings.has(panel.opening) and cannot_be_fastened(panel, job)
+    job.openings.has(panel.opening)
+      and cannot_be_fastened(panel, job)
+      and is_last_resort(panel, job)
   }
 
   claim if fails Problem.too_many_pieces(count) { count == pieces_needed(job) > most_pieces }
@@ -146,7 +149,9 @@ fn plan_in_equal_parts(job: Job) -> Plan {
 
   claim (fails Problem.lacks_overlap) == (job.lacks_overlap() and job.openings.size > 0)
   claim if fails Problem.no_placing(panel) {
-    job.openings.has(panel.opening) and cannot_be_fastened(panel, job)
+    job.openings.has(panel.opening)
+      and cannot_be_fastened(panel, job)
+      and is_last_resort(panel, job)
   }
 
   claim if fails Problem.too_many_pieces(count) { count == pieces_needed(job) > most_pieces }
@@ -236,7 +241,9 @@ fn plan_for(panels: List<Panel>, job: Job) -> Plan {
 fn panels_for(job: Job) -> List<Panel> {
   claim (fails LacksOverlap(_)) == (job.lacks_overlap() and job.openings.size > 0)
   claim if fails NoPlacing(it) {
-    job.openings.has(it.panel.opening) and cannot_be_fastened(it.panel, job)
+    job.openings.has(it.panel.opening)
+      and cannot_be_fastened(it.panel, job)
+      and is_last_resort(it.panel, job)
   }
 
   claim if succeeds {

@@ -389,6 +389,11 @@ pub spec fn follows_entry(panel: Panel, job: Job) -> Bool {
   may_enter(seam, panel, job) and is_cut_at(seam, panel, job)
 }
 
+// The panel is in equal parts, and has no entered seam that could be used instead.
+pub spec fn is_last_resort(panel: Panel, job: Job) -> Bool {
+  panel.seaming == :equal and follows_entry(panel, job)
+}
+
 // The harm that a seam could do, judged by the parts. One may be under the narrowest only between
 // edges that nobody chose: the panel's own, or else seams that it has in equal parts, as `before`.
 pub spec fn has_no_narrow_part(panel: Panel, before: Panel, job: Job) -> Bool {
