@@ -41,12 +41,15 @@ The Drilling tab marks each panel whose seams were moved or entered.
 
 ### Proved, for every job that can be entered
 
-The claims on `make_plan`, in site/src/rules/plan.stet, are the place to start. soundness.stet says what they ask of a panel, and sheet.stet what they ask of a sheet.
+The claims on `make_plan` and `saving_does_no_harm`, in site/src/rules/plan.stet, are the place to start. They hold under either Seams setting, and wherever a seam is entered. soundness.stet says what they ask of a panel, and sheet.stet what they ask of a sheet.
 
-- **There's a plan,** with three exceptions: the overlap, on the tape, is under the edge distance plus 1 in (25 mm); there's no way at all to place the holes on some part of a panel as it was split; or it would take over 500 pieces.
+- **There's a plan,** with three exceptions: the overlap, on the tape, is under the edge distance plus 1 in (25 mm); there's no way at all to place the holes on some part of a panel in equal parts, and it has no entered seam that can be used; or it would take over 500 pieces.
 - **Size.** Each opening has a panel the size of the opening and its overlap, rounded up to the tape. It's only shorter than that where its parts stop at the sheet's figure, as under Rounding below, and then no overlap reads more than two marks short. The sheet and the blade are within a mark of what was entered, on the safe side.
 - **Splitting.** A panel is in one piece when, and only when, it fits a sheet with its grain in an allowed direction. That goes by the lengths as they were entered, in either units. A split panel's parts cover it with no gap or overlap, and each fits a sheet. There are as few as rows and columns allow, if all are to fit the sheet the same way round. If there's more than one column, that count allows for a seam on any post.
-- **Rounding.** That count goes by the lengths as entered too, and each piece fits a sheet every allowed way round that it does as entered. The exception is a panel for which two marks aren't enough, which has the fewest parts for its rounded size.
+- **Rounding.** That count goes by the lengths as entered too, and each piece fits a sheet every allowed way round that it does as entered, unless its panel's seams were moved or entered. The exception is a panel for which two marks aren't enough, which has the fewest parts for its rounded size.
+- **Save plywood** never takes more sheets than Equal parts. It has a plan just when that does, and otherwise the same problem. The saving is the true difference, under either setting, and if it's none, no panel changes.
+- **Moved seams.** A panel keeps its size and its number of parts, and is marked as moved just when its seams have changed. They run right across it. One on a post stays there, and then none turns. Each seam that moves has the narrowest part on both sides, and timber for 1 3/4 in to each side of it, all inside the opening.
+- **Entered seams.** One is used when, and only when, the opening has no post, the panel has two parts and the seam meets those conditions, with parts that fit a sheet and holes that can be placed. It's then at its distance, rounded up, under either setting.
 - **Clearance.** Every fastener keeps the distance above from the opening, or from the edges of one timber or post.
 - **Support.** Every fastener has wall or timber behind it, and so does the plywood from there out to the edge. So each seam is supported on both sides, along its whole length. Each timber is inside the opening, reaches the wall or an upright at both ends, and doesn't run through another timber or the post.
 - **Exactly once.** The sheets hold each part of each copy of each panel exactly once, and nothing else. No two pieces share a label, and each label reads back as its opening, copy and part. No sheet is empty.
@@ -63,6 +66,8 @@ The claims on `make_plan`, in site/src/rules/plan.stet, are the place to start. 
 
 ### Only tested
 
+- That Save plywood finds any saving at all. It has examples, and for a single opening it's compared with a seam entered at each whole inch.
+- That one press enters the seam where it is, and leaves the other panels' seams where they are. That the reason given for an unused seam is the right one, and that a moved seam's timber is listed as centered on it.
 - The written steps, and which pieces each one frees. A model of someone with a saw follows their words, for generated jobs on any size of sheet, and once on the page's own text.
 - The words for each timber and post, which are read back for generated openings.
 - That a row whose holes have moved is about even. Generated rows are compared with the most even one that a search can find.
@@ -70,7 +75,7 @@ The claims on `make_plan`, in site/src/rules/plan.stet, are the place to start. 
 - The shopping list, and which fasteners are anchors and which are screws. A model puts up each shutter of a generated job, and tallies what that takes. Spares are tested by examples.
 - Reading and writing lengths. Every figure up to the largest panel is read back, in both units. Feet and inches are tried with many kinds of punctuation between them.
 - The weights, that a split panel's parts are equal, and the choice of the split with the shortest seams. These have examples.
-- All that the page draws, and its fields, warnings, saving and Undo. Page tests read back the figures and the drawings' coordinates. Every field that can refuse an entry is tried. How a printout breaks into pages isn't tested, and that the warning is drawn before Print takes the page was only checked by hand.
+- All that the page draws, and its fields, warnings, saving and Undo. Page tests read back the figures and the drawings' coordinates. Every field that can refuse an entry is tried. Speed is only measured by hand. How a printout breaks into pages isn't tested, and that the warning is drawn before Print takes the page was only checked by hand.
 
 ### Checked as it runs
 
@@ -81,6 +86,7 @@ A length that's typed or loaded is checked against its limits, and a saved job a
 - **Two marks may not be enough.** Each part can lose a fraction of a mark to the sheet's rounding. If that adds up to more than the overlaps can give back, the panel is rounded up and split on that size, and can have more parts than in the other units.
 - **Pieces that only just share a sheet** may still need another in the other units, since they and the blade round up.
 - The number of sheets is the best of 27 rules of thumb. It's always enough, but may not be the fewest possible.
+- Save plywood may not find the fewest sheets either. Its search stops after a fixed amount of work, and in a very large house it can leave some seams moved that needn't be. It runs under both settings, to give the saving. In Chromium, a change took 0.2 to 0.6 s for 40 openings, and up to 1.1 s for 500 pieces.
 - **Seams of panels with more than two parts can't be entered,** so under Save plywood they can move when the house changes.
 - **Moved and entered seams go by the tape,** so the other units may differ.
 - Undo doesn't outlast a reload.
@@ -95,20 +101,26 @@ A length that's typed or loaded is checked against its limits, and a saved job a
   - Of two splits with as few parts, one that two marks are enough for comes first.
 - **Holes.** Off a corner of the opening, an anchor's distance is measured straight to that corner. The corner holes of a piece never move along its rows. If a panel's holes can't be placed, no other split is tried, and the message names the first such opening.
 - **Direction** is that of the face grain, which runs along a sheet's longer side. It may run either way on the wall, unless you say otherwise.
-- **Seams.** An oversized panel is split into the fewest equal pieces, and then for the shortest seams, not counting one on a post. If you enter a structural post, a panel that's split across its width has a seam on it. The post has to be flush with the wall and at least 3 1/2 in wide, and a wider one leaves the level timbers beside it to be trimmed. Any other seam gets a 2×4 inside the opening, with a bracket at each end. If the seam is too near the side for that, or is on the wall, the timber goes against the side. Uprights run the opening's full height, and a level timber is cut to fit each bay between them. Screws are 3/4 in from a seam, so that both rows land on the timber.
+- **Seams.** Before any is moved or entered, an oversized panel is split into the fewest equal pieces, and then for the shortest seams, not counting one on a post. If you enter a structural post, a panel that's split across its width has a seam on it. The post has to be flush with the wall and at least 3 1/2 in wide, and a wider one leaves the level timbers beside it to be trimmed. Any other seam gets a 2×4 inside the opening, with a bracket at each end. If the seam is too near the side for that, or is on the wall, the timber goes against the side. Uprights run the opening's full height, and a level timber is cut to fit each bay between them. Screws are 3/4 in from a seam, so that both rows land on the timber.
+- **Moved and entered seams.**
+  - The narrowest part is measured square to the seam, and doesn't apply to a seam on a post. A post that's too near the side to be used counts as no post.
+  - Entered seams are part of the Equal parts plan that a saving is measured against. One can give a plan to a panel whose equal parts can't be fastened.
+  - There's a field for an upright seam and one for a level seam, and an entry in either replaces the other. A seam entered where the equal one is has to meet the conditions too.
+  - Keeping one seam where it is doesn't move the others, so a house can be kept an opening at a time. That's so unless an entered seam is somewhere that the search wouldn't have put it, or the entered seams save every sheet by themselves.
 - **A door's** panel stops at the floor, where it's screwed to a 2×4 in each bay.
 - **Factory edges** are used as they come, so a panel as wide as a sheet needs no room for the blade.
 - **Spares.** Anchors, screws and washers get 10% extra. Sheets and timber get none.
 - **Weights** use typical densities for dry plywood, and are rounded up. A piece over 50 lb is marked for two people.
 - **Labels.** B2 is the second copy of opening B, and B2a is its first part. Removing an opening doesn't change the others' letters.
-- **Refusals.** A length that's implausible is refused, as is one that could be read two ways, such as `6 ft.8 in`, and a count that isn't from 1 to 99. The field keeps what was typed, and the page says what it takes and what's still in use. The warning lists each such field, and any post that's too near the side to be used. Printing is still allowed. A plan has at most 500 pieces.
+- **Refusals.** A length that's implausible is refused, as is one that could be read two ways, such as `6 ft.8 in`, and a count that isn't from 1 to 99. The field keeps what was typed, and the page says what it takes and what's still in use. The warning lists each such field, any post that's too near the side to be used, and any entered seam that can't be. Printing is still allowed. A plan has at most 500 pieces.
 
 ## The code
 
-site/src/rules has the rules, with no vars or views. site/src/state.stet keeps the job and its history, and site/src/views draws it. Each file's tests are beside it.
+site/src/rules has the rules, with no vars or views. There, search.stet only proposes seams, and moving.stet checks each one. site/src/state.stet keeps the job and its history, and site/src/views draws it. Each file's tests are beside it.
 
 The page uses Stet's look, data_table, tabs, toasts, tooltips, icons and undo. It leaves these parts:
 
+- tabs for the fields, since the builder's numbers and the openings are wanted in sight together. The numbers come first, and a bar under the column scrolls to the rest.
 - dialog, since Undo reverses a removal, and so nothing asks "Are you sure?"
 - data_table's grid for the openings, since each has fields with their own messages, and some have a field for a post.
 - sortable, since openings stay in the order of their letters.

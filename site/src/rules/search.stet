@@ -13,7 +13,7 @@ import ./stock { fits }
 import ./strategy { Strategy, all_strategies }
 
 // The search stops after a fixed amount of work, and not by the clock, so that a house always gets
-// the same plan. This takes 0.1 to 0.2 s, and thirty times as much saves under 2% more.
+// the same plan. This takes 0.1 to 0.2 s, and thirty times as much saves up to 4% more.
 const most_work = 6_000_000
 
 // A panel's parts are sized to fit this many of the largest offcuts.
