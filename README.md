@@ -27,6 +27,12 @@ Adding an opening can move the others' seams. So once a shutter is cut, **enter 
 
 The Drilling tab marks each panel whose seams were moved or entered.
 
+## Drilling marks that are easy to read
+
+**Drilling marks** starts at Evenly spread, for new and saved houses alike. With **Easy to read**, each mark between a row's two corners goes to the nearest half inch, or in metric the nearest whole centimeter, and one that's just halfway goes to the higher figure. That goes by the figure as it's written, from the part's own left or top edge. The corner holes stay put, opposite rows still share their marks, and the small print under the plan says that it was used.
+
+**The spacing and the clearances come first.** Rounding can stretch a gap past the entered spacing, or take a hole too near the opening or a timber's edge. Such a mark stays where Evenly spread has it, and as many of the row's marks are rounded as can be. No hole is added. So a row with no slack, such as 3/4, 12 3/4 and 24 3/4 at a spacing of 12 in, stays as it is.
+
 ## The rules that it keeps
 
 - Every panel appears exactly once in the cutting diagrams, with room left for the saw blade.
@@ -37,6 +43,8 @@ The Drilling tab marks each panel whose seams were moved or entered.
 - No piece is larger than the sheet that it's cut from, and no overlap reads more than two marks short.
 - Save plywood never takes more sheets than Equal parts, and has a plan whenever that does.
 - No moved or entered seam leaves a part beside it narrower than the narrowest part.
+- Drilling marks changes only holes. The panels, seams, timber and sheets are the same under both settings, and so is whether there's a plan.
+- The written marks, the drawings and the shopping list all give the same holes.
 - While a field refuses an entry, the plan, the printout and the copied list begin with a warning.
 
 ### Proved, for every job that can be entered
