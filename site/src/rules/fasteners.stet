@@ -1,5 +1,6 @@
 // Where the fasteners go around the edge of a piece.
 import ./clearance { Backing, will_hold }
+import ./easy_marks { is_best_rounding, round_row }
 import ./geometry { Point, Rect }
 import ./length { Span, most_marks }
 import ./placing { has_no_placing, is_best_placing, place_holes }
@@ -113,12 +114,40 @@ spec fn is_well_placed(part: Part, spacing: Int, behind: Backing) -> Bool {
     )
 }
 
-pub spec fn is_drilled(part: Part, spacing: Int, behind: Backing) -> Bool {
+// The holes keep to the spacing and will hold, and the written marks give just those holes.
+pub spec fn is_secure(part: Part, spacing: Int, behind: Backing) -> Bool {
   opaque
 
   is_fastened(part, spacing)
-    and (every point in part.fasteners { will_hold(point.x, point.y, behind) })
-    and is_well_placed(part, spacing, behind)
+    and every point in part.fasteners { will_hold(point.x, point.y, behind) }
+}
+
+pub spec fn is_drilled(part: Part, spacing: Int, behind: Backing) -> Bool {
+  opaque
+
+  is_secure(part, spacing, behind) and is_well_placed(part, spacing, behind)
+}
+
+// The part is `even`, with its written marks rounded wherever that's safe.
+pub spec fn is_rounded_from(part: Part, even: Part, spacing: Int, behind: Backing) -> Bool {
+  opaque
+
+  (part.rect, part.outline) == (even.rect, even.outline)
+    and part.fasteners.size == even.fasteners.size
+    and is_best_rounding(
+      part.holes_across,
+      even.holes_across,
+      spacing,
+      behind.units,
+      x => holds_across(x, even, behind),
+    )
+    and is_best_rounding(
+      part.holes_down,
+      even.holes_down,
+      spacing,
+      behind.units,
+      y => holds_down(y, even, behind),
+    )
 }
 
 // However the marks between its corners were chosen, a hole wouldn't hold or a gap would be too
@@ -178,6 +207,25 @@ pub fn drill(blank: Part, spacing: Span, behind: Backing) -> Part? {
     y => holds_down(y, part, behind),
   )
   part
+}
+
+pub fn round_marks(even: Part, spacing: Span, behind: Backing) -> Part {
+  proved require is_drilled(even, spacing, behind)
+  require even.rect.x <= even.outline.x and even.outline.right() <= most_marks
+  require even.rect.y <= even.outline.y and even.outline.bottom() <= most_marks
+  claim (result.rect, result.outline) == (even.rect, even.outline)
+  claim is_secure(result, spacing, behind) and is_rounded_from(result, even, spacing, behind)
+
+  (rect, outline) = (even.rect, even.outline)
+  across = round_row(even.holes_across, spacing, behind.units, x => {
+    behind.holds(rect.x + x, outline.y) and behind.holds(rect.x + x, outline.bottom())
+  })
+
+  down = round_row(even.holes_down, spacing, behind.units, y => {
+    behind.holds(outline.x, rect.y + y) and behind.holds(outline.right(), rect.y + y)
+  })
+
+  with_holes(rect, outline, across, down, spacing)
 }
 
 // Puts a fastener at each mark, on both of the rows that share it.

@@ -72,6 +72,14 @@ pub table Seams | label: Str {
 
 pub Seams is Json
 
+// Where the holes go between the corners of a row.
+pub table Marking | label: Str {
+  even            | "Evenly spread"
+  easy            | "Easy to read"
+}
+
+pub Marking is Json
+
 pub data Job {
   units: Units = :inches,
   openings: List<Opening> = [],
@@ -88,6 +96,7 @@ pub data Job {
   seams: Seams = :equal,
   // The least that a moved or entered seam may leave on each side of it.
   narrowest: Narrowest = 12 * inch,
+  marking: Marking = :even,
 } where ids_ascend(openings)
 
 pub Job is Json

@@ -1,7 +1,7 @@
 // The panel that covers an opening, with its parts, their fasteners and the timber behind them.
 // Positions are in marks from the top left corner of the whole panel, as it's seen from outside.
 import ./clearance { Backing, anchor_clearance }
-import ./fasteners { Part, drill, is_drilled }
+import ./fasteners { Part, drill, is_drilled, round_marks }
 import ./geometry { Point, Rect }
 import ./job { Job, Measure, Opening }
 import ./length { Span, Units, inch }
@@ -12,8 +12,8 @@ import ./panel_lemmas {
 }
 import ./seams { Division, cells_tile, divide, steps_are_edges }
 import ./soundness {
-  cannot_be_fastened, follows_entry, frames_opening, has_workable_seams, is_cut_up, is_laid_out,
-  is_last_resort, is_sound, keeps_its_distance, parts_needed, post_under,
+  cannot_be_fastened, follows_entry, frames_opening, has_easy_marks, has_workable_seams, is_cut_up,
+  is_laid_out, is_last_resort, is_safe, is_sound, keeps_its_distance, parts_needed, post_under,
 }
 import ./splitting { choose_split }
 import ./stock { fits }
@@ -104,6 +104,18 @@ pub fn fasten(panel: Panel, job: Job) -> Panel {
 
   proof drilling_keeps_layout(Panel { ..panel, parts }, panel, job)
   Panel { ..panel, parts }
+}
+
+pub fn with_easy_marks(even: Panel, job: Job) -> Panel {
+  proved require is_sound(even, job)
+  claim is_safe(result, job) and has_easy_marks(result, even, job)
+  claim never panics
+
+  spacing = Measure.spacing.marks(job.spacing, job.units)
+  behind = Backing { hole: even.hole, supports: even.supports, units: job.units }
+  parts = even.parts.map(part => round_marks(part, spacing, behind))
+  proof drilling_keeps_layout(Panel { ..even, parts }, even, job)
+  Panel { ..even, parts }
 }
 
 // The panel in equal parts, with its timber, before any holes are placed.

@@ -3,7 +3,13 @@ import ./length { Span, most_marks }
 import ./spacing { is_even, spread, step_at, steps_across, steps_are_enough, steps_ascend }
 
 // The holes run from corner to corner, each will hold, and none is over `limit` from the next.
-pub spec fn is_placing(holes: [Int], from: Int, to: Int, limit: Int, holds: fn(Int) -> Bool) -> Bool {
+pub spec fn is_placing(
+  holes: [Int],
+  from: Int,
+  to: Int,
+  limit: Int,
+  holds: fn(Int) -> Bool,
+) -> Bool {
   steps_across(holes, from, to, limit) and every at in holes { from <= at <= to and holds(at) }
 }
 

@@ -4,13 +4,13 @@ import ./labels { piece_label, read_label }
 import ./moving { move_seams }
 import ./moving_lemmas { moving_keeps_entry, no_part_is_narrow, setting_is_ignored }
 import ./packing { lays_out, pack }
-import ./panel { LacksOverlap, NoPlacing, Panel, design }
+import ./panel { LacksOverlap, NoPlacing, Panel, design, with_easy_marks }
 import ./plywood
 import ./search { search_seams }
 import ./sheet { Piece, Sheet }
 import ./soundness {
-  cannot_be_fastened, follows_entry, has_no_narrow_part, is_last_resort, is_sound, keeps_to,
-  parts_needed,
+  cannot_be_fastened, differs_only_in_holes, follows_entry, has_easy_marks, has_no_narrow_part,
+  is_last_resort, is_safe, is_sound, keeps_to, parts_needed,
 }
 import ./stock { Stock }
 
@@ -35,7 +35,11 @@ pub fn make_plan(job: Job) -> Plan {
   }
 
   claim if succeeds {
-    every panel in result.panels { is_sound(panel, job) and follows_entry(panel, job) }
+    every panel in result.panels { is_safe(panel, job) and follows_entry(panel, job) }
+  }
+
+  claim if succeeds and job.marking == :even {
+    every panel in result.panels { is_sound(panel, job) }
   }
 
   claim if succeeds { result.pieces == result.panels.flat_map(pieces_of) }
@@ -60,15 +64,60 @@ pub fn make_plan(job: Job) -> Plan {
 
   claim if fails Problem.too_many_pieces(count) { count == pieces_needed(job) > most_pieces }
 
+  // Under either Drilling marks setting, it starts from the same plan. `marking_changes_only_holes`
+  // spells that out.
+  spec house = Job { ..job, marking: :even }
+  claim if plan_evenly_spread(house) returns even { succeeds and is_marked_from(result, even) }
+  claim if plan_evenly_spread(house) fails problem { fails problem }
+
+  // It always finishes, unless a count passes 64 bits or there's no stack to spell a label in.
+  claim terminates
+  claim never panics except [prelude.Slice.sum, "deep recursion"]
+
+  // The marks are rounded last, so that they have no bearing on the seams or the sheets.
+  even = plan_evenly_spread(Job { ..job, marking: :even })
+  match job.marking {
+    :even => Plan { ..even, job }
+    :easy => Plan { ..even, job, panels: even.panels.map(it => with_easy_marks(it, even.job)) }
+  }
+}
+
+// Easy to read has a plan just when Evenly spread does, and otherwise the same problem. It's the
+// same plan but for its holes, whose marks are rounded wherever that's safe.
+pub proof fn marking_changes_only_holes(job: Job) {
+  spec evenly_spread = Job { ..job, marking: :even }
+  spec easy_to_read = Job { ..job, marking: :easy }
+  claim if make_plan(evenly_spread) fails problem { make_plan(easy_to_read) fails problem }
+  claim if make_plan(evenly_spread) returns before {
+    make_plan(easy_to_read) returns after
+      and after == Plan { ..before, job: easy_to_read, panels: after.panels }
+      and after.panels.size == before.panels.size
+      and every i, panel in after.panels {
+        differs_only_in_holes(panel, before.panels[i])
+          and has_easy_marks(panel, before.panels[i], evenly_spread)
+      }
+  }
+}
+
+spec fn is_marked_from(plan: Plan, even: Plan) -> Bool {
+  plan == Plan { ..even, job: plan.job, panels: plan.panels }
+    and plan.panels.size == even.panels.size
+    and if plan.job.marking == :even {
+      plan.panels == even.panels
+    } else {
+      every i, panel in plan.panels { panel == with_easy_marks(even.panels[i], even.job) }
+    }
+}
+
+// The plan under the job's Seams setting, before any marks are rounded.
+fn plan_evenly_spread(job: Job) -> Plan {
+  claim if succeeds { is_plan_for(result, job) }
+
   // Under either setting, it's measured against the same plan. `saving_does_no_harm` spells that
   // out.
   spec house = Job { ..job, seams: :equal }
   claim if plan_in_equal_parts(house) returns equal { succeeds and is_based_on(result, equal) }
   claim if plan_in_equal_parts(house) fails problem { fails problem }
-
-  // It always finishes, unless a count passes 64 bits or there's no stack to spell a label in.
-  claim terminates
-  claim never panics except [prelude.Slice.sum, "deep recursion"]
 
   // The setting only chooses between two plans, so neither is allowed to depend on it.
   proof setting_is_ignored(job)

@@ -1,6 +1,8 @@
 import ./example { example_job }
-import ./job { Opening }
+import ./helpers { workable_job }
+import ./job { Kind, Opening, Seam }
 import ./length { Units, inch, millimeter }
+import ./shopping { shopping_list }
 
 test "the example's nine pieces fit on five sheets" {
   plan = make_plan(example_job)
@@ -104,4 +106,112 @@ test "the largest door and the smallest window get a plan, with the settings at 
   }
 
   expect make_plan(job).pieces.any(piece => piece.opening_id == 1)
+}
+
+fn easy_job(width: Int, height: Int, kind: Kind = :window) -> Job {
+  opening = Opening { id: 0, kind, width: width * inch, height: height * inch }
+  Job { openings: [opening], marking: :easy }
+}
+
+// For each part of the first panel, its marks across and then its marks down.
+fn written_marks(job: Job) -> List<Text> {
+  rows = make_plan(job).panels[0].parts.flat_map(part => [part.holes_across, part.holes_down])
+  rows.map(row => row.map(mark => job.units.figure(mark)).join(", "))
+}
+
+// The anchors and the screws of each part of the first panel.
+fn hardware(job: Job) -> List<(Int, Int)> {
+  panel = make_plan(job).panels[0]
+  panel.parts.map(part => (panel.count_on(part, :anchor), panel.count_on(part, :screw)))
+}
+
+test "Easy to read puts a window's marks on half inches" {
+  job = easy_job(36, 48)
+  expect hardware(job) == [(18, 0)]
+  expect written_marks(job) == ["1, 11 1/2, 22, 32 1/2, 43", "1, 12, 22 1/2, 33 1/2, 44, 55"]
+  expect written_marks(Job { ..job, marking: :even })[1]
+    == "1, 11 3/4, 22 9/16, 33 3/8, 44 3/16, 55"
+}
+
+test "in metric, Easy to read puts them on whole centimeters" {
+  job = Job {
+    units: :metric,
+    openings: [Opening { id: 0, width: 900 * millimeter, height: 1200 * millimeter }],
+    overlap: 100 * millimeter,
+    spacing: 300 * millimeter,
+    inset: 25 * millimeter,
+    marking: :easy,
+  }
+
+  expect hardware(job) == [(18, 0)]
+  expect written_marks(job) == ["2.5, 29, 55, 81, 107.5", "2.5, 30, 57, 84, 111, 137.5"]
+}
+
+test "Easy to read rounds the marks of both parts of a split panel" {
+  job = easy_job(72, 48)
+  expect sizes_of(make_plan(job)) == [(40 * 16, 56 * 16), (40 * 16, 56 * 16)]
+  expect hardware(job) == [(14, 4), (14, 4)]
+  down = "1, 12, 22 1/2, 33 1/2, 44, 55"
+  expect written_marks(job)
+    == ["1, 10 1/2, 20, 29 1/2, 39 1/4", down, "3/4, 10 1/2, 20, 29 1/2, 39", down]
+}
+
+test "Easy to read goes by a part's own edge, wherever the seam is" {
+  var job = easy_job(48, 48)
+  job.openings[0].seam = Seam { direction: :upright, distance: 11 * inch + inch * 7 / 8 }
+  marks = written_marks(job)
+  expect marks[0] == "1, 8, 15 1/8" and marks[2] == "3/4, 10 1/2, 20, 29 1/2, 39 1/8"
+}
+
+test "Save plywood cuts the same sheets under either Drilling marks setting" {
+  var job = Job { ..easy_job(48, 48), seams: :saving }
+  job.openings[0].quantity = 4
+  (easy, even) = (make_plan(job), make_plan(Job { ..job, marking: :even }))
+  expect (easy.sheets.size, easy.sheets_saved, even.sheets_saved) == (6, 2, 2)
+  expect easy.pieces == even.pieces and easy.sheets == even.sheets and easy.panels != even.panels
+}
+
+test "Easy to read leaves a mark alone where rounding it would break the spacing" {
+  // Each gap across is the full 12 in, and 13 1/2 would be 12 1/4 in from the corner.
+  tight = Job { ..easy_job(30, 48), overlap: inch * 17 / 4, inset: inch * 5 / 4 }
+  expect written_marks(tight)
+    == ["1 1/4, 13 1/4, 25 1/4, 37 1/4", "1 1/4, 12, 23, 33 1/2, 44 1/2, 55 1/4"]
+}
+
+test "Easy to read leaves a mark alone where rounding it would break the clearance" {
+  // At the floor, an anchor at 5 would be 7/8 in from the doorway.
+  job = Job { ..easy_job(36, 80, kind: :door), overlap: inch * 47 / 8, spacing: 4 * inch }
+  expect written_marks(Job { ..job, marking: :even })[0].starts_with("1, 4 13/16, 8 5/8, 12 7/16")
+  expect written_marks(job)[0]
+    == "1, 4 13/16, 8 1/2, 12 1/2, 16 1/2, 20, 24, 27 1/2, 31 1/2, 35 1/2, 39, 43, 46 3/4"
+}
+
+type Millimeters = Int where 100 <= it <= 2500
+
+test "Easy to read moves no hole far, and changes nothing that's bought or cut" (
+  size: (Millimeters, Millimeters),
+  post: Millimeters?,
+  kind: Kind,
+  settings: Job,
+) {
+  set_time_limit(120s)
+  opening = Opening {
+    id: 0,
+    kind,
+    width: size.0 * millimeter,
+    height: size.1 * millimeter,
+    post: post.map(length => length * millimeter),
+  }
+
+  job = workable_job(settings, [opening])
+  (even, easy) =
+    (make_plan(Job { ..job, marking: :even }), make_plan(Job { ..job, marking: :easy }))
+  expect easy.sheets == even.sheets and shopping_list(easy) == shopping_list(even)
+  before = even.panels.flat_map(panel => panel.parts.flat_map(part => part.fasteners))
+  after = easy.panels.flat_map(panel => panel.parts.flat_map(part => part.fasteners))
+  expect after.size == before.size
+  for i, hole in after {
+    moved = (hole.x - before[i].x).abs() + (hole.y - before[i].y).abs()
+    expect moved * job.units.mark <= if job.units == :inches { inch / 4 } else { 5 * millimeter }
+  }
 }

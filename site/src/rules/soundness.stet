@@ -3,7 +3,7 @@
 // None of this runs. The only code that it calls is `Job.stock`, whose own claims pin it down. Keep
 // it that way, so that one slip can't change both the code and what it's judged by.
 import ./clearance { Backing }
-import ./fasteners { Part, cannot_be_drilled, is_drilled }
+import ./fasteners { Part, cannot_be_drilled, is_drilled, is_rounded_from, is_secure }
 import ./geometry { Rect, tile }
 import ./job { Job, Opening, Seam }
 import ./length { centimeter, inch }
@@ -12,10 +12,34 @@ import ./seams { Division, are_cells, divides, fewest_pieces }
 import ./stock { Direction, Stock, allows, fits }
 import ./supports { Support, back_seams, fit_together, is_backed, is_fitted, leave_room }
 
+// This holds under either Drilling marks setting.
+pub spec fn is_safe(panel: Panel, job: Job) -> Bool {
+  behind = Backing { hole: panel.hole, supports: panel.supports, units: job.units }
+  is_laid_out(panel, job)
+    and every part in panel.parts { is_secure(part, job.spacing / job.units.mark, behind) }
+}
+
+// The panel is safe, and its holes are as few and as evenly spread as they can be.
 pub spec fn is_sound(panel: Panel, job: Job) -> Bool {
   behind = Backing { hole: panel.hole, supports: panel.supports, units: job.units }
   is_laid_out(panel, job)
     and every part in panel.parts { is_drilled(part, job.spacing / job.units.mark, behind) }
+}
+
+// The panel is `even`, with nothing changed but its holes.
+pub spec fn differs_only_in_holes(panel: Panel, even: Panel) -> Bool {
+  panel == Panel { ..even, parts: panel.parts }
+    and panel.parts.size == even.parts.size
+    and every i, part in panel.parts {
+      (part.rect, part.outline) == (even.parts[i].rect, even.parts[i].outline)
+    }
+}
+
+pub spec fn has_easy_marks(panel: Panel, even: Panel, job: Job) -> Bool {
+  behind = Backing { hole: even.hole, supports: even.supports, units: job.units }
+  differs_only_in_holes(panel, even) and every i, part in panel.parts {
+    is_rounded_from(part, even.parts[i], job.spacing / job.units.mark, behind)
+  }
 }
 
 // The panel is as it should be, but there's no way to place the holes on one of its parts.
