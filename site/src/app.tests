@@ -51,6 +51,7 @@ test "with seven openings, the builder's numbers are in sight, and the rest are 
   tab.reload()
   builders = [
     "Overlap", "Fastener spacing", "Edge distance", "Grain may run", "Seams", "Narrowest part",
+    "Drilling marks",
   ]
   expect tab.count(css(".opening")) == 7 and builders.all(field => is_in_sight(tab, field))
   expect is_in_sight(tab, "Width of A") and not is_in_sight(tab, "Blade width")

@@ -54,6 +54,13 @@ view SmallPrint(job: Job) {
 
   <footer class="small-print muted">
     <p>"Planned with {overlap} of overlap, and fasteners at most {spacing} apart."</p>
+    if job.marking == :easy {
+      <p>
+        "Drilling marks are {job.marking.label}: between the corners, each is at the nearest "
+        "{if units == :inches { "half inch" } else { "centimeter" }}, "
+        "unless that would break the spacing or a clearance."
+      </p>
+    }
     <p>
       "This counts materials. It doesn't tell you what wind they'll stand, so show it to your "
       "builder, above all where there's a seam. Always leave yourself a way out of the house."

@@ -120,3 +120,43 @@ test "the words give each support the size and the line that it has in the plan"
     }
   }
 }
+
+test "with Easy to read, the drawing, the list and the printout have the written holes" {
+  tab = open_tab("/")
+  start_with(tab, "72", "48")
+  tab.type("Drilling marks", "Easy to read")
+  tab.set_printing(true)
+  expect tab.texts(css("#panel-0 h4"))[..2] == [
+    "Part a: 40 × 56 in, 14 anchors and 4 screws",
+    "Part b: 40 × 56 in, 14 anchors and 4 screws",
+  ]
+  down = "1, 12, 22 1/2, 33 1/2, 44, 55"
+  figures = tab.texts(css("#panel-0 dd"))
+  expect figures.join(", ")
+    == "1, 10 1/2, 20, 29 1/2, 39 1/4, {down}, 3/4, 10 1/2, 20, 29 1/2, 39, {down}"
+
+  marks = figures.map(it => (read_length(it, :inches) else panic("it isn't a length")) * 16 / inch)
+  var written = Set<Text>()
+  for (left, across) in [(0, marks[..5]), (40 * 16, marks[11..16])] {
+    for x in across {
+      written.add("{left + x} 16")
+      written.add("{left + x} 880")
+    }
+
+    for y in marks[5..11] {
+      written.add("{left + across[0]} {y}")
+      written.add("{left + across[4]} {y}")
+    }
+  }
+
+  circles = List.filled_by(tab.count(css("#panel-0 circle")), i => {
+    drawn(tab, "#panel-0 circle:nth-of-type({i + 1})", ["cx", "cy"])
+  })
+
+  expect circles.sorted() == written.keys().sorted()
+  expect (tab.count(css("#panel-0 circle.anchor")), tab.count(css("#panel-0 circle.screw")))
+    == (28, 8)
+
+  // These have their spares: two sheets, a timber, its brackets, anchors, screws and washers.
+  expect tab.texts(css(".to-buy")) == ["2", "1", "2", "31", "9", "40"]
+}

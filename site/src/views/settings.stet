@@ -1,6 +1,6 @@
 // The builder's numbers, and the plywood that's on sale.
 import ../rules/clearance { anchor_clearance }
-import ../rules/job { Job, Seams }
+import ../rules/job { Job, Marking, Seams }
 import ../rules/plywood { Thickness, Wood }
 import ../rules/stock { Grain }
 import ../state
@@ -60,6 +60,12 @@ pub view Fastening() {
         length={job.narrowest}
         on.enter={state.change(it => it.narrowest = value)}
       />
+      <label>
+        "Drilling marks"
+        <select value={job.marking} on.change={state.change(it => it.marking = value)}>
+          for marking in Marking.all { <option value={marking.name}>{marking.label}</option> }
+        </select>
+      </label>
     </div>
     if job.lacks_overlap() { <p class="danger">{overlap_advice(job)}</p> }
   </section>

@@ -1,4 +1,4 @@
-import test_tabs { css, open_tab }
+import test_tabs { BrowserTab, css, open_tab }
 import ./helpers { drawn, enter, expect_warning, shutters, start_with, totals }
 
 with test_tabs
@@ -120,4 +120,51 @@ test "the seam settings are saved and undone, and the narrowest part rounds up" 
   tab.click("Redo")
   tab.reload()
   expect (tab.value("Seams"), tab.value("Narrowest part")) == ("saving", "5 15/16")
+}
+
+// The first window's marks down its sides, and what the small print says of them.
+fn marks_and_note(tab: BrowserTab) -> (Text, Text) {
+  notes = tab.texts(css(".small-print p")).filter(line => line.contains("Easy to read"))
+  (tab.texts(css("#panel-0 dd"))[5..].join(", "), notes.join(" "))
+}
+
+fn easy_note(figure: Str) -> Text {
+  "Drilling marks are Easy to read: between the corners, each is at the nearest {figure}, "
+    + "unless that would break the spacing or a clearance."
+}
+
+test "an earlier house is evenly spread, and Easy to read is undone, saved and printed" {
+  tab = open_tab("/")
+  expect tab.value("Drilling marks") == "even"
+  earlier = `{"openings":[{"id":0,"width":914400000,"height":1219200000}],"seams":"saving"}`
+  tab.store(:local, "shutter-job", earlier)
+  tab.reload()
+  tab.click("Drilling")
+  even: (Text, Text) = ("1, 11 3/4, 22 9/16, 33 3/8, 44 3/16, 55", "")
+  easy: (Text, Text) = ("1, 12, 22 1/2, 33 1/2, 44, 55", easy_note("half inch"))
+  expect shutters(tab) == "A1"
+  expect tab.value("Drilling marks") == "even" and marks_and_note(tab) == even
+  tab.type("Drilling marks", "Easy to read")
+  expect marks_and_note(tab) == easy
+  tab.click("Undo")
+  expect tab.value("Drilling marks") == "even" and marks_and_note(tab) == even
+  tab.type("Drilling marks", "Easy to read")
+  tab.reload()
+  expect tab.value("Drilling marks") == "easy"
+  tab.click("Metric")
+  tab.set_printing(true)
+  expect marks_and_note(tab) == ("2.6, 30, 57, 85, 112, 139.8", easy_note("centimeter"))
+}
+
+test "Drilling marks has no bearing on the cutting diagrams, or on what Save plywood saves" {
+  tab = open_tab("/")
+  start_with(tab, "48", "48")
+  enter(tab, "How many of A", "4")
+  tab.type("Seams", "Save plywood")
+  cutting = tab.texts(css("#cutting"))
+  for marking in ["Easy to read", "Evenly spread"] {
+    tab.type("Drilling marks", marking)
+    expect totals(tab)[0] == "6" and tab.texts(css(".saving")) == ["Save plywood saves 2"]
+    expect tab.texts(css("#cutting")) == cutting
+  }
 }
