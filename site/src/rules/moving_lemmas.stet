@@ -76,9 +76,9 @@ spec fn are_wide_or_between(edges: [Int], fixed: [Int], job: Job) -> Bool {
   }
 }
 
-// Nothing that's asked of a panel depends on the Seams setting.
-pub proof fn setting_is_ignored(job: Job) {
-  spec house = Job { ..job, seams: :equal }
+// Nothing that's asked of a panel depends on the Seams or the Drilling marks setting.
+pub proof fn settings_are_ignored(house: Job, job: Job) {
+  require house == Job { ..job, seams: house.seams, marking: house.marking }
   claim every opening: Opening { parts_needed(opening, house) == parts_needed(opening, job) }
   claim every panel: Panel { is_laid_out(panel, house) == is_laid_out(panel, job) }
   claim every panel: Panel { is_sound(panel, house) == is_sound(panel, job) }

@@ -1,8 +1,9 @@
 // The whole plan for a job. The claims on `make_plan` are the rules that the page promises.
-import ./job { Job }
+import ./geometry { Rect }
+import ./job { Job, Opening }
 import ./labels { piece_label, read_label }
 import ./moving { move_seams }
-import ./moving_lemmas { moving_keeps_entry, no_part_is_narrow, setting_is_ignored }
+import ./moving_lemmas { moving_keeps_entry, no_part_is_narrow, settings_are_ignored }
 import ./packing { lays_out, pack }
 import ./panel { LacksOverlap, NoPlacing, Panel, design, with_easy_marks }
 import ./plywood
@@ -75,10 +76,11 @@ pub fn make_plan(job: Job) -> Plan {
   claim never panics except [prelude.Slice.sum, "deep recursion"]
 
   // The marks are rounded last, so that they have no bearing on the seams or the sheets.
+  proof settings_are_ignored(Job { ..job, marking: :even }, job)
   even = plan_evenly_spread(Job { ..job, marking: :even })
   match job.marking {
     :even => Plan { ..even, job }
-    :easy => Plan { ..even, job, panels: even.panels.map(it => with_easy_marks(it, even.job)) }
+    :easy => Plan { ..even, job, panels: with_marks_rounded(even) }
   }
 }
 
@@ -101,17 +103,63 @@ pub proof fn marking_changes_only_holes(job: Job) {
 
 spec fn is_marked_from(plan: Plan, even: Plan) -> Bool {
   plan == Plan { ..even, job: plan.job, panels: plan.panels }
-    and plan.panels.size == even.panels.size
     and if plan.job.marking == :even {
       plan.panels == even.panels
     } else {
-      every i, panel in plan.panels { panel == with_easy_marks(even.panels[i], even.job) }
+      are_rounded_from(plan.panels, even)
     }
+}
+
+spec fn are_rounded_from(panels: [Panel], even: Plan) -> Bool {
+  panels.size == even.panels.size and every i, panel in panels {
+    is_sound(even.panels[i], even.job)
+      and with_easy_marks(even.panels[i], even.job) returns _
+      and panel == with_easy_marks(even.panels[i], even.job)
+      and has_easy_marks(panel, even.panels[i], even.job)
+  }
+}
+
+fn with_marks_rounded(even: Plan) -> List<Panel> {
+  proved require is_plan_for(even, even.job)
+  claim are_rounded_from(result, even)
+  claim result.map(panel => panel.opening) == even.job.openings
+  claim every panel in result { is_safe(panel, even.job) and follows_entry(panel, even.job) }
+  claim every panel in result { panel.opening.quantity * panel.parts.size <= most_pieces }
+  claim result.flat_map(pieces_of) == even.pieces
+
+  var panels = List<Panel>()
+  for panel in even.panels { panels.push(with_easy_marks(panel, even.job)) }
+  prove are_rounded_from(panels, even)
+  prove every i in 0..panels.size { follows_entry(panels[i], even.job) } by {
+    holes_keep_entry(panels[i], even.panels[i], even.job)
+  }
+
+  prove every i in 0..panels.size {
+    identical(panels[i].parts.map(part => part.rect), even.panels[i].parts.map(part => part.rect))
+  }
+
+  proof flat_map_same(panels, pieces_of, even.panels, pieces_of)
+  panels
+}
+
+proof fn holes_keep_entry(panel: Panel, even: Panel, job: Job) {
+  require differs_only_in_holes(panel, even) and follows_entry(even, job)
+  claim follows_entry(panel, job)
 }
 
 // The plan under the job's Seams setting, before any marks are rounded.
 fn plan_evenly_spread(job: Job) -> Plan {
   claim if succeeds { is_plan_for(result, job) }
+  claim (fails Problem.lacks_overlap) == (job.lacks_overlap() and job.openings.size > 0)
+  claim if fails Problem.no_placing(panel) {
+    job.openings.has(panel.opening)
+      and cannot_be_fastened(panel, job)
+      and is_last_resort(panel, job)
+  }
+
+  claim if fails Problem.too_many_pieces(count) { count == pieces_needed(job) > most_pieces }
+  claim terminates
+  claim never panics except [prelude.Slice.sum, "deep recursion"]
 
   // Under either setting, it's measured against the same plan. `saving_does_no_harm` spells that
   // out.
@@ -120,7 +168,7 @@ fn plan_evenly_spread(job: Job) -> Plan {
   claim if plan_in_equal_parts(house) fails problem { fails problem }
 
   // The setting only chooses between two plans, so neither is allowed to depend on it.
-  proof setting_is_ignored(job)
+  proof settings_are_ignored(Job { ..job, seams: :equal }, job)
   equal = plan_in_equal_parts(Job { ..job, seams: :equal })
   prove every i in 0..equal.panels.size {
     has_no_narrow_part(equal.panels[i], equal.panels[i], equal.job)
@@ -153,6 +201,35 @@ pub proof fn saving_does_no_harm(job: Job) {
         keeps_to(panel, before.panels[i], equal_parts)
           and has_no_narrow_part(panel, before.panels[i], equal_parts)
       }
+  }
+
+  // With Easy to read, it holds of the evenly spread plans, whose panels are then rounded alike.
+  spec house = Job { ..equal_parts, marking: :even }
+  if job.marking == :easy
+      and make_plan(equal_parts) returns before
+      and make_plan(save_plywood) returns after
+      and plan_evenly_spread(house) returns equal
+      and plan_evenly_spread(Job { ..save_plywood, marking: :even }) returns moved {
+    prove are_rounded_from(before.panels, equal) and are_rounded_from(after.panels, moved)
+    prove moved.panels.size == equal.panels.size
+    prove every i in 0..moved.panels.size {
+      keeps_to(moved.panels[i], equal.panels[i], house)
+        and has_no_narrow_part(moved.panels[i], equal.panels[i], house)
+    }
+
+    prove every i in 0..moved.panels.size {
+      if moved.panels[i] == equal.panels[i] { after.panels[i] == before.panels[i] }
+    }
+
+    prove every i in 0..moved.panels.size {
+      keeps_to(after.panels[i], before.panels[i], equal_parts)
+    }
+
+    prove every i in 0..moved.panels.size {
+      has_no_narrow_part(after.panels[i], before.panels[i], equal_parts)
+    }
+
+    prove if moved.panels == equal.panels { after.panels == before.panels }
   }
 }
 
@@ -358,10 +435,17 @@ fn pieces_of(panel: Panel) -> List<Piece> {
   claim every piece in result { read_label(piece.label.bytes).0 == panel.opening.id }
   claim labels_differ(result)
 
-  (opening, part_count) = (panel.opening, panel.parts.size)
+  labeled_pieces(panel.opening, panel.parts.map(part => part.rect))
+}
+
+// The holes have no bearing on this.
+fn labeled_pieces(opening: Opening, rects: [Rect]) -> List<Piece> {
+  proved require opening.quantity * rects.size <= most_pieces
+
+  part_count = rects.size
   List.filled_by(opening.quantity * part_count, i => {
     (number, part) = (i / part_count + 1, i % part_count)
-    rect = panel.parts[part].rect
+    rect = rects[part]
     label = piece_label(opening.id, number, part, part_count)
     Piece { label, opening_id: opening.id, width: rect.width, height: rect.height }
   })
