@@ -153,7 +153,7 @@ fn easy_step(units: Units) -> Int {
 }
 
 fn reaches(start: [Int], mark: Int, limit: Span) -> Bool {
-  start.last() is some(last) and last < mark and mark - limit <= last
+  start.last() is some(last) and 0 <= last < mark and mark - last <= limit
 }
 
 // Adds the mark to whichever start reaches it, or if both do, to the one with more easy figures.
