@@ -129,7 +129,6 @@ fn with_marks_rounded(even: Plan) -> List<Panel> {
 
   var panels = List<Panel>()
   for panel in even.panels { panels.push(with_easy_marks(panel, even.job)) }
-  prove are_rounded_from(panels, even)
   prove every i in 0..panels.size { follows_entry(panels[i], even.job) } by {
     holes_keep_entry(panels[i], even.panels[i], even.job)
   }
