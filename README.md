@@ -49,7 +49,7 @@ The Drilling tab marks each panel whose seams were moved or entered.
 
 ### Proved, for every job that can be entered
 
-The claims on `make_plan` and `saving_does_no_harm`, in site/src/rules/plan.stet, are the place to start. They hold under either Seams setting, and wherever a seam is entered. soundness.stet says what they ask of a panel, and sheet.stet what they ask of a sheet.
+The claims on `make_plan`, `saving_does_no_harm` and `marking_changes_only_holes`, in site/src/rules/plan.stet, are the place to start. They hold under either Seams setting and either Drilling marks setting, and wherever a seam is entered. soundness.stet says what they ask of a panel, and sheet.stet what they ask of a sheet.
 
 - **There's a plan,** with three exceptions: the overlap, on the tape, is under the edge distance plus 1 in (25 mm); there's no way at all to place the holes on some part of a panel in equal parts, and it has no entered seam that can be used; or it would take over 500 pieces.
 - **Size.** Each opening has a panel the size of the opening and its overlap, rounded up to the tape. It's only shorter than that where its parts stop at the sheet's figure, as under Rounding below, and then no overlap reads more than two marks short. The sheet and the blade are within a mark of what was entered, on the safe side.
@@ -63,7 +63,8 @@ The claims on `make_plan` and `saving_does_no_harm`, in site/src/rules/plan.stet
 - **Exactly once.** The sheets hold each part of each copy of each panel exactly once, and nothing else. No two pieces share a label, and each label reads back as its opening, copy and part. No sheet is empty.
 - **Room for the blade.** Each piece lies within its sheet, at its true size and with its grain in an allowed direction. Any two are at least a blade apart, and no cut takes wood from a piece.
 - **Edge to edge.** Each cut goes right through a board that the cuts before it left loose, and after the last one every piece is free.
-- **Spacing.** Fasteners run all the way around each piece, with one at each corner, and none is farther from the next than the entered spacing. The written drilling marks give just those holes. Opposite rows share their marks, and have as few as any placing could. If evenly spread holes would keep their clearance, a row has those, and its gaps differ by at most a mark.
+- **Spacing.** Fasteners run all the way around each piece, with one at each corner, and none is farther from the next than the entered spacing. The written drilling marks give just those holes. Opposite rows share their marks, and have as few as any placing could. With Evenly spread, a row has evenly spread holes if those would keep their clearance, and its gaps then differ by at most a mark.
+- **Easy to read** has a plan just when Evenly spread does, and otherwise the same problem. The panels, seams, timber, sheets and saving are the same, and so are each part's corner holes and its number of holes. Every other written mark is either Evenly spread's, or the half inch or centimeter nearest to that, the higher of two. All of a row's are rounded if that keeps the spacing and the clearance, and otherwise no choice that keeps them rounds more.
 - **Edge distance.** Anchors are the entered distance from the panel's edge, rounded up. On a side whose overlap reads short, they move out if they must to keep their clearance, by at most two marks. The fasteners along a seam or the floor are 3/4 in from it, rounded up.
 
 ### Where the proofs stop
@@ -78,9 +79,9 @@ The claims on `make_plan` and `saving_does_no_harm`, in site/src/rules/plan.stet
 - That one press enters the seam where it is, and leaves the other panels' seams where they are. That the reason given for an unused seam is the right one, and that a moved seam's timber is listed as centered on it.
 - The written steps, and which pieces each one frees. A model of someone with a saw follows their words, for generated jobs on any size of sheet, and once on the page's own text.
 - The words for each timber and post, which are read back for generated openings.
-- That a row whose holes have moved is about even. Generated rows are compared with the most even one that a search can find.
+- That a row whose holes have moved for their clearance is about even. Generated rows are compared with the most even one that a search can find.
 - That a panel which can't be fastened always has a seam, which the message blames.
-- The shopping list, and which fasteners are anchors and which are screws. A model puts up each shutter of a generated job, and tallies what that takes. Spares are tested by examples.
+- The shopping list, and which fasteners are anchors and which are screws. A model puts up each shutter of a generated job, and tallies what that takes. Spares are tested by examples. The list is also compared under the two Drilling marks settings, for generated openings.
 - Reading and writing lengths. Every figure up to the largest panel is read back, in both units. Feet and inches are tried with many kinds of punctuation between them.
 - The weights, that a split panel's parts are equal, and the choice of the split with the shortest seams. These have examples.
 - All that the page draws, and its fields, warnings, saving and Undo. Page tests read back the figures and the drawings' coordinates. Every field that can refuse an entry is tried. Speed is only measured by hand. How a printout breaks into pages isn't tested, and that the warning is drawn before Print takes the page was only checked by hand.
@@ -97,6 +98,7 @@ A length that's typed or loaded is checked against its limits, and a saved job a
 - Save plywood may not find the fewest sheets either. Its search stops after a fixed amount of work, and in a very large house it can leave some seams moved that needn't be. It runs under both settings, to give the saving. In Chromium, a change took 0.2 to 0.6 s for 40 openings, and up to 1.1 s for 500 pieces.
 - **Seams of panels with more than two parts can't be entered,** so under Save plywood they can move when the house changes.
 - **Moved and entered seams go by the tape,** so the other units may differ.
+- **Easy to read goes by the tape too,** so drill a replacement shutter in the same units. A mark that has to stay can still be in sixteenths or millimeters.
 - Undo doesn't outlast a reload.
 - A 2×4 is listed for any span, and its strength is for the builder to judge.
 - The anchors on the two sides of a seam are 1 1/2 in apart. Nothing sets a least distance between fasteners.
@@ -108,6 +110,7 @@ A length that's typed or loaded is checked against its limits, and a saved job a
   - How many parts a panel has, which split is chosen, and which ways round a piece fits go by the lengths as entered. Where rounding alone would take a side of a piece past the sheet's edge, it stops at the sheet's figure, so 48 × 96 in becomes 121.9 × 243.8 cm, and 44 × 48 in becomes 111.9 × 121.9 cm. The overlap then reads up to two marks short on each side. With a seam on a post, each side gives back only its own rounding.
   - Of two splits with as few parts, one that two marks are enough for comes first.
 - **Holes.** Off a corner of the opening, an anchor's distance is measured straight to that corner. The corner holes of a piece never move along its rows. If a panel's holes can't be placed, no other split is tried, and the message names the first such opening.
+- **Easy to read.** A mark that can't go to its nearest figure isn't sent to the next nearest. Where either of two neighbors can be rounded, but not both, the later one is.
 - **Direction** is that of the face grain, which runs along a sheet's longer side. It may run either way on the wall, unless you say otherwise.
 - **Seams.** Before any is moved or entered, an oversized panel is split into the fewest equal pieces, and then for the shortest seams, not counting one on a post. If you enter a structural post, a panel that's split across its width has a seam on it. The post has to be flush with the wall and at least 3 1/2 in wide, and a wider one leaves the level timbers beside it to be trimmed. Any other seam gets a 2×4 inside the opening, with a bracket at each end. If the seam is too near the side for that, or is on the wall, the timber goes against the side. Uprights run the opening's full height, and a level timber is cut to fit each bay between them. Screws are 3/4 in from a seam, so that both rows land on the timber.
 - **Moved and entered seams.**
@@ -124,7 +127,7 @@ A length that's typed or loaded is checked against its limits, and a saved job a
 
 ## The code
 
-site/src/rules has the rules, with no vars or views. There, search.stet only proposes seams, and moving.stet checks each one. site/src/state.stet keeps the job and its history, and site/src/views draws it. Each file's tests are beside it.
+site/src/rules has the rules, with no vars or views. There, search.stet only proposes seams, and moving.stet checks each one. easy_marks.stet rounds the marks of a plan that's otherwise finished. site/src/state.stet keeps the job and its history, and site/src/views draws it. Each file's tests are beside it.
 
 The page uses Stet's look, data_table, tabs, toasts, tooltips, icons and undo. It leaves these parts:
 
