@@ -40,7 +40,7 @@ The Drilling tab marks each panel whose seams were moved or entered.
 - Fasteners are never farther apart than the entered spacing.
 - An anchor's center is at least 1 in (25 mm) from the opening. A screw's is at least 3/4 in (19 mm) from every edge and end of the one timber or post that it goes into.
 - A panel is split only when it fits no sheet in an allowed direction, and each seam is supported.
-- No piece is larger than the sheet that it's cut from, and no overlap reads more than two marks short.
+- No piece is larger than the sheet that it's cut from, and no overlap is more than two marks of the tape short. A mark of the tape is 1/16 in, or 1 mm in metric.
 - Save plywood never takes more sheets than Equal parts, and has a plan whenever that does.
 - No moved or entered seam leaves a part beside it narrower than the narrowest part.
 - Drilling marks changes only holes. The panels, seams, timber and sheets are the same under both settings, and so is whether there's a plan.
@@ -49,34 +49,40 @@ The Drilling tab marks each panel whose seams were moved or entered.
 
 ### Proved, for every job that can be entered
 
-The claims on `make_plan`, `saving_does_no_harm` and `marking_changes_only_holes`, in site/src/rules/plan.stet, are the place to start. They hold under either Seams setting and either Drilling marks setting, and wherever a seam is entered. soundness.stet says what they ask of a panel, and sheet.stet what they ask of a sheet.
+These hold under either Seams setting and either Drilling marks setting, and wherever a seam is entered. A *panel* covers one opening, and is split into *parts* if it's too large. A *piece* is a whole panel or a part, as it's cut from a sheet.
 
-- **There's a plan,** with three exceptions: the overlap, on the tape, is under the edge distance plus 1 in (25 mm); there's no way at all to place the holes on some part of a panel in equal parts, and it has no entered seam that can be used; or it would take over 500 pieces.
-- **Size.** Each opening has a panel the size of the opening and its overlap, rounded up to the tape. It's only shorter than that where its parts stop at the sheet's figure, as under Rounding below, and then no overlap reads more than two marks short. The sheet and the blade are within a mark of what was entered, on the safe side.
-- **Splitting.** A panel is in one piece when, and only when, it fits a sheet with its grain in an allowed direction. That goes by the lengths as they were entered, in either units. A split panel's parts cover it with no gap or overlap, and each fits a sheet. There are as few as rows and columns allow, if all are to fit the sheet the same way round. If there's more than one column, that count allows for a seam on any post.
-- **Rounding.** That count goes by the lengths as entered too, and each piece fits a sheet every allowed way round that it does as entered, unless its panel's seams were moved or entered. The exception is a panel for which two marks aren't enough, which has the fewest parts for its rounded size.
-- **Save plywood** never takes more sheets than Equal parts. It has a plan just when that does, and otherwise the same problem. The saving is the true difference, under either setting, and if it's none, no panel changes.
-- **Moved seams.** A panel keeps its size and its number of parts, and is marked as moved just when its seams have changed. They run right across it. One on a post stays there, and then none turns. Each seam that moves has the narrowest part on both sides, and timber for 1 3/4 in to each side of it, all inside the opening.
-- **Entered seams.** One is used when, and only when, the opening has no post, the panel has two parts and the seam meets those conditions, with parts that fit a sheet and holes that can be placed. It's then at its distance, rounded up, under either setting.
-- **Clearance.** Every fastener keeps the distance above from the opening, or from the edges of one timber or post.
-- **Support.** Every fastener has wall or timber behind it, and so does the plywood from there out to the edge. So each seam is supported on both sides, along its whole length. Each timber is inside the opening, reaches the wall or an upright at both ends, and doesn't run through another timber or the post.
-- **Exactly once.** The sheets hold each part of each copy of each panel exactly once, and nothing else. No two pieces share a label, and each label reads back as its opening, copy and part. No sheet is empty.
+- **There's a plan,** unless one of these is so:
+  - The overlap is less than the edge distance plus 1 in (25 mm), with both rounded up to the tape.
+  - A panel in equal parts can't be fastened: between the corner holes of one part, no marks would keep the spacing and the clearance on both of the rows that share them.
+  - It would take over 500 pieces.
+- **Size.** Each panel is the size of its opening and overlap, rounded up to the tape. It's only smaller where rounding would take a piece past the sheet's edge, and then no overlap is more than two marks short. The sheet and the blade are within a mark of what you entered, on the safe side.
+- **Splitting.** A panel is split when, and only when, it fits no sheet with its grain in an allowed direction. Its parts cover it with no gap or overlap, and each fits a sheet. They're the fewest that rows and columns allow, with all of them fitting the sheet the same way round. If there's a post and more than one column, a seam is on the post.
+- **Rounding.** Whether a panel is split goes by the lengths as you entered them, in either units. So does its number of parts, and unless its seams were moved or entered, each piece still fits a sheet every allowed way round that it did before rounding. If that would leave an overlap more than two marks short, the panel has the fewest parts for its rounded size instead.
+- **Save plywood** never takes more sheets than Equal parts, and doesn't change whether there's a plan, or why not. The saving is the true difference in sheets. If there's none, no panel changes.
+- **Moved seams.** A panel keeps its size and its number of parts, and is marked as moved just when its seams have changed. Seams run right across it. One on a post stays there, and then none turns. A seam that moves has at least the narrowest part on both sides, and timber for 1 3/4 in to each side of it, all inside the opening.
+- **Entered seams.** One is used only if the opening has no post, the panel has two parts, and the seam meets the conditions for a moved one. It's then where you entered it, rounded up to the tape. That every such seam is used, and isn't turned down for its holes, is only tested.
+- **Clearance.** Every fastener is at least 1 in (25 mm) from the opening, or else at least 3/4 in (19 mm) from every edge and end of one timber or post.
+- **Support.** There's wall or timber behind every fastener, and behind the plywood from there out to its edge. So each seam is supported on both sides, along its whole length. Each timber is inside the opening, reaches the wall or an upright at both ends, and doesn't run through another timber or the post.
+- **Exactly once.** The sheets hold every piece exactly once, and nothing else. Each piece has its own label, which gives its opening, copy and part. No sheet is empty.
 - **Room for the blade.** Each piece lies within its sheet, at its true size and with its grain in an allowed direction. Any two are at least a blade apart, and no cut takes wood from a piece.
 - **Edge to edge.** Each cut goes right through a board that the cuts before it left loose, and after the last one every piece is free.
-- **Spacing.** Fasteners run all the way around each piece, with one at each corner, and none is farther from the next than the entered spacing. The written drilling marks give just those holes. Opposite rows share their marks, and have as few as any placing could. With Evenly spread, a row has evenly spread holes if those would keep their clearance, and its gaps then differ by at most a mark.
-- **Easy to read** has a plan just when Evenly spread does, and otherwise the same problem. The panels, seams, timber, sheets and saving are the same, and so are each part's corner holes and its number of holes. Every other written mark is either Evenly spread's, or the half inch or centimeter nearest to that, the higher of two. All of a row's are rounded if that keeps the spacing and the clearance, and otherwise no choice that keeps them rounds more.
-- **Edge distance.** Anchors are the entered distance from the panel's edge, rounded up. On a side whose overlap reads short, they move out if they must to keep their clearance, by at most two marks. The fasteners along a seam or the floor are 3/4 in from it, rounded up.
+- **Spacing.** Fasteners run all the way around each piece, with one at each corner, and none is farther from the next than the entered spacing. The written drilling marks give just those holes. Opposite rows share their marks, and have the fewest that will do.
+- **Evenly spread** makes a row's gaps equal, to within a mark of the tape, unless a hole would then lose its clearance.
+- **Easy to read** changes only where the holes between the corners go. It doesn't change their number, the panels, seams, timber, sheets or saving, or whether there's a plan. Each of those holes goes to the nearest half inch or centimeter, the higher of two, or else stays where Evenly spread has it. As many of a row's are rounded as the spacing and the clearance allow.
+- **Edge distance.** Anchors are the entered distance from the panel's edge, rounded up. Where an overlap is short, they move out by up to two marks if they must, to keep their clearance. The fasteners along a seam or the floor are 3/4 in from it, rounded up.
+
+To read the claims, start with `make_plan`, `saving_does_no_harm` and `marking_changes_only_holes`, in site/src/rules/plan.stet. soundness.stet says what they ask of a panel, and sheet.stet what they ask of a sheet.
 
 ### Where the proofs stop
 
-- They start from the lengths that the page has read, and end at a plan in marks of the tape. They don't reach any drawing, or any text but the labels.
-- Making a plan is proved to end without a panic, apart from a count that passes 64 bits or a stack that runs out while spelling a label. Running out of memory isn't covered.
-- Timber is judged by where it lies, and a fastener by its center. Nothing says that either is strong enough. A post is taken to be 3 1/2 in wide, and the page asks for one that is.
+- They start from the lengths that the page has read, and end at the plan's figures. They don't reach any drawing, or any text but the labels.
+- Making a plan is proved to finish without a crash, unless it runs out of memory or stack, or a count passes 64 bits.
+- Timber is judged by where it lies, and a fastener by its center. Nothing says that either is strong enough, or that a timber is long enough to take its brackets. A post is taken to be 3 1/2 in wide, and the page asks for one that is.
 
 ### Only tested
 
 - That Save plywood finds any saving at all. It has examples, and for a single opening it's compared with a seam entered at each whole inch.
-- That one press enters the seam where it is, and leaves the other panels' seams where they are. That the reason given for an unused seam is the right one, and that a moved seam's timber is listed as centered on it.
+- That an entered seam which meets the conditions is always used, even on a panel that can't be fastened in equal parts. That one press enters the seam where it is, and leaves the other panels' seams where they are, with the exceptions under "Moved and entered seams" below. That the reason given for an unused seam is the right one, and that a moved seam's timber is listed as centered on it.
 - The written steps, and which pieces each one frees. A model of someone with a saw follows their words, for generated jobs on any size of sheet, and once on the page's own text.
 - The words for each timber and post, which are read back for generated openings.
 - That a row whose holes have moved for their clearance is about even. Generated rows are compared with the most even one that a search can find.
