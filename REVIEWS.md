@@ -36,3 +36,32 @@ README.md names each of these gaps. Each can leave a plan that doesn't match shu
 ### A claim that says less than it seems to
 
 `follows_entry` doesn't say that a good entered seam is used. `cannot_enter` is met by any panel with that seam whose holes can't be placed, whatever timber it has. Two 2×4s side by side, which meet on the line of screws, make such a panel for an ordinary seam. That was checked for a 48 × 48 in window with an upright seam at 20. So code that refused that seam would still meet the claim. `is_last_resort` has the same gap. The page itself wasn't seen to refuse a good seam.
+
+## 2027-01-09, of c0988e8
+
+A second review of the same code, which looked where the first didn't. One small bug was seen, and it breaks no rule in SPEC.md. The two bugs above are still open. Each case below was seen in Chromium, on the released page, with the example cleared and the starting numbers, unless it says otherwise.
+
+### Bug
+
+1. **A refused post or seam is erased, with its warning, if there's no plan for a moment.**
+   - Input: add a 72 × 48 in window, and enter `30 in.`, with the period, as its post. That's refused, and the warning lists it. Then enter an overlap of 1 1/2, and an edge distance of 1/2, in the order of their fields. Between those two there's no plan.
+   - Right answer: the field still holds `30 in.`, and the plan still begins with the warning. README.md says that a field keeps what it refused, and nothing has touched this field or its opening.
+   - It did: empty the field and drop the warning. The plan has its seam at 36, on a new 2×4, and nothing says that a post was left out.
+   - `30 in.` as the upright seam is lost in the same way. So is the post after a slip of 1 for the overlap, and Undo doesn't bring it back.
+
+### For the owner to decide
+
+1. **Switching units, or a reload, drops a refusal without a word.** Add a window, and enter `6 ft. 8 in` as its height. Press Metric and then Inches, or reload, or remove the window and Undo. The field is back at 48, and the plan is for 48 in, with no warning. That's the printout that the warning was added to prevent. The field does show the figure in use, and the switch of units looks deliberate, but README.md doesn't give this limit.
+2. **A size that's still being typed isn't on a printout that the browser makes.** Add a window, type 80 as its height, and stay in the field. Chromium's print to PDF gave the 44 × 56 in panel for a height of 48, with no warning, while the field read 80. A reload loses such an entry too. This was without a screen, so Ctrl+P itself wasn't tried, and its dialog may take the entry first.
+3. **A small house can be told to buy a sheet too many.** README.md names this gap. Two 30 × 38 in windows and four 24 × 18 take 3 sheets. Two would do, since the page itself puts half of that house on one. Five times that house takes 12 sheets, where 10 would do. Of 4,024 generated houses of up to 13 pieces, 35 took one sheet more than the best edge-to-edge layout, and none took more than that.
+4. **A seam can't be entered while there's no plan.** README.md says that an entered seam can give a plan to a panel whose equal parts can't be fastened, but the page then has no field for one. It was only seen with unlikely numbers: a 20 × 13 in door, an overlap of 12, sheets 24 wide, the grain side to side only, and a narrowest part of 6.
+
+### What was tried, and held
+
+- 4,550 random entries and presses, with refused text, posts, seams, Undo and both units. After each, the warning listed every field that was marked as refused, and no stale entry. After every 25, the plan and its drawings were the same as after a reload.
+- 4,940 generated openings, up to 16 ft wide, with doors, posts and a builder's likely numbers. Each had a plan, with as many parts and sheets in metric as in inches, and no two holes in a row were under 1 1/2 in apart.
+- 2,860 presses of "Keep the current seam", in 470 houses of 5 to 22 openings that were entered whole. None moved another seam, or gave a warning.
+- Adding a copy of an opening never lowered the number of sheets, in the 4,024 small houses.
+- Leaving the page and coming Back, double clicks on the buttons that add and remove, 131 Undos in a row, and sorting the Weights tab by piece.
+- Printing on A4, in dark mode, from a phone's width, and with a name of 60 characters. Nothing was cut off on the pages that were looked at.
+- 250 openings with entered seams, at a spacing of 2 in with Easy to read. A change took 1.4 s, and the Weights tab had all 500 rows.
