@@ -1,5 +1,5 @@
 import test_tabs { css, open_tab }
-import ./helpers { enter, shutters, start_with, totals }
+import ./helpers { enter, expect_warning, press_with_mouse, shutters, start_with, totals }
 
 with test_tabs
 
@@ -121,4 +121,24 @@ test "a seam that's too near the side to be fastened gets an explanation in plac
   expect tab.has_text(css(".alert"), "Opening A (Window) can't be fastened.")
   enter(tab, "Left side to middle of post of A", "20")
   expect shutters(tab) == "A1a A1b A1c A1d"
+}
+
+test "a press straight after typing takes the entry, and adds or removes an opening" {
+  tab = open_tab("/")
+  tab.resize(each(1400, 390), 900)
+  start_with(tab, "36", "48")
+  typed = each("48", "4x")
+  tab.type("Width of A", typed)
+  press_with_mouse(tab, "Add a window or door")
+  expect tab.count(css(".opening")) == 2 and tab.value("Width of A") == typed
+  if typed == "4x" {
+    expect_warning(tab, ["Width of A: “4x” was refused. Still using 36 in."])
+  } else {
+    expect shutters(tab) == "A1a A1b B1"
+  }
+
+  enter(tab, "Width of A", "36")
+  tab.type("Width of A", "48")
+  press_with_mouse(tab, "Remove B")
+  expect shutters(tab) == "A1a A1b" and tab.value("Width of A") == "48"
 }
