@@ -3,6 +3,7 @@ import site
 import widgets/toasts
 import ./state
 import ./views/openings { Openings }
+import ./views/presses { watch_presses }
 import ./views/results { Results }
 import ./views/settings { Fastening, Plywood }
 import ./views/toolbar { Toolbar }
@@ -18,7 +19,7 @@ view Page() {
     </hgroup>
     <Toolbar/>
   </header>
-  <main class="workbench">
+  <main class="workbench" on.mount={watch_presses()}>
     <div class="entries screen-only">
       <div class="fields stack">
         <Fastening/>

@@ -1,7 +1,7 @@
 import json
 import test_tabs { BrowserTab, open_blank_tab, open_tab }
 import ../rules/example { example_job }
-import ./helpers { press_with_mouse, shutters }
+import ./helpers { press_with_mouse, shutters, start_with }
 
 with test_tabs
 
@@ -44,4 +44,24 @@ test "a button does its job even if the entry takes it off the page" {
   expect shutters(tab) == ""
   tab.click("Undo")
   expect tab.value("Width of A") == "48"
+}
+
+test "a list that's copied straight after typing is for what was typed" {
+  tab = open_tab("/")
+  start_with(tab, "36", "48")
+  tab.click("Shopping")
+  tab.type("How many of A", "7")
+  press_with_mouse(tab, "Copy the list")
+  expect tab.copied() is some(message) and message.lines()[1].starts_with("7 × Exterior pine")
+}
+
+test "a press that's let go elsewhere does nothing, and the field can still be finished" {
+  tab = open_tab("/")
+  tab.type("Width of A", "48")
+  tab.hover("Remove A")
+  tab.pointer_down()
+  tab.point_at("Remove A", -100.0, 0.0)
+  tab.pointer_up()
+  tab.press("enter")
+  expect shutters(tab).starts_with("A1a A1b A2a A2b B1")
 }
