@@ -109,3 +109,20 @@ test "whichever fields refuse an entry, the warning has each of them, with what 
   for (name, kept) in fields[1..] { enter(tab, name, kept) }
   expect_warning(tab, lines[..1])
 }
+
+test "a refused post or seam outlasts a moment with no plan" {
+  tab = open_tab("/")
+  start_with(tab, "72", "48")
+  field = each("Left side to middle of post of A", "Left side to upright seam of A")
+  enter(tab, field, "30 in.")
+  if each(true, false) {
+    enter(tab, "Overlap", "1 1/2")
+    enter(tab, "Edge distance", "1/2")
+  } else {
+    enter(tab, "Overlap", "1")
+    tab.click("Undo")
+  }
+
+  expect tab.value(field) == "30 in."
+  expect_warning(tab, ["{field}: “30 in.” was refused. Still using none."])
+}
