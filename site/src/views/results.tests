@@ -126,3 +126,41 @@ test "a refused post or seam outlasts a moment with no plan" {
   expect tab.value(field) == "30 in."
   expect_warning(tab, ["{field}: “30 in.” was refused. Still using none."])
 }
+
+// Between them, these leave no plan, a whole panel, a panel in many parts, a post and a seam.
+const sizes_to_try: List<Text> = ["1", "30", "96", "192"]
+
+test "whichever length is changed, every other field keeps its refusal and its warning" {
+  set_time_limit(5m)
+  tab = open_tab("/")
+  start_with(tab, "72", "48")
+  fields = fields_that_can_refuse(tab)
+  for name in fields { enter(tab, name, "-1") }
+  for changed in fields {
+    for size in sizes_to_try {
+      before = tab.stored(:local, "shutter-job")
+      enter(tab, changed, size)
+      warning = tab.texts(css(".overview li"))
+      for name in fields.filter(it => it != changed) {
+        expect warning.any(line => line.starts_with("{name}: “-1” was refused."))
+        expect tab.value(name) == "-1"
+      }
+
+      enter(tab, changed, "-1")
+      if tab.stored(:local, "shutter-job") != before {
+        tab.click("Undo")
+        enter(tab, changed, "-1")
+      }
+    }
+  }
+}
+
+test "a seam's refusal outlasts an entry in the other direction" {
+  tab = open_tab("/")
+  start_with(tab, "48", "48")
+  upright = "Left side to upright seam of A"
+  enter(tab, upright, "12")
+  enter(tab, upright, "30 in.")
+  enter(tab, "Top to level seam of A", "12")
+  expect_warning(tab, ["{upright}: “30 in.” was refused. Still using none."])
+}
