@@ -3,11 +3,17 @@ import ../rules/job { Measure }
 import ../rules/length { Length, Units }
 import ../rules/typed_length { read_length }
 import ../state
-import ./refusals { Refusal, Reported }
+import ./refusals { Refusal, Reported, is_listed }
+
+fn field_name(label: Str, of: Str) -> Text {
+  if of.is_empty() { label } else { "{label} of {of}" }
+}
+
+pub fn is_refusing(label: Str, of: Str) -> Bool { is_listed(field_name(label, of)) }
 
 // `of` tells this field from others that have the same label, for someone who can't see the page.
 // `is_used` is false for a length that's kept, but that the plan has to leave out, and `objection`
-// can say why.
+// can say why. `is_replaced` is true while an entry in another field takes the place of this one's.
 pub view LengthField(
   label: Str,
   measure: Measure,
@@ -17,6 +23,7 @@ pub view LengthField(
   is_optional: Bool = false,
   is_used: Bool = true,
   objection: Text? = none,
+  is_replaced: Bool = false,
   of: Str = "",
   hint: Str = "",
 ) {
@@ -26,10 +33,16 @@ pub view LengthField(
   live marks = length.map(it => measure.marks(it, @units))
   live figure = @marks.map(it => @units.figure(it)) else ""
   live in_use = if is_used { @marks.map(it => @units.measure(it)) } else { none }
-  live field = if of.is_empty() { label } else { "{label} of {of}" }
+  live field = field_name(label, of)
 
-  task forget_refusal {
-    restart on length, @units
+  task forget_for_new_length {
+    restart on length
+
+    if not is_replaced { @refused = none }
+  }
+
+  task forget_for_new_units {
+    restart on @units
 
     @refused = none
   }

@@ -6,9 +6,11 @@ import ../rules/labels { letters }
 import ../rules/panel { timber_width }
 import ../state
 import ./drawing { Letter }
-import ./length_field { LengthField }
+import ./length_field { LengthField, is_refusing }
 import ./refusals { Refusal, Reported }
-import ./seam_fields { SeamFields }
+import ./seam_fields { SeamFields, is_refusing_seam }
+
+const post_label = "Left side to middle of post"
 
 fn add_opening() {
   var id = 0
@@ -97,8 +99,10 @@ view OpeningFields(opening: Opening) {
       />
       <QuantityField opening={opening}/>
     </div>
-    if @is_split or opening.post is not none { <PostField opening={opening} is_split={@is_split}/> }
-    if @can_enter_seam or opening.seam is not none {
+    if @is_split or opening.post is not none or is_refusing(post_label, @letter) {
+      <PostField opening={opening} is_split={@is_split}/>
+    }
+    if @can_enter_seam or opening.seam is not none or is_refusing_seam(@letter) {
       <SeamFields opening={opening} can_keep={@can_enter_seam}/>
     }
   </div>
@@ -151,7 +155,7 @@ view PostField(opening: Opening, is_split: Bool) {
       <p>"Too large for one sheet. If it has a structural post, the seam can go on that."</p>
     }
     <LengthField
-      label="Left side to middle of post"
+      label={post_label}
       hint="It has to be flush with the wall, and at least {units.measure(timber_width(units))} wide."
       of={letters(opening.id)}
       measure={:opening}

@@ -9,7 +9,11 @@ const heading = "Warning: this plan doesn't use all that was entered."
 
 var refusals: List<Refusal> = []
 
-// A field draws this for as long as it refuses an entry, so a refusal goes when its field does.
+// A refusal goes when its field does. So a field that comes and goes has to stay while this is
+// true.
+pub fn is_listed(field: Str) -> Bool { @refusals.any(refusal => refusal.field == field) }
+
+// A field draws this for as long as it refuses an entry.
 pub view Reported(refusal: Refusal) {
   task report {
     restart on refusal

@@ -164,3 +164,16 @@ test "a seam's refusal outlasts an entry in the other direction" {
   enter(tab, "Top to level seam of A", "12")
   expect_warning(tab, ["{upright}: “30 in.” was refused. Still using none."])
 }
+
+test "a field that stays only for its refusal can refuse again, and goes once it's cleared" {
+  tab = open_tab("/")
+  start_with(tab, "72", "48")
+  field = each("Left side to middle of post of A", "Top to level seam of A")
+  enter(tab, field, "30 in.")
+  enter(tab, "Width of A", "36")
+  enter(tab, field, "middle")
+  expect_warning(tab, ["{field}: “middle” was refused. Still using none."])
+  enter(tab, field, "")
+  expect_warning(tab, [])
+  expect not tab.is_visible(field)
+}

@@ -4,11 +4,15 @@ import ../rules/labels { letters }
 import ../rules/moving { Objection, objection_to_entry }
 import ../rules/stock { Direction }
 import ../state
-import ./length_field { LengthField }
+import ./length_field { LengthField, is_refusing }
 
 table label_for(direction: Direction) -> Str {
   :upright => "Left side to upright seam"
   :level   => "Top to level seam"
+}
+
+pub fn is_refusing_seam(letter: Str) -> Bool {
+  Direction.all.any(direction => is_refusing(label_for(direction), letter))
 }
 
 // There's a field for each direction, and an entry in one takes the place of the other's.
@@ -46,6 +50,7 @@ pub view SeamFields(opening: Opening, can_keep: Bool) {
         measure={:seam}
         length={if is_entered { opening.seam?.distance } else { none }}
         is_optional={true}
+        is_replaced={opening.seam is not none and not is_entered}
         is_used={not is_entered or @objection is none}
         objection={if is_entered { @objection } else { none }}
         on.enter={state.change_opening(id, it => it.seam = Seam { direction, distance: value })}
