@@ -198,3 +198,9 @@ test "whatever the house, seams move only as they may, and only if that saves a 
     expect_fair_move(panel, before.panels[i], job)
   }
 }
+
+test "two doors save a sheet without a 2×4 that's too short for its brackets" {
+  job = Job { openings: openings_of([(2, 44, 80)], doors_from: 0), narrowest: 6 * inch }
+  expect sheet_counts(job) == (4, 3)
+  expect saving(job).panels[0].supports.all(it => it.length >= 56)
+}

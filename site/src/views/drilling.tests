@@ -160,3 +160,23 @@ test "with Easy to read, the drawing, the list and the printout have the written
   // These have their spares: two sheets, a timber, its brackets, anchors, screws and washers.
   expect tab.texts(css(".to-buy")) == ["2", "1", "2", "31", "9", "40"]
 }
+
+test "a short 2×4 beside a post gets no brackets, and its line says to ask the builder" {
+  tab = open_tab("/")
+  start_with(tab, "60", "80")
+  tab.type("Kind of A", "Door")
+  enter(tab, "Left side to middle of post of A", "5")
+  tab.click("Drilling")
+  expect tab.texts(css("#panel-0 h4"))[..2].all(words => words.contains(": 68 × 42 in"))
+  ask = "That's too short for brackets, so ask your builder how to fix it."
+  expect tab.texts(css("#panel-0 li"))[1..] == [
+    "A level 2×4, 3 1/4 in long, centered 38 in from the top. {ask}",
+    "A level 2×4, 53 1/4 in long, centered 38 in from the top.",
+    "A 2×4 along the floor, 3 1/4 in long. {ask}",
+    "A 2×4 along the floor, 53 1/4 in long.",
+  ]
+  tab.click("Shopping")
+  expect tab.texts(css(".item strong"))[1..4]
+    == ["2×4 timber, 53 1/4 in long", "2×4 timber, 3 1/4 in long", "Angle brackets"]
+  expect tab.texts(css(".to-buy"))[1..4] == ["2", "2", "4"]
+}

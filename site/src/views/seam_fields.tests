@@ -144,3 +144,24 @@ test "a moved seam that's kept stays when the opening that it made room for is r
   tab.reload()
   expect part_sizes(tab) == moved
 }
+
+test "a seam isn't used where it would make a 2×4 too short for its brackets" {
+  tab = open_tab("/")
+  start_with(tab, "36", "80")
+  tab.type("Kind of A", "Door")
+  enter(tab, "Overlap", "10")
+  enter(tab, upright, "5 1/4")
+  expect part_sizes(tab) == ["Part a: 15 1/4 × 90 in", "Part b: 40 3/4 × 90 in"]
+  expect tab.texts(css("#panel-0 li"))[1..]
+    == ["A 2×4 along the floor, 3 1/2 in long.", "A 2×4 along the floor, 29 in long."]
+  expect_warning(tab, [])
+  expect tab.copied() is some(message) and message.lines().has("6 × Angle brackets")
+
+  reason = "It would make a 2×4 under 3 1/2 in long, which is too short for its brackets."
+  for typed in ["5 3/16", "2"] {
+    enter(tab, upright, typed)
+    expect part_sizes(tab) == ["Part a: 56 × 45 in", "Part b: 56 × 45 in"]
+    expect tab.is_visible("This isn't used. {reason}")
+    expect_warning(tab, ["{upright}: “{typed}” isn't used. {reason}"])
+  }
+}
