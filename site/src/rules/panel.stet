@@ -36,6 +36,8 @@ pub data Panel {
   height: Span,
   hole: Rect,
   division: Division,
+  // Its seams in equal parts, which are the only ones that nobody chose.
+  equal: Division,
   seaming: Seaming,
   parts: List<Part> = [],
   supports: List<Support> = [],
@@ -133,7 +135,8 @@ pub fn lay_out(opening: Opening, job: Job) -> Panel {
   proof division_is_sound(division, split, opening, job)
   proof seams_leave_room(division, width, height, hole, opening, job)
 
-  panel = cut_up(Panel { opening, width, height, hole, division, seaming: :equal }, job)
+  whole = Panel { opening, width, height, hole, division, equal: division, seaming: :equal }
+  panel = cut_up(whole, job)
   proof parts_keep_their_ways(panel, panel.parts.map(part => part.rect), panel.division, split, job)
   panel
 }

@@ -70,7 +70,9 @@ test "the list has all that it takes to put the shutters up" (house: House, sett
 
       for timber in panel.supports.filter(support => support.role != :post) {
         used.get_or_insert("2×4 timber, {job.units.measure(timber.length)} long", 0) += 1
-        used.get_or_insert("Angle brackets", 0) += 2
+        if timber.length * job.units.mark >= inch * 7 / 2 {
+          used.get_or_insert("Angle brackets", 0) += 2
+        }
       }
     }
   }

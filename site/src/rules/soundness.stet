@@ -58,6 +58,26 @@ pub spec fn is_laid_out(panel: Panel, job: Job) -> Bool {
     and rounding_costs_nothing(panel, job)
     and has_workable_seams(panel, job)
     and is_cut_up(panel, job)
+    and (panel.seaming != :equal or panel.division == panel.equal)
+    and has_no_short_timber(panel, job)
+}
+
+// Another harm that a seam could do, judged by the timber. A 2×4 may be under 3 1/2 in long only if
+// the uprights are those of equal parts, or if it's all that there is between a post and the side.
+pub spec fn has_no_short_timber(panel: Panel, job: Job) -> Bool {
+  opaque
+
+  (panel.seaming != :entered and panel.division.xs == panel.equal.xs)
+    or every it in panel.supports {
+      it.length * job.units.mark >= inch * 7 / 2 or is_beside_post(it.rect, panel, job)
+    }
+}
+
+spec fn is_beside_post(rect: Rect, panel: Panel, job: Job) -> Bool {
+  (hole, half_timber) = (panel.hole, timber_marks(job) / 2)
+  post = post_under(hole.x, panel.opening, job) else return false
+  ends = (rect.x, rect.x + rect.width)
+  ends == (hole.x, post - half_timber) or ends == (post + half_timber, hole.x + hole.width)
 }
 
 // The seams run right across the panel, and far enough apart for their fasteners and timber. If any
@@ -341,6 +361,7 @@ pub spec fn are_allowed(edges: [Int], from: Int, to: Int, post: Int?, job: Job) 
 pub spec fn has_same_frame(panel: Panel, other: Panel) -> Bool {
   panel.opening == other.opening
     and (panel.width, panel.height, panel.hole) == (other.width, other.height, other.hole)
+    and panel.equal == other.equal
 }
 
 // The panel is `before`, or else is marked as moved and has only had its seams moved as they may

@@ -108,6 +108,8 @@ test "the words give each support the size and the line that it has in the plan"
     }
 
     length = read_between(", ", " long", words, units)
+    is_short = length is some(marks) and marks * units.mark < inch * 7 / 2
+    expect words.contains("ask your builder") == is_short
     (hole, rect) = (panel.hole, support.rect)
     if read_between("centered ", " from the left side", words, units) is some(middle) {
       expect rect == Rect { ..hole, x: hole.x + middle - face / 2, width: face }
