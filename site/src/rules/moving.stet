@@ -1,15 +1,16 @@
 // Where a seam may go, other than between equal parts.
 import ./job { Job, Measure, Opening, Seam, SeamDistance }
 import ./length { Span, Units, most_marks }
-import ./moving_lemmas { recut_is_laid_out, seams_are_workable }
+import ./moving_lemmas { no_timber_is_short, recut_is_laid_out, seams_are_workable }
 import ./panel { NoPlacing, Panel, Seaming, cut_up, fasten, lay_out, timber_width }
 import ./seams { Division, are_edges, divides, steps_are_edges }
 import ./soundness {
   all_fit, are_allowed, cannot_be_fastened, cannot_enter, has_same_frame, has_workable_seams,
-  is_cut_at, is_fair_move, is_laid_out, is_sound, keeps_to, may_enter, post_under,
+  is_cut_at, is_fair_move, is_laid_out, is_sound, keeps_to, leave_long_bays, may_enter, post_under,
 }
 import ./spacing { steps_across }
 import ./stock { Direction }
+import ./supports { shortest_timber }
 
 // Why a seam can't go somewhere.
 pub type Objection =
@@ -18,13 +19,14 @@ pub type Objection =
   | timber_outside
   | too_narrow
   | fits_no_sheet
+  | short_timber
   | no_placing
 
 pub type Entry = used(Panel) | unused(Objection)
 
 // `equal` is the panel in equal parts.
 pub fn enter_seam(seam: Seam, equal: Panel, job: Job) -> Entry {
-  proved require is_laid_out(equal, job) and not job.lacks_overlap()
+  proved require is_laid_out(equal, job) and equal.seaming == :equal and not job.lacks_overlap()
   claim if result is :used(panel) {
     is_sound(panel, job) and has_same_frame(panel, equal) and panel.seaming == :entered
   }
@@ -138,7 +140,8 @@ fn objection_to(division: Division, seaming: Seaming, panel: Panel, job: Job) ->
   (xs, ys, hole, stock) = (division.xs, division.ys, panel.hole, job.stock())
 
   // The upright seams can stay as they are while the level ones move, or the other way around.
-  if seaming == :entered or xs != panel.division.xs {
+  are_uprights_chosen = seaming == :entered or xs != panel.division.xs
+  if are_uprights_chosen {
     if objection_along(xs, hole.x, hole.right(), panel.post(job.units), job) is some(it) {
       return it
     }
@@ -155,7 +158,32 @@ fn objection_to(division: Division, seaming: Seaming, panel: Panel, job: Job) ->
     }
   }
 
+  if are_uprights_chosen and makes_short_timber(division, panel, job) { return :short_timber }
+
   none
+}
+
+// A door's floor and a level seam have a 2×4 in each bay between the uprights.
+fn makes_short_timber(division: Division, panel: Panel, job: Job) -> Bool {
+  proved require are_positions(division.xs)
+  claim result == not leave_long_bays(division.xs, division.ys, panel, job)
+  claim never panics
+
+  if panel.opening.kind != :door and division.ys.size <= 2 { return false }
+
+  (xs, half_timber, shortest) =
+    (division.xs, timber_width(job.units) / 2, shortest_timber(job.units))
+  for i in 1..xs.size - 1 {
+    if panel.post(job.units) == xs[i] { continue }
+
+    left: Int = if i == 1 { panel.hole.x } else { xs[i - 1] + half_timber }
+    right = if i == xs.size - 2 { panel.hole.right() } else { xs[i + 1] - half_timber }
+    if 0 < xs[i] - half_timber - left < shortest or 0 < right - xs[i] - half_timber < shortest {
+      return true
+    }
+  }
+
+  false
 }
 
 spec fn are_positions(edges: [Int]) -> Bool {
@@ -166,7 +194,8 @@ spec fn meets_conditions(division: Division, seaming: Seaming, panel: Panel, job
   (xs, ys, hole) = (division.xs, division.ys, panel.hole)
   post = post_under(hole.x, panel.opening, job)
   ((seaming != :entered and xs == panel.division.xs)
-      or are_allowed(xs, hole.x, hole.x + hole.width, post, job))
+      or (are_allowed(xs, hole.x, hole.x + hole.width, post, job)
+        and leave_long_bays(xs, ys, panel, job)))
     and ((seaming != :entered and ys == panel.division.ys)
       or are_allowed(ys, hole.y, hole.y + hole.height, none, job))
     and all_fit(xs, ys, job.stock())
@@ -193,6 +222,7 @@ fn objection_along(edges: [Int], from: Int, to: Int, post: Int?, job: Job) -> Ob
 fn recut(panel: Panel, division: Division, seaming: Seaming, job: Job) -> Panel {
   proved require is_laid_out(panel, job) and not job.lacks_overlap() and seaming != :equal
   proved require has_workable_seams(Panel { ..panel, division }, job)
+  proved require panel.seaming == :equal and meets_conditions(division, seaming, panel, job)
   proved require (division.xs.size - 1) * (division.ys.size - 1) == panel.parts.size
   claim if succeeds {
     has_same_frame(result, panel) and result.parts.size == panel.parts.size
@@ -211,6 +241,7 @@ fn recut(panel: Panel, division: Division, seaming: Seaming, job: Job) -> Panel 
   claim never panics
 
   blank = cut_up(Panel { ..panel, division, seaming }, job)
+  proof no_timber_is_short(blank, job)
   proof recut_is_laid_out(blank, panel, job)
   fasten(blank, job)
 }

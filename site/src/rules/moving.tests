@@ -65,11 +65,54 @@ test "a panel keeps its size and its number of parts, and isn't moved to where i
 }
 
 test "a seam doesn't move to where the holes can't be placed" {
-  // This leaves 1 in of timber along the floor, so it's 2 3/4 in from an anchor to the next screw.
-  job = Job { spacing: 2 * inch, narrowest: 15 * centimeter, sheet_width: 50 * inch }
-  door = opening_of(48, 80, kind: :door)
-  expect moved(door, [0.0, 6.75, 56.0], [0.0, 84.0], job: job) is none
-  expect moved(door, [0.0, 8.0, 56.0], [0.0, 84.0], job: job) is not none
+  // In equal parts, the level seam is 1/2 in below the top of the opening.
+  job = Job {
+    overlap: 12 * inch,
+    sheet_width: 24 * inch,
+    grain: :level,
+    narrowest: 15 * centimeter,
+  }
+
+  equal = lay_out(opening_of(100, 13, kind: :door), job)
+  level = each(12.5, 16.0)
+  division = Division {
+    xs: in_sixteenths([0.0, 50.0, 124.0]),
+    ys: in_sixteenths([0.0, level, 25.0]),
+  }
+
+  expect may_move_to(division, equal, job)
+  expect (move_seams(equal, division, job) is not none) == (level == 16.0)
+}
+
+test "a door's upright goes against the side, or else leaves 3 1/2 in along the floor" {
+  job = Job { overlap: 12 * inch }
+  bay = each(0.0, 0.0625, 3.4375, 3.5)
+  seam = each(13.75 + bay, 42.25 - bay)
+  panel = moved(opening_of(32, 80, kind: :door), [0.0, seam, 56.0], [0.0, 92.0], job: job)
+  expect (panel is not none) == (bay == 0.0 or bay == 3.5)
+
+  // A window in two parts has no level timber to cut short.
+  expect moved(opening_of(32, 68), [0.0, seam, 56.0], [0.0, 92.0], job: job) is not none
+}
+
+test "in metric, the shortest 2×4 is 8.9 cm" {
+  distance = each(132, 133)
+  seam = Seam { direction: :upright, distance: distance * millimeter }
+  door = Opening { ..opening_of(36, 80, kind: :door), seam }
+  objection = objection_to_entry(door, Job { units: :metric, overlap: 10 * inch })
+  expect objection == if distance - 44 < 89 { :short_timber } else { none }
+}
+
+test "a level seam's timber isn't cut short between two uprights, though a post may leave it so" {
+  job = Job { grain: :upright, narrowest: 6 * inch }
+  window = Opening { ..opening_of(80, 100), post: 5 * inch }
+  expect moved(window, [0.0, 9.0, 48.5, 88.0], [0.0, 20.0, 108.0], job: job) is not none
+  expect moved(window, [0.0, 9.0, 42.0, 88.0], [0.0, 54.0, 108.0], job: job) is not none
+
+  narrow = Opening { ..opening_of(64, 100), post: 14 * inch }
+  seam = each(24.9375, 25.0)
+  panel = moved(narrow, [0.0, 18.0, seam, 72.0], [0.0, 54.0, 108.0], job: job)
+  expect (panel is not none) == (seam == 25.0)
 }
 
 fn with_seam(opening: Opening, direction: Direction, sixteenths: Int) -> Opening {
@@ -91,7 +134,7 @@ test "an entered seam is measured from the opening, and rounds up" {
 test "a panel is planned without a seam that can't be used, and there's a reason" {
   window = opening_of(48, 48)
   door = opening_of(48, 80, kind: :door)
-  close_holes = Job { spacing: 2 * inch, narrowest: 6 * inch, sheet_width: 50 * inch }
+  narrow_parts = Job { narrowest: 6 * inch, sheet_width: 50 * inch }
   (opening, job, reason) = each<(Opening, Job, Objection)>(
     (with_seam(window, :upright, 7 * 16), Job {}, :too_narrow),
     (
@@ -105,7 +148,7 @@ test "a panel is planned without a seam that can't be used, and there's a reason
     (with_seam(Opening { ..window, post: 24 * inch }, :upright, 24 * 16), Job {}, :has_post),
     (with_seam(opening_of(36, 48), :upright, 12 * 16), Job {}, :part_count(1)),
     (with_seam(opening_of(96, 48), :upright, 40 * 16), Job {}, :part_count(3)),
-    (with_seam(door, :upright, 44), close_holes, :no_placing),
+    (with_seam(door, :upright, 44), narrow_parts, :short_timber),
   )
   expect objection_to_entry(opening, job) == reason
   without = design(Opening { ..opening, seam: none }, job)

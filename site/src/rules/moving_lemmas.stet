@@ -1,14 +1,16 @@
 // The longer steps in the proofs about moved and entered seams. Nothing here runs, or has to be
 // trusted.
+import ./geometry { Rect }
 import ./job { Job, Opening }
+import ./length { inch }
 import ./panel { Panel }
 import ./seams { Division, divides, is_cell }
 import ./soundness {
-  are_allowed, are_wide, cannot_be_fastened, follows_entry, has_no_narrow_part, has_same_frame,
-  has_workable_seams, is_cut_up, is_laid_out, is_sound, keeps_to, parts_needed, post_under,
-  timber_marks,
+  are_allowed, are_wide, cannot_be_fastened, follows_entry, frames_opening, has_no_narrow_part,
+  has_no_short_timber, has_same_frame, has_workable_seams, is_beside_post, is_cut_up, is_laid_out,
+  is_sound, keeps_to, leave_long_bays, parts_needed, post_under, timber_marks,
 }
-import ./spacing { steps_ascend }
+import ./spacing { steps_across, steps_ascend }
 import ./supports { leave_room }
 
 // The narrowest part is never under 15 cm, which is more than a timber and a half.
@@ -34,10 +36,89 @@ pub proof fn seams_are_workable(division: Division, panel: Panel, job: Job) {
   prove leave_room(division, hole, timber_marks(job), panel.opening.kind == :door)
 }
 
+// A level timber fills a bay, so it's as long as that's wide.
+pub proof fn no_timber_is_short(panel: Panel, job: Job) {
+  spec (xs, hole) = (panel.division.xs, panel.hole)
+
+  require frames_opening(panel.width, panel.height, hole, panel.opening, job)
+  require has_workable_seams(panel, job) and is_cut_up(panel, job)
+  require (panel.seaming != :entered and xs == panel.equal.xs)
+    or (are_allowed(xs, hole.x, hole.x + hole.width, post_under(hole.x, panel.opening, job), job)
+      and leave_long_bays(xs, panel.division.ys, panel, job))
+
+  claim has_no_short_timber(panel, job)
+
+  if panel.seaming == :entered or xs != panel.equal.xs {
+    steps_ascend(xs, 0, panel.width, panel.width)
+    prove every it in panel.supports {
+      if it.role == :post or it.role == :upright { is_on_seam(it.rect, panel, job) }
+    }
+
+    prove every it in panel.supports {
+      it.length * job.units.mark >= inch * 7 / 2 or is_beside_post(it.rect, panel, job)
+    } by {
+      if it.role == :rail or it.role == :sill { bay_is_long(it.rect, panel, job) }
+    }
+  }
+}
+
+spec fn is_on_seam(rect: Rect, panel: Panel, job: Job) -> Bool {
+  ends_beside_seam(rect.x, panel, job) and starts_beside_seam(rect.x + rect.width, panel, job)
+}
+
+spec fn starts_beside_seam(left: Int, panel: Panel, job: Job) -> Bool {
+  (xs, seam) = (panel.division.xs, left - timber_marks(job) / 2)
+  (xs.size == 2 and post_under(panel.hole.x, panel.opening, job) == seam)
+    or any i in 1..xs.size - 1 { xs[i] == seam }
+}
+
+spec fn ends_beside_seam(right: Int, panel: Panel, job: Job) -> Bool {
+  starts_beside_seam(right + timber_marks(job), panel, job)
+}
+
+proof fn bay_is_long(bay: Rect, panel: Panel, job: Job) {
+  spec (xs, hole) = (panel.division.xs, panel.hole)
+
+  require frames_opening(panel.width, panel.height, hole, panel.opening, job)
+  require steps_across(xs, 0, panel.width, panel.width)
+  require are_allowed(xs, hole.x, hole.x + hole.width, post_under(hole.x, panel.opening, job), job)
+  require leave_long_bays(xs, panel.division.ys, panel, job)
+  require panel.opening.kind == :door or panel.division.ys.size > 2
+  require hole.x <= bay.x and bay.x + bay.width <= hole.x + hole.width
+  require bay.x == hole.x or starts_beside_seam(bay.x, panel, job)
+  require bay.x + bay.width == hole.x + hole.width
+    or ends_beside_seam(bay.x + bay.width, panel, job)
+
+  claim bay.width * job.units.mark >= inch * 7 / 2 or is_beside_post(bay, panel, job)
+
+  (half, post) = (timber_marks(job) / 2, post_under(hole.x, panel.opening, job))
+  steps_ascend(xs, 0, panel.width, panel.width)
+  prove timber_marks(job) == 2 * half and job.narrowest.ceil_div(job.units.mark) > 2 * half
+  prove every i in 1..xs.size - 1 { hole.x + half <= xs[i] <= hole.x + hole.width - half }
+  prove every i in 1..xs.size - 1 {
+    if post != xs[i] and bay.x == xs[i] + half { bay.width * job.units.mark >= inch * 7 / 2 }
+  } by {
+    if post != xs[i] and bay.x == xs[i] + half and i < xs.size - 2 {
+      prove 0 < xs[i + 1] - xs[i] - 2 * half <= bay.width
+    }
+  }
+
+  prove every i in 1..xs.size - 1 {
+    if post != xs[i] and bay.x + bay.width == xs[i] - half {
+      bay.width * job.units.mark >= inch * 7 / 2
+    }
+  } by {
+    if post != xs[i] and bay.x + bay.width == xs[i] - half and i > 1 {
+      prove 0 < xs[i] - xs[i - 1] - 2 * half <= bay.width
+    }
+  }
+}
+
 pub proof fn recut_is_laid_out(recut: Panel, before: Panel, job: Job) {
   require is_laid_out(before, job) and has_same_frame(recut, before) and recut.seaming != :equal
   require has_workable_seams(recut, job)
     and is_cut_up(recut, job)
+    and has_no_short_timber(recut, job)
     and recut.parts.size == before.parts.size
   claim is_laid_out(recut, job)
 }

@@ -226,10 +226,18 @@ pub proof fn saving_does_no_harm(job: Job) {
 
     prove every i in 0..moved.panels.size {
       has_no_narrow_part(after.panels[i], before.panels[i], equal_parts)
+    } by {
+      holes_keep_widths(after.panels[i], moved.panels[i], before.panels[i], equal.panels[i], job)
     }
 
     prove if moved.panels == equal.panels { after.panels == before.panels }
   }
+}
+
+proof fn holes_keep_widths(after: Panel, moved: Panel, before: Panel, equal: Panel, job: Job) {
+  require differs_only_in_holes(after, moved) and differs_only_in_holes(before, equal)
+  require has_no_narrow_part(moved, equal, Job { ..job, seams: :equal, marking: :even })
+  claim has_no_narrow_part(after, before, Job { ..job, seams: :equal })
 }
 
 spec fn is_based_on(plan: Plan, equal: Plan) -> Bool {

@@ -7,6 +7,7 @@ import ./seams { Division, are_edges, divides }
 import ./soundness { is_laid_out }
 import ./spacing { equal_steps }
 import ./stock { Stock }
+import ./supports { shortest_timber }
 
 // A part is tried at the width that lets two share a side of the sheet, and so on up to this many.
 const most_sharing = 4
@@ -25,6 +26,13 @@ pub fn proposals(panel: Panel, gaps: [Int], job: Job) -> List<Division> {
   narrowest = Measure.narrowest.marks(job.narrowest, job.units)
   half_timber = timber_width(job.units) / 2
   sizes = [narrowest, max(panel.hole.x, panel.hole.y) + half_timber].list() + shares(stock) + gaps
+
+  // Where there's level timber, an upright that isn't against the side has to leave room for it.
+  var widths = copy sizes
+  if panel.opening.kind == :door or panel.division.ys.size > 2 {
+    widths.push(max(narrowest, panel.hole.x + shortest_timber(job.units) + half_timber))
+  }
+
   var seen = Set<(List<Int>, List<Int>)>()
   for grain in stock.directions() {
     (widest, tallest) = if grain == :upright {
@@ -33,7 +41,7 @@ pub fn proposals(panel: Panel, gaps: [Int], job: Job) -> List<Division> {
       (stock.length, stock.width)
     }
 
-    across = ways_to_cut(panel.width, panel.post(job.units), widest, sizes)
+    across = ways_to_cut(panel.width, panel.post(job.units), widest, widths)
     down = ways_to_cut(panel.height, none, tallest, sizes)
     for xs in across {
       for ys in down {

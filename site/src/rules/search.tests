@@ -103,6 +103,11 @@ test "a house of 500 pieces still saves a third of its sheets" {
   expect plan.sheets.size + plan.sheets_saved == 500 and plan.sheets_saved >= 166
 }
 
+test "a door's narrow part can be just wide enough for the 2×4 along its floor" {
+  job = Job { openings: openings_of([(5, 44, 80)], doors_from: 0), narrowest: 6 * inch }
+  expect sheet_counts(job) == (10, 6) and narrowest_side(saving(job).panels[0]) == 9.25
+}
+
 type Inches = Int where 20 <= it <= 84
 type Copies = Int where 1 <= it <= 4
 

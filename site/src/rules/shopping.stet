@@ -13,12 +13,23 @@ pub fn fastener_count(plan: Plan, fastener: Fastener) -> Int {
   plan.panels.sum(panel => panel.opening.quantity * panel.count(fastener))
 }
 
+fn bracket_count(plan: Plan) -> Int {
+  plan.panels.sum(panel => {
+    timbers = panel.supports.count(it => it.role != :post and not it.is_too_short(plan.job.units))
+    2 * timbers * panel.opening.quantity
+  })
+}
+
 pub fn shopping_list(plan: Plan) -> List<Purchase> {
   (anchors, screws) = (fastener_count(plan, :anchor), fastener_count(plan, :screw))
   timber = timber_purchases(plan)
-  brackets = 2 * timber.sum(purchase => purchase.needed)
+  brackets = bracket_count(plan)
   hardware = [
-    exactly(brackets, "Angle brackets", "With their fixings, for both ends of each timber"),
+    exactly(
+      brackets,
+      "Angle brackets",
+      "With their fixings, for both ends of each timber that's long enough",
+    ),
     with_spares(anchors, "Wall anchors", "Ask your builder which kind suits your wall"),
     with_spares(screws, "Wood screws", "To fasten plywood to timber"),
     with_spares(anchors + screws, "Large washers", "One under each anchor and screw"),

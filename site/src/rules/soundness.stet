@@ -10,7 +10,9 @@ import ./length { centimeter, inch }
 import ./panel { Panel }
 import ./seams { Division, are_cells, divides, fewest_pieces }
 import ./stock { Direction, Stock, allows, fits }
-import ./supports { Support, back_seams, fit_together, is_backed, is_fitted, leave_room }
+import ./supports {
+  Support, back_seams, fit_together, is_backed, is_called_for, is_fitted, leave_room,
+}
 
 // This holds under either Drilling marks setting.
 pub spec fn is_safe(panel: Panel, job: Job) -> Bool {
@@ -73,7 +75,7 @@ pub spec fn has_no_short_timber(panel: Panel, job: Job) -> Bool {
     }
 }
 
-spec fn is_beside_post(rect: Rect, panel: Panel, job: Job) -> Bool {
+pub spec fn is_beside_post(rect: Rect, panel: Panel, job: Job) -> Bool {
   (hole, half_timber) = (panel.hole, timber_marks(job) / 2)
   post = post_under(hole.x, panel.opening, job) else return false
   ends = (rect.x, rect.x + rect.width)
@@ -120,6 +122,9 @@ pub spec fn is_cut_up(panel: Panel, job: Job) -> Bool {
     and (every part in panel.parts { keeps_its_distance(part, panel, job) })
     and (every part in panel.parts { is_supported(part, panel.hole, panel.supports) })
     and fit_together(panel.supports, panel.hole, post_under(panel.hole.x, panel.opening, job))
+    and (every it in panel.supports {
+      is_called_for(it, panel.hole, division, timber_marks(job), panel.opening.kind == :door)
+    })
     and every support in panel.supports {
       is_fitted(
         support,
@@ -358,6 +363,21 @@ pub spec fn are_allowed(edges: [Int], from: Int, to: Int, post: Int?, job: Job) 
   }
 }
 
+// If there's level timber, each bay beside an upright 2×4 is at least 3 1/2 in wide. An upright
+// that's against the side has no bay there.
+pub spec fn leave_long_bays(xs: [Int], ys: [Int], panel: Panel, job: Job) -> Bool {
+  (hole, half_timber) = (panel.hole, timber_marks(job) / 2)
+  (panel.opening.kind != :door and ys.size <= 2) or every i in 1..xs.size - 1 {
+    left = if i == 1 { hole.x } else { xs[i - 1] + half_timber }
+    right = if i == xs.size - 2 { hole.x + hole.width } else { xs[i + 1] - half_timber }
+    post_under(hole.x, panel.opening, job) == xs[i]
+      or not (is_sliver(xs[i] - half_timber - left, job)
+        or is_sliver(right - xs[i] - half_timber, job))
+  }
+}
+
+spec fn is_sliver(marks: Int, job: Job) -> Bool { 0 < marks * job.units.mark < inch * 7 / 2 }
+
 pub spec fn has_same_frame(panel: Panel, other: Panel) -> Bool {
   panel.opening == other.opening
     and (panel.width, panel.height, panel.hole) == (other.width, other.height, other.hole)
@@ -382,6 +402,7 @@ pub spec fn is_fair_move(division: Division, before: Panel, job: Job) -> Bool {
     and division != before.division
     and (post is none or xs.size == before.division.xs.size)
     and (xs == before.division.xs or are_allowed(xs, hole.x, hole.x + hole.width, post, job))
+    and (xs == before.division.xs or leave_long_bays(xs, ys, before, job))
     and (ys == before.division.ys or are_allowed(ys, hole.y, hole.y + hole.height, none, job))
 }
 
@@ -408,6 +429,7 @@ pub spec fn may_enter(seam: Seam, panel: Panel, job: Job) -> Bool {
     and are_allowed(xs, hole.x, hole.x + hole.width, none, job)
     and are_allowed(ys, hole.y, hole.y + hole.height, none, job)
     and all_fit(xs, ys, job.stock())
+    and leave_long_bays(xs, ys, panel, job)
 }
 
 pub spec fn all_fit(xs: [Int], ys: [Int], stock: Stock) -> Bool {

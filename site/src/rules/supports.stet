@@ -1,6 +1,6 @@
 // What stands behind a panel's edges where there's no wall to fasten them to.
 import ./geometry { Rect, is_on, overlap }
-import ./length { Span, most_marks }
+import ./length { Span, Units, inch, most_marks }
 import ./seams { Division }
 
 // A post is already there. The others are 2×4s, which are fixed inside the opening with their wide
@@ -8,6 +8,11 @@ import ./seams { Division }
 pub type Role = post | upright | rail | sill
 
 pub data Support { role: Role, rect: Rect, length: Span }
+
+// A 2×4 has to be this long to take a bracket at each end.
+pub fn shortest_timber(units: Units) -> Int { units.marks(inch * 7 / 2, :up) }
+
+pub fn Support.is_too_short(self, units: Units) -> Bool { @length < shortest_timber(units) }
 
 // There's wall or timber behind this point.
 pub spec fn is_backed(x: Int, y: Int, hole: Rect, supports: [Support]) -> Bool {
@@ -76,6 +81,25 @@ pub spec fn back_seams(
   }
 }
 
+// There's no timber but what the seams and the floor call for.
+pub spec fn is_called_for(
+  support: Support,
+  hole: Rect,
+  division: Division,
+  face: Int,
+  has_sill: Bool,
+) -> Bool {
+  xs = division.xs
+  match support.role {
+    :post => true
+    :upright => any i in 1..xs.size - 1 {
+      support.rect.x == max(hole.x, min(xs[i] - face / 2, hole.x + hole.width - face))
+    }
+    :rail => division.ys.size > 2
+    :sill => has_sill
+  }
+}
+
 // No two seams are so near each other, or one side of the opening, that their timbers would touch.
 spec fn leave_bays(edges: [Int], from: Int, to: Int, face: Int) -> Bool {
   edges.size >= 2 and every i in 2..edges.size - 1 {
@@ -108,6 +132,7 @@ pub fn supports_for(
 
   proved require if post is some(x) { hole.x + face <= x <= hole.x + hole.width - face }
   claim every support in result { is_fitted(support, hole, post, face) }
+  claim every support in result { is_called_for(support, hole, division, face, has_sill) }
   claim fit_together(result, hole, post)
   claim back_seams(result, hole, division, face, has_sill)
   claim never panics
@@ -119,6 +144,7 @@ pub fn supports_for(
   for i in 1..division.ys.size - 1 {
     invariant supports.size >= uprights.size and supports[..uprights.size] == uprights
     invariant every support in supports { is_fitted(support, hole, post, face) }
+    invariant every support in supports { is_called_for(support, hole, division, face, has_sill) }
     invariant keep_clear(supports)
     invariant every it in supports { is_standing(it) or spans_bay(it.rect, hole, uprights) }
     invariant are_free_below(

@@ -107,12 +107,16 @@ fn describe(support: Support, hole: Rect, units: Units) -> Text {
   length = units.measure(support.length)
   from_left = units.measure(rect.x + rect.width / 2 - hole.x)
   from_top = units.measure(rect.y + rect.height / 2 - hole.y)
-  match support.role {
+  words = match support.role {
     :post => "Your post, at least {units.measure(rect.width)} wide, centered {from_left} from the left side."
     :upright => "An upright 2×4, {length} long, centered {from_left} from the left side."
     :rail => "A level 2×4, {length} long, centered {from_top} from the top."
     :sill => "A 2×4 along the floor, {length} long."
   }
+
+  if not support.is_too_short(units) { return words }
+
+  "{words} That's too short for brackets, so ask your builder how to fix it."
 }
 
 view Elevation(panel: Panel, units: Units) {

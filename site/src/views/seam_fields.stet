@@ -3,6 +3,7 @@ import ../rules/job { Job, Measure, Opening, Seam }
 import ../rules/labels { letters }
 import ../rules/moving { Objection, objection_to_entry }
 import ../rules/stock { Direction }
+import ../rules/supports { shortest_timber }
 import ../state
 import ./length_field { LengthField, is_refusing }
 
@@ -62,6 +63,7 @@ pub view SeamFields(opening: Opening, can_keep: Bool) {
 
 fn explain(objection: Objection, job: Job) -> Text {
   narrowest = job.units.measure(Measure.narrowest.marks(job.narrowest, job.units))
+  shortest = job.units.measure(shortest_timber(job.units))
   match objection {
     :has_post => "The opening has a post."
     :part_count(1) => "The panel is in one piece."
@@ -69,6 +71,8 @@ fn explain(objection: Objection, job: Job) -> Text {
     :timber_outside => "Its 2×4 wouldn't be wholly inside the opening."
     :too_narrow => "It would leave a part under {narrowest} across."
     :fits_no_sheet => "It would leave a part that fits no sheet in an allowed direction."
+    :short_timber =>
+      "It would make a 2×4 under {shortest} long, which is too short for its brackets."
     :no_placing => "The holes couldn't all be placed where they'd hold."
   }
 }
