@@ -165,3 +165,47 @@ test "a seam isn't used where it would make a 2×4 too short for its brackets" {
     expect_warning(tab, ["{upright}: “{typed}” isn't used. {reason}"])
   }
 }
+
+const keep_all = "Keep the current seams of A"
+
+test "three parts are kept by one press, are warned of while they don't suit, and are released" {
+  tab = open_tab("/")
+  start_with(tab, "96", "48")
+  tab.type("Seams", "Save plywood")
+  tab.click(keep_all)
+  tab.click("Add a window or door")
+  enter(tab, "Width of B", "24")
+  thirds: List<Text> = [
+    "Part a: 34 5/8 × 56 in",
+    "Part b: 34 11/16 × 56 in",
+    "Part c: 34 11/16 × 56 in",
+  ]
+  expect part_sizes(tab) == thirds and totals(tab)[0] == "4"
+  tab.reload()
+  expect part_sizes(tab) == thirds and totals(tab)[0] == "4"
+  expect tab.texts(css(".seam-note .badge")) == ["Seams kept"]
+
+  enter(tab, "Width of A", "72")
+  expect part_sizes(tab).size == 2
+  expect_warning(tab, ["The kept seams of A aren't used. The panel now has 2 parts."])
+  enter(tab, "Width of A", "96")
+  expect_warning(tab, [])
+  expect part_sizes(tab) == thirds
+
+  tab.click("Release the seams of A")
+  expect totals(tab)[0] == "3"
+  tab.click("Undo")
+  expect part_sizes(tab) == thirds
+}
+
+test "a level seam on an opening with a post is kept by one press, and released by another" {
+  tab = open_tab("/")
+  start_with(tab, "72", "48")
+  tab.type("Seams", "Save plywood")
+  enter(tab, "Left side to middle of post of A", "20")
+  tab.click(keep)
+  enter(tab, "How many of A", "2")
+  expect part_sizes(tab) == ["Part a: 80 × 28 in", "Part b: 80 × 28 in"] and totals(tab)[0] == "4"
+  tab.click("Release the seam of A")
+  expect totals(tab)[0] == "3"
+}
