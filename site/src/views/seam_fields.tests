@@ -1,4 +1,7 @@
+import json
 import test_tabs { BrowserTab, css, open_tab }
+import ../rules/job { Kind }
+import ../rules/length { inch }
 import ./helpers { enter, expect_warning, start_with, totals }
 
 with test_tabs
@@ -208,4 +211,48 @@ test "a level seam on an opening with a post is kept by one press, and released 
   expect part_sizes(tab) == ["Part a: 80 × 28 in", "Part b: 80 × 28 in"] and totals(tab)[0] == "4"
   tab.click("Release the seam of A")
   expect totals(tab)[0] == "3"
+}
+
+// These are windows and doors of two to six parts, with and without a post.
+const shapes: List<(Int, Int, Int?)> = [
+  (48, 48, none),
+  (96, 48, none),
+  (100, 100, none),
+  (72, 48, 20),
+  (96, 48, 44),
+  (48, 100, 24),
+]
+
+test "wherever Save plywood moves seams, one press holds them and another lets them go" {
+  set_time_limit(5m)
+  tab = open_tab("/")
+  for (width, height, from_left) in shapes {
+    var times_moved = 0
+    for kind in Kind.all {
+      post = from_left.map(it => it * inch)
+      opening = Opening {
+        id: 0,
+        kind,
+        width: width * inch,
+        height: height * inch,
+        post,
+        quantity: 3,
+      }
+
+      tab.store(:local, "shutter-job", json.encode(Job { openings: [opening], seams: :saving }))
+      tab.reload()
+      cut = part_sizes(tab)
+      if tab.count(css(".seam-note")) == 0 { continue }
+
+      times_moved += 1
+      tab.click(css("button", showing: "Keep the current"))
+      tab.type("Seams", "Equal parts")
+      tab.reload()
+      expect part_sizes(tab) == cut and tab.count(css(".seam-note")) == 1
+      tab.click(css("button", showing: "Release"))
+      expect part_sizes(tab) != cut and tab.count(css(".seam-note")) == 0
+    }
+
+    expect times_moved > 0
+  }
 }
