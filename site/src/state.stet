@@ -2,8 +2,10 @@
 import storage
 import extra/undo
 import ./rules/example { example_job }
-import ./rules/job { Job, Opening, Seam }
+import ./rules/job { Job, Opening }
+import ./rules/keeping { can_keep, with_seams_held }
 import ./rules/moving { seam_to_enter }
+import ./rules/panel { Panel }
 import ./rules/plan { Plan, Problem, make_plan }
 
 pub type Outcome = planned(Plan) | stuck(Problem)
@@ -56,19 +58,30 @@ pub fn change_opening(id: Int, make_change: fn(edit Opening)) {
   })
 }
 
-pub fn is_split(opening_id: Int) -> Bool {
-  @outcome is :planned(plan)
-    and plan.panels.any(panel => panel.opening.id == opening_id and panel.parts.size > 1)
-}
-
-// Where an opening's seam is in the plan, if it's one that can be entered.
-pub fn planned_seam(opening_id: Int) -> Seam? {
+fn panel_of(opening_id: Int) -> Panel? {
   :planned(plan) = @outcome else return none
-  seam_to_enter(try plan.panels.first_where(it => it.opening.id == opening_id), plan.job.units)
+  plan.panels.first_where(it => it.opening.id == opening_id)
 }
 
-pub fn keep_seam(opening_id: Int) {
-  @saved.read_again()
-  seam = planned_seam(opening_id) else return
-  change_opening(opening_id, it => it.seam = seam)
+// This is 0 while there's no plan.
+pub fn part_count(opening_id: Int) -> Int { panel_of(opening_id)?.parts.size else 0 }
+
+pub fn can_enter_seam(opening_id: Int) -> Bool {
+  panel_of(opening_id) is some(panel) and seam_to_enter(panel, @current.units) is not none
+}
+
+pub fn can_keep_seams(opening_id: Int) -> Bool {
+  panel_of(opening_id) is some(panel) and can_keep(panel, @current.units)
+}
+
+pub fn keep_seams(opening_id: Int) {
+  job = newest_job()
+  panel = panel_of(opening_id) else return
+  if can_keep(panel, job.units) {
+    change(it => it.replace_opening(with_seams_held(panel, job)))
+  }
+}
+
+pub fn release_seams(opening_id: Int) {
+  change_opening(opening_id, it => it = Opening { ..it, seam: none, kept: none })
 }

@@ -41,6 +41,12 @@ pub table Kind | label: Str {
 // An upright seam is measured from the opening's left side, and a level one from its top.
 pub data Seam { direction: Direction, distance: SeamDistance }
 
+// In equal parts, a seam can be on the wall to either side of the opening.
+pub type KeptDistance = Int where -2 * foot <= it <= 32 * foot
+
+// All of a panel's seams, as a plan had them. They're measured as an entered one is.
+pub data KeptSeams { upright: List<KeptDistance>, level: List<KeptDistance> }
+
 pub data Opening {
   // This gives the opening its letter, which stays the same when others are removed.
   key id: Size,
@@ -51,8 +57,9 @@ pub data Opening {
   quantity: Quantity = 1,
   // From the left side to the middle of a post that's strong enough to carry a seam.
   post: OpeningSide? = none,
-  // This is kept even while it can't be used.
+  // These two stay even while they can't be used. If both can, the entered seam is.
   seam: Seam? = none,
+  kept: KeptSeams? = none,
 }
 
 pub fn Opening.title(self) -> Text {

@@ -1,21 +1,25 @@
 // Where a seam may go, other than between equal parts.
-import ./job { Job, Measure, Opening, Seam, SeamDistance }
-import ./length { Span, Units, most_marks }
+import ./job { Job, KeptDistance, KeptSeams, Measure, Opening, Seam, SeamDistance }
+import ./length { Position, Span, Units, most_marks }
 import ./moving_lemmas { no_timber_is_short, recut_is_laid_out, seams_are_workable }
 import ./panel { NoPlacing, Panel, Seaming, cut_up, fasten, lay_out, timber_width }
 import ./seams { Division, are_edges, divides, steps_are_edges }
 import ./soundness {
-  all_fit, are_allowed, cannot_be_fastened, cannot_enter, has_same_frame, has_workable_seams,
-  is_cut_at, is_fair_move, is_laid_out, is_sound, keeps_to, leave_long_bays, may_enter, post_under,
+  all_fit, are_allowed, cannot_be_fastened, cannot_enter, cannot_keep, is_kept_at,
+  may_replace_equal, has_same_frame, has_workable_seams, is_cut_at, is_fair_move, is_laid_out,
+  is_sound, keeps_to, kept_edges, leave_long_bays, may_enter, post_under,
 }
 import ./spacing { steps_across }
-import ./stock { Direction }
+import ./stock { Direction, Stock }
 import ./supports { shortest_timber }
 
 // Why a seam can't go somewhere.
 pub type Objection =
+  | has_entry
   | has_post
+  | off_post
   | part_count(Int)
+  | new_part_count(Int)
   | timber_outside
   | too_narrow
   | fits_no_sheet
@@ -59,6 +63,43 @@ pub fn objection_to_entry(opening: Opening, job: Job) -> Objection? {
   if enter_seam(seam, lay_out(opening, job), job) is :unused(it) { it } else { none }
 }
 
+// `equal` is the panel in equal parts.
+pub fn use_kept(kept: KeptSeams, equal: Panel, job: Job) -> Entry {
+  proved require is_laid_out(equal, job) and equal.seaming == :equal and not job.lacks_overlap()
+  claim if result is :used(panel) {
+    is_sound(panel, job) and has_same_frame(panel, equal) and panel.seaming == :kept
+  }
+
+  claim if result is :used(panel) { is_kept_at(kept, panel, job) }
+  claim if result is :unused(_) { cannot_keep(kept, equal, job) }
+  claim never panics
+
+  division = Division {
+    xs: edges_at(kept.upright, equal.hole.x, equal.width, job.units),
+    ys: edges_at(kept.level, equal.hole.y, equal.height, job.units),
+  }
+
+  prove division.xs == kept_edges(kept, equal, job).0
+    and division.ys == kept_edges(kept, equal, job).1
+  if objection_to_replacing(division, equal, job) is some(it) { return :unused(it) }
+
+  proof seams_are_workable(division, equal, job)
+  :used(recut(equal, division, :kept, job) catch _ { return :unused(:no_placing) })
+}
+
+fn edges_at(distances: [KeptDistance], from: Position, length: Span, units: Units) -> List<Int> {
+  [0].list() + distances.map(it => from + it.ceil_div(units.mark)) + [Int(length)]
+}
+
+// Why the opening's kept seams aren't used.
+pub fn objection_to_kept(opening: Opening, job: Job) -> Objection? {
+  kept = try opening.kept
+  if job.lacks_overlap() { return none }
+  if opening.seam is not none and objection_to_entry(opening, job) is none { return :has_entry }
+
+  if use_kept(kept, lay_out(opening, job), job) is :unused(it) { it } else { none }
+}
+
 // The entry that would keep the panel's seam where it is. There's none for a seam on the wall.
 pub fn seam_to_enter(panel: Panel, units: Units) -> Seam? {
   if panel.post(units) is not none or panel.parts.size != 2 { return none }
@@ -88,7 +129,7 @@ pub fn move_seams(panel: Panel, division: Division, job: Job) -> Panel? {
 
 // This has all the conditions but the slow one, which is that the holes can be placed.
 pub fn may_move_to(division: Division, panel: Panel, job: Job) -> Bool {
-  proved require divides(panel.division, panel.width, panel.height, job.stock())
+  proved require is_laid_out(panel, job)
   claim if result { is_fair_move(division, panel, job) }
   claim if result { are_edges(division.xs) and are_edges(division.ys) }
   claim if result { divides(division, panel.width, panel.height, job.stock()) }
@@ -103,27 +144,38 @@ pub fn may_move_to(division: Division, panel: Panel, job: Job) -> Bool {
 
   claim never panics
 
-  (xs, before) = (division.xs, panel.division)
-  if panel.seaming != :equal or division == before { return false }
-  if not runs_across(xs, panel.width) or not runs_across(division.ys, panel.height) { return false }
+  panel.seaming == :equal
+    and division != panel.division
+    and objection_to_replacing(division, panel, job) is none
+}
+
+// Judges seams that are to be moved or kept. `equal` is the panel in equal parts.
+fn objection_to_replacing(division: Division, equal: Panel, job: Job) -> Objection? {
+  proved require is_laid_out(equal, job) and equal.seaming == :equal
+  claim (result is none) == may_replace_equal(division.xs, division.ys, equal, job)
+  claim if result is none { are_edges(division.xs) and are_edges(division.ys) }
+  claim never panics
+
+  (xs, ys, count) = (division.xs, division.ys, equal.parts.size)
+  if (xs.size - 1).checked_mul(ys.size - 1) != count { return :new_part_count(count) }
+  if not runs_across(xs, equal.width) or not runs_across(ys, equal.height) {
+    return :timber_outside
+  }
 
   // With a post, no seam turns, and the one that's on it stays there.
-  if panel.post(job.units) is some(post) {
-    if xs.size != before.xs.size or (xs.size > 2 and not xs[1..xs.size - 1].has(post)) {
-      return false
+  if equal.post(job.units) is some(post) {
+    if xs.size != equal.division.xs.size or (xs.size > 2 and not xs[1..xs.size - 1].has(post)) {
+      return :off_post
     }
   }
 
-  proof steps_are_edges(xs, panel.width)
-  proof steps_are_edges(division.ys, panel.height)
-  proof steps_are_edges(before.xs, panel.width)
-  proof steps_are_edges(before.ys, panel.height)
-  division.piece_count() == before.piece_count()
-    and objection_to(division, :moved, panel, job) is none
+  proof steps_are_edges(xs, equal.width)
+  proof steps_are_edges(ys, equal.height)
+  objection_to(division, :moved, equal, job)
 }
 
 fn runs_across(edges: [Int], length: Span) -> Bool {
-  claim if result { steps_across(edges, 0, length, length) }
+  claim result == steps_across(edges, 0, length, length)
 
   for i in 1..edges.size {
     if not (0 <= edges[i - 1] < edges[i] <= length) { return false }
@@ -137,7 +189,7 @@ fn objection_to(division: Division, seaming: Seaming, panel: Panel, job: Job) ->
   claim (result is none) == meets_conditions(division, seaming, panel, job)
   claim never panics
 
-  (xs, ys, hole, stock) = (division.xs, division.ys, panel.hole, job.stock())
+  (xs, ys, hole) = (division.xs, division.ys, panel.hole)
 
   // The upright seams can stay as they are while the level ones move, or the other way around.
   are_uprights_chosen = seaming == :entered or xs != panel.division.xs
@@ -151,16 +203,24 @@ fn objection_to(division: Division, seaming: Seaming, panel: Panel, job: Job) ->
     if objection_along(ys, hole.y, hole.bottom(), none, job) is some(it) { return it }
   }
 
-  for column in 1..xs.size {
-    for row in 1..ys.size {
-      (width, height) = (xs[column] - xs[column - 1], ys[row] - ys[row - 1])
-      if not stock.has_room_for(width, height) { return :fits_no_sheet }
-    }
-  }
-
+  if not parts_fit(xs, ys, job.stock()) { return :fits_no_sheet }
   if are_uprights_chosen and makes_short_timber(division, panel, job) { return :short_timber }
 
   none
+}
+
+fn parts_fit(xs: [Int], ys: [Int], stock: Stock) -> Bool {
+  proved require are_positions(xs) and are_positions(ys)
+  claim result == all_fit(xs, ys, stock)
+  claim never panics
+
+  for column in 1..xs.size {
+    for row in 1..ys.size {
+      if not stock.has_room_for(xs[column] - xs[column - 1], ys[row] - ys[row - 1]) { return false }
+    }
+  }
+
+  true
 }
 
 // A door's floor and a level seam have a 2×4 in each bay between the uprights.

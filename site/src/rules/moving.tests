@@ -171,6 +171,40 @@ test "an entered seam gives a plan to a panel whose equal parts can't be fastene
   expect design(with_seam(door, :level, 4 * 16), job).seaming == :entered
 }
 
+fn with_kept(opening: Opening, upright: [Int], level: [Int]) -> Opening {
+  kept = KeptSeams { upright: upright.map(it => it * inch), level: level.map(it => it * inch) }
+  Opening { ..opening, kept }
+}
+
+test "kept seams are measured from the opening, so they stay when it grows" {
+  panel = design(with_kept(opening_of(100, 48), [12, 56], []), Job {})
+  expect panel.seaming == :kept and sizes(panel) == ["16 × 56 in", "44 × 56 in", "48 × 56 in"]
+}
+
+test "a panel is planned without kept seams that don't suit it, and there's a reason" {
+  wide = opening_of(96, 48)
+  (opening, job, reason) = each<(Opening, Job, Objection)>(
+    (with_kept(opening_of(72, 48), [30, 65], []), Job {}, :new_part_count(2)),
+    (with_kept(opening_of(36, 48), [30, 65], []), Job {}, :new_part_count(1)),
+    (with_kept(wide, [], []), Job {}, :new_part_count(3)),
+    (with_kept(wide, [65, 30], []), Job {}, :timber_outside),
+    (with_kept(wide, [-20, 300], []), Job {}, :timber_outside),
+    (with_kept(wide, [12, 56], []), Job { narrowest: 20 * inch }, :too_narrow),
+    (with_kept(wide, [12, 40], []), Job {}, :fits_no_sheet),
+    (with_kept(Opening { ..wide, post: 44 * inch }, [30, 65], []), Job {}, :off_post),
+    (with_kept(Opening { ..opening_of(48, 48), post: 24 * inch }, [], [24]), Job {}, :off_post),
+    (
+      with_kept(opening_of(44, 80, kind: :door), [2], []),
+      Job { narrowest: 6 * inch },
+      :short_timber,
+    ),
+    (with_kept(with_seam(opening_of(48, 48), :level, 12 * 16), [24], []), Job {}, :has_entry),
+  )
+  expect objection_to_kept(opening, job) == reason
+  without = design(Opening { ..opening, kept: none }, job)
+  expect design(opening, job) == Panel { ..without, opening }
+}
+
 type Millimeters = Int where 900 <= it <= 2300
 
 test "entering a seam where it is changes nothing but the mark" (

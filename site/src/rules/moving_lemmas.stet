@@ -143,10 +143,11 @@ pub proof fn no_part_is_narrow(panel: Panel, before: Panel, job: Job) {
     prove are_wide_or_between(xs, [0, panel.width], job)
     prove are_wide_or_between(ys, [0, panel.height], job)
   } else {
-    prove before.division.xs.has(0) and before.division.xs.has(panel.width)
-    prove before.division.ys.has(0) and before.division.ys.has(panel.height)
-    prove are_wide_or_between(xs, before.division.xs, job)
-    prove are_wide_or_between(ys, before.division.ys, job)
+    fixed = if panel.seaming == :kept { panel.equal } else { before.division }
+    prove fixed.xs.has(0) and fixed.xs.has(panel.width)
+    prove fixed.ys.has(0) and fixed.ys.has(panel.height)
+    prove are_wide_or_between(xs, fixed.xs, job)
+    prove are_wide_or_between(ys, fixed.ys, job)
   }
 }
 

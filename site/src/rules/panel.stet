@@ -5,7 +5,7 @@ import ./fasteners { Part, drill, is_drilled, round_marks }
 import ./geometry { Point, Rect }
 import ./job { Job, Measure, Opening }
 import ./length { Span, Units, inch }
-import ./moving { enter_seam }
+import ./moving { enter_seam, use_kept }
 import ./panel_lemmas {
   cells_have_room, division_is_sound, drilling_keeps_layout, parts_are_supported,
   parts_keep_their_ways, seams_leave_room,
@@ -28,7 +28,7 @@ const screw_inset = inch * 3 / 4
 pub fn timber_width(units: Units) -> Int { units.marks(timber_face, :down) }
 
 // How a panel's seams came to be where they are.
-pub type Seaming = equal | moved | entered
+pub type Seaming = equal | moved | entered | kept
 
 pub data Panel {
   opening: Opening,
@@ -84,6 +84,7 @@ pub fn design(opening: Opening, job: Job) -> Panel {
 
   equal = lay_out(opening, job)
   if opening.seam is some(seam) and enter_seam(seam, equal, job) is :used(panel) { return panel }
+  if opening.kept is some(kept) and use_kept(kept, equal, job) is :used(panel) { return panel }
 
   fasten(equal, job)
 }

@@ -48,12 +48,12 @@ pub fn search_seams(panels: [Panel], piece_count: Size, job: Job) -> List<Divisi
   claim terminates
   claim never panics except [prelude.Slice.sum]
 
-  // Entering a seam where it already is mustn't move the others, which may have been cut too. So
-  // the first search is the one that found it, which knows of no entries.
-  free = panels.map(it => if it.seaming == :entered { lay_out(it.opening, job) } else { it })
+  // Holding seams where they already are shouldn't move the others, which may have been cut too. So
+  // the first search is the one that found them, which knows of none that's entered or kept.
+  free = panels.map(it => if it.seaming == :equal { it } else { lay_out(it.opening, job) })
   found = search(free, piece_count, job)
   for index, panel in panels {
-    if panel.seaming == :entered and found[index] != panel.division {
+    if panel.seaming != :equal and found[index] != panel.division {
       return search(panels, piece_count, job)
     }
   }

@@ -5,10 +5,11 @@
 import ./clearance { Backing }
 import ./fasteners { Part, cannot_be_drilled, is_drilled, is_rounded_from, is_secure }
 import ./geometry { Rect, tile }
-import ./job { Job, Opening, Seam }
+import ./job { Job, KeptSeams, Opening, Seam }
 import ./length { centimeter, inch }
 import ./panel { Panel }
 import ./seams { Division, are_cells, divides, fewest_pieces }
+import ./spacing { steps_across }
 import ./stock { Direction, Stock, allows, fits }
 import ./supports {
   Support, back_seams, fit_together, is_backed, is_called_for, is_fitted, leave_room,
@@ -60,8 +61,17 @@ pub spec fn is_laid_out(panel: Panel, job: Job) -> Bool {
     and rounding_costs_nothing(panel, job)
     and has_workable_seams(panel, job)
     and is_cut_up(panel, job)
-    and (panel.seaming != :equal or panel.division == panel.equal)
+    and records_equal_parts(panel, job)
     and has_no_short_timber(panel, job)
+}
+
+spec fn records_equal_parts(panel: Panel, job: Job) -> Bool {
+  equal = panel.equal
+  (panel.seaming != :equal or panel.division == equal)
+    and divides(equal, panel.width, panel.height, job.stock())
+    and if post_under(panel.hole.x, panel.opening, job) is some(x) {
+      equal.xs.size == 2 or equal.xs.has(x)
+    }
 }
 
 // Another harm that a seam could do, judged by the timber. A 2×4 may be under 3 1/2 in long only if
@@ -394,7 +404,7 @@ pub spec fn keeps_to(panel: Panel, before: Panel, job: Job) -> Bool {
       and is_fair_move(panel.division, before, job))
 }
 
-// No entered seam moves, and with a post, none turns.
+// No entered or kept seam moves, and with a post, none turns.
 pub spec fn is_fair_move(division: Division, before: Panel, job: Job) -> Bool {
   (xs, ys, hole) = (division.xs, division.ys, before.hole)
   post = post_under(hole.x, before.opening, job)
@@ -446,17 +456,65 @@ pub spec fn cannot_enter(seam: Seam, panel: Panel, job: Job) -> Bool {
   }
 }
 
-// An entered seam is used when, and only when, it can be. Just such a panel is marked as entered.
+// These edges could take the place of those in equal parts, if the holes can be placed. Seams that
+// run one way either stay as they are in equal parts, or meet the conditions for moved ones.
+pub spec fn may_replace_equal(xs: [Int], ys: [Int], panel: Panel, job: Job) -> Bool {
+  (equal, hole) = (panel.equal, panel.hole)
+  post = post_under(hole.x, panel.opening, job)
+  steps_across(xs, 0, panel.width, panel.width)
+    and steps_across(ys, 0, panel.height, panel.height)
+    and (xs.size - 1) * (ys.size - 1) == (equal.xs.size - 1) * (equal.ys.size - 1)
+    and (if post is some(x) {
+      xs.size == equal.xs.size and (xs.size == 2 or xs[1..xs.size - 1].has(x))
+    })
+    and (xs == equal.xs
+      or (are_allowed(xs, hole.x, hole.x + hole.width, post, job)
+        and leave_long_bays(xs, ys, panel, job)))
+    and (ys == equal.ys or are_allowed(ys, hole.y, hole.y + hole.height, none, job))
+    and all_fit(xs, ys, job.stock())
+}
+
+// The edges that a panel would have with these seams.
+pub spec fn kept_edges(kept: KeptSeams, panel: Panel, job: Job) -> ([Int], [Int]) {
+  (
+    [0] + kept.upright.map(it => panel.hole.x + it.ceil_div(job.units.mark)) + [panel.width],
+    [0] + kept.level.map(it => panel.hole.y + it.ceil_div(job.units.mark)) + [panel.height],
+  )
+}
+
+pub spec fn is_kept_at(kept: KeptSeams, panel: Panel, job: Job) -> Bool {
+  (xs, ys) = kept_edges(kept, panel, job)
+  panel.division.xs == xs and panel.division.ys == ys and may_replace_equal(xs, ys, panel, job)
+}
+
+pub spec fn cannot_keep(kept: KeptSeams, panel: Panel, job: Job) -> Bool {
+  (xs, ys) = kept_edges(kept, panel, job)
+  not may_replace_equal(xs, ys, panel, job) or any other: Panel {
+    has_same_frame(other, panel) and is_kept_at(kept, other, job) and cannot_be_fastened(other, job)
+  }
+}
+
+// An entered seam is used when, and only when, it can be, and failing that, so are kept ones. Just
+// such a panel is marked as entered or kept.
 pub spec fn follows_entry(panel: Panel, job: Job) -> Bool {
   opaque
 
+  follows_seam(panel, job) and (panel.seaming == :entered or follows_kept(panel, job))
+}
+
+spec fn follows_kept(panel: Panel, job: Job) -> Bool {
+  kept = panel.opening.kept else return panel.seaming != :kept
+  if panel.seaming == :kept { is_kept_at(kept, panel, job) } else { cannot_keep(kept, panel, job) }
+}
+
+spec fn follows_seam(panel: Panel, job: Job) -> Bool {
   seam = panel.opening.seam else return panel.seaming != :entered
   if panel.seaming != :entered { return cannot_enter(seam, panel, job) }
 
   may_enter(seam, panel, job) and is_cut_at(seam, panel, job)
 }
 
-// The panel is in equal parts, and has no entered seam that could be used instead.
+// The panel is in equal parts, and has no entered or kept seams that could be used instead.
 pub spec fn is_last_resort(panel: Panel, job: Job) -> Bool {
   panel.seaming == :equal and follows_entry(panel, job)
 }
@@ -466,10 +524,10 @@ pub spec fn is_last_resort(panel: Panel, job: Job) -> Bool {
 pub spec fn has_no_narrow_part(panel: Panel, before: Panel, job: Job) -> Bool {
   opaque
 
-  (xs, ys): ([Int], [Int]) = if panel.seaming == :entered {
-    ([0, panel.width], [0, panel.height])
-  } else {
-    (before.division.xs, before.division.ys)
+  (xs, ys): ([Int], [Int]) = match panel.seaming {
+    :entered => ([0, panel.width], [0, panel.height])
+    :kept => (panel.equal.xs, panel.equal.ys)
+    :equal | :moved => (before.division.xs, before.division.ys)
   }
 
   every part in panel.parts {

@@ -3,7 +3,7 @@ import ../rules/job { Measure }
 import ../rules/length { Length, Units }
 import ../rules/typed_length { read_length }
 import ../state
-import ./refusals { Refusal, Reported, is_listed }
+import ./refusals { Reported, is_listed, refusal_of }
 
 fn field_name(label: Str, of: Str) -> Text {
   if of.is_empty() { label } else { "{label} of {of}" }
@@ -84,14 +84,7 @@ pub view LengthField(
   </label>
   if @refused is not none or not is_used {
     why = if @refused is none { objection } else { none }
-    <Reported
-      refusal={Refusal {
-        field: @field,
-        typed: @refused else @figure,
-        in_use: @in_use,
-        objection: why,
-      }}
-    />
+    <Reported refusal={refusal_of(@field, @refused else @figure, @in_use, objection: why)}/>
   }
 }
 

@@ -7,8 +7,8 @@ import ../rules/panel { timber_width }
 import ../state
 import ./drawing { Letter }
 import ./length_field { LengthField, is_refusing }
-import ./refusals { Refusal, Reported }
-import ./seam_fields { SeamFields, is_refusing_seam }
+import ./refusals { Reported, refusal_of }
+import ./seam_fields { SeamFields }
 
 const post_label = "Left side to middle of post"
 
@@ -52,8 +52,7 @@ pub view Openings() {
 
 view OpeningFields(opening: Opening) {
   live letter = letters(opening.id)
-  live is_split = state.is_split(opening.id)
-  live can_enter_seam = state.planned_seam(opening.id) is not none
+  live is_split = state.part_count(opening.id) > 1
   id = opening.id
 
   <div class="opening" role="group" aria-label="Opening {@letter}">
@@ -102,9 +101,7 @@ view OpeningFields(opening: Opening) {
     if @is_split or opening.post is not none or is_refusing(post_label, @letter) {
       <PostField opening={opening} is_split={@is_split}/>
     }
-    if @can_enter_seam or opening.seam is not none or is_refusing_seam(@letter) {
-      <SeamFields opening={opening} can_keep={@can_enter_seam}/>
-    }
+    <SeamFields opening={opening}/>
   </div>
 }
 
@@ -142,7 +139,7 @@ view QuantityField(opening: Opening) {
       on.change={enter(value)}
     />
     if @refused is some(typed) {
-      <Reported refusal={Refusal { field: @field, typed, in_use: "{opening.quantity}" }}/>
+      <Reported refusal={refusal_of(@field, typed, "{opening.quantity}")}/>
     }
   </label>
 }

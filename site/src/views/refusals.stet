@@ -1,9 +1,19 @@
 // The entries that the plan doesn't use. A printout and a copied list have no fields to say so.
 import runs
 
+// `line` is what the warning says of it.
+pub data Refusal { key field: Text, line: Text }
+
 // `in_use` is none for an optional field that has no value in use. `objection` says why a length
 // that's kept has to be left out.
-pub data Refusal { key field: Text, typed: Text, in_use: Text?, objection: Text? = none }
+pub fn refusal_of(field: Str, typed: Str, in_use: Text?, objection: Text? = none) -> Refusal {
+  entry = if typed.is_blank() { "A blank" } else { "“{typed}”" }
+  if objection is some(why) {
+    return Refusal { field, line: "{field}: {entry} isn't used. {why}" }
+  }
+
+  Refusal { field, line: "{field}: {entry} was refused. Still using {in_use else "none"}." }
+}
 
 const heading = "Warning: this plan doesn't use all that was entered."
 
@@ -27,20 +37,13 @@ pub view Reported(refusal: Refusal) {
   }
 }
 
-fn describe(refusal: Refusal) -> Text {
-  typed = if refusal.typed.is_blank() { "A blank" } else { "“{refusal.typed}”" }
-  if refusal.objection is some(why) { return "{refusal.field}: {typed} isn't used. {why}" }
-
-  "{refusal.field}: {typed} was refused. Still using {refusal.in_use else "none"}."
-}
-
 pub view Warning() {
   if not @refusals.is_empty() {
     <div class="alert warning">
       <div>
         <strong>{heading}</strong>
         <ul>
-          for refusal in @refusals { <li>{describe(refusal)}</li> }
+          for refusal in @refusals { <li>{refusal.line}</li> }
         </ul>
       </div>
     </div>
@@ -51,5 +54,5 @@ pub view Warning() {
 pub fn warning_text() -> Text {
   if @refusals.is_empty() { return "" }
 
-  "{heading}\n{@refusals.map(describe).join("\n")}\n\n"
+  "{heading}\n{@refusals.map(it => it.line).join("\n")}\n\n"
 }

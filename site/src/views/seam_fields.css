@@ -10,4 +10,5 @@
 }
 
 p { margin: 0 }
-button { align-self: center; background: var(--card); border: 1px solid var(--border) }
+.presses { display: grid; gap: 0.5rem; align-self: center }
+button { background: var(--card); border: 1px solid var(--border) }

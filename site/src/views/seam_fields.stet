@@ -1,78 +1,138 @@
-// Where an opening's seam is entered, so that a shutter that's been cut stays as it is.
-import ../rules/job { Job, Measure, Opening, Seam }
+// Where an opening's seams are kept or entered, so that a shutter that's been cut stays as it is.
+import ../rules/job { Job, KeptSeams, Measure, Opening, Seam }
 import ../rules/labels { letters }
-import ../rules/moving { Objection, objection_to_entry }
+import ../rules/moving { Objection, objection_to_entry, objection_to_kept }
 import ../rules/stock { Direction }
 import ../rules/supports { shortest_timber }
 import ../state
 import ./length_field { LengthField, is_refusing }
+import ./refusals { Refusal, Reported }
 
 table label_for(direction: Direction) -> Str {
   :upright => "Left side to upright seam"
   :level   => "Top to level seam"
 }
 
-pub fn is_refusing_seam(letter: Str) -> Bool {
-  Direction.all.any(direction => is_refusing(label_for(direction), letter))
+// The words for one seam, and for more.
+table Number | seams: Str | it: Str | is_not: Str {
+  one        | "seam"     | "It"    | "isn't"
+  several    | "seams"    | "They"  | "aren't"
 }
 
-// There's a field for each direction, and an entry in one takes the place of the other's.
-pub view SeamFields(opening: Opening, can_keep: Bool) {
+fn number_of(kept: KeptSeams) -> Number {
+  if kept.upright.size + kept.level.size > 1 { :several } else { :one }
+}
+
+pub view SeamFields(opening: Opening) {
   // A press starts the fields over, so that it also replaces any text that they refused.
   var presses = 0
-  live objection = objection_to_entry(opening, state.current).map(it => explain(it, state.current))
-  id = opening.id
+  live letter = letters(opening.id)
+  live can_keep = state.can_keep_seams(opening.id)
+  live is_held = opening.seam is not none or opening.kept is not none
+  live planned: Number = if state.part_count(opening.id) > 2 { :several } else { :one }
+  live has_fields = state.can_enter_seam(opening.id)
+    or opening.seam is not none
+    or Direction.all.any(direction => is_refusing(label_for(direction), @letter))
 
   fn keep() {
-    state.keep_seam(opening.id)
+    state.keep_seams(opening.id)
     @presses += 1
+  }
+
+  if not (@can_keep or @is_held or @has_fields) { return }
+
+  <div class="seam">
+    if opening.kept is some(kept) {
+      <KeptNote opening={opening} number={number_of(kept)}/>
+    } else if @has_fields {
+      <p>"Once it's cut, enter its seam so that it stays put. A blank lets it move again."</p>
+    } else {
+      <p>"Once it's cut, keep its {@planned.seams} so that nothing moves."</p>
+    }
+    <div class="presses">
+      <button
+        class="small"
+        aria-label="Keep the current {@planned.seams} of {@letter}"
+        disabled={not @can_keep}
+        on.click={keep()}
+      >
+        "Keep the current {@planned.seams}"
+      </button>
+      if @is_held {
+        seams = (opening.kept.map(number_of) else Number.one).seams
+        <button
+          class="small"
+          aria-label="Release the {seams} of {@letter}"
+          on.click={state.release_seams(opening.id)}
+        >
+          "Release the {seams}"
+        </button>
+      }
+    </div>
+    if @has_fields { <EntryFields key={@presses} opening={opening}/> }
+  </div>
+}
+
+// Kept seams have no fields, so this speaks for them.
+view KeptNote(opening: Opening, number: Number) {
+  live why = objection_to_kept(opening, state.current).map(it => explain(it, number, state.current))
+  field = "The kept {number.seams} of {letters(opening.id)}"
+
+  if @why is some(why) {
+    <p class="danger" role="alert">"The kept {number.seams} {number.is_not} used. {why}"</p>
+    <Reported refusal={Refusal { field, line: "{field} {number.is_not} used. {why}" }}/>
+  } else {
+    <p>"{field} won't move until released."</p>
+  }
+}
+
+// There's a field for each direction, and an entry in one takes the place of the other's, and of
+// any kept seams.
+view EntryFields(opening: Opening) {
+  live objection =
+    objection_to_entry(opening, state.current).map(it => explain(it, :one, state.current))
+
+  fn enter(seam: Seam) {
+    state.change_opening(opening.id, it => it = Opening { ..it, seam, kept: none })
   }
 
   fn clear(direction: Direction) {
     state.change_opening(opening.id, it => if it.seam?.direction == direction { it.seam = none })
   }
 
-  <div class="seam">
-    <p>"Once it's cut, enter its seam so that it stays put. A blank lets it move again."</p>
-    <button
-      class="small"
-      aria-label="Keep the current seam of {letters(id)}"
-      disabled={not can_keep}
-      on.click={keep()}
-    >
-      "Keep the current seam"
-    </button>
-    for direction in Direction.all {
-      is_entered = opening.seam?.direction == direction
-      <LengthField
-        key={@presses}
-        label={label_for(direction)}
-        of={letters(id)}
-        measure={:seam}
-        length={if is_entered { opening.seam?.distance } else { none }}
-        is_optional={true}
-        is_replaced={opening.seam is not none and not is_entered}
-        is_used={not is_entered or @objection is none}
-        objection={if is_entered { @objection } else { none }}
-        on.enter={state.change_opening(id, it => it.seam = Seam { direction, distance: value })}
-        on.clear={clear(direction)}
-      />
-    }
-  </div>
+  for direction in Direction.all {
+    is_entered = opening.seam?.direction == direction
+    <LengthField
+      label={label_for(direction)}
+      of={letters(opening.id)}
+      measure={:seam}
+      length={if is_entered { opening.seam?.distance } else { none }}
+      is_optional={true}
+      is_replaced={opening.seam is not none and not is_entered}
+      is_used={not is_entered or @objection is none}
+      objection={if is_entered { @objection } else { none }}
+      on.enter={enter(Seam { direction, distance: value })}
+      on.clear={clear(direction)}
+    />
+  }
 }
 
-fn explain(objection: Objection, job: Job) -> Text {
+fn explain(objection: Objection, number: Number, job: Job) -> Text {
   narrowest = job.units.measure(Measure.narrowest.marks(job.narrowest, job.units))
-  shortest = job.units.measure(shortest_timber(job.units))
+  (shortest, it) = (job.units.measure(shortest_timber(job.units)), number.it)
   match objection {
+    :has_entry => "The entered seam is used instead."
     :has_post => "The opening has a post."
+    :off_post => "{it} wouldn't suit the post."
     :part_count(1) => "The panel is in one piece."
     :part_count(count) => "The panel has {count} parts, and an entered seam makes two."
-    :timber_outside => "Its 2×4 wouldn't be wholly inside the opening."
-    :too_narrow => "It would leave a part under {narrowest} across."
-    :fits_no_sheet => "It would leave a part that fits no sheet in an allowed direction."
+    :new_part_count(count) => "The panel now has {count.with_noun("part", "parts")}."
+    :timber_outside =>
+      "{if number == :one { "Its" } else { "A" }} 2×4 wouldn't be wholly inside the opening."
+    :too_narrow => "{it} would leave a part under {narrowest} across."
+    :fits_no_sheet => "{it} would leave a part that fits no sheet in an allowed direction."
     :short_timber =>
-      "It would make a 2×4 under {shortest} long, which is too short for its brackets."
+      "{it} would make a 2×4 under {shortest} long, which is too short for its brackets."
     :no_placing => "The holes couldn't all be placed where they'd hold."
   }
 }

@@ -95,7 +95,7 @@ test "one press fills in the seam, in place of anything refused, and a blank cle
   expect tab.value(upright) == "24"
 }
 
-test "a press that fills in a seam that can't be used leaves it in the warning" {
+test "a press keeps an equal seam that couldn't be entered" {
   tab = open_tab("/")
   start_with(tab, "36", "48")
   enter(tab, "Sheet width", "36")
@@ -103,7 +103,14 @@ test "a press that fills in a seam that can't be used leaves it in the warning" 
   enter(tab, "Narrowest part", "24")
   enter(tab, upright, "7")
   for _ in 0..2 { tab.click(keep) }
+  expect_warning(tab, [])
+  expect part_sizes(tab) == ["Part a: 22 × 56 in", "Part b: 22 × 56 in"]
+  expect tab.value(upright) == "" and tab.texts(css(".seam-note .badge")) == ["Seam kept"]
+
+  // An entry takes its place, and has to meet the conditions.
+  enter(tab, upright, "18")
   expect_warning(tab, ["{upright}: “18” isn't used. It would leave a part under 24 in across."])
+  expect tab.count(css(".seam-note")) == 0
 }
 
 test "text that isn't a length is refused, and the seam that was entered is still used" {
@@ -115,14 +122,15 @@ test "text that isn't a length is refused, and the seam that was entered is stil
   expect part_sizes(tab)[0] == "Part a: 16 × 56 in"
 }
 
-test "only a panel in two parts, with no post, is offered a seam" {
+test "only a panel in two parts, with no post, is offered fields for its seam" {
   tab = open_tab("/")
   start_with(tab, "48", "48")
-  expect tab.is_visible(keep)
+  expect tab.is_visible(keep) and tab.is_visible(upright)
   (field, typed) =
     each(("Width of A", "36"), ("Width of A", "96"), ("Left side to middle of post of A", "24"))
   enter(tab, field, typed)
-  expect tab.count(css(".seam")) == 0
+  expect tab.count(css(".seam input")) == 0
+  expect tab.count(css(".seam")) == if typed == "96" { 1 } else { 0 }
 }
 
 test "a moved seam that's kept stays when the opening that it made room for is removed" {

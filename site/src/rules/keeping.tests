@@ -1,0 +1,47 @@
+import ./helpers { workable_job }
+import ./job { Kind }
+import ./length { inch, millimeter }
+import ./moving { move_seams }
+import ./panel { design }
+import ./proposals { proposals }
+
+type Millimeters = Int where 100 <= it <= 3500
+
+test "any seams that a panel can have are held just where they are" (
+  size: (Millimeters, Millimeters),
+  from_left: Millimeters?,
+  kind: Kind,
+  settings: Job,
+) {
+  set_time_limit(120s)
+  post = from_left.map(it => it * millimeter)
+  opening = Opening { id: 0, kind, post, width: size.0 * millimeter, height: size.1 * millimeter }
+  usual = Job { ..settings, sheet_width: 48 * inch, sheet_length: 96 * inch }
+  job = workable_job(each(settings, usual), [opening])
+  if job.openings.is_empty() { return }
+
+  equal = design(opening, job)
+  moved = proposals(equal, [], job).filter_map(division => move_seams(equal, division, job))
+  for panel in [equal].list() + moved[..min(moved.size, 8)] {
+    if not can_keep(panel, job.units) { continue }
+
+    held = design(with_seams_held(panel, job), job)
+    expect held.seaming is :entered | :kept
+    expect (held.parts, held.supports) == (panel.parts, panel.supports)
+  }
+}
+
+test "a seam that's on the wall in equal parts can be kept" {
+  job = Job {
+    overlap: 12 * inch,
+    spacing: 48 * inch,
+    sheet_width: 600 * millimeter,
+    grain: :upright,
+  }
+
+  opening = Opening { id: 0, width: 20 * inch, height: 4 * inch, post: inch * 47 / 4 }
+  panel = design(opening, job)
+  held = with_seams_held(panel, job)
+  expect held.kept?.upright == [-inch / 8, inch * 47 / 4]
+  expect design(held, job) == Panel { ..panel, opening: held, seaming: :kept }
+}
