@@ -264,3 +264,41 @@ test "wherever Save plywood moves seams, one press holds them and another lets t
     expect times_moved > 0
   }
 }
+
+// A is kept before the rest are added.
+fn build_growing_house(tab: BrowserTab) {
+  tab.click("Clear it and start your own")
+  tab.type("Seams", "Save plywood")
+  for (letter, count, width, height) in [
+    ("A", "2", "48", "48"), ("B", "3", "48", "54"), ("C", "2", "44", "60"),
+  ] {
+    tab.click("Add a window or door")
+    enter(tab, "Width of {letter}", width)
+    enter(tab, "Height of {letter}", height)
+    enter(tab, "How many of {letter}", count)
+    if letter == "A" { tab.click(keep) }
+  }
+
+  tab.click("Drilling")
+}
+
+// The sheets, and then every part and timber.
+fn cuts(tab: BrowserTab) -> (Text, List<Text>) {
+  tab.click("Drilling")
+  (totals(tab)[0], tab.texts(css("#drilling :is(h4, li)")))
+}
+
+test "keeping one seam moves no other, and costs no sheet" {
+  tab = open_tab("/")
+  build_growing_house(tab)
+  noted = cuts(tab)
+  expect noted.0 == "9"
+  expect tab.texts(css("#panel-1 li"))
+    == ["An upright 2×4, 54 in long, centered 31 7/8 in from the left side."]
+  for letter in ["C", "B"] {
+    tab.click("Keep the current seam of {letter}")
+    expect cuts(tab) == noted
+    tab.reload()
+    expect cuts(tab) == noted
+  }
+}
