@@ -3,6 +3,7 @@ import ./job { Kind }
 import ./length { inch, millimeter }
 import ./moving { move_seams }
 import ./panel { design }
+import ./plan { Plan, make_plan }
 import ./proposals { proposals }
 
 type Millimeters = Int where 100 <= it <= 3500
@@ -44,4 +45,42 @@ test "a seam that's on the wall in equal parts can be kept" {
   held = with_seams_held(panel, job)
   expect held.kept?.upright == [-inch / 8, inch * 47 / 4]
   expect design(held, job) == Panel { ..panel, opening: held, seaming: :kept }
+}
+
+type Inches = Int where 40 <= it <= 100
+type Copies = Int where 1 <= it <= 4
+type Added = (Copies, Inches, Inches, Kind, Bool)
+
+fn seams_and_sheets(plan: Plan) -> (List<Division>, Int) {
+  (plan.panels.map(panel => panel.division), plan.sheets.size)
+}
+
+// Shutters are cut and kept as the house grows, so the kept seams aren't those of a fresh search.
+test "however a house grew, a press of Keep changes no seam, nor the number of sheets" (
+  house: (Added, Added, Added, Added),
+  units: Units,
+) {
+  set_time_limit(120s)
+  var job = Job { units, seams: :saving }
+  for id, (quantity, width, height, kind, has_post) in [house.0, house.1, house.2, house.3] {
+    post = if has_post { some(20 * inch) } else { none }
+    job.openings.push(Opening {
+      id,
+      kind,
+      quantity,
+      post,
+      width: width * inch,
+      height: height * inch,
+    })
+
+    plan = make_plan(job)
+    for panel in plan.panels {
+      if not can_keep(panel, units) { continue }
+
+      var pressed = copy plan.job
+      pressed.replace_opening(with_seams_held(panel, plan.job))
+      expect seams_and_sheets(make_plan(pressed)) == seams_and_sheets(plan)
+      if id == 0 { job = pressed }
+    }
+  }
 }
