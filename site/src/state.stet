@@ -3,7 +3,7 @@ import storage
 import extra/undo
 import ./rules/example { example_job }
 import ./rules/job { Job, Opening }
-import ./rules/keeping { can_keep, with_seams_held }
+import ./rules/keeping { can_keep }
 import ./rules/moving { seam_to_enter }
 import ./rules/panel { Panel }
 import ./rules/plan { Plan, Problem, make_plan }
@@ -74,12 +74,18 @@ pub fn can_keep_seams(opening_id: Int) -> Bool {
   panel_of(opening_id) is some(panel) and can_keep(panel, @current.units)
 }
 
-pub fn keep_seams(opening_id: Int) {
-  job = newest_job()
-  panel = panel_of(opening_id) else return
-  if can_keep(panel, job.units) {
-    change(it => it.replace_opening(with_seams_held(panel, job)))
-  }
+// Returns the ids of the other openings whose seams had to be kept too. It's all one step to undo.
+pub fn keep_seams(opening_id: Int) -> List<Int> {
+  @saved.read_again()
+  :planned(plan) = @outcome else return []
+  index = plan.panels.find_where(it => it.opening.id == opening_id) else return []
+  if not can_keep(plan.panels[index], plan.job.units) { return [] }
+
+  kept = keeping.keep_seams(plan, index)
+  others = kept.openings.filter(it => it.id != opening_id and not plan.job.openings.has(it))
+  ids = others.map(it => Int(it.id))
+  change(job => job = kept)
+  ids
 }
 
 pub fn release_seams(opening_id: Int) {

@@ -3,8 +3,44 @@ import ./job { Job, KeptDistance, KeptSeams, Opening }
 import ./length { Units }
 import ./moving { objection_to_entry, seam_to_enter }
 import ./panel { Panel }
+import ./plan { Plan, make_plan }
 import ./seams { Division }
 import ./soundness { is_laid_out, keeps_to }
+
+// The job with the seams of one panel held. That can send the search another way, so the seams of
+// any others that would then move are kept too. No field of theirs is touched. Each round plans the
+// house again, so the last one keeps all that could move.
+pub fn keep_seams(plan: Plan, index: Int, rounds: Size = 3) -> Job {
+  claim make_plan(result) returns after
+    and after.panels[index].seaming is :entered | :kept
+    and after.sheets.size == plan.sheets.size
+    and after.panels.size == plan.panels.size
+    and every i, panel in after.panels { panel.division == plan.panels[i].division }
+
+  units = plan.job.units
+  var job = copy plan.job
+  job.replace_opening(with_seams_held(plan.panels[index], plan.job))
+  for round in 0..=rounds {
+    after = make_plan(job) catch _ { break }
+    if is_cut_alike(after, plan) and is_held(after.panels[index]) { return job }
+
+    for i, panel in plan.panels {
+      could_move = can_keep(panel, units) and not is_held(after.panels[i])
+      if could_move and (after.panels[i].division != panel.division or round == rounds - 1) {
+        job.openings[i].kept = seams_to_keep(panel, units)
+      }
+    }
+  }
+
+  panic("with all of its seams kept, a house is cut as it was")
+}
+
+fn is_held(panel: Panel) -> Bool { panel.seaming is :entered | :kept }
+
+fn is_cut_alike(plan: Plan, other: Plan) -> Bool {
+  plan.sheets.size == other.sheets.size
+    and plan.panels.map(panel => panel.division) == other.panels.map(panel => panel.division)
+}
 
 // A seam on a post never moves, so there's only something to keep if the panel has another.
 pub fn can_keep(panel: Panel, units: Units) -> Bool {
@@ -19,7 +55,7 @@ pub proof fn what_moves_can_be_kept(equal: Panel, moved: Panel, job: Job) {
 }
 
 // The panel's opening, with its seams held where they are. A seam goes in its field if it can.
-pub fn with_seams_held(panel: Panel, job: Job) -> Opening {
+fn with_seams_held(panel: Panel, job: Job) -> Opening {
   entered = Opening { ..panel.opening, seam: seam_to_enter(panel, job.units), kept: none }
   if entered.seam is not none and objection_to_entry(entered, job) is none { return entered }
 

@@ -3,7 +3,6 @@ import ./job { Kind }
 import ./length { inch, millimeter }
 import ./moving { move_seams }
 import ./panel { design }
-import ./plan { Plan, make_plan }
 import ./proposals { proposals }
 
 type Millimeters = Int where 100 <= it <= 3500
@@ -74,13 +73,27 @@ test "however a house grew, a press of Keep changes no seam, nor the number of s
     })
 
     plan = make_plan(job)
-    for panel in plan.panels {
+    for index, panel in plan.panels {
       if not can_keep(panel, units) { continue }
 
-      var pressed = copy plan.job
-      pressed.replace_opening(with_seams_held(panel, plan.job))
+      pressed = keep_seams(plan, index)
       expect seams_and_sheets(make_plan(pressed)) == seams_and_sheets(plan)
       if id == 0 { job = pressed }
     }
   }
+}
+
+test "a press keeps just the seams that would move, or in its last round, all that could" {
+  sizes = [(2, 48, 48), (3, 48, 54), (2, 44, 60), (1, 88, 88), (1, 40, 88)]
+  var job = Job { seams: :saving }
+  for id, (quantity, width, height) in sizes {
+    job.openings.push(Opening { id, quantity, width: width * inch, height: height * inch })
+    if id == 0 { job = keep_seams(make_plan(job), 0) }
+  }
+
+  plan = make_plan(job)
+  (rounds, is_d_kept) = each((3, false), (1, true))
+  pressed = keep_seams(plan, 2, rounds: rounds)
+  expect pressed.openings.map(it => it.kept is not none) == [false, true, false, is_d_kept, false]
+  expect seams_and_sheets(make_plan(pressed)) == seams_and_sheets(plan)
 }

@@ -169,4 +169,28 @@ pub proof fn settings_are_ignored(house: Job, job: Job) {
   }
 
   claim every panel: Panel { follows_entry(panel, house) == follows_entry(panel, job) }
+
+  layout_ignores_settings(house, job)
+  prove every panel: Panel { follows_entry(panel, house) == follows_entry(panel, job) } by {
+    entry_carries_over(panel, house, job)
+    entry_carries_over(panel, job, house)
+  }
+}
+
+proof fn layout_ignores_settings(house: Job, job: Job) {
+  require house == Job { ..job, seams: house.seams, marking: house.marking }
+  claim every opening: Opening { parts_needed(opening, house) == parts_needed(opening, job) }
+  claim every panel: Panel { is_laid_out(panel, house) == is_laid_out(panel, job) }
+  claim every panel: Panel {
+    cannot_be_fastened(panel, house) == cannot_be_fastened(panel, job)
+  }
+}
+
+proof fn entry_carries_over(panel: Panel, from: Job, to: Job) {
+  require from == Job { ..to, seams: from.seams, marking: from.marking }
+  require every other: Panel {
+    cannot_be_fastened(other, from) == cannot_be_fastened(other, to)
+  }
+
+  claim if follows_entry(panel, from) { follows_entry(panel, to) }
 }

@@ -10,5 +10,6 @@
 }
 
 p { margin: 0 }
-.presses { display: grid; gap: 0.5rem; align-self: center }
+.also-kept { grid-column: 1 / -1; font-weight: 600 }
+.presses { display: grid; gap: 0.5rem }
 button { background: var(--card); border: 1px solid var(--border) }

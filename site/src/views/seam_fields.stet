@@ -26,6 +26,10 @@ fn number_of(kept: KeptSeams) -> Number {
 pub view SeamFields(opening: Opening) {
   // A press starts the fields over, so that it also replaces any text that they refused.
   var presses = 0
+
+  // The others that the last press had to keep. They drop out as they're released, or it's undone.
+  var others: List<Int> = []
+  live also_kept = state.current.openings.filter(it => it.kept is not none and @others.has(it.id))
   live letter = letters(opening.id)
   live can_keep = state.can_keep_seams(opening.id)
   live is_held = opening.seam is not none or opening.kept is not none
@@ -35,7 +39,7 @@ pub view SeamFields(opening: Opening) {
     or Direction.all.any(direction => is_refusing(label_for(direction), @letter))
 
   fn keep() {
-    state.keep_seams(opening.id)
+    @others = state.keep_seams(opening.id)
     @presses += 1
   }
 
@@ -69,6 +73,11 @@ pub view SeamFields(opening: Opening) {
         </button>
       }
     </div>
+    if @is_held and not @also_kept.is_empty() {
+      <p class="also-kept" role="status">
+        "The seams of {@also_kept.map(it => letters(it.id)).join(", ")} were kept too, so that none would move."
+      </p>
+    }
     if @has_fields { <EntryFields key={@presses} opening={opening}/> }
   </div>
 }

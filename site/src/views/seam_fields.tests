@@ -302,3 +302,29 @@ test "keeping one seam moves no other, and costs no sheet" {
     expect cuts(tab) == noted
   }
 }
+
+test "a press says which other seams it kept, and one Undo reverses it all" {
+  tab = open_tab("/")
+  build_growing_house(tab)
+  noted = cuts(tab)
+  tab.click("Keep the current seam of C")
+  expect tab.texts(css(".also-kept")) == ["The seams of B were kept too, so that none would move."]
+  expect tab.texts(css(".seam-note .badge")) == ["Seam entered", "Seam kept", "Seam entered"]
+  tab.click("Undo")
+  expect tab.texts(css(".seam-note .badge")) == ["Seam entered", "Seam moved", "Seam moved"]
+  expect cuts(tab) == noted and tab.count(css(".also-kept")) == 0
+}
+
+test "an opening that's kept by another's press still has its entry, and its warning" {
+  tab = open_tab("/")
+  build_growing_house(tab)
+  (field, other) = ("Left side to upright seam of B", "Top to level seam of B")
+  enter(tab, field, "7")
+  enter(tab, other, "30 in.")
+  tab.click("Keep the current seam of C")
+  expect tab.texts(css("#panel-1 .seam-note .badge")) == ["Seam kept"]
+  expect_warning(tab, [
+    "{field}: “7” isn't used. It would leave a part under 12 in across.",
+    "{other}: “30 in.” was refused. Still using none.",
+  ])
+}
