@@ -59,7 +59,7 @@
 .small-print p { margin: 0 0 0.25rem }
 
 /* A warning lies over the picture of the house. It comes up as a field is left, so if it took room of its
-   own, it would push a button out from under the click. */
+   own, it would shift the page under the pointer. */
 @media screen {
   .overview:has(.scene) { display: grid; grid-template-columns: minmax(0, 1fr) }
   .overview:has(.scene) > :is(.alert, .scene) { grid-area: 1 / 1 }
