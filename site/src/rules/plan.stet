@@ -90,9 +90,9 @@ pub proof fn marking_changes_only_holes(job: Job) {
   spec evenly_spread = Job { ..job, marking: :even }
   spec easy_to_read = Job { ..job, marking: :easy }
   claim if make_plan(evenly_spread) fails problem { make_plan(easy_to_read) fails problem }
-  claim if make_plan(evenly_spread) returns before {
-    make_plan(easy_to_read) returns after
-      and after == Plan { ..before, job: easy_to_read, panels: after.panels }
+  claim if make_plan(easy_to_read) fails problem { make_plan(evenly_spread) fails problem }
+  claim if make_plan(evenly_spread) returns before and make_plan(easy_to_read) returns after {
+    after == Plan { ..before, job: easy_to_read, panels: after.panels }
       and after.panels.size == before.panels.size
       and every i, panel in after.panels {
         differs_only_in_holes(panel, before.panels[i])
@@ -189,9 +189,9 @@ pub proof fn saving_does_no_harm(job: Job) {
   spec equal_parts = Job { ..job, seams: :equal }
   spec save_plywood = Job { ..job, seams: :saving }
   claim if make_plan(equal_parts) fails problem { make_plan(save_plywood) fails problem }
-  claim if make_plan(equal_parts) returns before {
-    make_plan(save_plywood) returns after
-      and after.sheets.size <= before.sheets.size
+  claim if make_plan(save_plywood) fails problem { make_plan(equal_parts) fails problem }
+  claim if make_plan(equal_parts) returns before and make_plan(save_plywood) returns after {
+    after.sheets.size <= before.sheets.size
       and after.sheets_saved == before.sheets_saved == before.sheets.size - after.sheets.size
       and (after.sheets.size < before.sheets.size or after.panels == before.panels)
       and (every panel in before.panels { panel.seaming != :moved })
