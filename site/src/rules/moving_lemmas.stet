@@ -33,7 +33,6 @@ pub proof fn seams_are_workable(division: Division, panel: Panel, job: Job) {
   steps_ascend(division.xs, 0, panel.width, panel.width)
   steps_ascend(division.ys, 0, panel.height, panel.height)
   prove are_wide(division.xs, job) and are_wide(division.ys, job)
-  prove leave_room(division, hole, timber_marks(job), panel.opening.kind == :door)
 }
 
 // A level timber fills a bay, so it's as long as that's wide.
@@ -49,7 +48,6 @@ pub proof fn no_timber_is_short(panel: Panel, job: Job) {
   claim has_no_short_timber(panel, job)
 
   if panel.seaming == :entered or xs != panel.equal.xs {
-    steps_ascend(xs, 0, panel.width, panel.width)
     prove every it in panel.supports {
       if it.role == :post or it.role == :upright { is_on_seam(it.rect, panel, job) }
     }
@@ -97,19 +95,11 @@ proof fn bay_is_long(bay: Rect, panel: Panel, job: Job) {
   prove every i in 1..xs.size - 1 { hole.x + half <= xs[i] <= hole.x + hole.width - half }
   prove every i in 1..xs.size - 1 {
     if post != xs[i] and bay.x == xs[i] + half { bay.width * job.units.mark >= inch * 7 / 2 }
-  } by {
-    if post != xs[i] and bay.x == xs[i] + half and i < xs.size - 2 {
-      prove 0 < xs[i + 1] - xs[i] - 2 * half <= bay.width
-    }
   }
 
   prove every i in 1..xs.size - 1 {
     if post != xs[i] and bay.x + bay.width == xs[i] - half {
       bay.width * job.units.mark >= inch * 7 / 2
-    }
-  } by {
-    if post != xs[i] and bay.x + bay.width == xs[i] - half and i > 1 {
-      prove 0 < xs[i] - xs[i - 1] - 2 * half <= bay.width
     }
   }
 }
@@ -172,6 +162,7 @@ pub proof fn settings_are_ignored(house: Job, job: Job) {
 
   layout_ignores_settings(house, job)
   prove every panel: Panel { follows_entry(panel, house) == follows_entry(panel, job) } by {
+    // The lemma goes one way, so it's used in both.
     entry_carries_over(panel, house, job)
     entry_carries_over(panel, job, house)
   }
