@@ -11,7 +11,9 @@ pub fn watch_presses() {
 
   // This captures the click, so the entry is taken before the button's own handler runs.
   document.on_click(event => {
-    if button_after_typing(event) is some(button) { button.focus(prevent_scroll: true) }
+    if button_after_typing(event) is some(button) {
+      button.focus(focus_visible: false, prevent_scroll: true)
+    }
   }, capture: true)
 }
 

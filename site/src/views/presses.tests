@@ -1,7 +1,7 @@
 import json
-import test_tabs { BrowserTab, open_blank_tab, open_tab }
+import test_tabs { BrowserTab, css, open_blank_tab, open_tab, role }
 import ../rules/example { example_job }
-import ./helpers { press_with_mouse, shutters, start_with }
+import ./helpers { enter, press_with_mouse, shutters, start_with }
 
 with test_tabs
 
@@ -64,4 +64,13 @@ test "a press that's let go elsewhere does nothing, and the field can still be f
   tab.pointer_up()
   tab.press("enter")
   expect shutters(tab).starts_with("A1a A1b A2a A2b B1")
+}
+
+test "a button that's clicked after typing has the focus, but no ring or tip as if from a key" {
+  tab = open_tab("/")
+  enter(tab, "Width of A", "40")
+  tab.type("Width of A", "48")
+  press_with_mouse(tab, "Undo")
+  expect tab.value("Width of A") == "40" and tab.is_focused(role(:button, "Undo"))
+  expect tab.count(css(":focus-visible")) == 0
 }
