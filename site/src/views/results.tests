@@ -32,6 +32,18 @@ test "a refusal goes with its opening, or when its field is given another value"
   expect_warning(tab, [])
 }
 
+test "switching units drops a refused length, but not a refused count" {
+  tab = open_tab("/")
+  start_with(tab, "36", "48")
+  enter(tab, "How many of A", "0")
+  enter(tab, "Width of A", "wide")
+  count = "How many of A: “0” was refused. Still using 1."
+  expect_warning(tab, [count, "Width of A: “wide” was refused. Still using 36 in."])
+  tab.click("Metric")
+  expect (tab.value("Width of A"), tab.value("How many of A")) == ("91.5", "0")
+  expect_warning(tab, [count])
+}
+
 test "an entry that's refused as the focus leaves for a button is in the warning" {
   tab = open_tab("/")
   tab.click("Shopping")

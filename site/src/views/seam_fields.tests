@@ -9,14 +9,21 @@ with test_tabs
 const upright = "Left side to upright seam of A"
 const level = "Top to level seam of A"
 const keep = "Keep the current seam of A"
+const keep_all = "Keep the current seams of A"
 
-// The size of each of A's parts, as the Drilling tab gives it.
-fn part_sizes(tab: BrowserTab) -> List<Text> {
+// The size of each of an opening's parts, as the Drilling tab gives it.
+fn part_sizes(tab: BrowserTab, id: Int = 0) -> List<Text> {
   tab.click("Drilling")
-  tab.texts(css("#panel-0 h4:has(+ dl)")).map(words => Text(words.cut(',').0))
+  tab.texts(css("#panel-{id} h4:has(+ dl)")).map(words => Text(words.cut(',').0))
 }
 
 const halves: List<Text> = ["Part a: 28 × 56 in", "Part b: 28 × 56 in"]
+
+const thirds: List<Text> = [
+  "Part a: 34 5/8 × 56 in",
+  "Part b: 34 11/16 × 56 in",
+  "Part c: 34 11/16 × 56 in",
+]
 
 test "an entered seam is used, is warned of while the panel is whole, and then comes back" {
   tab = open_tab("/")
@@ -177,7 +184,26 @@ test "a seam isn't used where it would make a 2×4 too short for its brackets" {
   }
 }
 
-const keep_all = "Keep the current seams of A"
+test "in metric, a seam may leave a 2×4 of 8.9 cm, and no less" {
+  tab = open_tab("/")
+  tab.click("Metric")
+  start_with(tab, "90", "200")
+  tab.type("Kind of A", "Door")
+  enter(tab, "Overlap", "25")
+  enter(tab, upright, "13.3")
+  tab.click("Drilling")
+  expect tab.texts(css("#panel-0 li"))[1..]
+    == ["A 2×4 along the floor, 8.9 cm long.", "A 2×4 along the floor, 72.3 cm long."]
+  expect_warning(tab, [])
+  expect tab.copied() is some(message) and message.lines().has("6 × Angle brackets")
+
+  enter(tab, upright, "13.2")
+  reason = "It would make a 2×4 under 8.9 cm long, which is too short for its brackets."
+  expect tab.is_visible("This isn't used. {reason}")
+  expect part_sizes(tab) == ["Part a: 140 × 112.5 cm", "Part b: 140 × 112.5 cm"]
+  expect_warning(tab, ["{upright}: “13.2” isn't used. {reason}"])
+  expect tab.copied() is some(later) and later.lines().has("4 × Angle brackets")
+}
 
 test "three parts are kept by one press, are warned of while they don't suit, and are released" {
   tab = open_tab("/")
@@ -186,11 +212,6 @@ test "three parts are kept by one press, are warned of while they don't suit, an
   tab.click(keep_all)
   tab.click("Add a window or door")
   enter(tab, "Width of B", "24")
-  thirds: List<Text> = [
-    "Part a: 34 5/8 × 56 in",
-    "Part b: 34 11/16 × 56 in",
-    "Part c: 34 11/16 × 56 in",
-  ]
   expect part_sizes(tab) == thirds and totals(tab)[0] == "4"
   tab.reload()
   expect part_sizes(tab) == thirds and totals(tab)[0] == "4"
@@ -207,6 +228,67 @@ test "three parts are kept by one press, are warned of while they don't suit, an
   expect totals(tab)[0] == "3"
   tab.click("Undo")
   expect part_sizes(tab) == thirds
+}
+
+test "kept seams outlast a switch of units" {
+  tab = open_tab("/")
+  start_with(tab, "96", "48")
+  tab.click(keep_all)
+  expect tab.is_visible("The kept seams of A won't move until released.")
+  tab.click("Metric")
+  expect part_sizes(tab)
+    == ["Part a: 88 × 142.4 cm", "Part b: 88.1 × 142.4 cm", "Part c: 88.2 × 142.4 cm"]
+  expect tab.texts(css(".seam-note"))
+    == ["Seams kept Show your builder the widest part, c, which is 88.2 × 142.4 cm."]
+  expect_warning(tab, [])
+  tab.click("Inches")
+  expect part_sizes(tab) == thirds
+}
+
+test "kept seams wait for a post to be cleared, and aren't used on a whole panel" {
+  tab = open_tab("/")
+  start_with(tab, "96", "48")
+  tab.click(keep_all)
+  enter(tab, "Left side to middle of post of A", "44")
+  expect part_sizes(tab) == ["Part a: 48 × 56 in", "Part b: 28 × 56 in", "Part c: 28 × 56 in"]
+  expect_warning(tab, ["The kept seams of A aren't used. They wouldn't suit the post."])
+  enter(tab, "Left side to middle of post of A", "")
+  expect part_sizes(tab) == thirds and tab.texts(css(".seam-note .badge")) == ["Seams kept"]
+  enter(tab, "Width of A", "36")
+  expect_warning(tab, ["The kept seams of A aren't used. The panel now has 1 part."])
+}
+
+test "kept seams replace an entry that isn't used, and one Undo brings that back" {
+  tab = open_tab("/")
+  start_with(tab, "48", "48")
+  enter(tab, upright, "12")
+  enter(tab, "Width of A", "96")
+  reason = "The panel has 3 parts, and an entered seam makes two."
+  expect tab.is_visible("This isn't used. {reason}")
+  tab.click(keep_all)
+  expect_warning(tab, [])
+  expect part_sizes(tab) == thirds and tab.texts(css(".seam-note .badge")) == ["Seams kept"]
+  expect tab.count(css(".seam input")) == 0
+  tab.click("Undo")
+  expect tab.value(upright) == "12"
+  expect_warning(tab, ["{upright}: “12” isn't used. {reason}"])
+}
+
+test "moved seams that are kept outlast their reason, under either Drilling marks setting" {
+  tab = open_tab("/")
+  start_with(tab, "96", "48")
+  tab.type("Seams", "Save plywood")
+  tab.type("Drilling marks", "Easy to read")
+  tab.click("Add a window or door")
+  enter(tab, "Width of B", "24")
+  tab.click(keep_all)
+  tab.click("Remove B")
+  for (marking, middle) in [("Easy to read", "8"), ("Evenly spread", "8 1/16")] {
+    tab.type("Drilling marks", marking)
+    expect part_sizes(tab)
+      == ["Part a: 15 7/8 × 56 in", "Part b: 44 1/16 × 56 in", "Part c: 44 1/16 × 56 in"]
+    expect tab.texts(css("#panel-0 dd"))[..3].join(", ") == "1, {middle}, 15 1/8"
+  }
 }
 
 test "a level seam on an opening with a post is kept by one press, and released by another" {
@@ -327,4 +409,19 @@ test "an opening that's kept by another's press still has its entry, and its war
     "{field}: “7” isn't used. It would leave a part under 12 in across.",
     "{other}: “30 in.” was refused. Still using none.",
   ])
+}
+
+test "an entry that can be used again comes before kept seams, and Release clears both" {
+  tab = open_tab("/")
+  build_growing_house(tab)
+  field = "Left side to upright seam of B"
+  enter(tab, field, "7")
+  tab.click("Keep the current seam of C")
+  expect part_sizes(tab, id: 1) == ["Part a: 35 7/8 × 62 in", "Part b: 20 1/8 × 62 in"]
+  enter(tab, "Narrowest part", "11")
+  expect part_sizes(tab, id: 1) == ["Part a: 11 × 62 in", "Part b: 45 × 62 in"]
+  expect_warning(tab, ["The kept seam of B isn't used. The entered seam is used instead."])
+  tab.click("Release the seam of B")
+  expect tab.value(field) == ""
+  expect_warning(tab, [])
 }
