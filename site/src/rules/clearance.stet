@@ -2,12 +2,10 @@
 import ./geometry { Rect }
 import ./length { Units, inch, most_marks }
 import ./supports { Support }
+import ./timber { screw_clearance }
 
 // From an anchor to the opening.
 pub fn anchor_clearance(units: Units) -> Int { units.marks(inch, :down) }
-
-// From a screw to each edge and end of its timber.
-pub fn screw_clearance(units: Units) -> Int { units.marks(inch * 3 / 4, :down) }
 
 // What's behind a panel: the wall around the hole, and the timber in it.
 pub data Backing { hole: Rect, supports: List<Support>, units: Units }

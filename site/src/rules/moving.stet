@@ -2,7 +2,7 @@
 import ./job { Job, KeptDistance, KeptSeams, Measure, Opening, Seam, SeamDistance }
 import ./length { Position, Span, Units, most_marks }
 import ./moving_lemmas { no_timber_is_short, recut_is_laid_out, seams_are_workable }
-import ./panel { NoPlacing, Panel, Seaming, cut_up, fasten, lay_out, timber_width }
+import ./panel { NoPlacing, Panel, Seaming, cut_up, fasten, lay_out }
 import ./seams { Division, are_edges, divides, steps_are_edges }
 import ./soundness {
   all_fit, are_allowed, cannot_be_fastened, cannot_enter, cannot_keep, is_kept_at,
@@ -11,7 +11,7 @@ import ./soundness {
 }
 import ./spacing { steps_across }
 import ./stock { Direction, Stock }
-import ./supports { shortest_timber }
+import ./timber { shortest_timber, timber_width }
 
 // Why a seam can't go somewhere.
 pub type Objection =

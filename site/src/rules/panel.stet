@@ -4,7 +4,7 @@ import ./clearance { Backing, anchor_clearance }
 import ./fasteners { Part, drill, is_drilled, round_marks }
 import ./geometry { Point, Rect }
 import ./job { Job, Measure, Opening }
-import ./length { Span, Units, inch }
+import ./length { Span, Units }
 import ./moving { enter_seam, use_kept }
 import ./panel_lemmas {
   cells_have_room, division_is_sound, drilling_keeps_layout, parts_are_supported,
@@ -16,16 +16,8 @@ import ./soundness {
   is_laid_out, is_last_resort, is_safe, is_sound, keeps_its_distance, parts_needed, post_under,
 }
 import ./splitting { choose_split }
-import ./stock { fits }
 import ./supports { Support, supports_for }
-
-// A 2×4 is really 3 1/2 in wide, and two parts share that. So screws keep this close to a seam,
-// whatever distance was entered for the edges on the wall.
-pub const timber_face = inch * 7 / 2
-const screw_inset = inch * 3 / 4
-
-// A post is taken to be as wide as a 2×4, so the page has to ask for one that is.
-pub fn timber_width(units: Units) -> Int { units.marks(timber_face, :down) }
+import ./timber { screw_inset, timber_width }
 
 // How a panel's seams came to be where they are.
 pub type Seaming = equal | moved | entered | kept
@@ -195,7 +187,7 @@ fn outlined(rect: Rect, panel: Panel, job: Job) -> Part {
 
 // From each of a part's edges to its fasteners, clockwise from the left.
 fn margins(rect: Rect, panel: Panel, job: Job) -> (Int, Int, Int, Int) {
-  (hole, on_timber) = (panel.hole, job.units.marks(screw_inset, :up))
+  (hole, on_timber) = (panel.hole, screw_inset(job.units))
   has_wall_below = rect.bottom() == panel.height and panel.opening.kind == :window
   (
     if rect.x == 0 { on_wall(hole.x, job) } else { on_timber },

@@ -1,6 +1,6 @@
 import ./job { Kind }
 import ./stock { Grain }
-import ./length { Units, millimeter }
+import ./length { Units, inch, millimeter }
 
 fn opening_of(width: Int, height: Int, kind: Kind = :window) -> Opening {
   Opening { id: 0, kind, width: width * inch, height: height * inch }

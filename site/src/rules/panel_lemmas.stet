@@ -3,7 +3,7 @@
 import ./fasteners { Part }
 import ./geometry { Rect }
 import ./job { Job, Opening }
-import ./panel { Panel, has_room_inside, timber_face }
+import ./panel { Panel, has_room_inside }
 import ./seams { Division, are_cells, divides, follows_split, has_no_sliver, is_cell }
 import ./soundness {
   are_wide, can_keep_parts, frames_opening, has_workable_seams, is_laid_out, is_supported,
@@ -13,6 +13,7 @@ import ./spacing { steps_across, steps_ascend }
 import ./splitting { Split, goes_as_entered, is_split_for }
 import ./stock { Direction }
 import ./supports { back_seams, is_backed, is_near_seam, leave_room }
+import ./timber { timber_face }
 
 spec fn is_divided(panel: Panel, division: Division, job: Job) -> Bool {
   frames_opening(panel.width, panel.height, panel.hole, panel.opening, job)

@@ -2,12 +2,12 @@
 import ./job { Job, Measure }
 import ./length { Span, most_marks }
 import ./moving { may_move_to }
-import ./panel { Panel, timber_width }
+import ./panel { Panel }
 import ./seams { Division, are_edges, divides }
 import ./soundness { is_laid_out }
 import ./spacing { equal_steps }
 import ./stock { Stock }
-import ./supports { shortest_timber }
+import ./timber { shortest_timber, timber_width }
 
 // A part is tried at the width that lets two share a side of the sheet, and so on up to this many.
 const most_sharing = 4

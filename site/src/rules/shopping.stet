@@ -1,7 +1,8 @@
 // What to buy for a plan.
 import fields
-import ./panel { Fastener }
+import ./panel { Fastener, Panel }
 import ./plan { Plan }
+import ./supports { Support }
 
 // A few always strip, snap or roll off the ladder.
 pub const spare_percent = 10
@@ -13,9 +14,12 @@ pub fn fastener_count(plan: Plan, fastener: Fastener) -> Int {
   plan.panels.sum(panel => panel.opening.quantity * panel.count(fastener))
 }
 
+// A post is already there.
+fn timbers_to_buy(panel: Panel) -> List<Support> { panel.supports.filter(it => it.role != :post) }
+
 fn bracket_count(plan: Plan) -> Int {
   plan.panels.sum(panel => {
-    timbers = panel.supports.count(it => it.role != :post and not it.is_too_short(plan.job.units))
+    timbers = timbers_to_buy(panel).count(it => not it.is_too_short(plan.job.units))
     2 * timbers * panel.opening.quantity
   })
 }
@@ -54,10 +58,8 @@ fn sheet_purchase(plan: Plan) -> Purchase {
 fn timber_purchases(plan: Plan) -> List<Purchase> {
   var counts = Map<Int, Int>()
   for panel in plan.panels {
-    for support in panel.supports {
-      if support.role != :post {
-        counts.get_or_insert(support.length, 0) += panel.opening.quantity
-      }
+    for timber in timbers_to_buy(panel) {
+      counts.get_or_insert(timber.length, 0) += panel.opening.quantity
     }
   }
 

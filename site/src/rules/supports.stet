@@ -1,16 +1,14 @@
 // What stands behind a panel's edges where there's no wall to fasten them to.
 import ./geometry { Rect, is_on, overlap }
-import ./length { Span, Units, inch, most_marks }
+import ./length { Span, Units, most_marks }
 import ./seams { Division }
+import ./timber { shortest_timber }
 
 // A post is already there. The others are 2×4s, which are fixed inside the opening with their wide
 // face flush with the wall.
 pub type Role = post | upright | rail | sill
 
 pub data Support { role: Role, rect: Rect, length: Span }
-
-// A 2×4 has to be this long to take a bracket at each end.
-pub fn shortest_timber(units: Units) -> Int { units.marks(inch * 7 / 2, :up) }
 
 pub fn Support.is_too_short(self, units: Units) -> Bool { @length < shortest_timber(units) }
 

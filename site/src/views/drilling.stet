@@ -1,5 +1,5 @@
 // Each panel as it hangs on the wall, with where to drill it and what stands behind it.
-import ../rules/clearance { anchor_clearance, screw_clearance }
+import ../rules/clearance { anchor_clearance }
 import ../rules/fasteners { Part }
 import ../rules/geometry { Rect }
 import ../rules/labels { letters, part_letter }
@@ -7,6 +7,7 @@ import ../rules/length { Units }
 import ../rules/panel { Panel }
 import ../rules/plan { Plan }
 import ../rules/supports { Support }
+import ../rules/timber { screw_clearance }
 import ./drawing { Area, Caption, Letter, fitting_font, paint }
 
 pub view Drilling(plan: Plan) {

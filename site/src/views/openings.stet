@@ -3,7 +3,7 @@ import icons { Icon }
 import widgets/toasts
 import ../rules/job { Kind, Opening, Quantity }
 import ../rules/labels { letters }
-import ../rules/panel { timber_width }
+import ../rules/timber { timber_width }
 import ../state
 import ./drawing { Letter }
 import ./length_field { LengthField, is_refusing }

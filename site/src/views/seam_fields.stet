@@ -3,7 +3,7 @@ import ../rules/job { Job, KeptSeams, Measure, Opening, Seam }
 import ../rules/labels { letters }
 import ../rules/moving { Objection, objection_to_entry, objection_to_kept }
 import ../rules/stock { Direction }
-import ../rules/supports { shortest_timber }
+import ../rules/timber { shortest_timber }
 import ../state
 import ./length_field { LengthField, is_refusing }
 import ./refusals { Refusal, Reported }
