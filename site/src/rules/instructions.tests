@@ -1,6 +1,6 @@
 import ./example { example_job }
 import ./sawyer { Sawyer }
-import ./helpers { workable_job }
+import ./helpers { SmallSide, from_millimeters, lettered, workable_job }
 import ./job { Job, Kind, Opening }
 import ./length { foot, inch, millimeter }
 import ./plan { make_plan }
@@ -52,18 +52,15 @@ test "a step can finish two pieces, and a sheet can need no step" {
   expect_steps_to_work(job)
 }
 
-// Even on the smallest sheet, these come to fewer pieces than a plan can have.
-type Millimeters = Int where 100 <= it <= 1700
 type Copies = Int where 1 <= it <= 3
-type House = List<(Millimeters, Millimeters, Kind, Copies)> where it.size <= 6
+type House = List<(SmallSide, SmallSide, Kind, Copies)> where it.size <= 6
 
 test "the written steps finish each piece once, on any sheet" (house: House, settings: Job) {
   set_time_limit(120s)
-  openings = List.filled_by(house.size, id => {
-    (width, height, kind, quantity) = house[id]
-    Opening { id, kind, quantity, width: width * millimeter, height: height * millimeter }
+  openings = house.map(((width, height, kind, copies)) => {
+    from_millimeters(width, height, kind, quantity: copies)
   })
 
   // The edge distance has no bearing on the cuts, and the least one allows the most overlaps.
-  expect_steps_to_work(workable_job(Job { ..settings, inset: 9 * millimeter }, openings))
+  expect_steps_to_work(workable_job(Job { ..settings, inset: 9 * millimeter }, lettered(openings)))
 }

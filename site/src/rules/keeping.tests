@@ -1,23 +1,22 @@
-import ./helpers { workable_job }
+import ./helpers { from_millimeters, opening_of, openings_of, with_usual_sheet, workable_job }
 import ./job { Kind }
 import ./length { inch, millimeter }
 import ./moving { move_seams }
 import ./panel { design }
 import ./proposals { proposals }
 
-type Millimeters = Int where 100 <= it <= 3500
+// In millimeters. The largest of these are split both ways.
+type HugeSide = Int where 100 <= it <= 3500
 
 test "any seams that a panel can have are held just where they are" (
-  size: (Millimeters, Millimeters),
-  from_left: Millimeters?,
+  size: (HugeSide, HugeSide),
+  post: HugeSide?,
   kind: Kind,
   settings: Job,
 ) {
   set_time_limit(120s)
-  post = from_left.map(it => it * millimeter)
-  opening = Opening { id: 0, kind, post, width: size.0 * millimeter, height: size.1 * millimeter }
-  usual = Job { ..settings, sheet_width: 48 * inch, sheet_length: 96 * inch }
-  job = workable_job(each(settings, usual), [opening])
+  opening = from_millimeters(size.0, size.1, kind, post: post)
+  job = workable_job(each(settings, with_usual_sheet(settings)), [opening])
   if job.openings.is_empty() { return }
 
   equal = design(opening, job)
@@ -63,15 +62,7 @@ test "however a house grew, a press of Keep changes no seam, nor the number of s
   var job = Job { units, seams: :saving }
   for id, (quantity, width, height, kind, has_post) in [house.0, house.1, house.2, house.3] {
     post = if has_post { some(20 * inch) } else { none }
-    job.openings.push(Opening {
-      id,
-      kind,
-      quantity,
-      post,
-      width: width * inch,
-      height: height * inch,
-    })
-
+    job.openings.push(Opening { ..opening_of(width, height, kind: kind), id, quantity, post })
     plan = make_plan(job)
     for index, panel in plan.panels {
       if not can_keep(panel, units) { continue }
@@ -86,9 +77,9 @@ test "however a house grew, a press of Keep changes no seam, nor the number of s
 test "a press keeps just the seams that would move, or in its last round, all that could" {
   sizes = [(2, 48, 48), (3, 48, 54), (2, 44, 60), (1, 88, 88), (1, 40, 88)]
   var job = Job { seams: :saving }
-  for id, (quantity, width, height) in sizes {
-    job.openings.push(Opening { id, quantity, width: width * inch, height: height * inch })
-    if id == 0 { job = keep_seams(make_plan(job), 0) }
+  for opening in openings_of(sizes) {
+    job.openings.push(opening)
+    if opening.id == 0 { job = keep_seams(make_plan(job), 0) }
   }
 
   plan = make_plan(job)

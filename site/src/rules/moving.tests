@@ -1,10 +1,7 @@
+import ./helpers { from_millimeters, opening_of, part_sizes }
 import ./job { Kind }
 import ./length { centimeter, inch, millimeter }
 import ./panel { NoPlacing, design }
-
-fn opening_of(width: Int, height: Int, kind: Kind = :window) -> Opening {
-  Opening { id: 0, kind, width: width * inch, height: height * inch }
-}
 
 fn in_sixteenths(inches: [F64]) -> List<Int> {
   inches.map(it => (it * 16.0).to_int() else panic("it's a length"))
@@ -119,16 +116,14 @@ fn with_seam(opening: Opening, direction: Direction, sixteenths: Int) -> Opening
   Opening { ..opening, seam: Seam { direction, distance: sixteenths * inch / 16 } }
 }
 
-fn sizes(panel: Panel) -> List<Text> {
-  panel.parts.map(part => Units.inches.dimensions(part.rect.width, part.rect.height))
-}
-
 test "an entered seam is measured from the opening, and rounds up" {
   window = opening_of(48, 48)
-  expect sizes(design(with_seam(window, :upright, 12 * 16), Job {})) == ["16 × 56 in", "40 × 56 in"]
-  expect sizes(design(with_seam(window, :level, 12 * 16), Job {})) == ["56 × 16 in", "56 × 40 in"]
+  expect part_sizes(design(with_seam(window, :upright, 12 * 16), Job {}))
+    == ["16 × 56 in", "40 × 56 in"]
+  expect part_sizes(design(with_seam(window, :level, 12 * 16), Job {}))
+    == ["56 × 16 in", "56 × 40 in"]
   a_hair_over = Opening { ..window, seam: Seam { direction: :upright, distance: 12 * inch + 1 } }
-  expect sizes(design(a_hair_over, Job {}))[0] == "16 1/16 × 56 in"
+  expect part_sizes(design(a_hair_over, Job {}))[0] == "16 1/16 × 56 in"
 }
 
 test "a panel is planned without a seam that can't be used, and there's a reason" {
@@ -158,7 +153,7 @@ test "a panel is planned without a seam that can't be used, and there's a reason
 test "a door's level seam can be as near the floor as the narrowest part allows" {
   door = with_seam(opening_of(48, 50, kind: :door), :level, 44 * 16)
   panel = design(door, Job { narrowest: 6 * inch })
-  expect sizes(panel) == ["56 × 48 in", "56 × 6 in"]
+  expect part_sizes(panel) == ["56 × 48 in", "56 × 6 in"]
   expect panel.supports.map(it => (it.rect.y - 64, it.rect.bottom() - 64))
     == [(676, 732), (744, 800)]
 }
@@ -178,7 +173,7 @@ fn with_kept(opening: Opening, upright: [Int], level: [Int]) -> Opening {
 
 test "kept seams are measured from the opening, so they stay when it grows" {
   panel = design(with_kept(opening_of(100, 48), [12, 56], []), Job {})
-  expect panel.seaming == :kept and sizes(panel) == ["16 × 56 in", "44 × 56 in", "48 × 56 in"]
+  expect panel.seaming == :kept and part_sizes(panel) == ["16 × 56 in", "44 × 56 in", "48 × 56 in"]
 }
 
 test "a panel is planned without kept seams that don't suit it, and there's a reason" {
@@ -205,15 +200,16 @@ test "a panel is planned without kept seams that don't suit it, and there's a re
   expect design(opening, job) == Panel { ..without, opening }
 }
 
-type Millimeters = Int where 900 <= it <= 2300
+// In millimeters. Many panels of these sizes have two parts.
+type TwoPartSide = Int where 900 <= it <= 2300
 
 test "entering a seam where it is changes nothing but the mark" (
-  width: Millimeters,
-  height: Millimeters,
+  width: TwoPartSide,
+  height: TwoPartSide,
   kind: Kind,
   units: Units,
 ) {
-  opening = Opening { id: 0, kind, width: width * millimeter, height: height * millimeter }
+  opening = from_millimeters(width, height, kind)
   job = Job { units }
   before = design(opening, job)
   seam = seam_to_enter(before, units)

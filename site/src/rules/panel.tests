@@ -1,14 +1,7 @@
+import ./helpers { opening_of, part_sizes }
 import ./job { Kind }
 import ./stock { Grain }
 import ./length { Units, inch, millimeter }
-
-fn opening_of(width: Int, height: Int, kind: Kind = :window) -> Opening {
-  Opening { id: 0, kind, width: width * inch, height: height * inch }
-}
-
-fn part_sizes(panel: Panel) -> List<Text> {
-  panel.parts.map(part => Job {}.units.dimensions(part.rect.width, part.rect.height))
-}
 
 fn timbers(panel: Panel) -> List<Text> {
   panel.supports.map(support => "{support.role.name} {Job {}.units.figure(support.length)}")

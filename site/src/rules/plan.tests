@@ -1,5 +1,5 @@
 import ./example { example_job }
-import ./helpers { workable_job }
+import ./helpers { from_millimeters, opening_of, workable_job }
 import ./job { Kind, Opening, Seam }
 import ./length { Units, inch, millimeter }
 import ./shopping { shopping_list }
@@ -41,7 +41,7 @@ test "there's no plan whose fasteners would be too near the opening" {
 
 test "a panel that exactly fits a sheet stays whole in either units" {
   (width, height) = each((40, 88), (88, 40))
-  opening = Opening { id: 0, width: width * inch, height: height * inch }
+  opening = opening_of(width, height)
   plan = make_plan(Job { units: each(Units.inches, Units.metric), openings: [opening] })
   expect plan.pieces.map(piece => piece.label) == ["A1"]
   expect plan.sheets.size == 1 and plan.sheets[0].cuts.is_empty()
@@ -109,8 +109,7 @@ test "the largest door and the smallest window get a plan, with the settings at 
 }
 
 fn easy_job(width: Int, height: Int, kind: Kind = :window) -> Job {
-  opening = Opening { id: 0, kind, width: width * inch, height: height * inch }
-  Job { openings: [opening], marking: :easy }
+  Job { openings: [opening_of(width, height, kind: kind)], marking: :easy }
 }
 
 // For each part of the first panel, its marks across and then its marks down.
@@ -186,24 +185,17 @@ test "Easy to read leaves a mark alone where rounding it would break the clearan
     == "1, 4 13/16, 8 1/2, 12 1/2, 16 1/2, 20, 24, 27 1/2, 31 1/2, 35 1/2, 39, 43, 46 3/4"
 }
 
-type Millimeters = Int where 100 <= it <= 2500
+// In millimeters, up to just over the length of a usual sheet.
+type LargeSide = Int where 100 <= it <= 2500
 
 test "Easy to read moves no hole far, and changes nothing that's bought or cut" (
-  size: (Millimeters, Millimeters),
-  post: Millimeters?,
+  size: (LargeSide, LargeSide),
+  post: LargeSide?,
   kind: Kind,
   settings: Job,
 ) {
   set_time_limit(120s)
-  opening = Opening {
-    id: 0,
-    kind,
-    width: size.0 * millimeter,
-    height: size.1 * millimeter,
-    post: post.map(length => length * millimeter),
-  }
-
-  job = workable_job(settings, [opening])
+  job = workable_job(settings, [from_millimeters(size.0, size.1, kind, post: post)])
   (even, easy) =
     (make_plan(Job { ..job, marking: :even }), make_plan(Job { ..job, marking: :easy }))
   expect easy.sheets == even.sheets and shopping_list(easy) == shopping_list(even)

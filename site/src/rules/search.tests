@@ -1,27 +1,17 @@
-import ./helpers { workable_job }
+import ./helpers {
+  from_millimeters, lettered, openings_of, part_sizes, with_usual_sheet, workable_job,
+}
 import ./job { Kind, Opening, Seam }
-import ./length { Units, inch, millimeter }
+import ./length { inch }
 import ./moving { seam_to_enter }
 import ./panel { design }
-import ./plan { Plan, make_plan, most_pieces }
+import ./plan { Plan, make_plan }
 import ./stock { Direction, Grain }
-
-fn openings_of(sizes: [(Int, Int, Int)], doors_from: Int = most_pieces) -> List<Opening> {
-  List.filled_by(sizes.size, id => {
-    (quantity, width, height) = sizes[id]
-    kind: Kind = if id < doors_from { :window } else { :door }
-    Opening { id, kind, quantity, width: width * inch, height: height * inch }
-  })
-}
 
 fn saving(job: Job) -> Plan { make_plan(Job { ..job, seams: :saving }) }
 
 // The sheets for Equal parts, and then for Save plywood.
 fn sheet_counts(job: Job) -> (Int, Int) { (make_plan(job).sheets.size, saving(job).sheets.size) }
-
-fn part_sizes(panel: Panel) -> List<Text> {
-  panel.parts.map(part => Units.inches.dimensions(part.rect.width, part.rect.height))
-}
 
 fn narrowest_side(panel: Panel) -> F64 {
   F64(panel.parts.map(part => min(part.rect.width, part.rect.height)).min() else 0) / 16.0
@@ -149,9 +139,9 @@ test "keeping each seam in turn doesn't move the others" (
   }
 }
 
-// Even on the smallest sheet, these come to fewer pieces than a plan can have.
-type Millimeters = Int where 600 <= it <= 1700
-type House = List<(Millimeters, Millimeters, Millimeters?, Kind, Copies)> where it.size <= 3
+// In millimeters. Even on the smallest sheet, these come to fewer pieces than a plan can have.
+type MediumSide = Int where 600 <= it <= 1700
+type House = List<(MediumSide, MediumSide, MediumSide?, Kind, Copies)> where it.size <= 3
 
 // A move is judged here by the parts and the timber alone.
 fn expect_fair_move(panel: Panel, before: Panel, job: Job) {
@@ -181,15 +171,12 @@ test "whatever the house, seams move only as they may, and only if that saves a 
   settings: Job,
 ) {
   set_time_limit(120s)
-  openings = List.filled_by(house.size, id => {
-    (width, height, from_left, kind, quantity) = house[id]
-    post = from_left.map(length => length * millimeter)
-    Opening { id, kind, quantity, post, width: width * millimeter, height: height * millimeter }
+  openings = house.map(((width, height, post, kind, copies)) => {
+    from_millimeters(width, height, kind, post: post, quantity: copies)
   })
 
-  // On a generated sheet, few panels are split.
-  usual = Job { ..settings, sheet_width: 48 * inch, sheet_length: 96 * inch }
-  job = workable_job(Job { ..each(settings, usual), seams: :equal }, openings)
+  equal_parts = Job { ..each(settings, with_usual_sheet(settings)), seams: :equal }
+  job = workable_job(equal_parts, lettered(openings))
   (before, after) = (make_plan(job), saving(job))
   expect before.sheets_saved == after.sheets_saved == before.sheets.size - after.sheets.size
   expect if before.sheets_saved > 0 {

@@ -1,6 +1,6 @@
-import ./helpers { workable_job }
+import ./helpers { SmallSide, from_millimeters, lettered, workable_job }
 import ./job { Job, Kind, Opening }
-import ./length { inch, millimeter }
+import ./length { inch }
 import ./plan { make_plan }
 
 fn list_for(openings: List<Opening>) -> List<Text> {
@@ -36,21 +36,17 @@ test "a door with a post takes a timber on each side of it, and brackets for bot
   expect list_for([door])[1..3] == ["2 2 2×4 timber, 34 1/4 in long", "4 4 Angle brackets"]
 }
 
-// Even on the smallest sheet, these come to fewer pieces than a plan can have.
-type Millimeters = Int where 100 <= it <= 1700
 type Copies = Int where 1 <= it <= 3
-type House = List<(Millimeters, Millimeters, Millimeters?, Kind, Copies)> where it.size <= 5
+type House = List<(SmallSide, SmallSide, SmallSide?, Kind, Copies)> where it.size <= 5
 
 // Puts up each shutter in turn, by its written marks, and tallies what that takes.
 test "the list has all that it takes to put the shutters up" (house: House, settings: Job) {
   set_time_limit(120s)
-  openings = List.filled_by(house.size, id => {
-    (width, height, from_left, kind, quantity) = house[id]
-    post = from_left.map(length => length * millimeter)
-    Opening { id, kind, quantity, post, width: width * millimeter, height: height * millimeter }
+  openings = house.map(((width, height, post, kind, copies)) => {
+    from_millimeters(width, height, kind, post: post, quantity: copies)
   })
 
-  job = workable_job(settings, openings)
+  job = workable_job(settings, lettered(openings))
   plan = make_plan(job)
   var used = Map<Text, Int>()
   for panel in plan.panels {
