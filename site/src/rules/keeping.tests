@@ -5,6 +5,21 @@ import ./moving { move_seams }
 import ./panel { design }
 import ./proposals { proposals }
 
+test "a seam that's on the wall in equal parts can be kept" {
+  job = Job {
+    overlap: 12 * inch,
+    spacing: 48 * inch,
+    sheet_width: 600 * millimeter,
+    grain: :upright,
+  }
+
+  opening = Opening { id: 0, width: 20 * inch, height: 4 * inch, post: inch * 47 / 4 }
+  panel = design(opening, job)
+  held = with_seams_held(panel, job)
+  expect held.kept?.upright == [-inch / 8, inch * 47 / 4]
+  expect design(held, job) == Panel { ..panel, opening: held, seaming: :kept }
+}
+
 // In millimeters. The largest of these are split both ways.
 type HugeSide = Int where 100 <= it <= 3500
 
@@ -30,19 +45,19 @@ test "any seams that a panel can have are held just where they are" (
   }
 }
 
-test "a seam that's on the wall in equal parts can be kept" {
-  job = Job {
-    overlap: 12 * inch,
-    spacing: 48 * inch,
-    sheet_width: 600 * millimeter,
-    grain: :upright,
+test "a press keeps just the seams that would move, or in its last round, all that could" {
+  sizes = [(2, 48, 48), (3, 48, 54), (2, 44, 60), (1, 88, 88), (1, 40, 88)]
+  var job = Job { seams: :saving }
+  for opening in openings_of(sizes) {
+    job.openings.push(opening)
+    if opening.id == 0 { job = keep_seams(make_plan(job), 0) }
   }
 
-  opening = Opening { id: 0, width: 20 * inch, height: 4 * inch, post: inch * 47 / 4 }
-  panel = design(opening, job)
-  held = with_seams_held(panel, job)
-  expect held.kept?.upright == [-inch / 8, inch * 47 / 4]
-  expect design(held, job) == Panel { ..panel, opening: held, seaming: :kept }
+  plan = make_plan(job)
+  (rounds, is_d_kept) = each((3, false), (1, true))
+  pressed = keep_seams(plan, 2, rounds: rounds)
+  expect pressed.openings.map(it => it.kept is not none) == [false, true, false, is_d_kept, false]
+  expect seams_and_sheets(make_plan(pressed)) == seams_and_sheets(plan)
 }
 
 type Inches = Int where 40 <= it <= 100
@@ -72,19 +87,4 @@ test "however a house grew, a press of Keep changes no seam, nor the number of s
       if id == 0 { job = pressed }
     }
   }
-}
-
-test "a press keeps just the seams that would move, or in its last round, all that could" {
-  sizes = [(2, 48, 48), (3, 48, 54), (2, 44, 60), (1, 88, 88), (1, 40, 88)]
-  var job = Job { seams: :saving }
-  for opening in openings_of(sizes) {
-    job.openings.push(opening)
-    if opening.id == 0 { job = keep_seams(make_plan(job), 0) }
-  }
-
-  plan = make_plan(job)
-  (rounds, is_d_kept) = each((3, false), (1, true))
-  pressed = keep_seams(plan, 2, rounds: rounds)
-  expect pressed.openings.map(it => it.kept is not none) == [false, true, false, is_d_kept, false]
-  expect seams_and_sheets(make_plan(pressed)) == seams_and_sheets(plan)
 }

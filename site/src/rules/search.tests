@@ -86,16 +86,22 @@ test "an entered seam stays put, though moving it would save a sheet" {
   expect sheet_counts(job) == (8, 6)
 }
 
-test "a house of 500 pieces still saves a third of its sheets" {
-  set_time_limit(120s)
-  sizes = List.filled_by(250, i => (1, 42 + i % 19, 42 + i % 13))
-  plan = saving(Job { openings: openings_of(sizes) })
-  expect plan.sheets.size + plan.sheets_saved == 500 and plan.sheets_saved >= 166
+test "two doors save a sheet without a 2×4 that's too short for its brackets" {
+  job = Job { openings: openings_of([(2, 44, 80)], doors_from: 0), narrowest: 6 * inch }
+  expect sheet_counts(job) == (4, 3)
+  expect saving(job).panels[0].supports.all(it => it.length >= 56)
 }
 
 test "a door's narrow part can be just wide enough for the 2×4 along its floor" {
   job = Job { openings: openings_of([(5, 44, 80)], doors_from: 0), narrowest: 6 * inch }
   expect sheet_counts(job) == (10, 6) and narrowest_side(saving(job).panels[0]) == 9.25
+}
+
+test "a house of 500 pieces still saves a third of its sheets" {
+  set_time_limit(120s)
+  sizes = List.filled_by(250, i => (1, 42 + i % 19, 42 + i % 13))
+  plan = saving(Job { openings: openings_of(sizes) })
+  expect plan.sheets.size + plan.sheets_saved == 500 and plan.sheets_saved >= 166
 }
 
 type Inches = Int where 20 <= it <= 84
@@ -189,10 +195,4 @@ test "whatever the house, seams move only as they may, and only if that saves a 
     expect (panel.seaming == :moved) == (panel.parts != before.panels[i].parts)
     expect_fair_move(panel, before.panels[i], job)
   }
-}
-
-test "two doors save a sheet without a 2×4 that's too short for its brackets" {
-  job = Job { openings: openings_of([(2, 44, 80)], doors_from: 0), narrowest: 6 * inch }
-  expect sheet_counts(job) == (4, 3)
-  expect saving(job).panels[0].supports.all(it => it.length >= 56)
 }

@@ -1,16 +1,8 @@
-import test_tabs { BrowserTab, css, wait }
+import test_tabs { BrowserTab, css }
 
 pub fn enter(tab: BrowserTab, field: Str, text: Str) {
   tab.type(field, text)
   tab.press("enter")
-}
-
-// The page has time to be drawn while the button is down, and the pointer stays where it is.
-pub fn press_with_mouse(tab: BrowserTab, control: Str) {
-  tab.hover(control)
-  tab.pointer_down()
-  wait(100ms)
-  tab.pointer_up()
 }
 
 // The sheets, the pieces, the fasteners and the heaviest piece.

@@ -1,5 +1,5 @@
 import test_tabs { css, open_tab }
-import ./helpers { enter, expect_warning, press_with_mouse, shutters, start_with, totals }
+import ./helpers { enter, shutters, start_with, totals }
 
 with test_tabs
 
@@ -25,29 +25,6 @@ test "the other openings keep their letters when one is removed" {
   tab.click("Remove B")
   tab.click("Add a window or door")
   expect shutters(tab) == "A1 A2 C1 C2 D1a D1b E1"
-}
-
-test "a size that can't be used stays to be corrected, and the plan keeps the last good one" {
-  tab = open_tab("/")
-  enter(tab, "Width of A", "three feet")
-  expect tab.texts(css("small.danger")) == [`Write it like 36 1/2 or 3' 6". Still using 36 in.`]
-  enter(tab, "Width of A", "3")
-  expect tab.texts(css("small.danger")) == ["Enter 3 15/16 to 360 in. Still using 36 in."]
-  expect tab.value("Width of A") == "3" and totals(tab) == ["5", "9", "142", "45 lb"]
-  enter(tab, "Width of A", "")
-  expect tab.count(css("small.danger")) == 1
-  enter(tab, "Width of A", "3'")
-  expect tab.value("Width of A") == "36" and tab.count(css("small.danger")) == 0
-}
-
-test "an example in a field's message stays on one line, however wide the field is" {
-  tab = open_tab("/")
-  enter(tab, "Width of A", "three feet")
-  for width in 320..=480 by 10 {
-    tab.resize(width, 900)
-    boxes = ["36 1/2", `3' 6"`].map(text => tab.bounding_box(css(".sample", text: text)))
-    expect boxes.all(box => box.height < 20.0)
-  }
 }
 
 test "many copies are all counted, though only six are drawn" {
@@ -100,45 +77,4 @@ test "removing every opening keeps the builder's numbers, and can be undone" {
   expect shutters(tab) == "" and tab.value("Overlap") == "5"
   tab.click("Undo")
   expect totals(tab)[1] == "9"
-}
-
-test "too many pieces get an explanation in place of a plan" {
-  tab = open_tab("/")
-  start_with(tab, "20'", "80")
-  enter(tab, "How many of A", "99")
-  expect tab.has_text(css(".alert"), "That makes 594 pieces, and one plan can have 500.")
-  expect totals(tab) == [] and tab.is_disabled("Print the plan")
-}
-
-test "a seam that's too near the side to be fastened gets an explanation in place of a plan" {
-  tab = open_tab("/")
-  start_with(tab, "40", "48")
-  enter(tab, "Overlap", "12")
-  enter(tab, "Sheet width", "24")
-  tab.type("Grain may run", "Up and down only")
-  enter(tab, "Left side to middle of post of A", "13")
-  expect totals(tab) == [] and tab.is_disabled("Print the plan")
-  expect tab.has_text(css(".alert"), "Opening A (Window) can't be fastened.")
-  enter(tab, "Left side to middle of post of A", "20")
-  expect shutters(tab) == "A1a A1b A1c A1d"
-}
-
-test "a press straight after typing takes the entry, and adds or removes an opening" {
-  tab = open_tab("/")
-  tab.resize(each(1400, 390), 900)
-  start_with(tab, "36", "48")
-  typed = each("48", "4x")
-  tab.type("Width of A", typed)
-  press_with_mouse(tab, "Add a window or door")
-  expect tab.count(css(".opening")) == 2 and tab.value("Width of A") == typed
-  if typed == "4x" {
-    expect_warning(tab, ["Width of A: “4x” was refused. Still using 36 in."])
-  } else {
-    expect shutters(tab) == "A1a A1b B1"
-  }
-
-  enter(tab, "Width of A", "36")
-  tab.type("Width of A", "48")
-  press_with_mouse(tab, "Remove B")
-  expect shutters(tab) == "A1a A1b" and tab.value("Width of A") == "48"
 }

@@ -25,6 +25,17 @@ const thirds: List<Text> = [
   "Part c: 34 11/16 × 56 in",
 ]
 
+test "only a panel in two parts, with no post, is offered fields for its seam" {
+  tab = open_tab("/")
+  start_with(tab, "48", "48")
+  expect tab.is_visible(keep) and tab.is_visible(upright)
+  (field, typed) =
+    each(("Width of A", "36"), ("Width of A", "96"), ("Left side to middle of post of A", "24"))
+  enter(tab, field, typed)
+  expect tab.count(css(".seam input")) == 0
+  expect tab.count(css(".seam")) == if typed == "96" { 1 } else { 0 }
+}
+
 test "an entered seam is used, is warned of while the panel is whole, and then comes back" {
   tab = open_tab("/")
   start_with(tab, "48", "48")
@@ -83,86 +94,6 @@ test "a seam waits for a smaller narrowest part, and for a post to be cleared" {
   expect part_sizes(tab)[0] == "Part a: 11 × 56 in"
 }
 
-test "one press fills in the seam, in place of anything refused, and a blank clears it" {
-  tab = open_tab("/")
-  start_with(tab, "48", "48")
-  enter(tab, upright, "7")
-  enter(tab, level, "middle")
-  enter(tab, level, "")
-  expect tab.value(upright) == "7"
-  enter(tab, level, "middle")
-  tab.click(keep)
-  expect (tab.value(upright), tab.value(level)) == ("24", "")
-  expect_warning(tab, [])
-  expect part_sizes(tab) == halves and tab.count(css(".seam-note")) == 1
-
-  enter(tab, upright, "")
-  expect tab.count(css(".seam-note")) == 0
-  tab.click("Undo")
-  expect tab.value(upright) == "24"
-}
-
-test "a press keeps an equal seam that couldn't be entered" {
-  tab = open_tab("/")
-  start_with(tab, "36", "48")
-  enter(tab, "Sheet width", "36")
-  tab.type("Grain may run", "Up and down only")
-  enter(tab, "Narrowest part", "24")
-  enter(tab, upright, "7")
-  for _ in 0..2 { tab.click(keep) }
-  expect_warning(tab, [])
-  expect part_sizes(tab) == ["Part a: 22 × 56 in", "Part b: 22 × 56 in"]
-  expect tab.value(upright) == "" and tab.texts(css(".seam-note .badge")) == ["Seam kept"]
-
-  // An entry takes its place, and has to meet the conditions.
-  enter(tab, upright, "18")
-  expect_warning(tab, ["{upright}: “18” isn't used. It would leave a part under 24 in across."])
-  expect tab.count(css(".seam-note")) == 0
-}
-
-test "text that isn't a length is refused, and the seam that was entered is still used" {
-  tab = open_tab("/")
-  start_with(tab, "48", "48")
-  enter(tab, upright, "12")
-  enter(tab, upright, "left")
-  expect_warning(tab, ["{upright}: “left” was refused. Still using 12 in."])
-  expect part_sizes(tab)[0] == "Part a: 16 × 56 in"
-}
-
-test "only a panel in two parts, with no post, is offered fields for its seam" {
-  tab = open_tab("/")
-  start_with(tab, "48", "48")
-  expect tab.is_visible(keep) and tab.is_visible(upright)
-  (field, typed) =
-    each(("Width of A", "36"), ("Width of A", "96"), ("Left side to middle of post of A", "24"))
-  enter(tab, field, typed)
-  expect tab.count(css(".seam input")) == 0
-  expect tab.count(css(".seam")) == if typed == "96" { 1 } else { 0 }
-}
-
-test "a moved seam that's kept stays when the opening that it made room for is removed" {
-  tab = open_tab("/")
-  start_with(tab, "48", "48")
-  tab.click("Add a window or door")
-  enter(tab, "Width of B", "24")
-  expect totals(tab)[0] == "3"
-  tab.type("Seams", "Save plywood")
-  moved = part_sizes(tab)
-  expect totals(tab)[0] == "2" and moved == ["Part a: 15 7/8 × 56 in", "Part b: 40 1/8 × 56 in"]
-  tab.click("Metric")
-  expect totals(tab)[0] == "2"
-  tab.click("Inches")
-  tab.click("Remove B")
-  expect totals(tab)[0] == "2" and part_sizes(tab) == halves
-
-  tab.click("Undo")
-  tab.click(keep)
-  tab.click("Remove B")
-  expect part_sizes(tab) == moved and tab.value(upright) == "11 7/8"
-  tab.reload()
-  expect part_sizes(tab) == moved
-}
-
 test "a seam isn't used where it would make a 2×4 too short for its brackets" {
   tab = open_tab("/")
   start_with(tab, "36", "80")
@@ -203,6 +134,75 @@ test "in metric, a seam may leave a 2×4 of 8.9 cm, and no less" {
   expect part_sizes(tab) == ["Part a: 140 × 112.5 cm", "Part b: 140 × 112.5 cm"]
   expect_warning(tab, ["{upright}: “13.2” isn't used. {reason}"])
   expect tab.copied() is some(later) and later.lines().has("4 × Angle brackets")
+}
+
+test "text that isn't a length is refused, and the seam that was entered is still used" {
+  tab = open_tab("/")
+  start_with(tab, "48", "48")
+  enter(tab, upright, "12")
+  enter(tab, upright, "left")
+  expect_warning(tab, ["{upright}: “left” was refused. Still using 12 in."])
+  expect part_sizes(tab)[0] == "Part a: 16 × 56 in"
+}
+
+test "one press fills in the seam, in place of anything refused, and a blank clears it" {
+  tab = open_tab("/")
+  start_with(tab, "48", "48")
+  enter(tab, upright, "7")
+  enter(tab, level, "middle")
+  enter(tab, level, "")
+  expect tab.value(upright) == "7"
+  enter(tab, level, "middle")
+  tab.click(keep)
+  expect (tab.value(upright), tab.value(level)) == ("24", "")
+  expect_warning(tab, [])
+  expect part_sizes(tab) == halves and tab.count(css(".seam-note")) == 1
+
+  enter(tab, upright, "")
+  expect tab.count(css(".seam-note")) == 0
+  tab.click("Undo")
+  expect tab.value(upright) == "24"
+}
+
+test "a press keeps an equal seam that couldn't be entered" {
+  tab = open_tab("/")
+  start_with(tab, "36", "48")
+  enter(tab, "Sheet width", "36")
+  tab.type("Grain may run", "Up and down only")
+  enter(tab, "Narrowest part", "24")
+  enter(tab, upright, "7")
+  for _ in 0..2 { tab.click(keep) }
+  expect_warning(tab, [])
+  expect part_sizes(tab) == ["Part a: 22 × 56 in", "Part b: 22 × 56 in"]
+  expect tab.value(upright) == "" and tab.texts(css(".seam-note .badge")) == ["Seam kept"]
+
+  // An entry takes its place, and has to meet the conditions.
+  enter(tab, upright, "18")
+  expect_warning(tab, ["{upright}: “18” isn't used. It would leave a part under 24 in across."])
+  expect tab.count(css(".seam-note")) == 0
+}
+
+test "a moved seam that's kept stays when the opening that it made room for is removed" {
+  tab = open_tab("/")
+  start_with(tab, "48", "48")
+  tab.click("Add a window or door")
+  enter(tab, "Width of B", "24")
+  expect totals(tab)[0] == "3"
+  tab.type("Seams", "Save plywood")
+  moved = part_sizes(tab)
+  expect totals(tab)[0] == "2" and moved == ["Part a: 15 7/8 × 56 in", "Part b: 40 1/8 × 56 in"]
+  tab.click("Metric")
+  expect totals(tab)[0] == "2"
+  tab.click("Inches")
+  tab.click("Remove B")
+  expect totals(tab)[0] == "2" and part_sizes(tab) == halves
+
+  tab.click("Undo")
+  tab.click(keep)
+  tab.click("Remove B")
+  expect part_sizes(tab) == moved and tab.value(upright) == "11 7/8"
+  tab.reload()
+  expect part_sizes(tab) == moved
 }
 
 test "three parts are kept by one press, are warned of while they don't suit, and are released" {

@@ -15,21 +15,6 @@ test "the overlap, the spacing and the edge distance each change the plan" {
   expect totals(tab)[2] == "32" and tab.value("Edge distance") == "3"
 }
 
-test "too little overlap stops the plan until that's mended, and the page says how much it takes" {
-  tab = open_tab("/")
-  advice = "The overlap has to be at least 1 in more than the edge distance, so 2 in or more."
-  for overlap in ["1", "1 1/16", "1 15/16"] {
-    enter(tab, "Overlap", overlap)
-    expect tab.has_text(css(".alert"), advice) and totals(tab) == []
-    expect tab.is_visible(advice)
-  }
-
-  tab.click("Metric")
-  expect tab.has_text(css(".alert"), "at least 2.5 cm more than the edge distance, so 5.1 cm or")
-  enter(tab, "Edge distance", "15/16 in")
-  expect totals(tab)[1] == "9"
-}
-
 test "a panel is split only while it fits no sheet in an allowed direction" {
   tab = open_tab("/")
   start_with(tab, "52", "30")

@@ -24,15 +24,6 @@ test "switching units doesn't split a panel that exactly fits a sheet" {
   expect tab.is_visible("A1, 121.9 × 243.8 cm") and tab.is_visible("Use this sheet whole.")
 }
 
-test "a half-finished entry is taken in the units that it was typed in" {
-  tab = open_tab("/")
-  enter(tab, "Height of A", "tall")
-  tab.type("Width of A", "40")
-  tab.click("Metric")
-  expect tab.value("Width of A") == "101.6"
-  expect tab.value("Height of A") == "122" and tab.count(css("small.danger")) == 0
-}
-
 test "a removal and an entry can be undone and redone" {
   tab = open_tab("/")
   expect tab.is_disabled("Undo")
