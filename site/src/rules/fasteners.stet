@@ -74,7 +74,7 @@ spec fn has_point(points: [Point], x: Int, y: Int) -> Bool {
 
 // All the way around the part, no fastener is farther from the next than the spacing, whether you
 // go by the drawing or by the written marks.
-spec fn is_fastened(part: Part, spacing: Int) -> Bool {
+spec fn is_spaced(part: Part, spacing: Int) -> Bool {
   opaque
 
   follows(part.fasteners, part.outline)
@@ -114,18 +114,18 @@ spec fn is_well_placed(part: Part, spacing: Int, behind: Backing) -> Bool {
     )
 }
 
-// The holes keep to the spacing and will hold, and the written marks give just those holes.
-pub spec fn is_secure(part: Part, spacing: Int, behind: Backing) -> Bool {
+// The holes are spaced as above, and each has its clearance.
+pub spec fn is_spaced_and_clear(part: Part, spacing: Int, behind: Backing) -> Bool {
   opaque
 
-  is_fastened(part, spacing)
-    and every point in part.fasteners { will_hold(point.x, point.y, behind) }
+  is_spaced(part, spacing) and every point in part.fasteners { will_hold(point.x, point.y, behind) }
 }
 
-pub spec fn is_drilled(part: Part, spacing: Int, behind: Backing) -> Bool {
+// They're also as few and as evenly spread as they can be.
+pub spec fn is_spaced_clear_and_even(part: Part, spacing: Int, behind: Backing) -> Bool {
   opaque
 
-  is_secure(part, spacing, behind) and is_well_placed(part, spacing, behind)
+  is_spaced_and_clear(part, spacing, behind) and is_well_placed(part, spacing, behind)
 }
 
 // The part is `even`, with its written marks rounded wherever that's safe.
@@ -165,7 +165,8 @@ pub fn drill(blank: Part, spacing: Span, behind: Backing) -> Part? {
   require blank.rect.x <= blank.outline.x and blank.outline.right() <= most_marks
   require blank.rect.y <= blank.outline.y and blank.outline.bottom() <= most_marks
   claim if result is some(part) {
-    (part.rect, part.outline) == (blank.rect, blank.outline) and is_drilled(part, spacing, behind)
+    (part.rect, part.outline) == (blank.rect, blank.outline)
+      and is_spaced_clear_and_even(part, spacing, behind)
   }
 
   claim if result is none { cannot_be_drilled(blank, spacing, behind) }
@@ -210,11 +211,12 @@ pub fn drill(blank: Part, spacing: Span, behind: Backing) -> Part? {
 }
 
 pub fn round_marks(even: Part, spacing: Span, behind: Backing) -> Part {
-  proved require is_drilled(even, spacing, behind)
+  proved require is_spaced_clear_and_even(even, spacing, behind)
   require even.rect.x <= even.outline.x and even.outline.right() <= most_marks
   require even.rect.y <= even.outline.y and even.outline.bottom() <= most_marks
   claim (result.rect, result.outline) == (even.rect, even.outline)
-  claim is_secure(result, spacing, behind) and is_rounded_from(result, even, spacing, behind)
+  claim is_spaced_and_clear(result, spacing, behind)
+    and is_rounded_from(result, even, spacing, behind)
 
   (rect, outline) = (even.rect, even.outline)
   across = round_row(even.holes_across, spacing, behind.units, x => {
@@ -246,7 +248,7 @@ fn with_holes(rect: Rect, outline: Rect, across: [Int], down: [Int], spacing: Sp
   claim never panics
   claim result.rect == rect and result.outline == outline
   claim result.holes_across == across and result.holes_down == down
-  claim is_fastened(result, spacing) and matches_marks(result)
+  claim is_spaced(result, spacing) and matches_marks(result)
 
   proof steps_ascend(across, across[0], across[across.size - 1], spacing)
   proof steps_ascend(down, down[0], down[down.size - 1], spacing)

@@ -101,7 +101,7 @@ pub data Job {
   thickness: Thickness = :five_eighths,
   wood: Wood = :pine,
   seams: Seams = :equal,
-  // The least that a moved or entered seam may leave on each side of it.
+  // The least that a moved, entered or kept seam may leave on each side of it.
   narrowest: Narrowest = 12 * inch,
   marking: Marking = :even,
 } where ids_ascend(openings)

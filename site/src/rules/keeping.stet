@@ -5,11 +5,13 @@ import ./moving { objection_to_entry, seam_to_enter }
 import ./panel { Panel }
 import ./plan { Plan, make_plan }
 import ./seams { Division }
-import ./soundness { is_laid_out, keeps_to }
+import ./soundness { is_laid_out, is_same_or_moved }
 
-// The job with the seams of one panel held. That can send the search another way, so the seams of
-// any others that would then move are kept too. No field of theirs is touched. Each round plans the
-// house again, so the last one keeps all that could move.
+// The job after a press of Keep on one panel, which changes no seam.
+//
+// `search_seams` usually leaves the other panels alone, but it only knows the job, and not the plan
+// that was cut. This has that plan, so it keeps the seams of any others that would move, without
+// touching their fields. Each round plans the house again, and the last keeps all that could move.
 pub fn keep_seams(plan: Plan, index: Int, rounds: Size = 3) -> Job {
   claim make_plan(result) returns after
     and after.panels[index].seaming is :entered | :kept
@@ -50,7 +52,7 @@ pub fn can_keep(panel: Panel, units: Units) -> Bool {
 // Save plywood moves no seam that can't be kept.
 pub proof fn what_moves_can_be_kept(equal: Panel, moved: Panel, job: Job) {
   require is_laid_out(equal, job) and is_laid_out(moved, job)
-  require keeps_to(moved, equal, job) and moved != equal
+  require is_same_or_moved(moved, equal, job) and moved != equal
   claim can_keep(equal, job.units) and can_keep(moved, job.units)
 }
 

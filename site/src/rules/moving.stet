@@ -7,7 +7,7 @@ import ./seams { Division, are_edges, divides, steps_are_edges }
 import ./soundness {
   all_fit, are_allowed, cannot_be_fastened, cannot_enter, cannot_keep, is_kept_at,
   may_replace_equal, has_same_frame, has_workable_seams, is_cut_at, is_fair_move, is_laid_out,
-  is_sound, keeps_to, kept_edges, leave_long_bays, may_enter, post_under,
+  is_safe_and_even, is_same_or_moved, kept_edges, leave_long_bays, may_enter, post_under,
 }
 import ./spacing { steps_across }
 import ./stock { Direction, Stock }
@@ -32,7 +32,7 @@ pub type Entry = used(Panel) | unused(Objection)
 pub fn enter_seam(seam: Seam, equal: Panel, job: Job) -> Entry {
   proved require is_laid_out(equal, job) and equal.seaming == :equal and not job.lacks_overlap()
   claim if result is :used(panel) {
-    is_sound(panel, job) and has_same_frame(panel, equal) and panel.seaming == :entered
+    is_safe_and_even(panel, job) and has_same_frame(panel, equal) and panel.seaming == :entered
   }
 
   claim if result is :used(panel) { may_enter(seam, panel, job) and is_cut_at(seam, panel, job) }
@@ -67,7 +67,7 @@ pub fn objection_to_entry(opening: Opening, job: Job) -> Objection? {
 pub fn use_kept(kept: KeptSeams, equal: Panel, job: Job) -> Entry {
   proved require is_laid_out(equal, job) and equal.seaming == :equal and not job.lacks_overlap()
   claim if result is :used(panel) {
-    is_sound(panel, job) and has_same_frame(panel, equal) and panel.seaming == :kept
+    is_safe_and_even(panel, job) and has_same_frame(panel, equal) and panel.seaming == :kept
   }
 
   claim if result is :used(panel) { is_kept_at(kept, panel, job) }
@@ -118,7 +118,10 @@ pub fn seam_to_enter(panel: Panel, units: Units) -> Seam? {
 // proposed, since this checks it all.
 pub fn move_seams(panel: Panel, division: Division, job: Job) -> Panel? {
   proved require is_laid_out(panel, job) and not job.lacks_overlap()
-  claim if result is some(moved) { is_sound(moved, job) and keeps_to(moved, panel, job) }
+  claim if result is some(moved) {
+    is_safe_and_even(moved, job) and is_same_or_moved(moved, panel, job)
+  }
+
   claim never panics
 
   if not may_move_to(division, panel, job) { return none }
@@ -289,7 +292,7 @@ fn recut(panel: Panel, division: Division, seaming: Seaming, job: Job) -> Panel 
   }
 
   claim if succeeds {
-    result.division == division and result.seaming == seaming and is_sound(result, job)
+    result.division == division and result.seaming == seaming and is_safe_and_even(result, job)
   }
 
   claim if fails NoPlacing(it) {

@@ -1,5 +1,5 @@
-// The longer steps in the proofs about moved and entered seams. Nothing here runs, or has to be
-// trusted.
+// The longer steps in the proofs about moved, entered and kept seams. Nothing here runs, or has to
+// be trusted.
 import ./geometry { Rect }
 import ./job { Job, Opening }
 import ./length { inch }
@@ -8,7 +8,7 @@ import ./seams { Division, divides, is_cell }
 import ./soundness {
   are_allowed, are_wide, cannot_be_fastened, follows_entry, frames_opening, has_no_narrow_part,
   has_no_short_timber, has_same_frame, has_workable_seams, is_beside_post, is_cut_up, is_laid_out,
-  is_sound, keeps_to, leave_long_bays, parts_needed, post_under, timber_marks,
+  is_safe_and_even, is_same_or_moved, leave_long_bays, parts_needed, post_under, timber_marks,
 }
 import ./spacing { steps_across, steps_ascend }
 import ./supports { leave_room }
@@ -114,15 +114,15 @@ pub proof fn recut_is_laid_out(recut: Panel, before: Panel, job: Job) {
 }
 
 pub proof fn moving_keeps_entry(panel: Panel, before: Panel, job: Job) {
-  require keeps_to(panel, before, job) and follows_entry(before, job)
+  require is_same_or_moved(panel, before, job) and follows_entry(before, job)
   claim follows_entry(panel, job)
 }
 
 pub proof fn no_part_is_narrow(panel: Panel, before: Panel, job: Job) {
-  require is_sound(panel, job)
-    and is_sound(before, job)
+  require is_safe_and_even(panel, job)
+    and is_safe_and_even(before, job)
     and follows_entry(panel, job)
-    and keeps_to(panel, before, job)
+    and is_same_or_moved(panel, before, job)
   claim has_no_narrow_part(panel, before, job)
 
   (xs, ys) = (panel.division.xs, panel.division.ys)
@@ -153,7 +153,10 @@ pub proof fn settings_are_ignored(house: Job, job: Job) {
   require house == Job { ..job, seams: house.seams, marking: house.marking }
   claim every opening: Opening { parts_needed(opening, house) == parts_needed(opening, job) }
   claim every panel: Panel { is_laid_out(panel, house) == is_laid_out(panel, job) }
-  claim every panel: Panel { is_sound(panel, house) == is_sound(panel, job) }
+  claim every panel: Panel {
+    is_safe_and_even(panel, house) == is_safe_and_even(panel, job)
+  }
+
   claim every panel: Panel {
     cannot_be_fastened(panel, house) == cannot_be_fastened(panel, job)
   }

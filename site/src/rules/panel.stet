@@ -1,19 +1,20 @@
 // The panel that covers an opening, with its parts, their fasteners and the timber behind them.
 // Positions are in marks from the top left corner of the whole panel, as it's seen from outside.
 import ./clearance { Backing, anchor_clearance }
-import ./fasteners { Part, drill, is_drilled, round_marks }
+import ./fasteners { Part, drill, is_spaced_clear_and_even, round_marks }
 import ./geometry { Point, Rect }
 import ./job { Job, Measure, Opening }
 import ./length { Span, Units }
 import ./moving { enter_seam, use_kept }
 import ./panel_lemmas {
-  cells_have_room, division_is_sound, drilling_keeps_layout, parts_are_supported,
+  cells_have_room, division_is_workable, drilling_keeps_layout, parts_are_supported,
   parts_keep_their_ways, seams_leave_room,
 }
 import ./seams { Division, cells_tile, divide, steps_are_edges }
 import ./soundness {
   cannot_be_fastened, follows_entry, frames_opening, has_easy_marks, has_workable_seams, is_cut_up,
-  is_laid_out, is_last_resort, is_safe, is_sound, keeps_its_distance, parts_needed, post_under,
+  is_laid_out, is_last_resort, is_safe, is_safe_and_even, keeps_its_distance, parts_needed,
+  post_under,
 }
 import ./splitting { choose_split }
 import ./supports { Support, supports_for }
@@ -68,7 +69,7 @@ pub fn design(opening: Opening, job: Job) -> Panel {
       and is_last_resort(it.panel, job)
   }
 
-  claim if succeeds { result.opening == opening and is_sound(result, job) }
+  claim if succeeds { result.opening == opening and is_safe_and_even(result, job) }
   claim if succeeds { result.seaming != :moved and follows_entry(result, job) }
   claim never panics
 
@@ -85,7 +86,7 @@ pub fn fasten(panel: Panel, job: Job) -> Panel {
   proved require is_laid_out(panel, job)
   claim if fails NoPlacing(it) { it.panel == panel and cannot_be_fastened(panel, job) }
   claim if succeeds {
-    result == Panel { ..panel, parts: result.parts } and is_sound(result, job)
+    result == Panel { ..panel, parts: result.parts } and is_safe_and_even(result, job)
   }
 
   claim never panics
@@ -102,7 +103,7 @@ pub fn fasten(panel: Panel, job: Job) -> Panel {
 }
 
 pub fn with_easy_marks(even: Panel, job: Job) -> Panel {
-  proved require is_sound(even, job)
+  proved require is_safe_and_even(even, job)
   claim is_safe(result, job) and has_easy_marks(result, even, job)
   claim never panics
 
@@ -125,7 +126,7 @@ pub fn lay_out(opening: Opening, job: Job) -> Panel {
   prove frames_opening(width, height, hole, opening, job)
   division = divide(split)
   prove (division.xs.size - 1) * (division.ys.size - 1) == parts_needed(opening, job)
-  proof division_is_sound(division, split, opening, job)
+  proof division_is_workable(division, split, opening, job)
   proof seams_leave_room(division, width, height, hole, opening, job)
 
   whole = Panel { opening, width, height, hole, division, equal: division, seaming: :equal }

@@ -24,7 +24,7 @@ spec fn is_divided(panel: Panel, division: Division, job: Job) -> Bool {
     and are_wide(division.ys, job)
 }
 
-pub proof fn division_is_sound(division: Division, split: Split, opening: Opening, job: Job) {
+pub proof fn division_is_workable(division: Division, split: Split, opening: Opening, job: Job) {
   require is_split_for(split, opening, job) and follows_split(division, split)
 
   spec post =

@@ -11,7 +11,7 @@ import ./search { search_seams }
 import ./sheet { Piece, Sheet }
 import ./soundness {
   cannot_be_fastened, differs_only_in_holes, follows_entry, has_easy_marks, has_no_narrow_part,
-  is_last_resort, is_safe, is_sound, keeps_to, parts_needed,
+  is_last_resort, is_safe, is_safe_and_even, is_same_or_moved, parts_needed,
 }
 import ./stock { Stock }
 
@@ -40,7 +40,7 @@ pub fn make_plan(job: Job) -> Plan {
   }
 
   claim if succeeds and job.marking == :even {
-    every panel in result.panels { is_sound(panel, job) }
+    every panel in result.panels { is_safe_and_even(panel, job) }
   }
 
   claim if succeeds { result.pieces == result.panels.flat_map(pieces_of) }
@@ -112,7 +112,7 @@ spec fn is_marked_from(plan: Plan, even: Plan) -> Bool {
 
 spec fn are_rounded_from(panels: [Panel], even: Plan) -> Bool {
   panels.size == even.panels.size and every i, panel in panels {
-    is_sound(even.panels[i], even.job)
+    is_safe_and_even(even.panels[i], even.job)
       and with_easy_marks(even.panels[i], even.job) returns _
       and panel == with_easy_marks(even.panels[i], even.job)
       and has_easy_marks(panel, even.panels[i], even.job)
@@ -197,7 +197,7 @@ pub proof fn saving_does_no_harm(job: Job) {
       and (every panel in before.panels { panel.seaming != :moved })
       and after.panels.size == before.panels.size
       and every i, panel in after.panels {
-        keeps_to(panel, before.panels[i], equal_parts)
+        is_same_or_moved(panel, before.panels[i], equal_parts)
           and has_no_narrow_part(panel, before.panels[i], equal_parts)
       }
   }
@@ -212,7 +212,7 @@ pub proof fn saving_does_no_harm(job: Job) {
     prove are_rounded_from(before.panels, equal) and are_rounded_from(after.panels, moved)
     prove moved.panels.size == equal.panels.size
     prove every i in 0..moved.panels.size {
-      keeps_to(moved.panels[i], equal.panels[i], house)
+      is_same_or_moved(moved.panels[i], equal.panels[i], house)
         and has_no_narrow_part(moved.panels[i], equal.panels[i], house)
     }
 
@@ -221,7 +221,7 @@ pub proof fn saving_does_no_harm(job: Job) {
     }
 
     prove every i in 0..moved.panels.size {
-      keeps_to(after.panels[i], before.panels[i], equal_parts)
+      is_same_or_moved(after.panels[i], before.panels[i], equal_parts)
     }
 
     prove every i in 0..moved.panels.size {
@@ -252,14 +252,14 @@ spec fn is_based_on(plan: Plan, equal: Plan) -> Bool {
 
 spec fn are_moved_from(panels: [Panel], equal: Plan) -> Bool {
   panels.size == equal.panels.size and every i, panel in panels {
-    keeps_to(panel, equal.panels[i], equal.job)
+    is_same_or_moved(panel, equal.panels[i], equal.job)
       and has_no_narrow_part(panel, equal.panels[i], equal.job)
   }
 }
 
 spec fn are_panels_for(panels: [Panel], job: Job) -> Bool {
   panels.map(panel => panel.opening) == job.openings
-    and (every panel in panels { is_sound(panel, job) and follows_entry(panel, job) })
+    and (every panel in panels { is_safe_and_even(panel, job) and follows_entry(panel, job) })
     and pieces_needed(job) <= most_pieces
 }
 
@@ -273,7 +273,7 @@ spec fn is_plan_for(plan: Plan, job: Job) -> Bool {
     and every piece in plan.pieces { times_labeled(piece.label, plan.sheets) == 1 }
 }
 
-// No seam is moved, though any that's entered is used.
+// No seam is moved, though any that are entered or kept are used.
 fn plan_in_equal_parts(job: Job) -> Plan {
   claim if succeeds { is_plan_for(result, job) and result.sheets_saved == 0 }
   claim if succeeds {
@@ -307,7 +307,7 @@ fn plan_in_equal_parts(job: Job) -> Plan {
 
 proof fn pieces_add_up(panels: [Panel], job: Job) {
   require panels.map(panel => panel.opening) == job.openings
-  require every panel in panels { is_sound(panel, job) }
+  require every panel in panels { is_safe_and_even(panel, job) }
   claim panels.sum(panel => panel.opening.quantity * panel.parts.size) == pieces_needed(job)
 
   sum_same(
@@ -380,8 +380,9 @@ fn panels_for(job: Job) -> List<Panel> {
   }
 
   claim if succeeds {
-    result.size == job.openings.size
-      and every i, panel in result { panel.opening == job.openings[i] and is_sound(panel, job) }
+    result.size == job.openings.size and every i, panel in result {
+      panel.opening == job.openings[i] and is_safe_and_even(panel, job)
+    }
   }
 
   claim if succeeds {

@@ -48,8 +48,10 @@ pub fn search_seams(panels: [Panel], piece_count: Size, job: Job) -> List<Divisi
   claim terminates
   claim never panics except [prelude.Slice.sum]
 
-  // Holding seams where they already are shouldn't move the others, which may have been cut too. So
-  // the first search is the one that found them, which knows of none that's entered or kept.
+  // The first search knows of no entered or kept seams. While it agrees with them all, it stands,
+  // so entering or keeping a seam where it already is doesn't send the search another way. That
+  // takes no press and saves nothing for the other openings, but it's no promise: in a house that
+  // has grown, the second search goes by what's been kept. `keep_seams` makes up for that.
   free = panels.map(it => if it.seaming == :equal { it } else { lay_out(it.opening, job) })
   found = search(free, piece_count, job)
   for index, panel in panels {

@@ -3,7 +3,9 @@
 // None of this runs. The only code that it calls is `Job.stock`, whose own claims pin it down. Keep
 // it that way, so that one slip can't change both the code and what it's judged by.
 import ./clearance { Backing }
-import ./fasteners { Part, cannot_be_drilled, is_drilled, is_rounded_from, is_secure }
+import ./fasteners {
+  Part, cannot_be_drilled, is_spaced_clear_and_even, is_rounded_from, is_spaced_and_clear,
+}
 import ./geometry { Rect, tile }
 import ./job { Job, KeptSeams, Opening, Seam }
 import ./length { centimeter, inch }
@@ -15,18 +17,20 @@ import ./supports {
   Support, back_seams, fit_together, is_backed, is_called_for, is_fitted, leave_room,
 }
 
-// This holds under either Drilling marks setting.
+// All that's asked of a panel under either Drilling marks setting.
 pub spec fn is_safe(panel: Panel, job: Job) -> Bool {
   behind = Backing { hole: panel.hole, supports: panel.supports, units: job.units }
-  is_laid_out(panel, job)
-    and every part in panel.parts { is_secure(part, job.spacing / job.units.mark, behind) }
+  is_laid_out(panel, job) and every part in panel.parts {
+    is_spaced_and_clear(part, job.spacing / job.units.mark, behind)
+  }
 }
 
 // The panel is safe, and its holes are as few and as evenly spread as they can be.
-pub spec fn is_sound(panel: Panel, job: Job) -> Bool {
+pub spec fn is_safe_and_even(panel: Panel, job: Job) -> Bool {
   behind = Backing { hole: panel.hole, supports: panel.supports, units: job.units }
-  is_laid_out(panel, job)
-    and every part in panel.parts { is_drilled(part, job.spacing / job.units.mark, behind) }
+  is_laid_out(panel, job) and every part in panel.parts {
+    is_spaced_clear_and_even(part, job.spacing / job.units.mark, behind)
+  }
 }
 
 // The panel is `even`, with nothing changed but its holes.
@@ -251,7 +255,7 @@ pub spec fn can_be_as_entered(opening: Opening, job: Job) -> Bool {
 pub spec fn length_of(it: Stretch) -> Int { min(it.rounded, it.parts * it.figure) }
 
 // Each equal part fits a sheet every allowed way round that it did as entered, and the panel is no
-// shorter than that takes. It keeps that size if its seams are moved or entered.
+// shorter than that takes. It keeps that size if its seams are moved, entered or kept.
 pub spec fn keeps_parts(way: Direction, panel: Panel, job: Job) -> Bool {
   (left, right, height) = stretches(way, panel.opening, job)
   can_keep_parts(way, panel.opening, job)
@@ -381,12 +385,12 @@ pub spec fn leave_long_bays(xs: [Int], ys: [Int], panel: Panel, job: Job) -> Boo
     left = if i == 1 { hole.x } else { xs[i - 1] + half_timber }
     right = if i == xs.size - 2 { hole.x + hole.width } else { xs[i + 1] - half_timber }
     post_under(hole.x, panel.opening, job) == xs[i]
-      or not (is_sliver(xs[i] - half_timber - left, job)
-        or is_sliver(right - xs[i] - half_timber, job))
+      or not (is_short_bay(xs[i] - half_timber - left, job)
+        or is_short_bay(right - xs[i] - half_timber, job))
   }
 }
 
-spec fn is_sliver(marks: Int, job: Job) -> Bool { 0 < marks * job.units.mark < inch * 7 / 2 }
+spec fn is_short_bay(marks: Int, job: Job) -> Bool { 0 < marks * job.units.mark < inch * 7 / 2 }
 
 pub spec fn has_same_frame(panel: Panel, other: Panel) -> Bool {
   panel.opening == other.opening
@@ -396,7 +400,7 @@ pub spec fn has_same_frame(panel: Panel, other: Panel) -> Bool {
 
 // The panel is `before`, or else is marked as moved and has only had its seams moved as they may
 // be.
-pub spec fn keeps_to(panel: Panel, before: Panel, job: Job) -> Bool {
+pub spec fn is_same_or_moved(panel: Panel, before: Panel, job: Job) -> Bool {
   panel == before
     or (panel.seaming == :moved
       and has_same_frame(panel, before)
