@@ -1,10 +1,10 @@
 // The job that's being worked on, and the plan that follows from it.
 import storage
 import extra/undo
+import ./rules/design { seam_to_enter }
 import ./rules/example { example_job }
 import ./rules/job { Job, Opening }
 import ./rules/keeping { can_keep }
-import ./rules/moving { seam_to_enter }
 import ./rules/panel { Panel }
 import ./rules/plan { Plan, Problem, make_plan }
 

@@ -1,6 +1,7 @@
+import ./design { design }
 import ./job { Job, Kind, Opening }
 import ./length { Units, inch, millimeter }
-import ./panel { NoPlacing, Panel, design }
+import ./panel { NoPlacing, Panel }
 
 // The sizes are in inches.
 pub fn opening_of(width: Int, height: Int, kind: Kind = :window) -> Opening {

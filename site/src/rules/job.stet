@@ -47,6 +47,9 @@ pub type KeptDistance = Int where -2 * foot <= it <= 32 * foot
 // All of a panel's seams, as a plan had them. They're measured as an entered one is.
 pub data KeptSeams { upright: List<KeptDistance>, level: List<KeptDistance> }
 
+// What holds a panel's seams in place: the one that's entered, or else those that are kept.
+pub type Pin = entered(Seam) | kept(KeptSeams)
+
 pub data Opening {
   // This gives the opening its letter, which stays the same when others are removed.
   key id: Size,
@@ -57,13 +60,21 @@ pub data Opening {
   quantity: Quantity = 1,
   // From the left side to the middle of a post that's strong enough to carry a seam.
   post: OpeningSide? = none,
-  // These two stay even while they can't be used. If both can, the entered seam is.
+  // These two are its pins, which stay even while they can't be used.
   seam: Seam? = none,
   kept: KeptSeams? = none,
 }
 
 pub fn Opening.title(self) -> Text {
   if @name.is_blank() { @kind.label } else { @name.trim() }
+}
+
+// In the order that they're tried, so if both can be used, the entered seam is.
+pub fn Opening.pins(self) -> List<Pin> {
+  var pins = List<Pin>()
+  if @seam is some(seam) { pins.push(:entered(seam)) }
+  if @kept is some(kept) { pins.push(:kept(kept)) }
+  pins
 }
 
 // A post that was entered can end up outside the opening, if that's later made narrower.

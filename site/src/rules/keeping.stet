@@ -1,7 +1,7 @@
-// Holds seams where a plan has them, once their shutters have been cut.
+// Pins seams where a plan has them, once their shutters have been cut.
+import ./design { objection_to_pin, seam_to_enter }
 import ./job { Job, KeptDistance, KeptSeams, Opening }
 import ./length { Units }
-import ./moving { objection_to_entry, seam_to_enter }
 import ./panel { Panel }
 import ./plan { Plan, make_plan }
 import ./seams { Division }
@@ -21,13 +21,13 @@ pub fn keep_seams(plan: Plan, index: Int, rounds: Size = 3) -> Job {
 
   units = plan.job.units
   var job = copy plan.job
-  job.replace_opening(with_seams_held(plan.panels[index], plan.job))
+  job.replace_opening(with_seams_pinned(plan.panels[index], plan.job))
   for round in 0..=rounds {
     after = make_plan(job) catch _ { break }
-    if is_cut_alike(after, plan) and is_held(after.panels[index]) { return job }
+    if is_cut_alike(after, plan) and after.panels[index].uses_pin() { return job }
 
     for i, panel in plan.panels {
-      could_move = can_keep(panel, units) and not is_held(after.panels[i])
+      could_move = can_keep(panel, units) and not after.panels[i].uses_pin()
       if could_move and (after.panels[i].division != panel.division or round == rounds - 1) {
         job.openings[i].kept = seams_to_keep(panel, units)
       }
@@ -36,8 +36,6 @@ pub fn keep_seams(plan: Plan, index: Int, rounds: Size = 3) -> Job {
 
   panic("with all of its seams kept, a house is cut as it was")
 }
-
-fn is_held(panel: Panel) -> Bool { panel.seaming is :entered | :kept }
 
 fn is_cut_alike(plan: Plan, other: Plan) -> Bool {
   plan.sheets.size == other.sheets.size
@@ -56,10 +54,12 @@ pub proof fn what_moves_can_be_kept(equal: Panel, moved: Panel, job: Job) {
   claim can_keep(equal, job.units) and can_keep(moved, job.units)
 }
 
-// The panel's opening, with its seams held where they are. A seam goes in its field if it can.
-fn with_seams_held(panel: Panel, job: Job) -> Opening {
-  entered = Opening { ..panel.opening, seam: seam_to_enter(panel, job.units), kept: none }
-  if entered.seam is not none and objection_to_entry(entered, job) is none { return entered }
+// The panel's opening, with its seams pinned where they are. A seam goes in its field if it can.
+fn with_seams_pinned(panel: Panel, job: Job) -> Opening {
+  if seam_to_enter(panel, job.units) is some(seam) {
+    entered = Opening { ..panel.opening, seam, kept: none }
+    if objection_to_pin(:entered(seam), entered, job) is none { return entered }
+  }
 
   Opening { ..panel.opening, seam: none, kept: seams_to_keep(panel, job.units) }
 }

@@ -1,8 +1,8 @@
+import ./design { design }
 import ./helpers { from_millimeters, opening_of, openings_of, with_usual_sheet, workable_job }
 import ./job { Kind }
 import ./length { inch, millimeter }
 import ./moving { move_seams }
-import ./panel { design }
 import ./proposals { proposals }
 
 test "a seam that's on the wall in equal parts can be kept" {
@@ -15,7 +15,7 @@ test "a seam that's on the wall in equal parts can be kept" {
 
   opening = Opening { id: 0, width: 20 * inch, height: 4 * inch, post: inch * 47 / 4 }
   panel = design(opening, job)
-  held = with_seams_held(panel, job)
+  held = with_seams_pinned(panel, job)
   expect held.kept?.upright == [-inch / 8, inch * 47 / 4]
   expect design(held, job) == Panel { ..panel, opening: held, seaming: :kept }
 }
@@ -39,7 +39,7 @@ test "any seams that a panel can have are held just where they are" (
   for panel in [equal].list() + moved[..min(moved.size, 8)] {
     if not can_keep(panel, job.units) { continue }
 
-    held = design(with_seams_held(panel, job), job)
+    held = design(with_seams_pinned(panel, job), job)
     expect held.seaming is :entered | :kept
     expect (held.parts, held.supports) == (panel.parts, panel.supports)
   }

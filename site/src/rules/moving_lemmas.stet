@@ -6,7 +6,7 @@ import ./length { inch }
 import ./panel { Panel }
 import ./seams { Division, divides, is_cell }
 import ./soundness {
-  are_allowed, are_wide, cannot_be_fastened, follows_entry, frames_opening, has_no_narrow_part,
+  are_allowed, are_wide, cannot_be_fastened, follows_pins, frames_opening, has_no_narrow_part,
   has_no_short_timber, has_same_frame, has_workable_seams, is_beside_post, is_cut_up, is_laid_out,
   is_safe_and_even, is_same_or_moved, leave_long_bays, parts_needed, post_under, timber_marks,
 }
@@ -113,15 +113,15 @@ pub proof fn recut_is_laid_out(recut: Panel, before: Panel, job: Job) {
   claim is_laid_out(recut, job)
 }
 
-pub proof fn moving_keeps_entry(panel: Panel, before: Panel, job: Job) {
-  require is_same_or_moved(panel, before, job) and follows_entry(before, job)
-  claim follows_entry(panel, job)
+pub proof fn pins_outlast_moving(panel: Panel, before: Panel, job: Job) {
+  require is_same_or_moved(panel, before, job) and follows_pins(before, job)
+  claim follows_pins(panel, job)
 }
 
 pub proof fn no_part_is_narrow(panel: Panel, before: Panel, job: Job) {
   require is_safe_and_even(panel, job)
     and is_safe_and_even(before, job)
-    and follows_entry(panel, job)
+    and follows_pins(panel, job)
     and is_same_or_moved(panel, before, job)
   claim has_no_narrow_part(panel, before, job)
 
@@ -161,13 +161,13 @@ pub proof fn settings_are_ignored(house: Job, job: Job) {
     cannot_be_fastened(panel, house) == cannot_be_fastened(panel, job)
   }
 
-  claim every panel: Panel { follows_entry(panel, house) == follows_entry(panel, job) }
+  claim every panel: Panel { follows_pins(panel, house) == follows_pins(panel, job) }
 
   layout_ignores_settings(house, job)
-  prove every panel: Panel { follows_entry(panel, house) == follows_entry(panel, job) } by {
+  prove every panel: Panel { follows_pins(panel, house) == follows_pins(panel, job) } by {
     // The lemma goes one way, so it's used in both.
-    entry_carries_over(panel, house, job)
-    entry_carries_over(panel, job, house)
+    pins_carry_over(panel, house, job)
+    pins_carry_over(panel, job, house)
   }
 }
 
@@ -180,11 +180,11 @@ proof fn layout_ignores_settings(house: Job, job: Job) {
   }
 }
 
-proof fn entry_carries_over(panel: Panel, from: Job, to: Job) {
+proof fn pins_carry_over(panel: Panel, from: Job, to: Job) {
   require from == Job { ..to, seams: from.seams, marking: from.marking }
   require every other: Panel {
     cannot_be_fastened(other, from) == cannot_be_fastened(other, to)
   }
 
-  claim if follows_entry(panel, from) { follows_entry(panel, to) }
+  claim if follows_pins(panel, from) { follows_pins(panel, to) }
 }

@@ -5,16 +5,14 @@ import ./fasteners { Part, drill, is_spaced_clear_and_even, round_marks }
 import ./geometry { Point, Rect }
 import ./job { Job, Measure, Opening }
 import ./length { Span, Units }
-import ./moving { enter_seam, use_kept }
 import ./panel_lemmas {
   cells_have_room, division_is_workable, drilling_keeps_layout, parts_are_supported,
   parts_keep_their_ways, seams_leave_room,
 }
 import ./seams { Division, cells_tile, divide, steps_are_edges }
 import ./soundness {
-  cannot_be_fastened, follows_entry, frames_opening, has_easy_marks, has_workable_seams, is_cut_up,
-  is_laid_out, is_last_resort, is_safe, is_safe_and_even, keeps_its_distance, parts_needed,
-  post_under,
+  cannot_be_fastened, frames_opening, has_easy_marks, has_workable_seams, is_cut_up, is_laid_out,
+  is_safe, is_safe_and_even, keeps_its_distance, parts_needed, post_under,
 }
 import ./splitting { choose_split }
 import ./supports { Support, supports_for }
@@ -36,6 +34,9 @@ pub data Panel {
   supports: List<Support> = [],
 }
 
+// Its seams are where one of its opening's pins puts them.
+pub fn Panel.uses_pin(self) -> Bool { @seaming is :entered | :kept }
+
 // How far the middle of the post is from the panel's left edge.
 pub fn Panel.post(self, units: Units) -> Int? {
   @opening.usable_post().map(length => @hole.x + Measure.opening.marks(length, units))
@@ -56,31 +57,8 @@ pub fn Panel.count(self, fastener: Fastener) -> Int {
   @parts.sum(part => @count_on(part, fastener))
 }
 
-pub data LacksOverlap {}
-
 // This has the panel as it was laid out, with no holes.
 pub data NoPlacing { panel: Panel }
-
-pub fn design(opening: Opening, job: Job) -> Panel {
-  claim (fails LacksOverlap(_)) == job.lacks_overlap()
-  claim if fails NoPlacing(it) {
-    it.panel.opening == opening
-      and cannot_be_fastened(it.panel, job)
-      and is_last_resort(it.panel, job)
-  }
-
-  claim if succeeds { result.opening == opening and is_safe_and_even(result, job) }
-  claim if succeeds { result.seaming != :moved and follows_entry(result, job) }
-  claim never panics
-
-  if job.lacks_overlap() { fail LacksOverlap {} }
-
-  equal = lay_out(opening, job)
-  if opening.seam is some(seam) and enter_seam(seam, equal, job) is :used(panel) { return panel }
-  if opening.kept is some(kept) and use_kept(kept, equal, job) is :used(panel) { return panel }
-
-  fasten(equal, job)
-}
 
 pub fn fasten(panel: Panel, job: Job) -> Panel {
   proved require is_laid_out(panel, job)

@@ -1,3 +1,4 @@
+import ./design { LacksOverlap, design }
 import ./helpers { opening_of, part_sizes }
 import ./job { Kind }
 import ./stock { Grain }

@@ -1,16 +1,17 @@
 // The whole plan for a job. The claims on `make_plan` are the rules that the page promises.
+import ./design { LacksOverlap, design }
 import ./geometry { Rect }
 import ./job { Job, Opening }
 import ./labels { piece_label, read_label }
 import ./moving { move_seams }
-import ./moving_lemmas { moving_keeps_entry, no_part_is_narrow, settings_are_ignored }
+import ./moving_lemmas { pins_outlast_moving, no_part_is_narrow, settings_are_ignored }
 import ./packing { lays_out, pack }
-import ./panel { LacksOverlap, NoPlacing, Panel, design, with_easy_marks }
+import ./panel { NoPlacing, Panel, with_easy_marks }
 import ./plywood
 import ./search { search_seams }
 import ./sheet { Piece, Sheet }
 import ./soundness {
-  cannot_be_fastened, differs_only_in_holes, follows_entry, has_easy_marks, has_no_narrow_part,
+  cannot_be_fastened, differs_only_in_holes, follows_pins, has_easy_marks, has_no_narrow_part,
   is_last_resort, is_safe, is_safe_and_even, is_same_or_moved, parts_needed,
 }
 import ./stock { Stock }
@@ -36,7 +37,7 @@ pub fn make_plan(job: Job) -> Plan {
   }
 
   claim if succeeds {
-    every panel in result.panels { is_safe(panel, job) and follows_entry(panel, job) }
+    every panel in result.panels { is_safe(panel, job) and follows_pins(panel, job) }
   }
 
   claim if succeeds and job.marking == :even {
@@ -123,14 +124,14 @@ fn with_marks_rounded(even: Plan) -> List<Panel> {
   proved require is_plan_for(even, even.job)
   claim are_rounded_from(result, even)
   claim result.map(panel => panel.opening) == even.job.openings
-  claim every panel in result { is_safe(panel, even.job) and follows_entry(panel, even.job) }
+  claim every panel in result { is_safe(panel, even.job) and follows_pins(panel, even.job) }
   claim every panel in result { panel.opening.quantity * panel.parts.size <= most_pieces }
   claim result.flat_map(pieces_of) == even.pieces
 
   var panels = List<Panel>()
   for panel in even.panels { panels.push(with_easy_marks(panel, even.job)) }
-  prove every i in 0..panels.size { follows_entry(panels[i], even.job) } by {
-    holes_keep_entry(panels[i], even.panels[i], even.job)
+  prove every i in 0..panels.size { follows_pins(panels[i], even.job) } by {
+    pins_outlast_rounding(panels[i], even.panels[i], even.job)
   }
 
   prove every i in 0..panels.size {
@@ -141,9 +142,9 @@ fn with_marks_rounded(even: Plan) -> List<Panel> {
   panels
 }
 
-proof fn holes_keep_entry(panel: Panel, even: Panel, job: Job) {
-  require differs_only_in_holes(panel, even) and follows_entry(even, job)
-  claim follows_entry(panel, job)
+proof fn pins_outlast_rounding(panel: Panel, even: Panel, job: Job) {
+  require differs_only_in_holes(panel, even) and follows_pins(even, job)
+  claim follows_pins(panel, job)
 }
 
 // The plan under the job's Seams setting, before any marks are rounded.
@@ -259,7 +260,7 @@ spec fn are_moved_from(panels: [Panel], equal: Plan) -> Bool {
 
 spec fn are_panels_for(panels: [Panel], job: Job) -> Bool {
   panels.map(panel => panel.opening) == job.openings
-    and (every panel in panels { is_safe_and_even(panel, job) and follows_entry(panel, job) })
+    and (every panel in panels { is_safe_and_even(panel, job) and follows_pins(panel, job) })
     and pieces_needed(job) <= most_pieces
 }
 
@@ -335,8 +336,8 @@ fn with_seams_moved(equal: Plan) -> Plan? {
     move_seams(equal.panels[i], divisions[i], job) else equal.panels[i]
   })
 
-  prove every i in 0..panels.size { follows_entry(panels[i], job) } by {
-    moving_keeps_entry(panels[i], equal.panels[i], job)
+  prove every i in 0..panels.size { follows_pins(panels[i], job) } by {
+    pins_outlast_moving(panels[i], equal.panels[i], job)
   }
 
   prove every i in 0..panels.size { has_no_narrow_part(panels[i], equal.panels[i], job) } by {
@@ -386,7 +387,7 @@ fn panels_for(job: Job) -> List<Panel> {
   }
 
   claim if succeeds {
-    every panel in result { panel.seaming != :moved and follows_entry(panel, job) }
+    every panel in result { panel.seaming != :moved and follows_pins(panel, job) }
   }
 
   var panels = List<Panel>()

@@ -11,6 +11,10 @@ pub data Division { xs: List<Int>, ys: List<Int> }
 
 pub fn Division.piece_count(self) -> Int { (@xs.size - 1) * (@ys.size - 1) }
 
+// Which of a division's seams have to meet the conditions. With `changed`, the upright ones may
+// stay as they are in equal parts while the level ones move, or the other way around.
+pub type Judged = every_seam | changed
+
 // The rectangles between the seams, in reading order.
 pub fn Division.cells(self) -> List<Rect> {
   proved require are_edges(@xs) and are_edges(@ys)

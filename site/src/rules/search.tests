@@ -1,10 +1,9 @@
+import ./design { design, seam_to_enter }
 import ./helpers {
   from_millimeters, lettered, openings_of, part_sizes, with_usual_sheet, workable_job,
 }
 import ./job { Kind, Opening, Seam }
 import ./length { inch }
-import ./moving { seam_to_enter }
-import ./panel { design }
 import ./plan { Plan, make_plan }
 import ./stock { Direction, Grain }
 

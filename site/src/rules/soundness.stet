@@ -7,10 +7,10 @@ import ./fasteners {
   Part, cannot_be_drilled, is_spaced_clear_and_even, is_rounded_from, is_spaced_and_clear,
 }
 import ./geometry { Rect, tile }
-import ./job { Job, KeptSeams, Opening, Seam }
+import ./job { Job, Opening, Pin }
 import ./length { centimeter, inch }
-import ./panel { Panel }
-import ./seams { Division, are_cells, divides, fewest_pieces }
+import ./panel { Panel, Seaming }
+import ./seams { Division, Judged, are_cells, divides, fewest_pieces }
 import ./spacing { steps_across }
 import ./stock { Direction, Stock, allows, fits }
 import ./supports {
@@ -73,6 +73,7 @@ spec fn records_equal_parts(panel: Panel, job: Job) -> Bool {
   equal = panel.equal
   (panel.seaming != :equal or panel.division == equal)
     and divides(equal, panel.width, panel.height, job.stock())
+    and (equal.xs.size - 1) * (equal.ys.size - 1) == panel.parts.size
     and if post_under(panel.hole.x, panel.opening, job) is some(x) {
       equal.xs.size == 2 or equal.xs.has(x)
     }
@@ -392,6 +393,33 @@ pub spec fn leave_long_bays(xs: [Int], ys: [Int], panel: Panel, job: Job) -> Boo
 
 spec fn is_short_bay(marks: Int, job: Job) -> Bool { 0 < marks * job.units.mark < inch * 7 / 2 }
 
+pub spec fn all_fit(xs: [Int], ys: [Int], stock: Stock) -> Bool {
+  every column in 1..xs.size {
+    every row in 1..ys.size {
+      fits(xs[column] - xs[column - 1], ys[row] - ys[row - 1], stock)
+    }
+  }
+}
+
+// These edges could take the place of those in equal parts, if the holes can be placed. These are
+// the conditions for moved, entered and kept seams alike. With a post, none turns.
+pub spec fn meets_conditions(xs: [Int], ys: [Int], judged: Judged, panel: Panel, job: Job) -> Bool {
+  (equal, hole) = (panel.equal, panel.hole)
+  post = post_under(hole.x, panel.opening, job)
+  steps_across(xs, 0, panel.width, panel.width)
+    and steps_across(ys, 0, panel.height, panel.height)
+    and (xs.size - 1) * (ys.size - 1) == (equal.xs.size - 1) * (equal.ys.size - 1)
+    and (if post is some(x) {
+      xs.size == equal.xs.size and (xs.size == 2 or xs[1..xs.size - 1].has(x))
+    })
+    and ((judged == :changed and xs == equal.xs)
+      or (are_allowed(xs, hole.x, hole.x + hole.width, post, job)
+        and leave_long_bays(xs, ys, panel, job)))
+    and ((judged == :changed and ys == equal.ys)
+      or are_allowed(ys, hole.y, hole.y + hole.height, none, job))
+    and all_fit(xs, ys, job.stock())
+}
+
 pub spec fn has_same_frame(panel: Panel, other: Panel) -> Bool {
   panel.opening == other.opening
     and (panel.width, panel.height, panel.hole) == (other.width, other.height, other.hole)
@@ -408,119 +436,74 @@ pub spec fn is_same_or_moved(panel: Panel, before: Panel, job: Job) -> Bool {
       and is_fair_move(panel.division, before, job))
 }
 
-// No entered or kept seam moves, and with a post, none turns.
+// No entered or kept seam moves.
 pub spec fn is_fair_move(division: Division, before: Panel, job: Job) -> Bool {
-  (xs, ys, hole) = (division.xs, division.ys, before.hole)
-  post = post_under(hole.x, before.opening, job)
   before.seaming == :equal
     and division != before.division
-    and (post is none or xs.size == before.division.xs.size)
-    and (xs == before.division.xs or are_allowed(xs, hole.x, hole.x + hole.width, post, job))
-    and (xs == before.division.xs or leave_long_bays(xs, ys, before, job))
-    and (ys == before.division.ys or are_allowed(ys, hole.y, hole.y + hole.height, none, job))
+    and meets_conditions(division.xs, division.ys, :changed, before, job)
 }
 
-// The edges that a panel would have with this seam.
-spec fn edges_for(seam: Seam, panel: Panel, job: Job) -> ([Int], [Int]) {
-  distance = seam.distance.ceil_div(job.units.mark)
-  match seam.direction {
-    :upright => ([0, panel.hole.x + distance, panel.width], [0, panel.height])
-    :level => ([0, panel.width], [0, panel.hole.y + distance, panel.height])
+// The edges that a panel would have with this pin.
+pub spec fn edges_for(pin: Pin, panel: Panel, job: Job) -> ([Int], [Int]) {
+  (hole, mark) = (panel.hole, job.units.mark)
+  match pin {
+    :entered(seam) => match seam.direction {
+      :upright => ([0, hole.x + seam.distance.ceil_div(mark), panel.width], [0, panel.height])
+      :level => ([0, panel.width], [0, hole.y + seam.distance.ceil_div(mark), panel.height])
+    }
+    :kept(kept) => (
+      [0] + kept.upright.map(it => hole.x + it.ceil_div(mark)) + [panel.width],
+      [0] + kept.level.map(it => hole.y + it.ceil_div(mark)) + [panel.height],
+    )
   }
 }
 
-pub spec fn is_cut_at(seam: Seam, panel: Panel, job: Job) -> Bool {
-  (xs, ys) = edges_for(seam, panel, job)
+// The pin meets every condition, apart from that the holes can be placed.
+spec fn may_use(pin: Pin, panel: Panel, job: Job) -> Bool {
+  (xs, ys) = edges_for(pin, panel, job)
+  match pin {
+    :entered(_) => post_under(panel.hole.x, panel.opening, job) is none
+      and panel.parts.size == 2
+      and meets_conditions(xs, ys, :every_seam, panel, job)
+    :kept(_) => meets_conditions(xs, ys, :changed, panel, job)
+  }
+}
+
+spec fn is_cut_at(pin: Pin, panel: Panel, job: Job) -> Bool {
+  (xs, ys) = edges_for(pin, panel, job)
   panel.division.xs == xs and panel.division.ys == ys
 }
 
-// The seam meets every condition, apart from that the holes can be placed.
-pub spec fn may_enter(seam: Seam, panel: Panel, job: Job) -> Bool {
-  (xs, ys) = edges_for(seam, panel, job)
-  hole = panel.hole
-  post_under(hole.x, panel.opening, job) is none
-    and panel.parts.size == 2
-    and are_allowed(xs, hole.x, hole.x + hole.width, none, job)
-    and are_allowed(ys, hole.y, hole.y + hole.height, none, job)
-    and all_fit(xs, ys, job.stock())
-    and leave_long_bays(xs, ys, panel, job)
+pub spec fn is_pinned_by(pin: Pin, panel: Panel, job: Job) -> Bool {
+  may_use(pin, panel, job) and is_cut_at(pin, panel, job)
 }
 
-pub spec fn all_fit(xs: [Int], ys: [Int], stock: Stock) -> Bool {
-  every column in 1..xs.size {
-    every row in 1..ys.size {
-      fits(xs[column] - xs[column - 1], ys[row] - ys[row - 1], stock)
-    }
-  }
-}
-
-pub spec fn cannot_enter(seam: Seam, panel: Panel, job: Job) -> Bool {
-  not may_enter(seam, panel, job) or any other: Panel {
-    has_same_frame(other, panel) and is_cut_at(seam, other, job) and cannot_be_fastened(other, job)
-  }
-}
-
-// These edges could take the place of those in equal parts, if the holes can be placed. Seams that
-// run one way either stay as they are in equal parts, or meet the conditions for moved ones.
-pub spec fn may_replace_equal(xs: [Int], ys: [Int], panel: Panel, job: Job) -> Bool {
-  (equal, hole) = (panel.equal, panel.hole)
-  post = post_under(hole.x, panel.opening, job)
-  steps_across(xs, 0, panel.width, panel.width)
-    and steps_across(ys, 0, panel.height, panel.height)
-    and (xs.size - 1) * (ys.size - 1) == (equal.xs.size - 1) * (equal.ys.size - 1)
-    and (if post is some(x) {
-      xs.size == equal.xs.size and (xs.size == 2 or xs[1..xs.size - 1].has(x))
-    })
-    and (xs == equal.xs
-      or (are_allowed(xs, hole.x, hole.x + hole.width, post, job)
-        and leave_long_bays(xs, ys, panel, job)))
-    and (ys == equal.ys or are_allowed(ys, hole.y, hole.y + hole.height, none, job))
-    and all_fit(xs, ys, job.stock())
-}
-
-// The edges that a panel would have with these seams.
-pub spec fn kept_edges(kept: KeptSeams, panel: Panel, job: Job) -> ([Int], [Int]) {
-  (
-    [0] + kept.upright.map(it => panel.hole.x + it.ceil_div(job.units.mark)) + [panel.width],
-    [0] + kept.level.map(it => panel.hole.y + it.ceil_div(job.units.mark)) + [panel.height],
-  )
-}
-
-pub spec fn is_kept_at(kept: KeptSeams, panel: Panel, job: Job) -> Bool {
-  (xs, ys) = kept_edges(kept, panel, job)
-  panel.division.xs == xs and panel.division.ys == ys and may_replace_equal(xs, ys, panel, job)
-}
-
-pub spec fn cannot_keep(kept: KeptSeams, panel: Panel, job: Job) -> Bool {
-  (xs, ys) = kept_edges(kept, panel, job)
-  not may_replace_equal(xs, ys, panel, job) or any other: Panel {
-    has_same_frame(other, panel) and is_kept_at(kept, other, job) and cannot_be_fastened(other, job)
+pub spec fn cannot_use(pin: Pin, panel: Panel, job: Job) -> Bool {
+  not may_use(pin, panel, job) or any other: Panel {
+    has_same_frame(other, panel) and is_cut_at(pin, other, job) and cannot_be_fastened(other, job)
   }
 }
 
 // An entered seam is used when, and only when, it can be, and failing that, so are kept ones. Just
 // such a panel is marked as entered or kept.
-pub spec fn follows_entry(panel: Panel, job: Job) -> Bool {
+pub spec fn follows_pins(panel: Panel, job: Job) -> Bool {
   opaque
 
-  follows_seam(panel, job) and (panel.seaming == :entered or follows_kept(panel, job))
+  entered: Pin? = if panel.opening.seam is some(seam) { :entered(seam) } else { none }
+  kept: Pin? = if panel.opening.kept is some(seams) { :kept(seams) } else { none }
+  follows_pin(entered, :entered, panel, job)
+    and (panel.seaming == :entered or follows_pin(kept, :kept, panel, job))
 }
 
-spec fn follows_kept(panel: Panel, job: Job) -> Bool {
-  kept = panel.opening.kept else return panel.seaming != :kept
-  if panel.seaming == :kept { is_kept_at(kept, panel, job) } else { cannot_keep(kept, panel, job) }
-}
-
-spec fn follows_seam(panel: Panel, job: Job) -> Bool {
-  seam = panel.opening.seam else return panel.seaming != :entered
-  if panel.seaming != :entered { return cannot_enter(seam, panel, job) }
-
-  may_enter(seam, panel, job) and is_cut_at(seam, panel, job)
+// `seaming` marks a panel that uses this pin.
+spec fn follows_pin(pin: Pin?, seaming: Seaming, panel: Panel, job: Job) -> Bool {
+  it = pin else return panel.seaming != seaming
+  if panel.seaming == seaming { is_pinned_by(it, panel, job) } else { cannot_use(it, panel, job) }
 }
 
 // The panel is in equal parts, and has no entered or kept seams that could be used instead.
 pub spec fn is_last_resort(panel: Panel, job: Job) -> Bool {
-  panel.seaming == :equal and follows_entry(panel, job)
+  panel.seaming == :equal and follows_pins(panel, job)
 }
 
 // The harm that a seam could do, judged by the parts. One may be under the narrowest only between

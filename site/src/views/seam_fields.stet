@@ -1,7 +1,8 @@
 // Where an opening's seams are kept or entered, so that a shutter that's been cut stays as it is.
-import ../rules/job { Job, KeptSeams, Measure, Opening, Seam }
+import ../rules/design { objection_to_pin }
+import ../rules/job { Job, KeptSeams, Measure, Opening, Pin, Seam }
 import ../rules/labels { letters }
-import ../rules/moving { Objection, objection_to_entry, objection_to_kept }
+import ../rules/moving { Objection }
 import ../rules/stock { Direction }
 import ../rules/timber { shortest_timber }
 import ../state
@@ -32,7 +33,7 @@ pub view SeamFields(opening: Opening) {
   live also_kept = state.current.openings.filter(it => it.kept is not none and @others.has(it.id))
   live letter = letters(opening.id)
   live can_keep = state.can_keep_seams(opening.id)
-  live is_held = opening.seam is not none or opening.kept is not none
+  live has_pin = not opening.pins().is_empty()
   live planned: Number = if state.part_count(opening.id) > 2 { :several } else { :one }
   live has_fields = state.can_enter_seam(opening.id)
     or opening.seam is not none
@@ -43,11 +44,11 @@ pub view SeamFields(opening: Opening) {
     @presses += 1
   }
 
-  if not (@can_keep or @is_held or @has_fields) { return }
+  if not (@can_keep or @has_pin or @has_fields) { return }
 
   <div class="seam">
     if opening.kept is some(kept) {
-      <KeptNote opening={opening} number={number_of(kept)}/>
+      <KeptNote opening={opening} kept={kept}/>
     } else if @has_fields {
       <p>"Once it's cut, enter its seam so that it stays put. A blank lets it move again."</p>
     } else {
@@ -62,7 +63,7 @@ pub view SeamFields(opening: Opening) {
       >
         "Keep the current {@planned.seams}"
       </button>
-      if @is_held {
+      if @has_pin {
         seams = (opening.kept.map(number_of) else Number.one).seams
         <button
           class="small"
@@ -73,7 +74,7 @@ pub view SeamFields(opening: Opening) {
         </button>
       }
     </div>
-    if @is_held and not @also_kept.is_empty() {
+    if @has_pin and not @also_kept.is_empty() {
       <p class="also-kept" role="status">
         "The seams of {@also_kept.map(it => letters(it.id)).join(", ")} were kept too, so that none would move."
       </p>
@@ -83,8 +84,9 @@ pub view SeamFields(opening: Opening) {
 }
 
 // Kept seams have no fields, so this speaks for them.
-view KeptNote(opening: Opening, number: Number) {
-  live why = objection_to_kept(opening, state.current).map(it => explain(it, number, state.current))
+view KeptNote(opening: Opening, kept: KeptSeams) {
+  live why = why_unused(:kept(kept), opening)
+  number = number_of(kept)
   field = "The kept {number.seams} of {letters(opening.id)}"
 
   if @why is some(why) {
@@ -98,8 +100,11 @@ view KeptNote(opening: Opening, number: Number) {
 // There's a field for each direction, and an entry in one takes the place of the other's, and of
 // any kept seams.
 view EntryFields(opening: Opening) {
-  live objection =
-    objection_to_entry(opening, state.current).map(it => explain(it, :one, state.current))
+  live objection = if opening.seam is some(seam) {
+    why_unused(:entered(seam), opening)
+  } else {
+    none
+  }
 
   fn enter(seam: Seam) {
     state.change_opening(opening.id, it => it = Opening { ..it, seam, kept: none })
@@ -124,6 +129,11 @@ view EntryFields(opening: Opening) {
       on.clear={clear(direction)}
     />
   }
+}
+
+fn why_unused(pin: Pin, opening: Opening) -> Text? {
+  number: Number = if pin is :kept(kept) { number_of(kept) } else { :one }
+  explain(try objection_to_pin(pin, opening, state.current), number, state.current)
 }
 
 fn explain(objection: Objection, number: Number, job: Job) -> Text {
