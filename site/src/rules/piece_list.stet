@@ -1,6 +1,9 @@
 // Each piece, with where it comes from, where it goes and what it weighs.
 import fields
+import ./job { Job }
 import ./plan { Plan }
+import ./plywood
+import ./sheet { Piece }
 
 pub data PieceRow {
   label: Text,
@@ -25,7 +28,18 @@ pub fn piece_rows(plan: Plan) -> List<PieceRow> {
       opening: opening.title(),
       size: plan.job.units.dimensions(piece.width, piece.height),
       sheet: index + 1,
-      grams: plan.piece_grams(piece),
+      grams: piece_grams(piece, plan.job),
     }
   })
+}
+
+pub fn piece_grams(piece: Piece, job: Job) -> Int { grams(piece.width * piece.height, job) }
+
+pub fn sheet_grams(job: Job) -> Int {
+  stock = job.stock()
+  grams(stock.length * stock.width, job)
+}
+
+fn grams(square_marks: Int, job: Job) -> Int {
+  plywood.grams(square_marks, job.units, job.thickness, job.wood)
 }

@@ -1,7 +1,8 @@
 // What each piece weighs, and which ones need a second person.
 import extra/data_table { Query, column }
 import ../rules/piece_list { piece_rows }
-import ../rules/plan { Plan, most_pieces }
+import ../rules/pieces { most_pieces }
+import ../rules/plan { Plan }
 import ../rules/plywood { most_grams_for_one, weight_text }
 import ./drawing { Tag }
 

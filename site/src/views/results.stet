@@ -1,7 +1,9 @@
 // All that's worked out from the job, or else why there's no plan.
 import ../rules/job { Job, Measure, Seams }
 import ../rules/labels { letters }
-import ../rules/plan { Plan, Problem, most_pieces }
+import ../rules/piece_list { piece_grams, sheet_grams }
+import ../rules/pieces { most_pieces }
+import ../rules/plan { Plan, Problem }
 import ../rules/plywood { weight_text }
 import ../rules/shopping { fastener_count }
 import ../state { Outcome }
@@ -48,9 +50,9 @@ fn explain(problem: Problem, job: Job) -> Text {
 }
 
 view Totals(plan: Plan) {
-  (units, stock) = (plan.job.units, plan.job.stock())
-  heaviest = plan.pieces.max_by(piece => plan.piece_grams(piece)) else return
-  load = plan.grams(stock.length * stock.width) * plan.sheets.size
+  units = plan.job.units
+  heaviest = plan.pieces.max_by(piece => piece_grams(piece, plan.job)) else return
+  load = sheet_grams(plan.job) * plan.sheets.size
   openings = plan.job.openings.sum(opening => Int(opening.quantity))
   (anchors, screws) = (fastener_count(plan, :anchor), fastener_count(plan, :screw))
 
@@ -73,7 +75,7 @@ view Totals(plan: Plan) {
     />
     <Total
       label="Heaviest piece"
-      figure={weight_text(plan.piece_grams(heaviest), units)}
+      figure={weight_text(piece_grams(heaviest, plan.job), units)}
       note="{heaviest.label}, {units.dimensions(heaviest.width, heaviest.height)}"
     />
   </dl>
