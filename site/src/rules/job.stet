@@ -30,7 +30,9 @@ pub type SheetSide = Length where Measure.sheet.accepts(it)
 pub type Kerf = Length where Measure.kerf.accepts(it)
 pub type Narrowest = Length where Measure.narrowest.accepts(it)
 pub type SeamDistance = Length where Measure.seam.accepts(it)
-pub type Quantity = Int where 1 <= it <= 99, "Enter a number from 1 to 99."
+pub type Quantity = Int where 1 <= it <= 99
+
+pub const quantity_advice = "Enter a number from 1 to 99."
 
 // A door has no wall below it, so its panel stops at the floor.
 pub table Kind | label: Str {

@@ -3,58 +3,65 @@ import ../rules/job { Measure }
 import ../rules/length { Length, Units }
 import ../rules/typed_length { read_length }
 import ../state
-import ./refusals { Reported, is_listed, refusal_of }
+import ./refusals { Refusal, Reported, refusal_of, refused_text }
 
-fn field_name(label: Str, of: Str) -> Text {
-  if of.is_empty() { label } else { "{label} of {of}" }
-}
-
-pub fn is_refusing(label: Str, of: Str) -> Bool { is_listed(field_name(label, of)) }
+// What the plan makes of a field's length.
+pub type Standing =
+  | used
+  // The plan leaves it out, and the field's owner says why.
+  | unused
+  // The plan leaves it out, and the field gives this reason.
+  | objected_to(why: Text)
+  // An entry in another field has taken its place.
+  | replaced
 
 // `of` tells this field from others that have the same label, for someone who can't see the page.
-// `is_used` is false for a length that's kept, but that the plan has to leave out, and `objection`
-// can say why. `is_replaced` is true while an entry in another field takes the place of this one's.
+// A refusal goes when its field does, so one that comes and goes has to stay while it's `refusing`.
 pub view LengthField(
   label: Str,
   measure: Measure,
   length: Length?,
   on.enter: Length,
   on.clear,
+  on.refusing: Bool,
   is_optional: Bool = false,
-  is_used: Bool = true,
-  objection: Text? = none,
-  is_replaced: Bool = false,
+  standing: Standing = :used,
   of: Str = "",
   hint: Str = "",
 ) {
-  // Text that can't be used stays in the field, so that it can be corrected.
-  var refused: Text? = none
   live units = state.current.units
   live marks = length.map(it => measure.marks(it, @units))
   live figure = @marks.map(it => @units.figure(it)) else ""
-  live in_use = if is_used { @marks.map(it => @units.measure(it)) } else { none }
-  live field = field_name(label, of)
-
-  task forget_for_new_length {
-    restart on length
-
-    if not is_replaced { @refused = none }
+  live in_use = if standing == :used { @marks.map(it => @units.measure(it)) } else { none }
+  live field = if of.is_empty() { Text(label) } else { "{label} of {of}" }
+  live refused = refused_text(@field, length, @in_use, outlasts: standing == :replaced)
+  live is_refusing = @refused.text is not none
+  live left_out: Refusal? = match standing {
+    :used | :replaced => none
+    :unused => refusal_of(@field, @figure, none)
+    :objected_to(why) => Refusal { field: @field, line: "{@field}: “{@figure}” isn't used. {why}" }
   }
 
   task forget_for_new_units {
     restart on @units
 
-    @refused = none
+    @refused.forget()
+  }
+
+  task tell_owner {
+    restart on @is_refusing
+
+    on.refusing(@is_refusing)
   }
 
   fn enter(typed: Str) {
-    @refused = none
+    @refused.forget()
     if is_optional and typed.is_blank() {
       on.clear()
     } else if read_length(typed, @units) is some(entered) and measure.accepts(entered) {
       on.enter(entered)
     } else {
-      @refused = typed
+      @refused.hold(typed)
     }
   }
 
@@ -63,29 +70,26 @@ pub view LengthField(
     <span class="input">
       <input
         aria-label={@field}
-        aria-invalid={@refused is not none or objection is not none}
+        aria-invalid={@is_refusing or standing is :objected_to(_)}
         autocomplete="off"
         placeholder={if is_optional { "None" } else { "" }}
-        value={@refused else @figure}
+        value={@refused.text else @figure}
         on.change={enter(value)}
       />
       <span>{@units.symbol}</span>
     </span>
-    if @refused is some(typed) {
+    if @refused.text is some(typed) {
       <small class="danger" role="alert">
         <Advice typed={typed} measure={measure} units={@units}/>
         if @in_use is some(kept) { " Still using {kept}." }
       </small>
-    } else if objection is some(why) {
+    } else if standing is :objected_to(why) {
       <small class="danger" role="alert">"This isn't used. {why}"</small>
     } else if not hint.is_empty() {
       <small>{hint}</small>
     }
   </label>
-  if @refused is not none or not is_used {
-    why = if @refused is none { objection } else { none }
-    <Reported refusal={refusal_of(@field, @refused else @figure, @in_use, objection: why)}/>
-  }
+  if (@refused.refusal else @left_out) is some(refusal) { <Reported refusal={refusal}/> }
 }
 
 view Advice(typed: Str, measure: Measure, units: Units) {

@@ -1,16 +1,14 @@
 // The windows and doors to cover.
 import icons { Icon }
 import widgets/toasts
-import ../rules/job { Kind, Opening, Quantity }
+import ../rules/job { Kind, Opening, Quantity, quantity_advice }
 import ../rules/labels { letters }
 import ../rules/timber { timber_width }
 import ../state
 import ./drawing { Letter }
-import ./length_field { LengthField, is_refusing }
-import ./refusals { Reported, refusal_of }
+import ./length_field { LengthField }
+import ./refusals { Reported, refused_text }
 import ./seam_fields { SeamFields }
-
-const post_label = "Left side to middle of post"
 
 fn add_opening() {
   var id = 0
@@ -52,7 +50,6 @@ pub view Openings() {
 
 view OpeningFields(opening: Opening) {
   live letter = letters(opening.id)
-  live is_split = state.part_count(opening.id) > 1
   id = opening.id
 
   <div class="opening" role="group" aria-label="Opening {@letter}">
@@ -98,32 +95,24 @@ view OpeningFields(opening: Opening) {
       />
       <QuantityField opening={opening}/>
     </div>
-    if @is_split or opening.post is not none or is_refusing(post_label, @letter) {
-      <PostField opening={opening} is_split={@is_split}/>
-    }
+    <PostField opening={opening}/>
     <SeamFields opening={opening}/>
   </div>
 }
 
 view QuantityField(opening: Opening) {
-  // As with a length, text that can't be used stays in the field. There's no room under it for
-  // advice, so that goes in a notice.
-  var refused: Text? = none
   live field = "How many of {letters(opening.id)}"
+  live figure = "{opening.quantity}"
+  live refused = refused_text(@field, opening.quantity, @figure)
 
-  task forget_refusal {
-    restart on opening.quantity
-
-    @refused = none
-  }
-
+  // There's no room under the field for advice, so that goes in a notice.
   fn enter(typed: Str) {
-    @refused = none
+    @refused.forget()
     if typed.to_int() is some(number) and Quantity.of(number) is some(quantity) {
       state.change_opening(opening.id, it => it.quantity = quantity)
     } else {
-      @refused = typed
-      toasts.show("{@field}: Enter a number from 1 to 99.", kind: :error)
+      @refused.hold(typed)
+      toasts.show("{@field}: {quantity_advice}", kind: :error)
     }
   }
 
@@ -134,35 +123,40 @@ view QuantityField(opening: Opening) {
       min="1"
       max="99"
       aria-label={@field}
-      aria-invalid={@refused is not none}
-      value={@refused else "{opening.quantity}"}
+      aria-invalid={@refused.text is not none}
+      value={@refused.text else @figure}
       on.change={enter(value)}
     />
-    if @refused is some(typed) {
-      <Reported refusal={refusal_of(@field, typed, "{opening.quantity}")}/>
-    }
+    if @refused.refusal is some(refusal) { <Reported refusal={refusal}/> }
   </label>
 }
 
-view PostField(opening: Opening, is_split: Bool) {
+view PostField(opening: Opening) {
+  var is_refusing = false
+  live is_split = state.part_count(opening.id) > 1
+
+  if not (@is_split or opening.post is not none or @is_refusing) { return }
+
   units = state.current.units
+  is_unused = opening.post != opening.usable_post()
 
   <div class="post">
-    if is_split {
+    if @is_split {
       <p>"Too large for one sheet. If it has a structural post, the seam can go on that."</p>
     }
     <LengthField
-      label={post_label}
+      label="Left side to middle of post"
       hint="It has to be flush with the wall, and at least {units.measure(timber_width(units))} wide."
       of={letters(opening.id)}
       measure={:opening}
       length={opening.post}
       is_optional={true}
-      is_used={opening.post == opening.usable_post()}
+      standing={if is_unused { :unused } else { :used }}
       on.enter={state.change_opening(opening.id, it => it.post = value)}
       on.clear={state.change_opening(opening.id, it => it.post = none)}
+      on.refusing={@is_refusing = value}
     />
-    if opening.post != opening.usable_post() {
+    if is_unused {
       <p class="danger" role="alert">
         "That's too near the right side, or beyond it, so the post isn't used."
       </p>

@@ -4,24 +4,37 @@ import runs
 // `line` is what the warning says of it.
 pub data Refusal { key field: Text, line: Text }
 
-// `in_use` is none for an optional field that has no value in use. `objection` says why a length
-// that's kept has to be left out.
-pub fn refusal_of(field: Str, typed: Str, in_use: Text?, objection: Text? = none) -> Refusal {
+// `in_use` is none for an optional field that has no value in use.
+pub fn refusal_of(field: Str, typed: Str, in_use: Text?) -> Refusal {
   entry = if typed.is_blank() { "A blank" } else { "“{typed}”" }
-  if objection is some(why) {
-    return Refusal { field, line: "{field}: {entry} isn't used. {why}" }
+  Refusal { field, line: "{field}: {entry} was refused. Still using {in_use else "none"}." }
+}
+
+// Text that a field can't use stays in it, so that it can be corrected. It goes when the field's
+// `value` changes, unless it `outlasts` that.
+pub helper refused_text<T: Equal + Copy + Owned>(
+  field: Str,
+  value: T,
+  in_use: Text?,
+  outlasts: Bool = false,
+) {
+  pub var text: Text? = none
+  pub live refusal = @text.map(typed => refusal_of(field, typed, in_use))
+
+  task forget_for_new_value {
+    restart on value
+
+    if not outlasts { forget() }
   }
 
-  Refusal { field, line: "{field}: {entry} was refused. Still using {in_use else "none"}." }
+  pub fn hold(typed: Str) { @text = typed }
+
+  pub fn forget() { @text = none }
 }
 
 const heading = "Warning: this plan doesn't use all that was entered."
 
 var refusals: List<Refusal> = []
-
-// A refusal goes when its field does. So a field that comes and goes has to stay while this is
-// true.
-pub fn is_listed(field: Str) -> Bool { @refusals.any(refusal => refusal.field == field) }
 
 // A field draws this for as long as it refuses an entry.
 pub view Reported(refusal: Refusal) {

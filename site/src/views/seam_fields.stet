@@ -6,7 +6,7 @@ import ../rules/moving { Objection }
 import ../rules/stock { Direction }
 import ../rules/timber { shortest_timber }
 import ../state
-import ./length_field { LengthField, is_refusing }
+import ./length_field { LengthField, Standing }
 import ./refusals { Refusal, Reported }
 
 table label_for(direction: Direction) -> Str {
@@ -27,6 +27,7 @@ fn number_of(kept: KeptSeams) -> Number {
 pub view SeamFields(opening: Opening) {
   // A press starts the fields over, so that it also replaces any text that they refused.
   var presses = 0
+  var refusing = Set<Direction>()
 
   // The others that the last press had to keep. They drop out as they're released, or it's undone.
   var others: List<Int> = []
@@ -35,9 +36,8 @@ pub view SeamFields(opening: Opening) {
   live can_keep = state.can_keep_seams(opening.id)
   live has_pin = not opening.pins().is_empty()
   live planned: Number = if state.part_count(opening.id) > 2 { :several } else { :one }
-  live has_fields = state.can_enter_seam(opening.id)
-    or opening.seam is not none
-    or Direction.all.any(direction => is_refusing(label_for(direction), @letter))
+  live has_fields =
+    state.can_enter_seam(opening.id) or opening.seam is not none or @refusing.size > 0
 
   fn keep() {
     @others = state.keep_seams(opening.id)
@@ -79,7 +79,9 @@ pub view SeamFields(opening: Opening) {
         "The seams of {@also_kept.map(it => letters(it.id)).join(", ")} were kept too, so that none would move."
       </p>
     }
-    if @has_fields { <EntryFields key={@presses} opening={opening}/> }
+    if @has_fields {
+      <EntryFields key={@presses} opening={opening} refusing={edit @refusing}/>
+    }
   </div>
 }
 
@@ -98,12 +100,19 @@ view KeptNote(opening: Opening, kept: KeptSeams) {
 }
 
 // There's a field for each direction, and an entry in one takes the place of the other's, and of
-// any kept seams.
-view EntryFields(opening: Opening) {
+// any kept seams. `refusing` has the directions whose fields hold refused text.
+view EntryFields(opening: Opening, edit refusing: Set<Direction>) {
   live objection = if opening.seam is some(seam) {
     why_unused(:entered(seam), opening)
   } else {
     none
+  }
+
+  fn standing_of(direction: Direction) -> Standing {
+    seam = opening.seam else return :used
+    if seam.direction != direction { return :replaced }
+
+    if @objection is some(why) { :objected_to(why) } else { :used }
   }
 
   fn enter(seam: Seam) {
@@ -115,18 +124,18 @@ view EntryFields(opening: Opening) {
   }
 
   for direction in Direction.all {
-    is_entered = opening.seam?.direction == direction
     <LengthField
       label={label_for(direction)}
       of={letters(opening.id)}
       measure={:seam}
-      length={if is_entered { opening.seam?.distance } else { none }}
+      length={if opening.seam?.direction == direction { opening.seam?.distance } else { none }}
       is_optional={true}
-      is_replaced={opening.seam is not none and not is_entered}
-      is_used={not is_entered or @objection is none}
-      objection={if is_entered { @objection } else { none }}
+      standing={standing_of(direction)}
       on.enter={enter(Seam { direction, distance: value })}
       on.clear={clear(direction)}
+      on.refusing={
+        if value { @refusing.add(direction) } else { _ = @refusing.swap_remove(direction) }
+      }
     />
   }
 }
