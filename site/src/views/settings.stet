@@ -36,23 +36,19 @@ pub view Fastening() {
         length={job.inset}
         on.enter={state.change(it => it.inset = value)}
       />
-      <label>
-        "Grain may run"
-        <select value={job.grain} on.change={state.change(it => it.grain = value)}>
-          for grain in Grain.all { <option value={grain.name}>{grain.label}</option> }
-        </select>
-      </label>
-      <label>
-        "Seams"
-        <select
-          aria-label="Seams"
-          value={job.seams}
-          on.change={state.change(it => it.seams = value)}
-        >
-          for seams in Seams.all { <option value={seams.name}>{seams.label}</option> }
-        </select>
-        <small>"Moving them can save sheets"</small>
-      </label>
+      <SelectField
+        label="Grain may run"
+        options={Grain.all.map(it => (it.name, it.label))}
+        value={job.grain}
+        on.change={state.change(it => it.grain = value)}
+      />
+      <SelectField
+        label="Seams"
+        hint="Moving them can save sheets"
+        options={Seams.all.map(it => (it.name, it.label))}
+        value={job.seams}
+        on.change={state.change(it => it.seams = value)}
+      />
       <LengthField
         label="Narrowest part"
         hint="If a seam is moved or entered"
@@ -60,12 +56,12 @@ pub view Fastening() {
         length={job.narrowest}
         on.enter={state.change(it => it.narrowest = value)}
       />
-      <label>
-        "Drilling marks"
-        <select value={job.marking} on.change={state.change(it => it.marking = value)}>
-          for marking in Marking.all { <option value={marking.name}>{marking.label}</option> }
-        </select>
-      </label>
+      <SelectField
+        label="Drilling marks"
+        options={Marking.all.map(it => (it.name, it.label))}
+        value={job.marking}
+        on.change={state.change(it => it.marking = value)}
+      />
     </div>
     if job.lacks_overlap() { <p class="danger">{overlap_advice(job)}</p> }
   </section>
@@ -95,20 +91,18 @@ pub view Plywood() {
         length={job.sheet_length}
         on.enter={state.change(it => it.sheet_length = value)}
       />
-      <label>
-        "Thickness"
-        <select value={job.thickness} on.change={state.change(it => it.thickness = value)}>
-          for thickness in Thickness.all {
-            <option value={thickness.name}>{thickness.label}</option>
-          }
-        </select>
-      </label>
-      <label>
-        "Wood"
-        <select value={job.wood} on.change={state.change(it => it.wood = value)}>
-          for wood in Wood.all { <option value={wood.name}>{wood.label}</option> }
-        </select>
-      </label>
+      <SelectField
+        label="Thickness"
+        options={Thickness.all.map(it => (it.name, it.label))}
+        value={job.thickness}
+        on.change={state.change(it => it.thickness = value)}
+      />
+      <SelectField
+        label="Wood"
+        options={Wood.all.map(it => (it.name, it.label))}
+        value={job.wood}
+        on.change={state.change(it => it.wood = value)}
+      />
       <LengthField
         label="Blade width"
         hint="What each cut turns to dust"
@@ -118,4 +112,15 @@ pub view Plywood() {
       />
     </div>
   </section>
+}
+
+// Each option has its case's name, and then what the page calls it.
+view SelectField(label: Str, options: [(Str, Str)], hint: Str = "", ...select) {
+  <label>
+    {label}
+    <select aria-label={label} ...>
+      for (name, words) in options key name { <option value={name}>{words}</option> }
+    </select>
+    if not hint.is_empty() { <small>{hint}</small> }
+  </label>
 }
