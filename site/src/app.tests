@@ -1,7 +1,30 @@
 import test_tabs { BrowserTab, css, open_tab }
-import ./views/helpers { enter }
+import ./views/helpers { enter, totals }
 
 with test_tabs
+
+test "the example in README.md is just as the page shows it" {
+  tab = open_tab("/")
+  tab.click("Clear it and start your own")
+  for (letter, width) in [("A", "48"), ("B", "24")] {
+    tab.click("Add a window or door")
+    enter(tab, "Width of {letter}", width)
+  }
+
+  expect totals(tab) == ["3", "3", "48", "24 lb"] and tab.is_visible("B1, 32 × 56 in")
+  tab.click("Drilling")
+  expect tab.texts(css("#panel-0 h4"))[..2].all(words => words.contains(": 28 × 56 in"))
+  expect tab.is_visible("An upright 2×4, 48 in long, centered 24 in from the left side.")
+  expect tab.is_visible("Save plywood would save 1")
+
+  tab.type("Seams", "Save plywood")
+  parts = tab.texts(css("#panel-0 h4"))
+  expect parts[0].contains(": 15 7/8 × 56 in") and parts[1].contains(": 40 1/8 × 56 in")
+  expect totals(tab)[0] == "2"
+  tab.click("Keep the current seam of A")
+  tab.click("Remove B")
+  expect tab.texts(css("#panel-0 h4")) == parts
+}
 
 test "the plan says what it was made from, and can only be printed while there is one" {
   tab = open_tab("/")
