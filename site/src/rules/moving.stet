@@ -73,8 +73,10 @@ pub fn objection_to(division: Division, judged: Judged, equal: Panel, job: Job) 
     }
   }
 
+  // Edges that run across the panel are all on it, so the sums below are in range.
   proof steps_are_edges(xs, equal.width)
   proof steps_are_edges(ys, equal.height)
+
   are_uprights_judged = judged == :every_seam or xs != equal.division.xs
   if are_uprights_judged {
     if objection_along(xs, hole.x, hole.right(), equal.post(job.units), job) is some(it) {

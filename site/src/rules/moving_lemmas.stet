@@ -91,7 +91,6 @@ proof fn bay_is_long(bay: Rect, panel: Panel, job: Job) {
 
   (half, post) = (timber_marks(job) / 2, post_under(hole.x, panel.opening, job))
   steps_ascend(xs, 0, panel.width, panel.width)
-  prove timber_marks(job) == 2 * half and job.narrowest.ceil_div(job.units.mark) > 2 * half
   prove every i in 1..xs.size - 1 { hole.x + half <= xs[i] <= hole.x + hole.width - half }
   prove every i in 1..xs.size - 1 {
     if post != xs[i] and bay.x == xs[i] + half { bay.width * job.units.mark >= inch * 7 / 2 }

@@ -117,6 +117,7 @@ proof fn cell_has_room(
   require is_cell(rect, column, row, division.xs, division.ys) and is_divided(panel, division, job)
   claim has_room_inside(rect, panel, job)
 
+  // The cell is inside the panel both ways.
   steps_ascend(division.xs, 0, panel.width, panel.width)
   steps_ascend(division.ys, 0, panel.height, panel.height)
 }
@@ -166,6 +167,7 @@ proof fn part_is_supported(
     x > hole.x + hole.width or is_near_seam(x, division.xs, face / 2)
   }
 
+  // The top and the bottom go as the sides do, but for a door's floor.
   prove every y in rect.y..=outline.y { y < hole.y or is_near_seam(y, division.ys, face / 2) }
   prove every y in bottom..=rect.y + rect.height {
     y > hole.y + hole.height

@@ -56,6 +56,7 @@ fn plan_for(panels: List<Panel>, job: Job) -> Plan {
   proof pieces_add_up(panels, job)
   var pieces = List<Piece>()
   for done, panel in panels {
+    // The ids ascend, so no earlier piece has the next opening's letter.
     invariant labels_differ(pieces)
     invariant done == panels.size
       or every piece in pieces { read_label(piece.label.bytes).0 < panels[done].opening.id }

@@ -225,6 +225,7 @@ fn cells_of(division: Division, panel: Panel, job: Job) -> List<Rect> {
   proved require divides(division, panel.width, panel.height, job.stock())
   claim every cell in result { fits(cell.width, cell.height, job.stock()) }
 
+  // `cells` needs this of the edges both ways.
   proof steps_are_edges(division.xs, panel.width)
   proof steps_are_edges(division.ys, panel.height)
   division.cells()

@@ -196,7 +196,6 @@ proof fn choices_on_tape(opening: Opening, job: Job) {
 
   splits_on_tape(:upright, opening, job)
   splits_on_tape(:level, opening, job)
-  prove (tape.width, tape.height) == size_in_marks(opening, job)
   prove tape.post == post_under(job.overlap.ceil_div(job.units.mark), opening, job)
   prove parts_needed(opening, job) == fewest_pieces(tape.width, tape.height, tape.post, job.stock())
   prove every way: Direction {
