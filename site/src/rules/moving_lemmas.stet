@@ -11,7 +11,6 @@ import ./soundness {
   is_safe_and_even, is_same_or_moved, leave_long_bays, parts_needed, post_under, timber_marks,
 }
 import ./spacing { steps_across, steps_ascend }
-import ./supports { leave_room }
 
 // The narrowest part is never under 15 cm, which is more than a timber and a half.
 pub proof fn seams_are_workable(division: Division, panel: Panel, job: Job) {

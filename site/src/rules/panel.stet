@@ -1,7 +1,7 @@
 // The panel that covers an opening, with its parts, their fasteners and the timber behind them.
 // Positions are in marks from the top left corner of the whole panel, as it's seen from outside.
 import ./clearance { Backing, anchor_clearance }
-import ./fasteners { Part, drill, is_spaced_clear_and_even, round_marks }
+import ./fasteners { Part, drill, round_marks }
 import ./geometry { Point, Rect }
 import ./job { Job, Measure, Opening }
 import ./length { Span, Units }

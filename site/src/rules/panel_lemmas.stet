@@ -12,7 +12,7 @@ import ./soundness {
 import ./spacing { steps_across, steps_ascend }
 import ./splitting { Split, goes_as_entered, is_split_for }
 import ./stock { Direction }
-import ./supports { back_seams, is_backed, is_near_seam, leave_room }
+import ./supports { back_seams, is_near_seam, leave_room }
 import ./timber { timber_face }
 
 spec fn is_divided(panel: Panel, division: Division, job: Job) -> Bool {

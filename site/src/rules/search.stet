@@ -50,7 +50,7 @@ pub fn search_seams(panels: [Panel], piece_count: Size, job: Job) -> List<Divisi
 
   // The first search knows of no entered or kept seams. While it agrees with them all, it stands,
   // so entering or keeping a seam where it already is doesn't send the search another way. That
-  // takes no press and saves nothing for the other openings, but it's no promise: in a house that
+  // needs no press, and leaves the other openings free. But it's no promise, since in a house that
   // has grown, the second search goes by what's been kept. `keep_seams` makes up for that.
   free = panels.map(it => if it.seaming == :equal { it } else { lay_out(it.opening, job) })
   found = search(free, piece_count, job)

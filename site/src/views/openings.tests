@@ -1,4 +1,4 @@
-import test_tabs { css, open_tab }
+import test_tabs { open_tab }
 import ./helpers { enter, shutters, start_with, totals }
 
 with test_tabs

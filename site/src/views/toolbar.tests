@@ -1,5 +1,5 @@
 import json
-import test_tabs { BrowserTab, css, open_tab }
+import test_tabs { BrowserTab, open_tab }
 import ../rules/job { Job, Opening }
 import ../rules/length { inch }
 import ./helpers { enter, shutters, start_with, totals }
