@@ -123,6 +123,13 @@ view EntryFields(opening: Opening, edit refusing: Set<Direction>) {
     state.change_opening(opening.id, it => if it.seam?.direction == direction { it.seam = none })
   }
 
+  // Each field reports as it appears, and a needless edit would draw the opening's seams again.
+  fn note_refusing(direction: Direction, is_refusing: Bool) {
+    if is_refusing == @refusing.has(direction) { return }
+
+    if is_refusing { @refusing.add(direction) } else { _ = @refusing.swap_remove(direction) }
+  }
+
   for direction in Direction.all {
     <LengthField
       label={label_for(direction)}
@@ -133,9 +140,7 @@ view EntryFields(opening: Opening, edit refusing: Set<Direction>) {
       standing={standing_of(direction)}
       on.enter={enter(Seam { direction, distance: value })}
       on.clear={clear(direction)}
-      on.refusing={
-        if value { @refusing.add(direction) } else { _ = @refusing.swap_remove(direction) }
-      }
+      on.refusing={note_refusing(direction, value)}
     />
   }
 }
